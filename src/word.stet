@@ -62,6 +62,14 @@ pub fn Word.record(self) -> Record? {
   if @is_ordinary() { none } else { Int(@bits & record_bits) }
 }
 
+pub fn Word.nan_record(self) -> Record? {
+  if @is_nan() { @record() } else { none }
+}
+
+pub fn Word.infinity_record(self) -> Record? {
+  if @is_nan() { none } else { @record() }
+}
+
 // Returns the number that a machine without tracking would hold.
 pub fn Word.value(self) -> F64 {
   if @is_ordinary() { return F64.from_bits(@bits) }

@@ -1,0 +1,64 @@
+// Runs each operation at the next step, at a site with the same number as that step.
+type Bench { tracker: Tracker = Tracker.new(), step: Int = 0 }
+
+fn Bench.here(edit self, callers: [Address] = []) -> Here {
+  from callers
+
+  @step += 1
+  Here { site: Address(@step), callers, step: @step }
+}
+
+fn Bench.run(edit self, operation: Operation, left: Word, right: Word = word.zero) -> Word {
+  here = @here()
+  @tracker.calculate(operation, left, right, here)
+}
+
+fn Bench.origin(self, bad: Word) -> Origin { @tracker.origin(bad) else panic("it's ordinary") }
+
+fn number(value: F64) -> Word { Word.ordinary(value) else panic("it's bad") }
+
+test "a birth records its operation, operands and callers" {
+  var tracker = Tracker.new()
+  here = Here { site: 7, callers: [2, 4], step: 9 }
+  bad = tracker.calculate(:remainder, number(3.0), number(-0.0), here)
+  origin = tracker.origin(bad) else panic("3 % -0 is a NaN")
+  expect origin.birth is Event { operation: :remainder, step: 9, .. }
+  expect origin.birth.left == 3.0.bits() and origin.birth.right == (-0.0).bits()
+  expect origin.birth.place.site == 7 and tracker.callers(origin.birth.place) == [2, 4]
+  expect origin.left_cause is none and origin.right_cause is none
+}
+
+test "the earlier of two NaNs wins, on either side" {
+  operation: Operation = each(:add, :subtract, :multiply, :divide, :remainder, :pow, :min, :max)
+  var bench = Bench {}
+  first = bench.run(:sqrt, number(-1.0))
+  second = bench.run(:log, number(-1.0))
+  expect bench.run(operation, first, second) == first
+  expect bench.run(operation, second, first) == first
+}
+
+test "an infinity keeps its origin when its sign changes" {
+  var bench = Bench {}
+  first = bench.run(:exp, number(800.0))
+  second = bench.run(:log, number(0.0))
+  product = bench.run(:multiply, second, first)
+  expect product.value() == -F64.infinity() and bench.origin(product) == bench.origin(first)
+}
+
+test "a NaN leads to the infinities that made it" {
+  var bench = Bench {}
+  first = bench.run(:exp, number(800.0))
+  second = bench.run(:divide, number(1.0), number(0.0))
+  origin = bench.origin(bench.run(:subtract, second, first))
+  expect origin.birth is Event { operation: :subtract, step: 3, .. }
+  expect origin.left_cause == bench.origin(second).birth
+  expect origin.right_cause == bench.origin(first).birth
+}
+
+test "an older infinity isn't blamed for a NaN that it only met" {
+  var bench = Bench {}
+  infinity = bench.run(:exp, number(800.0))
+  nan = bench.run(:sqrt, number(-1.0))
+  expect bench.run(:add, infinity, nan) == nan
+  expect bench.run(:max, nan, infinity) == infinity
+}
