@@ -52,3 +52,28 @@ pub fn Operation.apply(self, left: F64, right: F64) -> F64 {
     :nan => F64.nan()
   }
 }
+
+// What a branch can ask. The last two look only at their left operand.
+pub table Comparison | symbol: Str | notation: Notation {
+  less               | "<"         | :infix
+  at_most            | "<="        | :infix
+  greater            | ">"         | :infix
+  at_least           | ">="        | :infix
+  equal              | "=="        | :infix
+  unequal            | "!="        | :infix
+  is_nan             | "isnan"     | :function
+  is_infinite        | "isinf"     | :function
+}
+
+pub inline fn Comparison.holds(self, left: F64, right: F64) -> Bool {
+  match self {
+    :less => left < right
+    :at_most => left <= right
+    :greater => left > right
+    :at_least => left >= right
+    :equal => left == right
+    :unequal => left != right
+    :is_nan => left.is_nan()
+    :is_infinite => left.abs() == F64.infinity()
+  }
+}

@@ -1,5 +1,6 @@
-// Does the machine's work on bad values, and keeps a record of where each was born.
-import ./operation { Operation }
+// Does the machine's work on bad values. It records where each was born, and where one was
+// swallowed.
+import ./operation { Comparison, Operation }
 import ./place { Address, Chains, Here, Place }
 import ./word { Record, Word }
 
@@ -13,7 +14,21 @@ pub data Event { operation: Operation, left: u64, right: u64, place: Place, step
 // Where a bad value came from. A cause is the birth of an operand that was infinite.
 pub data Origin { birth: Event, left_cause: Event?, right_cause: Event? }
 
-pub type Tracker { births: List<Birth> = [], chains: Chains = Chains.new() }
+// How a bad value can affect a run and leave no trace in the result.
+pub type Effect = decided(Comparison, Bool) | vanished(Operation)
+
+// Swallows are counted together if they're alike in all of this, so that a long run has no more
+// of them than a short one. `source` is where the bad value was born.
+pub data Swallow { place: Place, effect: Effect, is_nan: Bool, source: Place }
+
+// How often a swallow happened. The other fields describe the first time.
+pub data Tally { count: Int, left: u64, right: u64, step: Int, origin: Origin }
+
+pub type Tracker {
+  births: List<Birth> = [],
+  chains: Chains = Chains.new(),
+  pub readonly swallows: Map<Swallow, Tally> = Map(),
+}
 
 pub fn Tracker.new() -> Tracker { Tracker {} }
 
@@ -52,7 +67,18 @@ pub fn Tracker.calculate(
     }
   }
 
+  // A NaN can't disappear unnoticed, as it otherwise would in min(NaN, 1) or pow(NaN, 0).
+  claim if (left.is_nan() or right.is_nan()) and not result.is_nan() {
+    @has_nan_swallow(here.site, :vanished(operation))
+  }
+
+  claim @keeps_swallows_of(old self)
+
   value = operation.apply(left.value(), right.value())
+  if value.is_finite() or (not value.is_nan() and (left.is_nan() or right.is_nan())) {
+    @note(:vanished(operation), left, right, here)
+  }
+
   if Word.ordinary(value) is some(ordinary) { return ordinary }
 
   inherited = if value.is_nan() {
@@ -64,6 +90,57 @@ pub fn Tracker.calculate(
   if inherited is some(record) { return Word.bad(value, record) }
   place = @chains.place(here)
   Word.bad(value, @add(Birth { operation, left, right, place, step: here.step }))
+}
+
+pub fn Tracker.compare(
+  edit self,
+  comparison: Comparison,
+  left: Word,
+  right: Word,
+  here: Here,
+) -> Bool {
+  claim result == comparison.holds(left.value(), right.value())
+
+  // A branch that a NaN decides is always recorded.
+  claim if left.value().is_nan() or right.value().is_nan() {
+    @has_nan_swallow(here.site, :decided(comparison, result))
+  }
+
+  claim @keeps_swallows_of(old self)
+
+  holds = comparison.holds(left.value(), right.value())
+  @note(:decided(comparison, holds), left, right, here)
+  holds
+}
+
+// Counts a swallow if an operand is bad. It blames a NaN before an infinity.
+fn Tracker.note(edit self, effect: Effect, left: Word, right: Word, here: Here) {
+  nan = @earlier(left.nan_record(), right.nan_record())
+  record = nan else @earlier(left.infinity_record(), right.infinity_record()) else return
+  place = @chains.place(here)
+  swallow = Swallow { place, effect, is_nan: nan is not none, source: @births[record].place }
+  if edit @swallows.get(swallow) is some(tally) {
+    tally.count += 1
+    return
+  }
+
+  @swallows[swallow] = Tally {
+    count: 1,
+    left: left.value().bits(),
+    right: right.value().bits(),
+    step: here.step,
+    origin: @origin_of(record),
+  }
+}
+
+spec fn Tracker.has_nan_swallow(self, site: Address, effect: Effect) -> Bool {
+  any swallow, _ in @swallows {
+    swallow.place.site == site and swallow.effect == effect and swallow.is_nan
+  }
+}
+
+spec fn Tracker.keeps_swallows_of(self, before: Tracker) -> Bool {
+  every swallow, _ in before.swallows { @swallows.has(swallow) }
 }
 
 // Whether both are NaNs or both are infinities.
@@ -89,8 +166,10 @@ fn Tracker.add(edit self, birth: Birth) -> Record {
 }
 
 // Returns none for an ordinary word.
-pub fn Tracker.origin(self, word: Word) -> Origin? {
-  birth = @births[try word.record()]
+pub fn Tracker.origin(self, word: Word) -> Origin? { @origin_of(try word.record()) }
+
+fn Tracker.origin_of(self, own_record: Record) -> Origin {
+  birth = @births[own_record]
   Origin {
     birth: birth.event(),
     left_cause: birth.left.record().map(record => @births[record].event()),

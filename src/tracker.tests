@@ -62,3 +62,41 @@ test "an older infinity isn't blamed for a NaN that it only met" {
   expect bench.run(:add, infinity, nan) == nan
   expect bench.run(:max, nan, infinity) == infinity
 }
+
+fn Bench.swallowed(self) -> List<(Effect, Bool, Int)> {
+  @tracker.swallows.map((swallow, tally) => (swallow.effect, swallow.is_nan, tally.count))
+}
+
+test "every comparison of a NaN is counted, and blames the earlier one" {
+  comparison = each(Comparison.all)
+  var bench = Bench {}
+  first = bench.run(:sqrt, number(-1.0))
+  second = bench.run(:log, number(-1.0))
+  here = bench.here()
+  holds = comparison is :unequal | :is_nan
+  expect bench.tracker.compare(comparison, second, first, here) == holds
+  expect bench.tracker.compare(comparison, first, number(1.0), here) == holds
+  expect bench.swallowed() == [(:decided(comparison, holds), true, 2)]
+  expect bench.tracker.swallows.all((_, tally) => tally.origin == bench.origin(first))
+}
+
+test "a bad value that leaves no trace in a result is noted" {
+  var bench = Bench {}
+  infinity = bench.run(:exp, number(800.0))
+  nan = bench.run(:sqrt, number(-1.0))
+  _ = bench.run(:add, nan, infinity)
+  _ = bench.run(:add, infinity, number(1.0))
+  _ = bench.run(:min, number(2.0), number(1.0))
+  expect bench.swallowed().is_empty()
+
+  expect bench.run(:min, nan, number(2.0)) == number(2.0)
+  expect bench.run(:pow, number(1.0), nan) == number(1.0)
+  expect bench.run(:max, infinity, nan) == infinity
+  expect bench.run(:divide, number(-1.0), infinity) == number(-0.0)
+  expect bench.swallowed() == [
+    (:vanished(:min), true, 1),
+    (:vanished(:pow), true, 1),
+    (:vanished(:max), true, 1),
+    (:vanished(:divide), false, 1),
+  ]
+}
