@@ -79,3 +79,11 @@ pub fn Word.value(self) -> F64 {
 
 // Returns an ordinary word's value, and NaN for an infinity as well as a NaN. It costs nothing.
 pub inline fn Word.value_or_nan(self) -> F64 { F64.from_bits(@bits) }
+
+// Returns the value as an index or a size, if it's one of 0, 1, 2… and less than the limit.
+pub inline fn Word.whole_below(self, limit: Size) -> Size? {
+  value = @value_or_nan()
+  if not 0.0 <= value < F64(limit) { return none }
+  whole = Int(value)
+  if F64(whole) == value { whole } else { none }
+}

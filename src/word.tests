@@ -16,3 +16,10 @@ test "a bad value reads back, and looks like a NaN to the host" (record: Record)
   expect word.value().bits() == value.bits() and word.record() == record
   expect word.value_or_nan().is_nan()
 }
+
+test "only a whole number in range is an index" {
+  expect Word.ordinary(each(0.0, -0.0))?.whole_below(3) == 0
+  expect Word.ordinary(2.0)?.whole_below(3) == 2
+  expect Word.ordinary(each(-1.0, -0.5, 0.5, 3.0, 1e300))?.whole_below(3) is none
+  expect Word.bad(each(F64.nan(), F64.infinity()), 1).whole_below(3) is none
+}

@@ -1,0 +1,96 @@
+// Runs a program's instructions.
+import ./code { Array, Cell, Code, Instruction }
+import ./place { Address, Here }
+import ./tracker { Tracker }
+import ./word { Word }
+
+const max_array_size = 1 << 32
+
+pub data Output { site: Address, index: Int?, value: Word }
+
+pub type Misuse = bad_size | bad_index(array_size: Size)
+
+// An instruction that couldn't use `value`. Its callers are listed outermost first.
+pub data Fault { misuse: Misuse, value: Word, site: Address, callers: List<Address> }
+
+// Why `run` returned. After the first two, it can be called again.
+pub type Pause = output(Output) | out_of_steps | halted | fault(Fault)
+
+pub type Machine {
+  instructions: List<Instruction>,
+  cells: List<Word>,
+  arrays: List<List<Word>>,
+  callers: List<Address> = [],
+  next: Address = 0,
+  pub readonly steps: Int = 0,
+  pub readonly tracker: Tracker = Tracker.new(),
+}
+
+pub fn Machine.new(code: Code) -> Machine {
+  Machine {
+    instructions: code.instructions,
+    cells: code.cells,
+    arrays: List.filled(code.array_count, List<Word>()),
+  }
+}
+
+// Runs until there's something to tell, or `last_step` steps have been taken since the start.
+pub fn Machine.run(edit self, last_step: Int) -> Pause {
+  while @steps < last_step {
+    if @step() is some(pause) { return pause }
+  }
+
+  :out_of_steps
+}
+
+// Runs one instruction.
+fn Machine.step(edit self) -> Pause? {
+  site = @next
+  @next += 1
+  @steps += 1
+  match @instructions[site] {
+    :move(to, source) => @cells[to] = @cells[source]
+    :calculate(operation, to, left, right) => {
+      here = Here { site, callers: @callers, step: @steps }
+      @cells[to] = @tracker.calculate(operation, @cells[left], @cells[right], here)
+    }
+    :branch(comparison, when, left, right, target) => {
+      here = Here { site, callers: @callers, step: @steps }
+      if @tracker.compare(comparison, @cells[left], @cells[right], here) == when { @next = target }
+    }
+    :jump(target) => @next = target
+    :call(target) => {
+      @callers.push(site)
+      @next = target
+    }
+    :leave => @next = (@callers.pop() else panic("only a function's code leaves")) + 1
+    :allocate(array, size) => {
+      count = @cells[size].whole_below(max_array_size + 1) else return @fault(:bad_size, size, site)
+      @arrays[array] = List.filled(count, word.zero)
+    }
+    :load(to, array, index) => {
+      at = @cells[index].whole_below(@arrays[array].size) else return @bad_index(array, index, site)
+      @cells[to] = @arrays[array][at]
+    }
+    :store(array, index, source) => {
+      at = @cells[index].whole_below(@arrays[array].size) else return @bad_index(array, index, site)
+      @arrays[array][at] = @cells[source]
+    }
+    :output(source) => return :output(Output { site, index: none, value: @cells[source] })
+    :output_element(source, index) => {
+      at = @cells[index].whole_below(max_array_size) else panic("a load checked this index")
+      return :output(Output { site, index: at, value: @cells[source] })
+    }
+    :halt => return :halted
+  }
+
+  none
+}
+
+fn Machine.bad_index(self, array: Array, index: Cell, site: Address) -> Pause {
+  @fault(:bad_index(@arrays[array].size), index, site)
+}
+
+fn Machine.fault(self, misuse: Misuse, cell: Cell, site: Address) -> Pause {
+  :fault(Fault { misuse, value: @cells[cell], site, callers: @callers })
+}

@@ -1,0 +1,54 @@
+// The cells start as 0, 1 and 2, and then two that are spare.
+fn machine_for(instructions: [Instruction]) -> Machine {
+  cells = [0.0, 1.0, 2.0, 0.0, 0.0].map(value => Word.ordinary(value) else panic("it's finite"))
+  Machine.new(Code { instructions: instructions + [:halt], cells, array_count: 1 })
+}
+
+fn Machine.next_output(edit self) -> Output {
+  :output(output) = @run(1000) else panic("expected an output")
+  output
+}
+
+test "a copy through cells and arrays keeps its origin" {
+  var machine = machine_for([
+    :calculate(:divide, 3, 0, 0),
+    :allocate(0, 2),
+    :store(0, 1, 3),
+    :calculate(:nan, 3, 0, 0),
+    :load(4, 0, 1),
+    :move(3, 4),
+    :output_element(3, 1),
+  ])
+
+  output = machine.next_output()
+  expect output.index == 1
+  expect machine.tracker.origin(output.value)?.birth.operation == :divide
+  expect machine.run(1000) is :halted and machine.steps == 8
+}
+
+test "a birth knows its callers" {
+  var machine = machine_for([
+    :jump(5),
+    :calculate(:log, 3, 0, 0),
+    :leave,
+    :call(1),
+    :leave,
+    :call(3),
+    :output(3),
+  ])
+
+  output = machine.next_output()
+  origin = machine.tracker.origin(output.value) else panic("log(0) is infinite")
+  expect origin.birth.place.site == 1 and machine.tracker.callers(origin.birth.place) == [5, 3]
+}
+
+test "a loop that a NaN keeps going is counted until the steps run out" {
+  var machine = machine_for([:calculate(:nan, 3, 0, 0), :branch(:less, false, 3, 1, 1)])
+  expect machine.run(10) is :out_of_steps and machine.steps == 10
+  expect machine.tracker.swallows.values().map(tally => tally.count) == [9]
+}
+
+test "an index outside the array is a fault" {
+  var machine = machine_for([:allocate(0, 2), each(Instruction.load(3, 0, 2), :store(0, 2, 1))])
+  expect machine.run(10) is :fault(Fault { misuse: :bad_index(2), site: 1, .. })
+}
