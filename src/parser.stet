@@ -1,0 +1,155 @@
+// Reads a simulation's text into a tree. Line breaks mean nothing, since no statement can be
+// mistaken for the rest of the one before it.
+import ./operation { Notation, Operation }
+import ./syntax { Expression, Form, Link, Name, Span, Statement }
+import ./tokens { Mistake, Token }
+
+const max_nesting = 200  // This keeps the parser and the compiler within the stack.
+
+type Parser { tokens: List<Token>, next: Size = 0 }
+
+pub fn parse(source: Str) -> List<Statement> {
+  var parser = Parser { tokens: tokens.split(source) }, statements = List<Statement>()
+  while parser.peek().kind is not :end {
+    statement = parser.statement() catch TooDeep(_) {
+      fail Mistake { message: "this is nested too deeply", at: parser.peek().start }
+    }
+
+    statements.push(statement)
+  }
+
+  statements
+}
+
+fn Parser.statement(edit self) -> Statement {
+  if @eat("let") {
+    name = @name()
+    @demand("=")
+    return :declare(name, @expression())
+  }
+
+  if @eat("output") { return :output(@expressions()) }
+  if @peek().kind is not :name { fail @expected("a statement") }
+  name = @name()
+  @demand("=")
+  :assign(name, @expression())
+}
+
+// Reads one or more, with commas between them.
+fn Parser.expressions(edit self) -> List<Expression> {
+  var list: List<Expression> = [@expression()]
+  while @eat(",") { list.push(@expression()) }
+  list
+}
+
+fn Parser.expression(edit self) -> Expression { @sum() }
+
+fn Parser.sum(edit self) -> Expression {
+  @chain([:add, :subtract], (edit parser) => parser.product())
+}
+
+fn Parser.product(edit self) -> Expression {
+  @chain([:multiply, :divide, :remainder], (edit parser) => parser.signed())
+}
+
+fn Parser.chain<E>(
+  edit self,
+  operations: [Operation],
+  read_operand: fn(edit Parser) -> Expression fails E,
+) -> Expression {
+  start = @peek().start
+  first = read_operand(edit self)
+  var links = List<Link>()
+  while operations.first_where(operation => @is_at(operation.symbol)) is some(operation) {
+    at = @advance().start
+    operand = read_operand(edit self)
+    links.push(Link { operation, operand, span: @span_from(start, at) })
+  }
+
+  last = links.last() else return first
+  Expression { span: last.span, form: :chain(first, links) }
+}
+
+fn Parser.signed(edit self) -> Expression {
+  max_depth max_nesting
+
+  start = @peek().start
+  if @eat("(") {
+    inner = @expression()
+    @demand(")")
+    return inner
+  }
+
+  form = if @eat("-") { negated(@signed()) } else { @term() }
+  Expression { form, span: @span_from(start, start) }
+}
+
+fn negated(take operand: Expression) -> Form {
+  if operand.form is :number(value) { :number(-value) } else { :apply(:negate, [operand]) }
+}
+
+fn Parser.term(edit self) -> Form {
+  if @peek().kind is :number(value) {
+    _ = @advance()
+    return :number(value)
+  }
+
+  if operation_written(@peek().text, :literal) is some(literal) {
+    _ = @advance()
+    return :apply(literal, [])
+  }
+
+  if @peek().kind is not :name { fail @expected("a value") }
+  name = @name()
+  if @is_at("(") { @call(name) } else { :variable(name) }
+}
+
+fn Parser.call(edit self, name: Name) -> Form {
+  @demand("(")
+  arguments = if @is_at(")") { List<Expression>() } else { @expressions() }
+  @demand(")")
+  operation = operation_written(name.text, :function)
+    else fail name.mistake("there's no function named {name.text}")
+  name.check_arity(operation.arity, arguments.size)
+  :apply(operation, arguments)
+}
+
+fn operation_written(symbol: Str, notation: Notation) -> Operation? {
+  Operation.all.first_where(known => known.notation == notation and known.symbol == symbol)
+}
+
+fn Parser.name(edit self) -> Name {
+  if @peek().kind is not :name { fail @expected("a name") }
+  token = @advance()
+  Name { text: token.text, span: @span_from(token.start, token.start) }
+}
+
+fn Parser.peek(self) -> Token { @tokens[@next] }
+
+fn Parser.advance(edit self) -> Token {
+  @next += 1
+  @tokens[@next - 1]
+}
+
+fn Parser.is_at(self, symbol: Str) -> Bool { @peek().text == symbol }
+
+fn Parser.eat(edit self, symbol: Str) -> Bool {
+  if not @is_at(symbol) { return false }
+  @next += 1
+  true
+}
+
+fn Parser.demand(edit self, symbol: Str) {
+  if not @eat(symbol) { fail @expected("`{symbol}`") }
+}
+
+fn Parser.expected(self, what: Str) -> Mistake {
+  found = if @peek().kind is :end { "the end of the file" } else { "`{@peek().text}`" }
+  Mistake { message: "expected {what}, but found {found}", at: @peek().start }
+}
+
+// Returns a span that ends with the last token that was read.
+fn Parser.span_from(self, start: Size, at: Size) -> Span {
+  last = @tokens[@next - 1]
+  Span { start, at, end: last.start + last.text.size }
+}

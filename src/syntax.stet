@@ -1,0 +1,31 @@
+// A simulation as a tree.
+import ./operation { Operation }
+import ./tokens { Mistake }
+
+// A stretch of the source, in byte offsets. Messages point to `at`, which is the operator if there
+// is one.
+pub data Span { start: Size, at: Size, end: Size }
+
+pub data Name { text: Text, span: Span }
+
+pub data Expression { form: Form, span: Span }
+
+pub type Form =
+  | number(F64)
+  | variable(Name)
+  | apply(Operation, List<Expression>)
+  // `a + b - c`, from left to right. It's flat so that a long sum doesn't make a deep tree.
+  | chain(Expression, List<Link>)
+
+// Its span covers the chain from the start as far as this operand.
+pub data Link { operation: Operation, operand: Expression, span: Span }
+
+pub type Statement = declare(Name, Expression) | assign(Name, Expression) | output(List<Expression>)
+
+pub fn Name.mistake(self, message: Str) -> Mistake { Mistake { message, at: @span.at } }
+
+pub fn Name.check_arity(self, wanted: Int, given: Int) {
+  if given != wanted {
+    fail @mistake("{@text} takes {wanted.with_noun("argument", "arguments")}, not {given}")
+  }
+}
