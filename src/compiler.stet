@@ -2,11 +2,15 @@
 // arithmetic, so each operation runs, and can be blamed, just as it was written.
 import ./code { Cell, Code, Instruction }
 import ./parser
+import ./place { Address }
 import ./program { Program, Site }
-import ./syntax { Expression, Link, Name, Span, Statement }
+import ./syntax { Arm, Expression, Link, Name, Range, Span, Statement }
 import ./word { Word }
 
 type Binding = variable(Cell)
+
+// Jumps name a label until `resolve_labels` gives them its address.
+type Label = u32
 
 type Compiler {
   instructions: List<Instruction> = [],
@@ -14,12 +18,15 @@ type Compiler {
   cells: List<Word> = [],
   constants: Map<u64, Cell> = Map(),
   scopes: List<Map<Text, Binding>> = [],
+  labels: List<Address?> = [],
+  loop_exits: List<Label> = [],
 }
 
 pub fn compile(source: Str) -> Program {
   var compiler = Compiler {}
   compiler.block(parser.parse(source))
   compiler.emit(:halt, Span { start: source.size, at: source.size, end: source.size })
+  compiler.resolve_labels()
   code = Code { instructions: compiler.instructions, cells: compiler.cells, array_count: 0 }
   Program { code, sites: compiler.sites, source }
 }
@@ -35,7 +42,96 @@ fn Compiler.statement(edit self, statement: Statement) {
     :declare(name, value) => @bind(name, :variable(@snapshot(value)))
     :assign(name, value) => @evaluate_into(@variable(name), value)
     :output(values) => for value in values { @emit(:output(@evaluate(value)), value.span) }
+    :choose(arms, otherwise) => @choose(arms, otherwise)
+    :repeat(arm) => @repeat(arm)
+    :count(range, body) => @count(range, body)
+    :leave_loop(span) => {
+      exit = @loop_exits.last() else fail span.mistake("break belongs in a loop")
+      @emit(:jump(exit), span)
+    }
   }
+}
+
+fn Compiler.choose(edit self, arms: [Arm], otherwise: [Statement]) {
+  end = @new_label()
+  for position, arm in arms {
+    next = @new_label()
+    @jump_if(arm.condition, false, next)
+    @block(arm.body)
+    if position < arms.size - 1 or not otherwise.is_empty() {
+      @emit(:jump(end), arm.condition.span)
+    }
+
+    @mark(next)
+  }
+
+  @block(otherwise)
+  @mark(end)
+}
+
+// A loop's test comes after its body, so that each pass takes just one jump.
+fn Compiler.repeat(edit self, arm: Arm) {
+  (top, check, exit) = (@new_label(), @new_label(), @new_label())
+  @emit(:jump(check), arm.condition.span)
+  @loop_body(arm.body, top, exit)
+  @mark(check)
+  @jump_if(arm.condition, true, top)
+  @mark(exit)
+}
+
+fn Compiler.count(edit self, range: Range, body: [Statement]) {
+  (top, check, exit) = (@new_label(), @new_label(), @new_label())
+  (counter, limit) = (@snapshot(range.first), @snapshot(range.limit))
+  @emit(:jump(check), range.span)
+
+  @scopes.push(Map())
+  @bind(range.counter, :variable(counter))
+  @loop_body(body, top, exit)
+  _ = @scopes.pop()
+
+  @emit(:calculate(:add, counter, counter, @constant(1.0)), range.span)
+  @mark(check)
+  @emit(:branch(:less, true, counter, limit, top), range.span)
+  @mark(exit)
+}
+
+fn Compiler.loop_body(edit self, body: [Statement], top: Label, exit: Label) {
+  @mark(top)
+  @loop_exits.push(exit)
+  @block(body)
+  _ = @loop_exits.pop()
+}
+
+// Jumps if the condition's answer is `when`, and otherwise goes on.
+fn Compiler.jump_if(edit self, condition: Expression, when: Bool, target: Label) {
+  match condition.form {
+    :compare(comparison, operands) => {
+      (left, right) = @operands(operands)
+      @emit(:branch(comparison, when, left, right, target), condition.span)
+    }
+    :opposite(inner) => @jump_if(inner, not when, target)
+    :all_of(parts) => @jump_if_joined(parts, false, when, target)
+    :any_of(parts) => @jump_if_joined(parts, true, when, target)
+    else =>
+      fail condition.span.mistake("expected a condition, such as `x > 0`, but this is a number")
+  }
+}
+
+// The first part whose answer is `decisive` settles the whole condition.
+fn Compiler.jump_if_joined(
+  edit self,
+  parts: [Expression],
+  decisive: Bool,
+  when: Bool,
+  target: Label,
+) {
+  end = @new_label()
+  for part in parts[..parts.size - 1] {
+    @jump_if(part, decisive, if when == decisive { target } else { end })
+  }
+
+  @jump_if(parts[parts.size - 1], when, target)
+  @mark(end)
 }
 
 // Returns a cell that has the value, which may be a variable's own.
@@ -63,6 +159,8 @@ fn Compiler.evaluate_into(edit self, to: Cell, expression: Expression) {
       @emit(:calculate(operation, to, left, right), expression.span)
     }
     :chain(first, links) => @chain_into(to, first, links)
+    :compare(_, _) | :opposite(_) | :all_of(_) | :any_of(_) =>
+      fail expression.span.mistake("expected a number, but this is a condition")
   }
 }
 
@@ -113,6 +211,22 @@ fn Compiler.constant(edit self, value: F64) -> Cell {
 fn Compiler.new_cell(edit self) -> Cell {
   @cells.push(word.zero)
   Cell(@cells.size - 1)
+}
+
+fn Compiler.new_label(edit self) -> Label {
+  @labels.push(none)
+  Label(@labels.size - 1)
+}
+
+// Puts the label at the next instruction.
+fn Compiler.mark(edit self, label: Label) { @labels[label] = Address(@instructions.size) }
+
+fn Compiler.resolve_labels(edit self) {
+  for edit instruction in @instructions {
+    if edit instruction is :branch(_, _, _, _, target) | :jump(target) | :call(target) {
+      target = @labels[target] else panic("every label is marked")
+    }
+  }
 }
 
 fn Compiler.emit(edit self, instruction: Instruction, span: Span) {

@@ -22,3 +22,35 @@ expect values("let x = 2 let y = x x = x + 1 + x output x, y, 2") == "5 2 2"
 
 expect values("let x = x") == "x hasn't been declared"
 expect values("let x = 1 let x = 2") == "x is already declared"
+
+expect values(
+  `for i in 0..4 { if i < 1 { output 10 } else if i <= 2 { output 20 } else { output 30 } }`
+) == "10 20 20 30"
+
+expect values(`let n = 3 for i in 1..n { n = 9 output i } for i in 2..2 { output i }`) == "1 2"
+expect values(`let x = 1 while x != 8 { x = x * 2 } output x`) == "8"
+expect values(`for i in 0..2 { while 0 == 0 { output i break } output 9 }`) == "0 9 1 9"
+expect values(`let x = 1 if x >= 1 { let x = x + 1 output x } output x`) == "2 1"
+
+expect values(`if isnan(nan) and isinf(-inf) and not isnan(inf) and not isinf(nan) { output 1 }`)
+  == "1"
+
+// With a NaN, `not a < b` and `a >= b` differ.
+expect values(`if not nan < 1 { output 1 } if nan >= 1 { output 2 }`) == "1"
+
+test "and, or and not follow their truth tables, in an if and in a while" {
+  (a, b, c) = (each(false, true), each(false, true), each(false, true))
+  (condition, holds) = each(
+    ("a > 0 or b > 0 and c > 0", a or (b and c)),
+    ("(a > 0 or b > 0) and not c > 0", (a or b) and not c),
+    ("not (a > 0 and b > 0 and c > 0)", not (a and b and c)),
+  )
+
+  start = "let a = {Int(a)} let b = {Int(b)} let c = {Int(c)}"
+  expect values("{start} {each("if", "while")} {condition} \{ output 1 }").starts_with("1") == holds
+}
+
+expect values("break") == "break belongs in a loop"
+expect values(`for i in 0..1 {} output i`) == "i hasn't been declared"
+expect values(`if 1 {}`) == "expected a condition, such as `x > 0`, but this is a number"
+expect values("output 1 + (2 < 3)") == "expected a number, but this is a condition"

@@ -1,14 +1,14 @@
 // Reads a simulation's text into a tree. Line breaks mean nothing, since no statement can be
 // mistaken for the rest of the one before it.
-import ./operation { Notation, Operation }
-import ./syntax { Expression, Form, Link, Name, Span, Statement }
+import ./operation { Comparison, Notation, Operation }
+import ./syntax { Arm, Block, Expression, Form, Link, Name, Range, Span, Statement }
 import ./tokens { Mistake, Token }
 
 const max_nesting = 200  // This keeps the parser and the compiler within the stack.
 
 type Parser { tokens: List<Token>, next: Size = 0 }
 
-pub fn parse(source: Str) -> List<Statement> {
+pub fn parse(source: Str) -> Block {
   var parser = Parser { tokens: tokens.split(source) }, statements = List<Statement>()
   while parser.peek().kind is not :end {
     statement = parser.statement() catch TooDeep(_) {
@@ -22,6 +22,9 @@ pub fn parse(source: Str) -> List<Statement> {
 }
 
 fn Parser.statement(edit self) -> Statement {
+  max_depth max_nesting
+
+  start = @peek().start
   if @eat("let") {
     name = @name()
     @demand("=")
@@ -29,10 +32,43 @@ fn Parser.statement(edit self) -> Statement {
   }
 
   if @eat("output") { return :output(@expressions()) }
+  if @eat("if") { return @choice() }
+  if @eat("while") { return :repeat(@arm()) }
+  if @eat("for") { return :count(@range(), @block()) }
+  if @eat("break") { return :leave_loop(@span_from(start, start)) }
   if @peek().kind is not :name { fail @expected("a statement") }
   name = @name()
   @demand("=")
   :assign(name, @expression())
+}
+
+fn Parser.block(edit self) -> Block {
+  @demand("\{")
+  var statements = List<Statement>()
+  while not @eat("}") { statements.push(@statement()) }
+  statements
+}
+
+fn Parser.choice(edit self) -> Statement {
+  var arms: List<Arm> = [@arm()]
+  while @eat("else") {
+    if not @eat("if") { return :choose(arms, @block()) }
+    arms.push(@arm())
+  }
+
+  :choose(arms, [])
+}
+
+fn Parser.arm(edit self) -> Arm { Arm { condition: @expression(), body: @block() } }
+
+fn Parser.range(edit self) -> Range {
+  counter = @name()
+  @demand("in")
+  first = @expression()
+  at = @peek().start
+  @demand("..")
+  limit = @expression()
+  Range { span: @span_from(counter.span.start, at), counter, first, limit }
 }
 
 // Reads one or more, with commas between them.
@@ -42,7 +78,35 @@ fn Parser.expressions(edit self) -> List<Expression> {
   list
 }
 
-fn Parser.expression(edit self) -> Expression { @sum() }
+fn Parser.expression(edit self) -> Expression {
+  start = @peek().start
+  var parts: List<Expression> = [@conjunction()]
+  while @eat("or") { parts.push(@conjunction()) }
+  if parts.size == 1 { return parts.remove(0) }
+  Expression { form: :any_of(parts), span: @span_from(start, start) }
+}
+
+fn Parser.conjunction(edit self) -> Expression {
+  start = @peek().start
+  var parts: List<Expression> = [@comparison()]
+  while @eat("and") { parts.push(@comparison()) }
+  if parts.size == 1 { return parts.remove(0) }
+  Expression { form: :all_of(parts), span: @span_from(start, start) }
+}
+
+fn Parser.comparison(edit self) -> Expression {
+  max_depth max_nesting
+
+  start = @peek().start
+  if @eat("not") {
+    return Expression { form: :opposite(@comparison()), span: @span_from(start, start) }
+  }
+
+  left = @sum()
+  comparison = comparison_written(@peek().text, :infix) else return left
+  at = @advance().start
+  Expression { form: :compare(comparison, [left, @sum()]), span: @span_from(start, at) }
+}
 
 fn Parser.sum(edit self) -> Expression {
   @chain([:add, :subtract], (edit parser) => parser.product())
@@ -108,6 +172,11 @@ fn Parser.call(edit self, name: Name) -> Form {
   @demand("(")
   arguments = if @is_at(")") { List<Expression>() } else { @expressions() }
   @demand(")")
+  if comparison_written(name.text, :function) is some(comparison) {
+    name.check_arity(1, arguments.size)
+    return :compare(comparison, arguments)
+  }
+
   operation = operation_written(name.text, :function)
     else fail name.mistake("there's no function named {name.text}")
   name.check_arity(operation.arity, arguments.size)
@@ -116,6 +185,10 @@ fn Parser.call(edit self, name: Name) -> Form {
 
 fn operation_written(symbol: Str, notation: Notation) -> Operation? {
   Operation.all.first_where(known => known.notation == notation and known.symbol == symbol)
+}
+
+fn comparison_written(symbol: Str, notation: Notation) -> Comparison? {
+  Comparison.all.first_where(known => known.notation == notation and known.symbol == symbol)
 }
 
 fn Parser.name(edit self) -> Name {

@@ -23,5 +23,7 @@ expect complaint("x = pow(2)") == "4: pow takes 2 arguments, not 1"
 
 test "deep nesting is refused, but a long sum isn't" {
   expect complaint("x = " + each("(", "-", "abs(").repeat(5000)).ends_with("nested too deeply")
+  expect complaint("if " + "not ".repeat(5000)).ends_with("nested too deeply")
+  expect complaint("while 1 < 2 \{".repeat(5000)).ends_with("nested too deeply")
   expect complaint("x = 1" + " + 1".repeat(5000)) == "none"
 }

@@ -1,5 +1,5 @@
 // A simulation as a tree.
-import ./operation { Operation }
+import ./operation { Comparison, Operation }
 import ./tokens { Mistake }
 
 // A stretch of the source, in byte offsets. Messages point to `at`, which is the operator if there
@@ -16,13 +16,34 @@ pub type Form =
   | apply(Operation, List<Expression>)
   // `a + b - c`, from left to right. It's flat so that a long sum doesn't make a deep tree.
   | chain(Expression, List<Link>)
+  // The rest are conditions, which only a branch can use.
+  | compare(Comparison, List<Expression>)
+  | opposite(Expression)
+  | all_of(List<Expression>)
+  | any_of(List<Expression>)
 
 // Its span covers the chain from the start as far as this operand.
 pub data Link { operation: Operation, operand: Expression, span: Span }
 
-pub type Statement = declare(Name, Expression) | assign(Name, Expression) | output(List<Expression>)
+pub type Block = List<Statement>
 
-pub fn Name.mistake(self, message: Str) -> Mistake { Mistake { message, at: @span.at } }
+pub type Statement =
+  | declare(Name, Expression)
+  | assign(Name, Expression)
+  | output(List<Expression>)
+  | choose(arms: List<Arm>, otherwise: Block)
+  | repeat(Arm)
+  | count(Range, Block)
+  | leave_loop(Span)
+
+pub data Arm { condition: Expression, body: Block }
+
+// `counter in first..limit`
+pub data Range { counter: Name, first: Expression, limit: Expression, span: Span }
+
+pub fn Span.mistake(self, message: Str) -> Mistake { Mistake { message, at: @at } }
+
+pub fn Name.mistake(self, message: Str) -> Mistake { @span.mistake(message) }
 
 pub fn Name.check_arity(self, wanted: Int, given: Int) {
   if given != wanted {
