@@ -7,7 +7,10 @@ import ./program { Program, Site }
 import ./syntax { Arm, Expression, Link, Name, Range, Span, Statement }
 import ./word { Word }
 
-type Binding = variable(Cell)
+type Binding = variable(Cell) | function(Function)
+
+// `has_result` says that every way out of it returns a number.
+data Function { name: Text, entry: Label, parameters: List<Cell>, result: Cell, has_result: Bool }
 
 // Jumps name a label until `resolve_labels` gives them its address.
 type Label = u32
@@ -20,6 +23,7 @@ type Compiler {
   scopes: List<Map<Text, Binding>> = [],
   labels: List<Address?> = [],
   loop_exits: List<Label> = [],
+  enclosing: Function? = none,
 }
 
 pub fn compile(source: Str) -> Program {
@@ -49,7 +53,68 @@ fn Compiler.statement(edit self, statement: Statement) {
       exit = @loop_exits.last() else fail span.mistake("break belongs in a loop")
       @emit(:jump(exit), span)
     }
+    :define(name, parameters, body) => @define(name, parameters, body)
+    :perform(name, arguments, span) => @call(@function(name), name, arguments, span)
+    :leave_function(value, span) => @leave_function(value, span)
   }
+}
+
+// The name is bound only after the body, which is what rules out recursion.
+fn Compiler.define(edit self, name: Name, parameters: [Name], body: [Statement]) {
+  if @scopes.size > 1 { fail name.mistake("a function belongs at the top level") }
+  (entry, end) = (@new_label(), @new_label())
+  @emit(:jump(end), name.span)
+  @mark(entry)
+
+  @scopes.push(Map())
+  var cells = List<Cell>()
+  for parameter in parameters {
+    cell = @new_cell()
+    @bind(parameter, :variable(cell))
+    cells.push(cell)
+  }
+
+  has_result = syntax.always_returns(body)
+  @enclosing = Function {
+    name: name.text,
+    entry,
+    parameters: cells,
+    result: @new_cell(),
+    has_result,
+  }
+
+  @block(body)
+  @emit(:leave, name.span)
+  _ = @scopes.pop()
+
+  @mark(end)
+  @bind(name, :function(@enclosing.take() else panic("functions don't nest")))
+}
+
+fn Compiler.leave_function(edit self, value: Expression?, span: Span) {
+  edit function = @enclosing else fail span.mistake("return belongs in a function")
+  if value is none { function.has_result = false }
+  result = function.result
+  if value is some(expression) { @evaluate_into(result, expression) }
+  @emit(:leave, span)
+}
+
+fn Compiler.call(edit self, function: Function, name: Name, arguments: [Expression], span: Span) {
+  name.check_arity(function.parameters.size, arguments.size)
+
+  // A call in a later argument could overwrite the parameters, so earlier ones wait elsewhere.
+  waiting_count = arguments.find_last_where(argument => argument.has_call()) else 0
+  var waiting = List<Cell>()
+  for position, argument in arguments {
+    if position < waiting_count {
+      waiting.push(@snapshot(argument))
+    } else {
+      @evaluate_into(function.parameters[position], argument)
+    }
+  }
+
+  for position, cell in waiting { @emit(:move(function.parameters[position], cell), span) }
+  @emit(:call(function.entry), span)
 }
 
 fn Compiler.choose(edit self, arms: [Arm], otherwise: [Statement]) {
@@ -143,6 +208,11 @@ fn Compiler.evaluate(edit self, expression: Expression) -> Cell {
   }
 }
 
+// Like `evaluate`, but the cell will still have the value once `next` has been evaluated too.
+fn Compiler.evaluate_before(edit self, expression: Expression, next: Expression) -> Cell {
+  if next.has_call() { @snapshot(expression) } else { @evaluate(expression) }
+}
+
 // Returns a new cell that has the value.
 fn Compiler.snapshot(edit self, expression: Expression) -> Cell {
   cell = @new_cell()
@@ -158,6 +228,15 @@ fn Compiler.evaluate_into(edit self, to: Cell, expression: Expression) {
       (left, right) = @operands(operands)
       @emit(:calculate(operation, to, left, right), expression.span)
     }
+    :call(name, arguments) => {
+      function = @function(name)
+      if not function.has_result {
+        fail name.mistake("{name.text} doesn't always return a number")
+      }
+
+      @call(function, name, arguments, expression.span)
+      @emit(:move(to, function.result), expression.span)
+    }
     :chain(first, links) => @chain_into(to, first, links)
     :compare(_, _) | :opposite(_) | :all_of(_) | :any_of(_) =>
       fail expression.span.mistake("expected a number, but this is a condition")
@@ -165,7 +244,7 @@ fn Compiler.evaluate_into(edit self, to: Cell, expression: Expression) {
 }
 
 fn Compiler.chain_into(edit self, to: Cell, first: Expression, links: [Link]) {
-  var left = @evaluate(first)
+  var left = @evaluate_before(first, links[0].operand)
   for position, link in links {
     right = @evaluate(link.operand)
     partial = if position == links.size - 1 { to } else { @new_cell() }
@@ -176,9 +255,11 @@ fn Compiler.chain_into(edit self, to: Cell, first: Expression, links: [Link]) {
 
 // Evaluates up to two operands, and stands a zero in for each that's missing.
 fn Compiler.operands(edit self, operands: [Expression]) -> (Cell, Cell) {
-  var cells = [@constant(0.0); 2]
-  for position, operand in operands { cells[position] = @evaluate(operand) }
-  (cells[0], cells[1])
+  match operands {
+    [] => (@constant(0.0), @constant(0.0))
+    [only] => (@evaluate(only), @constant(0.0))
+    [left, right, ..] => (@evaluate_before(left, right), @evaluate(right))
+  }
 }
 
 fn Compiler.bind(edit self, name: Name, binding: Binding) {
@@ -196,8 +277,14 @@ fn Compiler.look_up(self, name: Name) -> Binding {
 }
 
 fn Compiler.variable(self, name: Name) -> Cell {
-  :variable(cell) = @look_up(name)
+  :variable(cell) = @look_up(name) else fail name.mistake("{name.text} isn't a variable")
   cell
+}
+
+fn Compiler.function(self, name: Name) -> Function {
+  if @enclosing?.name == name.text { fail name.mistake("a function can't call itself") }
+  :function(function) = @look_up(name) else fail name.mistake("{name.text} isn't a function")
+  function
 }
 
 fn Compiler.constant(edit self, value: F64) -> Cell {
@@ -231,5 +318,5 @@ fn Compiler.resolve_labels(edit self) {
 
 fn Compiler.emit(edit self, instruction: Instruction, span: Span) {
   @instructions.push(instruction)
-  @sites.push(Site { span })
+  @sites.push(Site { span, function: @enclosing?.name })
 }

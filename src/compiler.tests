@@ -54,3 +54,34 @@ expect values("break") == "break belongs in a loop"
 expect values(`for i in 0..1 {} output i`) == "i hasn't been declared"
 expect values(`if 1 {}`) == "expected a condition, such as `x > 0`, but this is a number"
 expect values("output 1 + (2 < 3)") == "expected a number, but this is a condition"
+
+const minus = `fn minus(a, b) { return a - b } `
+const bump = `let g = 1 fn bump() { g = g * 10 return 0 } `
+
+expect values(minus + "output minus(9, minus(5, 1)), minus(minus(5, 1), 9)") == "5 -5"
+expect values(minus + "output minus(5, 1) * minus(3, 1), minus(minus(9, 1), minus(3, 1))") == "8 6"
+expect values(`fn f(x) { x = x + 1 return x } let x = 1 output f(x), x`) == "2 1"
+expect values(`fn f(x) { if x > 0 { return } output x } f(1) f(-1)`) == "-1"
+expect values(`fn f(x) { if x > 0 { return 1 } else { return 2 } } output f(1), f(0)`) == "1 2"
+expect values(`fn f() { for i in 3..9 { return i } return 0 } output f()`) == "3"
+
+// Operands are read from left to right, even if a later one changes an earlier.
+expect values(bump + "output g + bump() + g, max(g, bump())") == "11 10"
+expect values(bump + minus + "output minus(g, bump())") == "1"
+expect values(bump + `if g < bump() + 2 { output g }`) == "10"
+
+expect values(`fn f() { f() }`) == "a function can't call itself"
+expect values(`fn f() { g() } fn g() {}`) == "g hasn't been declared"
+expect values(`fn f(x) { if x > 0 { return 1 } } output f(1)`) == "f doesn't always return a number"
+
+expect values(`fn f(x) { if x > 0 { return } return 1 } output f(1)`)
+  == "f doesn't always return a number"
+
+expect values(`if 0 < 1 { fn f() {} }`) == "a function belongs at the top level"
+expect values(`fn f(a, a) {}`) == "a is already declared"
+expect values(`fn exp(x) {}`) == "exp is built in"
+expect values("sqrt(4)") == "the result of sqrt isn't used"
+expect values("return 1") == "return belongs in a function"
+expect values(minus + "minus(1)") == "minus takes 2 arguments, not 1"
+expect values(minus + "output minus") == "minus isn't a variable"
+expect values("let x = 1 x()") == "x isn't a function"

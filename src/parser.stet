@@ -36,8 +36,19 @@ fn Parser.statement(edit self) -> Statement {
   if @eat("while") { return :repeat(@arm()) }
   if @eat("for") { return :count(@range(), @block()) }
   if @eat("break") { return :leave_loop(@span_from(start, start)) }
+  if @eat("fn") { return @definition() }
+  if @eat("return") {
+    value = if @is_at("}") { none } else { some(@expression()) }
+    return :leave_function(value, @span_from(start, start))
+  }
+
   if @peek().kind is not :name { fail @expected("a statement") }
   name = @name()
+  if @is_at("(") {
+    :call(_, arguments) = @call(name) else fail name.mistake("the result of {name.text} isn't used")
+    return :perform(name, arguments, @span_from(start, start))
+  }
+
   @demand("=")
   :assign(name, @expression())
 }
@@ -47,6 +58,19 @@ fn Parser.block(edit self) -> Block {
   var statements = List<Statement>()
   while not @eat("}") { statements.push(@statement()) }
   statements
+}
+
+fn Parser.definition(edit self) -> Statement {
+  name = @name()
+  if is_built_in(name.text) { fail name.mistake("{name.text} is built in") }
+  @demand("(")
+  var parameters = List<Name>()
+  while not @eat(")") {
+    if not parameters.is_empty() { @demand(",") }
+    parameters.push(@name())
+  }
+
+  :define(name, parameters, @block())
 }
 
 fn Parser.choice(edit self) -> Statement {
@@ -177,10 +201,13 @@ fn Parser.call(edit self, name: Name) -> Form {
     return :compare(comparison, arguments)
   }
 
-  operation = operation_written(name.text, :function)
-    else fail name.mistake("there's no function named {name.text}")
+  operation = operation_written(name.text, :function) else return :call(name, arguments)
   name.check_arity(operation.arity, arguments.size)
   :apply(operation, arguments)
+}
+
+fn is_built_in(name: Str) -> Bool {
+  operation_written(name, :function) is not none or comparison_written(name, :function) is not none
 }
 
 fn operation_written(symbol: Str, notation: Notation) -> Operation? {

@@ -3,7 +3,7 @@ import ./code { Code }
 import ./place { Address }
 import ./syntax { Span }
 
-pub data Site { span: Span }
+pub data Site { span: Span, function: Text? }
 
 // There's a site for each instruction.
 pub data Program { code: Code, sites: List<Site>, source: Text }

@@ -14,6 +14,7 @@ pub type Form =
   | number(F64)
   | variable(Name)
   | apply(Operation, List<Expression>)
+  | call(Name, List<Expression>)
   // `a + b - c`, from left to right. It's flat so that a long sum doesn't make a deep tree.
   | chain(Expression, List<Link>)
   // The rest are conditions, which only a branch can use.
@@ -35,11 +36,36 @@ pub type Statement =
   | repeat(Arm)
   | count(Range, Block)
   | leave_loop(Span)
+  | define(name: Name, parameters: List<Name>, body: Block)
+  | perform(name: Name, arguments: List<Expression>, span: Span)
+  | leave_function(Expression?, Span)
 
 pub data Arm { condition: Expression, body: Block }
 
 // `counter in first..limit`
 pub data Range { counter: Name, first: Expression, limit: Expression, span: Span }
+
+// Whether it calls one of the simulation's own functions, which could change any global.
+pub fn Expression.has_call(self) -> Bool {
+  match @form {
+    :number(_) | :variable(_) => false
+    :call(_, _) => true
+    :chain(first, links) => first.has_call() or links.any(link => link.operand.has_call())
+    :opposite(inner) => inner.has_call()
+    :apply(_, parts) | :compare(_, parts) | :all_of(parts) | :any_of(parts) =>
+      parts.any(part => part.has_call())
+  }
+}
+
+// Whether the end of the block is out of reach, judging by its `if`s and `return`s alone.
+pub fn always_returns(block: [Statement]) -> Bool {
+  block.any(statement => match statement {
+    :leave_function(_, _) => true
+    :choose(arms, otherwise) =>
+      arms.all(arm => always_returns(arm.body)) and always_returns(otherwise)
+    else => false
+  })
+}
 
 pub fn Span.mistake(self, message: Str) -> Mistake { Mistake { message, at: @at } }
 
