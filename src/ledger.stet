@@ -1,0 +1,75 @@
+// Groups the bad outputs by the operation, callers and operands that they came from.
+import ./place { Address, Place }
+import ./tracker { Event, Origin }
+
+// An output statement, and the index if it printed an array's element.
+pub data OutputName { site: Address, index: Int? }
+
+// How many times each output was bad.
+pub type Counts = Map<OutputName, Int>
+
+// Outputs whose origins differ only in their steps. `earliest` is the oldest of those origins.
+pub data Group { earliest: Origin, outputs: Counts = Map() }
+
+// The outputs that came from one operation with one list of callers. `ungrouped` has those that
+// there was no room to group by their operands.
+pub data Family { groups: Map<Origin, Group> = Map(), ungrouped: Counts = Map() }
+
+pub type Ledger {
+  max_groups: Int?,
+  families: Map<Place, Family> = Map(),
+  pub readonly output_count: Int = 0,
+  pub readonly bad_count: Int = 0,
+}
+
+// With `max_groups`, each family keeps only that many of its earliest groups, so the ledger doesn't
+// grow with the length of the run.
+pub fn Ledger.new(max_groups: Int?) -> Ledger { Ledger { max_groups } }
+
+// An ordinary output has no origin.
+pub fn Ledger.add(edit self, name: OutputName, origin: Origin?) {
+  @output_count += 1
+  bad = origin else return
+  @bad_count += 1
+
+  edit family = @families.get_or_insert_by(bad.birth.place, () => Family {})
+  edit group = family.groups.get_or_insert_by(undated(bad), () => Group { earliest: bad })
+  if bad.birth.step < group.earliest.birth.step { group.earliest = bad }
+  group.outputs.increment(name)
+  if @max_groups is some(limit) and family.groups.size > limit { family.dissolve_latest() }
+}
+
+// Returns the families in the order of their first births.
+pub fn Ledger.oldest_first(self) -> List<read Family> {
+  var families = List<read Family>()
+  for _, family in @families { families.push(family) }
+  families.sort_by(family => family.first_step())
+  families
+}
+
+pub fn Family.oldest_first(self) -> List<read Group> {
+  var groups = List<read Group>()
+  for _, group in @groups { groups.push(group) }
+  groups.sort_by(group => group.earliest.birth.step)
+  groups
+}
+
+fn Family.first_step(self) -> Int {
+  @groups.map((_, group) => group.earliest.birth.step).min() else panic("a family has a group")
+}
+
+fn Family.dissolve_latest(edit self) {
+  origins = @groups.map((_, group) => group.earliest)
+  latest = origins.max_by(origin => origin.birth.step) else panic("the family is too large")
+  group = @groups.swap_remove(undated(latest)) else panic("a group's key is its origin")
+  for name, count in group.outputs { @ungrouped.get_or_insert(name, 0) += count }
+}
+
+// Returns what the origins in one group have in common.
+pub fn undated(origin: Origin) -> Origin {
+  Origin {
+    birth: Event { ..origin.birth, step: 0 },
+    left_cause: origin.left_cause.map(cause => Event { ..cause, step: 0 }),
+    right_cause: origin.right_cause.map(cause => Event { ..cause, step: 0 }),
+  }
+}

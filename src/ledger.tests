@@ -1,0 +1,51 @@
+type Few = u8 where it < 3
+
+fn origin_at(step: Int, operand: u64, site: Address = 0, chain: Size = 0) -> Origin {
+  birth = Event { operation: :log, left: operand, right: 0, place: Place { site, chain }, step }
+  Origin { birth, left_cause: none, right_cause: none }
+}
+
+// Returns each group's step and its number of outputs.
+fn summary(ledger: Ledger) -> List<List<(Int, Int)>> {
+  ledger.oldest_first().map(family => family.oldest_first()
+    .map(group => { (group.earliest.birth.step, group.outputs.values().sum()) }))
+}
+
+const any_name = OutputName { site: 9, index: none }
+
+test "outputs are grouped by operation, callers and operands, with the oldest first" {
+  var ledger = Ledger.new(none)
+  ledger.add(any_name, origin_at(50, 1, site: 1))
+  ledger.add(any_name, origin_at(40, 1, chain: 1))
+  ledger.add(any_name, origin_at(30, 1))
+  ledger.add(any_name, origin_at(20, 2))
+  ledger.add(any_name, origin_at(10, 1))
+  ledger.add(any_name, none)
+  expect summary(ledger) == [[(10, 2), (20, 1)], [(40, 1)], [(50, 1)]]
+  expect ledger.output_count == 6 and ledger.bad_count == 5
+}
+
+test "infinite operands differ if they have different causes" {
+  var ledger = Ledger.new(none)
+  ledger.add(any_name, Origin { ..origin_at(4, 0), left_cause: origin_at(1, 7).birth })
+  ledger.add(any_name, Origin { ..origin_at(5, 0), left_cause: origin_at(2, 7).birth })
+  ledger.add(any_name, Origin { ..origin_at(6, 0), left_cause: origin_at(3, 8).birth })
+  expect summary(ledger) == [[(4, 2), (6, 1)]]
+}
+
+test "a limit loses no output, and keeps the earliest birth" (outputs: List<(u8, Few, Few)>) {
+  var ledger = Ledger.new(2)
+  for (step, operand, site) in outputs {
+    ledger.add(OutputName { site, index: none }, origin_at(step, operand))
+  }
+
+  family = ledger.oldest_first().first() else return
+  expect family.groups.size <= 2
+  expect summary(ledger)[0][0].0 == outputs.map(output => output.0).min()
+  for site in 0..3 {
+    name = OutputName { site: Address(site), index: none }
+    grouped = family.groups.values().sum(group => group.outputs.get(name) else 0)
+    expect grouped + (family.ungrouped.get(name) else 0)
+      == outputs.count(output => output.2 == site)
+  }
+}
