@@ -1,17 +1,22 @@
 // birthplace FILE
 //
-// Runs a simulation, and prints its outputs on standard output.
+// Runs a simulation. Its outputs go to standard output, and the report goes to standard error.
 import cli
 import io
 import scan
 import ./compiler
+import ./report
 import ./session
 
+const found_bad_values: u8 = 1
 const cannot_start: u8 = 2
+
+const groups_per_family = 3
 
 // Runs a simulation, and traces each NaN and infinity back to the operation that created it.
 data Options {
   file: cli.File,  // the simulation
+  all: Bool,       // show every set of operands, and not just the earliest few
 }
 
 Options is cli.Cli { file as "FILE" }
@@ -28,6 +33,8 @@ fn main() -> u8 {
     return cannot_start
   }
 
-  session.run(program, line => Console.print(line))
-  0
+  max_groups = if options.all { none } else { some(groups_per_family) }
+  outcome = session.run(program, max_groups, line => Console.print(line))
+  io.print_error(report.write(options.file.text(), program, outcome).trim_end())
+  if outcome.ledger.bad_count > 0 { found_bad_values } else { 0 }
 }

@@ -7,8 +7,18 @@ fn with_simulation(source: Str, scene: fn()) {
 
 test "a clean run prints its outputs" with scenarios {
   with_simulation("let x = 0.1 output x + 0.2, -0", () => {
-    expect run_command("a.sim")
-      == CommandResult { stdout: "x + 0.2 = 0.30000000000000004\n-0 = -0\n" }
+    expect run_command("a.sim") == CommandResult {
+      stdout: "x + 0.2 = 0.30000000000000004\n-0 = -0\n",
+      stderr: "The simulation finished after 5 steps. Bad outputs: 0 of 2.\n",
+    }
+  })
+}
+
+test "bad outputs exit with 1, and --all shows every group" with scenarios {
+  with_simulation(`for i in 1..6 { output i / 0 }`, () => {
+    (brief, full) = (run_command("a.sim"), run_command("--all a.sim"))
+    expect brief.exit_code == 1 and brief.stdout == "i / 0 = inf\n".repeat(5)
+    expect brief.stderr.count("Origin") == 3 and full.stderr.count("Origin") == 5
   })
 }
 

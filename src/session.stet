@@ -1,11 +1,21 @@
 // Runs a program to its end, and prints its outputs as they come.
-import ./machine { Machine }
+import ./ledger { Ledger, OutputName }
+import ./machine { Machine, Output }
 import ./numeral
+import ./place { Address }
 import ./program { Program }
 
-pub fn run(program: Program, print: fn(Str)) {
-  var machine = Machine.new(program.code)
-  while machine.run(Int.max_value()) is :output(output) {
-    print("{program.excerpt(output.site)} = {numeral.of(output.value.value())}")
+// What's left of a run for the report.
+pub data Outcome { machine: Machine, ledger: Ledger }
+
+pub fn run(program: Program, max_groups: Int?, print: fn(Str)) -> Outcome {
+  var machine = Machine.new(program.code), ledger = Ledger.new(max_groups)
+  var labels = Map<Address, Text>()
+  while machine.run(Int.max_value()) is :output(Output { site, index, value }) {
+    label = labels.get_or_insert_by(site, () => program.excerpt(site))
+    print("{label} = {numeral.of(value.value())}")
+    ledger.add(OutputName { site, index }, machine.tracker.origin(value))
   }
+
+  Outcome { machine, ledger }
 }
