@@ -36,5 +36,5 @@ fn main() -> u8 {
   max_groups = if options.all { none } else { some(groups_per_family) }
   outcome = session.run(program, max_groups, line => Console.print(line))
   io.print_error(report.write(options.file.text(), program, outcome).trim_end())
-  if outcome.ledger.bad_count > 0 { found_bad_values } else { 0 }
+  if outcome.found_bad_values() { found_bad_values } else { 0 }
 }

@@ -22,6 +22,19 @@ test "bad outputs exit with 1, and --all shows every group" with scenarios {
   })
 }
 
+test "with ordinary outputs, a swallowed NaN exits with 1, and an infinity with 0" with scenarios {
+  (source, exit_code, heading) = each(
+    (`if nan > 0 { output 1 }`, 1, "== Branches decided by a NaN =="),
+    (`output max(nan, 0)`, 1, "== NaNs that vanished =="),
+    (`output exp(-inf)`, 0, "== Infinities that decided a branch or vanished =="),
+  )
+
+  with_simulation(source, () => {
+    run = run_command("a.sim")
+    expect run.exit_code == exit_code and run.stderr.contains(heading)
+  })
+}
+
 test "a mistake is shown with its position, and nothing runs" with scenarios {
   with_simulation("output 1\noutput  y", () => {
     expect run_command("a.sim")

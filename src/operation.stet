@@ -53,16 +53,16 @@ pub fn Operation.apply(self, left: F64, right: F64) -> F64 {
   }
 }
 
-// What a branch can ask. The last two look only at their left operand.
-pub table Comparison | symbol: Str | notation: Notation {
-  less               | "<"         | :infix
-  at_most            | "<="        | :infix
-  greater            | ">"         | :infix
-  at_least           | ">="        | :infix
-  equal              | "=="        | :infix
-  unequal            | "!="        | :infix
-  is_nan             | "isnan"     | :function
-  is_infinite        | "isinf"     | :function
+// What a branch can ask.
+pub table Comparison | symbol: Str | notation: Notation | arity: Int {
+  less               | "<"         | :infix             | 2
+  at_most            | "<="        | :infix             | 2
+  greater            | ">"         | :infix             | 2
+  at_least           | ">="        | :infix             | 2
+  equal              | "=="        | :infix             | 2
+  unequal            | "!="        | :infix             | 2
+  is_nan             | "isnan"     | :function          | 1
+  is_infinite        | "isinf"     | :function          | 1
 }
 
 pub inline fn Comparison.holds(self, left: F64, right: F64) -> Bool {

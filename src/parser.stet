@@ -197,7 +197,7 @@ fn Parser.call(edit self, name: Name) -> Form {
   arguments = if @is_at(")") { List<Expression>() } else { @expressions() }
   @demand(")")
   if comparison_written(name.text, :function) is some(comparison) {
-    name.check_arity(1, arguments.size)
+    name.check_arity(comparison.arity, arguments.size)
     return :compare(comparison, arguments)
   }
 

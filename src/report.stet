@@ -2,13 +2,20 @@
 import scan { LineIndex }
 import ./ledger { Counts, Family }
 import ./numeral
-import ./operation { Notation }
+import ./operation { Notation, Operation }
 import ./place { Address }
 import ./program { Program }
 import ./session { Outcome }
-import ./tracker { Event, Origin }
+import ./tracker { Event, Origin, Swallow, Tally }
 
 const max_excerpt_bytes = 72
+
+// The sections about swallowed values, most serious first.
+table Section  | title: Str {
+  nan_branches | "Branches decided by a NaN"
+  lost_nans    | "NaNs that vanished"
+  infinities   | "Infinities that decided a branch or vanished"
+}
 
 type Writer {
   file: Str,
@@ -25,6 +32,7 @@ pub fn write(file: Str, program: Program, outcome: Outcome) -> Text {
   families = outcome.ledger.oldest_first()
   if not families.is_empty() { writer.heading("Bad outputs, oldest origin first") }
   for family in families { writer.family(family) }
+  for section in Section.all { writer.section(section) }
   writer.text
 }
 
@@ -51,6 +59,45 @@ fn Writer.family(edit self, family: Family) {
   }
 }
 
+fn section_of(swallow: Swallow) -> Section {
+  if not swallow.is_nan { return :infinities }
+  match swallow.effect {
+    :decided(_, _) => :nan_branches
+    :vanished(_) => :lost_nans
+  }
+}
+
+// This is never shortened, since a branch that a NaN decided must always be reported.
+fn Writer.section(edit self, section: Section) {
+  swallows =
+    @outcome.machine.tracker.swallows.entry_list().filter(entry => section_of(entry.key) == section)
+  if not swallows.is_empty() { @heading(section.title) }
+  for entry in swallows { @swallow(entry.key, entry.value) }
+}
+
+fn Writer.swallow(edit self, swallow: Swallow, tally: Tally) {
+  what = match swallow.effect {
+    :decided(comparison, holds) => "{formula(comparison.symbol, comparison.notation, comparison.arity, tally.left, tally.right)} was {holds}"
+    :vanished(operation) => calculation(operation, tally.left, tally.right)
+  }
+
+  repeats = if tally.count == 1 { "" } else { " (the first of {tally.count.with_commas()} times)" }
+  @line(0, "")
+  @line(0, "{what}, at step {tally.step.with_commas()}{repeats}")
+  @stack(1, swallow.place.site, @outcome.machine.tracker.callers(swallow.place))
+  @cite(tally.origin)
+}
+
+// Refers to an origin by its number if it has been described already.
+fn Writer.cite(edit self, origin: Origin) {
+  if @origin_numbers.get(ledger.undated(origin)) is some(number) {
+    @line(1, "the value came from origin {number}")
+  } else {
+    @line(1, "the value came from")
+    @origin(2, origin)
+  }
+}
+
 fn Writer.origin(edit self, depth: Size, origin: Origin) {
   number = @origin_numbers.size + 1
   @origin_numbers[ledger.undated(origin)] = number
@@ -61,15 +108,7 @@ fn Writer.origin(edit self, depth: Size, origin: Origin) {
 }
 
 fn Writer.event(edit self, depth: Size, lead: Str, event: Event) {
-  operation = event.operation
-  written = formula(operation.symbol, operation.notation, operation.arity, event.left, event.right)
-  value = operation.apply(F64.from_bits(event.left), F64.from_bits(event.right))
-  what = if operation.notation is :literal {
-    "the program wrote {written}"
-  } else {
-    "{written} gave {numeral.of(value)}"
-  }
-
+  what = calculation(event.operation, event.left, event.right)
   @line(depth, "{lead} {what}, at step {event.step.with_commas()}")
   @stack(depth + 1, event.place.site, @outcome.machine.tracker.callers(event.place))
 }
@@ -106,6 +145,12 @@ fn Writer.outputs(self, counts: Counts) -> Text {
 fn Writer.heading(edit self, title: Str) { @text.add("\n== {title} ==\n") }
 
 fn Writer.line(edit self, depth: Size, line: Str) { @text.add("{"  ".repeat(depth)}{line}\n") }
+
+fn calculation(operation: Operation, left: u64, right: u64) -> Text {
+  written = formula(operation.symbol, operation.notation, operation.arity, left, right)
+  if operation.notation is :literal { return "the program wrote {written}" }
+  "{written} gave {numeral.of(operation.apply(F64.from_bits(left), F64.from_bits(right)))}"
+}
 
 // Writes an operation with its operands' values, which are given as IEEE bits.
 fn formula(symbol: Str, notation: Notation, arity: Int, left: u64, right: u64) -> Text {

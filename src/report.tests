@@ -58,3 +58,53 @@ expect report_of(["output pow(-8, 0.5)"]).contains("Origin 1: pow(-8, 0.5) gave 
 
 expect report_of(["output 1" + " * 1".repeat(99) + " / 0"])
   .contains(": ..." + " * 1".repeat(17) + " / 0\n")
+
+test "swallowed values are reported, though every output is ordinary" {
+  report = report_of([
+    `fn check(x) { if x > 900 { output x } }`,
+    `let heat = sqrt(-1)`,
+    `output 1 / exp(800)`,
+    `output max(heat, 0)`,
+    `for i in 0..2 { check(heat) }`,
+  ])
+
+  expect report == """
+    The simulation finished after 24 steps. Bad outputs: 0 of 2.
+
+    == Branches decided by a NaN ==
+
+    NaN > 900 was false, at step 14 (the first of 2 times)
+      at a.sim:1:20 in check: x > 900
+      called from a.sim:5:17: check(heat)
+      the value came from
+        Origin 1: sqrt(-1) gave NaN, at step 2
+          at a.sim:2:12: sqrt(-1)
+
+    == NaNs that vanished ==
+
+    max(NaN, 0) gave 0, at step 6
+      at a.sim:4:8: max(heat, 0)
+      the value came from origin 1
+
+    == Infinities that decided a branch or vanished ==
+
+    1 / inf gave 0, at step 4
+      at a.sim:3:10: 1 / exp(800)
+      the value came from
+        Origin 2: exp(800) gave inf, at step 3
+          at a.sim:3:12: exp(800)
+    """
+}
+
+test "every kind of branch is reported when a NaN decides it" {
+  (source, line) = each(
+    (`while not nan == nan { break }`, "NaN == NaN was false"),
+    (`if 0 > 1 or 1 <= nan {}`, "1 <= NaN was false"),
+    (`if 0 > 1 {} else if nan != inf {}`, "NaN != inf was true"),
+    (`if isnan(nan) {}`, "isnan(NaN) was true"),
+    (`for i in 0..nan {}`, "0 < NaN was false"),
+    (`for i in nan..9 {}`, "NaN < 9 was false"),
+  )
+
+  expect report_of([source]).contains("== Branches decided by a NaN ==\n\n{line}, at step")
+}

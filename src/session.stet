@@ -8,6 +8,11 @@ import ./program { Program }
 // What's left of a run for the report.
 pub data Outcome { machine: Machine, ledger: Ledger }
 
+// An infinity that was swallowed doesn't count, since it still gave a meaningful answer.
+pub fn Outcome.found_bad_values(self) -> Bool {
+  @ledger.bad_count > 0 or @machine.tracker.swallows.any((swallow, _) => swallow.is_nan)
+}
+
 pub fn run(program: Program, max_groups: Int?, print: fn(Str)) -> Outcome {
   var machine = Machine.new(program.code), ledger = Ledger.new(max_groups)
   var labels = Map<Address, Text>()
