@@ -1,13 +1,13 @@
 // Turns a simulation's text into the machine's instructions. It never folds or reorders
 // arithmetic, so each operation runs, and can be blamed, just as it was written.
-import ./code { Cell, Code, Instruction }
+import ./code { Array, Cell, Code, Instruction }
 import ./parser
 import ./place { Address }
 import ./program { Program, Site }
 import ./syntax { Arm, Expression, Link, Name, Range, Span, Statement }
 import ./word { Word }
 
-type Binding = variable(Cell) | function(Function)
+type Binding = variable(Cell) | array(Array) | function(Function)
 
 // `has_result` says that every way out of it returns a number.
 data Function { name: Text, entry: Label, parameters: List<Cell>, result: Cell, has_result: Bool }
@@ -19,6 +19,7 @@ type Compiler {
   instructions: List<Instruction> = [],
   sites: List<Site> = [],
   cells: List<Word> = [],
+  array_count: Size = 0,
   constants: Map<u64, Cell> = Map(),
   scopes: List<Map<Text, Binding>> = [],
   labels: List<Address?> = [],
@@ -31,7 +32,12 @@ pub fn compile(source: Str) -> Program {
   compiler.block(parser.parse(source))
   compiler.emit(:halt, Span { start: source.size, at: source.size, end: source.size })
   compiler.resolve_labels()
-  code = Code { instructions: compiler.instructions, cells: compiler.cells, array_count: 0 }
+  code = Code {
+    instructions: compiler.instructions,
+    cells: compiler.cells,
+    array_count: compiler.array_count,
+  }
+
   Program { code, sites: compiler.sites, source }
 }
 
@@ -45,7 +51,10 @@ fn Compiler.statement(edit self, statement: Statement) {
   match statement {
     :declare(name, value) => @bind(name, :variable(@snapshot(value)))
     :assign(name, value) => @evaluate_into(@variable(name), value)
-    :output(values) => for value in values { @emit(:output(@evaluate(value)), value.span) }
+    :declare_array(name, size, span) => @declare_array(name, size, span)
+    :store(name, index, value, span) =>
+      @emit(:store(@array(name), @evaluate_before(index, value), @evaluate(value)), span)
+    :output(values) => for value in values { @output(value) }
     :choose(arms, otherwise) => @choose(arms, otherwise)
     :repeat(arm) => @repeat(arm)
     :count(range, body) => @count(range, body)
@@ -57,6 +66,22 @@ fn Compiler.statement(edit self, statement: Statement) {
     :perform(name, arguments, span) => @call(@function(name), name, arguments, span)
     :leave_function(value, span) => @leave_function(value, span)
   }
+}
+
+fn Compiler.declare_array(edit self, name: Name, size: Expression, span: Span) {
+  if @scopes.size > 1 { fail name.mistake("an array belongs at the top level") }
+  array = Array(@array_count)
+  @array_count += 1
+  @emit(:allocate(array, @evaluate(size)), span)
+  @bind(name, :array(array))
+}
+
+// An output is named by its span. For an element that's just the array, and the run adds the index.
+fn Compiler.output(edit self, value: Expression) {
+  :element(name, index) = value.form else return @emit(:output(@evaluate(value)), value.span)
+  (position, loaded) = (@evaluate(index), @new_cell())
+  @emit(:load(loaded, @array(name), position), value.span)
+  @emit(:output_element(loaded, position), name.span)
 }
 
 // The name is bound only after the body, which is what rules out recursion.
@@ -224,6 +249,7 @@ fn Compiler.snapshot(edit self, expression: Expression) -> Cell {
 fn Compiler.evaluate_into(edit self, to: Cell, expression: Expression) {
   match expression.form {
     :number(_) | :variable(_) => @emit(:move(to, @evaluate(expression)), expression.span)
+    :element(name, index) => @emit(:load(to, @array(name), @evaluate(index)), expression.span)
     :apply(operation, operands) => {
       (left, right) = @operands(operands)
       @emit(:calculate(operation, to, left, right), expression.span)
@@ -279,6 +305,11 @@ fn Compiler.look_up(self, name: Name) -> Binding {
 fn Compiler.variable(self, name: Name) -> Cell {
   :variable(cell) = @look_up(name) else fail name.mistake("{name.text} isn't a variable")
   cell
+}
+
+fn Compiler.array(self, name: Name) -> Array {
+  :array(array) = @look_up(name) else fail name.mistake("{name.text} isn't an array")
+  array
 }
 
 fn Compiler.function(self, name: Name) -> Function {

@@ -85,3 +85,11 @@ expect values("return 1") == "return belongs in a function"
 expect values(minus + "minus(1)") == "minus takes 2 arguments, not 1"
 expect values(minus + "output minus") == "minus isn't a variable"
 expect values("let x = 1 x()") == "x isn't a function"
+
+expect values("array a[1 + 2] array b[3] a[2] = 1 b[a[2]] = 7 output a[1], b[1], 1 + b[a[2]]")
+  == "0 7 8"
+
+expect values(bump + "array a[11] a[g] = bump() + 5 output a[1], a[10]") == "5 0"
+expect values(bump + "array a[1] output g + a[bump()]") == "1"
+expect values(`fn f() { array a[1] }`) == "an array belongs at the top level"
+expect values("let x = 1 output x[0]") == "x isn't an array"

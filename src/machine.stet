@@ -4,7 +4,7 @@ import ./place { Address, Here }
 import ./tracker { Tracker }
 import ./word { Word }
 
-const max_array_size = 1 << 32
+pub const max_array_size = 1 << 32
 
 pub data Output { site: Address, index: Int?, value: Word }
 

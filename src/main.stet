@@ -10,13 +10,14 @@ import ./session
 
 const found_bad_values: u8 = 1
 const cannot_start: u8 = 2
+const ended_early: u8 = 3
 
 const groups_per_family = 3
 
 // Runs a simulation, and traces each NaN and infinity back to the operation that created it.
 data Options {
   file: cli.File,  // the simulation
-  all: Bool,       // show every set of operands, and not just the earliest few
+  all: Bool,       // list every set of operands and every output that it reached
 }
 
 Options is cli.Cli { file as "FILE" }
@@ -35,6 +36,7 @@ fn main() -> u8 {
 
   max_groups = if options.all { none } else { some(groups_per_family) }
   outcome = session.run(program, max_groups, line => Console.print(line))
-  io.print_error(report.write(options.file.text(), program, outcome).trim_end())
+  io.print_error(report.write(options.file.text(), program, outcome, options.all).trim_end())
+  if outcome.ending is not :finished { return ended_early }
   if outcome.found_bad_values() { found_bad_values } else { 0 }
 }

@@ -35,6 +35,14 @@ test "with ordinary outputs, a swallowed NaN exits with 1, and an infinity with 
   })
 }
 
+test "a fault exits with 3, after the outputs so far" with scenarios {
+  with_simulation(`array c[2] c[1] = 5 for i in 0..3 { output c[i] }`, () => {
+    run = run_command("a.sim")
+    expect run.exit_code == 3 and run.stdout == "c[0] = 0\nc[1] = 5\n"
+    expect run.stderr.contains("\n2 isn't an index of an array with 2 elements\n")
+  })
+}
+
 test "a mistake is shown with its position, and nothing runs" with scenarios {
   with_simulation("output 1\noutput  y", () => {
     expect run_command("a.sim")

@@ -31,6 +31,10 @@ fn Parser.statement(edit self) -> Statement {
     return :declare(name, @expression())
   }
 
+  if @eat("array") {
+    return :declare_array(@name(), @subscript(), @span_from(start, start))
+  }
+
   if @eat("output") { return :output(@expressions()) }
   if @eat("if") { return @choice() }
   if @eat("while") { return :repeat(@arm()) }
@@ -49,8 +53,15 @@ fn Parser.statement(edit self) -> Statement {
     return :perform(name, arguments, @span_from(start, start))
   }
 
+  index = if @is_at("[") { some(@subscript()) } else { none }
+  target = @span_from(start, start)
   @demand("=")
-  :assign(name, @expression())
+  value = @expression()
+  if take index is some(position) {
+    :store(name, position, value, target)
+  } else {
+    :assign(name, value)
+  }
 }
 
 fn Parser.block(edit self) -> Block {
@@ -189,7 +200,15 @@ fn Parser.term(edit self) -> Form {
 
   if @peek().kind is not :name { fail @expected("a value") }
   name = @name()
-  if @is_at("(") { @call(name) } else { :variable(name) }
+  if @is_at("(") { return @call(name) }
+  if @is_at("[") { :element(name, @subscript()) } else { :variable(name) }
+}
+
+fn Parser.subscript(edit self) -> Expression {
+  @demand("[")
+  index = @expression()
+  @demand("]")
+  index
 }
 
 fn Parser.call(edit self, name: Name) -> Form {

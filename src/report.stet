@@ -1,6 +1,7 @@
 // Explains a run to the person who started it.
 import scan { LineIndex }
 import ./ledger { Counts, Family }
+import ./machine { Fault }
 import ./numeral
 import ./operation { Notation, Operation }
 import ./place { Address }
@@ -9,6 +10,7 @@ import ./session { Outcome }
 import ./tracker { Event, Origin, Swallow, Tally }
 
 const max_excerpt_bytes = 72
+const brief_name_count = 12
 
 // The sections about swallowed values, most serious first.
 table Section  | title: Str {
@@ -21,28 +23,46 @@ type Writer {
   file: Str,
   program: read Program,
   outcome: read Outcome,
+  shows_all: Bool,
   lines: LineIndex,
   origin_numbers: Map<Origin, Int> = Map(),
   text: Text = "",
 }
 
-pub fn write(file: Str, program: Program, outcome: Outcome) -> Text {
-  var writer = Writer { file, program, outcome, lines: LineIndex.new(program.source) }
+pub fn write(file: Str, program: Program, outcome: Outcome, shows_all: Bool) -> Text {
+  var writer = Writer { file, program, outcome, shows_all, lines: LineIndex.new(program.source) }
   writer.summary()
   families = outcome.ledger.oldest_first()
   if not families.is_empty() { writer.heading("Bad outputs, oldest origin first") }
   for family in families { writer.family(family) }
   for section in Section.all { writer.section(section) }
+  if outcome.ending is :fault(fault) { writer.fault(fault) }
   writer.text
 }
 
 fn Writer.summary(edit self) {
+  ended = match @outcome.ending {
+    :finished => "finished"
+    :fault(_) => "failed"
+  }
+
   steps = counted(@outcome.machine.steps, "step")
-  (bad, all) = (@outcome.ledger.bad_count, @outcome.ledger.output_count)
-  @line(
-    0,
-    "The simulation finished after {steps}. Bad outputs: {bad.with_commas()} of {all.with_commas()}.",
-  )
+  share =
+    "{@outcome.ledger.bad_count.with_commas()} of {@outcome.ledger.output_count.with_commas()}"
+  @line(0, "The simulation {ended} after {steps}. Bad outputs: {share}.")
+}
+
+fn Writer.fault(edit self, fault: Fault) {
+  value = numeral.of(fault.value.value())
+  @heading("Why it failed")
+  @line(0, "")
+  @line(0, match fault.misuse {
+    :bad_size => "{value} can't be an array's size, which is a whole number from 0 to {machine.max_array_size.with_commas()}"
+    :bad_index(size) => "{value} isn't an index of an array with {counted(size, "element")}"
+  })
+
+  @stack(1, fault.site, fault.callers)
+  if @outcome.machine.tracker.origin(fault.value) is some(origin) { @cite(origin) }
 }
 
 fn Writer.family(edit self, family: Family) {
@@ -132,14 +152,42 @@ fn Writer.excerpt(self, site: Address) -> Text {
 }
 
 fn Writer.outputs(self, counts: Counts) -> Text {
-  var names = List<Text>(), seen = Set<Text>()
+  var labels = Map<Address, Text>(), scalars = Set<Text>(), arrays = Map<Text, List<Int>>()
   for name in counts.keys().sorted_by(name => name.site) {
-    label = @excerpt(name.site)
-    if not seen.has(label) { names.push(label) }
-    seen.add(label)
+    label = labels.get_or_insert_by(name.site, () => @excerpt(name.site))
+    if name.index is some(index) {
+      arrays.get_or_insert(label, []).push(index)
+    } else {
+      scalars.add(label)
+    }
   }
 
-  "{counted(counts.values().sum(), "output")}: {names.join(", ")}"
+  var names = scalars.keys()
+  for array, indexes in arrays {
+    for (first, last) in runs(indexes) {
+      names.push(
+        if first == last { "{array}[{first}]" } else { "{array}[{first}] to {array}[{last}]" }
+      )
+    }
+  }
+
+  shown = if @shows_all { names.size } else { min(names.size, brief_name_count) }
+  rest = if shown < names.size { " and others (--all lists them)" } else { "" }
+  "{counted(counts.values().sum(), "output")}: {names[..shown].join(", ")}{rest}"
+}
+
+// Returns the first and last of each stretch of consecutive numbers, in order.
+fn runs(numbers: [Int]) -> List<(Int, Int)> {
+  var found = List<(Int, Int)>()
+  for number in numbers.sorted() {
+    if edit found.last() is some(run) and number <= run.1 + 1 {
+      run.1 = number
+    } else {
+      found.push((number, number))
+    }
+  }
+
+  found
 }
 
 fn Writer.heading(edit self, title: Str) { @text.add("\n== {title} ==\n") }

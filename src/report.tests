@@ -2,7 +2,8 @@ import ./compiler
 
 fn report_of(lines: [Str], max_groups: Int? = none) -> Text {
   program = compiler.compile(lines.join("\n"))
-  write("a.sim", program, session.run(program, max_groups, _ => {})).trim_end()
+  write("a.sim", program, session.run(program, max_groups, _ => {}), shows_all: max_groups is none)
+    .trim_end()
 }
 
 test "a NaN is traced through its infinities, with the callers of each" {
@@ -108,3 +109,35 @@ test "every kind of branch is reported when a NaN decides it" {
 
   expect report_of([source]).contains("== Branches decided by a NaN ==\n\n{line}, at step")
 }
+
+test "elements are listed in stretches" {
+  report = report_of([
+    `array c[9] let x = nan`,
+    `for i in 0..9 { if i != 3 and i != 5 { c[i] = x } }`,
+    `for i in 0..9 { output c[8 - i] } output c[1], x`,
+  ])
+
+  expect report.ends_with("it reached 9 outputs: x, c[0] to c[2], c[4], c[6] to c[8]")
+}
+
+test "a long list of outputs is cut short unless all are asked for" {
+  source = `array c[40] for i in 0..20 { c[2 * i] = nan output c[2 * i] }`
+  expect report_of([source], max_groups: 3).ends_with("c[22] and others (--all lists them)")
+  expect report_of([source]).ends_with("c[36], c[38]")
+}
+
+test "a NaN that's used as an index is traced, and earlier branches are still reported" {
+  report =
+    report_of([`array c[1] let x = 0 / 0`, `fn put(i) { if i < 0 { return } c[i] = 1 }`, `put(x)`])
+  expect report.starts_with("The simulation failed after 7 steps.")
+  expect report.contains("NaN < 0 was false") and report.contains("Origin 1: 0 / 0 gave NaN")
+  expect report.ends_with("""
+    NaN isn't an index of an array with 1 element
+      at a.sim:2:33 in put: c[i]
+      called from a.sim:3:1: put(x)
+      the value came from origin 1
+    """)
+}
+
+expect report_of(["array c[{each("-1", "0.5", "inf", "4294967297")}]"])
+  .contains("can't be an array's size")

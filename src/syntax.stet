@@ -13,6 +13,7 @@ pub data Expression { form: Form, span: Span }
 pub type Form =
   | number(F64)
   | variable(Name)
+  | element(array: Name, index: Expression)
   | apply(Operation, List<Expression>)
   | call(Name, List<Expression>)
   // `a + b - c`, from left to right. It's flat so that a long sum doesn't make a deep tree.
@@ -31,6 +32,8 @@ pub type Block = List<Statement>
 pub type Statement =
   | declare(Name, Expression)
   | assign(Name, Expression)
+  | declare_array(name: Name, size: Expression, span: Span)
+  | store(array: Name, index: Expression, value: Expression, span: Span)
   | output(List<Expression>)
   | choose(arms: List<Arm>, otherwise: Block)
   | repeat(Arm)
@@ -51,7 +54,7 @@ pub fn Expression.has_call(self) -> Bool {
     :number(_) | :variable(_) => false
     :call(_, _) => true
     :chain(first, links) => first.has_call() or links.any(link => link.operand.has_call())
-    :opposite(inner) => inner.has_call()
+    :element(_, inner) | :opposite(inner) => inner.has_call()
     :apply(_, parts) | :compare(_, parts) | :all_of(parts) | :any_of(parts) =>
       parts.any(part => part.has_call())
   }
