@@ -1,23 +1,28 @@
-// birthplace FILE
+// birthplace [--all] [--max-steps N] FILE
 //
 // Runs a simulation. Its outputs go to standard output, and the report goes to standard error.
 import cli
 import io
 import scan
+import sockets
+import tasks
 import ./compiler
+import ./program { Program }
 import ./report
-import ./session
+import ./session { Limits, StepCount }
 
 const found_bad_values: u8 = 1
 const cannot_start: u8 = 2
 const ended_early: u8 = 3
 
 const groups_per_family = 3
+const time_to_report = 10m
 
 // Runs a simulation, and traces each NaN and infinity back to the operation that created it.
 data Options {
-  file: cli.File,  // the simulation
-  all: Bool,       // list every set of operands and every output that it reached
+  file: cli.File,         // the simulation
+  all: Bool,              // list every set of operands and every output that it reached
+  max_steps: StepCount?,  // stop and report after N instructions
 }
 
 Options is cli.Cli { file as "FILE" }
@@ -34,8 +39,23 @@ fn main() -> u8 {
     return cannot_start
   }
 
-  max_groups = if options.all { none } else { some(groups_per_family) }
-  outcome = session.run(program, max_groups, line => Console.print(line))
+  // A NaN can keep a loop going forever, so a run that's stopped has to be reported too.
+  (exit_code, received) = sockets.until_signal(
+    [:int, :term, :hup],
+    time_to_report,
+    () => run_and_report(program, options),
+  )
+  if received is some(signal) { Signals.exit_with_signal(signal) }
+  exit_code
+}
+
+fn run_and_report(program: Program, options: Options) -> u8 {
+  limits = Limits {
+    max_steps: options.max_steps else Int.max_value(),
+    max_groups: if options.all { none } else { some(groups_per_family) },
+  }
+
+  outcome = session.run(program, limits, line => Console.print(line), () => tasks.yield_now())
   io.print_error(report.write(options.file.text(), program, outcome, options.all).trim_end())
   if outcome.ending is not :finished { return ended_early }
   if outcome.found_bad_values() { found_bad_values } else { 0 }

@@ -43,6 +43,16 @@ test "a fault exits with 3, after the outputs so far" with scenarios {
   })
 }
 
+test "a loop that a NaN keeps going is reported at the step limit" with scenarios {
+  with_simulation(`let t = 0 / 0 while not t >= 1 {}`, () => {
+    run = run_command("a.sim --max-steps 70000")
+    expect run.exit_code == 3
+    expect run.stderr.starts_with("The simulation reached its step limit after 70,000 steps.")
+    expect run.stderr.contains("NaN >= 1 was false, at step 3 (the first of 69,998 times)")
+    expect run_command("a.sim --max-steps 0").exit_code == 2
+  })
+}
+
 test "a mistake is shown with its position, and nothing runs" with scenarios {
   with_simulation("output 1\noutput  y", () => {
     expect run_command("a.sim")

@@ -43,6 +43,8 @@ pub fn write(file: Str, program: Program, outcome: Outcome, shows_all: Bool) -> 
 fn Writer.summary(edit self) {
   ended = match @outcome.ending {
     :finished => "finished"
+    :step_limit => "reached its step limit"
+    :interrupted => "was interrupted"
     :fault(_) => "failed"
   }
 

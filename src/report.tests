@@ -2,8 +2,8 @@ import ./compiler
 
 fn report_of(lines: [Str], max_groups: Int? = none) -> Text {
   program = compiler.compile(lines.join("\n"))
-  write("a.sim", program, session.run(program, max_groups, _ => {}), shows_all: max_groups is none)
-    .trim_end()
+  outcome = session.run(program, session.Limits { max_groups }, _ => {}, () => true)
+  write("a.sim", program, outcome, shows_all: max_groups is none).trim_end()
 }
 
 test "a NaN is traced through its infinities, with the callers of each" {
