@@ -38,10 +38,14 @@ pub fn Machine.new(code: Code) -> Machine {
 pub fn Machine.run(edit self, last_step: Int) -> Pause {
   while @steps < last_step {
     if @step() is some(pause) { return pause }
+    if @tracker.is_sweep_due() { @sweep() }
   }
 
   :out_of_steps
 }
+
+// Frees the records of bad values that are gone. It's safe between any two steps.
+pub fn Machine.sweep(edit self) { @tracker.sweep(@cells, @arrays) }
 
 // Runs one instruction.
 fn Machine.step(edit self) -> Pause? {

@@ -52,3 +52,11 @@ test "an index outside the array is a fault" {
   var machine = machine_for([:allocate(0, 2), each(Instruction.load(3, 0, 2), :store(0, 2, 1))])
   expect machine.run(10) is :fault(Fault { misuse: :bad_index(2), site: 1, .. })
 }
+
+test "endless births reuse their records, and an old one survives them" {
+  var machine = machine_for([:calculate(:log, 3, 0, 0), :calculate(:divide, 4, 0, 0), :jump(1)])
+
+  expect machine.run(50_000) is :out_of_steps
+  expect machine.cells[4].record() is some(record) and record < 5000
+  expect machine.tracker.origin(machine.cells[3])?.birth.step == 1
+}

@@ -4,6 +4,9 @@ import ./operation { Comparison, Operation }
 import ./place { Address, Chains, Here, Place }
 import ./word { Record, Word }
 
+const min_births_between_sweeps = 4096
+const words_swept_per_birth = 16
+
 // An operation that made a bad value from operands that weren't bad in that way. So an infinity's
 // operands are ordinary, and a NaN's are ordinary or infinite.
 data Birth { operation: Operation, left: Word, right: Word, place: Place, step: Int }
@@ -26,6 +29,8 @@ pub data Tally { count: Int, left: u64, right: u64, step: Int, origin: Origin }
 
 pub type Tracker {
   births: List<Birth> = [],
+  free: List<Record> = [],  // These are reused, so a record's number says nothing about its age.
+  births_until_sweep: Int = min_births_between_sweeps,
   chains: Chains = Chains.new(),
   pub readonly swallows: Map<Swallow, Tally> = Map(),
 }
@@ -161,8 +166,46 @@ fn Tracker.earlier(self, first: Record?, second: Record?) -> Record? {
 }
 
 fn Tracker.add(edit self, birth: Birth) -> Record {
+  @births_until_sweep -= 1
+  if @free.pop() is some(record) {
+    @births[record] = birth
+    return record
+  }
+
   @births.push(birth)
   @births.size - 1
+}
+
+pub fn Tracker.is_sweep_due(self) -> Bool { @births_until_sweep <= 0 }
+
+// Frees each record that the machine's memory no longer leads to. A word that's kept anywhere else
+// is meaningless afterward, so turn it into an Origin first.
+pub fn Tracker.sweep(edit self, cells: [Word], arrays: [List<Word>]) {
+  var is_live = List.filled(@births.size, false)
+  @mark(cells, edit is_live)
+  for array in arrays { @mark(array, edit is_live) }
+
+  @free.clear()
+  for record, is_kept in is_live {
+    if not is_kept { @free.push(record) }
+  }
+
+  // Waiting longer when there's more to look through keeps the cost for each birth constant.
+  word_count = cells.size + arrays.sum(array => array.size)
+  live_count = @births.size - @free.size
+  @births_until_sweep =
+    max(min_births_between_sweeps, max(live_count, word_count / words_swept_per_birth))
+}
+
+fn Tracker.mark(self, words: [Word], edit is_live: [Bool]) {
+  for word in words {
+    record = word.record() else continue
+    is_live[record] = true
+
+    // These are infinities at worst, whose own operands are ordinary, so the trail ends here.
+    if @births[record].left.record() is some(cause) { is_live[cause] = true }
+    if @births[record].right.record() is some(cause) { is_live[cause] = true }
+  }
 }
 
 // Returns none for an ordinary word.

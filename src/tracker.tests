@@ -100,3 +100,21 @@ test "a bad value that leaves no trace in a result is noted" {
     (:vanished(:divide), false, 1),
   ]
 }
+
+test "a sweep keeps what memory leads to, and frees the rest" {
+  var bench = Bench {}
+  (up, down) = (bench.run(:exp, number(800.0)), bench.run(:log, number(0.0)))
+  in_cell = bench.run(:add, up, down)
+  gone = bench.run(:sqrt, number(-1.0))
+  in_array = bench.run(:sqrt, number(-2.0))
+  before = (bench.origin(in_cell), bench.origin(in_array))
+
+  bench.tracker.sweep([number(1.0), in_cell], [[], [in_array]])
+  young = bench.run(:sqrt, number(-3.0))
+  for _ in 0..9 { _ = bench.run(:nan, word.zero) }
+  expect young.record() == gone.record()
+  expect (bench.origin(in_cell), bench.origin(in_array)) == before
+
+  // The younger NaN now has the lower record number, and still loses.
+  expect bench.run(:add, young, in_array) == in_array
+}
