@@ -1,0 +1,76 @@
+// Compiles and runs invented simulations, and compares all that's found with the model.
+import scan
+import ./compiler
+import ./machine { Machine }
+import ./model { Findings, Story, Swallowed }
+import ./place { Place }
+import ./tracker { Event, Tracker }
+
+fn Program.lines_of(self, tracker: Tracker, place: Place) -> List<Int> {
+  addresses = tracker.callers(place) + [place.site]
+  addresses.map(address => scan.position(@source, @sites[address].span.at).line)
+}
+
+fn Program.story_of(self, tracker: Tracker, event: Event, causes: [Event?] = []) -> Story {
+  Story {
+    lines: @lines_of(tracker, event.place),
+    operands: [event.left, event.right][..event.operation.arity],
+    causes: causes.filter_map(cause => cause.map(birth => @story_of(tracker, birth))),
+  }
+}
+
+// Pauses and sweeps after every `stride` steps, and after each output.
+fn Program.findings(self, stride: Int) -> Findings {
+  var machine = Machine.new(@code), findings = Findings {}
+  loop {
+    match machine.run(machine.steps + stride) {
+      :output(output) => {
+        story = machine.tracker.origin(output.value).map(origin => {
+          @story_of(machine.tracker, origin.birth, [origin.left_cause, origin.right_cause])
+        })
+
+        findings.outputs.push((output.value.value().bits(), story))
+      }
+      :out_of_steps => {}
+      :halted => break
+      :fault(_) => panic("the model's indexes are in range")
+    }
+
+    machine.sweep()
+  }
+
+  for swallow, tally in machine.tracker.swallows {
+    key = Swallowed {
+      lines: @lines_of(machine.tracker, swallow.place),
+      answer: if swallow.effect is :decided(_, answer) { some(answer) } else { none },
+      is_nan: swallow.is_nan,
+      born: @lines_of(machine.tracker, swallow.source),
+    }
+
+    findings.swallows[key] = tally.count
+  }
+
+  findings
+}
+
+fn check_against_model(seed: u64) -> Findings {
+  (source, expected) = model.invent(seed)
+  program = compiler.compile(source)
+  for stride in [1, 1_000_000] { expect program.findings(stride) == expected }
+  expected
+}
+
+test "results, origins and swallows match the model" (seed: u64) { _ = check_against_model(seed) }
+
+test "the invented simulations reach the cases that matter" {
+  runs = List.filled_by(100, seed => check_against_model(u64(seed)))
+  stories = runs.flat_map(run => run.outputs.filter_map(output => output.1))
+  expect stories.any(story => story.causes.size == 2)
+    and stories.any(story => story.lines.size == 3)
+  kinds: List<(Bool?, Bool)> = [(true, true), (false, true), (none, true), (none, false)]
+  for (answer, is_nan) in kinds {
+    expect runs.any(
+      run => run.swallows.any((key, _) => key.answer == answer and key.is_nan == is_nan)
+    )
+  }
+}
