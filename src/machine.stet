@@ -1,6 +1,7 @@
 // Runs a program's instructions.
 import ./code { Array, Cell, Code, Instruction }
 import ./place { Address, Here }
+import ./sprint { Progress }
 import ./tracker { Tracker }
 import ./word { Word }
 
@@ -36,18 +37,25 @@ pub fn Machine.new(code: Code) -> Machine {
 
 // Runs until there's something to tell, or `last_step` steps have been taken since the start.
 pub fn Machine.run(edit self, last_step: Int) -> Pause {
-  while @steps < last_step {
+  loop {
+    @sprint(last_step)
+    if @steps >= last_step { return :out_of_steps }
     if @step() is some(pause) { return pause }
     if @tracker.is_sweep_due() { @sweep() }
   }
+}
 
-  :out_of_steps
+fn Machine.sprint(edit self, last_step: Int) {
+  start = Progress { next: @next, steps_left: last_step - @steps }
+  reached = sprint.run(@instructions, edit @cells, edit @arrays, edit @callers, start)
+  @next = reached.next
+  @steps = last_step - reached.steps_left
 }
 
 // Frees the records of bad values that are gone. It's safe between any two steps.
 pub fn Machine.sweep(edit self) { @tracker.sweep(@cells, @arrays) }
 
-// Runs one instruction.
+// Runs any one instruction, with full tracking.
 fn Machine.step(edit self) -> Pause? {
   site = @next
   @next += 1

@@ -28,7 +28,7 @@ pub table Operation | symbol: Str | notation: Notation | arity: Int {
 
 // Operands that the operation doesn't take are ignored. min and max skip a NaN, as C's fmin and
 // fmax do.
-pub fn Operation.apply(self, left: F64, right: F64) -> F64 {
+pub inline fn Operation.apply(self, left: F64, right: F64) -> F64 {
   match self {
     :add => left + right
     :subtract => left - right

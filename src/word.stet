@@ -7,9 +7,8 @@
 //   bit 50       1 for an infinity, and 0 for a NaN
 //   bits 49..0   the number of the birth record
 //
-// An IEEE infinity has no spare bits, which is why it's dressed as a NaN too. That also lets the
-// machine add, subtract, multiply and divide words without looking at them first, since the host
-// answers NaN whenever either is bad.
+// An IEEE infinity has no spare bits, which is why it's dressed as a NaN too. The host's own test
+// for a NaN then finds both kinds.
 
 const sign_bit: u64 = 0x8000_0000_0000_0000
 const exponent_bits: u64 = 0x7FF0_0000_0000_0000
@@ -21,6 +20,8 @@ pub type Record = Int where 0 <= it < 1 << 50
 
 // The bits stay in an integer, because an F64 forgets a NaN's spare bits.
 pub type Word { bits: u64 }
+  // No word is a bare infinity, which would have nowhere to keep its record.
+  claim is_finite(@bits) or (@bits & quiet_nan) == quiet_nan
 
 pub const zero = Word { bits: 0 }
 
@@ -29,7 +30,8 @@ pub inline fn Word.ordinary(value: F64) -> Word? {
   claim (result is not none) == value.is_finite()
   claim if result is some(word) { word.is_ordinary() and identical(word.value(), value) }
 
-  if value.is_finite() { Word { bits: value.bits() } } else { none }
+  bits = value.bits()
+  if is_finite(bits) { Word { bits } } else { none }
 }
 
 pub fn Word.bad(value: F64, record: Record) -> Word {
@@ -48,7 +50,9 @@ pub fn Word.bad(value: F64, record: Record) -> Word {
   Word { bits: quiet_nan | kind | u64(record) }
 }
 
-pub inline fn Word.is_ordinary(self) -> Bool { (@bits & exponent_bits) != exponent_bits }
+pub inline fn Word.is_ordinary(self) -> Bool { is_finite(@bits) }
+
+inline fn is_finite(bits: u64) -> Bool { (bits & exponent_bits) != exponent_bits }
 
 pub fn Word.is_nan(self) -> Bool {
   claim result == @value().is_nan()
@@ -83,7 +87,6 @@ pub inline fn Word.value_or_nan(self) -> F64 { F64.from_bits(@bits) }
 // Returns the value as an index or a size, if it's one of 0, 1, 2… and less than the limit.
 pub inline fn Word.whole_below(self, limit: Size) -> Size? {
   value = @value_or_nan()
-  if not 0.0 <= value < F64(limit) { return none }
-  whole = Int(value)
-  if F64(whole) == value { whole } else { none }
+  whole = try value.to_int()
+  if 0 <= whole < limit and F64(whole) == value { whole } else { none }
 }

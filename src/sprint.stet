@@ -1,0 +1,82 @@
+// The machine's hot loop, which runs instructions for as long as every value in sight is ordinary.
+import hint
+import ./code { Instruction }
+import ./operation { Comparison, Operation }
+import ./place { Address }
+import ./word { Word }
+
+pub data Progress { next: Address, steps_left: Int }
+
+// Stops before any instruction that needs the tracker or has something to tell, and leaves that one
+// to `Machine.step`. So it never has to know about origins.
+pub fn run(
+  instructions: [Instruction],
+  edit cells: [Word],
+  edit arrays: [List<Word>],
+  edit callers: List<Address>,
+  start: Progress,
+) -> Progress {
+  hint.no_inline()
+
+  var next = Int(start.next), steps_left = start.steps_left
+  while steps_left > 0 {
+    match instructions[next] {
+      :move(to, source) => {
+        cells[to] = cells[source]
+        next += 1
+      }
+      :calculate(operation, to, left, right) => {
+        cells[to] = untracked(operation, cells[left], cells[right]) else break
+        next += 1
+      }
+      :branch(comparison, when, left, right, target) => {
+        holds = untracked_answer(comparison, cells[left], cells[right]) else break
+        next = if holds == when { Int(target) } else { next + 1 }
+      }
+      :jump(target) => next = target
+      :call(target) => {
+        callers.push(Address(next))
+        next = target
+      }
+      :leave => next = Int(callers.pop() else panic("only a function's code leaves")) + 1
+      :load(to, array, index) => {
+        at = cells[index].whole_below(arrays[array].size) else break
+        cells[to] = arrays[array][at]
+        next += 1
+      }
+      :store(array, index, source) => {
+        at = cells[index].whole_below(arrays[array].size) else break
+        arrays[array][at] = cells[source]
+        next += 1
+      }
+      :allocate(_, _) | :output(_) | :output_element(_, _) | :halt => break
+    }
+
+    steps_left -= 1
+  }
+
+  Progress { next: Address(next), steps_left }
+}
+
+// Returns none if an operand or the result is bad.
+inline fn untracked(operation: Operation, left: Word, right: Word) -> Word? {
+  claim (result is not none)
+    == (left.value().is_finite()
+      and right.value().is_finite()
+      and operation.apply(left.value(), right.value()).is_finite())
+  claim if result is some(word) {
+    identical(word.value(), operation.apply(left.value(), right.value()))
+  }
+
+  (a, b) = (left.value_or_nan(), right.value_or_nan())
+  if a.is_nan() or b.is_nan() { none } else { Word.ordinary(operation.apply(a, b)) }
+}
+
+// Returns none if an operand is bad.
+inline fn untracked_answer(comparison: Comparison, left: Word, right: Word) -> Bool? {
+  claim (result is not none) == (left.value().is_finite() and right.value().is_finite())
+  claim if result is some(holds) { holds == comparison.holds(left.value(), right.value()) }
+
+  (a, b) = (left.value_or_nan(), right.value_or_nan())
+  if a.is_nan() or b.is_nan() { none } else { comparison.holds(a, b) }
+}
