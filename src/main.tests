@@ -62,3 +62,29 @@ test "a mistake is shown with its position, and nothing runs" with scenarios {
     expect run_command("--help").stdout.contains("usage")
   })
 }
+
+const runaway: [u8] = embed "../examples/runaway.sim"
+
+test "the example's NaNs are traced, and its silenced alarm is noticed" with scenarios {
+  with_simulation(runaway.utf8_lossy(), () => {
+    run = run_command("a.sim")
+    expect run.exit_code == 1 and run.stdout.contains("temp[0] = 300\ntemp[1] = NaN\n")
+    expect run.stderr.contains("Origin 1: -inf + inf gave NaN")
+    expect run.stderr.contains("it reached 6 outputs: temp[1] to temp[6]\n")
+    expect run.stderr.contains("NaN > 2000 was false")
+  })
+}
+
+test "a damaged simulation is refused, or runs and is reported" (position: u16, new_byte: u8?) {
+  var bytes = copy runaway
+  index = Int(position) % bytes.size
+  if new_byte is some(byte) { bytes[index] = byte } else { bytes.truncate(index) }
+  source = bytes.utf8_lossy()
+  program = compiler.compile(source) catch mistake {
+    expect mistake.at <= source.size
+    return
+  }
+
+  outcome = session.run(program, Limits { max_steps: 20_000 }, _ => {}, () => true)
+  expect report.write("a.sim", program, outcome, true).starts_with("The simulation ")
+}

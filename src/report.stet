@@ -124,6 +124,10 @@ fn Writer.origin(edit self, depth: Size, origin: Origin) {
   number = @origin_numbers.size + 1
   @origin_numbers[ledger.undated(origin)] = number
   @event(depth, "Origin {number}:", origin.birth)
+  if origin.left_cause is some(cause) and origin.right_cause == cause {
+    return @event(depth + 1, "both operands began when", cause)
+  }
+
   left = if origin.birth.operation.arity == 1 { "its operand" } else { "its left operand" }
   if origin.left_cause is some(cause) { @event(depth + 1, "{left} began when", cause) }
   if origin.right_cause is some(cause) { @event(depth + 1, "its right operand began when", cause) }

@@ -55,6 +55,7 @@ test "equal operands share a group, and groups past the limit are still counted"
 
 expect report_of(["output nan"]).contains("Origin 1: the program wrote nan, at step 1\n")
 expect report_of(["output sin(inf)"]).contains("  its operand began when the program wrote inf,")
+expect report_of(["let x = inf output x - x"]).count("began when") == 1
 expect report_of(["output pow(-8, 0.5)"]).contains("Origin 1: pow(-8, 0.5) gave NaN,")
 
 expect report_of(["output 1" + " * 1".repeat(99) + " / 0"])
