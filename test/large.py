@@ -1,0 +1,66 @@
+#!/usr/bin/env python3
+# Runs long and large simulations through the built program.
+import math
+import os
+import subprocess
+
+
+def run(source, *options):
+    with open("large.sim", "w") as file:
+        file.write(source)
+    done = subprocess.run([os.environ["PROGRAM"], *options, "large.sim"], capture_output=True, text=True)
+    return done.returncode, done.stdout, done.stderr
+
+
+def test_chaos_matches_python():
+    # In a chaotic map, one wrong bit would soon change every digit.
+    x = 0.1
+    for _ in range(3_000_000):
+        x = 3.99 * x * (1 - x) / math.sqrt(1 + x * 1e-9)
+    code, outputs, _ = run("""
+        let x = 0.1
+        let bad = 0
+        for i in 0..3000000 { x = 3.99 * x * (1 - x) / sqrt(1 + x * 1e-9)  bad = bad + log(-x) }
+        output x""")
+    assert code == 0 and float(outputs.removeprefix("x = ")).hex() == x.hex(), outputs
+
+
+def test_first_birth_outlives_millions():
+    code, _, report = run("""
+        let first = exp(800) - exp(900)
+        let x = 0
+        for i in 0..10000000 { x = sqrt(-1 - i) + first  if x > 0 { break } }
+        output x""")
+    assert code == 1 and report.count("Origin") == 1, report
+    for part in ("exp(800) gave inf", "exp(900) gave inf", "the first of 10,000,000 times"):
+        assert part in report, report
+
+
+def test_million_origins():
+    source = """
+        let n = {} array c[n]
+        for i in 0..n {{ c[n - 1 - i] = sqrt(-1 - i) }}
+        for i in 0..n {{ output c[i] }}"""
+    _, outputs, report = run(source.format(1_000_000))
+    assert outputs.count("= NaN\n") == 1_000_000
+    assert "Origin 1: sqrt(-1) gave NaN" in report and "999,997 outputs: c[0] to c[999996]" in report, report
+    _, _, report = run(source.format(100_000), "--all")
+    assert report.count("Origin") == 100_000
+
+
+def test_large_program():
+    calls = "".join(f"fn f{i + 1}(x) {{ return f{i}(x) }}\n" for i in range(20_000))
+    _, _, report = run(f"fn f0(x) {{ return x / x }}\n{calls}output f20000(0){' + 1' * 200_000}")
+    assert report.count("called from") == 20_001, report[:1000]
+
+
+def test_deepest_nesting():
+    code, outputs, report = run("if 0 < 1 {" * 190 + "output " + "abs(1 * " * 190 + "1" + ")" * 190 + "}" * 190)
+    assert code == 0 and outputs.endswith(" = 1\n"), report
+
+
+test_chaos_matches_python()
+test_first_birth_outlives_millions()
+test_million_origins()
+test_large_program()
+test_deepest_nesting()
