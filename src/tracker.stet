@@ -5,7 +5,7 @@ import ./place { Address, Chains, Here, Place }
 import ./word { Record, Word }
 
 const min_births_between_sweeps = 4096
-const words_swept_per_birth = 16
+const words_swept_per_birth = 64
 
 // An operation that made a bad value from operands that weren't bad in that way. So an infinity's
 // operands are ordinary, and a NaN's are ordinary or infinite.
