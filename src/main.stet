@@ -15,6 +15,7 @@ const found_bad_values: u8 = 1
 const cannot_start: u8 = 2
 const ended_early: u8 = 3
 
+const byte_order_mark = "\u{FEFF}"
 const groups_per_family = 3
 const time_to_report = 10m
 
@@ -29,10 +30,11 @@ Options is cli.Cli { file as "FILE" }
 
 fn main() -> u8 {
   options = cli.read<Options>("birthplace") catch e { return cli.report(e) }
-  source = io.read_text(options.file.path()) catch e {
+  text = io.read_text(options.file.path()) catch e {
     return io.report(cannot_start, "birthplace: {e}")
   }
 
+  source = text.trim_prefix(byte_order_mark)
   program = compiler.compile(source) catch mistake {
     position = scan.position(source, mistake.at)
     io.print_error("{options.file.text()}:{position.line}:{position.column}: {mistake.message}")

@@ -53,6 +53,12 @@ test "a loop that a NaN keeps going is reported at the step limit" with scenario
   })
 }
 
+test "a file from a Windows editor runs" with scenarios {
+  with_simulation("\u{FEFF}output 1 +\r\n  2\r\n", () => {
+    expect run_command("a.sim").stdout == "1 + 2 = 3\n"
+  })
+}
+
 test "a mistake is shown with its position, and nothing runs" with scenarios {
   with_simulation("output 1\noutput  y", () => {
     expect run_command("a.sim")
