@@ -1,5 +1,4 @@
 // The machine's hot loop, which runs instructions for as long as every value in sight is ordinary.
-import hint
 import ./code { Instruction }
 import ./operation { Comparison, Operation }
 import ./place { Address }
@@ -16,8 +15,6 @@ pub fn run(
   edit callers: List<Address>,
   start: Progress,
 ) -> Progress {
-  hint.no_inline()
-
   var next = Int(start.next), steps_left = start.steps_left
   while steps_left > 0 {
     match instructions[next] {
