@@ -181,6 +181,15 @@ pub fn Tracker.is_sweep_due(self) -> Bool { @births_until_sweep <= 0 }
 // Frees each record that the machine's memory no longer leads to. A word that's kept anywhere else
 // is meaningless afterward, so turn it into an Origin first.
 pub fn Tracker.sweep(edit self, cells: [Word], arrays: [List<Word>]) {
+  claim @keeps_swallows_of(old self)
+
+  // A record that a value in memory names is neither changed nor offered for reuse.
+  claim @births == old @births
+  claim every record in @free { not is_named(record, cells) }
+  claim every record in @free {
+    every array in arrays { not is_named(record, array) }
+  }
+
   var is_live = List.filled(@births.size, false)
   @mark(cells, edit is_live)
   for array in arrays { @mark(array, edit is_live) }
@@ -197,7 +206,15 @@ pub fn Tracker.sweep(edit self, cells: [Word], arrays: [List<Word>]) {
     max(min_births_between_sweeps, max(live_count, word_count / words_swept_per_birth))
 }
 
+spec fn is_named(record: Int, words: [Word]) -> Bool {
+  any word in words { word.record() == record }
+}
+
 fn Tracker.mark(self, words: [Word], edit is_live: [Bool]) {
+  claim every record in 0..is_live.size {
+    if (old is_live)[record] or is_named(record, words) { is_live[record] }
+  }
+
   for word in words {
     record = word.record() else continue
     is_live[record] = true
