@@ -13,6 +13,22 @@
 3. Copying a bad value never changes its origin.
 4. When two bad values meet, the earlier origin wins.
 5. A NaN that was made from infinities leads me to where they came from.
-6. A branch that a NaN decided is always reported, however the run ends.
+6. A branch that a NaN decided is always reported, even if the run fails or I stop it.
 7. A run of hours doesn't fill my memory: ordinary values need nothing extra, and the records of bad
    values that are gone are reused.
+
+## Other rules
+- A deliberate `inf`, `nan`, `isnan` or `isinf` is tracked and reported like any other, and so is a
+  `for` loop's own test of its counter.
+- The trail ends where an infinity becomes an ordinary number. If the 0 from `1 / inf` later makes a
+  NaN, the report shows both events and doesn't link them.
+- Infinite operands with different causes put their NaNs in different groups.
+- A group shows the step of its earliest birth that reached an output. A branch that cites it may
+  have met another birth with the same operation, operands and callers.
+- Swallows are counted together if they have the same place, callers and answer, and their values
+  were born at one place with the same callers. The operands and the origin shown are the first's.
+- A comparison of two bad values blames a NaN before an infinity, and otherwise the earlier.
+- Operands and arguments are evaluated from left to right. A `for` reads its limit once.
+- An index has to be a whole number, and an array has at most 2^32 elements. Blocks and expressions
+  each nest at most 200 deep.
+- There's no report if the process is killed outright or runs out of memory.
