@@ -1,6 +1,7 @@
 // Compiles and runs invented simulations, and compares all that's found with the model.
 import scan
 import ./compiler
+import ./invented
 import ./machine { Machine }
 import ./model { Findings, Story, Swallowed }
 import ./place { Place }
@@ -54,8 +55,8 @@ fn Program.findings(self, stride: Int) -> Findings {
 }
 
 fn check_against_model(seed: u64) -> Findings {
-  (source, expected) = model.invent(seed)
-  program = compiler.compile(source)
+  simulation = invented.simulation(seed)
+  (program, expected) = (compiler.compile(simulation.source), model.findings(simulation.routines))
   for stride in [1, 1_000_000] { expect program.findings(stride) == expected }
   expected
 }
