@@ -8,19 +8,31 @@ pub type Term =
   | apply(symbol: Text, line: Int, operands: List<Term>)
   | call(level: Int, line: Int, argument: Term)
 
+pub type Condition =
+  | compare(symbol: Text, line: Int, operands: List<Term>)
+  | opposite(Condition)
+  | both(Condition, Condition)
+  | either(Condition, Condition)
+
 pub type Action =
+  | declare(Text, Term)
   | assign(Text, Term)
   | output(Term)
-  | branch(symbol: Text, line: Int, left: Term, right: Term, body: List<Action>)
-  | twice(List<Action>)
+  | choose(Condition, body: List<Action>, otherwise: List<Action>)
+  | repeat(Condition, body: List<Action>)
+  | count(counter: Text, line: Int, first: Term, limit: Term, body: List<Action>)
+  | leave_loop
 
 // A function at one level can call those below it. The last level is the program itself.
 pub data Routine { body: List<Action>, result: Term }
 
+pub data Simulation { source: Text, routines: List<Routine> }
+
 const top_level = 2
 const numbers: List<Text> = ["0", "-0", "1", "-1", "0.1", "3", "800", "1e308", "-1e308", "5e-324"]
-const cells: List<Text> = ["x", "y", "p", "c[0]", "c[1]"]
-const infixes: List<Text> = ["+", "-", "*", "/", "%"]
+const literals: List<Text> = ["inf", "nan"]
+const sum_symbols: List<Text> = ["+", "-"]
+const product_symbols: List<Text> = ["*", "/", "%"]
 
 const unaries: List<Text> = [
   "-", "abs", "floor", "sqrt", "exp", "log", "log10", "sin", "cos", "tanh",
@@ -28,10 +40,17 @@ const unaries: List<Text> = [
 
 const binaries: List<Text> = ["min", "max", "pow"]
 const relations: List<Text> = ["<", "<=", ">", ">=", "==", "!="]
+const predicates: List<Text> = ["isnan", "isinf"]
 
-type Author { rng: Rng, source: Text = "", line: Int = 1, level: Int = 0 }
-
-pub data Simulation { source: Text, routines: List<Routine> }
+type Author {
+  rng: Rng,
+  source: Text = "",
+  line: Int = 1,
+  level: Int = 0,
+  cells: List<Text> = ["x", "y", "p", "c[0]", "c[1]"],  // those in scope
+  name_count: Int = 0,
+  loop_depth: Int = 0,
+}
 
 pub fn simulation(seed: u64) -> Simulation {
   var author = Author { rng: random.new(seed) }, routines = List<Routine>()
@@ -50,6 +69,13 @@ pub fn simulation(seed: u64) -> Simulation {
 
 fn Author.pick(edit self, choices: [Text]) -> Text { choices[@rng.below(choices.size)] }
 
+fn Author.one_in(edit self, count: Int) -> Bool { @rng.below(count) == 0 }
+
+fn Author.new_name(edit self) -> Text {
+  @name_count += 1
+  "v{@name_count}"
+}
+
 fn Author.on_new_line(edit self, text: Str) -> Int {
   @source.add("\n{text} ")
   @line += 1
@@ -58,32 +84,45 @@ fn Author.on_new_line(edit self, text: Str) -> Int {
 
 fn Author.actions(edit self, count: Int, depth: Int) -> List<Action> {
   var actions = List<Action>()
-  for _ in 0..count { actions.push(@action(depth)) }
+  cell_count = @cells.size
+  for _ in 0..count { @action(depth, edit actions) }
+  @cells.truncate(cell_count)
   actions
 }
 
-fn Author.action(edit self, depth: Int) -> Action {
-  match @rng.below(if depth > 0 { 6 } else { 4 }) {
-    0 => {
+fn Author.action(edit self, depth: Int, edit actions: List<Action>) {
+  match @rng.below(if depth > 0 { 12 } else { 8 }) {
+    0 | 1 => {
       @source.add(" output ")
-      :output(@term(1))
+      actions.push(:output(@term(1)))
     }
-    1..=3 => {
-      name = @pick(cells)
-      @source.add(" {name} = ")
-      :assign(name, @term(2))
+    2 => {
+      name = @new_name()
+      @source.add(" let {name} = ")
+      actions.push(:declare(name, @term(2)))
+      @cells.push(name)
     }
-    4 => {
-      @source.add(" if ")
-      (left, symbol) = (@term(1), @pick(relations))
-      (line, right) = (@on_new_line(symbol), @term(1))
-      :branch(symbol, line, left, right, @block(depth))
+    3 if @loop_depth > 0 => {
+      @source.add(" break")
+      actions.push(:leave_loop)
     }
+    8 | 9 => actions.push(@choice(depth))
+    10 | 11 => @any_loop(depth, edit actions)
     else => {
-      @source.add(" for i in 0..2")
-      :twice(@block(depth))
+      name = @pick(@cells)
+      @source.add(" {name} = ")
+      actions.push(:assign(name, @term(2)))
     }
   }
+}
+
+fn Author.choice(edit self, depth: Int) -> Action {
+  @source.add(" if ")
+  (condition, body) = (@condition(1), @block(depth))
+  if @one_in(2) { return :choose(condition, body, []) }
+  @source.add(" else")
+  otherwise: List<Action> = if @one_in(2) { [@choice(depth)] } else { @block(depth) }
+  :choose(condition, body, otherwise)
 }
 
 fn Author.block(edit self, depth: Int) -> List<Action> {
@@ -93,19 +132,98 @@ fn Author.block(edit self, depth: Int) -> List<Action> {
   actions
 }
 
+fn Author.any_loop(edit self, depth: Int, edit actions: List<Action>) {
+  passes = @new_name()
+  @source.add(" let {passes} = 0")
+  actions.push(:declare(passes, :number(0.0)))
+  if @one_in(2) {
+    @source.add(" while ")
+    return actions.push(:repeat(@condition(1), @loop_body(passes, depth)))
+  }
+
+  counter = @new_name()
+  @source.add(" for {counter} in ")
+  is_plain = @one_in(2)
+  first = if is_plain { @number("0") } else { @term(1) }
+  line = @on_new_line("..")
+  limit = if is_plain { @number("2") } else { @term(1) }
+  @cells.push(counter)
+  actions.push(:count(counter, line, first, limit, @loop_body(passes, depth)))
+  _ = @cells.pop()
+}
+
+// The body counts its passes and breaks at the third, so the loop's own test can be anything.
+fn Author.loop_body(edit self, passes: Text, depth: Int) -> List<Action> {
+  add_line = @on_new_line("\{ {passes} = {passes} + 1")
+  test_line = @on_new_line("if {passes} > 2 \{ break }")
+  brake: List<Action> = [
+    :assign(passes, :apply("+", add_line, [:cell(passes), :number(1.0)])),
+    :choose(:compare(">", test_line, [:cell(passes), :number(2.0)]), [:leave_loop], []),
+  ]
+
+  @loop_depth += 1
+  rest = @actions(2, depth - 1)
+  @loop_depth -= 1
+  @source.add(" }")
+  brake + rest
+}
+
+// `and` binds tighter than `or`, so they need no parentheses.
+fn Author.condition(edit self, depth: Int) -> Condition {
+  var condition = @conjunction(depth)
+  while @one_in(5) {
+    @source.add(" or ")
+    condition = :either(condition, @conjunction(depth))
+  }
+
+  condition
+}
+
+fn Author.conjunction(edit self, depth: Int) -> Condition {
+  var condition = @comparison(depth)
+  while @one_in(5) {
+    @source.add(" and ")
+    condition = :both(condition, @comparison(depth))
+  }
+
+  condition
+}
+
+fn Author.comparison(edit self, depth: Int) -> Condition {
+  match @rng.below(8) {
+    0 | 1 => {
+      @source.add("not ")
+      :opposite(@comparison(depth))
+    }
+    2 if depth > 0 => {
+      @source.add("(")
+      inner = @condition(depth - 1)
+      @source.add(")")
+      inner
+    }
+    3 => {
+      symbol = @pick(predicates)
+      :compare(symbol, @on_new_line("{symbol}("), @arguments(1, 1))
+    }
+    else => {
+      (left, symbol) = (@term(1), @pick(relations))
+      :compare(symbol, @on_new_line(symbol), [left, @term(1)])
+    }
+  }
+}
+
 fn Author.term(edit self, depth: Int) -> Term {
   match @rng.below(if depth > 0 { 9 } else { 2 }) {
-    0 => {
-      text = @pick(numbers)
-      @source.add(text)
-      :number(text.to_float() else panic("it's a number"))
+    0 if @one_in(8) => {
+      symbol = @pick(literals)
+      :apply(symbol, @on_new_line(symbol), [])
     }
+    0 => @number(@pick(numbers))
     2..=4 => {
       @source.add("(")
-      (left, symbol) = (@term(depth - 1), @pick(infixes))
-      (line, right) = (@on_new_line(symbol), @term(depth - 1))
+      term = if @one_in(2) { @sum(depth) } else { @product(depth) }
       @source.add(")")
-      :apply(symbol, line, [left, right])
+      term
     }
     5 => @application(@pick(unaries), 1, depth)
     6 => @application(@pick(binaries), 2, depth)
@@ -116,21 +234,53 @@ fn Author.term(edit self, depth: Int) -> Term {
       :call(level, line, argument)
     }
     else => {
-      name = @pick(cells)
+      name = @pick(@cells)
       @source.add(name)
       :cell(name)
     }
   }
 }
 
+fn Author.number(edit self, text: Str) -> Term {
+  @source.add(text)
+  :number(text.to_float() else panic("it's a number"))
+}
+
+// Writes a chain such as `a - b * c + d`, with no parentheses.
+fn Author.sum(edit self, depth: Int) -> Term {
+  var sum = @addend(depth)
+  loop {
+    symbol = @pick(sum_symbols)
+    sum = :apply(symbol, @on_new_line(symbol), [sum, @addend(depth)])
+    if not @one_in(5) { return sum }
+  }
+}
+
+fn Author.addend(edit self, depth: Int) -> Term {
+  if @one_in(8) { @product(depth) } else { @term(depth - 1) }
+}
+
+fn Author.product(edit self, depth: Int) -> Term {
+  var product = @term(depth - 1)
+  loop {
+    symbol = @pick(product_symbols)
+    product = :apply(symbol, @on_new_line(symbol), [product, @term(depth - 1)])
+    if not @one_in(5) { return product }
+  }
+}
+
 fn Author.application(edit self, symbol: Text, arity: Int, depth: Int) -> Term {
-  line = @on_new_line("{symbol}(")
-  var operands = List<Term>()
-  for position in 0..arity {
+  :apply(symbol, @on_new_line("{symbol}("), @arguments(arity, depth - 1))
+}
+
+// Writes the closing parenthesis too.
+fn Author.arguments(edit self, count: Int, depth: Int) -> List<Term> {
+  var arguments = List<Term>()
+  for position in 0..count {
     if position > 0 { @source.add(", ") }
-    operands.push(@term(depth - 1))
+    arguments.push(@term(depth))
   }
 
   @source.add(")")
-  :apply(symbol, line, operands)
+  arguments
 }

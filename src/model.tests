@@ -1,7 +1,7 @@
 // A slow and obvious account of the spec. It works out what should be found in a simulation by
 // walking its tree, with each bad value's whole story stored beside it. It uses nothing of the real
 // code's.
-import ./invented { Action, Routine, Term }
+import ./invented { Action, Condition, Routine, Term }
 
 // A birth: its line and its callers' lines, its operands' bits, and the births of infinite ones.
 pub data Story { lines: List<Int>, operands: List<u64>, causes: List<Story> }
@@ -14,6 +14,7 @@ pub data Findings { outputs: List<(u64, Story?)> = [], swallows: Map<Swallowed, 
 data Value { number: F64, story: Story?, time: Int = 0 }
 
 type Walker {
+  routines: [Routine],
   cells: Map<Text, Value> = Map(),
   callers: List<Int> = [],
   time: Int = 0,
@@ -22,53 +23,80 @@ type Walker {
 
 // Returns what running the simulation should find.
 pub fn findings(routines: [Routine]) -> Findings {
-  var walker = Walker {}
+  var walker = Walker { routines }
   for (name, number) in [("x", 1.0), ("y", 0.0), ("p", 2.0), ("c[0]", 0.0), ("c[1]", 0.0)] {
-    walker.cells[name] = Value { number, story: none }
+    walker.cells[name] = ordinary(number)
   }
 
-  _ = walker.routine(routines, routines.size - 1)
+  _ = walker.routine(routines.size - 1)
   walker.findings
 }
 
-fn Walker.routine(edit self, routines: [Routine], level: Int) -> Value {
-  @perform(routines, routines[level].body)
-  @evaluate(routines, routines[level].result)
+fn Walker.routine(edit self, level: Int) -> Value {
+  _ = @perform(@routines[level].body)
+  @evaluate(@routines[level].result)
 }
 
-fn Walker.perform(edit self, routines: [Routine], actions: [Action]) {
+// How a block ended.
+type Flow = went_on | broke
+
+fn Walker.perform(edit self, actions: [Action]) -> Flow {
   for action in actions {
-    match action {
-      :assign(name, term) => @cells[name] = @evaluate(routines, term)
-      :output(term) => {
-        value = @evaluate(routines, term)
-        @findings.outputs.push((value.number.bits(), value.story))
-      }
-      :branch(symbol, line, left, right, body) => {
-        (a, b) = (@evaluate(routines, left), @evaluate(routines, right))
-        answer = relate(symbol, a.number, b.number)
-        @swallow([a, b], line, answer)
-        if answer { @perform(routines, body) }
-      }
-      :twice(body) => for _ in 0..2 { @perform(routines, body) }
+    flow = @act(action)
+    if flow is not :went_on { return flow }
+  }
+
+  :went_on
+}
+
+fn Walker.act(edit self, action: Action) -> Flow {
+  match action {
+    :declare(name, term) | :assign(name, term) => @cells[name] = @evaluate(term)
+    :output(term) => {
+      value = @evaluate(term)
+      @findings.outputs.push((value.number.bits(), value.story))
     }
+    :choose(condition, body, otherwise) => return if @holds(condition) {
+      @perform(body)
+    } else {
+      @perform(otherwise)
+    }
+    :repeat(condition, body) => while @holds(condition) {
+      if @perform(body) is :broke { break }
+    }
+    :count(counter, line, first, limit, body) => {
+      @cells[counter] = @evaluate(first)
+      end = @evaluate(limit)
+      while @compare("<", line, [@cells[counter], end]) {
+        if @perform(body) is :broke { break }
+        @cells[counter] = @calculate("+", line, [@cells[counter], ordinary(1.0)])
+      }
+    }
+    :leave_loop => return :broke
+  }
+
+  :went_on
+}
+
+fn Walker.holds(edit self, condition: Condition) -> Bool {
+  match condition {
+    :compare(symbol, line, operands) => @compare(symbol, line, @evaluate_each(operands))
+    :opposite(inner) => not @holds(inner)
+    :both(first, second) => @holds(first) and @holds(second)
+    :either(first, second) => @holds(first) or @holds(second)
   }
 }
 
-fn Walker.evaluate(edit self, routines: [Routine], term: Term) -> Value {
+fn Walker.evaluate(edit self, term: Term) -> Value {
   match term {
-    :number(number) => Value { number, story: none }
+    :number(number) => ordinary(number)
     :cell(name) => @cells[name]
-    :apply(symbol, line, terms) => {
-      var operands = List<Value>()
-      for operand in terms { operands.push(@evaluate(routines, operand)) }
-      @calculate(symbol, line, operands)
-    }
+    :apply(symbol, line, operands) => @calculate(symbol, line, @evaluate_each(operands))
     :call(level, line, argument) => {
-      parameter = @evaluate(routines, argument)
+      parameter = @evaluate(argument)
       outer = replace(edit @cells["p"], parameter)
       @callers.push(line)
-      value = @routine(routines, level)
+      value = @routine(level)
       _ = @callers.pop()
       @cells["p"] = outer
       value
@@ -76,12 +104,26 @@ fn Walker.evaluate(edit self, routines: [Routine], term: Term) -> Value {
   }
 }
 
+fn Walker.evaluate_each(edit self, terms: [Term]) -> List<Value> {
+  var values = List<Value>()
+  for term in terms { values.push(@evaluate(term)) }
+  values
+}
+
+fn ordinary(number: F64) -> Value { Value { number, story: none } }
+
+fn Walker.compare(edit self, symbol: Str, line: Int, operands: [Value]) -> Bool {
+  answer = relate(symbol, operands[0].number, operands[operands.size - 1].number)
+  @swallow(operands, line, answer)
+  answer
+}
+
 fn Walker.calculate(edit self, symbol: Str, line: Int, operands: [Value]) -> Value {
   @time += 1
   number = arithmetic(symbol, operands.map(operand => operand.number))
   has_nan = operands.any(operand => operand.number.is_nan())
   if number.is_finite() or (has_nan and not number.is_nan()) { @swallow(operands, line, none) }
-  if number.is_finite() { return Value { number, story: none } }
+  if number.is_finite() { return ordinary(number) }
   if earliest(operands, number.is_nan()) is some(heir) { return Value { ..heir, number } }
 
   story = Story {
@@ -106,6 +148,10 @@ fn earliest(values: [Value], is_nan: Bool) -> Value? {
 }
 
 fn arithmetic(symbol: Str, operands: [F64]) -> F64 {
+  if operands.is_empty() {
+    return if symbol == "inf" { F64.infinity() } else { F64.nan() }
+  }
+
   (a, b) = (operands[0], operands[operands.size - 1])
   match symbol {
     "+" => a + b
@@ -130,6 +176,8 @@ fn arithmetic(symbol: Str, operands: [F64]) -> F64 {
 }
 
 fn relate(symbol: Str, a: F64, b: F64) -> Bool {
+  if symbol == "isnan" { return a.is_nan() }
+  if symbol == "isinf" { return not a.is_nan() and not a.is_finite() }
   (symbol.contains("<") and a < b)
     or (symbol.contains(">") and a > b)
     or (if symbol == "!=" { a != b } else { symbol.contains("=") and a == b })

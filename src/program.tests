@@ -75,3 +75,13 @@ test "the invented simulations reach the cases that matter" {
     )
   }
 }
+
+test "the invented simulations use the whole language" {
+  source = List.filled_by(20, seed => invented.simulation(u64(seed)).source).join(" ")
+  for part in ["while ", "else if", "else \{", " and ", " or ", "not (", "isnan(", "isinf("] {
+    expect source.contains(part)
+  }
+
+  expect source.contains("\ninf ") and source.contains("\nnan ")
+  expect source.count("break") > source.count("> 2 \{ break")
+}
