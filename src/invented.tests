@@ -4,9 +4,12 @@ import random { Rng }
 // Each operator and call is written on a line of its own, so a line number identifies it.
 pub type Term =
   | number(F64)
-  | cell(Text)
+  | variable(Text)
+  | element(Element)
   | apply(symbol: Text, line: Int, operands: List<Term>)
-  | call(level: Int, line: Int, argument: Term)
+  | call(level: Int, line: Int, arguments: List<Term>)
+
+pub data Element { array: Text, line: Int, index: Term }
 
 pub type Condition =
   | compare(symbol: Text, line: Int, operands: List<Term>)
@@ -17,18 +20,24 @@ pub type Condition =
 pub type Action =
   | declare(Text, Term)
   | assign(Text, Term)
+  | store(Element, Term)
   | output(Term)
+  | discard(Term)
   | choose(Condition, body: List<Action>, otherwise: List<Action>)
   | repeat(Condition, body: List<Action>)
   | count(counter: Text, line: Int, first: Term, limit: Term, body: List<Action>)
   | leave_loop
+  | leave_function(Term?)
 
 // A function at one level can call those below it. The last level is the program itself.
-pub data Routine { body: List<Action>, result: Term }
+pub data Routine { parameters: List<Text>, body: List<Action> }
 
 pub data Simulation { source: Text, routines: List<Routine> }
 
-const top_level = 2
+pub const array_size = 3
+pub const arrays: List<Text> = ["c", "d"]
+const top_level = 3
+const parameter_names: List<Text> = ["p", "q", "r"]  // The first hides a global.
 const numbers: List<Text> = ["0", "-0", "1", "-1", "0.1", "3", "800", "1e308", "-1e308", "5e-324"]
 const literals: List<Text> = ["inf", "nan"]
 const sum_symbols: List<Text> = ["+", "-"]
@@ -47,25 +56,48 @@ type Author {
   source: Text = "",
   line: Int = 1,
   level: Int = 0,
-  cells: List<Text> = ["x", "y", "p", "c[0]", "c[1]"],  // those in scope
+  arities: List<Size> = [],
+  variables: List<Text> = [],  // those in scope
   name_count: Int = 0,
   loop_depth: Int = 0,
 }
 
 pub fn simulation(seed: u64) -> Simulation {
-  var author = Author { rng: random.new(seed) }, routines = List<Routine>()
-  author.source.add("let x = 1 let y = 0 let p = 2 array c[2] ")
-  for level in 0..=top_level {
-    author.level = level
-    author.source.add(if level < top_level { "fn f{level}(p) \{ " } else { "" })
-    body = author.actions(if level < top_level { 2 } else { 12 }, 2)
-    author.source.add(if level < top_level { " return " } else { " x = " })
-    routines.push(Routine { body, result: author.term(2) })
-    author.source.add(if level < top_level { " } " } else { "" })
+  var author = Author { rng: random.new(seed) }, globals = List<Action>()
+  for (name, value) in [("x", "1"), ("y", "0"), ("p", "2")] {
+    author.source.add("let {name} = ")
+    globals.push(:declare(name, author.number(value)))
+    author.source.add(" ")
+    author.variables.push(name)
   }
 
+  for name in arrays { author.source.add("array {name}[{array_size}] ") }
+  var routines = List<Routine>()
+  for _ in 0..top_level { routines.push(author.function()) }
+  routines.push(Routine { parameters: [], body: globals + author.actions(16, 2) })
   Simulation { source: author.source, routines }
 }
+
+fn Author.function(edit self) -> Routine {
+  parameters = copy parameter_names[..@rng.below(parameter_names.size + 1)]
+  @source.add("fn f{@level}({parameters.join(", ")}) \{")
+  globals = copy @variables
+  @variables.extend(parameters)
+  var body = @actions(2, 2)
+  if has_result(@level) {
+    @source.add(" return ")
+    body.push(:leave_function(@term(2)))
+  }
+
+  @source.add(" } ")
+  @variables = globals
+  @arities.push(parameters.size)
+  @level += 1
+  Routine { parameters, body }
+}
+
+// One function returns nothing, so only a statement can call it.
+fn has_result(level: Int) -> Bool { level != 1 }
 
 fn Author.pick(edit self, choices: [Text]) -> Text { choices[@rng.below(choices.size)] }
 
@@ -84,36 +116,56 @@ fn Author.on_new_line(edit self, text: Str) -> Int {
 
 fn Author.actions(edit self, count: Int, depth: Int) -> List<Action> {
   var actions = List<Action>()
-  cell_count = @cells.size
+  variable_count = @variables.size
   for _ in 0..count { @action(depth, edit actions) }
-  @cells.truncate(cell_count)
+  @variables.truncate(variable_count)
   actions
 }
 
 fn Author.action(edit self, depth: Int, edit actions: List<Action>) {
-  match @rng.below(if depth > 0 { 12 } else { 8 }) {
-    0 | 1 => {
+  match @rng.below(if depth > 0 { 16 } else { 12 }) {
+    0..=2 => {
       @source.add(" output ")
       actions.push(:output(@term(1)))
     }
-    2 => {
+    3 => {
       name = @new_name()
       @source.add(" let {name} = ")
       actions.push(:declare(name, @term(2)))
-      @cells.push(name)
+      @variables.push(name)
     }
-    3 if @loop_depth > 0 => {
+    4 if @loop_depth > 0 => {
       @source.add(" break")
       actions.push(:leave_loop)
     }
-    8 | 9 => actions.push(@choice(depth))
-    10 | 11 => @any_loop(depth, edit actions)
+    5 if @level < top_level and depth < 2 => actions.push(@early_return())
+    6 if @level > 0 => actions.push(:discard(@call(@rng.below(@level), 1)))
+    7 | 8 => {
+      element = @element(1)
+      @source.add(" = ")
+      actions.push(:store(element, @term(2)))
+    }
+    12 | 13 => actions.push(@choice(depth))
+    14 | 15 => @any_loop(depth, edit actions)
     else => {
-      name = @pick(@cells)
+      name = @pick(@variables)
       @source.add(" {name} = ")
       actions.push(:assign(name, @term(2)))
     }
   }
+}
+
+fn Author.early_return(edit self) -> Action {
+  if has_result(@level) {
+    @source.add(" return ")
+    return :leave_function(@term(1))
+  }
+
+  // A bare `return` has to end its block.
+  @source.add(" if ")
+  condition = @condition(0)
+  @source.add(" \{ return }")
+  :choose(condition, [:leave_function(none)], [])
 }
 
 fn Author.choice(edit self, depth: Int) -> Action {
@@ -147,9 +199,9 @@ fn Author.any_loop(edit self, depth: Int, edit actions: List<Action>) {
   first = if is_plain { @number("0") } else { @term(1) }
   line = @on_new_line("..")
   limit = if is_plain { @number("2") } else { @term(1) }
-  @cells.push(counter)
+  @variables.push(counter)
   actions.push(:count(counter, line, first, limit, @loop_body(passes, depth)))
-  _ = @cells.pop()
+  _ = @variables.pop()
 }
 
 // The body counts its passes and breaks at the third, so the loop's own test can be anything.
@@ -157,8 +209,8 @@ fn Author.loop_body(edit self, passes: Text, depth: Int) -> List<Action> {
   add_line = @on_new_line("\{ {passes} = {passes} + 1")
   test_line = @on_new_line("if {passes} > 2 \{ break }")
   brake: List<Action> = [
-    :assign(passes, :apply("+", add_line, [:cell(passes), :number(1.0)])),
-    :choose(:compare(">", test_line, [:cell(passes), :number(2.0)]), [:leave_loop], []),
+    :assign(passes, :apply("+", add_line, [:variable(passes), :number(1.0)])),
+    :choose(:compare(">", test_line, [:variable(passes), :number(2.0)]), [:leave_loop], []),
   ]
 
   @loop_depth += 1
@@ -229,16 +281,36 @@ fn Author.term(edit self, depth: Int) -> Term {
     6 => @application(@pick(binaries), 2, depth)
     7 | 8 if @level > 0 => {
       level = @rng.below(@level)
-      (line, argument) = (@on_new_line("f{level}("), @term(depth - 1))
-      @source.add(")")
-      :call(level, line, argument)
+      @call(if has_result(level) { level } else { 0 }, depth - 1)
     }
+    _ if @one_in(3) => :element(@element(depth))
     else => {
-      name = @pick(@cells)
+      name = @pick(@variables)
       @source.add(name)
-      :cell(name)
+      :variable(name)
     }
   }
+}
+
+fn Author.call(edit self, level: Int, depth: Int) -> Term {
+  :call(level, @on_new_line("f{level}("), @arguments(@arities[level], depth))
+}
+
+fn Author.element(edit self, depth: Int) -> Element {
+  array = @pick(arrays)
+  element = Element { array, line: @on_new_line("{array}["), index: @index(depth) }
+  @source.add("]")
+  element
+}
+
+// Most computed indexes are brought into range, so that only some runs end in a fault.
+fn Author.index(edit self, depth: Int) -> Term {
+  if depth == 0 or @one_in(2) { return @number("{@rng.below(array_size)}") }
+  if @one_in(16) { return @term(depth - 1) }
+  (floor, least, abs) = (@on_new_line("floor("), @on_new_line("min("), @on_new_line("abs("))
+  size = Term.apply("abs", abs, @arguments(1, depth - 1))
+  @source.add(", {array_size - 1}))")
+  :apply("floor", floor, [:apply("min", least, [size, :number(F64(array_size - 1))])])
 }
 
 fn Author.number(edit self, text: Str) -> Term {

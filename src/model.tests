@@ -1,7 +1,7 @@
 // A slow and obvious account of the spec. It works out what should be found in a simulation by
 // walking its tree, with each bad value's whole story stored beside it. It uses nothing of the real
 // code's.
-import ./invented { Action, Condition, Routine, Term }
+import ./invented { Action, Condition, Element, Routine, Term }
 
 // A birth: its line and its callers' lines, its operands' bits, and the births of infinite ones.
 pub data Story { lines: List<Int>, operands: List<u64>, causes: List<Story> }
@@ -9,13 +9,22 @@ pub data Story { lines: List<Int>, operands: List<u64>, causes: List<Story> }
 // `answer` is a branch's. A value that vanished has none.
 pub data Swallowed { lines: List<Int>, answer: Bool?, is_nan: Bool, born: List<Int> }
 
-pub data Findings { outputs: List<(u64, Story?)> = [], swallows: Map<Swallowed, Int> = Map() }
+// A bad index, which ends the run.
+pub data Crash { lines: List<Int>, index: u64, story: Story? }
+
+pub data Findings {
+  outputs: List<(u64, Story?)> = [],
+  swallows: Map<Swallowed, Int> = Map(),
+  crash: Crash? = none,
+}
 
 data Value { number: F64, story: Story?, time: Int = 0 }
 
 type Walker {
   routines: [Routine],
-  cells: Map<Text, Value> = Map(),
+  globals: Map<Text, Value> = Map(),
+  locals: Map<Text, Value> = Map(),
+  elements: Map<(Text, Int), Value> = Map(),
   callers: List<Int> = [],
   time: Int = 0,
   findings: Findings = Findings {},
@@ -24,21 +33,15 @@ type Walker {
 // Returns what running the simulation should find.
 pub fn findings(routines: [Routine]) -> Findings {
   var walker = Walker { routines }
-  for (name, number) in [("x", 1.0), ("y", 0.0), ("p", 2.0), ("c[0]", 0.0), ("c[1]", 0.0)] {
-    walker.cells[name] = ordinary(number)
+  _ = walker.perform(routines[routines.size - 1].body) catch crash {
+    return Findings { ..walker.findings, crash }
   }
 
-  _ = walker.routine(routines.size - 1)
   walker.findings
 }
 
-fn Walker.routine(edit self, level: Int) -> Value {
-  _ = @perform(@routines[level].body)
-  @evaluate(@routines[level].result)
-}
-
 // How a block ended.
-type Flow = went_on | broke
+type Flow = went_on | broke | returned(Value)
 
 fn Walker.perform(edit self, actions: [Action]) -> Flow {
   for action in actions {
@@ -51,31 +54,65 @@ fn Walker.perform(edit self, actions: [Action]) -> Flow {
 
 fn Walker.act(edit self, action: Action) -> Flow {
   match action {
-    :declare(name, term) | :assign(name, term) => @cells[name] = @evaluate(term)
+    :declare(name, term) => @declare(name, @evaluate(term))
+    :assign(name, term) => @assign(name, @evaluate(term))
+    :store(element, term) => {
+      (index, value) = (@evaluate(element.index), @evaluate(term))
+      @elements[(element.array, @position(element, index))] = value
+    }
     :output(term) => {
       value = @evaluate(term)
       @findings.outputs.push((value.number.bits(), value.story))
     }
+    :discard(term) => _ = @evaluate(term)
     :choose(condition, body, otherwise) => return if @holds(condition) {
       @perform(body)
     } else {
       @perform(otherwise)
     }
     :repeat(condition, body) => while @holds(condition) {
-      if @perform(body) is :broke { break }
+      if @pass(body) is some(flow) { return flow }
     }
     :count(counter, line, first, limit, body) => {
-      @cells[counter] = @evaluate(first)
+      @declare(counter, @evaluate(first))
       end = @evaluate(limit)
-      while @compare("<", line, [@cells[counter], end]) {
-        if @perform(body) is :broke { break }
-        @cells[counter] = @calculate("+", line, [@cells[counter], ordinary(1.0)])
+      while @compare("<", line, [@variable(counter), end]) {
+        if @pass(body) is some(flow) { return flow }
+        @assign(counter, @calculate("+", line, [@variable(counter), ordinary(1.0)]))
       }
     }
     :leave_loop => return :broke
+    :leave_function(term) => return :returned(@evaluate(term else :number(0.0)))
   }
 
   :went_on
+}
+
+// Runs a loop's body once. If that ends the loop, it returns how the loop ended.
+fn Walker.pass(edit self, body: [Action]) -> Flow? {
+  match @perform(body) {
+    :went_on => none
+    :broke => :went_on
+    :returned(value) => :returned(value)
+  }
+}
+
+fn Walker.declare(edit self, name: Text, value: Value) {
+  if @callers.is_empty() { @globals[name] = value } else { @locals[name] = value }
+}
+
+fn Walker.assign(edit self, name: Text, value: Value) {
+  if @locals.has(name) { @locals[name] = value } else { @globals[name] = value }
+}
+
+fn Walker.variable(self, name: Text) -> Value { @locals.get(name) else @globals[name] }
+
+fn Walker.position(self, element: Element, index: Value) -> Int {
+  for position in 0..invented.array_size {
+    if F64(position) == index.number { return position }
+  }
+
+  fail Crash { lines: @callers + [element.line], index: index.number.bits(), story: index.story }
 }
 
 fn Walker.holds(edit self, condition: Condition) -> Bool {
@@ -90,18 +127,25 @@ fn Walker.holds(edit self, condition: Condition) -> Bool {
 fn Walker.evaluate(edit self, term: Term) -> Value {
   match term {
     :number(number) => ordinary(number)
-    :cell(name) => @cells[name]
-    :apply(symbol, line, operands) => @calculate(symbol, line, @evaluate_each(operands))
-    :call(level, line, argument) => {
-      parameter = @evaluate(argument)
-      outer = replace(edit @cells["p"], parameter)
-      @callers.push(line)
-      value = @routine(level)
-      _ = @callers.pop()
-      @cells["p"] = outer
-      value
+    :variable(name) => @variable(name)
+    :element(element) => {
+      position = @position(element, @evaluate(element.index))
+      @elements.get((element.array, position)) else ordinary(0.0)
     }
+    :apply(symbol, line, operands) => @calculate(symbol, line, @evaluate_each(operands))
+    :call(level, line, arguments) => @call(level, line, @evaluate_each(arguments))
   }
+}
+
+fn Walker.call(edit self, level: Int, line: Int, arguments: [Value]) -> Value {
+  routine = @routines[level]
+  outer = replace(edit @locals, Map())
+  for position, name in routine.parameters { @locals[name] = arguments[position] }
+  @callers.push(line)
+  flow = @perform(routine.body)
+  _ = @callers.pop()
+  @locals = outer
+  if flow is :returned(value) { value } else { ordinary(0.0) }
 }
 
 fn Walker.evaluate_each(edit self, terms: [Term]) -> List<Value> {

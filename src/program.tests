@@ -3,12 +3,16 @@ import scan
 import ./compiler
 import ./invented
 import ./machine { Machine }
-import ./model { Findings, Story, Swallowed }
-import ./place { Place }
+import ./model { Crash, Findings, Story, Swallowed }
+import ./place { Address, Place }
+import ./word { Word }
 import ./tracker { Event, Tracker }
 
 fn Program.lines_of(self, tracker: Tracker, place: Place) -> List<Int> {
-  addresses = tracker.callers(place) + [place.site]
+  @lines_at(tracker.callers(place) + [place.site])
+}
+
+fn Program.lines_at(self, addresses: [Address]) -> List<Int> {
   addresses.map(address => scan.position(@source, @sites[address].span.at).line)
 }
 
@@ -20,21 +24,31 @@ fn Program.story_of(self, tracker: Tracker, event: Event, causes: [Event?] = [])
   }
 }
 
+fn Program.story_behind(self, tracker: Tracker, word: Word) -> Story? {
+  origin = try tracker.origin(word)
+  @story_of(tracker, origin.birth, [origin.left_cause, origin.right_cause])
+}
+
 // Pauses and sweeps after every `stride` steps, and after each output.
 fn Program.findings(self, stride: Int) -> Findings {
   var machine = Machine.new(@code), findings = Findings {}
   loop {
     match machine.run(machine.steps + stride) {
       :output(output) => {
-        story = machine.tracker.origin(output.value).map(origin => {
-          @story_of(machine.tracker, origin.birth, [origin.left_cause, origin.right_cause])
-        })
-
+        story = @story_behind(machine.tracker, output.value)
         findings.outputs.push((output.value.value().bits(), story))
       }
       :out_of_steps => {}
       :halted => break
-      :fault(_) => panic("the model's indexes are in range")
+      :fault(fault) => {
+        findings.crash = Crash {
+          lines: @lines_at(fault.callers + [fault.site]),
+          index: fault.value.value().bits(),
+          story: @story_behind(machine.tracker, fault.value),
+        }
+
+        break
+      }
     }
 
     machine.sweep()
@@ -68,6 +82,8 @@ test "the invented simulations reach the cases that matter" {
   stories = runs.flat_map(run => run.outputs.filter_map(output => output.1))
   expect stories.any(story => story.causes.size == 2)
     and stories.any(story => story.lines.size == 3)
+  expect runs.any(run => run.crash?.story is not none)
+  expect runs.count(run => run.crash is none) > 60
   kinds: List<(Bool?, Bool)> = [(true, true), (false, true), (none, true), (none, false)]
   for (answer, is_nan) in kinds {
     expect runs.any(
@@ -83,5 +99,8 @@ test "the invented simulations use the whole language" {
   }
 
   expect source.contains("\ninf ") and source.contains("\nnan ")
+  expect source.contains("(p, q, r)")
+    and source.contains("return }")
+    and source.contains("[ \nfloor(")
   expect source.count("break") > source.count("> 2 \{ break")
 }
