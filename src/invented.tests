@@ -21,7 +21,7 @@ pub type Action =
   | declare(Text, Term)
   | assign(Text, Term)
   | store(Element, Term)
-  | output(Term)
+  | output(Term, written: Text, offset: Int)
   | discard(Term)
   | choose(Condition, body: List<Action>, otherwise: List<Action>)
   | repeat(Condition, body: List<Action>)
@@ -74,7 +74,7 @@ pub fn simulation(seed: u64) -> Simulation {
   for name in arrays { author.source.add("array {name}[{array_size}] ") }
   var routines = List<Routine>()
   for _ in 0..top_level { routines.push(author.function()) }
-  routines.push(Routine { parameters: [], body: globals + author.actions(16, 2) })
+  routines.push(Routine { parameters: [], body: globals + author.actions(16, 2) + author.ending() })
   Simulation { source: author.source, routines }
 }
 
@@ -94,6 +94,20 @@ fn Author.function(edit self) -> Routine {
   @arities.push(parameters.size)
   @level += 1
   Routine { parameters, body }
+}
+
+// Outputs every element, so that each copy that's still in an array is looked at.
+fn Author.ending(edit self) -> List<Action> {
+  var actions = List<Action>()
+  for array in arrays {
+    for position in 0..array_size {
+      line = @on_new_line("output {array}[{position}]")
+      element = Element { array, line, index: :number(F64(position)) }
+      actions.push(:output(:element(element), array, @source.size))
+    }
+  }
+
+  actions
 }
 
 // One function returns nothing, so only a statement can call it.
@@ -126,7 +140,8 @@ fn Author.action(edit self, depth: Int, edit actions: List<Action>) {
   match @rng.below(if depth > 0 { 16 } else { 12 }) {
     0..=2 => {
       @source.add(" output ")
-      actions.push(:output(@term(1)))
+      (offset, term) = (@source.size, @term(1))
+      actions.push(:output(term, copy @source[offset..], offset))
     }
     3 => {
       name = @new_name()

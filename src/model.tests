@@ -3,8 +3,8 @@
 // code's.
 import ./invented { Action, Condition, Element, Routine, Term }
 
-// A birth: its line and its callers' lines, its operands' bits, and the births of infinite ones.
-pub data Story { lines: List<Int>, operands: List<u64>, causes: List<Story> }
+// A birth: its line and its callers' lines, its operands' bits, and the birth of each infinite one.
+pub data Story { symbol: Text, lines: List<Int>, operands: List<u64>, causes: List<Story?> }
 
 // `answer` is a branch's. A value that vanished has none.
 pub data Swallowed { lines: List<Int>, answer: Bool?, is_nan: Bool, born: List<Int> }
@@ -18,7 +18,24 @@ pub data Findings {
   crash: Crash? = none,
 }
 
-data Value { number: F64, story: Story?, time: Int = 0 }
+// `has_one_cause` says that both operands of its birth came from the very same birth.
+pub data Value { number: F64, story: Story?, time: Int = 0, has_one_cause: Bool = false }
+
+// An output, with the offset of its statement in the source.
+pub data Printed { label: Text, index: Int?, offset: Int, value: Value }
+
+// The first time that a swallow happened.
+pub data Sighting { symbol: Text, operands: List<F64>, value: Value }
+
+// The findings, and what else the report needs.
+pub data Run {
+  findings: Findings = Findings {},
+  printed: List<Printed> = [],
+  sightings: Map<Swallowed, Sighting> = Map(),
+  bad_index: Value? = none,
+}
+
+data BadIndex { lines: List<Int>, index: Value }
 
 type Walker {
   routines: [Routine],
@@ -27,17 +44,18 @@ type Walker {
   elements: Map<(Text, Int), Value> = Map(),
   callers: List<Int> = [],
   time: Int = 0,
-  findings: Findings = Findings {},
+  run: Run = Run {},
 }
 
-// Returns what running the simulation should find.
-pub fn findings(routines: [Routine]) -> Findings {
+pub fn run(routines: [Routine]) -> Run {
   var walker = Walker { routines }
-  _ = walker.perform(routines[routines.size - 1].body) catch crash {
-    return Findings { ..walker.findings, crash }
+  _ = walker.perform(routines[routines.size - 1].body) catch BadIndex { lines, index } {
+    walker.run.findings.crash = Crash { lines, index: index.number.bits(), story: index.story }
+    walker.run.bad_index = index
+    return walker.run
   }
 
-  walker.findings
+  walker.run
 }
 
 // How a block ended.
@@ -60,10 +78,7 @@ fn Walker.act(edit self, action: Action) -> Flow {
       (index, value) = (@evaluate(element.index), @evaluate(term))
       @elements[(element.array, @position(element, index))] = value
     }
-    :output(term) => {
-      value = @evaluate(term)
-      @findings.outputs.push((value.number.bits(), value.story))
-    }
+    :output(term, written, offset) => @output(term, written, offset)
     :discard(term) => _ = @evaluate(term)
     :choose(condition, body, otherwise) => return if @holds(condition) {
       @perform(body)
@@ -88,6 +103,19 @@ fn Walker.act(edit self, action: Action) -> Flow {
   :went_on
 }
 
+fn Walker.output(edit self, term: Term, written: Str, offset: Int) {
+  printed = if term is :element(element) {
+    index = @position(element, @evaluate(element.index))
+    Printed { label: element.array, index, offset, value: @element(element.array, index) }
+  } else {
+    bare = if written.starts_with("(") { written[1..written.size - 1] } else { written }
+    Printed { label: bare.words().list().join(" "), index: none, offset, value: @evaluate(term) }
+  }
+
+  @run.findings.outputs.push((printed.value.number.bits(), printed.value.story))
+  @run.printed.push(printed)
+}
+
 // Runs a loop's body once. If that ends the loop, it returns how the loop ended.
 fn Walker.pass(edit self, body: [Action]) -> Flow? {
   match @perform(body) {
@@ -107,12 +135,16 @@ fn Walker.assign(edit self, name: Text, value: Value) {
 
 fn Walker.variable(self, name: Text) -> Value { @locals.get(name) else @globals[name] }
 
+fn Walker.element(self, array: Text, position: Int) -> Value {
+  @elements.get((array, position)) else ordinary(0.0)
+}
+
 fn Walker.position(self, element: Element, index: Value) -> Int {
   for position in 0..invented.array_size {
     if F64(position) == index.number { return position }
   }
 
-  fail Crash { lines: @callers + [element.line], index: index.number.bits(), story: index.story }
+  fail BadIndex { lines: @callers + [element.line], index }
 }
 
 fn Walker.holds(edit self, condition: Condition) -> Bool {
@@ -128,10 +160,7 @@ fn Walker.evaluate(edit self, term: Term) -> Value {
   match term {
     :number(number) => ordinary(number)
     :variable(name) => @variable(name)
-    :element(element) => {
-      position = @position(element, @evaluate(element.index))
-      @elements.get((element.array, position)) else ordinary(0.0)
-    }
+    :element(element) => @element(element.array, @position(element, @evaluate(element.index)))
     :apply(symbol, line, operands) => @calculate(symbol, line, @evaluate_each(operands))
     :call(level, line, arguments) => @call(level, line, @evaluate_each(arguments))
   }
@@ -158,7 +187,7 @@ fn ordinary(number: F64) -> Value { Value { number, story: none } }
 
 fn Walker.compare(edit self, symbol: Str, line: Int, operands: [Value]) -> Bool {
   answer = relate(symbol, operands[0].number, operands[operands.size - 1].number)
-  @swallow(operands, line, answer)
+  @swallow(symbol, operands, line, answer)
   answer
 }
 
@@ -166,24 +195,32 @@ fn Walker.calculate(edit self, symbol: Str, line: Int, operands: [Value]) -> Val
   @time += 1
   number = arithmetic(symbol, operands.map(operand => operand.number))
   has_nan = operands.any(operand => operand.number.is_nan())
-  if number.is_finite() or (has_nan and not number.is_nan()) { @swallow(operands, line, none) }
+  if number.is_finite() or (has_nan and not number.is_nan()) {
+    @swallow(symbol, operands, line, none)
+  }
+
   if number.is_finite() { return ordinary(number) }
   if earliest(operands, number.is_nan()) is some(heir) { return Value { ..heir, number } }
 
   story = Story {
+    symbol,
     lines: @callers + [line],
     operands: operands.map(operand => operand.number.bits()),
-    causes: operands.filter_map(operand => operand.story),
+    causes: operands.map(operand => operand.story),
   }
 
-  Value { number, story, time: @time }
+  has_one_cause = operands is [a, b] and a.story is not none and a.time == b.time
+  Value { number, story, time: @time, has_one_cause }
 }
 
-fn Walker.swallow(edit self, operands: [Value], line: Int, answer: Bool?) {
+fn Walker.swallow(edit self, symbol: Str, operands: [Value], line: Int, answer: Bool?) {
   value = earliest(operands, true) else earliest(operands, false) else return
   born = value.story?.lines else panic("a bad value has a story")
-  lines = @callers + [line]
-  @findings.swallows.increment(Swallowed { lines, answer, is_nan: value.number.is_nan(), born })
+  key = Swallowed { lines: @callers + [line], answer, is_nan: value.number.is_nan(), born }
+  @run.findings.swallows.increment(key)
+  if not @run.sightings.has(key) {
+    @run.sightings[key] = Sighting { symbol, operands: operands.map(each => each.number), value }
+  }
 }
 
 fn earliest(values: [Value], is_nan: Bool) -> Value? {
@@ -191,7 +228,7 @@ fn earliest(values: [Value], is_nan: Bool) -> Value? {
   alike.min_by(value => value.time)
 }
 
-fn arithmetic(symbol: Str, operands: [F64]) -> F64 {
+pub fn arithmetic(symbol: Str, operands: [F64]) -> F64 {
   if operands.is_empty() {
     return if symbol == "inf" { F64.infinity() } else { F64.nan() }
   }

@@ -16,11 +16,19 @@ fn Program.lines_at(self, addresses: [Address]) -> List<Int> {
   addresses.map(address => scan.position(@source, @sites[address].span.at).line)
 }
 
-fn Program.story_of(self, tracker: Tracker, event: Event, causes: [Event?] = []) -> Story {
+fn Program.story_of(
+  self,
+  tracker: Tracker,
+  event: Event,
+  causes: [Event?] = [none, none],
+) -> Story {
   Story {
+    symbol: event.operation.symbol,
     lines: @lines_of(tracker, event.place),
     operands: [event.left, event.right][..event.operation.arity],
-    causes: causes.filter_map(cause => cause.map(birth => @story_of(tracker, birth))),
+    causes: causes[..event.operation.arity].map(
+      cause => cause.map(birth => @story_of(tracker, birth))
+    ),
   }
 }
 
@@ -70,7 +78,8 @@ fn Program.findings(self, stride: Int) -> Findings {
 
 fn check_against_model(seed: u64) -> Findings {
   simulation = invented.simulation(seed)
-  (program, expected) = (compiler.compile(simulation.source), model.findings(simulation.routines))
+  (program, expected) =
+    (compiler.compile(simulation.source), model.run(simulation.routines).findings)
   for stride in [1, 1_000_000] { expect program.findings(stride) == expected }
   expected
 }
@@ -80,7 +89,7 @@ test "results, origins and swallows match the model" (seed: u64) { _ = check_aga
 test "the invented simulations reach the cases that matter" {
   runs = List.filled_by(100, seed => check_against_model(u64(seed)))
   stories = runs.flat_map(run => run.outputs.filter_map(output => output.1))
-  expect stories.any(story => story.causes.size == 2)
+  expect stories.any(story => story.causes.count(cause => cause is not none) == 2)
     and stories.any(story => story.lines.size == 3)
   expect runs.any(run => run.crash?.story is not none)
   expect runs.count(run => run.crash is none) > 60

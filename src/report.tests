@@ -1,4 +1,7 @@
 import ./compiler
+import ./invented
+import ./model
+import ./model_report
 
 fn report_of(lines: [Str], max_groups: Int? = none) -> Text {
   program = compiler.compile(lines.join("\n"))
@@ -142,3 +145,37 @@ test "a NaN that's used as an index is traced, and earlier branches are still re
 
 expect report_of(["array c[{each("-1", "0.5", "inf", "4294967297")}]"])
   .contains("can't be an array's size")
+
+// Leaves out what the model doesn't know: steps, columns and excerpts.
+fn without_details(line: Str) -> Text {
+  if line.cut_text("a.sim:") is (lead, some(place)) { return "{lead}line {place.cut(':').0}" }
+  if line.cut_text(" after ") is (lead, some(rest)) { return "{lead}.{rest.cut('.').1 else ""}" }
+  (lead, some(rest)) = line.cut_text(", at step ") else return line
+  "{lead}{rest[rest.find_or_end(' ')..]}"
+}
+
+fn check_against_model(seed: u64, max_groups: Int?) -> Text {
+  simulation = invented.simulation(seed)
+  (program, expected) = (compiler.compile(simulation.source), model.run(simulation.routines))
+  var printed = ""
+  limits = session.Limits { max_groups, slice_steps: 7 }
+  outcome = session.run(program, limits, line => printed.add("{line}\n"), () => true)
+  report = write("a.sim", program, outcome, shows_all: max_groups is none)
+
+  expect printed == model_report.outputs(expected)
+  expect report.lines().map(without_details) == model_report.lines(expected, max_groups)
+  expect outcome.found_bad_values() == model_report.found_bad_values(expected)
+  report
+}
+
+test "the outputs and the report of an invented simulation match the model" (seed: u64) {
+  _ = check_against_model(seed, each(none, some(1), some(3)))
+}
+
+test "the invented simulations reach every part of the report" {
+  reports = List.filled_by(300, seed => check_against_model(u64(seed), 1)).join("")
+  for section in Section.all { expect reports.contains(section.title) }
+  for part in ["Later births", "both operands", "its right operand", "] to ", "Why it failed"] {
+    expect reports.contains(part)
+  }
+}
