@@ -88,15 +88,20 @@ fn Machine.step(edit self) -> Pause? {
       at = @cells[index].whole_below(@arrays[array].size) else return @bad_index(array, index, site)
       @arrays[array][at] = @cells[source]
     }
-    :output(source) => return :output(Output { site, index: none, value: @cells[source] })
+    :output(source) => return @output(source, none, site)
     :output_element(source, index) => {
       at = @cells[index].whole_below(max_array_size) else panic("a load checked this index")
-      return :output(Output { site, index: at, value: @cells[source] })
+      return @output(source, at, site)
     }
     :halt => return :halted
   }
 
   none
+}
+
+fn Machine.output(edit self, source: Cell, index: Int?, site: Address) -> Pause {
+  @tracker.pin(@cells[source])
+  :output(Output { site, index, value: @cells[source] })
 }
 
 fn Machine.bad_index(self, array: Array, index: Cell, site: Address) -> Pause {

@@ -143,6 +143,23 @@ test "a NaN that's used as an index is traced, and earlier branches are still re
     """)
 }
 
+test "the callers of values that are gone are still shown, after thousands of others" {
+  var lines: List<Text> = [
+    `let x = 0 fn up() { return 1 / 0 } fn down() { return log(0) } fn add(a, b) { return a + b }`,
+    `fn look(a) { if a > 0 {} }`,
+    `output add(up(), down())`,
+    `look(add(down(), up()))`,
+    `let kept = add(up(), down()) x = up() x = down() x = add(0, 0) look(0)`,
+    `fn f0() { x = sqrt(-1) }`,
+  ]
+
+  for level in 0..15 { lines.push("fn f{level + 1}() \{ f{level}() f{level}() }") }
+  report = report_of([lines.join("\n"), "f15() output kept"])
+  callers = report.lines().filter_map(line => line.trim().strip_prefix("called from a.sim:"))
+  expect callers.map(caller => caller.cut(' ').0).join(" ")
+    == "3:8: 3:12: 3:18: 5:12: 5:16: 5:22: 4:1: 4:6: 4:10: 4:18:"
+}
+
 expect report_of(["array c[{each("-1", "0.5", "inf", "4294967297")}]"])
   .contains("can't be an array's size")
 

@@ -129,6 +129,8 @@ fn Tracker.note(edit self, effect: Effect, left: Word, right: Word, here: Here) 
     return
   }
 
+  @chains.pin(place)
+  @pin_origin(record)
   @swallows[swallow] = Tally {
     count: 1,
     left: left.value().bits(),
@@ -179,7 +181,7 @@ fn Tracker.add(edit self, birth: Birth) -> Record {
 pub fn Tracker.is_sweep_due(self) -> Bool { @births_until_sweep <= 0 }
 
 // Frees each record that the machine's memory no longer leads to. A word that's kept anywhere else
-// is meaningless afterward, so turn it into an Origin first.
+// is meaningless afterward, so `pin` it and turn it into an Origin first.
 pub fn Tracker.sweep(edit self, cells: [Word], arrays: [List<Word>]) {
   claim @keeps_swallows_of(old self)
 
@@ -197,6 +199,10 @@ pub fn Tracker.sweep(edit self, cells: [Word], arrays: [List<Word>]) {
   @free.clear()
   for record, is_kept in is_live {
     if not is_kept { @free.push(record) }
+  }
+
+  if @chains.is_mostly_unused(@births.size) {
+    @chains.retain(Set.of(@births.map(birth => birth.place.chain)))
   }
 
   // Waiting longer when there's more to look through keeps the cost for each birth constant.
@@ -223,6 +229,18 @@ fn Tracker.mark(self, words: [Word], edit is_live: [Bool]) {
     if @births[record].left.record() is some(cause) { is_live[cause] = true }
     if @births[record].right.record() is some(cause) { is_live[cause] = true }
   }
+}
+
+// Keeps the callers in a word's Origin for good, though the word itself may go.
+pub fn Tracker.pin(edit self, word: Word) {
+  if word.record() is some(record) { @pin_origin(record) }
+}
+
+fn Tracker.pin_origin(edit self, record: Record) {
+  birth = @births[record]
+  @chains.pin(birth.place)
+  if birth.left.record() is some(cause) { @chains.pin(@births[cause].place) }
+  if birth.right.record() is some(cause) { @chains.pin(@births[cause].place) }
 }
 
 // Returns none for an ordinary word.

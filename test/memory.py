@@ -1,0 +1,60 @@
+#!/usr/bin/env python3
+# Measures the built program's peak memory, since a run of hours mustn't fill the machine's.
+import os
+import signal
+import subprocess
+import sys
+
+MB = 1 << 20
+SLACK = 12 * MB  # Huge pages can round memory up. A leak in any of these runs would be far larger.
+
+if not os.path.exists("/proc/self/status"):
+    with open(os.environ["SKIP_FILE"], "w") as file:
+        file.write("there's no /proc to read a peak from")
+    sys.exit(0)
+
+
+# A finished child's ru_maxrss includes Python's own memory. So the simulation ends in an endless
+# loop, and its peak is read while it's still there.
+def peak(source):
+    with open("memory.sim", "w") as file:
+        file.write(source + "\nlet done = 1 output done while done > 0 {}")
+    with subprocess.Popen([os.environ["PROGRAM"], "memory.sim"], stdout=subprocess.PIPE, stderr=subprocess.DEVNULL) as run:
+        try:
+            assert b"done = 1\n" in run.stdout, source
+            with open(f"/proc/{run.pid}/status") as status:
+                return next(int(line.split()[1]) * 1024 for line in status if line.startswith("VmHWM"))
+        finally:
+            run.send_signal(signal.SIGKILL)
+
+
+def doubling_calls(depth):
+    calls = "".join(f"fn f{i + 1}() {{ f{i}() f{i}() }}\n" for i in range(depth))
+    return f"let x = 0 fn f0() {{ x = sqrt(-1) }}\n{calls}f{depth}()"
+
+
+idle = peak("")
+assert idle < 32 * MB, idle
+
+
+def expect_small(source, data=0):
+    extra = peak(source) - idle
+    assert extra < data + SLACK, f"{extra / MB:.1f} MB more than an idle run: {source}"
+
+
+# 20 million births, of infinities and of the NaNs that they make.
+expect_small("let x = 0 for i in 0..10000000 { let big = exp(800 + i) x = big - big }")
+
+# Millions of branches, vanished values and bad outputs, each with new operands.
+expect_small("for i in 0..3000000 { if sqrt(-1 - i) > i or max(log(-i), i) < 0 {} }")
+expect_small("for i in 0..1000000 { output sqrt(-1 - i) }")
+
+# Births that stay in an array for a while.
+expect_small("array c[10000] for i in 0..5000000 { c[i % 10000] = sqrt(-1 - i) }")
+
+# Each of 2 million births has its own list of callers.
+expect_small(doubling_calls(21))
+
+# An ordinary value takes just its 8 bytes, and so does a copy of a bad one.
+for value in ("i", "bad"):
+    expect_small(f"let bad = nan let n = {4 * MB} array c[n] for i in 0..n {{ c[i] = {value} }}", data=32 * MB)
