@@ -31,4 +31,6 @@
 - Operands and arguments are evaluated from left to right. A `for` reads its limit once.
 - An index has to be a whole number, and an array has at most 2^32 elements. Blocks and expressions
   each nest at most 200 deep.
-- There's no report if the process is killed outright or runs out of memory.
+- After a signal, a reader of the outputs gets a few seconds to take the last of them. Then they're
+  dropped, and a line after the report says so.
+- There's no report if the process is killed outright, gets a second Ctrl-C or runs out of memory.

@@ -37,14 +37,15 @@ branch or vanished, as in `1 / inf`.
 - `--all` shows every set of operands and every output. Otherwise each operation shows its three
   earliest sets for each list of callers, and counts the rest. Branches are never left out.
 - `--max-steps N` stops after N of the machine's instructions. You also get the report after Ctrl-C,
-  SIGTERM, SIGHUP or a closed pipe, and the command then ends by that signal.
+  SIGTERM, SIGHUP, SIGQUIT, SIGXCPU or a closed pipe, and the command then ends by that signal. If
+  the outputs can't be written, as on a full disk, the run stops and is reported.
 
 | Exit code | Meaning |
 |-|-|
 | 0 | No output was bad, and no NaN was swallowed |
 | 1 | An output was bad, or a NaN decided a branch or vanished |
 | 2 | The command line or the simulation's text has a mistake, or the file can't be read |
-| 3 | The run ended early, at a bad index, a bad array size or the step limit |
+| 3 | The run ended early, at a bad index, a bad array size or the step limit, or outputs were lost |
 
 ## Writing a simulation
 

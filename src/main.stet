@@ -7,6 +7,7 @@ import scan
 import sockets
 import tasks
 import ./compiler
+import ./printer { Loss }
 import ./program { Program }
 import ./report
 import ./session { Limits, StepCount }
@@ -43,7 +44,7 @@ fn main() -> u8 {
 
   // A NaN can keep a loop going forever, so a run that's stopped has to be reported too.
   (exit_code, received) = sockets.until_signal(
-    [:int, :term, :hup],
+    [:int, :term, :hup, :quit, :xcpu],
     time_to_report,
     () => run_and_report(program, options),
   )
@@ -57,8 +58,26 @@ fn run_and_report(program: Program, options: Options) -> u8 {
     max_groups: if options.all { none } else { some(groups_per_family) },
   }
 
-  outcome = session.run(program, limits, line => Console.print(line), () => tasks.yield_now())
+  var loss: Loss? = none
+  outcome = session.run(
+    program,
+    limits,
+    lines => {
+      loss = printer.print(lines)
+      loss is none
+    },
+    () => tasks.yield_now(),
+  )
+
   io.print_error(report.write(options.file.text(), program, outcome, options.all).trim_end())
+  if loss is some(reason) {
+    if reason is not :closed {
+      return io.report(ended_early, "birthplace: outputs were lost: {reason.message}")
+    }
+
+    Signals.exit_with_signal(:pipe)
+  }
+
   if outcome.ending is not :finished { return ended_early }
   if outcome.found_bad_values() { found_bad_values } else { 0 }
 }

@@ -91,6 +91,6 @@ test "a damaged simulation is refused, or runs and is reported" (position: u16, 
     return
   }
 
-  outcome = session.run(program, Limits { max_steps: 20_000 }, _ => {}, () => true)
+  outcome = session.run(program, Limits { max_steps: 20_000 }, _ => true, () => true)
   expect report.write("a.sim", program, outcome, true).starts_with("The simulation ")
 }

@@ -5,7 +5,7 @@ import ./model_report
 
 fn report_of(lines: [Str], max_groups: Int? = none) -> Text {
   program = compiler.compile(lines.join("\n"))
-  outcome = session.run(program, session.Limits { max_groups }, _ => {}, () => true)
+  outcome = session.run(program, session.Limits { max_groups }, _ => true, () => true)
   write("a.sim", program, outcome, shows_all: max_groups is none).trim_end()
 }
 
@@ -176,7 +176,15 @@ fn check_against_model(seed: u64, max_groups: Int?) -> Text {
   (program, expected) = (compiler.compile(simulation.source), model.run(simulation.routines))
   var printed = ""
   limits = session.Limits { max_groups, slice_steps: 7 }
-  outcome = session.run(program, limits, line => printed.add("{line}\n"), () => true)
+  outcome = session.run(
+    program,
+    limits,
+    lines => {
+      printed.add(lines)
+      true
+    },
+    () => true,
+  )
   report = write("a.sim", program, outcome, shows_all: max_groups is none)
 
   expect printed == model_report.outputs(expected)

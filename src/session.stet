@@ -5,6 +5,8 @@ import ./numeral
 import ./place { Address }
 import ./program { Program }
 
+const batch_bytes = 1 << 16
+
 pub type StepCount = Int where it >= 1
 
 pub data Limits {
@@ -23,24 +25,40 @@ pub fn Outcome.found_bad_values(self) -> Bool {
   @ledger.bad_count > 0 or @machine.tracker.swallows.any((swallow, _) => swallow.is_nan)
 }
 
-pub fn run(program: Program, limits: Limits, print: fn(Str), may_go_on: fn() -> Bool) -> Outcome {
+// `print` gets whole lines, a batch at a time. The run is interrupted if it or `may_go_on` returns
+// false.
+pub fn run(
+  program: Program,
+  limits: Limits,
+  print: fn(Str) -> Bool,
+  may_go_on: fn() -> Bool,
+) -> Outcome {
   var machine = Machine.new(program.code), ledger = Ledger.new(limits.max_groups)
-  var labels = Map<Address, Text>(), slice_end = 0
+  var labels = Map<Address, Text>(), batch = "", slice_end = 0
   loop {
-    match machine.run(slice_end) {
-      :output(Output { site, index, value }) => {
-        label = labels.get_or_insert_by(site, () => program.excerpt(site))
-        subscript = index.map(position => "[{position}]") else ""
-        print("{label}{subscript} = {numeral.of(value.value())}")
-        ledger.add(OutputName { site, index }, machine.tracker.origin(value))
-      }
-      :out_of_steps => {
-        if slice_end == limits.max_steps { return Outcome { ending: :step_limit, machine, ledger } }
-        if not may_go_on() { return Outcome { ending: :interrupted, machine, ledger } }
-        slice_end += min(limits.slice_steps, limits.max_steps - slice_end)
-      }
-      :halted => return Outcome { ending: :finished, machine, ledger }
-      :fault(fault) => return Outcome { ending: :fault(fault), machine, ledger }
+    pause = machine.run(slice_end)
+    if pause is :output(Output { site, index, value }) {
+      label = labels.get_or_insert_by(site, () => program.excerpt(site))
+      subscript = index.map(position => "[{position}]") else ""
+      batch.add("{label}{subscript} = {numeral.of(value.value())}\n")
+      ledger.add(OutputName { site, index }, machine.tracker.origin(value))
+      if batch.size < batch_bytes { continue }
     }
+
+    is_printed = batch.is_empty() or print(batch)
+    batch.clear()
+    ending: Ending = match pause {
+      :halted => :finished
+      :fault(fault) => :fault(fault)
+      :out_of_steps if slice_end == limits.max_steps => :step_limit
+      _ if not is_printed or not may_go_on() => :interrupted
+      :out_of_steps => {
+        slice_end += min(limits.slice_steps, limits.max_steps - slice_end)
+        continue
+      }
+      :output(_) => continue
+    }
+
+    return Outcome { ending, machine, ledger }
   }
 }

@@ -1,36 +1,97 @@
 #!/usr/bin/env python3
 # A run that would never end still reports its NaN branches, however it's stopped.
 import os
+import re
+import resource
 import signal
 import subprocess
+import time
 
-with open("endless.sim", "w") as file:
-    file.write("let t = 0 / 0\nwhile not t >= 1 { output t }\n")
+STOPS = (signal.SIGINT, signal.SIGTERM, signal.SIGHUP, signal.SIGQUIT, signal.SIGXCPU)
+CHATTY = "let t = 0 / 0\nwhile not t >= 1 { output t }\n"
+SILENT = "let t = 0 / 0\noutput t while not t >= 1 {}\n"
 
 
-def restore_signals():
-    for number in (signal.SIGINT, signal.SIGTERM, signal.SIGHUP):
+def prepare_child():
+    resource.setrlimit(resource.RLIMIT_CORE, (0, 0))
+    for number in STOPS:
         signal.signal(number, signal.SIG_DFL)
 
 
-for stop in (signal.SIGINT, signal.SIGTERM, signal.SIGHUP, signal.SIGPIPE):
-    run = subprocess.Popen(
+def start(source, stdout=subprocess.PIPE):
+    with open("endless.sim", "w") as file:
+        file.write(source)
+    return subprocess.Popen(
         [os.environ["PROGRAM"], "endless.sim"],
-        stdout=subprocess.PIPE,
+        stdout=stdout,
         stderr=subprocess.PIPE,
-        text=True,
-        preexec_fn=restore_signals,
+        bufsize=0,
+        preexec_fn=prepare_child,
     )
+
+
+# Returns the rest of the outputs, and the report.
+def finish(run, exit_code):
     try:
-        assert run.stdout.readline() == "t = NaN\n"
-        if stop == signal.SIGPIPE:
-            run.stdout.close()
-        else:
-            run.send_signal(stop)
-        _, report = run.communicate(timeout=30)
+        outputs, report = run.communicate(timeout=30)
     finally:
         run.kill()
 
-    assert run.returncode == -stop, (stop, run.returncode, report)
-    assert report.startswith("The simulation was interrupted"), (stop, report)
-    assert "NaN >= 1 was false" in report, (stop, report)
+    assert run.returncode == exit_code, (exit_code, run.returncode, report)
+    assert report.startswith(b"The simulation was interrupted"), (exit_code, report)
+    assert b"NaN >= 1 was false" in report, (exit_code, report)
+    return outputs, report.decode()
+
+
+def test_each_signal():
+    for stop in STOPS:
+        for source in (CHATTY, SILENT):
+            run = start(source)
+            first = run.stdout.readline()
+            run.send_signal(stop)
+            rest, report = finish(run, -stop)
+
+            # Each output that the report counts was printed, once.
+            count = int(re.search(r"Bad outputs: ([\d,]+)", report)[1].replace(",", ""))
+            assert first + rest == b"t = NaN\n" * count, (stop, count, len(rest))
+
+
+def test_closed_pipe():
+    run = start(CHATTY)
+    first = run.stdout.readline()
+    run.stdout.close()
+    finish(run, -signal.SIGPIPE)
+    assert first == b"t = NaN\n"
+
+
+def test_reader_that_stopped_reading():
+    reader, writer = os.pipe()
+    run = start(CHATTY, stdout=writer)
+    os.read(reader, 1)
+    time.sleep(0.5)  # The pipe fills up.
+    run.send_signal(signal.SIGTERM)
+    _, report = finish(run, -signal.SIGTERM)
+    assert "outputs were lost" in report, report
+
+
+def test_full_disk():
+    if os.path.exists("/dev/full"):
+        with open("/dev/full", "w") as full:
+            _, report = finish(start(CHATTY, stdout=full), 3)
+        assert "outputs were lost" in report, report
+
+
+def test_report_larger_than_a_pipe():
+    run = start("let t = 0 / 0\n" + "if t < 1 {}\n" * 5000 + "output t while not t >= 1 {}")
+    run.stdout.readline()
+    run.send_signal(signal.SIGINT)
+    time.sleep(0.5)  # The report has to wait for its reader.
+    _, report = finish(run, -signal.SIGINT)
+    assert report.count("NaN < 1 was false") == 5000
+
+
+test_each_signal()
+test_closed_pipe()
+test_reader_that_stopped_reading()
+test_full_disk()
+test_report_larger_than_a_pipe()
