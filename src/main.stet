@@ -53,6 +53,17 @@ fn main() -> u8 {
 }
 
 fn run_and_report(program: Program, options: Options) -> u8 {
+  // However the run ends, its report goes to standard error.
+  claim any session.run(_, _, _, _) returned outcome {
+    any report.write(_, _, reported, _) returned text {
+      identical(reported, outcome)
+        and any io.print_error(printed) returned _ { printed == text.trim_end() }
+    }
+  }
+
+  // No print could end the program or hold it up before then, as one to `Console` can.
+  claim never uses Stdout except [printer.print]
+
   limits = Limits {
     max_steps: options.max_steps else Int.max_value(),
     max_groups: if options.all { none } else { some(groups_per_family) },

@@ -7,7 +7,7 @@ import ./operation { Notation, Operation }
 import ./place { Address }
 import ./program { Program }
 import ./session { Outcome }
-import ./tracker { Event, Origin, Swallow, Tally }
+import ./tracker { Event, Origin, Swallow, Tally, Tracker }
 
 const max_excerpt_bytes = 72
 const brief_name_count = 12
@@ -19,18 +19,41 @@ table Section  | title: Str {
   infinities   | "Infinities that decided a branch or vanished"
 }
 
+// Says where things are in the simulation's text.
+type Locator { file: Str, program: read Program, tracker: read Tracker, lines: LineIndex }
+
+fn Locator.new(file: Str, program: Program, tracker: Tracker) -> Locator {
+  Locator { file, program, tracker, lines: LineIndex.new(program.source) }
+}
+
 type Writer {
-  file: Str,
-  program: read Program,
+  locator: Locator,
   outcome: read Outcome,
   shows_all: Bool,
-  lines: LineIndex,
   origin_numbers: Map<Origin, Int> = Map(),
   text: Text = "",
 }
+  // Nothing that has been written is taken back.
+  claim every method { (old @text).is_prefix_of(@text) }
+  claim every method {
+    identical(@locator, old @locator) and identical(@outcome, old @outcome)
+  }
 
 pub fn write(file: Str, program: Program, outcome: Outcome, shows_all: Bool) -> Text {
-  var writer = Writer { file, program, outcome, shows_all, lines: LineIndex.new(program.source) }
+  // Each swallow that the tracker recorded is in the report, however many there are, and however
+  // the run ended. What its entry says is only tested.
+  claim every swallow, tally in outcome.machine.tracker.swallows {
+    if Locator.new(file, program, outcome.machine.tracker).entry(swallow, tally) returns entry {
+      result.contains(entry)
+    }
+  }
+
+  var writer = Writer {
+    locator: Locator.new(file, program, outcome.machine.tracker),
+    outcome,
+    shows_all,
+  }
+
   writer.summary()
   families = outcome.ledger.oldest_first()
   if not families.is_empty() { writer.heading("Bad outputs, oldest origin first") }
@@ -63,7 +86,7 @@ fn Writer.fault(edit self, fault: Fault) {
     :bad_index(size) => "{value} isn't an index of an array with {counted(size, "element")}"
   })
 
-  @stack(1, fault.site, fault.callers)
+  @text.add(@locator.stack(1, fault.site, fault.callers))
   if @outcome.machine.tracker.origin(fault.value) is some(origin) { @cite(origin) }
 }
 
@@ -91,6 +114,12 @@ fn section_of(swallow: Swallow) -> Section {
 
 // This is never shortened, since a branch that a NaN decided must always be reported.
 fn Writer.section(edit self, section: Section) {
+  claim every swallow, tally in @outcome.machine.tracker.swallows {
+    if section_of(swallow) == section and @locator.entry(swallow, tally) returns entry {
+      @text.contains(entry)
+    }
+  }
+
   swallows =
     @outcome.machine.tracker.swallows.entry_list().filter(entry => section_of(entry.key) == section)
   if not swallows.is_empty() { @heading(section.title) }
@@ -98,16 +127,22 @@ fn Writer.section(edit self, section: Section) {
 }
 
 fn Writer.swallow(edit self, swallow: Swallow, tally: Tally) {
+  claim @text.contains(@locator.entry(swallow, tally))
+
+  @text.add(@locator.entry(swallow, tally))
+  @cite(tally.origin)
+}
+
+// Says what happened, how often, where, and with which callers.
+fn Locator.entry(self, swallow: Swallow, tally: Tally) -> Text {
   what = match swallow.effect {
     :decided(comparison, holds) => "{formula(comparison.symbol, comparison.notation, comparison.arity, tally.left, tally.right)} was {holds}"
     :vanished(operation) => calculation(operation, tally.left, tally.right)
   }
 
   repeats = if tally.count == 1 { "" } else { " (the first of {tally.count.with_commas()} times)" }
-  @line(0, "")
-  @line(0, "{what}, at step {tally.step.with_commas()}{repeats}")
-  @stack(1, swallow.place.site, @outcome.machine.tracker.callers(swallow.place))
-  @cite(tally.origin)
+  stack = @stack(1, swallow.place.site, @tracker.callers(swallow.place))
+  "\n{what}, at step {tally.step.with_commas()}{repeats}\n{stack}"
 }
 
 // Refers to an origin by its number if it has been described already.
@@ -136,15 +171,16 @@ fn Writer.origin(edit self, depth: Size, origin: Origin) {
 fn Writer.event(edit self, depth: Size, lead: Str, event: Event) {
   what = calculation(event.operation, event.left, event.right)
   @line(depth, "{lead} {what}, at step {event.step.with_commas()}")
-  @stack(depth + 1, event.place.site, @outcome.machine.tracker.callers(event.place))
+  @text.add(@locator.stack(depth + 1, event.place.site, @locator.tracker.callers(event.place)))
 }
 
-fn Writer.stack(edit self, depth: Size, site: Address, callers: [Address]) {
-  @line(depth, "at {@location(site)}")
-  for caller in reverse callers { @line(depth, "called from {@location(caller)}") }
+fn Locator.stack(self, depth: Size, site: Address, callers: [Address]) -> Text {
+  var text = indented(depth, "at {@location(site)}")
+  for caller in reverse callers { text.add(indented(depth, "called from {@location(caller)}")) }
+  text
 }
 
-fn Writer.location(self, address: Address) -> Text {
+fn Locator.location(self, address: Address) -> Text {
   site = @program.sites[address]
   position = @lines.position(site.span.at)
   function = site.function.map(name => " in {name}") else ""
@@ -152,7 +188,7 @@ fn Writer.location(self, address: Address) -> Text {
 }
 
 // A long sum keeps its end, since that's where its last operator is.
-fn Writer.excerpt(self, site: Address) -> Text {
+fn Locator.excerpt(self, site: Address) -> Text {
   whole = @program.excerpt(site)
   if whole.size <= max_excerpt_bytes { whole } else { "...{whole.last_bytes(max_excerpt_bytes)}" }
 }
@@ -160,7 +196,7 @@ fn Writer.excerpt(self, site: Address) -> Text {
 fn Writer.outputs(self, counts: Counts) -> Text {
   var labels = Map<Address, Text>(), scalars = Set<Text>(), arrays = Map<Text, List<Int>>()
   for name in counts.keys().sorted_by(name => name.site) {
-    label = labels.get_or_insert_by(name.site, () => @excerpt(name.site))
+    label = labels.get_or_insert_by(name.site, () => @locator.excerpt(name.site))
     if name.index is some(index) {
       arrays.get_or_insert(label, []).push(index)
     } else {
@@ -198,7 +234,9 @@ fn runs(numbers: [Int]) -> List<(Int, Int)> {
 
 fn Writer.heading(edit self, title: Str) { @text.add("\n== {title} ==\n") }
 
-fn Writer.line(edit self, depth: Size, line: Str) { @text.add("{"  ".repeat(depth)}{line}\n") }
+fn Writer.line(edit self, depth: Size, line: Str) { @text.add(indented(depth, line)) }
+
+fn indented(depth: Size, line: Str) -> Text { "{"  ".repeat(depth)}{line}\n" }
 
 fn calculation(operation: Operation, left: u64, right: u64) -> Text {
   written = formula(operation.symbol, operation.notation, operation.arity, left, right)

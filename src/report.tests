@@ -114,6 +114,17 @@ test "every kind of branch is reported when a NaN decides it" {
   expect report_of([source]).contains("== Branches decided by a NaN ==\n\n{line}, at step")
 }
 
+test "no section is ever cut short" {
+  (statement, entry) = each(
+    (`if x < 1 {}`, "NaN < 1 was false"),
+    (`y = max(x, 1)`, "max(NaN, 1) gave 1"),
+    (`y = 1 / inf`, "1 / inf gave 0"),
+  )
+
+  report = report_of(["let x = nan let y = 0", "{statement}\n".repeat(1100)], each(none, some(3)))
+  expect report.count(entry) == 1100 and report.contains("a.sim:1101:")
+}
+
 test "elements are listed in stretches" {
   report = report_of([
     `array c[9] let x = nan`,
