@@ -34,6 +34,11 @@ pub type Tracker {
   chains: Chains = Chains.new(),
   pub readonly swallows: Map<Swallow, Tally> = Map(),
 }
+  // The callers of every birth and swallow can still be looked up.
+  claim every birth in @births { @chains.knows(birth.place) }
+  claim every swallow, tally in @swallows {
+    @chains.has_pinned(swallow.place) and @has_pinned(tally.origin)
+  }
 
 pub fn Tracker.new() -> Tracker { Tracker {} }
 
@@ -66,7 +71,7 @@ pub fn Tracker.calculate(
   claim if not is_same_kind(result, left) and not is_same_kind(result, right) {
     if result.record() is some(record) {
       record < @births.size
-        and @births[record].place.site == here.site
+        and @chains.is_at(@births[record].place, here.site, here.callers)
         and @births[record]
           == Birth { operation, left, right, place: @births[record].place, step: here.step }
     }
@@ -74,7 +79,7 @@ pub fn Tracker.calculate(
 
   // A NaN can't disappear unnoticed, as it otherwise would in min(NaN, 1) or pow(NaN, 0).
   claim if (left.is_nan() or right.is_nan()) and not result.is_nan() {
-    @has_nan_swallow(here.site, :vanished(operation))
+    @has_nan_swallow(here.site, here.callers, :vanished(operation))
   }
 
   claim @keeps_swallows_of(old self)
@@ -108,7 +113,7 @@ pub fn Tracker.compare(
 
   // A branch that a NaN decides is always recorded.
   claim if left.value().is_nan() or right.value().is_nan() {
-    @has_nan_swallow(here.site, :decided(comparison, result))
+    @has_nan_swallow(here.site, here.callers, :decided(comparison, result))
   }
 
   claim @keeps_swallows_of(old self)
@@ -120,6 +125,9 @@ pub fn Tracker.compare(
 
 // Counts a swallow if an operand is bad. It blames a NaN before an infinity.
 fn Tracker.note(edit self, effect: Effect, left: Word, right: Word, here: Here) {
+  claim if left.is_nan() or right.is_nan() { @has_nan_swallow(here.site, here.callers, effect) }
+  claim @keeps_swallows_of(old self) and @chains.keeps_all_of(old @chains)
+
   nan = @earlier(left.nan_record(), right.nan_record())
   record = nan else @earlier(left.infinity_record(), right.infinity_record()) else return
   place = @chains.place(here)
@@ -140,14 +148,27 @@ fn Tracker.note(edit self, effect: Effect, left: Word, right: Word, here: Here) 
   }
 }
 
-spec fn Tracker.has_nan_swallow(self, site: Address, effect: Effect) -> Bool {
+pub spec fn Tracker.has_nan_swallow(
+  self,
+  site: Address,
+  callers: [Address],
+  effect: Effect,
+) -> Bool {
   any swallow, _ in @swallows {
-    swallow.place.site == site and swallow.effect == effect and swallow.is_nan
+    @chains.is_at(swallow.place, site, callers) and swallow.effect == effect and swallow.is_nan
   }
 }
 
-spec fn Tracker.keeps_swallows_of(self, before: Tracker) -> Bool {
-  every swallow, _ in before.swallows { @swallows.has(swallow) }
+// Whether each swallow is still there, and so are the callers of whatever was pinned.
+pub spec fn Tracker.keeps_swallows_of(self, before: Tracker) -> Bool {
+  @chains.keeps_pins_of(before.chains)
+    and every swallow, _ in before.swallows { @swallows.has(swallow) }
+}
+
+pub spec fn Tracker.has_pinned(self, origin: Origin) -> Bool {
+  @chains.has_pinned(origin.birth.place)
+    and (if origin.left_cause is some(cause) { @chains.has_pinned(cause.place) })
+    and (if origin.right_cause is some(cause) { @chains.has_pinned(cause.place) })
 }
 
 // Whether both are NaNs or both are infinities.
@@ -168,6 +189,8 @@ fn Tracker.earlier(self, first: Record?, second: Record?) -> Record? {
 }
 
 fn Tracker.add(edit self, birth: Birth) -> Record {
+  proved require @chains.knows(birth.place)
+
   @births_until_sweep -= 1
   if @free.pop() is some(record) {
     @births[record] = birth
@@ -233,6 +256,9 @@ fn Tracker.mark(self, words: [Word], edit is_live: [Bool]) {
 
 // Keeps the callers in a word's Origin for good, though the word itself may go.
 pub fn Tracker.pin(edit self, word: Word) {
+  claim if @origin(word) is some(origin) { @has_pinned(origin) }
+  claim @keeps_swallows_of(old self)
+
   if word.record() is some(record) { @pin_origin(record) }
 }
 
