@@ -27,3 +27,4 @@ pub type Instruction =
 
 // A run starts at the first instruction, and `cells` has the values that the cells start with.
 pub data Code { instructions: List<Instruction>, cells: List<Word>, array_count: Size }
+  where cells.all(word => word.is_ordinary())

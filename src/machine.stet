@@ -26,6 +26,13 @@ pub type Machine {
   pub readonly steps: Int = 0,
   pub readonly tracker: Tracker = Tracker.new(),
 }
+  // At every point in a run, no new birth can overwrite the origin of a value in memory.
+  claim every word in @cells { @tracker.tracks(word) }
+  claim every array in @arrays {
+    every word in array { @tracker.tracks(word) }
+  }
+  // No swallow is ever forgotten.
+  claim every method { @tracker.keeps_swallows_of(old @tracker) }
 
 pub fn Machine.new(code: Code) -> Machine {
   Machine {
@@ -57,6 +64,8 @@ pub fn Machine.sweep(edit self) { @tracker.sweep(@cells, @arrays) }
 
 // Runs any one instruction, with full tracking.
 fn Machine.step(edit self) -> Pause? {
+  claim @tracker.keeps_records_of(old @tracker)
+
   site = @next
   @next += 1
   @steps += 1

@@ -15,8 +15,19 @@ pub fn run(
   edit callers: List<Address>,
   start: Progress,
 ) -> Progress {
+  // It makes no bad value and alters none. Each one is an exact copy of one that was there.
+  claim every word in cells { is_copy(word, old cells, old arrays) }
+  claim every array in arrays {
+    every word in array { is_copy(word, old cells, old arrays) }
+  }
+
   var next = Int(start.next), steps_left = start.steps_left
   while steps_left > 0 {
+    invariant every word in cells { is_copy(word, old cells, old arrays) }
+    invariant every array in arrays {
+      every word in array { is_copy(word, old cells, old arrays) }
+    }
+
     match instructions[next] {
       :move(to, source) => {
         cells[to] = cells[source]
@@ -53,6 +64,10 @@ pub fn run(
   }
 
   Progress { next: Address(next), steps_left }
+}
+
+spec fn is_copy(word: Word, cells: [Word], arrays: [List<Word>]) -> Bool {
+  word.is_ordinary() or cells.has(word) or any array in arrays { array.has(word) }
 }
 
 // Returns none if an operand or the result is bad.

@@ -34,6 +34,11 @@ pub type Tracker {
   chains: Chains = Chains.new(),
   pub readonly swallows: Map<Swallow, Tally> = Map(),
 }
+  // No record is offered for reuse twice.
+  claim every record in @free { record < @births.size }
+  claim every j in 0..@free.size {
+    every i in 0..j { @free[i] != @free[j] }
+  }
   // The callers of every birth and swallow can still be looked up.
   claim every birth in @births { @chains.knows(birth.place) }
   claim every swallow, tally in @swallows {
@@ -50,6 +55,8 @@ pub fn Tracker.calculate(
   right: Word,
   here: Here,
 ) -> Word {
+  proved require @tracks(left) and @tracks(right)
+
   // Tracking doesn't change the answer.
   claim identical(result.value(), operation.apply(left.value(), right.value()))
 
@@ -76,6 +83,16 @@ pub fn Tracker.calculate(
           == Birth { operation, left, right, place: @births[record].place, step: here.step }
     }
   }
+
+  // That's a record which nothing was using, and every other value keeps its origin.
+  claim if not is_same_kind(result, left) and not is_same_kind(result, right) {
+    if result.record() is some(record) { not (old self).is_in_use(record) }
+  }
+
+  claim @tracks(result) and @keeps_records_of(old self)
+
+  // The table of records grows only when none is free.
+  claim @births.size <= old @births.size + if (old @free).is_empty() { 1 } else { 0 }
 
   // A NaN can't disappear unnoticed, as it otherwise would in min(NaN, 1) or pow(NaN, 0).
   claim if (left.is_nan() or right.is_nan()) and not result.is_nan() {
@@ -116,7 +133,7 @@ pub fn Tracker.compare(
     @has_nan_swallow(here.site, here.callers, :decided(comparison, result))
   }
 
-  claim @keeps_swallows_of(old self)
+  claim @keeps_swallows_of(old self) and @keeps_records_of(old self)
 
   holds = comparison.holds(left.value(), right.value())
   @note(:decided(comparison, holds), left, right, here)
@@ -127,6 +144,7 @@ pub fn Tracker.compare(
 fn Tracker.note(edit self, effect: Effect, left: Word, right: Word, here: Here) {
   claim if left.is_nan() or right.is_nan() { @has_nan_swallow(here.site, here.callers, effect) }
   claim @keeps_swallows_of(old self) and @chains.keeps_all_of(old @chains)
+  claim @births == old @births and @free == old @free
 
   nan = @earlier(left.nan_record(), right.nan_record())
   record = nan else @earlier(left.infinity_record(), right.infinity_record()) else return
@@ -171,6 +189,68 @@ pub spec fn Tracker.has_pinned(self, origin: Origin) -> Bool {
     and (if origin.right_cause is some(cause) { @chains.has_pinned(cause.place) })
 }
 
+spec fn Tracker.is_in_use(self, record: Int) -> Bool {
+  0 <= record < @births.size and not @free.has(record)
+}
+
+// Whether the record is the word's own, or that of an infinity which made it.
+spec fn Tracker.leads_to(self, word: Word, record: Int) -> Bool {
+  word.record() is some(own)
+    and (own == record
+      or (own < @births.size
+        and (@births[own].left.record() == record or @births[own].right.record() == record)))
+}
+
+// Whether the word is ordinary, or else no new birth can overwrite a record that it leads to.
+pub spec fn Tracker.tracks(self, word: Word) -> Bool {
+  own = word.record() else return true
+  @is_in_use(own)
+    and (if @births[own].left.record() is some(cause) { @is_in_use(cause) })
+    and (if @births[own].right.record() is some(cause) { @is_in_use(cause) })
+}
+
+// Whether the record is still in use, and has the same birth with the same callers.
+spec fn Tracker.keeps_record(self, before: Tracker, record: Int) -> Bool {
+  @is_in_use(record)
+    and record < before.births.size
+    and @births[record] == before.births[record]
+    and @chains.keeps(before.chains, @births[record].place)
+}
+
+pub spec fn Tracker.keeps_records_of(self, before: Tracker) -> Bool {
+  every record in 0..before.births.size {
+    if before.is_in_use(record) { @keeps_record(before, record) }
+  }
+}
+
+// Whether the word's birth is as it was, and so are those of the infinities that made it.
+pub spec fn Tracker.keeps_origin(self, before: Tracker, word: Word) -> Bool {
+  own = word.record() else return true
+  @keeps_record(before, own)
+    and (if @births[own].left.record() is some(cause) { @keeps_record(before, cause) })
+    and (if @births[own].right.record() is some(cause) { @keeps_record(before, cause) })
+}
+
+// What `keeps_origin` means for the report.
+pub proof fn kept_origin_reads_the_same(before: Tracker, after: Tracker, word: Word) {
+  require after.keeps_origin(before, word)
+  claim after.origin(word) == before.origin(word)
+  claim if after.origin(word) is some(origin) {
+    after.callers(origin.birth.place) == before.callers(origin.birth.place)
+      and (if origin.left_cause is some(cause) {
+        after.callers(cause.place) == before.callers(cause.place)
+      })
+      and (if origin.right_cause is some(cause) {
+        after.callers(cause.place) == before.callers(cause.place)
+      })
+  }
+}
+
+pub proof fn kept_records_keep_origins(before: Tracker, after: Tracker, word: Word) {
+  require after.keeps_records_of(before), before.tracks(word)
+  claim after.keeps_origin(before, word) and after.tracks(word)
+}
+
 // Whether both are NaNs or both are infinities.
 spec fn is_same_kind(a: Word, b: Word) -> Bool {
   not a.value().is_finite()
@@ -190,6 +270,8 @@ fn Tracker.earlier(self, first: Record?, second: Record?) -> Record? {
 
 fn Tracker.add(edit self, birth: Birth) -> Record {
   proved require @chains.knows(birth.place)
+  claim not (old self).is_in_use(result) and @is_in_use(result) and @births[result] == birth
+  claim @keeps_records_of(old self)
 
   @births_until_sweep -= 1
   if @free.pop() is some(record) {
@@ -215,15 +297,21 @@ pub fn Tracker.sweep(edit self, cells: [Word], arrays: [List<Word>]) {
     every array in arrays { not is_named(record, array) }
   }
 
-  var is_live = List.filled(@births.size, false)
-  @mark(cells, edit is_live)
-  for array in arrays { @mark(array, edit is_live) }
-
-  @free.clear()
-  for record, is_kept in is_live {
-    if not is_kept { @free.push(record) }
+  // The same goes for the infinities behind a NaN, and for all of their callers.
+  claim every word in cells {
+    if (old self).tracks(word) { @keeps_origin(old self, word) }
   }
 
+  claim every array in arrays {
+    every word in array {
+      if (old self).tracks(word) { @keeps_origin(old self, word) }
+    }
+  }
+
+  // Every other record is offered for reuse.
+  claim every record in 0..@births.size { @free.has(record) == not @is_live(record, cells, arrays) }
+
+  @free = unmarked(@find_live(cells, arrays))
   if @chains.is_mostly_unused(@births.size) {
     @chains.retain(Set.of(@births.map(birth => birth.place.chain)))
   }
@@ -239,9 +327,57 @@ spec fn is_named(record: Int, words: [Word]) -> Bool {
   any word in words { word.record() == record }
 }
 
+spec fn Tracker.is_needed(self, record: Int, words: [Word]) -> Bool {
+  any word in words { @leads_to(word, record) }
+}
+
+spec fn Tracker.is_live(self, record: Int, cells: [Word], arrays: [List<Word>]) -> Bool {
+  @is_needed(record, cells) or any array in arrays { @is_needed(record, array) }
+}
+
+fn Tracker.find_live(self, cells: [Word], arrays: [List<Word>]) -> List<Bool> {
+  claim result.size == @births.size
+  claim every record in 0..result.size { result[record] == @is_live(record, cells, arrays) }
+
+  var is_live = List.filled(@births.size, false)
+  @mark(cells, edit is_live)
+  for done, array in arrays {
+    invariant is_live.size == @births.size
+    invariant every record in 0..is_live.size {
+      is_live[record]
+        == (@is_needed(record, cells) or any i in 0..done { @is_needed(record, arrays[i]) })
+    }
+
+    @mark(array, edit is_live)
+  }
+
+  is_live
+}
+
+fn unmarked(is_live: [Bool]) -> List<Record> {
+  claim every record in result { record < is_live.size and not is_live[record] }
+  claim every record in 0..is_live.size { is_live[record] or result.has(record) }
+  claim every j in 0..result.size {
+    every i in 0..j { result[i] < result[j] }
+  }
+
+  var records = List<Record>()
+  for record, is_kept in is_live {
+    invariant every dead in records { dead < record and not is_live[dead] }
+    invariant every earlier in 0..record { is_live[earlier] or records.has(earlier) }
+    invariant every j in 0..records.size {
+      every i in 0..j { records[i] < records[j] }
+    }
+
+    if not is_kept { records.push(record) }
+  }
+
+  records
+}
+
 fn Tracker.mark(self, words: [Word], edit is_live: [Bool]) {
   claim every record in 0..is_live.size {
-    if (old is_live)[record] or is_named(record, words) { is_live[record] }
+    is_live[record] == ((old is_live)[record] or @is_needed(record, words))
   }
 
   for word in words {
@@ -257,7 +393,7 @@ fn Tracker.mark(self, words: [Word], edit is_live: [Bool]) {
 // Keeps the callers in a word's Origin for good, though the word itself may go.
 pub fn Tracker.pin(edit self, word: Word) {
   claim if @origin(word) is some(origin) { @has_pinned(origin) }
-  claim @keeps_swallows_of(old self)
+  claim @keeps_swallows_of(old self) and @keeps_records_of(old self)
 
   if word.record() is some(record) { @pin_origin(record) }
 }
@@ -270,7 +406,32 @@ fn Tracker.pin_origin(edit self, record: Record) {
 }
 
 // Returns none for an ordinary word.
-pub fn Tracker.origin(self, word: Word) -> Origin? { @origin_of(try word.record()) }
+pub fn Tracker.origin(self, word: Word) -> Origin? {
+  claim (result is none) == word.value().is_finite()
+
+  // It has the word's own birth, and on each side the birth of the operand that was bad.
+  claim if result is some(origin) and word.record() is some(record) {
+    birth = @births[record]
+    is_event_of(origin.birth, birth)
+      and @is_cause(origin.left_cause, birth.left)
+      and @is_cause(origin.right_cause, birth.right)
+  }
+
+  @origin_of(try word.record())
+}
+
+spec fn Tracker.is_cause(self, cause: Event?, operand: Word) -> Bool {
+  record = operand.record() else return cause is none
+  record < @births.size and cause is some(event) and is_event_of(event, @births[record])
+}
+
+spec fn is_event_of(event: Event, birth: Birth) -> Bool {
+  event.operation == birth.operation
+    and event.left == birth.left.value().bits()
+    and event.right == birth.right.value().bits()
+    and event.place == birth.place
+    and event.step == birth.step
+}
 
 fn Tracker.origin_of(self, own_record: Record) -> Origin {
   birth = @births[own_record]
