@@ -1,7 +1,9 @@
 // Runs a program's instructions.
+import ./agreement { agrees, has_recorded_all, is_recorded }
 import ./code { Array, Cell, Code, Instruction }
 import ./place { Address, Here }
-import ./sprint { Progress }
+import ./plain { state_after }
+import ./sprint { Progress, Setting }
 import ./tracker { Tracker }
 import ./word { Word }
 
@@ -25,7 +27,15 @@ pub type Machine {
   next: Address = 0,
   pub readonly steps: Int = 0,
   pub readonly tracker: Tracker = Tracker.new(),
+  pub readonly code: ProofOnly<Code>,
 }
+  claim @instructions == @code.instructions and @steps >= 0
+  // After any number of steps, each value has the number and the origin that it has in the plain
+  // machine.
+  claim agrees(state_after(@code, @steps), @tracker, @cells, @arrays, @callers, @next)
+  // Each branch that a NaN has decided is recorded, and so is each NaN that has vanished.
+  claim has_recorded_all(@tracker, @code, @steps)
+  claim every method { identical(@code, old @code) }
   // At every point in a run, no new birth can overwrite the origin of a value in memory.
   claim every word in @cells { @tracker.tracks(word) }
   claim every array in @arrays {
@@ -35,7 +45,10 @@ pub type Machine {
   claim every method { @tracker.keeps_swallows_of(old @tracker) }
 
 pub fn Machine.new(code: Code) -> Machine {
+  claim identical(result.code, code) and result.steps == 0
+
   Machine {
+    code: proof_only(code),
     instructions: code.instructions,
     cells: code.cells,
     arrays: List.filled(code.array_count, List<Word>()),
@@ -54,7 +67,9 @@ pub fn Machine.run(edit self, last_step: Int) -> Pause {
 
 fn Machine.sprint(edit self, last_step: Int) {
   start = Progress { next: @next, steps_left: last_step - @steps }
-  reached = sprint.run(@instructions, edit @cells, edit @arrays, edit @callers, start)
+  spec setting = Setting { code: @code, tracker: @tracker, last_step }
+  reached =
+    sprint.run(@instructions, edit @cells, edit @arrays, edit @callers, start, proof_only(setting))
   @next = reached.next
   @steps = last_step - reached.steps_left
 }
@@ -74,10 +89,14 @@ fn Machine.step(edit self) -> Pause? {
     :calculate(operation, to, left, right) => {
       here = Here { site, callers: @callers, step: @steps }
       @cells[to] = @tracker.calculate(operation, @cells[left], @cells[right], here)
+      proof agreement.memory_keeps_its_meaning(old @tracker, @tracker, old @cells, @arrays)
+      prove agrees(state_after(@code, @steps), @tracker, @cells, @arrays, @callers, @next)
     }
     :branch(comparison, when, left, right, target) => {
       here = Here { site, callers: @callers, step: @steps }
       if @tracker.compare(comparison, @cells[left], @cells[right], here) == when { @next = target }
+      proof agreement.memory_keeps_its_meaning(old @tracker, @tracker, @cells, @arrays)
+      prove agrees(state_after(@code, @steps), @tracker, @cells, @arrays, @callers, @next)
     }
     :jump(target) => @next = target
     :call(target) => {

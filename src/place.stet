@@ -22,6 +22,8 @@ pub type Chains {
 
 pub spec fn Chains.knows(self, place: Place) -> Bool { @lists.has(place.chain) }
 
+pub spec fn Chains.list(self, place: Place) -> [Address] { @lists.get(place.chain) else [] }
+
 pub spec fn Chains.has_pinned(self, place: Place) -> Bool { @pinned.has(place.chain) }
 
 // Whether the place stands for this instruction and these callers.

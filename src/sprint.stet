@@ -1,10 +1,16 @@
 // The machine's hot loop, which runs instructions for as long as every value in sight is ordinary.
-import ./code { Instruction }
+import ./agreement { agrees }
+import ./code { Code, Instruction }
 import ./operation { Comparison, Operation }
 import ./place { Address }
+import ./plain { state_after }
+import ./tracker { Tracker }
 import ./word { Word }
 
 pub data Progress { next: Address, steps_left: Int }
+
+// What the proof needs to know of the rest of the run.
+pub spec data Setting { code: Code, tracker: Tracker, last_step: Int }
 
 // Stops before any instruction that needs the tracker or has something to tell, and leaves that one
 // to `Machine.step`. So it never has to know about origins.
@@ -14,7 +20,32 @@ pub fn run(
   edit arrays: [List<Word>],
   edit callers: List<Address>,
   start: Progress,
+  setting: ProofOnly<Setting>,
 ) -> Progress {
+  spec code = setting.code
+  spec first_step = setting.last_step - start.steps_left
+  proved require instructions == code.instructions and first_step >= 0
+  proved require agrees(
+    state_after(code, first_step),
+    setting.tracker,
+    cells,
+    arrays,
+    callers,
+    start.next,
+  )
+
+  // It takes the plain machine's steps, and none that meets a NaN or has something to tell.
+  claim min(start.steps_left, 0) <= result.steps_left <= start.steps_left
+  claim agrees(
+    state_after(code, setting.last_step - result.steps_left),
+    setting.tracker,
+    cells,
+    arrays,
+    callers,
+    result.next,
+  )
+  claim every step in first_step..setting.last_step - result.steps_left { is_quiet(code, step) }
+
   // It makes no bad value and alters none. Each one is an exact copy of one that was there.
   claim every word in cells { is_copy(word, old cells, old arrays) }
   claim every array in arrays {
@@ -23,6 +54,16 @@ pub fn run(
 
   var next = Int(start.next), steps_left = start.steps_left
   while steps_left > 0 {
+    invariant min(start.steps_left, 0) <= steps_left <= start.steps_left
+    invariant agrees(
+      state_after(code, setting.last_step - steps_left),
+      setting.tracker,
+      cells,
+      arrays,
+      callers,
+      next,
+    )
+    invariant every step in first_step..setting.last_step - steps_left { is_quiet(code, step) }
     invariant every word in cells { is_copy(word, old cells, old arrays) }
     invariant every array in arrays {
       every word in array { is_copy(word, old cells, old arrays) }
@@ -64,6 +105,10 @@ pub fn run(
   }
 
   Progress { next: Address(next), steps_left }
+}
+
+pub spec fn is_quiet(code: Code, step: Int) -> Bool {
+  not state_after(code, step).meets_nan(code) and not state_after(code, step).pauses(code)
 }
 
 spec fn is_copy(word: Word, cells: [Word], arrays: [List<Word>]) -> Bool {

@@ -2,6 +2,7 @@
 // swallowed.
 import ./operation { Comparison, Operation }
 import ./place { Address, Chains, Here, Place }
+import ./plain
 import ./word { Record, Word }
 
 const min_births_between_sweeps = 4096
@@ -56,6 +57,18 @@ pub fn Tracker.calculate(
   here: Here,
 ) -> Word {
   proved require @tracks(left) and @tracks(right)
+
+  claim identical(
+    @meaning(result),
+    plain.calculate(
+      operation,
+      (old self).meaning(left),
+      (old self).meaning(right),
+      here.site,
+      here.callers,
+      here.step,
+    ),
+  )
 
   // Tracking doesn't change the answer.
   claim identical(result.value(), operation.apply(left.value(), right.value()))
@@ -249,6 +262,37 @@ pub proof fn kept_origin_reads_the_same(before: Tracker, after: Tracker, word: W
 pub proof fn kept_records_keep_origins(before: Tracker, after: Tracker, word: Word) {
   require after.keeps_records_of(before), before.tracks(word)
   claim after.keeps_origin(before, word) and after.tracks(word)
+}
+
+// Returns the plain machine's value that a word stands for.
+pub spec fn Tracker.meaning(self, word: Word) -> plain.Value {
+  plain.Value { number: word.value(), story: @story(word) }
+}
+
+spec fn Tracker.story(self, word: Word) -> plain.Story? {
+  birth = try @births.get(try word.record())
+  plain.Story {
+    birth: try @plain_birth(word),
+    left_cause: @plain_birth(birth.left),
+    right_cause: @plain_birth(birth.right),
+  }
+}
+
+spec fn Tracker.plain_birth(self, word: Word) -> plain.Birth? {
+  birth = try @births.get(try word.record())
+  plain.Birth {
+    operation: birth.operation,
+    left: birth.left.value().bits(),
+    right: birth.right.value().bits(),
+    site: birth.place.site,
+    callers: @chains.list(birth.place),
+    step: birth.step,
+  }
+}
+
+pub proof fn kept_origin_means_the_same(before: Tracker, after: Tracker, word: Word) {
+  require after.keeps_origin(before, word)
+  claim identical(after.meaning(word), before.meaning(word))
 }
 
 // Whether both are NaNs or both are infinities.

@@ -9,6 +9,7 @@
 //
 // An IEEE infinity has no spare bits, which is why it's dressed as a NaN too. The host's own test
 // for a NaN then finds both kinds.
+import ./plain
 
 const sign_bit: u64 = 0x8000_0000_0000_0000
 const exponent_bits: u64 = 0x7FF0_0000_0000_0000
@@ -86,6 +87,8 @@ pub inline fn Word.value_or_nan(self) -> F64 { F64.from_bits(@bits) }
 
 // Returns the value as an index or a size, if it's one of 0, 1, 2… and less than the limit.
 pub inline fn Word.whole_below(self, limit: Size) -> Size? {
+  claim result == plain.whole_below(@value(), limit)
+
   value = @value_or_nan()
   whole = try value.to_int()
   if 0 <= whole < limit and F64(whole) == value { whole } else { none }
