@@ -57,7 +57,19 @@ pub fn Machine.new(code: Code) -> Machine {
 
 // Runs until there's something to tell, or `last_step` steps have been taken since the start.
 pub fn Machine.run(edit self, last_step: Int) -> Pause {
+  // It stops just where the plain machine first has something to tell, and tells the same.
+  claim @is_silent(old @steps, if result is :out_of_steps { @steps } else { @steps - 1 })
+  claim @has_just_told(result)
+  claim if result is :out_of_steps {
+    @steps == max(old @steps, last_step)
+  } else {
+    old @steps < @steps <= last_step
+  }
+
   loop {
+    invariant @is_silent(old @steps, @steps) and old @steps <= @steps <= max(old @steps, last_step)
+    invariant identical(@code, old @code) and @tracker.keeps_swallows_of(old @tracker)
+
     @sprint(last_step)
     if @steps >= last_step { return :out_of_steps }
     if @step() is some(pause) { return pause }
@@ -65,7 +77,27 @@ pub fn Machine.run(edit self, last_step: Int) -> Pause {
   }
 }
 
+spec fn Machine.is_silent(self, first_step: Int, end: Int) -> Bool {
+  every step in first_step..end { not state_after(@code, step).pauses(@code) }
+}
+
+// Whether the pause is what the plain machine's latest instruction had to tell.
+pub spec fn Machine.has_just_told(self, pause: Pause) -> Bool {
+  state = state_after(@code, @steps - 1)
+  match pause {
+    :output(output) => output.site == state.next
+      and state.instruction(@code) is :output(source) | :output_element(source, _)
+      and identical(@tracker.meaning(output.value), state.cell(source))
+    :fault(fault) =>
+      state.faults(@code) and fault.site == state.next and fault.callers == state.callers
+    :halted => state.instruction(@code) is :halt
+    :out_of_steps => true
+  }
+}
+
 fn Machine.sprint(edit self, last_step: Int) {
+  claim @is_silent(old @steps, @steps) and old @steps <= @steps <= max(old @steps, last_step)
+
   start = Progress { next: @next, steps_left: last_step - @steps }
   spec setting = Setting { code: @code, tracker: @tracker, last_step }
   reached =
@@ -79,7 +111,12 @@ pub fn Machine.sweep(edit self) { @tracker.sweep(@cells, @arrays) }
 
 // Runs any one instruction, with full tracking.
 fn Machine.step(edit self) -> Pause? {
-  claim @tracker.keeps_records_of(old @tracker)
+  claim @tracker.keeps_records_of(old @tracker) and @steps == old @steps + 1
+  claim if result is some(pause) {
+    pause is not :out_of_steps and @has_just_told(pause)
+  } else {
+    @is_silent(old @steps, @steps)
+  }
 
   site = @next
   @next += 1

@@ -1,8 +1,10 @@
 // Runs a program to its end, and prints its outputs as they come.
+import ./agreement
 import ./ledger { Ledger, OutputName }
 import ./machine { Fault, Machine, Output }
 import ./numeral
 import ./place { Address }
+import ./plain
 import ./program { Program }
 
 const batch_bytes = 1 << 16
@@ -33,9 +35,23 @@ pub fn run(
   print: fn(Str) -> Bool,
   may_go_on: fn() -> Bool,
 ) -> Outcome {
+  // However the run ends, each NaN that the program has swallowed by then is recorded.
+  claim agreement.has_recorded_all(result.machine.tracker, program.code, result.machine.steps)
+
+  // It ends for the reason that it gives.
+  claim match result.ending {
+    :finished =>
+      plain.state_after(program.code, result.machine.steps - 1).instruction(program.code) is :halt
+    :fault(_) => plain.state_after(program.code, result.machine.steps - 1).faults(program.code)
+    :step_limit => result.machine.steps == limits.max_steps
+    :interrupted => true
+  }
+
   var machine = Machine.new(program.code), ledger = Ledger.new(limits.max_groups)
   var labels = Map<Address, Text>(), batch = "", slice_end = 0
   loop {
+    invariant identical(machine.code, program.code) and machine.steps <= slice_end
+
     pause = machine.run(slice_end)
     if pause is :output(Output { site, index, value }) {
       label = labels.get_or_insert_by(site, () => program.excerpt(site))

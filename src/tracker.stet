@@ -453,28 +453,24 @@ fn Tracker.pin_origin(edit self, record: Record) {
 pub fn Tracker.origin(self, word: Word) -> Origin? {
   claim (result is none) == word.value().is_finite()
 
-  // It has the word's own birth, and on each side the birth of the operand that was bad.
-  claim if result is some(origin) and word.record() is some(record) {
-    birth = @births[record]
-    is_event_of(origin.birth, birth)
-      and @is_cause(origin.left_cause, birth.left)
-      and @is_cause(origin.right_cause, birth.right)
+  // It tells the word's story, which is the plain machine's.
+  claim if result is some(origin) {
+    @story(word) is some(story)
+      and @tells(origin.birth, story.birth)
+      and @tells(origin.left_cause, story.left_cause)
+      and @tells(origin.right_cause, story.right_cause)
   }
 
   @origin_of(try word.record())
 }
 
-spec fn Tracker.is_cause(self, cause: Event?, operand: Word) -> Bool {
-  record = operand.record() else return cause is none
-  record < @births.size and cause is some(event) and is_event_of(event, @births[record])
-}
-
-spec fn is_event_of(event: Event, birth: Birth) -> Bool {
-  event.operation == birth.operation
-    and event.left == birth.left.value().bits()
-    and event.right == birth.right.value().bits()
-    and event.place == birth.place
+spec fn Tracker.tells(self, told: Event?, born: plain.Birth?) -> Bool {
+  event = told else return born is none
+  born is some(birth)
+    and (event.operation, event.left, event.right) == (birth.operation, birth.left, birth.right)
     and event.step == birth.step
+    and event.place.site == birth.site
+    and @chains.is_at(event.place, event.place.site, birth.callers)
 }
 
 fn Tracker.origin_of(self, own_record: Record) -> Origin {
@@ -487,7 +483,11 @@ fn Tracker.origin_of(self, own_record: Record) -> Origin {
 }
 
 // Returns the calls that led to a place, outermost first.
-pub fn Tracker.callers(self, place: Place) -> [Address] { @chains.callers(place) }
+pub fn Tracker.callers(self, place: Place) -> [Address] {
+  claim @chains.is_at(place, place.site, result)
+
+  @chains.callers(place)
+}
 
 fn Birth.event(self) -> Event {
   Event {
