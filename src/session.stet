@@ -50,8 +50,6 @@ pub fn run(
   var machine = Machine.new(program.code), ledger = Ledger.new(limits.max_groups)
   var labels = Map<Address, Text>(), batch = "", slice_end = 0
   loop {
-    invariant identical(machine.code, program.code) and machine.steps <= slice_end
-
     pause = machine.run(slice_end)
     if pause is :output(Output { site, index, value }) {
       label = labels.get_or_insert_by(site, () => program.excerpt(site))

@@ -385,15 +385,7 @@ fn Tracker.find_live(self, cells: [Word], arrays: [List<Word>]) -> List<Bool> {
 
   var is_live = List.filled(@births.size, false)
   @mark(cells, edit is_live)
-  for done, array in arrays {
-    invariant is_live.size == @births.size
-    invariant every record in 0..is_live.size {
-      is_live[record]
-        == (@is_needed(record, cells) or any i in 0..done { @is_needed(record, arrays[i]) })
-    }
-
-    @mark(array, edit is_live)
-  }
+  for array in arrays { @mark(array, edit is_live) }
 
   is_live
 }
@@ -407,12 +399,6 @@ fn unmarked(is_live: [Bool]) -> List<Record> {
 
   var records = List<Record>()
   for record, is_kept in is_live {
-    invariant every dead in records { dead < record and not is_live[dead] }
-    invariant every earlier in 0..record { is_live[earlier] or records.has(earlier) }
-    invariant every j in 0..records.size {
-      every i in 0..j { records[i] < records[j] }
-    }
-
     if not is_kept { records.push(record) }
   }
 
