@@ -1,5 +1,7 @@
 // Does the machine's work on bad values. It records where each was born, and where one was
 // swallowed.
+part tracker_terms
+
 import ./operation { Comparison, Operation }
 import ./place { Address, Chains, Here, Place }
 import ./plain
@@ -58,6 +60,7 @@ pub fn Tracker.calculate(
 ) -> Word {
   proved require @tracks(left) and @tracks(right)
 
+  // It gives the plain machine's number and story. The next claims say the same in other terms.
   claim identical(
     @meaning(result),
     plain.calculate(
@@ -179,133 +182,6 @@ fn Tracker.note(edit self, effect: Effect, left: Word, right: Word, here: Here) 
   }
 }
 
-pub spec fn Tracker.has_nan_swallow(
-  self,
-  site: Address,
-  callers: [Address],
-  effect: Effect,
-) -> Bool {
-  any swallow, _ in @swallows {
-    @chains.is_at(swallow.place, site, callers) and swallow.effect == effect and swallow.is_nan
-  }
-}
-
-// Whether each swallow is still there, and so are the callers of whatever was pinned.
-pub spec fn Tracker.keeps_swallows_of(self, before: Tracker) -> Bool {
-  @chains.keeps_pins_of(before.chains)
-    and every swallow, _ in before.swallows { @swallows.has(swallow) }
-}
-
-pub spec fn Tracker.has_pinned(self, origin: Origin) -> Bool {
-  @chains.has_pinned(origin.birth.place)
-    and (if origin.left_cause is some(cause) { @chains.has_pinned(cause.place) })
-    and (if origin.right_cause is some(cause) { @chains.has_pinned(cause.place) })
-}
-
-spec fn Tracker.is_in_use(self, record: Int) -> Bool {
-  0 <= record < @births.size and not @free.has(record)
-}
-
-// Whether the record is the word's own, or that of an infinity which made it.
-spec fn Tracker.leads_to(self, word: Word, record: Int) -> Bool {
-  word.record() is some(own)
-    and (own == record
-      or (own < @births.size
-        and (@births[own].left.record() == record or @births[own].right.record() == record)))
-}
-
-// Whether the word is ordinary, or else no new birth can overwrite a record that it leads to.
-pub spec fn Tracker.tracks(self, word: Word) -> Bool {
-  own = word.record() else return true
-  @is_in_use(own)
-    and (if @births[own].left.record() is some(cause) { @is_in_use(cause) })
-    and (if @births[own].right.record() is some(cause) { @is_in_use(cause) })
-}
-
-// Whether the record is still in use, and has the same birth with the same callers.
-spec fn Tracker.keeps_record(self, before: Tracker, record: Int) -> Bool {
-  @is_in_use(record)
-    and record < before.births.size
-    and @births[record] == before.births[record]
-    and @chains.keeps(before.chains, @births[record].place)
-}
-
-pub spec fn Tracker.keeps_records_of(self, before: Tracker) -> Bool {
-  every record in 0..before.births.size {
-    if before.is_in_use(record) { @keeps_record(before, record) }
-  }
-}
-
-// Whether the word's birth is as it was, and so are those of the infinities that made it.
-pub spec fn Tracker.keeps_origin(self, before: Tracker, word: Word) -> Bool {
-  own = word.record() else return true
-  @keeps_record(before, own)
-    and (if @births[own].left.record() is some(cause) { @keeps_record(before, cause) })
-    and (if @births[own].right.record() is some(cause) { @keeps_record(before, cause) })
-}
-
-// What `keeps_origin` means for the report.
-pub proof fn kept_origin_reads_the_same(before: Tracker, after: Tracker, word: Word) {
-  require after.keeps_origin(before, word)
-  claim after.origin(word) == before.origin(word)
-  claim if after.origin(word) is some(origin) {
-    after.callers(origin.birth.place) == before.callers(origin.birth.place)
-      and (if origin.left_cause is some(cause) {
-        after.callers(cause.place) == before.callers(cause.place)
-      })
-      and (if origin.right_cause is some(cause) {
-        after.callers(cause.place) == before.callers(cause.place)
-      })
-  }
-}
-
-pub proof fn kept_records_keep_origins(before: Tracker, after: Tracker, word: Word) {
-  require after.keeps_records_of(before), before.tracks(word)
-  claim after.keeps_origin(before, word) and after.tracks(word)
-}
-
-// Returns the plain machine's value that a word stands for.
-pub spec fn Tracker.meaning(self, word: Word) -> plain.Value {
-  plain.Value { number: word.value(), story: @story(word) }
-}
-
-spec fn Tracker.story(self, word: Word) -> plain.Story? {
-  birth = try @births.get(try word.record())
-  plain.Story {
-    birth: try @plain_birth(word),
-    left_cause: @plain_birth(birth.left),
-    right_cause: @plain_birth(birth.right),
-  }
-}
-
-spec fn Tracker.plain_birth(self, word: Word) -> plain.Birth? {
-  birth = try @births.get(try word.record())
-  plain.Birth {
-    operation: birth.operation,
-    left: birth.left.value().bits(),
-    right: birth.right.value().bits(),
-    site: birth.place.site,
-    callers: @chains.list(birth.place),
-    step: birth.step,
-  }
-}
-
-pub proof fn kept_origin_means_the_same(before: Tracker, after: Tracker, word: Word) {
-  require after.keeps_origin(before, word)
-  claim identical(after.meaning(word), before.meaning(word))
-}
-
-// Whether both are NaNs or both are infinities.
-spec fn is_same_kind(a: Word, b: Word) -> Bool {
-  not a.value().is_finite()
-    and not b.value().is_finite()
-    and a.value().is_nan() == b.value().is_nan()
-}
-
-spec fn Tracker.born_at(self, word: Word) -> Int {
-  if word.record() is some(record) and record < @births.size { @births[record].step } else { -1 }
-}
-
 fn Tracker.earlier(self, first: Record?, second: Record?) -> Record? {
   a = first else return second
   b = second else return first
@@ -365,18 +241,6 @@ pub fn Tracker.sweep(edit self, cells: [Word], arrays: [List<Word>]) {
   live_count = @births.size - @free.size
   @births_until_sweep =
     max(min_births_between_sweeps, max(live_count, word_count / words_swept_per_birth))
-}
-
-spec fn is_named(record: Int, words: [Word]) -> Bool {
-  any word in words { word.record() == record }
-}
-
-spec fn Tracker.is_needed(self, record: Int, words: [Word]) -> Bool {
-  any word in words { @leads_to(word, record) }
-}
-
-spec fn Tracker.is_live(self, record: Int, cells: [Word], arrays: [List<Word>]) -> Bool {
-  @is_needed(record, cells) or any array in arrays { @is_needed(record, array) }
 }
 
 fn Tracker.find_live(self, cells: [Word], arrays: [List<Word>]) -> List<Bool> {
@@ -448,15 +312,6 @@ pub fn Tracker.origin(self, word: Word) -> Origin? {
   }
 
   @origin_of(try word.record())
-}
-
-spec fn Tracker.tells(self, told: Event?, born: plain.Birth?) -> Bool {
-  event = told else return born is none
-  born is some(birth)
-    and (event.operation, event.left, event.right) == (birth.operation, birth.left, birth.right)
-    and event.step == birth.step
-    and event.place.site == birth.site
-    and @chains.is_at(event.place, event.place.site, birth.callers)
 }
 
 fn Tracker.origin_of(self, own_record: Record) -> Origin {
