@@ -88,6 +88,7 @@ pub spec fn Machine.has_just_told(self, pause: Pause) -> Bool {
     :output(output) => output.site == state.next
       and state.instruction(@code) is :output(source) | :output_element(source, _)
       and identical(@tracker.meaning(output.value), state.cell(source))
+      and @tracker.has_pinned_origin(output.value)
     :fault(fault) =>
       state.faults(@code) and fault.site == state.next and fault.callers == state.callers
     :halted => state.instruction(@code) is :halt

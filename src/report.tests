@@ -156,11 +156,11 @@ test "a NaN that's used as an index is traced, and earlier branches are still re
 
 test "the callers of values that are gone are still shown, after thousands of others" {
   var lines: List<Text> = [
-    `let x = 0 fn up() { return 1 / 0 } fn down() { return log(0) } fn add(a, b) { return a + b }`,
-    `fn look(a) { if a > 0 {} }`,
-    `output add(up(), down())`,
-    `look(add(down(), up()))`,
-    `let kept = add(up(), down()) x = up() x = down() x = add(0, 0) look(0)`,
+    `fn up(d) { return 1 / d } fn down(d) { return log(d) } fn add(a, b) { return a + b }`,
+    `fn look(a) { if a > 0 {} } let x = 0 let kept = add(up(0), down(0))`,
+    `for d in 0..2 {  # The second pass overwrites each copy that the first left in a cell.`,
+    `output add(up(d), down(d))`,
+    `look(add(down(d), up(d))) }`,
     `fn f0() { x = sqrt(-1) }`,
   ]
 
@@ -168,7 +168,7 @@ test "the callers of values that are gone are still shown, after thousands of ot
   report = report_of([lines.join("\n"), "f15() output kept"])
   callers = report.lines().filter_map(line => line.trim().strip_prefix("called from a.sim:"))
   expect callers.map(caller => caller.cut(' ').0).join(" ")
-    == "3:8: 3:12: 3:18: 5:12: 5:16: 5:22: 4:1: 4:6: 4:10: 4:18:"
+    == "2:49: 2:53: 2:60: 4:8: 4:12: 4:19: 5:1: 5:6: 5:10: 5:19:"
 }
 
 expect report_of(["array c[{each("-1", "0.5", "inf", "4294967297")}]"])

@@ -287,6 +287,7 @@ fn Tracker.mark(self, words: [Word], edit is_live: [Bool]) {
 // Keeps the callers in a word's Origin for good, though the word itself may go.
 pub fn Tracker.pin(edit self, word: Word) {
   claim if @origin(word) is some(origin) { @has_pinned(origin) }
+  claim @has_pinned_origin(word)
   claim @keeps_swallows_of(old self) and @keeps_records_of(old self)
 
   if word.record() is some(record) { @pin_origin(record) }

@@ -24,6 +24,16 @@ pub spec fn Tracker.has_pinned(self, origin: Origin) -> Bool {
     and (if origin.right_cause is some(cause) { @chains.has_pinned(cause.place) })
 }
 
+// Whether the callers in the word's origin will outlast the word.
+pub spec fn Tracker.has_pinned_origin(self, word: Word) -> Bool {
+  birth = @birth_of(word) else return true
+  @chains.has_pinned(birth.place)
+    and (if @birth_of(birth.left) is some(cause) { @chains.has_pinned(cause.place) })
+    and (if @birth_of(birth.right) is some(cause) { @chains.has_pinned(cause.place) })
+}
+
+spec fn Tracker.birth_of(self, word: Word) -> Birth? { @births.get(try word.record()) }
+
 spec fn Tracker.is_in_use(self, record: Int) -> Bool {
   0 <= record < @births.size and not @free.has(record)
 }
@@ -87,7 +97,7 @@ pub spec fn Tracker.meaning(self, word: Word) -> plain.Value {
 }
 
 spec fn Tracker.story(self, word: Word) -> plain.Story? {
-  birth = try @births.get(try word.record())
+  birth = try @birth_of(word)
   plain.Story {
     birth: try @plain_birth(word),
     left_cause: @plain_birth(birth.left),
@@ -96,7 +106,7 @@ spec fn Tracker.story(self, word: Word) -> plain.Story? {
 }
 
 spec fn Tracker.plain_birth(self, word: Word) -> plain.Birth? {
-  birth = try @births.get(try word.record())
+  birth = try @birth_of(word)
   plain.Birth {
     operation: birth.operation,
     left: birth.left.value().bits(),
@@ -105,6 +115,14 @@ spec fn Tracker.plain_birth(self, word: Word) -> plain.Birth? {
     callers: @chains.list(birth.place),
     step: birth.step,
   }
+}
+
+pub proof fn kept_origin_means_the_same(before: Tracker, after: Tracker, word: Word) {
+  about after.keeps_origin(before, word)
+
+  require after.keeps_origin(before, word)
+
+  claim identical(after.meaning(word), before.meaning(word))
 }
 
 // Whether both are NaNs or both are infinities.
