@@ -25,6 +25,8 @@
 - Infinite operands with different causes put their NaNs in different groups.
 - A group shows the step of its earliest birth that reached an output. A branch that cites it may
   have met another birth with the same operation, operands and callers.
+- Without `--all`, a set of operands can drop out of the three earliest, and come back when an older
+  birth of it is output. The outputs that it had before then stay among the "Later births".
 - Swallows are counted together if they have the same place, callers and answer, and their values
   were born at one place with the same callers. The operands and the origin shown are the first's.
 - A comparison of two bad values blames a NaN before an infinity, and otherwise the earlier.

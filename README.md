@@ -76,23 +76,42 @@ to the tracker (src/tracker.stet), which reuses the records of values that are g
 
 It runs about 400 million instructions a second, or 100 to 200 million when the data is all NaN. A
 run with 20 million births stays in 3 MB. With `--all`, each group of outputs takes about 800 bytes.
+Whatever the report will show is kept too, so memory grows with the number of different lists of
+callers that swallow a bad value, or whose bad values reach an output.
 
 ## What's proved
-These are about a single operation, comparison or sweep.
-- A value and its record number read back exactly from a word.
-- An operation or a comparison gives the same answer as it would untracked, bit for bit, on the fast
-  path and the tracked one. The fast path refuses just those with a bad operand or result. That the
-  untracked operations are the right ones is only tested.
-- A NaN result keeps the origin of a NaN operand, and an infinite result that of an infinite one. Of
-  two, it keeps the earlier. Any other bad result gets a record of this operation, its operands, its
-  instruction and its step.
-- A comparison with a NaN is recorded, and so is an operation that makes a NaN vanish. No later
-  operation, comparison or sweep removes that entry.
-- A sweep doesn't change or free a record that a variable or an array's element names.
+src/plain.stet describes a machine with no spare bits, records, sweeps or fast path, in which each
+bad value has its whole story beside it. For any list of instructions and any number of steps, the
+real machine agrees with that one. The numbers here are those of the rules in NOTES.md.
+- **Tracking changes no number (1).** Every variable, element and output has the plain machine's
+  value, bit for bit. The machine hands over each output, and finishes or faults where that one does.
+- **A bad value is blamed on the operation that created it (2),** with that operation's operands,
+  callers and step. A new birth takes a record that nothing in memory leads to.
+- **A copy keeps its origin (3),** and no other operation or sweep disturbs it.
+- **Of two NaNs or two infinities, the earlier origin wins (4).**
+- **A NaN that was made from infinities leads to their births (5),** even once they're gone.
+- **Each branch that a NaN decided is recorded, with its answer and its callers (6),** and so is each
+  NaN that vanished. Every recorded entry is in the report, and however the run returns, that report
+  is sent to standard error.
+- **A sweep frees just the records that memory doesn't lead to (7),** and the table of records grows
+  only when none is free.
+
+The proofs start at the compiled instructions, and say nothing of a run that panics, runs out of
+memory or is killed. They take each operation's result from src/operation.stet, and an entry's
+wording from `Locator.entry`, so a mistake in those would get past them.
 
 ## What's only tested
-- Whole runs: that the compiler and the machine take the right steps, that copies keep their origins,
-  that callers are right, and that a NaN's infinities are found and survive a sweep. Invented
-  simulations are compared with a plain model, which also checks each swallow's count and source.
-- The grouping and the report's text, including that each recorded branch is printed.
-- Mistakes in a simulation, the exit codes, signals, and long and large runs.
+- That the compiler turns a simulation into the right instructions. Invented simulations, with every
+  kind of statement, condition and operation, are compared with an independent model.
+- The printed outputs, the grouping and the report's wording. For swallows, also their counts, the
+  origins that they cite, and those of infinities. The model checks all of that, apart from steps,
+  columns and excerpts, which only have examples.
+- That each operation is the right one. test/arithmetic.py compares them with C's.
+- That sweeps come often enough, and drop unused lists of callers. test/memory.py checks that runs
+  with up to 20 million births take under 12 MB more than an idle one, and that a value takes 8 bytes.
+- That a signal, a closed or unread pipe or a full disk stops the run, and the report gets out.
+- Mistakes in a simulation, the exit codes, and long and large runs.
+
+## What's checked at run time
+A program starts with only ordinary values, and each cell, array, record and instruction that's
+looked up exists. Only a bug could break those, and the command would then panic, with no report.
