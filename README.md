@@ -37,8 +37,8 @@ branch or vanished, as in `1 / inf`.
 - `--all` shows every set of operands and every output. Otherwise each operation shows its three
   earliest sets for each list of callers, and counts the rest. Branches are never left out.
 - `--max-steps N` stops after N of the machine's instructions. You also get the report after Ctrl-C,
-  SIGTERM, SIGHUP, SIGQUIT, SIGXCPU or a closed pipe, and the command then ends by that signal. If
-  the outputs can't be written, as on a full disk, the run stops and is reported.
+  SIGTERM, SIGHUP, SIGQUIT or a closed pipe, and the command then ends by that signal. The run also
+  stops and is reported at SIGXCPU, or if the outputs can't be written, as on a full disk.
 
 | Exit code | Meaning |
 |-|-|
@@ -46,6 +46,7 @@ branch or vanished, as in `1 / inf`.
 | 1 | An output was bad, or a NaN decided a branch or vanished |
 | 2 | The command line or the simulation's text has a mistake, or the file can't be read |
 | 3 | The run ended early, at a bad index, a bad array size or the step limit, or outputs were lost |
+| 152 | The run reached a limit on CPU time, and got SIGXCPU |
 
 ## Writing a simulation
 

@@ -15,6 +15,7 @@ import ./session { Limits, StepCount }
 const found_bad_values: u8 = 1
 const cannot_start: u8 = 2
 const ended_early: u8 = 3
+const out_of_cpu_time: u8 = 152  // A shell shows this for a command that SIGXCPU ended.
 
 const byte_order_mark = "\u{FEFF}"
 const groups_per_family = 3
@@ -48,6 +49,9 @@ fn main() -> u8 {
     time_to_report,
     () => run_and_report(program, options),
   )
+
+  // Raising SIGXCPU again races with the runtime's own exit, so that one always gets its exit code.
+  if received is some(:xcpu) { return out_of_cpu_time }
   if received is some(signal) { Signals.exit_with_signal(signal) }
   exit_code
 }

@@ -49,7 +49,7 @@ def test_each_signal():
             run = start(source)
             first = run.stdout.readline()
             run.send_signal(stop)
-            rest, report = finish(run, -stop)
+            rest, report = finish(run, 152 if stop == signal.SIGXCPU else -stop)
 
             # Each output that the report counts was printed, once.
             count = int(re.search(r"Bad outputs: ([\d,]+)", report)[1].replace(",", ""))
