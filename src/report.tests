@@ -154,6 +154,21 @@ test "a NaN that's used as an index is traced, and earlier branches are still re
     """)
 }
 
+test "a branch isn't blamed on a birth that came after it" {
+  report = report_of([
+    `for i in 0..100 { let x = sqrt(-1)`,
+    `if i == 0 and x > 0 {}`,
+    `if i == 99 { output x } }`,
+  ])
+
+  expect report.contains("Origin 1: sqrt(-1) gave NaN, at step 501\n")
+  expect report.ends_with("""
+    NaN > 0 was false, at step 7
+      at a.sim:2:17: x > 0
+      the value came from another birth like origin 1, at step 5
+    """)
+}
+
 test "the callers of values that are gone are still shown, after thousands of others" {
   var lines: List<Text> = [
     `fn up(d) { return 1 / d } fn down(d) { return log(d) } fn add(a, b) { return a + b }`,
