@@ -19,7 +19,7 @@ pub fn found_bad_values(run: Run) -> Bool {
     or run.sightings.any((_, sighting) => sighting.operands.any(operand => operand.is_nan()))
 }
 
-type Page { run: read Run, is_brief: Bool, lines: List<Text> = [], told: List<Story> = [] }
+type Page { run: read Run, is_brief: Bool, lines: List<Text> = [], told: List<Value> = [] }
 
 pub fn lines(run: Run, max_groups: Int?) -> List<Text> {
   var page = Page { run, is_brief: max_groups is not none }
@@ -127,8 +127,12 @@ fn Page.section(edit self, title: Str, belongs: fn(Swallowed) -> Bool) {
 }
 
 fn Page.cite(edit self, value: Value) {
-  if @told.find(story(value)) is some(position) {
+  if @told.find_where(told => told.time == value.time) is some(position) {
     return @add(1, "the value came from origin {position + 1}")
+  }
+
+  if @told.find_where(told => told.story == value.story) is some(position) {
+    return @add(1, "the value came from another birth like origin {position + 1}")
   }
 
   @add(1, "the value came from")
@@ -137,7 +141,7 @@ fn Page.cite(edit self, value: Value) {
 
 fn Page.origin(edit self, depth: Int, value: Value) {
   birth = story(value)
-  @told.push(birth)
+  @told.push(value)
   @birth(depth, "Origin {@told.size}:", birth)
   subjects: List<Text> = if value.has_one_cause {
     ["both operands"]

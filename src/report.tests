@@ -229,4 +229,6 @@ test "the invented simulations reach every part of the report" {
   for part in ["Later births", "both operands", "its right operand", "] to ", "Why it failed"] {
     expect reports.contains(part)
   }
+
+  expect reports.contains("came from origin") and reports.contains("came from another birth")
 }
