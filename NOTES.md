@@ -23,8 +23,8 @@
 - The trail ends where an infinity becomes an ordinary number. If the 0 from `1 / inf` later makes a
   NaN, the report shows both events and doesn't link them.
 - Infinite operands with different causes put their NaNs in different groups.
-- A group shows the step of its earliest birth that reached an output. A branch that cites it may
-  have met another birth with the same operation, operands and callers.
+- A group shows the step of its earliest birth that reached an output. A swallow or a fault that met
+  another birth with the same operation, operands and callers says so, and gives that one's step.
 - Without `--all`, a set of operands can drop out of the three earliest, and come back when an older
   birth of it is output. The outputs that it had before then stay among the "Later births".
 - Swallows are counted together if they have the same place, callers and answer, and their values

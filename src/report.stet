@@ -26,11 +26,14 @@ fn Locator.new(file: Str, program: Program, tracker: Tracker) -> Locator {
   Locator { file, program, tracker, lines: LineIndex.new(program.source) }
 }
 
+// The number that the report gave an origin, and the step that it showed.
+data Mention { number: Int, step: Int }
+
 type Writer {
   locator: Locator,
   outcome: read Outcome,
   shows_all: Bool,
-  origin_numbers: Map<Origin, Int> = Map(),
+  mentions: Map<Origin, Mention> = Map(),  // by undated origin
   text: Text = "",
 }
   // Nothing that has been written is taken back.
@@ -145,19 +148,21 @@ fn Locator.entry(self, swallow: Swallow, tally: Tally) -> Text {
   "\n{what}, at step {tally.step.with_commas()}{repeats}\n{stack}"
 }
 
-// Refers to an origin by its number if it has been described already.
+// Refers to an origin by its number if it, or one that's alike, has been described already.
 fn Writer.cite(edit self, origin: Origin) {
-  if @origin_numbers.get(ledger.undated(origin)) is some(number) {
-    @line(1, "the value came from origin {number}")
-  } else {
+  Mention { number, step } = @mentions.get(ledger.undated(origin)) else {
     @line(1, "the value came from")
-    @origin(2, origin)
+    return @origin(2, origin)
   }
+
+  if origin.birth.step == step { return @line(1, "the value came from origin {number}") }
+  own_step = origin.birth.step.with_commas()
+  @line(1, "the value came from another birth like origin {number}, at step {own_step}")
 }
 
 fn Writer.origin(edit self, depth: Size, origin: Origin) {
-  number = @origin_numbers.size + 1
-  @origin_numbers[ledger.undated(origin)] = number
+  number = @mentions.size + 1
+  @mentions[ledger.undated(origin)] = Mention { number, step: origin.birth.step }
   @event(depth, "Origin {number}:", origin.birth)
   if origin.left_cause is some(cause) and origin.right_cause == cause {
     return @event(depth + 1, "both operands began when", cause)
