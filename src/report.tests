@@ -56,6 +56,16 @@ test "equal operands share a group, and groups past the limit are still counted"
     """
 }
 
+test "a group that dropped out and came back doesn't pass for complete" {
+  source = [
+    `array c[5] for i in 0..5 { c[i] = sqrt(-1 - i % 4) }  # c[0] and c[4] are both sqrt(-1).`,
+    `for i in 0..5 { output c[4 - i] }`,
+  ]
+
+  expect report_of(source).contains("it reached 2 outputs: c[0], c[4]\n")
+  expect report_of(source, max_groups: 3).contains("it reached at least 1 output: c[0]\n")
+}
+
 expect report_of(["output nan"]).contains("Origin 1: the program wrote nan, at step 1\n")
 expect report_of(["output sin(inf)"]).contains("  its operand began when the program wrote inf,")
 expect report_of(["let x = inf output x - x"]).count("began when") == 1
