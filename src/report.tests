@@ -1,3 +1,4 @@
+import random
 import ./compiler
 import ./invented
 import ./model
@@ -64,6 +65,30 @@ test "a group that dropped out and came back doesn't pass for complete" {
 
   expect report_of(source).contains("it reached 2 outputs: c[0], c[4]\n")
   expect report_of(source, max_groups: 3).contains("it reached at least 1 output: c[0]\n")
+}
+
+// Returns what each origin is said to have reached, by its operation and operands.
+fn reaches(report: Str) -> Map<Text, Text> {
+  var found = Map<Text, Text>(), origin = ""
+  for line in report.lines() {
+    if line.starts_with("Origin") { origin = line[line.find_or_end(':')..] }
+    if line.strip_prefix("  it reached ") is some(outputs) { found[origin] = outputs }
+  }
+
+  found
+}
+
+test "a brief report's groups are the full one's, unless it says otherwise" (seed: u64) {
+  var rng = random.new(seed), source: List<Text> = ["array c[12]"]
+  for index in 0..12 { source.push("c[{index}] = {rng.below(5)}") }
+  source.push(`for i in 0..12 { c[i] = sqrt(-1 - c[i]) }`)
+  for _ in 0..rng.below(20) { source.push("output c[{rng.below(12)}]") }
+
+  full = reaches(report_of([source.join("\n")]))
+  limit = each(1..=3)
+  for origin, outputs in reaches(report_of([source.join("\n")], limit)) {
+    expect outputs == full[origin] or (outputs.starts_with("at least ") and full.size > limit)
+  }
 }
 
 expect report_of(["output nan"]).contains("Origin 1: the program wrote nan, at step 1\n")
