@@ -26,7 +26,8 @@
 - A group shows the step of its earliest birth that reached an output. A swallow or a fault that met
   another birth with the same operation, operands and callers says so, and gives that one's step.
 - Without `--all`, a set of operands can drop out of the three earliest, and come back when an older
-  birth of it is output. The outputs that it had before then stay among the "Later births".
+  birth of it is output. The outputs that it had before then stay among the "Later births". So a
+  group that began after any had dropped out is said to have reached "at least" its outputs.
 - Swallows are counted together if they have the same place, callers and answer, and their values
   were born at one place with the same callers. The operands and the origin shown are the first's.
 - A comparison of two bad values blames a NaN before an infinity, and otherwise the earlier.

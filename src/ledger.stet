@@ -9,7 +9,8 @@ pub data OutputName { site: Address, index: Int? }
 pub type Counts = Map<OutputName, Int>
 
 // Outputs whose origins differ only in their steps. `earliest` is the oldest of those origins.
-pub data Group { earliest: Origin, outputs: Counts = Map() }
+// A group that began after another was dissolved may be that one again, without its outputs.
+pub data Group { earliest: Origin, may_be_partial: Bool, outputs: Counts = Map() }
 
 // The outputs that came from one operation with one list of callers. `ungrouped` has those that
 // there was no room to group by their operands.
@@ -33,7 +34,9 @@ pub fn Ledger.add(edit self, name: OutputName, origin: Origin?) {
   @bad_count += 1
 
   edit family = @families.get_or_insert_by(bad.birth.place, () => Family {})
-  edit group = family.groups.get_or_insert_by(undated(bad), () => Group { earliest: bad })
+  may_be_partial = not family.ungrouped.is_empty()
+  edit group =
+    family.groups.get_or_insert_by(undated(bad), () => Group { earliest: bad, may_be_partial })
   if bad.birth.step < group.earliest.birth.step { group.earliest = bad }
   group.outputs.increment(name)
   if @max_groups is some(limit) and family.groups.size > limit { family.dissolve_latest() }

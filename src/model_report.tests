@@ -62,8 +62,9 @@ fn oldest_of_each_story(outputs: [Printed]) -> List<Value> {
 }
 
 // An output stays in its group if that's among the earliest, then and after each later output.
+// A group is sure to be whole if its first output came before there were too many groups.
 fn Page.family(edit self, outputs: [Printed], max_groups: Int) {
-  var grouped = List<Printed>(), rest = List<Printed>()
+  var grouped = List<Printed>(), rest = List<Printed>(), whole = List<Story?>()
   for position, output in outputs {
     stays = every count in position + 1..=outputs.size {
       oldest_of_each_story(outputs[..count])
@@ -72,12 +73,19 @@ fn Page.family(edit self, outputs: [Printed], max_groups: Int) {
     }
 
     if stays { grouped.push(output) } else { rest.push(output) }
+    if stays and oldest_of_each_story(outputs[..position]).size <= max_groups {
+      whole.push(output.value.story)
+    }
   }
 
   for value in oldest_of_each_story(outputs).first_items(max_groups) {
     @add(0, "")
     @origin(0, value)
-    @add(1, "it reached {@names(grouped.filter(output => output.value.story == value.story))}")
+    names = @names(grouped.filter(output => output.value.story == value.story))
+    @add(
+      1,
+      if whole.has(value.story) { "it reached {names}" } else { "it reached at least {names}" },
+    )
   }
 
   if rest.is_empty() { return }

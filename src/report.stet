@@ -97,7 +97,8 @@ fn Writer.family(edit self, family: Family) {
   for group in family.oldest_first() {
     @line(0, "")
     @origin(0, group.earliest)
-    @line(1, "it reached {@outputs(group.outputs)}")
+    hedge = if group.may_be_partial { "at least " } else { "" }
+    @line(1, "it reached {hedge}{@outputs(group.outputs)}")
   }
 
   if not family.ungrouped.is_empty() {
