@@ -24,3 +24,11 @@ expect_text out '6 * 7 = 42'
 
 expect_exit 2 "$PROGRAM" missing
 expect_text err 'no such file or folder'
+
+# The codes 0 and 1 promise a whole report.
+if [ -e /dev/full ]; then
+  echo 'if nan > 0 {}' > nan.sim
+  echo 'if inf > 0 {}' > inf.sim
+  expect_exit 3 sh -c '"$PROGRAM" nan.sim 2> /dev/full'
+  expect_exit 3 sh -c '"$PROGRAM" inf.sim 2> /dev/full'
+fi
