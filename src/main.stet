@@ -65,6 +65,9 @@ fn run_and_report(program: Program, options: Options) -> u8 {
     }
   }
 
+  // The exit code owns up to a report that wasn't written.
+  claim result == ended_early or Stderr.write returned :done
+
   // No print could end the program or hold it up before then, as one to `Console` can.
   claim never uses Stdout except [printer.print]
 
