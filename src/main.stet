@@ -3,9 +3,11 @@
 // Runs a simulation. Its outputs go to standard output, and the report goes to standard error.
 import cli
 import io
+import printf
 import scan
 import sockets
 import tasks
+import unix { Stderr }
 import ./compiler
 import ./printer { Loss }
 import ./program { Program }
@@ -61,7 +63,7 @@ fn run_and_report(program: Program, options: Options) -> u8 {
   claim any session.run(_, _, _, _) returned outcome {
     any report.write(_, _, reported, _) returned text {
       identical(reported, outcome)
-        and any io.print_error(printed) returned _ { printed == text.trim_end() }
+        and any Stderr.write(printed) returned _ { printed == text.bytes }
     }
   }
 
@@ -87,7 +89,12 @@ fn run_and_report(program: Program, options: Options) -> u8 {
     () => tasks.yield_now(),
   )
 
-  io.print_error(report.write(options.file.text(), program, outcome, options.all).trim_end())
+  file = printf.replace_control_chars(options.file.text())
+  if Stderr.write(report.write(file, program, outcome, options.all)) is :failed(reason) {
+    if reason is :closed { Signals.exit_with_signal(:pipe) }
+    return ended_early
+  }
+
   if loss is some(reason) {
     if reason is not :closed {
       return io.report(ended_early, "birthplace: outputs were lost: {reason.message}")

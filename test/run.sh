@@ -32,3 +32,9 @@ if [ -e /dev/full ]; then
   expect_exit 3 sh -c '"$PROGRAM" nan.sim 2> /dev/full'
   expect_exit 3 sh -c '"$PROGRAM" inf.sim 2> /dev/full'
 fi
+
+# A file's name can't send commands to the terminal.
+odd_name=$(printf 'a\033[2Jb.sim')
+echo 'output nan' > "$odd_name"
+expect_exit 1 "$PROGRAM" "$odd_name"
+expect_text err 'a�[2Jb.sim:1:8'
