@@ -54,6 +54,25 @@ def test_large_program():
     assert report.count("called from") == 20_001, report[:1000]
 
 
+def cpu_seconds():
+    return os.times().children_user + os.times().children_system
+
+
+# The same simulation with an ordinary x has nothing to report, so it shows this machine's speed.
+def expect_quick_report(source, entry, count, *options):
+    start = cpu_seconds()
+    run("let x = 1 " + source, *options)
+    middle = cpu_seconds()
+    _, _, report = run("let x = inf " + source, *options)
+    clean, bad = middle - start, cpu_seconds() - middle
+    assert report.count(entry) == count, report[:1000]
+    assert bad < 2 + 10 * clean, f"{bad:.1f} s, against {clean:.2f} s with no report: {source[:60]!r}"
+
+
+def test_report_on_a_long_expression():
+    expect_quick_report("let y = 1" + "\n% x" * 30_000, "1 % inf gave 1", 30_000)
+
+
 def test_deepest_nesting():
     code, outputs, report = run("if 0 < 1 {" * 190 + "output " + "abs(1 * " * 190 + "1" + ")" * 190 + "}" * 190)
     assert code == 0 and outputs.endswith(" = 1\n"), report
@@ -63,4 +82,5 @@ test_chaos_matches_python()
 test_first_birth_outlives_millions()
 test_million_origins()
 test_large_program()
+test_report_on_a_long_expression()
 test_deepest_nesting()
