@@ -73,6 +73,19 @@ def test_report_on_a_long_expression():
     expect_quick_report("let y = 1" + "\n% x" * 30_000, "1 % inf gave 1", 30_000)
 
 
+# An entry costs the same however long its line is, and whatever the text that it quotes is full of.
+def test_report_on_long_lines_and_excerpts():
+    count = 30_000
+    expect_quick_report("if x < 1 {} " * 4 * count, "inf < 1 was false", 4 * count)
+    for filler in (" + 1", "+1", "\n+ 1", "\n# why", "\n", " " * 20):
+        long = f"x{filler * count}\n"
+        expect_quick_report("fn f(a) {" + "if a < 1 {}\n" * count + f"}} f({long})", "called from", count)
+
+    birth = "sqrt(y" + "\n# why" * count + "\n)"
+    loop = f"for i in 0..{count} {{ let y = -1 - i if x > 1 {{ y = {birth} }} output y }}"
+    expect_quick_report(loop, "gave NaN", count, "--all")
+
+
 def test_deepest_nesting():
     code, outputs, report = run("if 0 < 1 {" * 190 + "output " + "abs(1 * " * 190 + "1" + ")" * 190 + "}" * 190)
     assert code == 0 and outputs.endswith(" = 1\n"), report
@@ -83,4 +96,5 @@ test_first_birth_outlives_millions()
 test_million_origins()
 test_large_program()
 test_report_on_a_long_expression()
+test_report_on_long_lines_and_excerpts()
 test_deepest_nesting()
