@@ -1,6 +1,7 @@
 // Turns a simulation's text into the machine's instructions. It never folds or reorders
 // arithmetic, so each operation runs, and can be blamed, just as it was written.
 import ./code { Array, Cell, Code, Instruction }
+import ./listing { Listing }
 import ./parser
 import ./place { Address }
 import ./program { Program, Site }
@@ -38,7 +39,7 @@ pub fn compile(source: Str) -> Program {
     array_count: compiler.array_count,
   }
 
-  Program { code, sites: compiler.sites, source }
+  Program { code, sites: compiler.sites, listing: Listing.new(source) }
 }
 
 fn Compiler.block(edit self, statements: [Statement]) {

@@ -1,5 +1,4 @@
 // Compiles and runs invented simulations, and compares all that's found with the model.
-import scan
 import ./compiler
 import ./invented
 import ./machine { Machine }
@@ -13,7 +12,7 @@ fn Program.lines_of(self, tracker: Tracker, place: Place) -> List<Int> {
 }
 
 fn Program.lines_at(self, addresses: [Address]) -> List<Int> {
-  addresses.map(address => scan.position(@source, @sites[address].span.at).line)
+  addresses.map(address => @listing.position(@sites[address].span.at).line)
 }
 
 fn Program.story_of(

@@ -1,5 +1,4 @@
 // Explains a run to the person who started it.
-import scan { LineIndex }
 import ./ledger { Counts, Family }
 import ./machine { Fault }
 import ./numeral
@@ -20,11 +19,7 @@ table Section  | title: Str {
 }
 
 // Says where things are in the simulation's text.
-type Locator { file: Str, program: read Program, tracker: read Tracker, lines: LineIndex }
-
-fn Locator.new(file: Str, program: Program, tracker: Tracker) -> Locator {
-  Locator { file, program, tracker, lines: LineIndex.new(program.source) }
-}
+type Locator { file: Str, program: read Program, tracker: read Tracker }
 
 // The number that the report gave an origin, and the step that it showed.
 data Mention { number: Int, step: Int }
@@ -46,13 +41,15 @@ pub fn write(file: Str, program: Program, outcome: Outcome, shows_all: Bool) -> 
   // Each swallow that the tracker recorded is in the report, however many there are, and however
   // the run ended. What its entry says is only tested.
   claim every swallow, tally in outcome.machine.tracker.swallows {
-    if Locator.new(file, program, outcome.machine.tracker).entry(swallow, tally) returns entry {
+    if (Locator { file, program, tracker: outcome.machine.tracker }).entry(
+      swallow, tally,
+    ) returns entry {
       result.contains(entry)
     }
   }
 
   var writer = Writer {
-    locator: Locator.new(file, program, outcome.machine.tracker),
+    locator: Locator { file, program, tracker: outcome.machine.tracker },
     outcome,
     shows_all,
   }
@@ -188,7 +185,7 @@ fn Locator.stack(self, depth: Size, site: Address, callers: [Address]) -> Text {
 
 fn Locator.location(self, address: Address) -> Text {
   site = @program.sites[address]
-  position = @lines.position(site.span.at)
+  position = @program.listing.position(site.span.at)
   function = site.function.map(name => " in {name}") else ""
   "{@file}:{position.line}:{position.column}{function}: {@excerpt(address)}"
 }
@@ -200,9 +197,9 @@ fn Locator.excerpt(self, site: Address) -> Text {
 }
 
 fn Writer.outputs(self, counts: Counts) -> Text {
-  var labels = Map<Address, Text>(), scalars = Set<Text>(), arrays = Map<Text, List<Int>>()
+  var scalars = Set<Text>(), arrays = Map<Text, List<Int>>()
   for name in counts.keys().sorted_by(name => name.site) {
-    label = labels.get_or_insert_by(name.site, () => @locator.excerpt(name.site))
+    label = @locator.excerpt(name.site)
     if name.index is some(index) {
       arrays.get_or_insert(label, []).push(index)
     } else {

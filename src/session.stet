@@ -3,7 +3,6 @@ import ./agreement
 import ./ledger { Ledger, OutputName }
 import ./machine { Fault, Machine, Output }
 import ./numeral
-import ./place { Address }
 import ./plain
 import ./program { Program }
 
@@ -48,13 +47,12 @@ pub fn run(
   }
 
   var machine = Machine.new(program.code), ledger = Ledger.new(limits.max_groups)
-  var labels = Map<Address, Text>(), batch = "", slice_end = 0
+  var batch = "", slice_end = 0
   loop {
     pause = machine.run(slice_end)
     if pause is :output(Output { site, index, value }) {
-      label = labels.get_or_insert_by(site, () => program.excerpt(site))
       subscript = index.map(position => "[{position}]") else ""
-      batch.add("{label}{subscript} = {numeral.of(value.value())}\n")
+      batch.add("{program.excerpt(site)}{subscript} = {numeral.of(value.value())}\n")
       ledger.add(OutputName { site, index }, machine.tracker.origin(value))
       if batch.size < batch_bytes { continue }
     }
