@@ -86,6 +86,14 @@ def test_report_on_long_lines_and_excerpts():
     expect_quick_report(loop, "gave NaN", count, "--all")
 
 
+def test_arrays_that_no_machine_has_room_for():
+    arrays = "".join(f"array c{i}[4294967296]\n" for i in range(5000))
+    code, outputs, report = run("output 5 if nan > 0 {}\n" + arrays)
+    assert (code, outputs) == (3, "5 = 5\n"), (code, outputs, report)
+    for part in ("NaN > 0 was false", "There's no room for an array with 4,294,967,296 elements"):
+        assert part in report, report
+
+
 def test_deepest_nesting():
     code, outputs, report = run("if 0 < 1 {" * 190 + "output " + "abs(1 * " * 190 + "1" + ")" * 190 + "}" * 190)
     assert code == 0 and outputs.endswith(" = 1\n"), report
@@ -97,4 +105,5 @@ test_million_origins()
 test_large_program()
 test_report_on_a_long_expression()
 test_report_on_long_lines_and_excerpts()
+test_arrays_that_no_machine_has_room_for()
 test_deepest_nesting()
