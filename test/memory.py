@@ -58,3 +58,22 @@ expect_small(doubling_calls(21))
 # An ordinary value takes just its 8 bytes, and so does a copy of a bad one.
 for value in ("i", "bad"):
     expect_small(f"let bad = nan let n = {4 * MB} array c[n] for i in 0..n {{ c[i] = {value} }}", data=32 * MB)
+
+
+# However a run outgrows its memory, it stops and reports. Nothing enforces STET_MEMORY, but the
+# program reads it just as it would a container's limit, which would kill it.
+def expect_stopped(source, *options):
+    with open("memory.sim", "w") as file:
+        file.write("if nan > 0 {}\n" + source)
+    command, limited = [os.environ["PROGRAM"], *options, "memory.sim"], os.environ | {"STET_MEMORY": "64M"}
+    run = subprocess.run(command, env=limited, stdout=subprocess.DEVNULL, stderr=subprocess.PIPE, text=True)
+    assert run.returncode == 3 and "ran out of memory" in run.stderr, (source, run.stderr[:100])
+    assert "NaN > 0 was false" in run.stderr, source
+
+
+expect_stopped("array c[2e7] for i in 0..2e7 { c[i] = i }")
+expect_stopped("".join(f"array c{n}[4e6] for i in 0..4e6 {{ c{n}[i] = i }}" for n in range(5)))
+expect_stopped("array c[4e6] for i in 0..4e6 { c[i] = sqrt(-1 - i) }")
+expect_stopped("let bad = nan array c[3e6] for i in 0..3e6 { c[i] = bad output c[i] }")
+expect_stopped("for i in 0..4e5 { output sqrt(-1 - i) }", "--all")
+expect_stopped(doubling_calls(19).replace("x = sqrt(-1)", "if nan > 0 {}"))
