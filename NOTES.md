@@ -36,4 +36,7 @@
   each nest at most 200 deep.
 - After a signal, a reader of the outputs gets a few seconds to take the last of them. Then they're
   dropped, and a line after the report says so.
-- There's no report if the process is killed outright, gets a second Ctrl-C or runs out of memory.
+- A run may use 15/16 of the memory limit, which is the machine's, a container's or `STET_MEMORY`.
+  It stops and reports once it has used more, or if its arrays would need more when filled.
+- There's no report if the process is killed outright or gets a second Ctrl-C, or if the report
+  itself doesn't fit in memory.

@@ -45,7 +45,7 @@ branch or vanished, as in `1 / inf`.
 | 0 | No output was bad, and no NaN was swallowed |
 | 1 | An output was bad, or a NaN decided a branch or vanished |
 | 2 | The command line or the simulation's text has a mistake, or the file can't be read |
-| 3 | The run ended early, at a bad index, a bad array size or the step limit, or the outputs or the report couldn't be written |
+| 3 | The run ended early, at a bad index, a bad array size, the step limit or the end of memory, or the outputs or the report couldn't be written |
 | 152 | The run reached a limit on CPU time, and got SIGXCPU |
 
 ## Writing a simulation

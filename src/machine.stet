@@ -16,8 +16,11 @@ pub type Misuse = bad_size | bad_index(array_size: Size)
 // An instruction that couldn't use `value`. Its callers are listed outermost first.
 pub data Fault { misuse: Misuse, value: Word, site: Address, callers: List<Address> }
 
+// An array that there's no room for. Its instruction hasn't been run.
+pub data Shortage { size: Size, site: Address }
+
 // Why `run` returned. After the first two, it can be called again.
-pub type Pause = output(Output) | out_of_steps | halted | fault(Fault)
+pub type Pause = output(Output) | out_of_steps | halted | fault(Fault) | no_room(Shortage)
 
 pub type Machine {
   instructions: List<Instruction>,
@@ -25,6 +28,7 @@ pub type Machine {
   arrays: List<List<Word>>,
   callers: List<Address> = [],
   next: Address = 0,
+  pub readonly room: Int,  // how many more elements its arrays may have
   pub readonly steps: Int = 0,
   pub readonly tracker: Tracker = Tracker.new(),
   pub readonly code: ProofOnly<Code>,
@@ -44,7 +48,7 @@ pub type Machine {
   // No swallow is ever forgotten.
   claim every method { @tracker.keeps_swallows_of(old @tracker) }
 
-pub fn Machine.new(code: Code) -> Machine {
+pub fn Machine.new(code: Code, room: Int = Int.max_value()) -> Machine {
   claim identical(result.code, code) and result.steps == 0
 
   Machine {
@@ -52,18 +56,22 @@ pub fn Machine.new(code: Code) -> Machine {
     instructions: code.instructions,
     cells: code.cells,
     arrays: List.filled(code.array_count, List<Word>()),
+    room,
   }
 }
 
 // Runs until there's something to tell, or `last_step` steps have been taken since the start.
 pub fn Machine.run(edit self, last_step: Int) -> Pause {
   // It stops just where the plain machine first has something to tell, and tells the same.
-  claim @is_silent(old @steps, if result is :out_of_steps { @steps } else { @steps - 1 })
+  claim @is_silent(
+    old @steps,
+    if result is :out_of_steps | :no_room(_) { @steps } else { @steps - 1 },
+  )
   claim @has_just_told(result)
-  claim if result is :out_of_steps {
-    @steps == max(old @steps, last_step)
-  } else {
-    old @steps < @steps <= last_step
+  claim match result {
+    :out_of_steps => @steps == max(old @steps, last_step)
+    :no_room(_) => old @steps <= @steps < last_step
+    else => old @steps < @steps <= last_step
   }
 
   loop {
@@ -72,6 +80,7 @@ pub fn Machine.run(edit self, last_step: Int) -> Pause {
 
     @sprint(last_step)
     if @steps >= last_step { return :out_of_steps }
+    if @shortage() is some(shortage) { return :no_room(shortage) }
     if @step() is some(pause) { return pause }
     if @tracker.is_sweep_due() { @sweep() }
   }
@@ -92,8 +101,23 @@ pub spec fn Machine.has_just_told(self, pause: Pause) -> Bool {
     :fault(fault) =>
       state.faults(@code) and fault.site == state.next and fault.callers == state.callers
     :halted => state.instruction(@code) is :halt
+    :no_room(shortage) => shortage.size > @room and shortage.is_next(@code, @steps)
     :out_of_steps => true
   }
+}
+
+// Whether the plain machine is about to make that array, after that many steps.
+pub spec fn Shortage.is_next(self, code: Code, steps: Int) -> Bool {
+  state = state_after(code, steps)
+  @site == state.next
+    and state.instruction(code) is :allocate(_, size)
+    and state.cell(size).number == F64(@size)
+}
+
+fn Machine.shortage(self) -> Shortage? {
+  :allocate(_, cell) = @instructions[@next] else return none
+  size = try @cells[cell].whole_below(max_array_size + 1)
+  if size > @room { Shortage { size, site: @next } } else { none }
 }
 
 fn Machine.sprint(edit self, last_step: Int) {
@@ -114,7 +138,7 @@ pub fn Machine.sweep(edit self) { @tracker.sweep(@cells, @arrays) }
 fn Machine.step(edit self) -> Pause? {
   claim @tracker.keeps_records_of(old @tracker) and @steps == old @steps + 1
   claim if result is some(pause) {
-    pause is not :out_of_steps and @has_just_told(pause)
+    pause is not (:out_of_steps | :no_room(_)) and @has_just_told(pause)
   } else {
     @is_silent(old @steps, @steps)
   }
@@ -145,6 +169,7 @@ fn Machine.step(edit self) -> Pause? {
     :allocate(array, size) => {
       count = @cells[size].whole_below(max_array_size + 1) else return @fault(:bad_size, size, site)
       @arrays[array] = List.filled(count, word.zero)
+      @room -= count
     }
     :load(to, array, index) => {
       at = @cells[index].whole_below(@arrays[array].size) else return @bad_index(array, index, site)

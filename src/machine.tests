@@ -1,7 +1,7 @@
 // The cells start as 0, 1 and 2, and then two that are spare.
-fn machine_for(instructions: [Instruction]) -> Machine {
+fn machine_for(instructions: [Instruction], room: Int = 100) -> Machine {
   cells = [0.0, 1.0, 2.0, 0.0, 0.0].map(value => Word.ordinary(value) else panic("it's finite"))
-  Machine.new(Code { instructions: instructions + [:halt], cells, array_count: 1 })
+  Machine.new(Code { instructions: instructions + [:halt], cells, array_count: 3 }, room)
 }
 
 fn Machine.next_output(edit self) -> Output {
@@ -59,4 +59,15 @@ test "endless births reuse their records, and an old one survives them" {
   expect machine.run(50_000) is :out_of_steps
   expect machine.cells[4].record() is some(record) and record < 5000
   expect machine.tracker.origin(machine.cells[3])?.birth.step == 1
+}
+
+test "arrays are made for as long as they all fit" {
+  room = each(0..=6)
+  var machine = machine_for([:allocate(0, 2), :allocate(1, 1), :allocate(2, 2)], room)
+  match machine.run(10) {
+    :no_room(shortage) => {
+      expect Int(shortage.site) == [0, 0, 1, 2, 2][room] and machine.steps == Int(shortage.site)
+    }
+    pause => expect pause is :halted and room >= 5
+  }
 }

@@ -4,6 +4,7 @@
 import cli
 import io
 import printf
+import runtime
 import scan
 import sockets
 import tasks
@@ -22,6 +23,7 @@ const out_of_cpu_time: u8 = 152  // A shell shows this for a command that SIGXCP
 const byte_order_mark = "\u{FEFF}"
 const groups_per_family = 3
 const time_to_report = 10m
+const memory_shares = 16  // One of them is kept back for the report.
 
 // Runs a simulation, and traces each NaN and infinity back to the operation that created it.
 data Options {
@@ -76,6 +78,7 @@ fn run_and_report(program: Program, options: Options) -> u8 {
   limits = Limits {
     max_steps: options.max_steps else Int.max_value(),
     max_groups: if options.all { none } else { some(groups_per_family) },
+    max_bytes: runtime.read(:memory_limit).map(bytes => bytes - bytes / memory_shares),
   }
 
   var loss: Loss? = none

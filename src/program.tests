@@ -47,6 +47,7 @@ fn Program.findings(self, stride: Int) -> Findings {
       }
       :out_of_steps => {}
       :halted => break
+      :no_room(_) => panic("this machine has no limit")
       :fault(fault) => {
         findings.crash = Crash {
           lines: @lines_at(fault.callers + [fault.site]),

@@ -1,6 +1,6 @@
 // Explains a run to the person who started it.
 import ./ledger { Counts, Family }
-import ./machine { Fault }
+import ./machine { Fault, Shortage }
 import ./numeral
 import ./operation { Notation, Operation }
 import ./place { Address }
@@ -60,6 +60,7 @@ pub fn write(file: Str, program: Program, outcome: Outcome, shows_all: Bool) -> 
   for family in families { writer.family(family) }
   for section in Section.all { writer.section(section) }
   if outcome.ending is :fault(fault) { writer.fault(fault) }
+  if outcome.ending is :out_of_memory(some(shortage)) { writer.shortage(shortage) }
   writer.text
 }
 
@@ -69,6 +70,7 @@ fn Writer.summary(edit self) {
     :step_limit => "reached its step limit"
     :interrupted => "was interrupted"
     :fault(_) => "failed"
+    :out_of_memory(_) => "ran out of memory"
   }
 
   steps = counted(@outcome.machine.steps, "step")
@@ -88,6 +90,13 @@ fn Writer.fault(edit self, fault: Fault) {
 
   @text.add(@locator.stack(1, fault.site, fault.callers))
   if @outcome.machine.tracker.origin(fault.value) is some(origin) { @cite(origin) }
+}
+
+fn Writer.shortage(edit self, shortage: Shortage) {
+  @heading("Why it failed")
+  @line(0, "")
+  @line(0, "There's no room for an array with {counted(shortage.size, "element")}")
+  @line(1, "at {@locator.location(shortage.site)}")
 }
 
 fn Writer.family(edit self, family: Family) {

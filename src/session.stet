@@ -1,22 +1,25 @@
 // Runs a program to its end, and prints its outputs as they come.
+import runtime
 import ./agreement
 import ./ledger { Ledger, OutputName }
-import ./machine { Fault, Machine, Output }
+import ./machine { Fault, Machine, Output, Shortage }
 import ./numeral
 import ./plain
 import ./program { Program }
 
 const batch_bytes = 1 << 16
+const word_bytes = 8
 
 pub type StepCount = Int where it >= 1
 
 pub data Limits {
   max_steps: StepCount = Int.max_value(),
   max_groups: Int? = none,           // for each operation and list of callers
+  max_bytes: Int? = none,            // of the whole process's memory
   slice_steps: StepCount = 1 << 16,  // between chances to interrupt the run
 }
 
-pub type Ending = finished | step_limit | interrupted | fault(Fault)
+pub type Ending = finished | step_limit | interrupted | fault(Fault) | out_of_memory(Shortage?)
 
 // What's left of a run for the report.
 pub data Outcome { ending: Ending, machine: Machine, ledger: Ledger }
@@ -43,10 +46,13 @@ pub fn run(
       plain.state_after(program.code, result.machine.steps - 1).instruction(program.code) is :halt
     :fault(_) => plain.state_after(program.code, result.machine.steps - 1).faults(program.code)
     :step_limit => result.machine.steps == limits.max_steps
+    :out_of_memory(some(shortage)) => shortage.is_next(program.code, result.machine.steps)
+    :out_of_memory(none) => limits.max_bytes is not none
     :interrupted => true
   }
 
-  var machine = Machine.new(program.code), ledger = Ledger.new(limits.max_groups)
+  room = limits.max_bytes.map(bytes => bytes / word_bytes) else Int.max_value()
+  var machine = Machine.new(program.code, room), ledger = Ledger.new(limits.max_groups)
   var batch = "", slice_end = 0
   loop {
     pause = machine.run(slice_end)
@@ -62,8 +68,10 @@ pub fn run(
     ending: Ending = match pause {
       :halted => :finished
       :fault(fault) => :fault(fault)
+      :no_room(shortage) => :out_of_memory(shortage)
       :out_of_steps if slice_end == limits.max_steps => :step_limit
       _ if not is_printed or not may_go_on() => :interrupted
+      _ if limits.max_bytes is some(limit) and uses_more_than(limit) => :out_of_memory(none)
       :out_of_steps => {
         slice_end += min(limits.slice_steps, limits.max_steps - slice_end)
         continue
@@ -74,3 +82,5 @@ pub fn run(
     return Outcome { ending, machine, ledger }
   }
 }
+
+fn uses_more_than(bytes: Int) -> Bool { runtime.read(:resident) is some(used) and used > bytes }

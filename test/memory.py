@@ -61,7 +61,8 @@ for value in ("i", "bad"):
 
 
 # However a run outgrows its memory, it stops and reports. Nothing enforces STET_MEMORY, but the
-# program reads it just as it would a container's limit, which would kill it.
+# program reads it just as it would a container's limit, which would kill it. So this doesn't show
+# that there's room for a very long report.
 def expect_stopped(source, *options):
     with open("memory.sim", "w") as file:
         file.write("if nan > 0 {}\n" + source)
