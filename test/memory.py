@@ -59,6 +59,9 @@ expect_small(doubling_calls(21))
 for value in ("i", "bad"):
     expect_small(f"let bad = nan let n = {4 * MB} array c[n] for i in 0..n {{ c[i] = {value} }}", data=32 * MB)
 
+# Printing an array that has gone bad takes little more than the array did.
+expect_small(f"let bad = nan let n = {MB} array c[n] for i in 0..n {{ c[i] = bad output c[i] }}", data=8 * MB)
+
 
 # However a run outgrows its memory, it stops and reports. Nothing enforces STET_MEMORY, but the
 # program reads it just as it would a container's limit, which would kill it. So this doesn't show
