@@ -59,8 +59,15 @@ expect_small(doubling_calls(21))
 for value in ("i", "bad"):
     expect_small(f"let bad = nan let n = {4 * MB} array c[n] for i in 0..n {{ c[i] = {value} }}", data=32 * MB)
 
-# Printing an array that has gone bad takes little more than the array did.
-expect_small(f"let bad = nan let n = {MB} array c[n] for i in 0..n {{ c[i] = bad output c[i] }}", data=8 * MB)
+# Printing an array that has gone bad takes little more than the array did, in any order, and however
+# its origins are mixed.
+for value in ("bad[0]", "bad[i % 2]", "bad[i % 3]"):
+    for index in ("i", "n - 1 - i", "i * 7919 % n"):
+        expect_small(
+            f"""array bad[3] bad[0] = nan bad[2] = inf let n = {MB} array c[n]
+            for i in 0..n {{ c[i] = {value} }} for i in 0..n {{ output c[{index}] }}""",
+            data=8 * MB,
+        )
 
 
 # However a run outgrows its memory, it stops and reports. Nothing enforces STET_MEMORY, but the
