@@ -1,20 +1,15 @@
 // Groups the bad outputs by the operation, callers and operands that they came from.
-import ./place { Address, Place }
+import ./outputs { OutputName, Outputs }
+import ./place { Place }
 import ./tracker { Event, Origin }
-
-// An output statement, and the index if it printed an array's element.
-pub data OutputName { site: Address, index: Int? }
-
-// How many times each output was bad.
-pub type Counts = Map<OutputName, Int>
 
 // Outputs whose origins differ only in their steps. `earliest` is the oldest of those origins.
 // A group that began after another was dissolved may be that one again, without its outputs.
-pub data Group { earliest: Origin, may_be_partial: Bool, outputs: Counts = Map() }
+pub data Group { earliest: Origin, may_be_partial: Bool, outputs: Outputs = Outputs.new() }
 
 // The outputs that came from one operation with one list of callers. `ungrouped` has those that
 // there was no room to group by their operands.
-pub data Family { groups: Map<Origin, Group> = Map(), ungrouped: Counts = Map() }
+pub data Family { groups: Map<Origin, Group> = Map(), ungrouped: Outputs = Outputs.new() }
 
 pub type Ledger {
   max_groups: Int?,
@@ -34,11 +29,11 @@ pub fn Ledger.add(edit self, name: OutputName, origin: Origin?) {
   @bad_count += 1
 
   edit family = @families.get_or_insert_by(bad.birth.place, () => Family {})
-  may_be_partial = not family.ungrouped.is_empty()
+  may_be_partial = family.ungrouped.count > 0
   edit group =
     family.groups.get_or_insert_by(undated(bad), () => Group { earliest: bad, may_be_partial })
   if bad.birth.step < group.earliest.birth.step { group.earliest = bad }
-  group.outputs.increment(name)
+  group.outputs.add(name)
   if @max_groups is some(limit) and family.groups.size > limit { family.dissolve_latest() }
 }
 
@@ -65,7 +60,7 @@ fn Family.dissolve_latest(edit self) {
   origins = @groups.map((_, group) => group.earliest)
   latest = origins.max_by(origin => origin.birth.step) else panic("the family is too large")
   group = @groups.swap_remove(undated(latest)) else panic("a group's key is its origin")
-  for name, count in group.outputs { @ungrouped.get_or_insert(name, 0) += count }
+  @ungrouped.add_all(group.outputs)
 }
 
 // Returns what the origins in one group have in common.

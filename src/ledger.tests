@@ -1,14 +1,15 @@
 type Few = u8 where it < 3
 
-fn origin_at(step: Int, operand: u64, site: Address = 0, chain: Size = 0) -> Origin {
+fn origin_at(step: Int, operand: u64, site: place.Address = 0, chain: Size = 0) -> Origin {
   birth = Event { operation: :log, left: operand, right: 0, place: Place { site, chain }, step }
   Origin { birth, left_cause: none, right_cause: none }
 }
 
 // Returns each group's step and its number of outputs.
 fn summary(ledger: Ledger) -> List<List<(Int, Int)>> {
-  ledger.oldest_first().map(family => family.oldest_first()
-    .map(group => { (group.earliest.birth.step, group.outputs.values().sum()) }))
+  ledger.oldest_first().map(
+    family => family.oldest_first().map(group => (group.earliest.birth.step, group.outputs.count))
+  )
 }
 
 const any_name = OutputName { site: 9, index: none }
@@ -33,19 +34,20 @@ test "infinite operands differ if they have different causes" {
   expect summary(ledger) == [[(4, 2), (6, 1)]]
 }
 
-test "a limit loses no output, and keeps the earliest birth" (outputs: List<(u8, Few, Few)>) {
+test "a limit loses no output, and keeps the earliest birth" (added: List<(u8, Few, Few)>) {
   var ledger = Ledger.new(2)
-  for (step, operand, site) in outputs {
-    ledger.add(OutputName { site, index: none }, origin_at(step, operand))
+  for index, (step, operand, site) in added {
+    ledger.add(OutputName { site, index }, origin_at(step, operand))
   }
 
   family = ledger.oldest_first().first() else return
   expect family.groups.size <= 2
-  expect summary(ledger)[0][0].0 == outputs.map(output => output.0).min()
-  for site in 0..3 {
-    name = OutputName { site: Address(site), index: none }
-    grouped = family.groups.values().sum(group => group.outputs.get(name) else 0)
-    expect grouped + (family.ungrouped.get(name) else 0)
-      == outputs.count(output => output.2 == site)
+  expect summary(ledger)[0][0].0 == added.map(output => output.0).min()
+
+  sets = family.groups.map((_, group) => group.outputs) + [family.ungrouped]
+  expect sets.sum(set => set.count) == added.size
+  for index, (_, _, site) in added {
+    runs = sets.flat_map(set => set.elements.get(site)?.runs() else [])
+    expect runs.count(((first, last)) => first <= index <= last) == 1
   }
 }

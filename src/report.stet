@@ -1,8 +1,9 @@
 // Explains a run to the person who started it.
-import ./ledger { Counts, Family }
+import ./ledger { Family }
 import ./machine { Fault, Shortage }
 import ./numeral
 import ./operation { Notation, Operation }
+import ./outputs { Indexes, Outputs }
 import ./place { Address }
 import ./program { Program }
 import ./session { Outcome }
@@ -107,7 +108,7 @@ fn Writer.family(edit self, family: Family) {
     @line(1, "it reached {hedge}{@outputs(group.outputs)}")
   }
 
-  if not family.ungrouped.is_empty() {
+  if family.ungrouped.count > 0 {
     @line(0, "")
     @line(0, "Later births at that operation, with those callers (--all shows their operands)")
     @line(1, "they reached {@outputs(family.ungrouped)}")
@@ -205,20 +206,16 @@ fn Locator.excerpt(self, site: Address) -> Text {
   if whole.size <= max_excerpt_bytes { whole } else { "...{whole.last_bytes(max_excerpt_bytes)}" }
 }
 
-fn Writer.outputs(self, counts: Counts) -> Text {
-  var scalars = Set<Text>(), arrays = Map<Text, List<Int>>()
-  for name in counts.keys().sorted_by(name => name.site) {
-    label = @locator.excerpt(name.site)
-    if name.index is some(index) {
-      arrays.get_or_insert(label, []).push(index)
-    } else {
-      scalars.add(label)
-    }
+fn Writer.outputs(self, reached: Outputs) -> Text {
+  var arrays = Map<Text, Indexes>()
+  for site in reached.elements.keys().sorted() {
+    arrays.get_or_insert_by(@locator.excerpt(site), Indexes.new).add_all(reached.elements[site])
   }
 
-  var names = scalars.keys()
+  var names = Set.of(reached.scalars.keys().sorted().map(site => @locator.excerpt(site))).keys()
   for array, indexes in arrays {
-    for (first, last) in runs(indexes) {
+    for (first, last) in indexes.runs() {
+      if not @shows_all and names.size > brief_name_count { break }
       names.push(
         if first == last { "{array}[{first}]" } else { "{array}[{first}] to {array}[{last}]" }
       )
@@ -227,21 +224,7 @@ fn Writer.outputs(self, counts: Counts) -> Text {
 
   shown = if @shows_all { names.size } else { min(names.size, brief_name_count) }
   rest = if shown < names.size { " and others (--all lists them)" } else { "" }
-  "{counted(counts.values().sum(), "output")}: {names[..shown].join(", ")}{rest}"
-}
-
-// Returns the first and last of each stretch of consecutive numbers, in order.
-fn runs(numbers: [Int]) -> List<(Int, Int)> {
-  var found = List<(Int, Int)>()
-  for number in numbers.sorted() {
-    if edit found.last() is some(run) and number <= run.1 + 1 {
-      run.1 = number
-    } else {
-      found.push((number, number))
-    }
-  }
-
-  found
+  "{counted(reached.count, "output")}: {names[..shown].join(", ")}{rest}"
 }
 
 fn Writer.heading(edit self, title: Str) { @text.add("\n== {title} ==\n") }

@@ -1,9 +1,10 @@
 // Runs a program to its end, and prints its outputs as they come.
 import runtime
 import ./agreement
-import ./ledger { Ledger, OutputName }
+import ./ledger { Ledger }
 import ./machine { Fault, Machine, Output, Shortage }
 import ./numeral
+import ./outputs { OutputName }
 import ./plain
 import ./program { Program }
 

@@ -85,6 +85,6 @@ def expect_stopped(source, *options):
 expect_stopped("array c[2e7] for i in 0..2e7 { c[i] = i }")
 expect_stopped("".join(f"array c{n}[4e6] for i in 0..4e6 {{ c{n}[i] = i }}" for n in range(5)))
 expect_stopped("array c[4e6] for i in 0..4e6 { c[i] = sqrt(-1 - i) }")
-expect_stopped("let bad = nan array c[3e6] for i in 0..3e6 { c[i] = bad output c[i] }")
+expect_stopped("let bad = nan array c[64 * 5e4] for i in 0..5e4 { c[64 * i] = bad" + " output c[64 * i]" * 100 + "}")
 expect_stopped("for i in 0..4e5 { output sqrt(-1 - i) }", "--all")
 expect_stopped(doubling_calls(19).replace("x = sqrt(-1)", "if nan > 0 {}"))
