@@ -7,7 +7,7 @@ import signal
 import subprocess
 import time
 
-STOPS = (signal.SIGINT, signal.SIGTERM, signal.SIGHUP, signal.SIGQUIT, signal.SIGXCPU)
+STOPS = (signal.SIGINT, signal.SIGTERM, signal.SIGHUP, signal.SIGQUIT, signal.SIGXCPU, signal.SIGUSR2)
 CHATTY = "let t = 0 / 0\nwhile not t >= 1 { output t }\n"
 SILENT = "let t = 0 / 0\noutput t while not t >= 1 {}\n"
 
