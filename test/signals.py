@@ -7,7 +7,11 @@ import signal
 import subprocess
 import time
 
-STOPS = (signal.SIGINT, signal.SIGTERM, signal.SIGHUP, signal.SIGQUIT, signal.SIGXCPU, signal.SIGUSR2)
+# Every signal stops a run, except those that don't end a process, can't be caught, or mean that the
+# process itself has crashed or failed to write.
+OTHERS = "CHLD CONT INFO TSTP TTIN TTOU URG WINCH  KILL STOP  ABRT BUS EMT FPE ILL SEGV STKFLT SYS TRAP  PIPE XFSZ"
+STOPS = signal.valid_signals() - {getattr(signal, "SIG" + name, None) for name in OTHERS.split()}
+
 CHATTY = "let t = 0 / 0\nwhile not t >= 1 { output t }\n"
 SILENT = "let t = 0 / 0\noutput t while not t >= 1 {}\n"
 
