@@ -37,8 +37,9 @@ branch or vanished, as in `1 / inf`.
 - `--all` shows every set of operands and every output. Otherwise each operation shows its three
   earliest sets for each list of callers, and counts the rest. Branches are never left out.
 - `--max-steps N` stops after N of the machine's instructions. You also get the report after Ctrl-C,
-  SIGTERM, SIGHUP, SIGQUIT or a closed pipe, and the command then ends by that signal. The run also
-  stops and is reported at SIGXCPU, or if the outputs can't be written, as on a full disk.
+  a closed pipe, or any signal that asks it to stop, such as SIGTERM or a scheduler's SIGUSR2. The
+  command then ends by that signal. The run also stops and is reported at SIGXCPU, or if the outputs
+  can't be written, as on a full disk.
 
 | Exit code | Meaning |
 |-|-|

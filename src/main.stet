@@ -6,7 +6,6 @@ import io
 import printf
 import runtime
 import scan
-import sockets
 import tasks
 import unix { Stderr }
 import ./compiler
@@ -14,6 +13,7 @@ import ./printer { Loss }
 import ./program { Program }
 import ./report
 import ./session { Limits, StepCount }
+import ./stopping
 
 const found_bad_values: u8 = 1
 const cannot_start: u8 = 2
@@ -22,7 +22,6 @@ const out_of_cpu_time: u8 = 152  // A shell shows this for a command that SIGXCP
 
 const byte_order_mark = "\u{FEFF}"
 const groups_per_family = 3
-const time_to_report = 10m
 const memory_shares = 16  // One of them is kept back for the report.
 
 // Runs a simulation, and traces each NaN and infinity back to the operation that created it.
@@ -48,11 +47,7 @@ fn main() -> u8 {
   }
 
   // A NaN can keep a loop going forever, so a run that's stopped has to be reported too.
-  (exit_code, received) = sockets.until_signal(
-    [:int, :term, :hup, :quit, :xcpu],
-    time_to_report,
-    () => run_and_report(program, options),
-  )
+  (exit_code, received) = stopping.until_signal(() => run_and_report(program, options))
 
   // Raising SIGXCPU again races with the runtime's own exit, so that one always gets its exit code.
   if received is some(:xcpu) { return out_of_cpu_time }

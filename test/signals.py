@@ -68,13 +68,13 @@ def test_closed_pipe():
     assert first == b"t = NaN\n"
 
 
-def test_reader_that_stopped_reading():
+def test_reader_that_stopped_reading(stop):
     reader, writer = os.pipe()
     run = start(CHATTY, stdout=writer)
     os.read(reader, 1)
     time.sleep(0.5)  # The pipe fills up.
-    run.send_signal(signal.SIGTERM)
-    _, report = finish(run, -signal.SIGTERM)
+    run.send_signal(stop)
+    _, report = finish(run, -stop)
     assert "outputs were lost" in report, report
 
 
@@ -96,6 +96,7 @@ def test_report_larger_than_a_pipe():
 
 test_each_signal()
 test_closed_pipe()
-test_reader_that_stopped_reading()
+test_reader_that_stopped_reading(signal.SIGTERM)
+test_reader_that_stopped_reading(signal.SIGUSR2)
 test_full_disk()
 test_report_larger_than_a_pipe()
