@@ -5,6 +5,7 @@ import ./ledger { Ledger }
 import ./machine { Fault, Machine, Output, Shortage }
 import ./numeral
 import ./outputs { OutputName }
+import ./place { Address }
 import ./plain
 import ./program { Program }
 
@@ -54,12 +55,13 @@ pub fn run(
 
   room = limits.max_bytes.map(bytes => bytes / word_bytes) else Int.max_value()
   var machine = Machine.new(program.code, room), ledger = Ledger.new(limits.max_groups)
-  var batch = "", slice_end = 0
+  var labels = Map<Address, Text>(), batch = "", slice_end = 0
   loop {
     pause = machine.run(slice_end)
     if pause is :output(Output { site, index, value }) {
+      label = labels.get_or_insert_by(site, () => program.excerpt(site))
       subscript = index.map(position => "[{position}]") else ""
-      batch.add("{program.excerpt(site)}{subscript} = {numeral.of(value.value())}\n")
+      batch.add("{label}{subscript} = {numeral.of(value.value())}\n")
       ledger.add(OutputName { site, index }, machine.tracker.origin(value))
       if batch.size < batch_bytes { continue }
     }
