@@ -98,8 +98,18 @@ pub spec fn Machine.has_just_told(self, pause: Pause) -> Bool {
       and state.instruction(@code) is :output(source) | :output_element(source, _)
       and identical(@tracker.meaning(output.value), state.cell(source))
       and @tracker.has_pinned_origin(output.value)
-    :fault(fault) =>
-      state.faults(@code) and fault.site == state.next and fault.callers == state.callers
+      and output.index == state.output_index(@code)
+    :fault(fault) => state.faults(@code)
+      and fault.site == state.next
+      and fault.callers == state.callers
+      and match state.instruction(@code) {
+        :allocate(_, size) =>
+          fault.misuse is :bad_size and identical(@tracker.meaning(fault.value), state.cell(size))
+        :load(_, array, index) | :store(array, index, _) => fault.misuse
+            == :bad_index(state.array(array).size)
+          and identical(@tracker.meaning(fault.value), state.cell(index))
+        else => false
+      }
     :halted => state.instruction(@code) is :halt
     :no_room(shortage) => shortage.size > @room and shortage.is_next(@code, @steps)
     :out_of_steps => true

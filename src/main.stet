@@ -57,10 +57,20 @@ fn main() -> u8 {
 
 fn run_and_report(program: Program, options: Options) -> u8 {
   // However the run ends, its report goes to standard error.
-  claim any session.run(_, _, _, _) returned outcome {
-    any report.write(_, _, reported, _) returned text {
-      identical(reported, outcome)
+  claim any session.run(ran, _, _, _) returned outcome {
+    any report.write(_, described, reported, _) returned text {
+      identical(ran, program)
+        and identical(described, program)
+        and identical(reported, outcome)
         and any Stderr.write(printed) returned _ { printed == text.bytes }
+    }
+  }
+
+  // It exits with 0 only if the run finished, and no NaN decided a branch or vanished in it.
+  claim if result == 0 {
+    any session.run(_, _, _, _) returned outcome {
+      outcome.ending is :finished
+        and every swallow, _ in outcome.machine.tracker.swallows { not swallow.is_nan }
     }
   }
 

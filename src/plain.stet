@@ -133,6 +133,12 @@ pub spec fn State.faults(self, code: Code) -> Bool {
   }
 }
 
+// Returns the index in the next output's name, if it has one.
+pub spec fn State.output_index(self, code: Code) -> Int? {
+  :output_element(_, index) = @instruction(code) else return none
+  @whole(index, 1 << 32)
+}
+
 pub spec fn State.instruction(self, code: Code) -> Instruction {
   code.instructions.get(@next) else :halt
 }

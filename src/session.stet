@@ -46,7 +46,8 @@ pub fn run(
   claim match result.ending {
     :finished =>
       plain.state_after(program.code, result.machine.steps - 1).instruction(program.code) is :halt
-    :fault(_) => plain.state_after(program.code, result.machine.steps - 1).faults(program.code)
+    :fault(fault) =>
+      identical(result.machine.code, program.code) and result.machine.has_just_told(:fault(fault))
     :step_limit => result.machine.steps == limits.max_steps
     :out_of_memory(some(shortage)) => shortage.is_next(program.code, result.machine.steps)
     :out_of_memory(none) => limits.max_bytes is not none

@@ -162,6 +162,14 @@ fn Tracker.note(edit self, effect: Effect, left: Word, right: Word, here: Here) 
   claim @keeps_swallows_of(old self) and @chains.keeps_all_of(old @chains)
   claim @births == old @births and @free == old @free
 
+  // A new entry about a NaN cites an operand that's a NaN, and the earlier of two.
+  claim every swallow, tally in @swallows {
+    if swallow.is_nan and not (old @swallows).has(swallow) {
+      (@is_first_nan(left, right) and @origin(left) == tally.origin)
+        or (@is_first_nan(right, left) and @origin(right) == tally.origin)
+    }
+  }
+
   nan = @earlier(left.nan_record(), right.nan_record())
   record = nan else @earlier(left.infinity_record(), right.infinity_record()) else return
   place = @chains.place(here)

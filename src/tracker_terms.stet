@@ -136,6 +136,10 @@ spec fn Tracker.born_at(self, word: Word) -> Int {
   if word.record() is some(record) and record < @births.size { @births[record].step } else { -1 }
 }
 
+spec fn Tracker.is_first_nan(self, word: Word, other: Word) -> Bool {
+  word.is_nan() and (not other.is_nan() or @born_at(word) <= @born_at(other))
+}
+
 spec fn is_named(record: Int, words: [Word]) -> Bool {
   any word in words { word.record() == record }
 }
