@@ -4,6 +4,15 @@
 - **Does "the earlier origin wins" hold between a NaN and an infinity?** We take it to be about two
   of a kind. In `NaN + inf` the result keeps the NaN's origin even if the infinity is older, since
   that infinity didn't make anything invalid.
+- **Is `max` or `min` of two infinities a meeting or a copy?** We take it as a meeting, so
+  `max(log(0), exp(800))` is `inf` and is blamed on the earlier `log(0)`, which gave `-inf`. As a copy,
+  it would be blamed on `exp(800)`.
+- **Should a run that's stopped list the bad values still in memory?** It lists only those that were
+  output or swallowed. So a run whose state is all NaN can report just "Bad outputs: 0 of 0".
+- **Is a sure report worth stopping a run that might have gone on?** We take it to be. So a run stops
+  near the memory limit, even if there's swap or its arrays are mostly untouched. Under `ulimit -v`,
+  that limit is about a third of the one given. A signal such as SIGUSR1 stops it even if the shell
+  was ignoring that signal, though an ignored SIGINT, SIGTERM, SIGHUP, SIGQUIT or SIGXCPU doesn't.
 - **What does the machine run?** The spec names no input format, so it runs a small language of our
   own, which README.md describes. It can't load a simulation that was written in another language.
 
@@ -22,6 +31,7 @@
   `for` loop's own test of its counter.
 - The trail ends where an infinity becomes an ordinary number. If the 0 from `1 / inf` later makes a
   NaN, the report shows both events and doesn't link them.
+- The groups of one operation and list of callers stay together, where the oldest of them belongs.
 - Infinite operands with different causes put their NaNs in different groups.
 - A group shows the step of its earliest birth that reached an output. A swallow or a fault that met
   another birth with the same operation, operands and callers says so, and gives that one's step.
@@ -33,10 +43,14 @@
 - A comparison of two bad values blames a NaN before an infinity, and otherwise the earlier.
 - Operands and arguments are evaluated from left to right. A `for` reads its limit once.
 - An index has to be a whole number, and an array has at most 2^32 elements. Blocks and expressions
-  each nest at most 200 deep.
+  each nest less than 200 deep.
+- A `return` with no value has to end its block. Otherwise what follows is read as its value.
+- A comment runs to the next line feed, so a carriage return alone doesn't end it.
+- `min` and `max` of two zeros give the left one, with its sign.
 - After a signal, a reader of the outputs gets a few seconds to take the last of them. Then they're
   dropped, and a line after the report says so.
 - A run may use 15/16 of the memory limit, which is the machine's, a container's or `STET_MEMORY`.
   It stops and reports once it has used more, or if its arrays would need more when filled.
 - There's no report if the process is killed outright or gets a second Ctrl-C, or if the report
-  itself doesn't fit in memory.
+  itself doesn't fit in memory. After Ctrl-C, SIGTERM, SIGHUP, SIGQUIT or SIGXCPU, its reader has ten
+  minutes to take it.

@@ -35,7 +35,8 @@ Later sections list the NaNs that vanished, as in `max(NaN, 0)`, and the infinit
 branch or vanished, as in `1 / inf`.
 
 - `--all` shows every set of operands and every output. Otherwise each operation shows its three
-  earliest sets for each list of callers, and counts the rest. Branches are never left out.
+  earliest sets for each list of callers, and counts the rest. Branches are never left out. A set
+  that reached "at least" its outputs may have more among the rest.
 - `--max-steps N` stops after N of the machine's instructions. You also get the report after Ctrl-C,
   a closed pipe, or any signal that asks it to stop, such as SIGTERM or a scheduler's SIGUSR2. The
   command then ends by that signal. The run also stops and is reported at SIGXCPU, or if the outputs
@@ -79,14 +80,17 @@ to the tracker (src/tracker.stet), which reuses the records of values that are g
 It runs about 400 million instructions a second, or 100 to 200 million when the data is all NaN. A
 run with 20 million births stays in 3 MB. With `--all`, each group of outputs takes about 800 bytes.
 Whatever the report will show is kept too, so memory grows with the number of different lists of
-callers that swallow a bad value, or whose bad values reach an output.
+callers that swallow a bad value, or whose bad values reach an output. A bad element that's output
+takes about a byte if its neighbors are too, and up to 70 if they aren't. The report is built in
+memory, so one with millions of entries can need several times what the run did.
 
 ## What's proved
 src/plain.stet describes a machine with no spare bits, records, sweeps or fast path, in which each
 bad value has its whole story beside it. For any list of instructions and any number of steps, the
 real machine agrees with that one. The numbers here are those of the rules in NOTES.md.
 - **Tracking changes no number (1).** Every variable, element and output has the plain machine's
-  value, bit for bit. The machine hands over each output, and finishes or faults where that one does.
+  value, bit for bit. The machine hands over each output with its index. Unless it's stopped first,
+  it finishes where that one does, or faults there on the same value.
 - **A bad value is blamed on the operation that created it (2),** with that operation's operands,
   callers and step. A new birth takes a record that nothing in memory leads to.
 - **A copy keeps its origin (3),** and no other operation or sweep disturbs it.
@@ -94,7 +98,8 @@ real machine agrees with that one. The numbers here are those of the rules in NO
 - **A NaN that was made from infinities leads to their births (5),** even once they're gone.
 - **Each branch that a NaN decided is recorded, with its answer and its callers (6),** and so is each
   NaN that vanished. Every recorded entry is in the report, and however the run returns, that report
-  is sent to standard error.
+  is sent to standard error. The run's exit code is 3 if that write fails, and is 0 only if the run
+  finished with no such entry. Putting a signal's code in its place is only tested.
 - **A sweep frees just the records that memory doesn't lead to (7),** and the table of records grows
   only when none is free.
 
@@ -105,14 +110,16 @@ wording from `Locator.entry`, so a mistake in those would get past them.
 ## What's only tested
 - That the compiler turns a simulation into the right instructions. Invented simulations, with every
   kind of statement, condition and operation, are compared with an independent model.
-- The printed outputs, the grouping and the report's wording. For swallows, also their counts, the
-  origins that they cite, and those of infinities. The model checks all of that, apart from steps,
-  columns and excerpts, which only have examples.
+- The printed outputs, the grouping and the report's wording. For swallows, also their counts, those
+  of infinities, and that an entry keeps and shows its origin. (A NaN's entry is proved to start with
+  the right one.) The model checks all of that, apart from steps, which only have examples, and
+  columns and excerpts, which are compared with generated sources.
 - That each operation is the right one. test/arithmetic.py compares them with C's.
 - That sweeps come often enough, and drop unused lists of callers. test/memory.py checks that runs
   with up to 20 million births take under 12 MB more than an idle one, and that a value takes 8 bytes.
-- That a signal, a closed or unread pipe or a full disk stops the run, and the report gets out.
-- Mistakes in a simulation, the exit codes, and long and large runs.
+- That a signal, a closed or unread pipe, a full disk or the memory limit stops the run, that nothing
+  else interrupts it, and that the report gets out.
+- Mistakes in a simulation, the other exit codes, long and large runs, and the report's speed.
 
 ## What's checked at run time
 A program starts with only ordinary values, and each cell, array, record and instruction that's
