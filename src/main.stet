@@ -56,13 +56,15 @@ fn main() -> u8 {
 }
 
 fn run_and_report(program: Program, options: Options) -> u8 {
-  // However the run ends, its report goes to standard error.
+  // However the run ends, its report goes to standard error, or else the exit code owns up.
   claim any session.run(ran, _, _, _) returned outcome {
     any report.write(_, described, reported, _) returned text {
       identical(ran, program)
         and identical(described, program)
         and identical(reported, outcome)
-        and any Stderr.write(printed) returned _ { printed == text.bytes }
+        and any Stderr.write(printed) returned answer {
+          printed == text.bytes and (answer is :done or result == ended_early)
+        }
     }
   }
 
@@ -73,9 +75,6 @@ fn run_and_report(program: Program, options: Options) -> u8 {
         and every swallow, _ in outcome.machine.tracker.swallows { not swallow.is_nan }
     }
   }
-
-  // The exit code owns up to a report that wasn't written.
-  claim result == ended_early or Stderr.write returned :done
 
   // No print could end the program or hold it up before then, as one to `Console` can.
   claim never uses Stdout except [printer.print]
