@@ -1,32 +1,28 @@
 # Notes
 
 ## Open questions
-- **Does "the earlier origin wins" hold between a NaN and an infinity?** We take it to be about two
-  of a kind. In `NaN + inf` the result keeps the NaN's origin even if the infinity is older, since
-  that infinity didn't make anything invalid.
-- **Is `max` or `min` of two infinities a meeting or a copy?** We take it as a meeting, so
-  `max(log(0), exp(800))` is `inf` and is blamed on the earlier `log(0)`, which gave `-inf`. As a copy,
-  it would be blamed on `exp(800)`.
-- **Should a run that's stopped list the bad values still in memory?** It lists only those that were
-  output or swallowed. So a run whose state is all NaN can report just "Bad outputs: 0 of 0".
-- **Is a sure report worth stopping a run that might have gone on?** We take it to be. So a run stops
-  near the memory limit, even if there's swap or its arrays are mostly untouched. Under `ulimit -v`,
-  that limit is about a third of the one given. A signal such as SIGUSR1 stops it even if the shell
-  was ignoring that signal, though an ignored SIGINT, SIGTERM, SIGHUP, SIGQUIT or SIGXCPU doesn't.
-- **What does the machine run?** The spec names no input format, so it runs a small language of our
-  own, which README.md describes. It can't load a simulation that was written in another language.
+None.
 
 ## Rules that must always hold
 1. Tracking never changes my numbers: every ordinary result is the same, bit for bit.
 2. A bad value is blamed on the operation that created it, with that operation's operands and callers.
 3. Copying a bad value never changes its origin.
-4. When two bad values meet, the earlier origin wins.
+4. When two NaNs or two infinities meet, the earlier origin wins. But an infinity that `min` or `max`
+   chooses over its opposite keeps its own origin.
 5. A NaN that was made from infinities leads me to where they came from.
-6. A branch that a NaN decided is always reported, even if the run fails or I stop it.
+6. A branch that a NaN decided is always reported, even if the run fails or I stop it. That's done
+   within the memory limit, however long the report is.
 7. A run of hours doesn't fill my memory: ordinary values need nothing extra, and the records of bad
    values that are gone are reused.
+8. When a run ends early, each bad value in an array or a top-level variable is counted exactly once,
+   under the operation that created it.
 
 ## Other rules
+- The input is the program's own language. It can't load a simulation that was written in another.
+- In `NaN + inf`, the NaN's origin stays even if the infinity is older, since that infinity didn't
+  make anything invalid.
+- The infinity that `min` or `max` passes over for its opposite is listed among those that vanished,
+  and that entry cites its origin.
 - A deliberate `inf`, `nan`, `isnan` or `isinf` is tracked and reported like any other, and so is a
   `for` loop's own test of its counter.
 - The trail ends where an infinity becomes an ordinary number. If the 0 from `1 / inf` later makes a
@@ -49,6 +45,10 @@
 - `min` and `max` of two zeros give the left one, with its sign.
 - After a signal, a reader of the outputs gets a few seconds to take the last of them. Then they're
   dropped, and a line after the report says so.
+- A sure report is worth stopping a run that might have gone on. So a run stops near the memory limit,
+  even if there's swap or its arrays are mostly untouched. A signal such as SIGUSR1 stops it even if
+  the shell was ignoring that signal, though an ignored SIGINT, SIGTERM, SIGHUP, SIGQUIT or SIGXCPU
+  doesn't.
 - A run may use 15/16 of the memory limit, which is the machine's, a container's or `STET_MEMORY`.
   It stops and reports once it has used more, or if its arrays would need more when filled.
 - There's no report if the process is killed outright or gets a second Ctrl-C, or if the report
