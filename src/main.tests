@@ -35,6 +35,29 @@ test "with ordinary outputs, a swallowed NaN exits with 1, and an infinity with 
   })
 }
 
+test "min and max copy an infinity that they choose over its opposite" with scenarios {
+  best = "let best = -inf\nlet big = exp(800)\nbest = max(best, big)\n"
+  (source, stdout, part) = each<(Text, Text, Text)>(
+    (best + "output best", "best = inf\n", "Origin 1: exp(800)"),
+    (best + "let gap = big - best output gap", "gap = NaN\n", "both operands began when exp(800)"),
+    (
+      "let high = exp(800) let low = log(0) let m = min(low, high) output m",
+      "m = -inf\n",
+      "vanished",
+    ),
+    (
+      "let a = exp(800) let b = exp(900) let m = max(b, a) output m",
+      "m = inf\n",
+      "Origin 1: exp(800)",
+    ),
+  )
+
+  with_simulation(source, () => {
+    run = run_command("a.sim")
+    expect run.exit_code == 1 and run.stdout == stdout and run.stderr.contains(part)
+  })
+}
+
 test "a fault exits with 3, after the outputs so far" with scenarios {
   with_simulation(`array c[2] c[1] = 5 for i in 0..3 { output c[i] }`, () => {
     run = run_command("a.sim")

@@ -136,6 +136,28 @@ test "swallowed values are reported, though every output is ordinary" {
     """
 }
 
+test "a running maximum is blamed on the overflow, and not on the -inf that it began with" {
+  report =
+    report_of([`let best = -inf`, `let big = exp(800)`, `best = max(best, big)`, `output best`])
+  expect report == """
+    The simulation finished after 6 steps. Bad outputs: 1 of 1.
+
+    == Bad outputs, oldest origin first ==
+
+    Origin 1: exp(800) gave inf, at step 3
+      at a.sim:2:11: exp(800)
+      it reached 1 output: best
+
+    == Infinities that decided a branch or vanished ==
+
+    max(-inf, inf) gave inf, at step 4
+      at a.sim:3:8: max(best, big)
+      the value came from
+        Origin 2: the program wrote inf, at step 1
+          at a.sim:1:13: inf
+    """
+}
+
 test "every kind of branch is reported when a NaN decides it" {
   (source, line) = each(
     (`while not nan == nan { break }`, "NaN == NaN was false"),
