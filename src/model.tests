@@ -194,6 +194,14 @@ fn Walker.compare(edit self, symbol: Str, line: Int, operands: [Value]) -> Bool 
 fn Walker.calculate(edit self, symbol: Str, line: Int, operands: [Value]) -> Value {
   @time += 1
   number = arithmetic(symbol, operands.map(operand => operand.number))
+  up = operands.first_where(operand => operand.number == F64.infinity())
+  down = operands.first_where(operand => operand.number == -F64.infinity())
+  if (symbol == "min" or symbol == "max") and up is some(high) and down is some(low) {
+    (chosen, passed_over) = if symbol == "max" { (high, low) } else { (low, high) }
+    @blame(passed_over, symbol, operands, line, none)
+    return chosen
+  }
+
   has_nan = operands.any(operand => operand.number.is_nan())
   if number.is_finite() or (has_nan and not number.is_nan()) {
     @swallow(symbol, operands, line, none)
@@ -215,6 +223,10 @@ fn Walker.calculate(edit self, symbol: Str, line: Int, operands: [Value]) -> Val
 
 fn Walker.swallow(edit self, symbol: Str, operands: [Value], line: Int, answer: Bool?) {
   value = earliest(operands, true) else earliest(operands, false) else return
+  @blame(value, symbol, operands, line, answer)
+}
+
+fn Walker.blame(edit self, value: Value, symbol: Str, operands: [Value], line: Int, answer: Bool?) {
   born = value.story?.lines else panic("a bad value has a story")
   key = Swallowed { lines: @callers + [line], answer, is_nan: value.number.is_nan(), born }
   @run.findings.swallows.increment(key)

@@ -80,7 +80,8 @@ pub spec fn State.advanced(self, code: Code, step: Int) -> State {
 }
 
 // A bad result has the story of the earlier operand that's bad in the same way. If there's none,
-// its story begins here, and an operand that's infinite is a cause.
+// its story begins here, and an operand that's infinite is a cause. But if only one operand of min
+// or max equals an infinite result, the result is a copy of that one.
 pub spec fn calculate(
   operation: Operation,
   left: Value,
@@ -91,6 +92,10 @@ pub spec fn calculate(
 ) -> Value {
   number = operation.apply(left.number, right.number)
   if number.is_finite() { return ordinary(number) }
+
+  if operation is :min | :max and (left.number == number) != (right.number == number) {
+    return Value { number, story: if left.number == number { left.story } else { right.story } }
+  }
 
   (first, second) = (left.story_if_like(number), right.story_if_like(number))
   if first is some(a) and second is some(b) {

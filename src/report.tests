@@ -287,5 +287,6 @@ test "the invented simulations reach every part of the report" {
     expect reports.contains(part)
   }
 
+  expect reports.contains("max(-inf, inf) gave inf") or reports.contains("min(inf, -inf) gave -inf")
   expect reports.contains("came from origin") and reports.contains("came from another birth")
 }

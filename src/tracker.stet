@@ -85,9 +85,17 @@ pub fn Tracker.calculate(
     result.record() == right.record()
   }
 
-  claim if is_same_kind(result, left) and is_same_kind(result, right) {
+  spec is_choice = operation is :min | :max and left.value() != right.value() and not left.is_nan()
+  claim if is_same_kind(result, left) and is_same_kind(result, right) and not is_choice {
     (result.record() == left.record() or result.record() == right.record())
       and @born_at(result) == min((old self).born_at(left), (old self).born_at(right))
+  }
+
+  // But min and max copy the infinity that they choose over its opposite, which is then recorded.
+  claim if is_same_kind(left, right) and is_choice {
+    is_left = (operation is :max) == (left.value() > 0.0)
+    (chosen, other) = if is_left { (left, right) } else { (right, left) }
+    result == chosen and @has_swallow_of(other, here.site, here.callers, :vanished(operation))
   }
 
   // Any other bad result is blamed on this operation.

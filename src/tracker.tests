@@ -80,6 +80,20 @@ test "every comparison of a NaN is counted, and blames the earlier one" {
   expect bench.tracker.swallows.all((_, tally) => tally.origin == bench.origin(first))
 }
 
+test "min and max keep the origin of their answer, and cite any bad value that they drop" {
+  var bench = Bench {}
+  makers: List<(Operation, F64)> = [(:exp, 800.0), (:log, 0.0), (:sqrt, -1.0), (:abs, 3.0)]
+  (first, second) = (each(makers), each(makers))
+  (older, newer) = (bench.run(first.0, number(first.1)), bench.run(second.0, number(second.1)))
+  (left, right) = each((older, newer), (newer, older))
+  answer = bench.run(each(Operation.min, :max), left, right)
+
+  is_answer = [older, newer].map(word => word.value().bits() == answer.value().bits())
+  expect answer == if is_answer[0] { older } else { newer }
+  dropped = if not is_answer[0] { older } else if not is_answer[1] { newer } else { word.zero }
+  expect bench.tracker.swallows.values().first()?.origin == bench.tracker.origin(dropped)
+}
+
 test "a bad value that leaves no trace in a result is noted" {
   var bench = Bench {}
   infinity = bench.run(:exp, number(800.0))

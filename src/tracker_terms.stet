@@ -12,6 +12,22 @@ pub spec fn Tracker.has_nan_swallow(
   }
 }
 
+// Whether there's such an entry for the bad values that were born where this one was.
+spec fn Tracker.has_swallow_of(
+  self,
+  word: Word,
+  site: Address,
+  callers: [Address],
+  effect: Effect,
+) -> Bool {
+  any swallow, _ in @swallows {
+    @chains.is_at(swallow.place, site, callers)
+      and swallow.effect == effect
+      and swallow.is_nan == word.is_nan()
+      and @birth_of(word)?.place == swallow.source
+  }
+}
+
 // Whether each swallow is still there, and so are the callers of whatever was pinned.
 pub spec fn Tracker.keeps_swallows_of(self, before: Tracker) -> Bool {
   @chains.keeps_pins_of(before.chains)
