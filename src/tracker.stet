@@ -126,6 +126,12 @@ pub fn Tracker.calculate(
   claim @keeps_swallows_of(old self)
 
   value = operation.apply(left.value(), right.value())
+  if operation is :min | :max and left.is_opposite_infinity(right) {
+    (chosen, other) = if left.value() == value { (left, right) } else { (right, left) }
+    @count(:vanished(operation), other, left, right, here)
+    return chosen
+  }
+
   if value.is_finite() or (not value.is_nan() and (left.is_nan() or right.is_nan())) {
     @note(:vanished(operation), left, right, here)
   }
@@ -178,10 +184,32 @@ fn Tracker.note(edit self, effect: Effect, left: Word, right: Word, here: Here) 
     }
   }
 
-  nan = @earlier(left.nan_record(), right.nan_record())
-  record = nan else @earlier(left.infinity_record(), right.infinity_record()) else return
+  is_nan = left.is_nan() or right.is_nan()
+  (first, second) = if is_nan {
+    (left.nan_record(), right.nan_record())
+  } else {
+    (left.record(), right.record())
+  }
+
+  @count(effect, if @earlier(first, second) == first { left } else { right }, left, right, here)
+}
+
+// Counts a swallow of `blamed`, which is one of the operands, if that's bad.
+fn Tracker.count(edit self, effect: Effect, blamed: Word, left: Word, right: Word, here: Here) {
+  claim if not blamed.is_ordinary() { @has_swallow_of(blamed, here.site, here.callers, effect) }
+  claim @keeps_swallows_of(old self) and @chains.keeps_all_of(old @chains)
+  claim @births == old @births and @free == old @free
+
+  // A new entry cites that operand.
+  claim every swallow, tally in @swallows {
+    if not (old @swallows).has(swallow) {
+      swallow.is_nan == blamed.is_nan() and @origin(blamed) == tally.origin
+    }
+  }
+
+  record = blamed.record() else return
   place = @chains.place(here)
-  swallow = Swallow { place, effect, is_nan: nan is not none, source: @births[record].place }
+  swallow = Swallow { place, effect, is_nan: blamed.is_nan(), source: @births[record].place }
   if edit @swallows.get(swallow) is some(tally) {
     tally.count += 1
     return
