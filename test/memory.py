@@ -1,6 +1,8 @@
 #!/usr/bin/env python3
 # Measures the built program's peak memory, since a run of hours mustn't fill the machine's.
+import collections
 import os
+import re
 import signal
 import subprocess
 import sys
@@ -70,17 +72,40 @@ for value in ("bad[0]", "bad[i % 2]", "bad[i % 3]"):
         )
 
 
-# However a run outgrows its memory, it stops and reports. Nothing enforces STET_MEMORY, but the
-# program reads it just as it would a container's limit, which would kill it. So this doesn't show
-# that there's room for a very long report.
-def expect_stopped(source, *options):
-    with open("memory.sim", "w") as file:
+# Nothing enforces STET_MEMORY, but the program reads it just as it would a container's limit, which
+# would kill it. Returns the report's first line, and how many lines begin with each word. The report
+# isn't kept, since this script's own peak counts toward the child's.
+def run_within(megabytes, source, *options, name="memory.sim"):
+    with open(name, "w") as file:
         file.write("if nan > 0 {}\n" + source)
-    command, limited = [os.environ["PROGRAM"], *options, "memory.sim"], os.environ | {"STET_MEMORY": "64M"}
-    run = subprocess.run(command, env=limited, stdout=subprocess.DEVNULL, stderr=subprocess.PIPE, text=True)
-    assert run.returncode == 3 and "ran out of memory" in run.stderr, (source, run.stderr[:100])
-    assert "NaN > 0 was false" in run.stderr, source
+    command, limited = [os.environ["PROGRAM"], *options, name], os.environ | {"STET_MEMORY": f"{megabytes}M"}
+    with subprocess.Popen(command, env=limited, stdout=subprocess.DEVNULL, stderr=subprocess.PIPE) as run:
+        summary, words, has_branch = run.stderr.readline().decode(), collections.Counter(), False
+        while line := run.stderr.readline(1000):
+            words[line.partition(b" ")[0][:8].decode()] += 1
+            has_branch = has_branch or line.startswith(b"NaN > 0 was false, at step 2")
+        _, status, usage = os.wait4(run.pid, 0)
 
+    case = f"{megabytes}M {options}: {source[-200:]}"
+    assert usage.ru_maxrss * 1024 <= megabytes * MB, f"it peaked at {usage.ru_maxrss / 1024:.0f} MB under {case}"
+    assert has_branch and os.waitstatus_to_exitcode(status) == (1 if "finished" in summary else 3), (summary, case)
+    return summary, words
+
+
+# However a run outgrows its memory, it stops and reports.
+def expect_stopped(source, *options, megabytes=64):
+    summary, words = run_within(megabytes, source, *options)
+    assert "ran out of memory" in summary, (source, summary)
+    return [int(number.replace(",", "")) for number in re.findall(r"\d[\d,]*", summary)], words
+
+
+# A long report fits too, and has every entry.
+(_, bad_outputs, _), words = expect_stopped("for i in 0..1000000 { output sqrt(-2 - i) }", "--all", megabytes=200)
+assert words["Origin"] == bad_outputs > 50_000, (words, bad_outputs)
+
+# Each call of f0 and its share of those above take six steps.
+(steps, _, _), words = expect_stopped(doubling_calls(20).replace("x = sqrt(-1)", "if nan > 0 {}"), megabytes=200)
+assert abs(words["NaN"] - steps / 6) < 20 and steps > 300_000, (words, steps)
 
 expect_stopped("array c[2e7] for i in 0..2e7 { c[i] = i }")
 expect_stopped("".join(f"array c{n}[4e6] for i in 0..4e6 {{ c{n}[i] = i }}" for n in range(5)))
