@@ -47,7 +47,8 @@ test "a limit loses no output, and keeps the earliest birth" (added: List<(u8, F
   sets = family.groups.map((_, group) => group.outputs) + [family.ungrouped]
   expect sets.sum(set => set.count) == added.size
   for index, (_, _, site) in added {
-    runs = sets.flat_map(set => set.elements.get(site)?.runs() else [])
+    runs =
+      sets.flat_map(set => set.elements.get(site).map(indexes => indexes.runs().list()) else [])
     expect runs.count(((first, last)) => first <= index <= last) == 1
   }
 }

@@ -7,7 +7,6 @@ import printf
 import runtime
 import scan
 import tasks
-import unix { Stderr }
 import ./compiler
 import ./printer { Loss }
 import ./program { Program }
@@ -57,15 +56,12 @@ fn main() -> u8 {
 
 fn run_and_report(program: Program, options: Options) -> u8 {
   // However the run ends, its report goes to standard error, or else the exit code owns up.
-  claim any session.run(ran, _, _, _) returned outcome {
-    any report.write(_, described, reported, _) returned text {
-      identical(ran, program)
-        and identical(described, program)
-        and identical(reported, outcome)
-        and any Stderr.write(printed) returned answer {
-          printed == text.bytes and (answer is :done or result == ended_early)
-        }
-    }
+  claim any session.run(ran, _, _, _) returned _ { identical(ran, program) }
+  claim report.write returned _ or (report.write failed _ and result == ended_early)
+  claim before report.write(_, described, reported, _) {
+    identical(described, program)
+      and last session.run returned outcome
+      and identical(reported, outcome)
   }
 
   // It exits with 0 only if the run finished, and no NaN decided a branch or vanished in it.
@@ -97,8 +93,8 @@ fn run_and_report(program: Program, options: Options) -> u8 {
   )
 
   file = printf.replace_control_chars(options.file.text())
-  if Stderr.write(report.write(file, program, outcome, options.all)) is :failed(reason) {
-    if reason is :closed { Signals.exit_with_signal(:pipe) }
+  report.write(file, program, outcome, options.all) catch unsent {
+    if unsent.reason is :closed { Signals.exit_with_signal(:pipe) }
     return ended_early
   }
 

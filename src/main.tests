@@ -1,5 +1,6 @@
 // These tests run the real main on a simulated machine.
 import server/scenarios { CommandResult, run_command }
+import ./captured
 
 fn with_simulation(source: Str, scene: fn()) {
   scenarios.run(main, autostart: false, files: [("a.sim", source)], scene)
@@ -115,5 +116,5 @@ test "a damaged simulation is refused, or runs and is reported" (position: u16, 
   }
 
   outcome = session.run(program, Limits { max_steps: 20_000 }, _ => true, () => true)
-  expect report.write("a.sim", program, outcome, true).starts_with("The simulation ")
+  expect captured.report_on(program, outcome, true).starts_with("The simulation ")
 }

@@ -19,23 +19,34 @@ pub fn Indexes.add_all(edit self, other: Indexes) {
   for block, bits in other.blocks { @blocks.get_or_insert(block, 0) |= bits }
 }
 
-// Returns the first and last of each stretch of consecutive indexes, in order.
-pub fn Indexes.runs(self) -> List<(Int, Int)> {
-  var found = List<(Int, Int)>()
-  for block in @blocks.keys().sorted() {
-    bits = @blocks[block]
-    for bit in 0..block_size {
-      if ((bits >> bit) & 1) == 0 { continue }
-      index = block * block_size + bit
-      if edit found.last() is some(run) and index == run.1 + 1 {
-        run.1 = index
-      } else {
-        found.push((index, index))
-      }
-    }
-  }
+// The first and last of each stretch of consecutive indexes, in order. A list of them could be 30
+// times the size of the blocks.
+pub type Runs { blocks: List<(Int, u64)>, bits_read: Int = 0 }
 
-  found
+pub fn Indexes.runs(self) -> Runs {
+  var blocks = @blocks.map((block, bits) => (block, bits))
+  blocks.sort_by_int(((block, _)) => block)
+  Runs { blocks }
+}
+
+pub Runs is Iterator {
+  fn next(edit self) -> (Int, Int)? {
+    var run: (Int, Int)? = none
+    while @blocks.get(@bits_read / block_size) is some((block, bits)) {
+      bit = @bits_read % block_size
+      (index, is_member) = (block * block_size + bit, ((bits >> bit) & 1) == 1)
+      if run is some((first, last)) {
+        if not is_member or index != last + 1 { break }
+        run = (first, index)
+      } else if is_member {
+        run = (index, index)
+      }
+
+      @bits_read += 1
+    }
+
+    run
+  }
 }
 
 // `count` includes the repeats of a name.

@@ -10,10 +10,10 @@ test "the runs of two sets have each index once, and can't be joined" (a: List<u
   var both = indexes_of(left)
   both.add_all(indexes_of(right))
 
-  runs = both.runs()
+  runs = both.runs().list()
   expect runs.flat_map(((first, last)) => List.filled_by(last - first + 1, n => first + n))
     == Set.of(left + right).keys().sorted()
   for position in 1..runs.size { expect runs[position - 1].1 + 1 < runs[position].0 }
 }
 
-expect indexes_of([128, 64, 63, 0, 62, 127, 64]).runs() == [(0, 0), (62, 64), (127, 128)]
+expect indexes_of([128, 64, 63, 0, 62, 127, 64]).runs().list() == [(0, 0), (62, 64), (127, 128)]

@@ -7,6 +7,7 @@ import ./outputs { Indexes, Outputs }
 import ./place { Address }
 import ./program { Program }
 import ./session { Outcome }
+import ./spool { Spool }
 import ./tracker { Event, Origin, Swallow, Tally, Tracker }
 
 const max_excerpt_bytes = 72
@@ -30,22 +31,32 @@ type Writer {
   outcome: read Outcome,
   shows_all: Bool,
   mentions: Map<Origin, Mention> = Map(),  // by undated origin
-  text: Text = "",
+  spool: Spool = Spool.new(),
 }
   // Nothing that has been written is taken back.
-  claim every method { (old @text).is_prefix_of(@text) }
+  claim every method {
+    if succeeds { (old @spool).text().is_prefix_of(@spool.text()) }
+  }
+  claim every method {
+    if succeeds { @spool.sent == old @spool.sent + spool.written() }
+  }
+  claim every method { fails == spool.has_failed() }
   claim every method {
     identical(@locator, old @locator) and identical(@outcome, old @outcome)
   }
 
-pub fn write(file: Str, program: Program, outcome: Outcome, shows_all: Bool) -> Text {
+// Sends the report to standard error as it goes, since it may be far larger than memory.
+pub fn write(file: Str, program: Program, outcome: Outcome, shows_all: Bool) {
+  claim fails == spool.has_failed()
+
   // Each swallow that the tracker recorded is in the report, however many there are, and however
   // the run ended. What its entry says is only tested.
   claim every swallow, tally in outcome.machine.tracker.swallows {
-    if (Locator { file, program, tracker: outcome.machine.tracker }).entry(
-      swallow, tally,
-    ) returns entry {
-      result.contains(entry)
+    if succeeds
+        and (Locator { file, program, tracker: outcome.machine.tracker }).entry(
+          swallow, tally,
+        ) returns entry {
+      spool.written().contains(entry.bytes)
     }
   }
 
@@ -58,11 +69,21 @@ pub fn write(file: Str, program: Program, outcome: Outcome, shows_all: Bool) -> 
   writer.summary()
   families = outcome.ledger.oldest_first()
   if not families.is_empty() { writer.heading("Bad outputs, oldest origin first") }
-  for family in families { writer.family(family) }
-  for section in Section.all { writer.section(section) }
+  for family in families {
+    invariant writer.spool.sent == spool.written()
+
+    writer.family(family)
+  }
+
+  for section in Section.all {
+    invariant writer.spool.sent == spool.written()
+
+    writer.section(section)
+  }
+
   if outcome.ending is :fault(fault) { writer.fault(fault) }
   if outcome.ending is :out_of_memory(some(shortage)) { writer.shortage(shortage) }
-  writer.text
+  writer.spool.flush()
 }
 
 fn Writer.summary(edit self) {
@@ -89,7 +110,7 @@ fn Writer.fault(edit self, fault: Fault) {
     :bad_index(size) => "{value} isn't an index of an array with {counted(size, "element")}"
   })
 
-  @text.add(@locator.stack(1, fault.site, fault.callers))
+  @spool.add(@locator.stack(1, fault.site, fault.callers))
   if @outcome.machine.tracker.origin(fault.value) is some(origin) { @cite(origin) }
 }
 
@@ -105,13 +126,13 @@ fn Writer.family(edit self, family: Family) {
     @line(0, "")
     @origin(0, group.earliest)
     hedge = if group.may_be_partial { "at least " } else { "" }
-    @line(1, "it reached {hedge}{@outputs(group.outputs)}")
+    @outputs("it reached {hedge}", group.outputs)
   }
 
   if family.ungrouped.count > 0 {
     @line(0, "")
     @line(0, "Later births at that operation, with those callers (--all shows their operands)")
-    @line(1, "they reached {@outputs(family.ungrouped)}")
+    @outputs("they reached ", family.ungrouped)
   }
 }
 
@@ -126,21 +147,24 @@ fn section_of(swallow: Swallow) -> Section {
 // This is never shortened, since a branch that a NaN decided must always be reported.
 fn Writer.section(edit self, section: Section) {
   claim every swallow, tally in @outcome.machine.tracker.swallows {
-    if section_of(swallow) == section and @locator.entry(swallow, tally) returns entry {
-      @text.contains(entry)
+    if succeeds
+        and section_of(swallow) == section
+        and @locator.entry(swallow, tally) returns entry {
+      @spool.text().contains(entry.bytes)
     }
   }
 
-  swallows =
-    @outcome.machine.tracker.swallows.entry_list().filter(entry => section_of(entry.key) == section)
-  if not swallows.is_empty() { @heading(section.title) }
-  for entry in swallows { @swallow(entry.key, entry.value) }
+  swallows = @outcome.machine.tracker.swallows
+  if swallows.any((swallow, _) => section_of(swallow) == section) { @heading(section.title) }
+  for swallow, tally in swallows {
+    if section_of(swallow) == section { @swallow(swallow, tally) }
+  }
 }
 
 fn Writer.swallow(edit self, swallow: Swallow, tally: Tally) {
-  claim @text.contains(@locator.entry(swallow, tally))
+  claim if succeeds { @spool.text().contains(@locator.entry(swallow, tally).bytes) }
 
-  @text.add(@locator.entry(swallow, tally))
+  @spool.add(@locator.entry(swallow, tally))
   @cite(tally.origin)
 }
 
@@ -184,7 +208,7 @@ fn Writer.origin(edit self, depth: Size, origin: Origin) {
 fn Writer.event(edit self, depth: Size, lead: Str, event: Event) {
   what = calculation(event.operation, event.left, event.right)
   @line(depth, "{lead} {what}, at step {event.step.with_commas()}")
-  @text.add(@locator.stack(depth + 1, event.place.site, @locator.tracker.callers(event.place)))
+  @spool.add(@locator.stack(depth + 1, event.place.site, @locator.tracker.callers(event.place)))
 }
 
 fn Locator.stack(self, depth: Size, site: Address, callers: [Address]) -> Text {
@@ -206,30 +230,48 @@ fn Locator.excerpt(self, site: Address) -> Text {
   if whole.size <= max_excerpt_bytes { whole } else { "...{whole.last_bytes(max_excerpt_bytes)}" }
 }
 
-fn Writer.outputs(self, reached: Outputs) -> Text {
+fn Writer.outputs(edit self, lead: Str, reached: Outputs) {
   var arrays = Map<Text, Indexes>()
   for site in reached.elements.keys().sorted() {
     arrays.get_or_insert_by(@locator.excerpt(site), Indexes.new).add_all(reached.elements[site])
   }
 
-  var names = Set.of(reached.scalars.keys().sorted().map(site => @locator.excerpt(site))).keys()
+  @spool.add("  {lead}{counted(reached.count, "output")}: ")
+  var position = 0
+  for name in Set.of(reached.scalars.keys().sorted().map(site => @locator.excerpt(site))) {
+    if not @list(position, name) { return }
+    position += 1
+  }
+
   for array, indexes in arrays {
     for (first, last) in indexes.runs() {
-      if not @shows_all and names.size > brief_name_count { break }
-      names.push(
-        if first == last { "{array}[{first}]" } else { "{array}[{first}] to {array}[{last}]" }
-      )
+      if not @list(position, elements(array, first, last)) { return }
+      position += 1
     }
   }
 
-  shown = if @shows_all { names.size } else { min(names.size, brief_name_count) }
-  rest = if shown < names.size { " and others (--all lists them)" } else { "" }
-  "{counted(reached.count, "output")}: {names[..shown].join(", ")}{rest}"
+  @spool.add("\n")
 }
 
-fn Writer.heading(edit self, title: Str) { @text.add("\n== {title} ==\n") }
+// Adds a name to a list. If there are too many, it ends the line instead, and returns false.
+fn Writer.list(edit self, position: Int, name: Str) -> Bool {
+  if not @shows_all and position == brief_name_count {
+    @spool.add(" and others (--all lists them)\n")
+    return false
+  }
 
-fn Writer.line(edit self, depth: Size, line: Str) { @text.add(indented(depth, line)) }
+  if position > 0 { @spool.add(", ") }
+  @spool.add(name)
+  true
+}
+
+fn elements(array: Str, first: Int, last: Int) -> Text {
+  if first == last { "{array}[{first}]" } else { "{array}[{first}] to {array}[{last}]" }
+}
+
+fn Writer.heading(edit self, title: Str) { @spool.add("\n== {title} ==\n") }
+
+fn Writer.line(edit self, depth: Size, line: Str) { @spool.add(indented(depth, line)) }
 
 fn indented(depth: Size, line: Str) -> Text { "{"  ".repeat(depth)}{line}\n" }
 

@@ -1,4 +1,5 @@
 import random
+import ./captured
 import ./compiler
 import ./invented
 import ./model
@@ -7,7 +8,7 @@ import ./model_report
 fn report_of(lines: [Str], max_groups: Int? = none) -> Text {
   program = compiler.compile(lines.join("\n"))
   outcome = session.run(program, session.Limits { max_groups }, _ => true, () => true)
-  write("a.sim", program, outcome, shows_all: max_groups is none).trim_end()
+  captured.report_on(program, outcome, shows_all: max_groups is none).trim_end()
 }
 
 test "a NaN is traced through its infinities, with the callers of each" {
@@ -268,7 +269,7 @@ fn check_against_model(seed: u64, max_groups: Int?) -> Text {
     },
     () => true,
   )
-  report = write("a.sim", program, outcome, shows_all: max_groups is none)
+  report = captured.report_on(program, outcome, shows_all: max_groups is none)
 
   expect printed == model_report.outputs(expected)
   expect report.lines().map(without_details) == model_report.lines(expected, max_groups)
