@@ -126,17 +126,18 @@ pub fn Tracker.calculate(
   claim @keeps_swallows_of(old self)
 
   value = operation.apply(left.value(), right.value())
-  if operation is :min | :max and left.is_opposite_infinity(right) {
-    (chosen, other) = if left.value() == value { (left, right) } else { (right, left) }
-    @count(:vanished(operation), other, left, right, here)
-    return chosen
-  }
-
   if value.is_finite() or (not value.is_nan() and (left.is_nan() or right.is_nan())) {
     @note(:vanished(operation), left, right, here)
   }
 
   if Word.ordinary(value) is some(ordinary) { return ordinary }
+
+  // The result is bad, so operands that are opposites are both infinite.
+  if operation is :min | :max and left.value() == -right.value() {
+    (chosen, other) = if left.value() == value { (left, right) } else { (right, left) }
+    @count(:vanished(operation), other, left, right, here)
+    return chosen
+  }
 
   inherited = if value.is_nan() {
     @earlier(left.nan_record(), right.nan_record())
@@ -195,7 +196,14 @@ fn Tracker.note(edit self, effect: Effect, left: Word, right: Word, here: Here) 
 }
 
 // Counts a swallow of `blamed`, which is one of the operands, if that's bad.
-fn Tracker.count(edit self, effect: Effect, blamed: Word, left: Word, right: Word, here: Here) {
+inline fn Tracker.count(
+  edit self,
+  effect: Effect,
+  blamed: Word,
+  left: Word,
+  right: Word,
+  here: Here,
+) {
   claim if not blamed.is_ordinary() { @has_swallow_of(blamed, here.site, here.callers, effect) }
   claim @keeps_swallows_of(old self) and @chains.keeps_all_of(old @chains)
   claim @births == old @births and @free == old @free

@@ -61,10 +61,6 @@ pub fn Word.is_nan(self) -> Bool {
   not @is_ordinary() and (@bits & infinity_flag) == 0
 }
 
-pub fn Word.is_opposite_infinity(self, other: Word) -> Bool {
-  not @is_ordinary() and @value() == -other.value()
-}
-
 pub fn Word.record(self) -> Record? {
   claim (result is none) == @value().is_finite()
 
