@@ -1,4 +1,5 @@
 // Groups the bad outputs by the operation, callers and operands that they came from.
+import ./footprint
 import ./outputs { OutputName, Outputs }
 import ./place { Place }
 import ./tracker { Event, Origin }
@@ -16,6 +17,7 @@ pub type Ledger {
   families: Map<Place, Family> = Map(),
   pub readonly output_count: Int = 0,
   pub readonly bad_count: Int = 0,
+  family_bytes: Int = 0,  // for all that the families hold
 }
 
 // With `max_groups`, each family keeps only that many of its earliest groups, so the ledger doesn't
@@ -30,12 +32,24 @@ pub fn Ledger.add(edit self, name: OutputName, origin: Origin?) {
 
   edit family = @families.get_or_insert_by(bad.birth.place, () => Family {})
   may_be_partial = family.ungrouped.count > 0
+  @family_bytes -= family.own_bytes()
   edit group =
     family.groups.get_or_insert_by(undated(bad), () => Group { earliest: bad, may_be_partial })
   if bad.birth.step < group.earliest.birth.step { group.earliest = bad }
+  @family_bytes -= group.outputs.bytes()
   group.outputs.add(name)
-  if @max_groups is some(limit) and family.groups.size > limit { family.dissolve_latest() }
+  @family_bytes += group.outputs.bytes()
+  if @max_groups is some(limit) and family.groups.size > limit {
+    @family_bytes -= family.dissolve_latest().outputs.bytes()
+  }
+
+  @family_bytes += family.own_bytes()
 }
+
+pub fn Ledger.bytes(self) -> Int { footprint.family * @families.size + @family_bytes }
+
+// This leaves out its groups' outputs, which would take long to add up.
+fn Family.own_bytes(self) -> Int { footprint.group * @groups.size + @ungrouped.bytes() }
 
 // Returns the families in the order of their first births.
 pub fn Ledger.oldest_first(self) -> List<read Family> {
@@ -56,11 +70,12 @@ fn Family.first_step(self) -> Int {
   @groups.map((_, group) => group.earliest.birth.step).min() else panic("a family has a group")
 }
 
-fn Family.dissolve_latest(edit self) {
+fn Family.dissolve_latest(edit self) -> Group {
   origins = @groups.map((_, group) => group.earliest)
   latest = origins.max_by(origin => origin.birth.step) else panic("the family is too large")
   group = @groups.swap_remove(undated(latest)) else panic("a group's key is its origin")
   @ungrouped.add_all(group.outputs)
+  group
 }
 
 // Returns what the origins in one group have in common.

@@ -46,6 +46,8 @@ test "a limit loses no output, and keeps the earliest birth" (added: List<(u8, F
 
   sets = family.groups.map((_, group) => group.outputs) + [family.ungrouped]
   expect sets.sum(set => set.count) == added.size
+  expect ledger.bytes()
+    == footprint.family + footprint.group * family.groups.size + sets.sum(set => set.bytes())
   for index, (_, _, site) in added {
     runs =
       sets.flat_map(set => set.elements.get(site).map(indexes => indexes.runs().list()) else [])

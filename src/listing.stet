@@ -35,6 +35,8 @@ pub fn Listing.new(source: Str) -> Listing {
   listing
 }
 
+pub fn Listing.size(self) -> Size { @condensed.size }
+
 // Returns the span's text on one line, without comments.
 pub fn Listing.excerpt(self, span: Span) -> Str {
   @condensed[@condensed_offset(span.start)..@condensed_offset(span.end)]

@@ -1,6 +1,7 @@
 // Runs a program's instructions.
 import ./agreement { agrees, has_recorded_all, is_recorded }
 import ./code { Array, Cell, Code, Instruction }
+import ./footprint
 import ./place { Address, Here }
 import ./plain { state_after }
 import ./sprint { Progress, Setting }
@@ -19,8 +20,9 @@ pub data Fault { misuse: Misuse, value: Word, site: Address, callers: List<Addre
 // An array that there's no room for. Its instruction hasn't been run.
 pub data Shortage { size: Size, site: Address }
 
-// Why `run` returned. After the first two, it can be called again.
-pub type Pause = output(Output) | out_of_steps | halted | fault(Fault) | no_room(Shortage)
+// Why `run` returned. After the first two, it can be called again. `no_room` has no shortage if
+// it's the tracker that has grown too large.
+pub type Pause = output(Output) | out_of_steps | halted | fault(Fault) | no_room(Shortage?)
 
 pub type Machine {
   instructions: List<Instruction>,
@@ -28,7 +30,7 @@ pub type Machine {
   arrays: List<List<Word>>,
   callers: List<Address> = [],
   next: Address = 0,
-  pub readonly room: Int,  // how many more elements its arrays may have
+  array_bytes: Size = 0,
   pub readonly steps: Int = 0,
   pub readonly tracker: Tracker = Tracker.new(),
   pub readonly code: ProofOnly<Code>,
@@ -48,7 +50,7 @@ pub type Machine {
   // No swallow is ever forgotten.
   claim every method { @tracker.keeps_swallows_of(old @tracker) }
 
-pub fn Machine.new(code: Code, room: Int = Int.max_value()) -> Machine {
+pub fn Machine.new(code: Code) -> Machine {
   claim identical(result.code, code) and result.steps == 0
 
   Machine {
@@ -56,12 +58,12 @@ pub fn Machine.new(code: Code, room: Int = Int.max_value()) -> Machine {
     instructions: code.instructions,
     cells: code.cells,
     arrays: List.filled(code.array_count, List<Word>()),
-    room,
   }
 }
 
-// Runs until there's something to tell, or `last_step` steps have been taken since the start.
-pub fn Machine.run(edit self, last_step: Int) -> Pause {
+// Runs until there's something to tell, or `last_step` steps have been taken since the start. It
+// also stops once it needs more than `room` bytes.
+pub fn Machine.run(edit self, last_step: Int, room: Int? = none) -> Pause {
   // It stops just where the plain machine first has something to tell, and tells the same.
   claim @is_silent(
     old @steps,
@@ -70,7 +72,9 @@ pub fn Machine.run(edit self, last_step: Int) -> Pause {
   claim @has_just_told(result)
   claim match result {
     :out_of_steps => @steps == max(old @steps, last_step)
-    :no_room(_) => old @steps <= @steps < last_step
+    :no_room(shortage) => old @steps <= @steps < last_step
+      and room is some(bytes)
+      and @bytes() + footprint.element * (shortage?.size else 0) > bytes
     else => old @steps < @steps <= last_step
   }
 
@@ -80,7 +84,11 @@ pub fn Machine.run(edit self, last_step: Int) -> Pause {
 
     @sprint(last_step)
     if @steps >= last_step { return :out_of_steps }
-    if @shortage() is some(shortage) { return :no_room(shortage) }
+    if room is some(bytes) {
+      if @bytes() > bytes { return :no_room(none) }
+      if @shortage(bytes) is some(shortage) { return :no_room(shortage) }
+    }
+
     if @step() is some(pause) { return pause }
     if @tracker.is_sweep_due() { @sweep() }
   }
@@ -111,8 +119,8 @@ pub spec fn Machine.has_just_told(self, pause: Pause) -> Bool {
         else => false
       }
     :halted => state.instruction(@code) is :halt
-    :no_room(shortage) => shortage.size > @room and shortage.is_next(@code, @steps)
-    :out_of_steps => true
+    :no_room(some(shortage)) => shortage.is_next(@code, @steps)
+    :no_room(none) | :out_of_steps => true
   }
 }
 
@@ -124,10 +132,12 @@ pub spec fn Shortage.is_next(self, code: Code, steps: Int) -> Bool {
     and state.cell(size).number == F64(@size)
 }
 
-fn Machine.shortage(self) -> Shortage? {
+fn Machine.bytes(self) -> Int { @array_bytes + @tracker.bytes() }
+
+fn Machine.shortage(self, room: Int) -> Shortage? {
   :allocate(_, cell) = @instructions[@next] else return none
   size = try @cells[cell].whole_below(max_array_size + 1)
-  if size > @room { Shortage { size, site: @next } } else { none }
+  if @bytes() + footprint.element * size > room { Shortage { size, site: @next } } else { none }
 }
 
 fn Machine.sprint(edit self, last_step: Int) {
@@ -179,7 +189,7 @@ fn Machine.step(edit self) -> Pause? {
     :allocate(array, size) => {
       count = @cells[size].whole_below(max_array_size + 1) else return @fault(:bad_size, size, site)
       @arrays[array] = List.filled(count, word.zero)
-      @room -= count
+      @array_bytes += footprint.element * count
     }
     :load(to, array, index) => {
       at = @cells[index].whole_below(@arrays[array].size) else return @bad_index(array, index, site)

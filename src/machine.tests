@@ -1,7 +1,7 @@
 // The cells start as 0, 1 and 2, and then two that are spare.
-fn machine_for(instructions: [Instruction], room: Int = 100) -> Machine {
+fn machine_for(instructions: [Instruction]) -> Machine {
   cells = [0.0, 1.0, 2.0, 0.0, 0.0].map(value => Word.ordinary(value) else panic("it's finite"))
-  Machine.new(Code { instructions: instructions + [:halt], cells, array_count: 3 }, room)
+  Machine.new(Code { instructions: instructions + [:halt], cells, array_count: 3 })
 }
 
 fn Machine.next_output(edit self) -> Output {
@@ -63,11 +63,18 @@ test "endless births reuse their records, and an old one survives them" {
 
 test "arrays are made for as long as they all fit" {
   room = each(0..=6)
-  var machine = machine_for([:allocate(0, 2), :allocate(1, 1), :allocate(2, 2)], room)
-  match machine.run(10) {
-    :no_room(shortage) => {
+  var machine = machine_for([:allocate(0, 2), :allocate(1, 1), :allocate(2, 2)])
+  match machine.run(10, 8 * room) {
+    :no_room(some(shortage)) => {
       expect Int(shortage.site) == [0, 0, 1, 2, 2][room] and machine.steps == Int(shortage.site)
     }
     pause => expect pause is :halted and room >= 5
   }
+}
+
+test "it stops at the step that takes it past its room" {
+  count = each(0..4)
+  var machine = machine_for([:calculate(:nan, 3, 0, 0), :jump(0)])
+  expect machine.run(1000, footprint.chain(0) + count * footprint.birth) is :no_room(none)
+  expect machine.steps == 2 * (count + 1)
 }

@@ -8,6 +8,7 @@ import runtime
 import scan
 import tasks
 import ./compiler
+import ./footprint
 import ./printer { Loss }
 import ./program { Program }
 import ./report
@@ -21,7 +22,7 @@ const out_of_cpu_time: u8 = 152  // A shell shows this for a command that SIGXCP
 
 const byte_order_mark = "\u{FEFF}"
 const groups_per_family = 3
-const memory_shares = 16  // One of them is kept back for the report.
+const memory_shares = 16  // One of them is kept back, as a margin.
 
 // Runs a simulation, and traces each NaN and infinity back to the operation that created it.
 data Options {
@@ -75,10 +76,12 @@ fn run_and_report(program: Program, options: Options) -> u8 {
   // No print could end the program or hold it up before then, as one to `Console` can.
   claim never uses Stdout except [printer.print]
 
+  file = printf.replace_control_chars(options.file.text())
   limits = Limits {
     max_steps: options.max_steps else Int.max_value(),
     max_groups: if options.all { none } else { some(groups_per_family) },
-    max_bytes: runtime.read(:memory_limit).map(bytes => bytes - bytes / memory_shares),
+    max_bytes: runtime.read(:memory_limit)
+      .map(bytes => bytes - bytes / memory_shares - footprint.fixed(file, program)),
   }
 
   var loss: Loss? = none
@@ -92,7 +95,6 @@ fn run_and_report(program: Program, options: Options) -> u8 {
     () => tasks.yield_now(),
   )
 
-  file = printf.replace_control_chars(options.file.text())
   report.write(file, program, outcome, options.all) catch unsent {
     if unsent.reason is :closed { Signals.exit_with_signal(:pipe) }
     return ended_early

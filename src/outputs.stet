@@ -1,4 +1,5 @@
 // Sets of outputs. An array's element takes one bit, since a whole array often goes bad.
+import ./footprint
 import ./place { Address }
 
 const block_size = 64
@@ -54,6 +55,7 @@ pub type Outputs {
   pub readonly count: Int = 0,
   pub readonly scalars: Set<Address> = Set(),
   pub readonly elements: Map<Address, Indexes> = Map(),
+  block_count: Int = 0,
 }
 
 pub fn Outputs.new() -> Outputs { Outputs {} }
@@ -61,7 +63,7 @@ pub fn Outputs.new() -> Outputs { Outputs {} }
 pub fn Outputs.add(edit self, name: OutputName) {
   @count += 1
   if name.index is some(index) {
-    @elements.get_or_insert_by(name.site, Indexes.new).add(Size(index))
+    @edit_indexes(name.site, (edit indexes) => indexes.add(Size(index)))
   } else {
     @scalars.add(name.site)
   }
@@ -70,7 +72,16 @@ pub fn Outputs.add(edit self, name: OutputName) {
 pub fn Outputs.add_all(edit self, other: Outputs) {
   @count += other.count
   @scalars.add_all(other.scalars)
-  for site, indexes in other.elements {
-    @elements.get_or_insert_by(site, Indexes.new).add_all(indexes)
-  }
+  for site, more in other.elements { @edit_indexes(site, (edit indexes) => indexes.add_all(more)) }
+}
+
+fn Outputs.edit_indexes(edit self, site: Address, change: fn(edit Indexes)) {
+  edit indexes = @elements.get_or_insert_by(site, Indexes.new)
+  before = indexes.blocks.size
+  change(edit indexes)
+  @block_count += indexes.blocks.size - before
+}
+
+pub fn Outputs.bytes(self) -> Int {
+  footprint.output_site * (@scalars.size + @elements.size) + footprint.index_block * @block_count
 }

@@ -1,4 +1,5 @@
 // Where something happened: an instruction, and the calls that led to it.
+import ./footprint
 
 // The position of an instruction in the program.
 pub type Address = u32
@@ -15,6 +16,8 @@ pub type Chains {
   lists: Map<Int, List<Address>> = Map(),
   pinned: Set<Int> = Set(),
   next: Int = 0,
+  bytes: Int = 0,
+  pub readonly peak_bytes: Size = 0,  // Dropping lists may not give their memory back.
 }
   claim every callers, chain in @numbers { @lists.get(chain) == callers }
   claim every chain, callers in @lists { chain < @next and @numbers.get(callers) == chain }
@@ -57,6 +60,8 @@ pub fn Chains.place(edit self, here: Here) -> Place {
   @next += 1
   @lists[chain] = copy here.callers
   @numbers[copy here.callers] = chain
+  @bytes += footprint.chain(here.callers.size)
+  @peak_bytes = Size(max(@peak_bytes, @bytes))
   Place { site: here.site, chain }
 }
 
@@ -89,6 +94,7 @@ pub fn Chains.retain(edit self, used: Set<Int>) {
 
   @lists.retain((chain, _) => used.has(chain) or @pinned.has(chain))
   @numbers.retain((_, chain) => used.has(chain) or @pinned.has(chain))
+  @bytes = @lists.map((_, callers) => footprint.chain(callers.size)).sum()
 }
 
 // Equal callers have equal numbers, so grouping by place is grouping by instruction and callers.

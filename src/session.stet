@@ -10,14 +10,13 @@ import ./plain
 import ./program { Program }
 
 const batch_bytes = 1 << 16
-const word_bytes = 8
 
 pub type StepCount = Int where it >= 1
 
 pub data Limits {
   max_steps: StepCount = Int.max_value(),
   max_groups: Int? = none,           // for each operation and list of callers
-  max_bytes: Int? = none,            // of the whole process's memory
+  max_bytes: Int? = none,            // of the whole process's memory, including the report's
   slice_steps: StepCount = 1 << 16,  // between chances to interrupt the run
 }
 
@@ -54,11 +53,11 @@ pub fn run(
     :interrupted => true
   }
 
-  room = limits.max_bytes.map(bytes => bytes / word_bytes) else Int.max_value()
-  var machine = Machine.new(program.code, room), ledger = Ledger.new(limits.max_groups)
+  var machine = Machine.new(program.code), ledger = Ledger.new(limits.max_groups)
+  room = limits.max_bytes.map(bytes => bytes - (runtime.read(:resident) else 0))
   var labels = Map<Address, Text>(), batch = "", slice_end = 0
   loop {
-    pause = machine.run(slice_end)
+    pause = machine.run(slice_end, room.map(bytes => bytes - ledger.bytes()))
     if pause is :output(Output { site, index, value }) {
       label = labels.get_or_insert_by(site, () => program.excerpt(site))
       subscript = index.map(position => "[{position}]") else ""
@@ -87,4 +86,5 @@ pub fn run(
   }
 }
 
+// This is a last resort, in case the footprints are too low on some system.
 fn uses_more_than(bytes: Int) -> Bool { runtime.read(:resident) is some(used) and used > bytes }

@@ -2,6 +2,7 @@
 // swallowed.
 part tracker_terms
 
+import ./footprint
 import ./operation { Comparison, Operation }
 import ./place { Address, Chains, Here, Place }
 import ./plain
@@ -253,6 +254,10 @@ fn Tracker.add(edit self, birth: Birth) -> Record {
 
   @births.push(birth)
   @births.size - 1
+}
+
+pub fn Tracker.bytes(self) -> Int {
+  footprint.birth * @births.size + footprint.swallow * @swallows.size + @chains.peak_bytes
 }
 
 pub fn Tracker.is_sweep_due(self) -> Bool { @births_until_sweep <= 0 }

@@ -151,4 +151,7 @@ for source, options in (
 ):
     assert "finished" in run_within(64, source, *options)[0], source
 
-run_within(64, "array c[5e6] for i in 0..5e6 { c[i] = 1 }" + call_chain(5000, BRANCH) + "g5000()", name="./" * 1500 + "a")
+# One entry can be large too, since each of its lines has the file's name.
+for size in ("5e5", "5e6"):
+    filled = f"array c[{size}] for i in 0..{size} {{ c[i] = 1 }}"
+    run_within(64, filled + call_chain(5000, BRANCH) + "g5000()", name="./" * 1500 + "a")

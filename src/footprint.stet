@@ -1,0 +1,27 @@
+// The most memory that each thing which a run keeps can take, in bytes. That includes the growth of
+// its table, and what the report will need for it. test/memory.py checks these against real peaks.
+//
+// A run adds them up as it goes. Measuring the process wouldn't do, since that lags behind the run,
+// and misses both the report and the arrays that are yet to be filled.
+import ./program { Program }
+
+pub const element = 8
+pub const birth = 96
+pub const swallow = 480
+pub const family = 320
+pub const group = 1024
+pub const output_site = 256  // in each group that it's in
+pub const index_block = 128
+
+const buffers = 1 << 20
+const instruction = 128
+const stack_line = 128  // apart from the names of the file and the function
+
+pub fn chain(caller_count: Size) -> Int { 256 + 12 * caller_count }
+
+// What any run of the program may need for its labels and buffers, and for one entry of its report.
+pub fn fixed(file: Str, program: Program) -> Int {
+  functions = Set.of(program.sites.filter_map(site => site.function))
+  longest_stack = functions.keys().sum(name => file.size + name.size + stack_line)
+  buffers + instruction * program.sites.size + 2 * program.listing.size() + 3 * longest_stack
+}
