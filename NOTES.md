@@ -34,6 +34,9 @@ None.
 - Without `--all`, a set of operands can drop out of the three earliest, and come back when an older
   birth of it is output. The outputs that it had before then stay among the "Later births". So a
   group that began after any had dropped out is said to have reached "at least" its outputs.
+- The bad values still in memory are all known at once, so their counts are exact, and never say
+  "at least". Two variables or arrays are both named even if their shortened names are the same.
+- A `for` loop's counter isn't a top-level variable. One whose `let` hasn't been reached holds nothing.
 - Swallows are counted together if they have the same place, callers and answer, and their values
   were born at one place with the same callers. The operands and the origin shown are the first's.
 - A comparison of two bad values blames a NaN before an infinity, and otherwise the earlier.
@@ -50,7 +53,7 @@ None.
   the shell was ignoring that signal, though an ignored SIGINT, SIGTERM, SIGHUP, SIGQUIT or SIGXCPU
   doesn't.
 - A run may use 15/16 of the memory limit, which is the machine's, a container's or `STET_MEMORY`.
-  It stops and reports once it has used more, or if its arrays would need more when filled.
-- There's no report if the process is killed outright or gets a second Ctrl-C, or if the report
-  itself doesn't fit in memory. After Ctrl-C, SIGTERM, SIGHUP, SIGQUIT or SIGXCPU, its reader has ten
-  minutes to take it.
+  It stops and reports once it could need more, counting its arrays as filled, and counting what its
+  report would take if it ended there.
+- There's no report if the process is killed outright or gets a second Ctrl-C. After Ctrl-C, SIGTERM,
+  SIGHUP, SIGQUIT or SIGXCPU, its reader has ten minutes to take it.
