@@ -30,7 +30,7 @@ type Compiler {
 
 pub fn compile(source: Str) -> Program {
   var compiler = Compiler {}
-  compiler.block(parser.parse(source))
+  globals = compiler.block(parser.parse(source))
   compiler.emit(:halt, Span { start: source.size, at: source.size, end: source.size })
   compiler.resolve_labels()
   code = Code {
@@ -39,13 +39,20 @@ pub fn compile(source: Str) -> Program {
     array_count: compiler.array_count,
   }
 
-  Program { code, sites: compiler.sites, listing: Listing.new(source) }
+  var variables = Map<Text, Cell>(), arrays = Map<Text, Array>()
+  for name, binding in globals {
+    if binding is :variable(cell) { variables[name] = cell }
+    if binding is :array(array) { arrays[name] = array }
+  }
+
+  Program { code, sites: compiler.sites, listing: Listing.new(source), variables, arrays }
 }
 
-fn Compiler.block(edit self, statements: [Statement]) {
+// Returns the names that the block itself declared.
+fn Compiler.block(edit self, statements: [Statement]) -> ignorable Map<Text, Binding> {
   @scopes.push(Map())
   for statement in statements { @statement(statement) }
-  _ = @scopes.pop()
+  @scopes.pop() else panic("it was pushed above")
 }
 
 fn Compiler.statement(edit self, statement: Statement) {

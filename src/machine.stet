@@ -26,8 +26,8 @@ pub type Pause = output(Output) | out_of_steps | halted | fault(Fault) | no_room
 
 pub type Machine {
   instructions: List<Instruction>,
-  cells: List<Word>,
-  arrays: List<List<Word>>,
+  pub readonly cells: List<Word>,
+  pub readonly arrays: List<List<Word>>,
   callers: List<Address> = [],
   next: Address = 0,
   array_bytes: Size = 0,

@@ -256,6 +256,9 @@ fn Tracker.add(edit self, birth: Birth) -> Record {
   @births.size - 1
 }
 
+// Every record's number is below this.
+pub fn Tracker.record_count(self) -> Size { @births.size }
+
 pub fn Tracker.bytes(self) -> Int {
   footprint.birth * @births.size + footprint.swallow * @swallows.size + @chains.peak_bytes
 }
