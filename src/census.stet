@@ -129,7 +129,7 @@ fn group(samples: [Word], tracker: Tracker, max_groups: Int?) -> (List<Holding>,
   (holdings, holding_of)
 }
 
-fn origin_of(held: Word, tracker: Tracker) -> Origin {
+pub fn origin_of(held: Word, tracker: Tracker) -> Origin {
   tracker.origin(held) else panic("a sample is bad")
 }
 

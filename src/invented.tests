@@ -62,7 +62,8 @@ type Author {
   loop_depth: Int = 0,
 }
 
-pub fn simulation(seed: u64) -> Simulation {
+// With `must_fail`, one that gets to its end has a bad index there.
+pub fn simulation(seed: u64, must_fail: Bool = false) -> Simulation {
   var author = Author { rng: random.new(seed) }, globals = List<Action>()
   for (name, value) in [("x", "1"), ("y", "0"), ("p", "2")] {
     author.source.add("let {name} = ")
@@ -74,7 +75,14 @@ pub fn simulation(seed: u64) -> Simulation {
   for name in arrays { author.source.add("array {name}[{array_size}] ") }
   var routines = List<Routine>()
   for _ in 0..top_level { routines.push(author.function()) }
-  routines.push(Routine { parameters: [], body: globals + author.actions(16, 2) + author.ending() })
+  var body = globals + author.actions(16, 2) + author.ending()
+  if must_fail {
+    line = author.on_new_line("c[{array_size}] = 0")
+    element = Element { array: "c", line, index: :number(F64(array_size)) }
+    body.push(:store(element, :number(0.0)))
+  }
+
+  routines.push(Routine { parameters: [], body })
   Simulation { source: author.source, routines }
 }
 

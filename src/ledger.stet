@@ -13,7 +13,7 @@ pub data Group { earliest: Origin, may_be_partial: Bool, outputs: Outputs = Outp
 pub data Family { groups: Map<Origin, Group> = Map(), ungrouped: Outputs = Outputs.new() }
 
 pub type Ledger {
-  max_groups: Int?,
+  pub readonly max_groups: Int?,
   families: Map<Place, Family> = Map(),
   pub readonly output_count: Int = 0,
   pub readonly bad_count: Int = 0,

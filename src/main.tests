@@ -77,6 +77,23 @@ test "a loop that a NaN keeps going is reported at the step limit" with scenario
   })
 }
 
+test "a run that ends early reports the bad values still in memory" with scenarios {
+  endless = "\nlet t = 0\nwhile t >= 0 \{ t = t + 1 }\noutput t\n"
+  two = `array c[4] for i in 0..4 { c[i] = sqrt(1 - i) }` + endless
+  five = `array c[5] for i in 0..5 { c[i] = sqrt(-1 - i) }` + endless
+  (source, options, stdout, part) = each<(Text, Text, Text, Text)>(
+    (two, "--max-steps 1000", "", "sqrt(-2)"),
+    (`array c[3] let rate = log(-5) output c[0] c[3] = 1`, "", "c[0] = 0\n", "log(-5)"),
+    (five, "--max-steps 1000", "", "operands)\n  they are held in 2 places: c[3] to c[4]\n"),
+    (five, "--all --max-steps 1000", "", "sqrt(-5)"),
+  )
+
+  with_simulation(source, () => {
+    run = run_command("{options} a.sim")
+    expect run.exit_code == 3 and run.stdout == stdout and run.stderr.contains(part)
+  })
+}
+
 test "a file from a Windows editor runs" with scenarios {
   with_simulation("\u{FEFF}output 1 +\r\n  2\r\n", () => {
     expect run_command("a.sim").stdout == "1 + 2 = 3\n"

@@ -33,6 +33,7 @@ pub data Run {
   printed: List<Printed> = [],
   sightings: Map<Swallowed, Sighting> = Map(),
   bad_index: Value? = none,
+  left: List<Printed> = [],  // what's in memory after a bad index, in the order that it's named
 }
 
 data BadIndex { lines: List<Int>, index: Value }
@@ -52,10 +53,28 @@ pub fn run(routines: [Routine]) -> Run {
   _ = walker.perform(routines[routines.size - 1].body) catch BadIndex { lines, index } {
     walker.run.findings.crash = Crash { lines, index: index.number.bits(), story: index.story }
     walker.run.bad_index = index
+    walker.run.left = walker.memory()
     return walker.run
   }
 
   walker.run
+}
+
+fn Walker.memory(self) -> List<Printed> {
+  var all = List<Printed>()
+  for action in @routines[@routines.size - 1].body {
+    if action is :declare(label, _) and @globals.get(label) is some(value) {
+      all.push(Printed { label, index: none, offset: all.size, value })
+    }
+  }
+
+  for label in invented.arrays {
+    for index in 0..invented.array_size {
+      all.push(Printed { label, index, offset: all.size, value: @element(label, index) })
+    }
+  }
+
+  all
 }
 
 // How a block ended.

@@ -28,12 +28,7 @@ pub fn lines(run: Run, max_groups: Int?) -> List<Text> {
   page.add(0, "The simulation {ended}. Bad outputs: {bad.size} of {run.printed.size}.")
 
   if not bad.is_empty() { page.heading("Bad outputs, oldest origin first") }
-  var places = List<List<Int>>()
-  for value in oldest_of_each_story(bad) { places.push_unique(story(value).lines) }
-  for place in places {
-    page.family(bad.filter(output => story(output.value).lines == place), max_groups else bad.size)
-  }
-
+  for family in families(bad) { page.family(family, max_groups else bad.size) }
   page.section("Branches decided by a NaN", key => key.is_nan and key.answer is not none)
   page.section("NaNs that vanished", key => key.is_nan and key.answer is none)
   page.section("Infinities that decided a branch or vanished", key => not key.is_nan)
@@ -47,7 +42,16 @@ pub fn lines(run: Run, max_groups: Int?) -> List<Text> {
     if index.story is not none { page.cite(index) }
   }
 
+  held = run.left.filter(place => place.value.story is not none)
+  if not held.is_empty() { page.heading("Bad values still in memory") }
+  for family in families(held) { page.held(family, max_groups else held.size) }
   page.lines
+}
+
+fn families(bad: [Printed]) -> List<List<Printed>> {
+  var places = List<List<Int>>()
+  for value in oldest_of_each_story(bad) { places.push_unique(story(value).lines) }
+  places.map(place => bad.filter(output => story(output.value).lines == place))
 }
 
 fn story(value: Value) -> Story { value.story else panic("it's ordinary") }
@@ -94,7 +98,22 @@ fn Page.family(edit self, outputs: [Printed], max_groups: Int) {
   @add(1, "they reached {@names(rest)}")
 }
 
-fn Page.names(self, outputs: [Printed]) -> Text {
+fn Page.held(edit self, places: [Printed], max_groups: Int) {
+  var rest = copy places
+  for value in oldest_of_each_story(places).first_items(max_groups) {
+    @add(0, "")
+    @add(0, "Held in {@names(rest.filter(place => place.value.story == value.story), "place")}")
+    @cite(value)
+    rest.retain(place => place.value.story != value.story)
+  }
+
+  if rest.is_empty() { return }
+  @add(0, "")
+  @add(0, "Later births at that operation, with those callers (--all shows their operands)")
+  @add(1, "they are held in {@names(rest, "place")}")
+}
+
+fn Page.names(self, outputs: [Printed], noun: Str = "output") -> Text {
   var names = List<Text>(), arrays = List<Text>()
   for output in outputs.sorted_by(output => output.offset) {
     label = if output.label.size > 72 { "...{output.label.last_bytes(72)}" } else { output.label }
@@ -111,7 +130,7 @@ fn Page.names(self, outputs: [Printed]) -> Text {
     }
   }
 
-  count = outputs.size.with_noun("output", "outputs")
+  count = outputs.size.with_noun(noun, "{noun}s")
   if not @is_brief or names.size <= 12 { return "{count}: {names.join(", ")}" }
   "{count}: {names[..12].join(", ")} and others (--all lists them)"
 }

@@ -1,4 +1,5 @@
 // Explains a run to the person who started it.
+import ./census { Census, Holding }
 import ./ledger { Family }
 import ./machine { Fault, Shortage }
 import ./numeral
@@ -31,6 +32,7 @@ type Writer {
   outcome: read Outcome,
   shows_all: Bool,
   mentions: Map<Origin, Mention> = Map(),  // by undated origin
+  origin_count: Int = 0,
   spool: Spool = Spool.new(),
 }
   // Nothing that has been written is taken back.
@@ -83,6 +85,7 @@ pub fn write(file: Str, program: Program, outcome: Outcome, shows_all: Bool) {
 
   if outcome.ending is :fault(fault) { writer.fault(fault) }
   if outcome.ending is :out_of_memory(some(shortage)) { writer.shortage(shortage) }
+  if outcome.ending is not :finished { writer.memory() }
   writer.spool.flush()
 }
 
@@ -130,10 +133,48 @@ fn Writer.family(edit self, family: Family) {
   }
 
   if family.ungrouped.count > 0 {
-    @line(0, "")
-    @line(0, "Later births at that operation, with those callers (--all shows their operands)")
+    @later_births()
     @outputs("they reached ", family.ungrouped)
   }
+}
+
+fn Writer.later_births(edit self) {
+  @line(0, "")
+  @line(0, "Later births at that operation, with those callers (--all shows their operands)")
+}
+
+fn Writer.memory(edit self) {
+  // The census can take a while, and whoever stopped the run may not wait for it.
+  @spool.flush()
+
+  // One more name than a list shows is enough to tell that there are others.
+  max_stretches = if @shows_all { none } else { some(brief_name_count + 1) }
+  var held =
+    Census.new(@locator.program, @outcome.machine, @outcome.ledger.max_groups, max_stretches)
+  if not held.holdings.is_empty() { @heading("Bad values still in memory") }
+  for position in 0..held.holdings.size {
+    holding = held.holdings[position]
+    if holding.is_rest {
+      @later_births()
+      @places("  they are held in", edit held, holding)
+    } else {
+      @places("\nHeld in", edit held, holding)
+      @cite(census.origin_of(holding.earliest, @locator.tracker), may_recur: false)
+    }
+  }
+}
+
+fn Writer.places(edit self, lead: Str, edit held: Census, holding: Holding) {
+  @spool.add("{lead} {counted(holding.count, "place")}: ")
+  for position in 0..holding.stretch_count {
+    stretch = held.stretch(holding.first_stretch + position)
+    holder = held.holders[stretch.holder]
+    name = shortened(holder.name)
+    written = if holder.is_array { elements(name, stretch.first, stretch.last) } else { name }
+    if not @list(position, written) { return }
+  }
+
+  @spool.add("\n")
 }
 
 fn section_of(swallow: Swallow) -> Section {
@@ -181,10 +222,10 @@ fn Locator.entry(self, swallow: Swallow, tally: Tally) -> Text {
 }
 
 // Refers to an origin by its number if it, or one that's alike, has been described already.
-fn Writer.cite(edit self, origin: Origin) {
+fn Writer.cite(edit self, origin: Origin, may_recur: Bool = true) {
   Mention { number, step } = @mentions.get(ledger.undated(origin)) else {
     @line(1, "the value came from")
-    return @origin(2, origin)
+    return @origin(2, origin, may_recur)
   }
 
   if origin.birth.step == step { return @line(1, "the value came from origin {number}") }
@@ -192,9 +233,14 @@ fn Writer.cite(edit self, origin: Origin) {
   @line(1, "the value came from another birth like origin {number}, at step {own_step}")
 }
 
-fn Writer.origin(edit self, depth: Size, origin: Origin) {
-  number = @mentions.size + 1
-  @mentions[ledger.undated(origin)] = Mention { number, step: origin.birth.step }
+// Remembering its number takes memory, so that's only done if it may be cited again.
+fn Writer.origin(edit self, depth: Size, origin: Origin, may_recur: Bool = true) {
+  @origin_count += 1
+  number = @origin_count
+  if may_recur {
+    @mentions[ledger.undated(origin)] = Mention { number, step: origin.birth.step }
+  }
+
   @event(depth, "Origin {number}:", origin.birth)
   if origin.left_cause is some(cause) and origin.right_cause == cause {
     return @event(depth + 1, "both operands began when", cause)
@@ -224,9 +270,10 @@ fn Locator.location(self, address: Address) -> Text {
   "{@file}:{position.line}:{position.column}{function}: {@excerpt(address)}"
 }
 
+fn Locator.excerpt(self, site: Address) -> Text { shortened(@program.excerpt(site)) }
+
 // A long sum keeps its end, since that's where its last operator is.
-fn Locator.excerpt(self, site: Address) -> Text {
-  whole = @program.excerpt(site)
+fn shortened(whole: Str) -> Text {
   if whole.size <= max_excerpt_bytes { whole } else { "...{whole.last_bytes(max_excerpt_bytes)}" }
 }
 

@@ -209,7 +209,68 @@ test "a NaN that's used as an index is traced, and earlier branches are still re
       at a.sim:2:33 in put: c[i]
       called from a.sim:3:1: put(x)
       the value came from origin 1
+
+    == Bad values still in memory ==
+
+    Held in 1 place: x
+      the value came from origin 1
     """)
+}
+
+test "a run that ends early lists the bad values in memory, and one that finishes doesn't" {
+  source = `let x = sqrt(-1) array c[8] c[0] = x c[1] = x for i in 2..7 { c[i] = log(-i) }`
+  expect report_of([source, `c[8] = 0`], max_groups: 3).ends_with("""
+    == Bad values still in memory ==
+
+    Held in 3 places: x, c[0] to c[1]
+      the value came from
+        Origin 1: sqrt(-1) gave NaN, at step 1
+          at a.sim:1:9: sqrt(-1)
+
+    Held in 1 place: c[2]
+      the value came from
+        Origin 2: log(-2) gave NaN, at step 10
+          at a.sim:1:70: log(-i)
+
+    Held in 1 place: c[3]
+      the value came from
+        Origin 3: log(-3) gave NaN, at step 15
+          at a.sim:1:70: log(-i)
+
+    Held in 1 place: c[4]
+      the value came from
+        Origin 4: log(-4) gave NaN, at step 20
+          at a.sim:1:70: log(-i)
+
+    Later births at that operation, with those callers (--all shows their operands)
+      they are held in 2 places: c[5] to c[6]
+    """)
+  expect not report_of([source]).contains("in memory")
+  expect not report_of([`array c[1] if 1 > 0 { let x = nan c[1] = x }`]).contains("in memory")
+}
+
+test "each way of ending early lists them" {
+  program = compiler.compile(`let x = nan output 1 array c[1e9] c[-1] = 0`)
+  (limits, goes_on, ended) = each<(session.Limits, Bool, Text)>(
+    (session.Limits { max_steps: 2 }, true, "reached its step limit"),
+    (session.Limits {}, false, "was interrupted"),
+    (session.Limits { max_bytes: 1 << 32 }, true, "ran out of memory"),
+  )
+
+  limited = session.Limits { ..limits, slice_steps: 2 }
+  report =
+    captured.report_on(program, session.run(program, limited, _ => goes_on, () => true), false)
+  expect report.starts_with("The simulation {ended}")
+  expect report.contains("== Bad values still in memory ==\n\nHeld in 1 place: x\n")
+}
+
+test "a long list of places is cut short unless all are asked for" {
+  count = each(12, 13, 20)
+  source = `array c[40] for i in 0..` + "{count} \{ c[2 * i] = nan } c[40] = 0"
+  names = List.filled_by(count, i => "c[{2 * i}]")
+  rest = if count > 12 { " and others (--all lists them)" } else { "" }
+  expect report_of([source], 3).contains("Held in {count} places: {names[..12].join(", ")}{rest}\n")
+  expect report_of([source]).contains("Held in {count} places: {names.join(", ")}\n")
 }
 
 test "a branch isn't blamed on a birth that came after it" {
@@ -255,8 +316,8 @@ fn without_details(line: Str) -> Text {
   "{lead}{rest[rest.find_or_end(' ')..]}"
 }
 
-fn check_against_model(seed: u64, max_groups: Int?) -> Text {
-  simulation = invented.simulation(seed)
+fn check_against_model(seed: u64, max_groups: Int?, must_fail: Bool = false) -> Text {
+  simulation = invented.simulation(seed, must_fail)
   (program, expected) = (compiler.compile(simulation.source), model.run(simulation.routines))
   var printed = ""
   limits = session.Limits { max_groups, slice_steps: 7 }
@@ -278,7 +339,7 @@ fn check_against_model(seed: u64, max_groups: Int?) -> Text {
 }
 
 test "the outputs and the report of an invented simulation match the model" (seed: u64) {
-  _ = check_against_model(seed, each(none, some(1), some(3)))
+  _ = check_against_model(seed, each(none, some(1), some(3)), each(false, true))
 }
 
 test "the invented simulations reach every part of the report" {
@@ -289,5 +350,6 @@ test "the invented simulations reach every part of the report" {
   }
 
   expect reports.contains("max(-inf, inf) gave inf") or reports.contains("min(inf, -inf) gave -inf")
+  expect reports.contains("\nHeld in ")
   expect reports.contains("came from origin") and reports.contains("came from another birth")
 }

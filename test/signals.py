@@ -44,6 +44,7 @@ def finish(run, exit_code):
     assert run.returncode == exit_code, (exit_code, run.returncode, report)
     assert report.startswith(b"The simulation was interrupted"), (exit_code, report)
     assert b"NaN >= 1 was false" in report, (exit_code, report)
+    assert b"== Bad values still in memory ==\n\nHeld in 1 place: t\n" in report, (exit_code, report)
     return outputs, report.decode()
 
 
