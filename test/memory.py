@@ -1,11 +1,11 @@
 #!/usr/bin/env python3
 # Measures the built program's peak memory, since a run of hours mustn't fill the machine's.
-import collections
 import os
-import re
 import signal
 import subprocess
 import sys
+
+from simulations import doubling_calls
 
 MB = 1 << 20
 SLACK = 12 * MB  # Huge pages can round memory up. A leak in any of these runs would be far larger.
@@ -30,11 +30,6 @@ def peak(source):
             run.send_signal(signal.SIGKILL)
 
 
-def doubling_calls(depth):
-    calls = "".join(f"fn f{i + 1}() {{ f{i}() f{i}() }}\n" for i in range(depth))
-    return f"let x = 0 fn f0() {{ x = sqrt(-1) }}\n{calls}f{depth}()"
-
-
 idle = peak("")
 assert idle < 32 * MB, idle
 
@@ -55,7 +50,7 @@ expect_small("for i in 0..1000000 { output sqrt(-1 - i) }")
 expect_small("array c[10000] for i in 0..5000000 { c[i % 10000] = sqrt(-1 - i) }")
 
 # Each of 2 million births has its own list of callers.
-expect_small(doubling_calls(21))
+expect_small("let x = 0 " + doubling_calls(21, "x = sqrt(-1)"))
 
 # An ordinary value takes just its 8 bytes, and so does a copy of a bad one.
 for value in ("i", "bad"):
@@ -70,88 +65,3 @@ for value in ("bad[0]", "bad[i % 2]", "bad[i % 3]"):
             for i in 0..n {{ c[i] = {value} }} for i in 0..n {{ output c[{index}] }}""",
             data=8 * MB,
         )
-
-
-# Nothing enforces STET_MEMORY, but the program reads it just as it would a container's limit, which
-# would kill it. Returns the report's first line, and how often some phrases appear in it. The report
-# isn't kept, since this script's own peak counts toward the child's.
-def run_within(megabytes, source, *options, name="memory.sim"):
-    with open(name, "w") as file:
-        file.write("if nan > 0 {}\n" + source)
-    command, limited = [os.environ["PROGRAM"], *options, name], os.environ | {"STET_MEMORY": f"{megabytes}M"}
-    with subprocess.Popen(command, env=limited, stdout=subprocess.DEVNULL, stderr=subprocess.PIPE) as run:
-        summary, counts = run.stderr.readline().decode(), collections.Counter()
-        while lines := run.stderr.read(1 << 16) + run.stderr.readline(1000):
-            counts.update({part: lines.count(part.encode()) for part in ("Origin", "NaN > 0 was", "false, at step 2\n")})
-        _, status, usage = os.wait4(run.pid, 0)
-
-    case = f"{megabytes}M {options}: {source[-200:]}"
-    assert usage.ru_maxrss * 1024 <= megabytes * MB, f"it peaked at {usage.ru_maxrss / 1024:.0f} MB under {case}"
-    assert counts["false, at step 2\n"] == 1, case
-    assert os.waitstatus_to_exitcode(status) == (1 if "finished" in summary else 3), (summary, case)
-    return summary, counts
-
-
-# However a run outgrows its memory, it stops and reports.
-def expect_stopped(source, *options, megabytes=64):
-    summary, counts = run_within(megabytes, source, *options)
-    assert "ran out of memory" in summary, (source, summary)
-    return [int(number.replace(",", "")) for number in re.findall(r"\d[\d,]*", summary)], counts
-
-
-# A long report fits too, and has every entry.
-(_, bad_outputs, _), counts = expect_stopped("for i in 0..1000000 { output sqrt(-2 - i) }", "--all", megabytes=200)
-assert counts["Origin"] == 1 + bad_outputs > 50_000, (counts, bad_outputs)
-
-# Each call of f0 and its share of those above take six steps.
-(steps, _, _), counts = expect_stopped(doubling_calls(20).replace("x = sqrt(-1)", "if nan > 0 {}"), megabytes=200)
-assert abs(counts["NaN > 0 was"] - steps / 6) < 20 and steps > 300_000, (counts, steps)
-
-
-def call_chain(depth, bottom):
-    calls = "".join(f"fn g{i + 1}() {{ g{i}() }}\n" for i in range(depth))
-    return f"fn g0() {{ {bottom} }}\n{calls}"
-
-
-# Each of these would outgrow 64 MB, by a different table or a different part of the report.
-BRANCH = "if nan > 0 {}"
-GROWING = [
-    "array c[2e7] for i in 0..2e7 { c[i] = i }",
-    "".join(f"array c{n}[4e6] for i in 0..4e6 {{ c{n}[i] = i }}" for n in range(5)),
-    "array c[4e6] for i in 0..4e6 { c[i] = sqrt(-1 - i) }",
-    "array c[2e6] for i in 0..2e6 { c[i] = exp(800 + i) - exp(900 + i) }",
-    "let bad = nan array c[64 * 5e4] for i in 0..5e4 { c[64 * i] = bad" + " output c[64 * i]" * 100 + "}",
-    doubling_calls(19).replace("x = sqrt(-1)", BRANCH),
-    doubling_calls(19).replace("x = sqrt(-1)", "output nan"),
-    doubling_calls(16).replace("x = sqrt(-1)", "x = nan" + " output x" * 100),
-    doubling_calls(12).replace("x = sqrt(-1)", BRANCH * 300),
-    "array c[2e6] let n = 0" + doubling_calls(20).replace("x = sqrt(-1)", "c[n] = nan n = n + 1"),
-    # Each of its entries has 500 callers.
-    doubling_calls(16).replace("x = sqrt(-1)", BRANCH).removesuffix("f16()") + call_chain(500, "f16()") + "g500()",
-    # The array takes no memory until the tables have grown, and then takes it all at once.
-    "array c[7e6]" + doubling_calls(17).replace("x = sqrt(-1)", BRANCH) + " for i in 0..7e6 / 512 { c[512 * i] = 1 }",
-]
-
-# A table may be about to double when the run stops, so the limits fall all through a doubling.
-for megabytes in (32, 45, 54, 64):
-    for source in GROWING:
-        expect_stopped(source, megabytes=megabytes)
-        expect_stopped(source, "--all", megabytes=megabytes)
-
-    expect_stopped("for i in 0..4e5 { output sqrt(-1 - i) }", "--all", megabytes=megabytes)
-
-# These fit, so they aren't stopped, though the names or the callers in their reports are long.
-STRIPES = "let bad = nan array c[3e6] for i in 0..1.5e6 { c[2 * i] = bad output c[2 * i] }"
-for source, options in (
-    ("array c[6.8e6] for i in 0..6.8e6 { c[i] = i }", ()),
-    ("array c[3e5] for i in 0..3e5 { c[i] = sqrt(-1 - i) }", ()),
-    (STRIPES, ()),
-    (STRIPES, ("--all",)),
-    (call_chain(2000, BRANCH * 1000) + "g2000()", ()),
-):
-    assert "finished" in run_within(64, source, *options)[0], source
-
-# One entry can be large too, since each of its lines has the file's name.
-for size in ("5e5", "5e6"):
-    filled = f"array c[{size}] for i in 0..{size} {{ c[i] = 1 }}"
-    run_within(64, filled + call_chain(5000, BRANCH) + "g5000()", name="./" * 1500 + "a")
