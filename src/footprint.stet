@@ -6,7 +6,6 @@
 import ./program { Program }
 
 pub const element = 8
-pub const birth = 96
 pub const swallow = 480
 pub const family = 320
 pub const group = 1024
@@ -16,6 +15,11 @@ pub const index_block = 128
 const buffers = 1 << 20
 const instruction = 128
 const stack_line = 128  // apart from the names of the file and the function
+
+// Any birth may still be in memory at the end, and with --all it may then be a group of its own.
+pub fn birth(shows_all: Bool) -> u16 {
+  if shows_all { 352 } else { 144 }
+}
 
 pub fn chain(caller_count: Size) -> Int { 256 + 12 * caller_count }
 

@@ -31,6 +31,7 @@ pub type Machine {
   callers: List<Address> = [],
   next: Address = 0,
   array_bytes: Size = 0,
+  birth_bytes: u16,
   pub readonly steps: Int = 0,
   pub readonly tracker: Tracker = Tracker.new(),
   pub readonly code: ProofOnly<Code>,
@@ -50,7 +51,7 @@ pub type Machine {
   // No swallow is ever forgotten.
   claim every method { @tracker.keeps_swallows_of(old @tracker) }
 
-pub fn Machine.new(code: Code) -> Machine {
+pub fn Machine.new(code: Code, birth_bytes: u16 = footprint.birth(false)) -> Machine {
   claim identical(result.code, code) and result.steps == 0
 
   Machine {
@@ -58,6 +59,7 @@ pub fn Machine.new(code: Code) -> Machine {
     instructions: code.instructions,
     cells: code.cells,
     arrays: List.filled(code.array_count, List<Word>()),
+    birth_bytes,
   }
 }
 
@@ -132,7 +134,7 @@ pub spec fn Shortage.is_next(self, code: Code, steps: Int) -> Bool {
     and state.cell(size).number == F64(@size)
 }
 
-fn Machine.bytes(self) -> Int { @array_bytes + @tracker.bytes() }
+fn Machine.bytes(self) -> Int { @array_bytes + @tracker.bytes(@birth_bytes) }
 
 fn Machine.shortage(self, room: Int) -> Shortage? {
   :allocate(_, cell) = @instructions[@next] else return none

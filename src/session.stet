@@ -1,6 +1,7 @@
 // Runs a program to its end, and prints its outputs as they come.
 import runtime
 import ./agreement
+import ./footprint
 import ./ledger { Ledger }
 import ./machine { Fault, Machine, Output, Shortage }
 import ./numeral
@@ -53,7 +54,8 @@ pub fn run(
     :interrupted => true
   }
 
-  var machine = Machine.new(program.code), ledger = Ledger.new(limits.max_groups)
+  var machine = Machine.new(program.code, footprint.birth(shows_all: limits.max_groups is none))
+  var ledger = Ledger.new(limits.max_groups)
   room = limits.max_bytes.map(bytes => bytes - (runtime.read(:resident) else 0))
   var labels = Map<Address, Text>(), batch = "", slice_end = 0
   loop {

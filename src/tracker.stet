@@ -259,8 +259,8 @@ fn Tracker.add(edit self, birth: Birth) -> Record {
 // Every record's number is below this.
 pub fn Tracker.record_count(self) -> Size { @births.size }
 
-pub fn Tracker.bytes(self) -> Int {
-  footprint.birth * @births.size + footprint.swallow * @swallows.size + @chains.peak_bytes
+pub fn Tracker.bytes(self, birth_bytes: Int) -> Int {
+  birth_bytes * @births.size + footprint.swallow * @swallows.size + @chains.peak_bytes
 }
 
 pub fn Tracker.is_sweep_due(self) -> Bool { @births_until_sweep <= 0 }

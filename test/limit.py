@@ -18,8 +18,8 @@ if sys.platform != "linux":
 
 
 # Nothing enforces STET_MEMORY, but the program reads it just as it would a container's limit, which
-# would kill it. Returns the report's first line, and how often some phrases appear in it. The report
-# isn't kept, since this script's own peak counts toward the child's.
+# would kill it. Returns the report's first line, how often some phrases appear in it, and how many
+# places it says hold bad values. The report isn't kept, since this script's peak counts as the child's.
 def run_within(megabytes, source, *options, name="memory.sim"):
     with open(name, "w") as file:
         file.write(f"{BRANCH}\n{source}")
@@ -27,7 +27,8 @@ def run_within(megabytes, source, *options, name="memory.sim"):
     with subprocess.Popen(command, env=limited, stdout=subprocess.DEVNULL, stderr=subprocess.PIPE) as run:
         summary, counts = run.stderr.readline().decode(), collections.Counter()
         while lines := run.stderr.read(1 << 16) + run.stderr.readline(1000):
-            counts.update({part: lines.count(part.encode()) for part in ("Origin", "NaN > 0 was", "false, at step 2\n")})
+            counts.update({part: lines.count(part.encode()) for part in ("Origin", "NaN > 0 was", "false, at step 2\n", "[")})
+            counts["places"] += sum(int(n.replace(b",", b"")) for n in re.findall(rb"eld in ([\d,]+) place", lines))
         _, status, usage = os.wait4(run.pid, 0)
 
     case = f"{megabytes}M {options}: {source[-200:]}"
@@ -59,6 +60,7 @@ GROWING = [
     "array c[4e6] for i in 0..4e6 { c[i] = sqrt(-1 - i) }",
     "array c[2e6] for i in 0..2e6 { c[i] = exp(800 + i) - exp(900 + i) }",
     "let bad = nan array c[64 * 5e4] for i in 0..5e4 { c[64 * i] = bad" + " output c[64 * i]" * 100 + "}",
+    "array c[1e6] let n = 0 " + doubling_calls(11, "c[n] = nan n = n + 1 " * 400),
     doubling_calls(19, BRANCH),
     doubling_calls(19, "output nan"),
     "let x = 0 " + doubling_calls(16, "x = nan" + " output x" * 100),
@@ -93,3 +95,14 @@ for source, options in (
 for size in ("5e5", "5e6"):
     filled = f"array c[{size}] for i in 0..{size} {{ c[i] = 1 }}"
     run_within(64, filled + call_chain(5000, BRANCH) + "g5000()", name="./" * 1500 + "a")
+
+# Every bad value still in memory is counted, whether they have as many origins as memory can hold,
+# or fill it and are too mixed up to list in stretches.
+for options in ((), ("--all",)):
+    (steps, _, _), counts = expect_stopped("array c[1e6] for i in 0..1e6 { c[i] = sqrt(-1 - i) }", *options)
+    assert counts["places"] == (steps - 5) // 5 > 100_000, (options, counts, steps)
+
+    mixed = "array bad[2] bad[0] = nan bad[1] = inf array c[3.3e6] for i in 0..3.3e6 { c[i] = bad[i % 2] } bad[2] = 0"
+    summary, counts = run_within(32, mixed, *options)
+    assert "failed" in summary and counts["places"] == 3_300_002, (options, summary, counts)
+    assert counts["["] == 1 + (3_300_002 if options else 2 * 12), (options, counts)  # The fault has one too.
