@@ -31,9 +31,8 @@ pub type Machine {
   callers: List<Address> = [],
   next: Address = 0,
   array_bytes: Size = 0,
-  birth_bytes: u16,
   pub readonly steps: Int = 0,
-  pub readonly tracker: Tracker = Tracker.new(),
+  pub readonly tracker: Tracker,
   pub readonly code: ProofOnly<Code>,
 }
   claim @instructions == @code.instructions and @steps >= 0
@@ -59,7 +58,7 @@ pub fn Machine.new(code: Code, birth_bytes: u16 = footprint.birth(false)) -> Mac
     instructions: code.instructions,
     cells: code.cells,
     arrays: List.filled(code.array_count, List<Word>()),
-    birth_bytes,
+    tracker: Tracker.new(birth_bytes),
   }
 }
 
@@ -134,7 +133,7 @@ pub spec fn Shortage.is_next(self, code: Code, steps: Int) -> Bool {
     and state.cell(size).number == F64(@size)
 }
 
-fn Machine.bytes(self) -> Int { @array_bytes + @tracker.bytes(@birth_bytes) }
+fn Machine.bytes(self) -> Int { @array_bytes + @tracker.bytes() }
 
 fn Machine.shortage(self, room: Int) -> Shortage? {
   :allocate(_, cell) = @instructions[@next] else return none

@@ -37,6 +37,8 @@ pub type Tracker {
   births_until_sweep: Int = min_births_between_sweeps,
   chains: Chains = Chains.new(),
   pub readonly swallows: Map<Swallow, Tally> = Map(),
+  birth_bytes: u16,
+  table_bytes: Size = 0,  // the footprint of the births and the swallows
 }
   // No record is offered for reuse twice.
   claim every record in @free { record < @births.size }
@@ -49,7 +51,7 @@ pub type Tracker {
     @chains.has_pinned(swallow.place) and @has_pinned(tally.origin)
   }
 
-pub fn Tracker.new() -> Tracker { Tracker {} }
+pub fn Tracker.new(birth_bytes: u16 = footprint.birth(false)) -> Tracker { Tracker { birth_bytes } }
 
 // An operand that the operation doesn't take has to be ordinary.
 pub fn Tracker.calculate(
@@ -226,6 +228,7 @@ inline fn Tracker.count(
 
   @chains.pin(place)
   @pin_origin(record)
+  @table_bytes += footprint.swallow
   @swallows[swallow] = Tally {
     count: 1,
     left: left.value().bits(),
@@ -253,15 +256,14 @@ fn Tracker.add(edit self, birth: Birth) -> Record {
   }
 
   @births.push(birth)
+  @table_bytes += @birth_bytes
   @births.size - 1
 }
 
 // Every record's number is below this.
 pub fn Tracker.record_count(self) -> Size { @births.size }
 
-pub fn Tracker.bytes(self, birth_bytes: Int) -> Int {
-  birth_bytes * @births.size + footprint.swallow * @swallows.size + @chains.peak_bytes
-}
+pub fn Tracker.bytes(self) -> Int { @table_bytes + @chains.peak_bytes }
 
 pub fn Tracker.is_sweep_due(self) -> Bool { @births_until_sweep <= 0 }
 
