@@ -1,7 +1,9 @@
 # Notes
 
 ## Open questions
-None.
+- **Should a simulation's text be refused if compiling it might pass the memory limit?** We take it
+  not to be, since its size alone doesn't tell, and no branch has been decided by then. Compiling
+  takes up to about 100 times the text's size, so a text of 1 MB can pass a limit of 64 MB.
 
 ## Rules that must always hold
 1. Tracking never changes my numbers: every ordinary result is the same, bit for bit.

@@ -32,15 +32,31 @@ begins like this:
       the value came from origin 1
 
 Later sections list the NaNs that vanished, as in `max(NaN, 0)`, and the infinities that decided a
-branch or vanished, as in `1 / inf`.
+branch or vanished, as in `1 / inf`. Given `inf` and `-inf`, `min` and `max` copy the one that they
+choose, with its origin, and the other is listed as vanished.
 
-- `--all` shows every set of operands and every output. Otherwise each operation shows its three
-  earliest sets for each list of callers, and counts the rest. Branches are never left out. A set
-  that reached "at least" its outputs may have more among the rest.
+If the run doesn't finish, for whatever reason, the report ends with the bad values that it held then:
+
+    == Bad values still in memory ==
+
+    Held in 3 places: x, c[0] to c[1]
+      the value came from
+        Origin 1: sqrt(-1) gave NaN, at step 1
+          at a.sim:1:9: sqrt(-1)
+
+That covers array elements, and the variables declared at the top level outside any block. Nothing
+else is listed: no parameter, loop counter, variable of a block or function, or half-done expression.
+
+- `--all` shows every set of operands, and every output or place. Otherwise each operation shows its
+  three earliest sets for each list of callers, and counts the rest. Branches are never left out. A
+  set that reached "at least" its outputs may have more among the rest.
 - `--max-steps N` stops after N of the machine's instructions. You also get the report after Ctrl-C,
   a closed pipe, or any signal that asks it to stop, such as SIGTERM or a scheduler's SIGUSR2. The
   command then ends by that signal. The run also stops and is reported at SIGXCPU, or if the outputs
   can't be written, as on a full disk.
+- A run stops while it and its report still fit in the memory limit, which is the machine's, a
+  container's or `STET_MEMORY`. It allows for the worst, so it may stop well short of that.
+  **Under `ulimit -v`, a run gets only about a third of the limit.**
 
 | Exit code | Meaning |
 |-|-|
@@ -78,11 +94,12 @@ way too, with a flag. A tight loop runs ordinary instructions (src/sprint.stet),
 to the tracker (src/tracker.stet), which reuses the records of values that are gone.
 
 It runs about 400 million instructions a second, or 100 to 200 million when the data is all NaN. A
-run with 20 million births stays in 3 MB. With `--all`, each group of outputs takes about 800 bytes.
+run with 20 million births stays in 3 MB. With `--all`, each group of outputs takes about 700 bytes.
 Whatever the report will show is kept too, so memory grows with the number of different lists of
 callers that swallow a bad value, or whose bad values reach an output. A bad element that's output
-takes about a byte if its neighbors are too, and up to 70 if they aren't. The report is built in
-memory, so one with millions of entries can need several times what the run did.
+takes about a byte if its neighbors are too, and up to 70 if they aren't. The report is sent as
+it's written, so its length costs nothing. src/footprint.stet has what each of those things counts
+for against the memory limit. A birth that's kept counts for 144 bytes, or 352 with `--all`.
 
 ## What's proved
 src/plain.stet describes a machine with no spare bits, records, sweeps or fast path, in which each
@@ -94,11 +111,12 @@ real machine agrees with that one. The numbers here are those of the rules in NO
 - **A bad value is blamed on the operation that created it (2),** with that operation's operands,
   callers and step. A new birth takes a record that nothing in memory leads to.
 - **A copy keeps its origin (3),** and no other operation or sweep disturbs it.
-- **Of two NaNs or two infinities, the earlier origin wins (4).**
+- **Of two NaNs or two infinities, the earlier origin wins (4),** except that an infinity which `min`
+  or `max` chooses over its opposite keeps its own.
 - **A NaN that was made from infinities leads to their births (5),** even once they're gone.
 - **Each branch that a NaN decided is recorded, with its answer and its callers (6),** and so is each
   NaN that vanished. Every recorded entry is in the report, and however the run returns, that report
-  is sent to standard error. The run's exit code is 3 if that write fails, and is 0 only if the run
+  is sent to standard error. The run's exit code is 3 if a write of it fails, and is 0 only if the run
   finished with no such entry. Putting a signal's code in its place is only tested.
 - **A sweep frees just the records that memory doesn't lead to (7),** and the table of records grows
   only when none is free.
@@ -112,8 +130,13 @@ wording from `Locator.entry`, so a mistake in those would get past them.
   kind of statement, condition and operation, are compared with an independent model.
 - The printed outputs, the grouping and the report's wording. For swallows, also their counts, those
   of infinities, and that an entry keeps and shows its origin. (A NaN's entry is proved to start with
-  the right one.) The model checks all of that, apart from steps, which only have examples, and
-  columns and excerpts, which are compared with generated sources.
+  the right one, and `min` and `max` to record the infinity that they pass over.) The model checks all
+  of that, apart from steps, which only have examples, and columns and excerpts, which are compared
+  with generated sources.
+- That each bad value still in memory is counted once, under its origin (8). The model checks that
+  too. The origins themselves are proved, as above.
+- That the run and its report stay within the memory limit (6). The footprints come from measuring,
+  and test/limit.py checks real peaks against `STET_MEMORY`. Compiling the simulation isn't limited.
 - That each operation is the right one. test/arithmetic.py compares them with C's.
 - That sweeps come often enough, and drop unused lists of callers. test/memory.py checks that runs
   with up to 20 million births take under 12 MB more than an idle one, and that a value takes 8 bytes.
