@@ -1,5 +1,5 @@
 // The most memory that each thing which a run keeps can take, in bytes. That includes the growth of
-// its table, and what the report will need for it. test/memory.py checks these against real peaks.
+// its table, and what the report will need for it. test/limit.py checks these against real peaks.
 //
 // A run adds them up as it goes. Measuring the process wouldn't do, since that lags behind the run,
 // and misses both the report and the arrays that are yet to be filled.

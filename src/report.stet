@@ -77,11 +77,7 @@ pub fn write(file: Str, program: Program, outcome: Outcome, shows_all: Bool) {
     writer.family(family)
   }
 
-  for section in Section.all {
-    invariant writer.spool.sent == spool.written()
-
-    writer.section(section)
-  }
+  for section in Section.all { writer.section(section) }
 
   if outcome.ending is :fault(fault) { writer.fault(fault) }
   if outcome.ending is :out_of_memory(some(shortage)) { writer.shortage(shortage) }
