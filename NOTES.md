@@ -1,9 +1,8 @@
 # Notes
 
 ## Open questions
-- **Should a simulation's text be refused if compiling it might pass the memory limit?** We take it
-  not to be, since its size alone doesn't tell, and no branch has been decided by then. Compiling
-  takes up to about 100 times the text's size, so a text of 1 MB can pass a limit of 64 MB.
+- **Should "There's no room for an array" have a `watching` line?** We take it not to. The size is a
+  valid one, so that's the end of memory and not a bad array size, and its entry stays as it was.
 
 ## Rules that must always hold
 1. Tracking never changes my numbers: every ordinary result is the same, bit for bit.
@@ -13,14 +12,19 @@
    chooses over its opposite keeps its own origin.
 5. A NaN that was made from infinities leads me to where they came from.
 6. A branch that a NaN decided is always reported, even if the run fails or I stop it. That's done
-   within the memory limit, however long the report is.
-7. A run of hours doesn't fill my memory: ordinary values need nothing extra, and the records of bad
-   values that are gone are reused.
+   within the memory limit, however long the report is, and however many values an event has.
+7. A run of hours doesn't fill my memory: ordinary values need nothing extra, the records of bad
+   values that are gone are reused, and the variables' values that were kept for them don't pile up.
 8. When a run ends early, each bad value in an array or a top-level variable is counted exactly once,
    under the operation that created it.
+9. Each value shown with an event is the one that its variable held at that event's step, just before
+   the operation, whatever has been copied or overwritten since.
+10. Watching a variable changes no output, origin, group or count of a run that fits in memory.
 
 ## Other rules
 - The input is the program's own language. It can't load a simulation that was written in another.
+- A simulation's text isn't refused for its size. Compiling takes up to about 100 times that size,
+  and isn't held to the memory limit, so a text of 1 MB can pass a limit of 64 MB.
 - In `NaN + inf`, the NaN's origin stays even if the infinity is older, since that infinity didn't
   make anything invalid.
 - The infinity that `min` or `max` passes over for its opposite is listed among those that vanished,
@@ -41,6 +45,13 @@
 - A `for` loop's counter isn't a top-level variable. One whose `let` hasn't been reached holds nothing.
 - Swallows are counted together if they have the same place, callers and answer, and their values
   were born at one place with the same callers. The operands and the origin shown are the first's.
+- A `for` loop's range and its own test aren't in its body, so they don't show its counter.
+- A parameter or counter that a later name hides is still listed, so a `with` line can repeat a name.
+  A watched name always means the top-level variable, even where another hides it, or in a function
+  that's written above its `let`.
+- `--watch` may be given more than once, and its lists are joined. A space is part of a name, so
+  `"t, dt"` is a mistake. Only the first mistake is named, and one in the simulation comes first.
+- A bad value in a `with` or `watching` line cites no origin, and isn't an output or a swallow.
 - A comparison of two bad values blames a NaN before an infinity, and otherwise the earlier.
 - Operands and arguments are evaluated from left to right. A `for` reads its limit once.
 - An index has to be a whole number, and an array has at most 2^32 elements. Blocks and expressions
@@ -55,7 +66,7 @@
   the shell was ignoring that signal, though an ignored SIGINT, SIGTERM, SIGHUP, SIGQUIT or SIGXCPU
   doesn't.
 - A run may use 15/16 of the memory limit, which is the machine's, a container's or `STET_MEMORY`.
-  It stops and reports once it could need more, counting its arrays as filled, and counting what its
-  report would take if it ended there.
+  It stops and reports once it could need more, counting its arrays as filled, the values that it
+  keeps for `with` and `watching` lines, and what its report would take if it ended there.
 - There's no report if the process is killed outright or gets a second Ctrl-C. After Ctrl-C, SIGTERM,
   SIGHUP, SIGQUIT or SIGXCPU, its reader has ten minutes to take it.
