@@ -5,6 +5,7 @@ import ./listing { Listing }
 import ./parser
 import ./place { Address }
 import ./program { Program, Site }
+import ./scope { Scope, Scopes }
 import ./syntax { Arm, Expression, Link, Name, Range, Span, Statement }
 import ./word { Word }
 
@@ -26,6 +27,9 @@ type Compiler {
   labels: List<Address?> = [],
   loop_exits: List<Label> = [],
   enclosing: Function? = none,
+  shown: Scope = Scope {},  // for the next instruction
+  shown_by_site: List<Scope> = [],
+  names: Map<Cell, Text> = Map(),
 }
 
 pub fn compile(source: Str) -> Program {
@@ -45,7 +49,15 @@ pub fn compile(source: Str) -> Program {
     if binding is :array(array) { arrays[name] = array }
   }
 
-  Program { code, sites: compiler.sites, listing: Listing.new(source), variables, arrays }
+  Program {
+    code,
+    sites: compiler.sites,
+    listing: Listing.new(source),
+    scopes: Scopes { by_site: compiler.shown_by_site },
+    names: compiler.names,
+    variables,
+    arrays,
+  }
 }
 
 // Returns the names that the block itself declared.
@@ -104,9 +116,11 @@ fn Compiler.define(edit self, name: Name, parameters: [Name], body: [Statement])
   for parameter in parameters {
     cell = @new_cell()
     @bind(parameter, :variable(cell))
+    @names[cell] = parameter.text
     cells.push(cell)
   }
 
+  outer = replace(edit @shown.parameters, Frozen.of(cells))
   has_result = syntax.always_returns(body)
   @enclosing = Function {
     name: name.text,
@@ -118,6 +132,7 @@ fn Compiler.define(edit self, name: Name, parameters: [Name], body: [Statement])
 
   @block(body)
   @emit(:leave, name.span)
+  @shown.parameters = outer
   _ = @scopes.pop()
 
   @mark(end)
@@ -184,7 +199,10 @@ fn Compiler.count(edit self, range: Range, body: [Statement]) {
 
   @scopes.push(Map())
   @bind(range.counter, :variable(counter))
+  @names[counter] = range.counter.text
+  outer = replace(edit @shown.counters, Frozen.of(@shown.counters.value + [counter]))
   @loop_body(body, top, exit)
+  @shown.counters = outer
   _ = @scopes.pop()
 
   @emit(:calculate(:add, counter, counter, @constant(1.0)), range.span)
@@ -358,4 +376,5 @@ fn Compiler.resolve_labels(edit self) {
 fn Compiler.emit(edit self, instruction: Instruction, span: Span) {
   @instructions.push(instruction)
   @sites.push(Site { span, function: @enclosing?.name })
+  @shown_by_site.push(@shown)
 }

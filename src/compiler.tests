@@ -93,3 +93,25 @@ expect values(bump + "array a[11] a[g] = bump() + 5 output a[1], a[10]") == "5 0
 expect values(bump + "array a[1] output g + a[bump()]") == "1"
 expect values(`fn f() { array a[1] }`) == "an array belongs at the top level"
 expect values("let x = 1 output x[0]") == "x isn't an array"
+
+// Returns the variables that are shown at each square root and each branch.
+fn locals(source: Str) -> List<Text> {
+  program = compile(source)
+  var lines = List<Text>()
+  for site, instruction in program.code.instructions {
+    if instruction is :calculate(:sqrt, _, _, _) | :branch(_, _, _, _, _) {
+      lines.push(program.scopes.locals(Address(site)).map(cell => program.names[cell]).join(" "))
+    }
+  }
+
+  lines
+}
+
+expect locals(`fn f(b, a) { let x = 1 return sqrt(x) } output f(sqrt(1), 2)`) == ["b a", ""]
+expect locals(`fn f(a) { while a > 0 { let a = 1 a = sqrt(a) } }`) == ["a", "a"]
+
+// A loop's range and its own test aren't in its body, and a hidden name is still listed.
+expect locals(`for i in sqrt(0)..sqrt(4) { i = sqrt(i) } output sqrt(1)`) == ["", "", "i", "", ""]
+
+expect locals(`fn f(i) { for j in 0..1 { for i in 0..1 { i = sqrt(i) } } }`)
+  == ["i j i", "i j", "i"]

@@ -2,6 +2,7 @@
 import ./code { Array, Cell, Code }
 import ./listing { Listing }
 import ./place { Address }
+import ./scope { Scopes }
 import ./syntax { Span }
 
 pub data Site { span: Span, function: Text? }
@@ -10,6 +11,8 @@ pub data Program {
   code: Code,
   sites: List<Site>,  // one for each instruction
   listing: Listing,
+  scopes: Scopes,
+  names: Map<Cell, Text>,      // of the variables in `scopes`
   variables: Map<Text, Cell>,  // those outside any block, in the order of their declarations
   arrays: Map<Text, Array>,    // in that order too
 }
