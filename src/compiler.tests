@@ -4,7 +4,7 @@ import ./numeral
 // Returns what the simulation outputs, or its mistake.
 fn values(source: Str) -> Text {
   program = compile(source) catch mistake { return mistake.message }
-  var machine = Machine.new(program.code), printed = List<Text>()
+  var machine = Machine.new(program.code, program.scopes), printed = List<Text>()
   while machine.run(100_000) is :output(output) { printed.push(numeral.of(output.value.value())) }
   printed.join(" ")
 }

@@ -4,6 +4,7 @@ import ./code { Array, Cell, Code, Instruction }
 import ./footprint
 import ./place { Address, Here }
 import ./plain { state_after }
+import ./scope { Reading, Scopes }
 import ./sprint { Progress, Setting }
 import ./tracker { Tracker }
 import ./word { Word }
@@ -15,7 +16,13 @@ pub data Output { site: Address, index: Int?, value: Word }
 pub type Misuse = bad_size | bad_index(array_size: Size)
 
 // An instruction that couldn't use `value`. Its callers are listed outermost first.
-pub data Fault { misuse: Misuse, value: Word, site: Address, callers: List<Address> }
+pub data Fault {
+  misuse: Misuse,
+  value: Word,
+  site: Address,
+  callers: List<Address>,
+  readings: List<Reading>,
+}
 
 // An array that there's no room for. Its instruction hasn't been run.
 pub data Shortage { size: Size, site: Address }
@@ -26,6 +33,7 @@ pub type Pause = output(Output) | out_of_steps | halted | fault(Fault) | no_room
 
 pub type Machine {
   instructions: List<Instruction>,
+  scopes: Scopes,
   pub readonly cells: List<Word>,
   pub readonly arrays: List<List<Word>>,
   callers: List<Address> = [],
@@ -50,12 +58,17 @@ pub type Machine {
   // No swallow is ever forgotten.
   claim every method { @tracker.keeps_swallows_of(old @tracker) }
 
-pub fn Machine.new(code: Code, birth_bytes: u16 = footprint.birth(false)) -> Machine {
+pub fn Machine.new(
+  code: Code,
+  scopes: Scopes,
+  birth_bytes: u16 = footprint.birth(false),
+) -> Machine {
   claim identical(result.code, code) and result.steps == 0
 
   Machine {
     code: proof_only(code),
     instructions: code.instructions,
+    scopes,
     cells: code.cells,
     arrays: List.filled(code.array_count, List<Word>()),
     tracker: Tracker.new(birth_bytes),
@@ -170,13 +183,13 @@ fn Machine.step(edit self) -> Pause? {
   match @instructions[site] {
     :move(to, source) => @cells[to] = @cells[source]
     :calculate(operation, to, left, right) => {
-      here = Here { site, callers: @callers, step: @steps }
+      here = Here { site, callers: @callers, step: @steps, cells: @cells, scopes: @scopes }
       @cells[to] = @tracker.calculate(operation, @cells[left], @cells[right], here)
       proof agreement.memory_keeps_its_meaning(old @tracker, @tracker, old @cells, @arrays)
       prove agrees(state_after(@code, @steps), @tracker, @cells, @arrays, @callers, @next)
     }
     :branch(comparison, when, left, right, target) => {
-      here = Here { site, callers: @callers, step: @steps }
+      here = Here { site, callers: @callers, step: @steps, cells: @cells, scopes: @scopes }
       if @tracker.compare(comparison, @cells[left], @cells[right], here) == when { @next = target }
       proof agreement.memory_keeps_its_meaning(old @tracker, @tracker, @cells, @arrays)
       prove agrees(state_after(@code, @steps), @tracker, @cells, @arrays, @callers, @next)
@@ -221,5 +234,6 @@ fn Machine.bad_index(self, array: Array, index: Cell, site: Address) -> Pause {
 }
 
 fn Machine.fault(self, misuse: Misuse, cell: Cell, site: Address) -> Pause {
-  :fault(Fault { misuse, value: @cells[cell], site, callers: @callers })
+  here = Here { site, callers: @callers, step: @steps, cells: @cells, scopes: @scopes }
+  :fault(Fault { misuse, value: @cells[cell], site, callers: @callers, readings: here.readings() })
 }

@@ -1,7 +1,8 @@
 // The cells start as 0, 1 and 2, and then two that are spare.
 fn machine_for(instructions: [Instruction]) -> Machine {
   cells = [0.0, 1.0, 2.0, 0.0, 0.0].map(value => Word.ordinary(value) else panic("it's finite"))
-  Machine.new(Code { instructions: instructions + [:halt], cells, array_count: 3 })
+  scopes = Scopes { by_site: List.filled(instructions.size + 1, scope.Scope {}) }
+  Machine.new(Code { instructions: instructions + [:halt], cells, array_count: 3 }, scopes)
 }
 
 fn Machine.next_output(edit self) -> Output {

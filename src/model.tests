@@ -18,6 +18,11 @@ pub data Findings {
   crash: Crash? = none,
 }
 
+pub data Held { name: Text, number: F64 }
+
+// The variables at one moment. `locals` has a list for each caller, and then for the event's place.
+pub data Scene { locals: List<List<Held>> = [] }
+
 // `has_one_cause` says that both operands of its birth came from the very same birth.
 pub data Value { number: F64, story: Story?, time: Int = 0, has_one_cause: Bool = false }
 
@@ -25,7 +30,7 @@ pub data Value { number: F64, story: Story?, time: Int = 0, has_one_cause: Bool 
 pub data Printed { label: Text, index: Int?, offset: Int, value: Value }
 
 // The first time that a swallow happened.
-pub data Sighting { symbol: Text, operands: List<F64>, value: Value }
+pub data Sighting { symbol: Text, operands: List<F64>, value: Value, scene: Scene }
 
 // The findings, and what else the report needs.
 pub data Run {
@@ -33,7 +38,8 @@ pub data Run {
   printed: List<Printed> = [],
   sightings: Map<Swallowed, Sighting> = Map(),
   bad_index: Value? = none,
-  left: List<Printed> = [],  // what's in memory after a bad index, in the order that it's named
+  last_scene: Scene = Scene {},  // at the bad index
+  left: List<Printed> = [],      // what's in memory after a bad index, in the order that it's named
 }
 
 data BadIndex { lines: List<Int>, index: Value }
@@ -44,6 +50,9 @@ type Walker {
   locals: Map<Text, Value> = Map(),
   elements: Map<(Text, Int), Value> = Map(),
   callers: List<Int> = [],
+  // this function's parameters, and the counters of the bodies that it's in
+  listed: List<Text> = [],
+  waiting: List<List<Held>> = [],  // those of each caller, which no callee can change
   time: Int = 0,
   run: Run = Run {},
 }
@@ -53,6 +62,7 @@ pub fn run(routines: [Routine]) -> Run {
   _ = walker.perform(routines[routines.size - 1].body) catch BadIndex { lines, index } {
     walker.run.findings.crash = Crash { lines, index: index.number.bits(), story: index.story }
     walker.run.bad_index = index
+    walker.run.last_scene = walker.scene()
     walker.run.left = walker.memory()
     return walker.run
   }
@@ -75,6 +85,10 @@ fn Walker.memory(self) -> List<Printed> {
   }
 
   all
+}
+
+fn Walker.scene(self) -> Scene {
+  Scene { locals: @waiting + [@listed.map(name => Held { name, number: @variable(name).number })] }
 }
 
 // How a block ended.
@@ -111,7 +125,10 @@ fn Walker.act(edit self, action: Action) -> Flow {
       @declare(counter, @evaluate(first))
       end = @evaluate(limit)
       while @compare("<", line, [@variable(counter), end]) {
-        if @pass(body) is some(flow) { return flow }
+        @listed.push(counter)
+        ending = @pass(body)
+        _ = @listed.pop()
+        if ending is some(flow) { return flow }
         @assign(counter, @calculate("+", line, [@variable(counter), ordinary(1.0)]))
       }
     }
@@ -187,12 +204,16 @@ fn Walker.evaluate(edit self, term: Term) -> Value {
 
 fn Walker.call(edit self, level: Int, line: Int, arguments: [Value]) -> Value {
   routine = @routines[level]
+  @waiting = @scene().locals
+  outer_listed = replace(edit @listed, routine.parameters)
   outer = replace(edit @locals, Map())
   for position, name in routine.parameters { @locals[name] = arguments[position] }
   @callers.push(line)
   flow = @perform(routine.body)
   _ = @callers.pop()
   @locals = outer
+  @listed = outer_listed
+  _ = @waiting.pop()
   if flow is :returned(value) { value } else { ordinary(0.0) }
 }
 
@@ -250,7 +271,12 @@ fn Walker.blame(edit self, value: Value, symbol: Str, operands: [Value], line: I
   key = Swallowed { lines: @callers + [line], answer, is_nan: value.number.is_nan(), born }
   @run.findings.swallows.increment(key)
   if not @run.sightings.has(key) {
-    @run.sightings[key] = Sighting { symbol, operands: operands.map(each => each.number), value }
+    @run.sightings[key] = Sighting {
+      symbol,
+      operands: operands.map(each => each.number),
+      value,
+      scene: @scene(),
+    }
   }
 }
 

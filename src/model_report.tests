@@ -1,7 +1,7 @@
 // What the command should print for one of the model's runs. A place is just its line, and there
 // are no steps, since those depend on how the simulation was compiled.
 import ./invented
-import ./model { Printed, Run, Story, Swallowed, Value }
+import ./model { Held, Printed, Run, Scene, Story, Swallowed, Value }
 
 const infixes: List<Text> = ["+", "-", "*", "/", "%", "<", "<=", ">", ">=", "==", "!="]
 
@@ -38,7 +38,7 @@ pub fn lines(run: Run, max_groups: Int?) -> List<Text> {
     page.add(0, "")
     size = invented.array_size
     page.add(0, "{spelled(index.number)} isn't an index of an array with {size} elements")
-    page.stack(1, crash.lines)
+    page.stack(1, crash.lines, run.last_scene)
     if index.story is not none { page.cite(index) }
   }
 
@@ -148,7 +148,7 @@ fn Page.section(edit self, title: Str, belongs: fn(Swallowed) -> Bool) {
 
     @add(0, "")
     @add(0, if count == 1 { what } else { "{what} (the first of {count.with_commas()} times)" })
-    @stack(1, key.lines)
+    @stack(1, key.lines, first.scene)
     @cite(first.value)
   }
 }
@@ -187,13 +187,21 @@ fn Page.origin(edit self, depth: Int, value: Value) {
 
 fn Page.birth(edit self, depth: Int, lead: Str, birth: Story) {
   @add(depth, "{lead} {worked(birth.symbol, birth.operands.map(F64.from_bits))}")
-  @stack(depth + 1, birth.lines)
+  @stack(depth + 1, birth.lines, none)
 }
 
-fn Page.stack(edit self, depth: Int, lines: [Int]) {
+fn Page.stack(edit self, depth: Int, lines: [Int], scene: Scene?) {
   for position, line in lines.reversed() {
     @add(depth, if position == 0 { "at line {line}" } else { "called from line {line}" })
+    if scene is some(seen) {
+      @variables(depth + 1, "with", seen.locals.reversed()[position])
+    }
   }
+}
+
+fn Page.variables(edit self, depth: Int, lead: Str, variables: [Held]) {
+  pairs = variables.map(held => "{held.name} = {spelled(held.number)}")
+  if not pairs.is_empty() { @add(depth, "{lead} {pairs.join(", ")}") }
 }
 
 fn Page.heading(edit self, title: Str) {

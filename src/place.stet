@@ -1,11 +1,19 @@
 // Where something happened: an instruction, and the calls that led to it.
 import ./footprint
+import ./scope { Reading, Scopes }
+import ./word { Word }
 
 // The position of an instruction in the program.
 pub type Address = u32
 
 // What the machine is doing right now. Its callers are listed outermost first.
-pub data Here { site: Address, callers: [Address], step: Int }
+pub data Here { site: Address, callers: [Address], step: Int, cells: [Word], scopes: read Scopes }
+
+pub fn Here.readings(self) -> List<Reading> {
+  var readings = List<Reading>()
+  @scopes.read(@site, @callers, @cells, edit readings)
+  readings
+}
 
 // `chain` stands for a list of callers, so that a place is small and quick to compare.
 pub data Place { site: Address, chain: Int }

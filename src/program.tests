@@ -38,7 +38,7 @@ fn Program.story_behind(self, tracker: Tracker, word: Word) -> Story? {
 
 // Pauses and sweeps after every `stride` steps, and after each output.
 fn Program.findings(self, stride: Int) -> Findings {
-  var machine = Machine.new(@code), findings = Findings {}
+  var machine = Machine.new(@code, @scopes), findings = Findings {}
   loop {
     match machine.run(machine.steps + stride) {
       :output(output) => {

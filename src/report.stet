@@ -1,5 +1,6 @@
 // Explains a run to the person who started it.
 import ./census { Census, Holding }
+import ./code { Cell }
 import ./ledger { Family }
 import ./machine { Fault, Shortage }
 import ./numeral
@@ -7,6 +8,7 @@ import ./operation { Notation, Operation }
 import ./outputs { Indexes, Outputs }
 import ./place { Address }
 import ./program { Program }
+import ./scope { Reading }
 import ./session { Outcome }
 import ./spool { Spool }
 import ./tracker { Event, Origin, Swallow, Tally, Tracker }
@@ -109,7 +111,7 @@ fn Writer.fault(edit self, fault: Fault) {
     :bad_index(size) => "{value} isn't an index of an array with {counted(size, "element")}"
   })
 
-  @spool.add(@locator.stack(1, fault.site, fault.callers))
+  @spool.add(@locator.stack(1, fault.site, fault.callers, fault.readings))
   if @outcome.machine.tracker.origin(fault.value) is some(origin) { @cite(origin) }
 }
 
@@ -213,7 +215,7 @@ fn Locator.entry(self, swallow: Swallow, tally: Tally) -> Text {
   }
 
   repeats = if tally.count == 1 { "" } else { " (the first of {tally.count.with_commas()} times)" }
-  stack = @stack(1, swallow.place.site, @tracker.callers(swallow.place))
+  stack = @stack(1, swallow.place.site, @tracker.callers(swallow.place), tally.readings)
   "\n{what}, at step {tally.step.with_commas()}{repeats}\n{stack}"
 }
 
@@ -250,13 +252,43 @@ fn Writer.origin(edit self, depth: Size, origin: Origin, may_recur: Bool = true)
 fn Writer.event(edit self, depth: Size, lead: Str, event: Event) {
   what = calculation(event.operation, event.left, event.right)
   @line(depth, "{lead} {what}, at step {event.step.with_commas()}")
-  @spool.add(@locator.stack(depth + 1, event.place.site, @locator.tracker.callers(event.place)))
+  @spool.add(
+    @locator.stack(depth + 1, event.place.site, @locator.tracker.callers(event.place), none)
+  )
 }
 
-fn Locator.stack(self, depth: Size, site: Address, callers: [Address]) -> Text {
-  var text = indented(depth, "at {@location(site)}")
-  for caller in reverse callers { text.add(indented(depth, "called from {@location(caller)}")) }
+fn Locator.stack(
+  self,
+  depth: Size,
+  site: Address,
+  callers: [Address],
+  readings: [Reading]?,
+) -> Text {
+  var text = "", shown_count = 0
+  for position, address in [site] + callers.reversed() {
+    lead = if position == 0 { "at" } else { "called from" }
+    text.add(indented(depth, "{lead} {@location(address)}"))
+    locals = @program.scopes.locals(address)
+    if readings is some(all) {
+      text.add(@variables(depth + 1, "with", locals, all[shown_count..]))
+    }
+
+    shown_count += locals.size
+  }
+
   text
+}
+
+// Returns a line that gives each variable the reading at its position, unless there are none.
+fn Locator.variables(self, depth: Size, lead: Str, cells: [Cell], readings: [Reading]) -> Text {
+  if cells.is_empty() { return "" }
+  var line = "{lead} "
+  for position, cell in cells {
+    if position > 0 { line.add(", ") }
+    line.add("{@program.names[cell]} = {numeral.of(F64.from_bits(readings[position]))}")
+  }
+
+  indented(depth, line)
 }
 
 fn Locator.location(self, address: Address) -> Text {

@@ -116,7 +116,9 @@ test "swallowed values are reported, though every output is ordinary" {
 
     NaN > 900 was false, at step 14 (the first of 2 times)
       at a.sim:1:20 in check: x > 900
+        with x = NaN
       called from a.sim:5:17: check(heat)
+        with i = 0
       the value came from
         Origin 1: sqrt(-1) gave NaN, at step 2
           at a.sim:2:12: sqrt(-1)
@@ -207,6 +209,7 @@ test "a NaN that's used as an index is traced, and earlier branches are still re
   expect report.ends_with("""
     NaN isn't an index of an array with 1 element
       at a.sim:2:33 in put: c[i]
+        with i = NaN
       called from a.sim:3:1: put(x)
       the value came from origin 1
 
@@ -284,6 +287,7 @@ test "a branch isn't blamed on a birth that came after it" {
   expect report.ends_with("""
     NaN > 0 was false, at step 7
       at a.sim:2:17: x > 0
+        with i = 0
       the value came from another birth like origin 1, at step 5
     """)
 }

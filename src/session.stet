@@ -54,7 +54,8 @@ pub fn run(
     :interrupted => true
   }
 
-  var machine = Machine.new(program.code, footprint.birth(shows_all: limits.max_groups is none))
+  var machine =
+    Machine.new(program.code, program.scopes, footprint.birth(shows_all: limits.max_groups is none))
   var ledger = Ledger.new(limits.max_groups)
   room = limits.max_bytes.map(bytes => bytes - (runtime.read(:resident) else 0))
   var labels = Map<Address, Text>(), batch = "", slice_end = 0

@@ -6,6 +6,7 @@ import ./footprint
 import ./operation { Comparison, Operation }
 import ./place { Address, Chains, Here, Place }
 import ./plain
+import ./scope { Reading }
 import ./word { Record, Word }
 
 const min_births_between_sweeps = 4096
@@ -29,7 +30,14 @@ pub type Effect = decided(Comparison, Bool) | vanished(Operation)
 pub data Swallow { place: Place, effect: Effect, is_nan: Bool, source: Place }
 
 // How often a swallow happened. The other fields describe the first time.
-pub data Tally { count: Int, left: u64, right: u64, step: Int, origin: Origin }
+pub data Tally {
+  count: Int,
+  left: u64,
+  right: u64,
+  step: Int,
+  readings: List<Reading>,
+  origin: Origin,
+}
 
 pub type Tracker {
   births: List<Birth> = [],
@@ -234,6 +242,7 @@ inline fn Tracker.count(
     left: left.value().bits(),
     right: right.value().bits(),
     step: here.step,
+    readings: here.readings(),
     origin: @origin_of(record),
   }
 }
