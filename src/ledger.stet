@@ -2,11 +2,17 @@
 import ./footprint
 import ./outputs { OutputName, Outputs }
 import ./place { Place }
-import ./tracker { Event, Origin }
+import ./tracker { Event, Origin, OriginReadings }
 
-// Outputs whose origins differ only in their steps. `earliest` is the oldest of those origins.
-// A group that began after another was dissolved may be that one again, without its outputs.
-pub data Group { earliest: Origin, may_be_partial: Bool, outputs: Outputs = Outputs.new() }
+// Outputs whose origins differ only in their steps. `earliest` is the oldest of those origins,
+// and `readings` are its own. A group that began after another was dissolved may be that one again,
+// without its outputs.
+pub data Group {
+  earliest: Origin,
+  readings: OriginReadings,
+  may_be_partial: Bool,
+  outputs: Outputs = Outputs.new(),
+}
 
 // The outputs that came from one operation with one list of callers. `ungrouped` has those that
 // there was no room to group by their operands.
@@ -24,8 +30,8 @@ pub type Ledger {
 // grow with the length of the run.
 pub fn Ledger.new(max_groups: Int?) -> Ledger { Ledger { max_groups } }
 
-// An ordinary output has no origin.
-pub fn Ledger.add(edit self, name: OutputName, origin: Origin?) {
+// An ordinary output has no origin. `readings` is only called if the origin's are needed.
+pub fn Ledger.add(edit self, name: OutputName, origin: Origin?, readings: fn() -> OriginReadings) {
   @output_count += 1
   bad = origin else return
   @bad_count += 1
@@ -33,9 +39,17 @@ pub fn Ledger.add(edit self, name: OutputName, origin: Origin?) {
   edit family = @families.get_or_insert_by(bad.birth.place, () => Family {})
   may_be_partial = family.ungrouped.count > 0
   @family_bytes -= family.own_bytes()
-  edit group =
-    family.groups.get_or_insert_by(undated(bad), () => Group { earliest: bad, may_be_partial })
-  if bad.birth.step < group.earliest.birth.step { group.earliest = bad }
+  edit group = family.groups.get_or_insert_by(undated(bad), () => Group {
+    earliest: bad,
+    readings: readings(),
+    may_be_partial,
+  })
+
+  if bad.birth.step < group.earliest.birth.step {
+    group.earliest = bad
+    group.readings = readings()
+  }
+
   @family_bytes -= group.outputs.bytes()
   group.outputs.add(name)
   @family_bytes += group.outputs.bytes()

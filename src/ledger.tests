@@ -12,32 +12,34 @@ fn summary(ledger: Ledger) -> List<List<(Int, Int)>> {
   )
 }
 
+fn no_readings() -> OriginReadings { OriginReadings {} }
+
 const any_name = OutputName { site: 9, index: none }
 
 test "outputs are grouped by operation, callers and operands, with the oldest first" {
   var ledger = Ledger.new(none)
-  ledger.add(any_name, origin_at(50, 1, site: 1))
-  ledger.add(any_name, origin_at(40, 1, chain: 1))
-  ledger.add(any_name, origin_at(30, 1))
-  ledger.add(any_name, origin_at(20, 2))
-  ledger.add(any_name, origin_at(10, 1))
-  ledger.add(any_name, none)
+  ledger.add(any_name, origin_at(50, 1, site: 1), no_readings)
+  ledger.add(any_name, origin_at(40, 1, chain: 1), no_readings)
+  ledger.add(any_name, origin_at(30, 1), no_readings)
+  ledger.add(any_name, origin_at(20, 2), no_readings)
+  ledger.add(any_name, origin_at(10, 1), no_readings)
+  ledger.add(any_name, none, no_readings)
   expect summary(ledger) == [[(10, 2), (20, 1)], [(40, 1)], [(50, 1)]]
   expect ledger.output_count == 6 and ledger.bad_count == 5
 }
 
 test "infinite operands differ if they have different causes" {
   var ledger = Ledger.new(none)
-  ledger.add(any_name, Origin { ..origin_at(4, 0), left_cause: origin_at(1, 7).birth })
-  ledger.add(any_name, Origin { ..origin_at(5, 0), left_cause: origin_at(2, 7).birth })
-  ledger.add(any_name, Origin { ..origin_at(6, 0), left_cause: origin_at(3, 8).birth })
+  ledger.add(any_name, Origin { ..origin_at(4, 0), left_cause: origin_at(1, 7).birth }, no_readings)
+  ledger.add(any_name, Origin { ..origin_at(5, 0), left_cause: origin_at(2, 7).birth }, no_readings)
+  ledger.add(any_name, Origin { ..origin_at(6, 0), left_cause: origin_at(3, 8).birth }, no_readings)
   expect summary(ledger) == [[(4, 2), (6, 1)]]
 }
 
 test "a limit loses no output, and keeps the earliest birth" (added: List<(u8, Few, Few)>) {
   var ledger = Ledger.new(2)
   for index, (step, operand, site) in added {
-    ledger.add(OutputName { site, index }, origin_at(step, operand))
+    ledger.add(OutputName { site, index }, origin_at(step, operand), no_readings)
   }
 
   family = ledger.oldest_first().first() else return
@@ -53,4 +55,14 @@ test "a limit loses no output, and keeps the earliest birth" (added: List<(u8, F
       sets.flat_map(set => set.elements.get(site).map(indexes => indexes.runs().list()) else [])
     expect runs.count(((first, last)) => first <= index <= last) == 1
   }
+}
+
+test "a group has the readings of its earliest birth, whenever that's output" {
+  var ledger = Ledger.new(none)
+  for step in each([1, 2, 3], [2, 1, 3], [3, 2, 1]) {
+    ledger.add(any_name, origin_at(step, 0), () => OriginReadings { birth: [u64(step)] })
+  }
+
+  expect summary(ledger) == [[(1, 3)]]
+  expect ledger.oldest_first()[0].oldest_first()[0].readings.birth == [1]
 }

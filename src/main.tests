@@ -94,6 +94,64 @@ test "a run that ends early reports the bad values still in memory" with scenari
   })
 }
 
+test "the report gives the parameters and counters of each kind of event" with scenarios {
+  (source, exit_code, stdout, part) = each(
+    (
+      `
+        fn rate(amount, kelvin) { return kelvin * sqrt(amount) } let total = 0
+        for i in 0..4 { total = total + rate(2 - i, 300.25 + 10 * i) } output total
+        `,
+      1,
+      "total = NaN\n",
+      "sqrt(amount)\n    with amount = -1, kelvin = 330.25\n",
+    ),
+    (
+      `let x = 1 for tick in 7000..7010 { x = x * 1e100 } let gap = x - x output gap`,
+      1,
+      "gap = NaN\n",
+      "x * 1e100\n      with tick = 7003\n",
+    ),
+    (
+      `
+        let level = 0 let alarms = 0 for tick in 5000..5010 {
+        if level > 9 { alarms = alarms + 1 } level = level * sqrt(5003 - tick) } output alarms
+        `,
+      1,
+      "alarms = 0\n",
+      "level > 9\n    with tick = 5005\n",
+    ),
+    (
+      `array c[4] fn put(slot, kelvin) { c[slot] = kelvin } for i in 0..9 { put(i, 273.5 + i) }`,
+      3,
+      "",
+      "c[slot]\n    with slot = 4, kelvin = 277.5\n",
+    ),
+    (
+      `
+        let first = 0 let r = 0
+        for tick in 60000..90000 { r = sqrt(60006 - tick) first = first + r } output first
+        `,
+      1,
+      "first = NaN\n",
+      "\n    with tick = 60007\n",
+    ),
+    (
+      `
+        let x = 0 for tick in 8000..8005 { x = sqrt(-1) if tick == 8000 { output x } }
+        if x > 0 { output 1 }
+        `,
+      1,
+      "x = NaN\n",
+      "another birth like origin 1, at step 23\n    with tick = 8004\n",
+    ),
+  )
+
+  with_simulation(source, () => {
+    run = run_command("a.sim")
+    expect run.exit_code == exit_code and run.stdout == stdout and run.stderr.contains(part)
+  })
+}
+
 test "a file from a Windows editor runs" with scenarios {
   with_simulation("\u{FEFF}output 1 +\r\n  2\r\n", () => {
     expect run_command("a.sim").stdout == "1 + 2 = 3\n"

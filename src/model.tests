@@ -24,7 +24,14 @@ pub data Held { name: Text, number: F64 }
 pub data Scene { locals: List<List<Held>> = [] }
 
 // `has_one_cause` says that both operands of its birth came from the very same birth.
-pub data Value { number: F64, story: Story?, time: Int = 0, has_one_cause: Bool = false }
+pub data Value {
+  number: F64,
+  story: Story?,
+  time: Int = 0,
+  has_one_cause: Bool = false,
+  scene: Scene = Scene {},         // at its birth
+  cause_scenes: List<Scene> = [],  // at the birth of each of that one's operands
+}
 
 // An output, with the offset of its statement in the source.
 pub data Printed { label: Text, index: Int?, offset: Int, value: Value }
@@ -258,7 +265,8 @@ fn Walker.calculate(edit self, symbol: Str, line: Int, operands: [Value]) -> Val
   }
 
   has_one_cause = operands is [a, b] and a.story is not none and a.time == b.time
-  Value { number, story, time: @time, has_one_cause }
+  cause_scenes = operands.map(operand => operand.scene)
+  Value { number, story, time: @time, has_one_cause, scene: @scene(), cause_scenes }
 }
 
 fn Walker.swallow(edit self, symbol: Str, operands: [Value], line: Int, answer: Bool?) {

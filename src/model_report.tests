@@ -159,7 +159,8 @@ fn Page.cite(edit self, value: Value) {
   }
 
   if @told.find_where(told => told.story == value.story) is some(position) {
-    return @add(1, "the value came from another birth like origin {position + 1}")
+    @add(1, "the value came from another birth like origin {position + 1}")
+    return @variables(2, "with", value.scene.locals.reversed().flat_map(line => line))
   }
 
   @add(1, "the value came from")
@@ -169,7 +170,7 @@ fn Page.cite(edit self, value: Value) {
 fn Page.origin(edit self, depth: Int, value: Value) {
   birth = story(value)
   @told.push(value)
-  @birth(depth, "Origin {@told.size}:", birth)
+  @birth(depth, "Origin {@told.size}:", birth, value.scene)
   subjects: List<Text> = if value.has_one_cause {
     ["both operands"]
   } else if birth.operands.size == 1 {
@@ -180,22 +181,20 @@ fn Page.origin(edit self, depth: Int, value: Value) {
 
   for side, subject in subjects {
     if birth.causes.get(side) is some(some(cause)) {
-      @birth(depth + 1, "{subject} began when", cause)
+      @birth(depth + 1, "{subject} began when", cause, value.cause_scenes[side])
     }
   }
 }
 
-fn Page.birth(edit self, depth: Int, lead: Str, birth: Story) {
+fn Page.birth(edit self, depth: Int, lead: Str, birth: Story, scene: Scene) {
   @add(depth, "{lead} {worked(birth.symbol, birth.operands.map(F64.from_bits))}")
-  @stack(depth + 1, birth.lines, none)
+  @stack(depth + 1, birth.lines, scene)
 }
 
-fn Page.stack(edit self, depth: Int, lines: [Int], scene: Scene?) {
+fn Page.stack(edit self, depth: Int, lines: [Int], scene: Scene) {
   for position, line in lines.reversed() {
     @add(depth, if position == 0 { "at line {line}" } else { "called from line {line}" })
-    if scene is some(seen) {
-      @variables(depth + 1, "with", seen.locals.reversed()[position])
-    }
+    @variables(depth + 1, "with", scene.locals.reversed()[position])
   }
 }
 

@@ -6,12 +6,12 @@ import ./machine { Fault, Shortage }
 import ./numeral
 import ./operation { Notation, Operation }
 import ./outputs { Indexes, Outputs }
-import ./place { Address }
+import ./place { Address, Place }
 import ./program { Program }
 import ./scope { Reading }
 import ./session { Outcome }
 import ./spool { Spool }
-import ./tracker { Event, Origin, Swallow, Tally, Tracker }
+import ./tracker { Event, Origin, OriginReadings, Swallow, Tally, Tracker }
 
 const max_excerpt_bytes = 72
 const brief_name_count = 12
@@ -112,7 +112,9 @@ fn Writer.fault(edit self, fault: Fault) {
   })
 
   @spool.add(@locator.stack(1, fault.site, fault.callers, fault.readings))
-  if @outcome.machine.tracker.origin(fault.value) is some(origin) { @cite(origin) }
+  if @outcome.machine.tracker.origin(fault.value) is some(origin) {
+    @cite(origin, @locator.tracker.readings(fault.value))
+  }
 }
 
 fn Writer.shortage(edit self, shortage: Shortage) {
@@ -125,7 +127,7 @@ fn Writer.shortage(edit self, shortage: Shortage) {
 fn Writer.family(edit self, family: Family) {
   for group in family.oldest_first() {
     @line(0, "")
-    @origin(0, group.earliest)
+    @origin(0, group.earliest, group.readings)
     hedge = if group.may_be_partial { "at least " } else { "" }
     @outputs("it reached {hedge}", group.outputs)
   }
@@ -157,7 +159,8 @@ fn Writer.memory(edit self) {
       @places("  they are held in", edit held, holding)
     } else {
       @places("\nHeld in", edit held, holding)
-      @cite(census.origin_of(holding.earliest, @locator.tracker), may_recur: false)
+      origin = census.origin_of(holding.earliest, @locator.tracker)
+      @cite(origin, @locator.tracker.readings(holding.earliest), may_recur: false)
     }
   }
 }
@@ -204,7 +207,7 @@ fn Writer.swallow(edit self, swallow: Swallow, tally: Tally) {
   claim if succeeds { @spool.text().contains(@locator.entry(swallow, tally).bytes) }
 
   @spool.add(@locator.entry(swallow, tally))
-  @cite(tally.origin)
+  @cite(tally.origin, tally.origin_readings)
 }
 
 // Says what happened, how often, where, and with which callers.
@@ -220,40 +223,52 @@ fn Locator.entry(self, swallow: Swallow, tally: Tally) -> Text {
 }
 
 // Refers to an origin by its number if it, or one that's alike, has been described already.
-fn Writer.cite(edit self, origin: Origin, may_recur: Bool = true) {
+fn Writer.cite(edit self, origin: Origin, readings: OriginReadings, may_recur: Bool = true) {
   Mention { number, step } = @mentions.get(ledger.undated(origin)) else {
     @line(1, "the value came from")
-    return @origin(2, origin, may_recur)
+    return @origin(2, origin, readings, may_recur)
   }
 
   if origin.birth.step == step { return @line(1, "the value came from origin {number}") }
   own_step = origin.birth.step.with_commas()
   @line(1, "the value came from another birth like origin {number}, at step {own_step}")
+  @spool.add(@locator.joined_variables(2, origin.birth.place, readings.birth))
 }
 
 // Remembering its number takes memory, so that's only done if it may be cited again.
-fn Writer.origin(edit self, depth: Size, origin: Origin, may_recur: Bool = true) {
+fn Writer.origin(
+  edit self,
+  depth: Size,
+  origin: Origin,
+  readings: OriginReadings,
+  may_recur: Bool = true,
+) {
   @origin_count += 1
   number = @origin_count
   if may_recur {
     @mentions[ledger.undated(origin)] = Mention { number, step: origin.birth.step }
   }
 
-  @event(depth, "Origin {number}:", origin.birth)
+  @event(depth, "Origin {number}:", origin.birth, readings.birth)
   if origin.left_cause is some(cause) and origin.right_cause == cause {
-    return @event(depth + 1, "both operands began when", cause)
+    return @event(depth + 1, "both operands began when", cause, readings.left_cause)
   }
 
   left = if origin.birth.operation.arity == 1 { "its operand" } else { "its left operand" }
-  if origin.left_cause is some(cause) { @event(depth + 1, "{left} began when", cause) }
-  if origin.right_cause is some(cause) { @event(depth + 1, "its right operand began when", cause) }
+  if origin.left_cause is some(cause) {
+    @event(depth + 1, "{left} began when", cause, readings.left_cause)
+  }
+
+  if origin.right_cause is some(cause) {
+    @event(depth + 1, "its right operand began when", cause, readings.right_cause)
+  }
 }
 
-fn Writer.event(edit self, depth: Size, lead: Str, event: Event) {
+fn Writer.event(edit self, depth: Size, lead: Str, event: Event, readings: [Reading]) {
   what = calculation(event.operation, event.left, event.right)
   @line(depth, "{lead} {what}, at step {event.step.with_commas()}")
   @spool.add(
-    @locator.stack(depth + 1, event.place.site, @locator.tracker.callers(event.place), none)
+    @locator.stack(depth + 1, event.place.site, @locator.tracker.callers(event.place), readings)
   )
 }
 
@@ -262,21 +277,25 @@ fn Locator.stack(
   depth: Size,
   site: Address,
   callers: [Address],
-  readings: [Reading]?,
+  readings: [Reading],
 ) -> Text {
   var text = "", shown_count = 0
   for position, address in [site] + callers.reversed() {
     lead = if position == 0 { "at" } else { "called from" }
     text.add(indented(depth, "{lead} {@location(address)}"))
     locals = @program.scopes.locals(address)
-    if readings is some(all) {
-      text.add(@variables(depth + 1, "with", locals, all[shown_count..]))
-    }
-
+    text.add(@variables(depth + 1, "with", locals, readings[shown_count..]))
     shown_count += locals.size
   }
 
   text
+}
+
+// Gives the variables of an event whose place and callers have been shown already.
+fn Locator.joined_variables(self, depth: Size, place: Place, readings: [Reading]) -> Text {
+  sites = [place.site] + @tracker.callers(place).reversed()
+  locals = sites.flat_map(site => @program.scopes.locals(site))
+  @variables(depth, "with", locals, readings)
 }
 
 // Returns a line that gives each variable the reading at its position, unless there are none.

@@ -28,10 +28,13 @@ test "a NaN is traced through its infinities, with the callers of each" {
 
     Origin 1: inf - inf gave NaN, at step 11
       at a.sim:3:3 in net: rate(a) - b
+        with a = 800, b = inf
       called from a.sim:4:9: net(800, 1 / 0)
       its left operand began when exp(800) gave inf, at step 8
         at a.sim:1:26 in rate: exp(energy)
+          with energy = 800
         called from a.sim:2:23 in net: rate(a)
+          with a = 800, b = inf
         called from a.sim:4:9: net(800, 1 / 0)
       its right operand began when 1 / 0 gave inf, at step 4
         at a.sim:4:20: 1 / 0
@@ -47,10 +50,12 @@ test "equal operands share a group, and groups past the limit are still counted"
 
     Origin 1: log(-0) gave -inf, at step 8
       at a.sim:1:24: log(-floor(i / 2))
+        with i = 0
       it reached 2 outputs: log(-floor(i / 2))
 
     Origin 2: log(-1) gave NaN, at step 22
       at a.sim:1:24: log(-floor(i / 2))
+        with i = 2
       it reached 2 outputs: log(-floor(i / 2))
 
     Later births at that operation, with those callers (--all shows their operands)
@@ -234,16 +239,19 @@ test "a run that ends early lists the bad values in memory, and one that finishe
       the value came from
         Origin 2: log(-2) gave NaN, at step 10
           at a.sim:1:70: log(-i)
+            with i = 2
 
     Held in 1 place: c[3]
       the value came from
         Origin 3: log(-3) gave NaN, at step 15
           at a.sim:1:70: log(-i)
+            with i = 3
 
     Held in 1 place: c[4]
       the value came from
         Origin 4: log(-4) gave NaN, at step 20
           at a.sim:1:70: log(-i)
+            with i = 4
 
     Later births at that operation, with those callers (--all shows their operands)
       they are held in 2 places: c[5] to c[6]
@@ -289,6 +297,7 @@ test "a branch isn't blamed on a birth that came after it" {
       at a.sim:2:17: x > 0
         with i = 0
       the value came from another birth like origin 1, at step 5
+        with i = 0
     """)
 }
 
@@ -311,6 +320,40 @@ test "the callers of values that are gone are still shown, after thousands of ot
 
 expect report_of(["array c[{each("-1", "0.5", "inf", "4294967297")}]"])
   .contains("can't be an array's size")
+
+fn with_lines(source: Str) -> List<Text> {
+  report = report_of([source])
+  report.lines().filter_map(line => line.trim().strip_prefix("with ").map(rest => "{rest}"))
+}
+
+// The values are those from just before the operation.
+expect with_lines(`fn f(k, c) { k = 8 c = sqrt(c) output c } f(7, -1)`) == ["k = 8, c = -1"]
+expect with_lines(`fn f(a, b) { output b } fn g(a) { f(1, sqrt(a)) } g(-2)`) == ["a = -2"]
+
+expect with_lines(`fn f(i) { for i in 5..6 { let i = -1 output sqrt(i) } } f(-0)`)
+  == ["i = -0, i = 5"]
+
+test "a bad value that's only shown isn't an origin, an output or a swallow" {
+  report = report_of([`fn f(a, b, c) { output sqrt(-1) } f(nan, inf, -inf)`])
+  expect report.contains("\n    with a = NaN, b = inf, c = -inf\n")
+  expect report.count("Origin") == 1 and report.count("\n== ") == 1 and report.contains("1 of 1.")
+}
+
+test "each birth keeps its values while thousands of others come and go" {
+  source = `
+    fn up(n) { return exp(800) } fn gap(a, b) { return a - b }
+    let early = 0 let kept = 0
+    for i in 0..20000 {
+      let big = up(i + 0.5)
+      if i == 3000 { early = big }
+      let lost = gap(big, early)
+      if i == 9000 { kept = lost }
+    }
+    output kept
+    `
+  expect with_lines(source)
+    == ["a = inf, b = inf", "i = 9000", "n = 9000.5", "i = 9000", "n = 3000.5", "i = 3000"]
+}
 
 // Leaves out what the model doesn't know: steps, columns and excerpts.
 fn without_details(line: Str) -> Text {

@@ -65,7 +65,11 @@ pub fn run(
       label = labels.get_or_insert_by(site, () => program.excerpt(site))
       subscript = index.map(position => "[{position}]") else ""
       batch.add("{label}{subscript} = {numeral.of(value.value())}\n")
-      ledger.add(OutputName { site, index }, machine.tracker.origin(value))
+      ledger.add(
+        OutputName { site, index },
+        machine.tracker.origin(value),
+        () => machine.tracker.readings(value),
+      )
       if batch.size < batch_bytes { continue }
     }
 

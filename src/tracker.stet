@@ -3,6 +3,7 @@
 part tracker_terms
 
 import ./footprint
+import ./logbook { Logbook }
 import ./operation { Comparison, Operation }
 import ./place { Address, Chains, Here, Place }
 import ./plain
@@ -22,6 +23,13 @@ pub data Event { operation: Operation, left: u64, right: u64, place: Place, step
 // Where a bad value came from. A cause is the birth of an operand that was infinite.
 pub data Origin { birth: Event, left_cause: Event?, right_cause: Event? }
 
+// The readings of an origin's events. They're apart from it, so that they can't split a group.
+pub data OriginReadings {
+  birth: List<Reading> = [],
+  left_cause: List<Reading> = [],
+  right_cause: List<Reading> = [],
+}
+
 // How a bad value can affect a run and leave no trace in the result.
 pub type Effect = decided(Comparison, Bool) | vanished(Operation)
 
@@ -37,6 +45,7 @@ pub data Tally {
   step: Int,
   readings: List<Reading>,
   origin: Origin,
+  origin_readings: OriginReadings,
 }
 
 pub type Tracker {
@@ -44,6 +53,7 @@ pub type Tracker {
   free: List<Record> = [],  // These are reused, so a record's number says nothing about its age.
   births_until_sweep: Int = min_births_between_sweeps,
   chains: Chains = Chains.new(),
+  logbook: Logbook = Logbook.new(),
   pub readonly swallows: Map<Swallow, Tally> = Map(),
   birth_bytes: u16,
   table_bytes: Size = 0,  // the footprint of the births and the swallows
@@ -158,7 +168,7 @@ pub fn Tracker.calculate(
 
   if inherited is some(record) { return Word.bad(value, record) }
   place = @chains.place(here)
-  Word.bad(value, @add(Birth { operation, left, right, place, step: here.step }))
+  Word.bad(value, @add(Birth { operation, left, right, place, step: here.step }, here))
 }
 
 pub fn Tracker.compare(
@@ -244,6 +254,7 @@ inline fn Tracker.count(
     step: here.step,
     readings: here.readings(),
     origin: @origin_of(record),
+    origin_readings: @readings(blamed),
   }
 }
 
@@ -253,7 +264,7 @@ fn Tracker.earlier(self, first: Record?, second: Record?) -> Record? {
   if @births[b].step < @births[a].step { b } else { a }
 }
 
-fn Tracker.add(edit self, birth: Birth) -> Record {
+fn Tracker.add(edit self, birth: Birth, here: Here) -> Record {
   proved require @chains.knows(birth.place)
   claim not (old self).is_in_use(result) and @is_in_use(result) and @births[result] == birth
   claim @keeps_records_of(old self)
@@ -261,9 +272,11 @@ fn Tracker.add(edit self, birth: Birth) -> Record {
   @births_until_sweep -= 1
   if @free.pop() is some(record) {
     @births[record] = birth
+    @logbook.put(record, here)
     return record
   }
 
+  @logbook.put(@births.size, here)
   @births.push(birth)
   @table_bytes += @birth_bytes
   @births.size - 1
@@ -302,7 +315,9 @@ pub fn Tracker.sweep(edit self, cells: [Word], arrays: [List<Word>]) {
   // Every other record is offered for reuse.
   claim every record in 0..@births.size { @free.has(record) == not @is_live(record, cells, arrays) }
 
-  @free = unmarked(@find_live(cells, arrays))
+  is_live = @find_live(cells, arrays)
+  @free = unmarked(is_live)
+  @logbook.retain(is_live)
   if @chains.is_mostly_unused(@births.size) {
     @chains.retain(Set.of(@births.map(birth => birth.place.chain)))
   }
@@ -393,6 +408,20 @@ fn Tracker.origin_of(self, own_record: Record) -> Origin {
     left_cause: birth.left.record().map(record => @births[record].event()),
     right_cause: birth.right.record().map(record => @births[record].event()),
   }
+}
+
+// An ordinary word has none.
+pub fn Tracker.readings(self, word: Word) -> OriginReadings {
+  record = word.record() else return OriginReadings {}
+  OriginReadings {
+    birth: @logbook.of(record),
+    left_cause: @readings_at_birth(@births[record].left),
+    right_cause: @readings_at_birth(@births[record].right),
+  }
+}
+
+fn Tracker.readings_at_birth(self, word: Word) -> [Reading] {
+  @logbook.of(word.record() else return [])
 }
 
 // Returns the calls that led to a place, outermost first.

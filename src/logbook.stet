@@ -1,0 +1,41 @@
+// Keeps the readings of each birth record. They're all in one list, so that a birth allocates
+// nothing, and the room that one leaves can be used by others of any size.
+import ./place { Here }
+import ./scope { Reading }
+import ./word { Record }
+
+data Entry { start: Size = 0, end: Size = 0 }
+
+pub type Logbook {
+  readings: List<Reading> = [],
+  entries: List<Entry> = [],  // by record
+}
+
+pub fn Logbook.new() -> Logbook { Logbook {} }
+
+pub fn Logbook.size(self) -> Size { @readings.size }
+
+pub fn Logbook.of(self, record: Record) -> [Reading] {
+  @readings[@entries[record].start..@entries[record].end]
+}
+
+// The record has to be one that it has had, or else the next.
+pub fn Logbook.put(edit self, record: Record, here: Here) {
+  start = @readings.size
+  here.scopes.read(here.site, here.callers, here.cells, edit @readings)
+  entry = Entry { start, end: @readings.size }
+  if record == @entries.size { @entries.push(entry) } else { @entries[record] = entry }
+}
+
+// Leaves the other records with no readings.
+pub fn Logbook.retain(edit self, is_live: [Bool]) {
+  var kept = List<Reading>()
+  kept.reserve(@readings.size)
+  for record, edit entry in @entries {
+    start = kept.size
+    if is_live[record] { kept.extend(@readings[entry.start..entry.end]) }
+    entry = Entry { start, end: kept.size }
+  }
+
+  @readings = kept
+}
