@@ -4,6 +4,7 @@ import ./ledger
 import ./machine { Machine }
 import ./place { Place }
 import ./program { Program }
+import ./scope { Global }
 import ./tracker { Origin, Tracker }
 import ./word { Word }
 
@@ -42,7 +43,7 @@ pub fn Census.new(
   max_stretches: Int?,
 ) -> Census {
   var holders = List<Holder>()
-  for name, cell in program.variables {
+  for name, Global { cell, .. } in program.variables {
     holders.push(Holder { name, is_array: false, words: machine.cells[cell..Int(cell) + 1] })
   }
 

@@ -5,7 +5,7 @@ import ./listing { Listing }
 import ./parser
 import ./place { Address }
 import ./program { Program, Site }
-import ./scope { Scope, Scopes }
+import ./scope { Global, Scope, Scopes }
 import ./syntax { Arm, Expression, Link, Name, Range, Span, Statement }
 import ./word { Word }
 
@@ -30,6 +30,7 @@ type Compiler {
   shown: Scope = Scope {},  // for the next instruction
   shown_by_site: List<Scope> = [],
   names: Map<Cell, Text> = Map(),
+  variables: Map<Text, Global> = Map(),
 }
 
 pub fn compile(source: Str) -> Program {
@@ -43,9 +44,8 @@ pub fn compile(source: Str) -> Program {
     array_count: compiler.array_count,
   }
 
-  var variables = Map<Text, Cell>(), arrays = Map<Text, Array>()
+  var arrays = Map<Text, Array>()
   for name, binding in globals {
-    if binding is :variable(cell) { variables[name] = cell }
     if binding is :array(array) { arrays[name] = array }
   }
 
@@ -55,7 +55,7 @@ pub fn compile(source: Str) -> Program {
     listing: Listing.new(source),
     scopes: Scopes { by_site: compiler.shown_by_site },
     names: compiler.names,
-    variables,
+    variables: compiler.variables,
     arrays,
   }
 }
@@ -69,7 +69,7 @@ fn Compiler.block(edit self, statements: [Statement]) -> ignorable Map<Text, Bin
 
 fn Compiler.statement(edit self, statement: Statement) {
   match statement {
-    :declare(name, value) => @bind(name, :variable(@snapshot(value)))
+    :declare(name, value) => @declare(name, value)
     :assign(name, value) => @evaluate_into(@variable(name), value)
     :declare_array(name, size, span) => @declare_array(name, size, span)
     :store(name, index, value, span) =>
@@ -85,6 +85,14 @@ fn Compiler.statement(edit self, statement: Statement) {
     :define(name, parameters, body) => @define(name, parameters, body)
     :perform(name, arguments, span) => @call(@function(name), name, arguments, span)
     :leave_function(value, span) => @leave_function(value, span)
+  }
+}
+
+fn Compiler.declare(edit self, name: Name, value: Expression) {
+  cell = @snapshot(value)
+  @bind(name, :variable(cell))
+  if @scopes.size == 1 {
+    @variables[name.text] = Global { cell, ready_from: Address(@instructions.size) }
   }
 }
 

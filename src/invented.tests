@@ -86,6 +86,17 @@ pub fn simulation(seed: u64, must_fail: Bool = false) -> Simulation {
   Simulation { source: author.source, routines }
 }
 
+// Picks some of its top-level variables, in any order and perhaps twice.
+pub fn Simulation.some_variables(self, seed: u64) -> List<Text> {
+  var rng = random.new(seed), names = List<Text>()
+  for action in @routines[top_level].body {
+    if action is :declare(name, _) { names.grow_by(rng.below(3), name) }
+  }
+
+  rng.shuffle(edit names)
+  names
+}
+
 fn Author.function(edit self) -> Routine {
   parameters = copy parameter_names[..@rng.below(parameter_names.size + 1)]
   @source.add("fn f{@level}({parameters.join(", ")}) \{")

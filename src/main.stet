@@ -1,4 +1,4 @@
-// birthplace [--all] [--max-steps N] FILE
+// birthplace [--all] [--max-steps N] [--watch NAMES] FILE
 //
 // Runs a simulation. Its outputs go to standard output, and the report goes to standard error.
 import cli
@@ -29,9 +29,10 @@ data Options {
   file: cli.File,         // the simulation
   all: Bool,              // list every set of operands and every output that it reached
   max_steps: StepCount?,  // stop and report after N instructions
+  watch: List<Text>,      // show these top-level variables with each event, as in t,dt
 }
 
-Options is cli.Cli { file as "FILE" }
+Options is cli.Cli { file as "FILE", watch as "--watch NAMES" }
 
 fn main() -> u8 {
   options = cli.read<Options>("birthplace") catch e { return cli.report(e) }
@@ -40,10 +41,20 @@ fn main() -> u8 {
   }
 
   source = text.trim_prefix(byte_order_mark)
-  program = compiler.compile(source) catch mistake {
+  var program = compiler.compile(source) catch mistake {
     position = scan.position(source, mistake.at)
     io.print_error("{options.file.text()}:{position.line}:{position.column}: {mistake.message}")
     return cannot_start
+  }
+
+  for names in options.watch {
+    for name in names.split(',') {
+      program.watch(name) catch _ {
+        quoted = "\"{printf.replace_control_chars(name)}\""
+        io.print_error("birthplace: --watch: {quoted} isn't a variable at the top level")
+        return cannot_start
+      }
+    }
   }
 
   // A NaN can keep a loop going forever, so a run that's stopped has to be reported too.

@@ -152,6 +152,56 @@ test "the report gives the parameters and counters of each kind of event" with s
   })
 }
 
+test "--watch adds top-level variables to an event" with scenarios {
+  source = `
+    let t = 0
+    fn rate(k, c) { return k * sqrt(c) }
+    for tick in 0..4 {
+      t = t + 0.5
+      output rate(7, 2 - tick)
+    }
+    `
+  with_simulation(source, () => {
+    expect run_command("--watch t a.sim").stderr.trim_end().ends_with("""
+      Origin 1: sqrt(-1) gave NaN, at step 44
+        at a.sim:2:28 in rate: sqrt(c)
+          with k = 7, c = -1
+        called from a.sim:5:10: rate(7, 2 - tick)
+          with tick = 3
+        watching t = 2
+        it reached 1 output: rate(7, 2 - tick)
+      """)
+  })
+}
+
+test "watched variables are given in the order asked, each once" with scenarios {
+  source = `let t = 0 let dt = 0.125 let c = 1 while t < 100 { c = c + sqrt(40 - t) t = t + dt }`
+  (options, line) = each(
+    ("--watch t,dt", "t = 40.125, dt = 0.125"),
+    ("--watch dt,t,dt", "dt = 0.125, t = 40.125"),
+    ("--watch dt --watch t,dt", "dt = 0.125, t = 40.125"),
+  )
+
+  with_simulation("{source} output c", () => {
+    run = run_command("{options} a.sim")
+    expect run.exit_code == 1 and run.stdout == "c = NaN\n"
+    expect run.stderr.contains("\n  watching {line}\n")
+  })
+}
+
+test "any other name is a mistake to watch, and nothing runs" with scenarios {
+  source = `let t = 0 array conc[2] output t fn f(p) { let q = p } for i in 0..1 { let inner = i }`
+  name = each("conc", "f", "p", "q", "i", "inner", "missing", "")
+  with_simulation(source, () => {
+    for names in ["{name}", "t,{name}", "{name},t"] {
+      expect run_command("--watch={names} a.sim") == CommandResult {
+        exit_code: 2,
+        stderr: "birthplace: --watch: \"{name}\" isn't a variable at the top level\n",
+      }
+    }
+  })
+}
+
 test "a file from a Windows editor runs" with scenarios {
   with_simulation("\u{FEFF}output 1 +\r\n  2\r\n", () => {
     expect run_command("a.sim").stdout == "1 + 2 = 3\n"

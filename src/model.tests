@@ -21,7 +21,7 @@ pub data Findings {
 pub data Held { name: Text, number: F64 }
 
 // The variables at one moment. `locals` has a list for each caller, and then for the event's place.
-pub data Scene { locals: List<List<Held>> = [] }
+pub data Scene { locals: List<List<Held>> = [], watched: List<Held> = [] }
 
 // `has_one_cause` says that both operands of its birth came from the very same birth.
 pub data Value {
@@ -53,6 +53,7 @@ data BadIndex { lines: List<Int>, index: Value }
 
 type Walker {
   routines: [Routine],
+  watched: [Text],
   globals: Map<Text, Value> = Map(),
   locals: Map<Text, Value> = Map(),
   elements: Map<(Text, Int), Value> = Map(),
@@ -64,8 +65,8 @@ type Walker {
   run: Run = Run {},
 }
 
-pub fn run(routines: [Routine]) -> Run {
-  var walker = Walker { routines }
+pub fn run(routines: [Routine], watched: [Text] = []) -> Run {
+  var walker = Walker { routines, watched }
   _ = walker.perform(routines[routines.size - 1].body) catch BadIndex { lines, index } {
     walker.run.findings.crash = Crash { lines, index: index.number.bits(), story: index.story }
     walker.run.bad_index = index
@@ -95,7 +96,11 @@ fn Walker.memory(self) -> List<Printed> {
 }
 
 fn Walker.scene(self) -> Scene {
-  Scene { locals: @waiting + [@listed.map(name => Held { name, number: @variable(name).number })] }
+  declared = Set.of(@watched).keys().filter(name => @globals.has(name))
+  Scene {
+    locals: @waiting + [@listed.map(name => Held { name, number: @variable(name).number })],
+    watched: declared.map(name => Held { name, number: @globals[name].number }),
+  }
 }
 
 // How a block ended.

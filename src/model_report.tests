@@ -160,7 +160,8 @@ fn Page.cite(edit self, value: Value) {
 
   if @told.find_where(told => told.story == value.story) is some(position) {
     @add(1, "the value came from another birth like origin {position + 1}")
-    return @variables(2, "with", value.scene.locals.reversed().flat_map(line => line))
+    @variables(2, "with", value.scene.locals.reversed().flat_map(line => line))
+    return @variables(2, "watching", value.scene.watched)
   }
 
   @add(1, "the value came from")
@@ -196,6 +197,8 @@ fn Page.stack(edit self, depth: Int, lines: [Int], scene: Scene) {
     @add(depth, if position == 0 { "at line {line}" } else { "called from line {line}" })
     @variables(depth + 1, "with", scene.locals.reversed()[position])
   }
+
+  @variables(depth, "watching", scene.watched)
 }
 
 fn Page.variables(edit self, depth: Int, lead: Str, variables: [Held]) {

@@ -2,7 +2,7 @@
 import ./code { Array, Cell, Code }
 import ./listing { Listing }
 import ./place { Address }
-import ./scope { Scopes }
+import ./scope { Global, Scopes }
 import ./syntax { Span }
 
 pub data Site { span: Span, function: Text? }
@@ -12,9 +12,19 @@ pub data Program {
   sites: List<Site>,  // one for each instruction
   listing: Listing,
   scopes: Scopes,
-  names: Map<Cell, Text>,      // of the variables in `scopes`
-  variables: Map<Text, Cell>,  // those outside any block, in the order of their declarations
-  arrays: Map<Text, Array>,    // in that order too
+  names: Map<Cell, Text>,        // of the variables in `scopes`
+  variables: Map<Text, Global>,  // those outside any block, in the order of their declarations
+  arrays: Map<Text, Array>,      // in that order too
+}
+
+pub data NotAVariable {}
+
+// Has each event show that top-level variable, after those that are watched already.
+pub fn Program.watch(edit self, name: Str) {
+  global = @variables.get(name) else fail NotAVariable {}
+  if @names.has(global.cell) { return }  // It has been asked for already.
+  @names[global.cell] = name
+  @scopes.watched.push(global)
 }
 
 // Returns an instruction's source on one line, without comments.

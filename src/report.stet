@@ -288,14 +288,26 @@ fn Locator.stack(
     shown_count += locals.size
   }
 
+  text.add(@watching(depth, site, callers, readings[shown_count..]))
   text
 }
 
 // Gives the variables of an event whose place and callers have been shown already.
 fn Locator.joined_variables(self, depth: Size, place: Place, readings: [Reading]) -> Text {
-  sites = [place.site] + @tracker.callers(place).reversed()
-  locals = sites.flat_map(site => @program.scopes.locals(site))
+  callers = @tracker.callers(place)
+  locals = ([place.site] + callers.reversed()).flat_map(site => @program.scopes.locals(site))
   @variables(depth, "with", locals, readings)
+    + @watching(depth, place.site, callers, readings[locals.size..])
+}
+
+fn Locator.watching(
+  self,
+  depth: Size,
+  site: Address,
+  callers: [Address],
+  readings: [Reading],
+) -> Text {
+  @variables(depth, "watching", @program.scopes.watching(site, callers), readings)
 }
 
 // Returns a line that gives each variable the reading at its position, unless there are none.

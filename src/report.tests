@@ -5,8 +5,14 @@ import ./invented
 import ./model
 import ./model_report
 
-fn report_of(lines: [Str], max_groups: Int? = none) -> Text {
-  program = compiler.compile(lines.join("\n"))
+fn watching(source: Str, names: [Text]) -> Program {
+  var program = compiler.compile(source)
+  for name in names { program.watch(name) }
+  program
+}
+
+fn report_of(lines: [Str], max_groups: Int? = none, watched: [Text] = []) -> Text {
+  program = watching(lines.join("\n"), watched)
   outcome = session.run(program, session.Limits { max_groups }, _ => true, () => true)
   captured.report_on(program, outcome, shows_all: max_groups is none).trim_end()
 }
@@ -355,6 +361,13 @@ test "each birth keeps its values while thousands of others come and go" {
     == ["a = inf, b = inf", "i = 9000", "n = 9000.5", "i = 9000", "n = 3000.5", "i = 3000"]
 }
 
+test "a variable is watched once its let has finished, even where it's hidden or not in scope" {
+  source = `fn f(b) { output nan return b } let a = nan output a let b = f(1) b = f(2)`
+  lines = report_of([source], watched: ["b", "a"]).lines().map(line => "{line}")
+  expect lines.filter(line => line.contains("watching"))
+    == ["  watching a = NaN", "  watching b = 1, a = NaN"]
+}
+
 // Leaves out what the model doesn't know: steps, columns and excerpts.
 fn without_details(line: Str) -> Text {
   if line.cut_text("a.sim:") is (lead, some(place)) { return "{lead}line {place.cut(':').0}" }
@@ -365,7 +378,9 @@ fn without_details(line: Str) -> Text {
 
 fn check_against_model(seed: u64, max_groups: Int?, must_fail: Bool = false) -> Text {
   simulation = invented.simulation(seed, must_fail)
-  (program, expected) = (compiler.compile(simulation.source), model.run(simulation.routines))
+  watched = simulation.some_variables(seed)
+  (program, expected) =
+    (watching(simulation.source, watched), model.run(simulation.routines, watched))
   var printed = ""
   limits = session.Limits { max_groups, slice_steps: 7 }
   outcome = session.run(
@@ -389,6 +404,13 @@ test "the outputs and the report of an invented simulation match the model" (see
   _ = check_against_model(seed, each(none, some(1), some(3)), each(false, true))
 }
 
+test "watching only adds its own lines to a report" (seed: u64) {
+  simulation = invented.simulation(seed, each(false, true))
+  report = report_of([simulation.source], 3, simulation.some_variables(seed))
+  expect report.lines().filter(line => not line.trim().starts_with("watching ")).join("\n")
+    == report_of([simulation.source], 3)
+}
+
 test "the invented simulations reach every part of the report" {
   reports = List.filled_by(300, seed => check_against_model(u64(seed), 1)).join("")
   for section in Section.all { expect reports.contains(section.title) }
@@ -398,5 +420,8 @@ test "the invented simulations reach every part of the report" {
 
   expect reports.contains("max(-inf, inf) gave inf") or reports.contains("min(inf, -inf) gave -inf")
   expect reports.contains("\nHeld in ")
+  expect reports.contains(" with p = ")
+    and reports.contains(" with v")
+    and reports.contains(" watching v")
   expect reports.contains("came from origin") and reports.contains("came from another birth")
 }

@@ -13,11 +13,24 @@ pub data Scope {
   counters: Frozen<List<Cell>> = Frozen.of([]),
 }
 
-pub data Scopes { by_site: List<Scope> }
+// A variable outside any block. `ready_from` is the instruction that follows its `let`.
+pub data Global { cell: Cell, ready_from: Address }
+
+// The top level runs from top to bottom, so its position tells whether the `let` has finished.
+fn Global.is_ready(self, site: Address, callers: [Address]) -> Bool {
+  @ready_from <= (callers.first() else site)
+}
+
+pub data Scopes { by_site: List<Scope>, watched: List<Global> = [] }
 
 // Returns the variables of an instruction's `with` line.
 pub fn Scopes.locals(self, site: Address) -> List<Cell> {
   @by_site[site].parameters.value + @by_site[site].counters.value
+}
+
+// Returns the variables of an event's `watching` line.
+pub fn Scopes.watching(self, site: Address, callers: [Address]) -> List<Cell> {
+  @watched.filter(global => global.is_ready(site, callers)).map(global => global.cell)
 }
 
 // Adds an event's readings, in the order that they're shown.
@@ -30,6 +43,9 @@ pub fn Scopes.read(
 ) {
   @by_site[site].read(cells, edit readings)
   for caller in reverse callers { @by_site[caller].read(cells, edit readings) }
+  for global in @watched {
+    if global.is_ready(site, callers) { readings.push(cells[global.cell].value().bits()) }
+  }
 }
 
 fn Scope.read(self, cells: [Word], edit readings: List<Reading>) {
