@@ -1,12 +1,13 @@
 // The most memory that each thing which a run keeps can take, in bytes. That includes the growth of
-// its table, and what the report will need for it. test/limit.py checks these against real peaks.
+// its table, and what the report will need for it. test/limit*.py check these against real peaks.
 //
 // A run adds them up as it goes. Measuring the process wouldn't do, since that lags behind the run,
 // and misses both the report and the arrays that are yet to be filled.
 import ./program { Program }
 
 pub const element = 8
-pub const swallow = 480
+pub const reading = 24  // A list is copied as it grows or is swept, and an old copy can linger.
+pub const swallow = 672
 pub const family = 320
 pub const group = 1024
 pub const output_site = 256  // in each group that it's in
@@ -14,7 +15,9 @@ pub const index_block = 128
 
 const buffers = 1 << 20
 const instruction = 128
-const stack_line = 128  // apart from the names of the file and the function
+const stack_line = 128     // apart from the names of the file and the function
+const shown_value = 48     // apart from its variable's name
+const events_per_step = 4  // A swallow has its own readings, its origin's and two causes'.
 
 // Any birth may still be in memory at the end, and with --all it may then be a group of its own.
 pub fn birth(shows_all: Bool) -> u16 {
@@ -23,9 +26,16 @@ pub fn birth(shows_all: Bool) -> u16 {
 
 pub fn chain(caller_count: Size) -> Int { 256 + 12 * caller_count }
 
-// What any run of the program may need for its labels and buffers, and for one entry of its report.
+// What any run of the program may need for its labels and buffers, for one entry of its report,
+// and for the readings of the step that takes it past its room.
 pub fn fixed(file: Str, program: Program) -> Int {
   functions = Set.of(program.sites.filter_map(site => site.function))
   longest_stack = functions.keys().sum(name => file.size + name.size + stack_line)
-  buffers + instruction * program.sites.size + 2 * program.listing.size() + 3 * longest_stack
+    + program.names.map((_, name) => name.size + shown_value).sum()
+  last_step = events_per_step * reading * program.names.size
+  buffers
+    + instruction * program.sites.size
+    + 2 * program.listing.size()
+    + 3 * longest_stack
+    + last_step
 }

@@ -39,22 +39,22 @@ pub fn Ledger.add(edit self, name: OutputName, origin: Origin?, readings: fn() -
   edit family = @families.get_or_insert_by(bad.birth.place, () => Family {})
   may_be_partial = family.ungrouped.count > 0
   @family_bytes -= family.own_bytes()
-  edit group = family.groups.get_or_insert_by(undated(bad), () => Group {
-    earliest: bad,
-    readings: readings(),
-    may_be_partial,
+  edit group = family.groups.get_or_insert_by(undated(bad), () => {
+    first = Group { earliest: bad, readings: readings(), may_be_partial }
+    @family_bytes += first.bytes()
+    first
   })
 
+  @family_bytes -= group.bytes()
   if bad.birth.step < group.earliest.birth.step {
     group.earliest = bad
     group.readings = readings()
   }
 
-  @family_bytes -= group.outputs.bytes()
   group.outputs.add(name)
-  @family_bytes += group.outputs.bytes()
+  @family_bytes += group.bytes()
   if @max_groups is some(limit) and family.groups.size > limit {
-    @family_bytes -= family.dissolve_latest().outputs.bytes()
+    @family_bytes -= family.dissolve_latest().bytes()
   }
 
   @family_bytes += family.own_bytes()
@@ -62,7 +62,9 @@ pub fn Ledger.add(edit self, name: OutputName, origin: Origin?, readings: fn() -
 
 pub fn Ledger.bytes(self) -> Int { footprint.family * @families.size + @family_bytes }
 
-// This leaves out its groups' outputs, which would take long to add up.
+fn Group.bytes(self) -> Int { @readings.bytes() + @outputs.bytes() }
+
+// This leaves out what its groups hold, which would take long to add up.
 fn Family.own_bytes(self) -> Int { footprint.group * @groups.size + @ungrouped.bytes() }
 
 // Returns the families in the order of their first births.

@@ -39,7 +39,9 @@ test "infinite operands differ if they have different causes" {
 test "a limit loses no output, and keeps the earliest birth" (added: List<(u8, Few, Few)>) {
   var ledger = Ledger.new(2)
   for index, (step, operand, site) in added {
-    ledger.add(OutputName { site, index }, origin_at(step, operand), no_readings)
+    ledger.add(OutputName { site, index }, origin_at(step, operand), () => OriginReadings {
+      left_cause: List.filled(step, u64(0)),
+    })
   }
 
   family = ledger.oldest_first().first() else return
@@ -49,7 +51,10 @@ test "a limit loses no output, and keeps the earliest birth" (added: List<(u8, F
   sets = family.groups.map((_, group) => group.outputs) + [family.ungrouped]
   expect sets.sum(set => set.count) == added.size
   expect ledger.bytes()
-    == footprint.family + footprint.group * family.groups.size + sets.sum(set => set.bytes())
+    == footprint.family
+      + footprint.group * family.groups.size
+      + sets.sum(set => set.bytes())
+      + footprint.reading * summary(ledger)[0].sum(((step, _)) => step)
   for index, (_, _, site) in added {
     runs =
       sets.flat_map(set => set.elements.get(site).map(indexes => indexes.runs().list()) else [])

@@ -8,7 +8,8 @@ data Entry { start: Size = 0, end: Size = 0 }
 
 pub type Logbook {
   readings: List<Reading> = [],
-  entries: List<Entry> = [],  // by record
+  entries: List<Entry> = [],         // by record
+  pub readonly peak_size: Size = 0,  // Dropping readings may not give their memory back.
 }
 
 pub fn Logbook.new() -> Logbook { Logbook {} }
@@ -23,6 +24,7 @@ pub fn Logbook.of(self, record: Record) -> [Reading] {
 pub fn Logbook.put(edit self, record: Record, here: Here) {
   start = @readings.size
   here.scopes.read(here.site, here.callers, here.cells, edit @readings)
+  @peak_size = max(@peak_size, @readings.size)
   entry = Entry { start, end: @readings.size }
   if record == @entries.size { @entries.push(entry) } else { @entries[record] = entry }
 }

@@ -79,3 +79,9 @@ test "it stops at the step that takes it past its room" {
   expect machine.run(1000, footprint.chain(0) + count * footprint.birth(false)) is :no_room(none)
   expect machine.steps == 2 * (count + 1)
 }
+
+test "the readings of births that are gone don't pile up, however many each has" {
+  var machine = machine_for([:calculate(:nan, 3, 0, 0), :jump(0)])
+  machine.scopes.watched = List.filled(each(1, 30, 1000), scope.Global { cell: 1, ready_from: 0 })
+  expect machine.run(20_000, 1 << 20) is :out_of_steps
+}

@@ -30,6 +30,10 @@ pub data OriginReadings {
   right_cause: List<Reading> = [],
 }
 
+pub fn OriginReadings.bytes(self) -> Int {
+  footprint.reading * (@birth.size + @left_cause.size + @right_cause.size)
+}
+
 // How a bad value can affect a run and leave no trace in the result.
 pub type Effect = decided(Comparison, Bool) | vanished(Operation)
 
@@ -51,7 +55,7 @@ pub data Tally {
 pub type Tracker {
   births: List<Birth> = [],
   free: List<Record> = [],  // These are reused, so a record's number says nothing about its age.
-  births_until_sweep: Int = min_births_between_sweeps,
+  bytes_until_sweep: Int,   // of new births and their readings
   chains: Chains = Chains.new(),
   logbook: Logbook = Logbook.new(),
   pub readonly swallows: Map<Swallow, Tally> = Map(),
@@ -69,7 +73,9 @@ pub type Tracker {
     @chains.has_pinned(swallow.place) and @has_pinned(tally.origin)
   }
 
-pub fn Tracker.new(birth_bytes: u16 = footprint.birth(false)) -> Tracker { Tracker { birth_bytes } }
+pub fn Tracker.new(birth_bytes: u16 = footprint.birth(false)) -> Tracker {
+  Tracker { birth_bytes, bytes_until_sweep: min_births_between_sweeps * Int(birth_bytes) }
+}
 
 // An operand that the operation doesn't take has to be ordinary.
 pub fn Tracker.calculate(
@@ -246,8 +252,7 @@ inline fn Tracker.count(
 
   @chains.pin(place)
   @pin_origin(record)
-  @table_bytes += footprint.swallow
-  @swallows[swallow] = Tally {
+  tally = Tally {
     count: 1,
     left: left.value().bits(),
     right: right.value().bits(),
@@ -256,6 +261,11 @@ inline fn Tracker.count(
     origin: @origin_of(record),
     origin_readings: @readings(blamed),
   }
+
+  @table_bytes += footprint.swallow
+    + footprint.reading * tally.readings.size
+    + tally.origin_readings.bytes()
+  @swallows[swallow] = tally
 }
 
 fn Tracker.earlier(self, first: Record?, second: Record?) -> Record? {
@@ -269,25 +279,27 @@ fn Tracker.add(edit self, birth: Birth, here: Here) -> Record {
   claim not (old self).is_in_use(result) and @is_in_use(result) and @births[result] == birth
   claim @keeps_records_of(old self)
 
-  @births_until_sweep -= 1
-  if @free.pop() is some(record) {
+  record = @free.pop() else @births.size
+  if record == @births.size {
+    @births.push(birth)
+    @table_bytes += @birth_bytes
+  } else {
     @births[record] = birth
-    @logbook.put(record, here)
-    return record
   }
 
-  @logbook.put(@births.size, here)
-  @births.push(birth)
-  @table_bytes += @birth_bytes
-  @births.size - 1
+  @logbook.put(record, here)
+  @bytes_until_sweep -= Int(@birth_bytes) + footprint.reading * @logbook.of(record).size
+  record
 }
 
 // Every record's number is below this.
 pub fn Tracker.record_count(self) -> Size { @births.size }
 
-pub fn Tracker.bytes(self) -> Int { @table_bytes + @chains.peak_bytes }
+pub fn Tracker.bytes(self) -> Int {
+  @table_bytes + @chains.peak_bytes + footprint.reading * @logbook.peak_size
+}
 
-pub fn Tracker.is_sweep_due(self) -> Bool { @births_until_sweep <= 0 }
+pub fn Tracker.is_sweep_due(self) -> Bool { @bytes_until_sweep <= 0 }
 
 // Frees each record that the machine's memory no longer leads to. A word that's kept anywhere else
 // is meaningless afterward, so `pin` it and turn it into an Origin first.
@@ -324,9 +336,9 @@ pub fn Tracker.sweep(edit self, cells: [Word], arrays: [List<Word>]) {
 
   // Waiting longer when there's more to look through keeps the cost for each birth constant.
   word_count = cells.size + arrays.sum(array => array.size)
-  live_count = @births.size - @free.size
-  @births_until_sweep =
-    max(min_births_between_sweeps, max(live_count, word_count / words_swept_per_birth))
+  live_bytes = (@births.size - @free.size) * @birth_bytes + footprint.reading * @logbook.size()
+  min_births = max(min_births_between_sweeps, word_count / words_swept_per_birth)
+  @bytes_until_sweep = max(live_bytes, min_births * @birth_bytes)
 }
 
 fn Tracker.find_live(self, cells: [Word], arrays: [List<Word>]) -> List<Bool> {

@@ -1,49 +1,7 @@
 #!/usr/bin/env python3
 # The whole command, report included, stays within the memory limit, and leaves no entry out.
-import collections
-import os
-import re
-import subprocess
-import sys
-
+from limited import BRANCH, expect_stopped, run_within
 from simulations import call_chain, doubling_calls
-
-MB = 1 << 20
-BRANCH = "if nan > 0 {}"
-
-if sys.platform != "linux":
-    with open(os.environ["SKIP_FILE"], "w") as file:
-        file.write("it reads a peak as Linux gives it")
-    sys.exit(0)
-
-
-# Nothing enforces STET_MEMORY, but the program reads it just as it would a container's limit, which
-# would kill it. Returns the report's first line, how often some phrases appear in it, and how many
-# places it says hold bad values. The report isn't kept, since this script's peak counts as the child's.
-def run_within(megabytes, source, *options, name="memory.sim"):
-    with open(name, "w") as file:
-        file.write(f"{BRANCH}\n{source}")
-    command, limited = [os.environ["PROGRAM"], *options, name], os.environ | {"STET_MEMORY": f"{megabytes}M"}
-    with subprocess.Popen(command, env=limited, stdout=subprocess.DEVNULL, stderr=subprocess.PIPE) as run:
-        summary, counts = run.stderr.readline().decode(), collections.Counter()
-        while lines := run.stderr.read(1 << 16) + run.stderr.readline(1000):
-            counts.update({part: lines.count(part.encode()) for part in ("Origin", "NaN > 0 was", "false, at step 2\n", "[")})
-            counts["places"] += sum(int(n.replace(b",", b"")) for n in re.findall(rb"eld in ([\d,]+) place", lines))
-        _, status, usage = os.wait4(run.pid, 0)
-
-    case = f"{megabytes}M {options}: {source[-200:]}"
-    assert usage.ru_maxrss * 1024 <= megabytes * MB, f"it peaked at {usage.ru_maxrss / 1024:.0f} MB under {case}"
-    assert counts["false, at step 2\n"] == 1, case
-    assert os.waitstatus_to_exitcode(status) == (1 if "finished" in summary else 3), (summary, case)
-    return summary, counts
-
-
-# However a run outgrows its memory, it stops and reports.
-def expect_stopped(source, *options, megabytes=64):
-    summary, counts = run_within(megabytes, source, *options)
-    assert "ran out of memory" in summary, (source, summary)
-    return [int(number.replace(",", "")) for number in re.findall(r"\d[\d,]*", summary)], counts
-
 
 # A long report fits too, and has every entry.
 (_, bad_outputs, _), counts = expect_stopped("for i in 0..1000000 { output sqrt(-2 - i) }", "--all", megabytes=200)

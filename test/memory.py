@@ -5,7 +5,7 @@ import signal
 import subprocess
 import sys
 
-from simulations import doubling_calls
+from simulations import doubling_calls, wide_function
 
 MB = 1 << 20
 SLACK = 12 * MB  # Huge pages can round memory up. A leak in any of these runs would be far larger.
@@ -41,6 +41,11 @@ def expect_small(source, data=0):
 
 # 20 million births, of infinities and of the NaNs that they make.
 expect_small("let x = 0 for i in 0..10000000 { let big = exp(800 + i) x = big - big }")
+
+# The values kept with a birth go when it does, however many it has.
+for count, births in ((5, 20_000_000), (2000, 100_000)):
+    expect_small("let x = 0 " + wide_function(count, f"for i in 0..{births} {{ x = sqrt(-1 - i) }}") + "wide()")
+expect_small(wide_function(2000, "for i in 0..50000 { output sqrt(-1 - i) if log(-i) > 0 {} }") + "wide()")
 
 # Millions of branches, vanished values and bad outputs, each with new operands.
 expect_small("for i in 0..3000000 { if sqrt(-1 - i) > i or max(log(-i), i) < 0 {} }")
