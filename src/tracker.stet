@@ -60,7 +60,7 @@ pub type Tracker {
   logbook: Logbook = Logbook.new(),
   pub readonly swallows: Map<Swallow, Tally> = Map(),
   birth_bytes: u16,
-  table_bytes: Size = 0,  // the footprint of the births and the swallows
+  table_bytes: Size = 0,  // the footprint of the births, the swallows and their readings
 }
   // No record is offered for reuse twice.
   claim every record in @free { record < @births.size }
@@ -287,7 +287,9 @@ fn Tracker.add(edit self, birth: Birth, here: Here) -> Record {
     @births[record] = birth
   }
 
+  peak_before = @logbook.peak_size
   @logbook.put(record, here)
+  @table_bytes += footprint.reading * (@logbook.peak_size - peak_before)
   @bytes_until_sweep -= Int(@birth_bytes) + footprint.reading * @logbook.of(record).size
   record
 }
@@ -295,9 +297,7 @@ fn Tracker.add(edit self, birth: Birth, here: Here) -> Record {
 // Every record's number is below this.
 pub fn Tracker.record_count(self) -> Size { @births.size }
 
-pub fn Tracker.bytes(self) -> Int {
-  @table_bytes + @chains.peak_bytes + footprint.reading * @logbook.peak_size
-}
+pub fn Tracker.bytes(self) -> Int { @table_bytes + @chains.peak_bytes }
 
 pub fn Tracker.is_sweep_due(self) -> Bool { @bytes_until_sweep <= 0 }
 
@@ -399,7 +399,7 @@ fn Tracker.pin_origin(edit self, record: Record) {
 }
 
 // Returns none for an ordinary word.
-pub fn Tracker.origin(self, word: Word) -> Origin? {
+pub inline fn Tracker.origin(self, word: Word) -> Origin? {
   claim (result is none) == word.value().is_finite()
 
   // It tells the word's story, which is the plain machine's.
