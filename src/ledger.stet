@@ -2,6 +2,7 @@
 import ./footprint
 import ./outputs { OutputName, Outputs }
 import ./place { Place }
+import ./plain { History }
 import ./tracker { Event, Origin, OriginReadings }
 
 // Outputs whose origins differ only in their steps. `earliest` is the oldest of those origins,
@@ -24,6 +25,13 @@ pub type Ledger {
   pub readonly output_count: Int = 0,
   pub readonly bad_count: Int = 0,
   family_bytes: Int = 0,  // for all that the families hold
+}
+
+// Whether each group has the readings of the birth that it shows.
+pub spec fn Ledger.is_true_to(self, history: History) -> Bool {
+  every _, family in @families {
+    every _, group in family.groups { group.readings.belong_to(group.earliest, history) }
+  }
 }
 
 // With `max_groups`, each family keeps only that many of its earliest groups, so the ledger doesn't

@@ -11,17 +11,28 @@ pub type Logbook {
   entries: List<Entry> = [],         // by record
   pub readonly peak_size: Size = 0,  // Dropping readings may not give their memory back.
 }
+  claim every entry in @entries { entry.start <= entry.end <= @readings.size }
+
+pub spec fn Logbook.kept(self, record: Int) -> [Reading] {
+  entry = @entries.get(record) else return []
+  @readings[entry.start..entry.end]
+}
 
 pub fn Logbook.new() -> Logbook { Logbook {} }
 
 pub fn Logbook.size(self) -> Size { @readings.size }
 
 pub fn Logbook.of(self, record: Record) -> [Reading] {
+  claim result == @kept(record)
+
   @readings[@entries[record].start..@entries[record].end]
 }
 
 // The record has to be one that it has had, or else the next.
 pub fn Logbook.put(edit self, record: Record, here: Here) {
+  claim @kept(record) == here.held()
+  claim every other: Int { other == record or @kept(other) == (old self).kept(other) }
+
   start = @readings.size
   here.scopes.read(here.site, here.callers, here.cells, edit @readings)
   @peak_size = max(@peak_size, @readings.size)
@@ -31,6 +42,10 @@ pub fn Logbook.put(edit self, record: Record, here: Here) {
 
 // Leaves the other records with no readings.
 pub fn Logbook.retain(edit self, is_live: [Bool]) {
+  claim every record in 0..is_live.size {
+    @kept(record) == if is_live[record] { (old self).kept(record) } else { [] }
+  }
+
   var kept = List<Reading>()
   kept.reserve(@readings.size)
   for record, edit entry in @entries {

@@ -3,7 +3,7 @@ import ./agreement { agrees, has_recorded_all, is_recorded }
 import ./code { Array, Cell, Code, Instruction }
 import ./footprint
 import ./place { Address, Here }
-import ./plain { state_after }
+import ./plain { History, state_after }
 import ./scope { Reading, Scopes }
 import ./sprint { Progress, Setting }
 import ./tracker { Tracker }
@@ -49,7 +49,11 @@ pub type Machine {
   claim agrees(state_after(@code, @steps), @tracker, @cells, @arrays, @callers, @next)
   // Each branch that a NaN has decided is recorded, and so is each NaN that has vanished.
   claim has_recorded_all(@tracker, @code, @steps)
-  claim every method { identical(@code, old @code) }
+  // The values kept with each birth and swallow are those that the plain machine had at its step.
+  claim @tracker.is_true_to(History { code: @code, scopes: @scopes })
+  claim every method {
+    identical(@code, old @code) and identical(@scopes, old @scopes)
+  }
   // At every point in a run, no new birth can overwrite the origin of a value in memory.
   claim every word in @cells { @tracker.tracks(word) }
   claim every array in @arrays {
@@ -63,7 +67,7 @@ pub fn Machine.new(
   scopes: Scopes,
   birth_bytes: u16 = footprint.birth(false),
 ) -> Machine {
-  claim identical(result.code, code) and result.steps == 0
+  claim identical(result.history(), History { code, scopes }) and result.steps == 0
 
   Machine {
     code: proof_only(code),
@@ -108,6 +112,8 @@ pub fn Machine.run(edit self, last_step: Int, room: Int? = none) -> Pause {
   }
 }
 
+pub spec fn Machine.history(self) -> History { History { code: @code, scopes: @scopes } }
+
 spec fn Machine.is_silent(self, first_step: Int, end: Int) -> Bool {
   every step in first_step..end { not state_after(@code, step).pauses(@code) }
 }
@@ -119,11 +125,13 @@ pub spec fn Machine.has_just_told(self, pause: Pause) -> Bool {
     :output(output) => output.site == state.next
       and state.instruction(@code) is :output(source) | :output_element(source, _)
       and identical(@tracker.meaning(output.value), state.cell(source))
+      and @tracker.tracks(output.value)
       and @tracker.has_pinned_origin(output.value)
       and output.index == state.output_index(@code)
     :fault(fault) => state.faults(@code)
       and fault.site == state.next
       and fault.callers == state.callers
+      and fault.readings == @history().readings_at(@steps)
       and match state.instruction(@code) {
         :allocate(_, size) =>
           fault.misuse is :bad_size and identical(@tracker.meaning(fault.value), state.cell(size))

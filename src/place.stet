@@ -9,7 +9,13 @@ pub type Address = u32
 // What the machine is doing right now. Its callers are listed outermost first.
 pub data Here { site: Address, callers: [Address], step: Int, cells: [Word], scopes: read Scopes }
 
+pub spec fn Here.held(self) -> [Reading] {
+  scope.readings_of(@scopes.shown(@site, @callers), @cells)
+}
+
 pub fn Here.readings(self) -> List<Reading> {
+  claim result == @held()
+
   var readings = List<Reading>()
   @scopes.read(@site, @callers, @cells, edit readings)
   readings

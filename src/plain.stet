@@ -3,6 +3,7 @@
 import ./code { Array, Cell, Code, Instruction }
 import ./operation { Operation }
 import ./place { Address }
+import ./scope { Reading, Scopes }
 
 // The operands are IEEE bits, and the callers are listed outermost first.
 pub spec data Birth {
@@ -38,6 +39,17 @@ pub spec fn state_after(code: Code, steps: Int) -> State {
     callers: [],
     next: 0,
   }
+}
+
+// A run, and the variables that are shown with its events. The run doesn't depend on those.
+pub spec data History { code: Code, scopes: Scopes }
+
+// Returns what the variables that are shown for a step held just before it. The first step is 1.
+pub spec fn History.readings_at(self, step: Int) -> [Reading] {
+  opaque
+
+  state = state_after(@code, step - 1)
+  @scopes.shown(state.next, state.callers).map(cell => state.cell(cell).number.bits())
 }
 
 // An instruction that can't be carried out changes nothing.

@@ -33,6 +33,31 @@ pub fn Scopes.watching(self, site: Address, callers: [Address]) -> List<Cell> {
   @watched.filter(global => global.is_ready(site, callers)).map(global => global.cell)
 }
 
+// Returns an event's variables, in the order that they're shown.
+pub spec fn Scopes.shown(self, site: Int, callers: [Address]) -> [Cell] {
+  @around(site) + @around_callers(callers) + ready(@watched, site, callers)
+}
+
+spec fn ready(globals: [Global], site: Int, callers: [Address]) -> [Cell] {
+  outermost = if callers.is_empty() { site } else { Int(callers[0]) }
+  globals.filter(global => global.ready_from <= outermost).map(global => global.cell)
+}
+
+spec fn Scopes.around(self, site: Int) -> [Cell] {
+  scope = @by_site.get(site) else return []
+  scope.parameters.value + scope.counters.value
+}
+
+// The innermost caller is the last in the list, and is shown first.
+spec fn Scopes.around_callers(self, callers: [Address]) -> [Cell] {
+  outermost = callers.first() else return []
+  @around_callers(callers[1..]) + @around(outermost)
+}
+
+pub spec fn readings_of(variables: [Cell], cells: [Word]) -> [Reading] {
+  variables.map(cell => (cells.get(cell) else word.zero).value().bits())
+}
+
 // Adds an event's readings, in the order that they're shown.
 pub fn Scopes.read(
   self,
@@ -41,14 +66,27 @@ pub fn Scopes.read(
   cells: [Word],
   edit readings: List<Reading>,
 ) {
+  claim readings == old readings + readings_of(@shown(site, callers), cells)
+
   @by_site[site].read(cells, edit readings)
-  for caller in reverse callers { @by_site[caller].read(cells, edit readings) }
-  for global in @watched {
+  spec own = readings
+  for at, caller in reverse callers {
+    invariant readings == own + readings_of(@around_callers(callers[at..]), cells)
+
+    @by_site[caller].read(cells, edit readings)
+  }
+
+  spec locals = readings
+  for at, global in @watched {
+    invariant readings == locals + readings_of(ready(@watched[..at], site, callers), cells)
+
     if global.is_ready(site, callers) { readings.push(cells[global.cell].value().bits()) }
   }
 }
 
 fn Scope.read(self, cells: [Word], edit readings: List<Reading>) {
+  claim readings == old readings + readings_of(@parameters.value + @counters.value, cells)
+
   for cell in @parameters.value { readings.push(cells[cell].value().bits()) }
   for cell in @counters.value { readings.push(cells[cell].value().bits()) }
 }

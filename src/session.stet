@@ -9,6 +9,7 @@ import ./outputs { OutputName }
 import ./place { Address }
 import ./plain
 import ./program { Program }
+import ./word { Word }
 
 const batch_bytes = 1 << 16
 
@@ -42,6 +43,11 @@ pub fn run(
   // However the run ends, each NaN that the program has swallowed by then is recorded.
   claim agreement.has_recorded_all(result.machine.tracker, program.code, result.machine.steps)
 
+  // Each value that's kept for the report is the one that its variable held at that event's step.
+  spec history = plain.History { code: program.code, scopes: program.scopes }
+  claim identical(result.machine.history(), history)
+  claim result.machine.tracker.is_true_to(history) and result.ledger.is_true_to(history)
+
   // It ends for the reason that it gives.
   claim match result.ending {
     :finished =>
@@ -60,16 +66,14 @@ pub fn run(
   room = limits.max_bytes.map(bytes => bytes - (runtime.read(:resident) else 0))
   var labels = Map<Address, Text>(), batch = "", slice_end = 0
   loop {
+    invariant identical(machine.history(), history) and ledger.is_true_to(history)
+
     pause = machine.run(slice_end, room.map(bytes => bytes - ledger.bytes()))
     if pause is :output(Output { site, index, value }) {
       label = labels.get_or_insert_by(site, () => program.excerpt(site))
       subscript = index.map(position => "[{position}]") else ""
       batch.add("{label}{subscript} = {numeral.of(value.value())}\n")
-      ledger.add(
-        OutputName { site, index },
-        machine.tracker.origin(value),
-        () => machine.tracker.readings(value),
-      )
+      enter(edit ledger, OutputName { site, index }, value, machine)
       if batch.size < batch_bytes { continue }
     }
 
@@ -91,6 +95,13 @@ pub fn run(
 
     return Outcome { ending, machine, ledger }
   }
+}
+
+fn enter(edit ledger: Ledger, name: OutputName, value: Word, machine: Machine) {
+  proved require machine.tracker.tracks(value) and ledger.is_true_to(machine.history())
+  claim ledger.is_true_to(machine.history())
+
+  ledger.add(name, machine.tracker.origin(value), () => machine.tracker.readings(value))
 }
 
 // This is a last resort, in case the footprints are too low on some system.

@@ -6,7 +6,7 @@ import ./footprint
 import ./logbook { Logbook }
 import ./operation { Comparison, Operation }
 import ./place { Address, Chains, Here, Place }
-import ./plain
+import ./plain { History }
 import ./scope { Reading }
 import ./word { Record, Word }
 
@@ -151,6 +151,7 @@ pub fn Tracker.calculate(
   }
 
   claim @keeps_swallows_of(old self)
+  claim @stays_true(old self, here)
 
   value = operation.apply(left.value(), right.value())
   if value.is_finite() or (not value.is_nan() and (left.is_nan() or right.is_nan())) {
@@ -192,6 +193,7 @@ pub fn Tracker.compare(
   }
 
   claim @keeps_swallows_of(old self) and @keeps_records_of(old self)
+  claim if (old self).tracks(left) and (old self).tracks(right) { @stays_true(old self, here) }
 
   holds = comparison.holds(left.value(), right.value())
   @note(:decided(comparison, holds), left, right, here)
@@ -203,6 +205,7 @@ fn Tracker.note(edit self, effect: Effect, left: Word, right: Word, here: Here) 
   claim if left.is_nan() or right.is_nan() { @has_nan_swallow(here.site, here.callers, effect) }
   claim @keeps_swallows_of(old self) and @chains.keeps_all_of(old @chains)
   claim @births == old @births and @free == old @free
+  claim if @tracks(left) and @tracks(right) { @stays_true(old self, here) }
 
   // A new entry about a NaN cites an operand that's a NaN, and the earlier of two.
   claim every swallow, tally in @swallows {
@@ -234,6 +237,7 @@ inline fn Tracker.count(
   claim if not blamed.is_ordinary() { @has_swallow_of(blamed, here.site, here.callers, effect) }
   claim @keeps_swallows_of(old self) and @chains.keeps_all_of(old @chains)
   claim @births == old @births and @free == old @free
+  claim if @tracks(blamed) { @stays_true(old self, here) }
 
   // A new entry cites that operand.
   claim every swallow, tally in @swallows {
@@ -278,6 +282,7 @@ fn Tracker.add(edit self, birth: Birth, here: Here) -> Record {
   proved require @chains.knows(birth.place)
   claim not (old self).is_in_use(result) and @is_in_use(result) and @births[result] == birth
   claim @keeps_records_of(old self)
+  claim if birth.step == here.step { @stays_true(old self, here) }
 
   record = @free.pop() else @births.size
   if record == @births.size {
@@ -326,6 +331,14 @@ pub fn Tracker.sweep(edit self, cells: [Word], arrays: [List<Word>]) {
 
   // Every other record is offered for reuse.
   claim every record in 0..@births.size { @free.has(record) == not @is_live(record, cells, arrays) }
+
+  // Those records are left with no readings, and the rest keep theirs.
+  claim every record in @free { @logbook.kept(record).is_empty() }
+  claim every history: History {
+    if (old self).is_true_to(history) and (old self).tracks_all(cells, arrays) {
+      @is_true_to(history)
+    }
+  }
 
   is_live = @find_live(cells, arrays)
   @free = unmarked(is_live)
@@ -424,6 +437,12 @@ fn Tracker.origin_of(self, own_record: Record) -> Origin {
 
 // An ordinary word has none.
 pub fn Tracker.readings(self, word: Word) -> OriginReadings {
+  claim every history: History {
+    if @is_true_to(history) and @tracks(word) and @origin(word) is some(origin) {
+      result.belong_to(origin, history)
+    }
+  }
+
   record = word.record() else return OriginReadings {}
   OriginReadings {
     birth: @logbook.of(record),

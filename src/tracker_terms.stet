@@ -70,6 +70,12 @@ pub spec fn Tracker.tracks(self, word: Word) -> Bool {
     and (if @births[own].right.record() is some(cause) { @is_in_use(cause) })
 }
 
+spec fn Tracker.tracks_all(self, cells: [Word], arrays: [List<Word>]) -> Bool {
+  (every word in cells { @tracks(word) }) and every array in arrays {
+    every word in array { @tracks(word) }
+  }
+}
+
 // Whether the record is still in use, and has the same birth with the same callers.
 spec fn Tracker.keeps_record(self, before: Tracker, record: Int) -> Bool {
   @is_in_use(record)
@@ -175,4 +181,33 @@ spec fn Tracker.tells(self, told: Event?, born: plain.Birth?) -> Bool {
     and event.step == birth.step
     and event.place.site == birth.site
     and @chains.is_at(event.place, event.place.site, birth.callers)
+}
+
+// Whether each birth that's in use, and each swallow, has the readings of the step that it gives.
+pub spec fn Tracker.is_true_to(self, history: History) -> Bool {
+  (every record in 0..@births.size {
+    if @is_in_use(record) {
+      @logbook.kept(record) == history.readings_at(@births[record].step)
+    }
+  })
+    and every _, tally in @swallows {
+      tally.readings == history.readings_at(tally.step)
+        and tally.origin_readings.belong_to(tally.origin, history)
+    }
+}
+
+// Whether each of the origin's events has the readings of its own step.
+pub spec fn OriginReadings.belong_to(self, origin: Origin, history: History) -> Bool {
+  @birth == history.readings_at(origin.birth.step)
+    and (if origin.left_cause is some(cause) { @left_cause == history.readings_at(cause.step) })
+    and (if origin.right_cause is some(cause) { @right_cause == history.readings_at(cause.step) })
+}
+
+// Whether that's kept, if the machine's variables are now as the history has them.
+spec fn Tracker.stays_true(self, before: Tracker, here: Here) -> Bool {
+  every history: History {
+    if before.is_true_to(history) and here.held() == history.readings_at(here.step) {
+      @is_true_to(history)
+    }
+  }
 }
