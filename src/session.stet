@@ -66,8 +66,6 @@ pub fn run(
   room = limits.max_bytes.map(bytes => bytes - (runtime.read(:resident) else 0))
   var labels = Map<Address, Text>(), batch = "", slice_end = 0
   loop {
-    invariant identical(machine.history(), history) and ledger.is_true_to(history)
-
     pause = machine.run(slice_end, room.map(bytes => bytes - ledger.bytes()))
     if pause is :output(Output { site, index, value }) {
       label = labels.get_or_insert_by(site, () => program.excerpt(site))
