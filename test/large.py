@@ -51,7 +51,7 @@ def test_million_origins():
 def test_large_program():
     calls = "".join(f"fn f{i + 1}(x) {{ return f{i}(x) }}\n" for i in range(20_000))
     _, _, report = run(f"fn f0(x) {{ return x / x }}\n{calls}output f20000(0){' + 1' * 200_000}")
-    assert report.count("called from") == 20_001, report[:1000]
+    assert report.count("called from") == report.count("with x = 0\n") == 20_001, report[:1000]
 
 
 def cpu_seconds():
@@ -94,6 +94,17 @@ def test_arrays_that_no_machine_has_room_for():
         assert part in report, report
 
 
+def test_most_values():
+    names = [f"v{i}" for i in range(15_000)]
+    pairs = ", ".join(f"v{i} = {i}" for i in range(15_000))
+    loops = "".join(f"for i in {n}..{n + 1} {{" for n in range(190)) + "output nan" + "}" * 190
+    _, _, report = run(
+        f"let {pairs.replace(',', ' let')} fn f({', '.join(names)}) {{ {loops} }} f({', '.join(names)})",
+        "--watch", ",".join(names))
+    counters = ", ".join(f"i = {n}" for n in range(190))
+    assert f"\n    with {pairs}, {counters}\n" in report and f"\n  watching {pairs}\n" in report, report[:1000]
+
+
 def test_deepest_nesting():
     code, outputs, report = run("if 0 < 1 {" * 190 + "output " + "abs(1 * " * 190 + "1" + ")" * 190 + "}" * 190)
     assert code == 0 and outputs.endswith(" = 1\n"), report
@@ -106,4 +117,5 @@ test_large_program()
 test_report_on_a_long_expression()
 test_report_on_long_lines_and_excerpts()
 test_arrays_that_no_machine_has_room_for()
+test_most_values()
 test_deepest_nesting()
