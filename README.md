@@ -15,21 +15,33 @@ begins like this:
 
     Origin 1: -inf + inf gave NaN, at step 17,722
       at examples/runaway.sim:24:23 in advance: temp[i] + 900 * burned
+        with i = 3
       called from examples/runaway.sim:37:3: advance()
+        with tick = 50
       its left operand began when 900 * -2.2519265950094103e+306 gave -inf, at step 17,370
         at examples/runaway.sim:24:29 in advance: 900 * burned
+          with i = 3
         called from examples/runaway.sim:37:3: advance()
+          with tick = 49
       its right operand began when 4000000 * 2.2519253971761152e+306 gave inf, at step 17,699
         at examples/runaway.sim:15:45 in net_rate: arrhenius(4e6, 6e4, kelvin) * amount
+          with amount = 2.2519253971761152e+306, kelvin = -inf
         called from examples/runaway.sim:22:23 in advance: net_rate(fuel[i], temp[i])
+          with i = 3
         called from examples/runaway.sim:37:3: advance()
+          with tick = 50
       it reached 6 outputs: temp[1] to temp[6]
 
     == Branches decided by a NaN ==
 
     NaN > 2000 was false, at step 18,272 (the first of 449 times)
       at examples/runaway.sim:38:14: temp[4] > 2000
+        with tick = 51
       the value came from origin 1
+
+A `with` line gives the parameters of the function that the place is in, and then the counters of the
+`for` loops around it, as they were just before the step that's shown. They never split a group or
+a count, so those 449 branches have the first one's.
 
 Later sections list the NaNs that vanished, as in `max(NaN, 0)`, and the infinities that decided a
 branch or vanished, as in `1 / inf`. Given `inf` and `-inf`, `min` and `max` copy the one that they
@@ -50,6 +62,8 @@ else is listed: no parameter, loop counter, variable of a block or function, or 
 - `--all` shows every set of operands, and every output or place. Otherwise each operation shows its
   three earliest sets for each list of callers, and counts the rest. Branches are never left out. A
   set that reached "at least" its outputs may have more among the rest.
+- `--watch t,dt` adds a line such as `watching t = 2, dt = 0.5` to each event. It takes variables
+  that are declared at the top level outside any block, and shows each once its `let` has finished.
 - `--max-steps N` stops after N of the machine's instructions. You also get the report after Ctrl-C,
   a closed pipe, or any signal that asks it to stop, such as SIGTERM or a scheduler's SIGUSR2. The
   command then ends by that signal. The run also stops and is reported at SIGXCPU, or if the outputs
@@ -99,7 +113,8 @@ Whatever the report will show is kept too, so memory grows with the number of di
 callers that swallow a bad value, or whose bad values reach an output. A bad element that's output
 takes about a byte if its neighbors are too, and up to 70 if they aren't. The report is sent as
 it's written, so its length costs nothing. src/footprint.stet has what each of those things counts
-for against the memory limit. A birth that's kept counts for 144 bytes, or 352 with `--all`.
+for against the memory limit. A birth that's kept counts for 144 bytes, or 352 with `--all`. Each
+value that's kept for a `with` or `watching` line counts for 24 more.
 
 ## What's proved
 src/plain.stet describes a machine with no spare bits, records, sweeps or fast path, in which each
@@ -119,7 +134,11 @@ real machine agrees with that one. The numbers here are those of the rules in NO
   is sent to standard error. The run's exit code is 3 if a write of it fails, and is 0 only if the run
   finished with no such entry. Putting a signal's code in its place is only tested.
 - **A sweep frees just the records that memory doesn't lead to (7),** and the table of records grows
-  only when none is free.
+  only when none is free. A freed record is left with no variables' values.
+- **The values kept with an event are those that its variables held just before its step (9).** That
+  covers each birth in memory, each swallow, each group of outputs, the origins and infinite operands
+  that those cite, and a bad index or size. Choosing the variables and printing them is only tested.
+- **Watching changes no number and no origin (10),** since all of this holds whatever is watched.
 
 The proofs start at the compiled instructions, and say nothing of a run that panics, runs out of
 memory or is killed. They take each operation's result from src/operation.stet, and an entry's
@@ -133,13 +152,18 @@ wording from `Locator.entry`, so a mistake in those would get past them.
   the right one, and `min` and `max` to record the infinity that they pass over.) The model checks all
   of that, apart from steps, which only have examples, and columns and excerpts, which are compared
   with generated sources.
+- That the `with` and `watching` lines name the right variables, and put the kept values beside them
+  (9), and that watching changes no group or count (10). The model checks those too. A parameter or
+  counter that's hidden only has examples.
 - That each bad value still in memory is counted once, under its origin (8). The model checks that
   too. The origins themselves are proved, as above.
 - That the run and its report stay within the memory limit (6). The footprints come from measuring,
-  and test/limit.py checks real peaks against `STET_MEMORY`. Compiling the simulation isn't limited.
+  and test/limit.py and test/limit_values.py check real peaks against `STET_MEMORY`. Compiling the
+  simulation isn't limited.
 - That each operation is the right one. test/arithmetic.py compares them with C's.
 - That sweeps come often enough, and drop unused lists of callers. test/memory.py checks that runs
-  with up to 20 million births take under 12 MB more than an idle one, and that a value takes 8 bytes.
+  with up to 20 million births take under 12 MB more than an idle one, as do runs whose births
+  have 2,000 values each, and that an element takes 8 bytes.
 - That a signal, a closed or unread pipe, a full disk or the memory limit stops the run, that nothing
   else interrupts it, and that the report gets out.
 - Mistakes in a simulation, the other exit codes, long and large runs, and the report's speed.
