@@ -1,8 +1,10 @@
 # Notes
 
 ## Open questions
-- **Should "There's no room for an array" have a `watching` line?** We take it not to. The size is a
-  valid one, so that's the end of memory and not a bad array size, and its entry stays as it was.
+- **Should `--quiet` leave out a branch that a NaN decided?** We take it not to. Its ticket says "the
+  swallows", but SPEC.md and rule 6 say that such a branch is always reported, and the ticket doesn't
+  lift that. So a named function that compares a NaN, even by `isnan`, still gets its entry, and the
+  run exits with 1.
 
 ## Rules that must always hold
 1. Tracking never changes my numbers: every ordinary result is the same, bit for bit.
@@ -11,8 +13,9 @@
 4. When two NaNs or two infinities meet, the earlier origin wins. But an infinity that `min` or `max`
    chooses over its opposite keeps its own origin.
 5. A NaN that was made from infinities leads me to where they came from.
-6. A branch that a NaN decided is always reported, even if the run fails or I stop it. That's done
-   within the memory limit, however long the report is, and however many values an event has.
+6. A branch that a NaN decided is always reported, even under `--quiet`, or if the run fails or I stop
+   it. That's done within the memory limit, however long the report is, and however many values an
+   event has.
 7. A run of hours doesn't fill my memory: ordinary values need nothing extra, the records of bad
    values that are gone are reused, and the variables' values that were kept for them don't pile up.
 8. When a run ends early, each bad value in an array or a top-level variable is counted exactly once,
@@ -20,6 +23,9 @@
 9. Each value shown with an event is the one that its variable held at that event's step, just before
    the operation, whatever has been copied or overwritten since.
 10. Watching a variable changes no output, origin, group or count of a run that fits in memory.
+11. `--quiet` changes no output or step, nor the operation that any value is blamed on.
+12. Each swallow is counted exactly once, either in an entry or as left out.
+13. A swallow that happens while no function named by `--quiet` is running is never left out.
 
 ## Other rules
 - The input is the program's own language. It can't load a simulation that was written in another.
@@ -51,6 +57,11 @@
   that's written above its `let`.
 - `--watch` may be given more than once, and its lists are joined. A space is part of a name, so
   `"t, dt"` is a mistake. Only the first mistake is named, and one in the simulation comes first.
+- "There's no room for an array" has no `watching` line.
+- `--quiet` reads its lists as `--watch` does, and only its first mistake is named. A function that's
+  never called may be named.
+- A swallow that's left out takes no memory. So a run whose entries would have filled the memory limit
+  can get further with `--quiet`.
 - A bad value in a `with` or `watching` line cites no origin, and isn't an output or a swallow.
 - A comparison of two bad values blames a NaN before an infinity, and otherwise the earlier.
 - Operands and arguments are evaluated from left to right. A `for` reads its limit once.
