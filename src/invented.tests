@@ -97,6 +97,13 @@ pub fn Simulation.some_variables(self, seed: u64) -> List<Text> {
   names
 }
 
+// Picks one to three of a simulation's functions, perhaps with repeats.
+pub fn some_functions(seed: u64) -> List<Text> {
+  var rng = random.new(seed)
+  count = 1 + rng.below(top_level)
+  List.filled_by(count, _ => "f{rng.below(top_level)}")
+}
+
 fn Author.function(edit self) -> Routine {
   parameters = copy parameter_names[..@rng.below(parameter_names.size + 1)]
   @source.add("fn f{@level}({parameters.join(", ")}) \{")

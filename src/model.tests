@@ -44,6 +44,7 @@ pub data Run {
   findings: Findings = Findings {},
   printed: List<Printed> = [],
   sightings: Map<Swallowed, Sighting> = Map(),
+  left_out_count: Int = 0,
   bad_index: Value? = none,
   last_scene: Scene = Scene {},  // at the bad index
   left: List<Printed> = [],      // what's in memory after a bad index, in the order that it's named
@@ -54,6 +55,8 @@ data BadIndex { lines: List<Int>, index: Value }
 type Walker {
   routines: [Routine],
   watched: [Text],
+  quiet: [Text],
+  running: List<Text> = [],  // the names of the functions that have yet to return
   globals: Map<Text, Value> = Map(),
   locals: Map<Text, Value> = Map(),
   elements: Map<(Text, Int), Value> = Map(),
@@ -65,8 +68,8 @@ type Walker {
   run: Run = Run {},
 }
 
-pub fn run(routines: [Routine], watched: [Text] = []) -> Run {
-  var walker = Walker { routines, watched }
+pub fn run(routines: [Routine], watched: [Text] = [], quiet: [Text] = []) -> Run {
+  var walker = Walker { routines, watched, quiet }
   _ = walker.perform(routines[routines.size - 1].body) catch BadIndex { lines, index } {
     walker.run.findings.crash = Crash { lines, index: index.number.bits(), story: index.story }
     walker.run.bad_index = index
@@ -221,7 +224,9 @@ fn Walker.call(edit self, level: Int, line: Int, arguments: [Value]) -> Value {
   outer = replace(edit @locals, Map())
   for position, name in routine.parameters { @locals[name] = arguments[position] }
   @callers.push(line)
+  @running.push("f{level}")
   flow = @perform(routine.body)
+  _ = @running.pop()
   _ = @callers.pop()
   @locals = outer
   @listed = outer_listed
@@ -280,6 +285,12 @@ fn Walker.swallow(edit self, symbol: Str, operands: [Value], line: Int, answer: 
 }
 
 fn Walker.blame(edit self, value: Value, symbol: Str, operands: [Value], line: Int, answer: Bool?) {
+  is_nan_branch = answer is not none and operands.any(operand => operand.number.is_nan())
+  if @running.any(name => @quiet.has(name)) and not is_nan_branch {
+    @run.left_out_count += 1
+    return
+  }
+
   born = value.story?.lines else panic("a bad value has a story")
   key = Swallowed { lines: @callers + [line], answer, is_nan: value.number.is_nan(), born }
   @run.findings.swallows.increment(key)

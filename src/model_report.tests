@@ -26,6 +26,9 @@ pub fn lines(run: Run, max_groups: Int?) -> List<Text> {
   bad = run.printed.filter(output => output.value.story is not none)
   ended = if run.bad_index is none { "finished" } else { "failed" }
   page.add(0, "The simulation {ended}. Bad outputs: {bad.size} of {run.printed.size}.")
+  if run.left_out_count != 0 {
+    page.add(0, "Swallows left out by --quiet: {run.left_out_count.with_commas()}.")
+  }
 
   if not bad.is_empty() { page.heading("Bad outputs, oldest origin first") }
   for family in families(bad) { page.family(family, max_groups else bad.size) }

@@ -27,5 +27,18 @@ pub fn Program.watch(edit self, name: Str) {
   @scopes.watched.push(global)
 }
 
+pub data NotAFunction { name: Text }
+
+// Makes those the quiet functions.
+pub fn Program.quiet(edit self, names: [Text]) {
+  if names.is_empty() { return }
+
+  // Even an empty function has a site, where it returns.
+  declared = Set.of(@sites.filter_map(site => site.function))
+  if names.first_where(name => not declared.has(name)) is some(name) { fail NotAFunction { name } }
+  named = Set.of(names)
+  @scopes.quiet_by_site = @sites.map(site => site.function is some(name) and named.has(name))
+}
+
 // Returns an instruction's source on one line, without comments.
 pub fn Program.excerpt(self, site: Address) -> Str { @listing.excerpt(@sites[site].span) }

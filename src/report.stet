@@ -100,6 +100,10 @@ fn Writer.summary(edit self) {
   share =
     "{@outcome.ledger.bad_count.with_commas()} of {@outcome.ledger.output_count.with_commas()}"
   @line(0, "The simulation {ended} after {steps}. Bad outputs: {share}.")
+  left_out = @outcome.machine.tracker.left_out_count
+  if left_out > 0 {
+    @line(0, "Swallows left out by --quiet: {left_out.with_commas()}.")
+  }
 }
 
 fn Writer.fault(edit self, fault: Fault) {

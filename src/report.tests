@@ -5,14 +5,20 @@ import ./invented
 import ./model
 import ./model_report
 
-fn watching(source: Str, names: [Text]) -> Program {
+fn prepared(source: Str, watched: [Text], quiet: [Text]) -> Program {
   var program = compiler.compile(source)
-  for name in names { program.watch(name) }
+  for name in watched { program.watch(name) }
+  program.quiet(quiet)
   program
 }
 
-fn report_of(lines: [Str], max_groups: Int? = none, watched: [Text] = []) -> Text {
-  program = watching(lines.join("\n"), watched)
+fn report_of(
+  lines: [Str],
+  max_groups: Int? = none,
+  watched: [Text] = [],
+  quiet: [Text] = [],
+) -> Text {
+  program = prepared(lines.join("\n"), watched, quiet)
   outcome = session.run(program, session.Limits { max_groups }, _ => true, () => true)
   captured.report_on(program, outcome, shows_all: max_groups is none).trim_end()
 }
@@ -368,6 +374,49 @@ test "a variable is watched once its let has finished, even where it's hidden or
     == ["  watching a = NaN", "  watching b = 1, a = NaN"]
 }
 
+test "a section that's left empty goes, and an origin is shown where it's now first cited" {
+  source = [
+    `fn limit(x) { return max(0, x) }`,
+    `let big = exp(800)`,
+    `fn gate() { return limit(nan) + 1 / big }`,
+    `output gate() + 2 / big`,
+  ]
+
+  expect report_of(source, quiet: ["gate"]) == """
+    The simulation finished after 17 steps. Bad outputs: 0 of 1.
+    Swallows left out by --quiet: 2.
+
+    == Infinities that decided a branch or vanished ==
+
+    2 / inf gave 0, at step 14
+      at a.sim:4:19: 2 / big
+      the value came from
+        Origin 1: exp(800) gave inf, at step 2
+          at a.sim:2:11: exp(800)
+    """
+}
+
+test "a branch that a NaN decided is reported, even from a quiet function" {
+  branch = each(`if x > 0 {}`, `if isnan(x) {}`, `if inf < x {}`, `for i in 0..x {}`)
+  source = [`fn inner(x) {`, branch, `} fn outer() { inner(nan) } outer()`]
+  report = report_of(source, quiet: [each("inner", "outer")])
+  expect report.contains("== Branches decided by a NaN ==") and report == report_of(source)
+}
+
+test "a quiet function's arguments and its result are swallowed outside it" {
+  call = each(`f(max(nan, 1), 2)`, `f(1 / inf, f(1, 2))`, `f(f(1, 2), 1 / inf)`, `1 / f(inf, 2)`)
+  source = [`fn f(a, b) { return a } output`, call]
+  report = report_of(source, quiet: ["f"])
+  expect report.contains("vanished ==") and report == report_of(source)
+}
+
+test "an array that there's no room for has no watching line" {
+  program = prepared(`let t = 1 array c[1e9]`, ["t"], [])
+  outcome = session.run(program, session.Limits { max_bytes: 1 << 32 }, _ => true, () => true)
+  report = captured.report_on(program, outcome, false)
+  expect report.contains("There's no room for an array") and not report.contains("watching")
+}
+
 // Leaves out what the model doesn't know: steps, columns and excerpts.
 fn without_details(line: Str) -> Text {
   if line.cut_text("a.sim:") is (lead, some(place)) { return "{lead}line {place.cut(':').0}" }
@@ -376,11 +425,16 @@ fn without_details(line: Str) -> Text {
   "{lead}{rest[rest.find_or_end(' ')..]}"
 }
 
-fn check_against_model(seed: u64, max_groups: Int?, must_fail: Bool = false) -> Text {
+fn check_against_model(
+  seed: u64,
+  max_groups: Int?,
+  must_fail: Bool = false,
+  quiet: [Text] = [],
+) -> Text {
   simulation = invented.simulation(seed, must_fail)
   watched = simulation.some_variables(seed)
   (program, expected) =
-    (watching(simulation.source, watched), model.run(simulation.routines, watched))
+    (prepared(simulation.source, watched, quiet), model.run(simulation.routines, watched, quiet))
   var printed = ""
   limits = session.Limits { max_groups, slice_steps: 7 }
   outcome = session.run(
@@ -402,6 +456,26 @@ fn check_against_model(seed: u64, max_groups: Int?, must_fail: Bool = false) -> 
 
 test "the outputs and the report of an invented simulation match the model" (seed: u64) {
   _ = check_against_model(seed, each(none, some(1), some(3)), each(false, true))
+}
+
+test "they match it with quiet functions too" (seed: u64) {
+  _ = check_against_model(
+    seed,
+    each(none, some(3)),
+    each(false, true),
+    invented.some_functions(seed),
+  )
+}
+
+test "quiet functions change no count of steps or outputs, and often leave something out" {
+  var shortened_count = 0
+  for seed in u64(0)..100 {
+    report = check_against_model(seed, 3, quiet: invented.some_functions(seed))
+    expect report.lines()[0] == check_against_model(seed, 3).lines()[0]
+    if report.contains("\nSwallows left out") { shortened_count += 1 }
+  }
+
+  expect shortened_count > 25
 }
 
 test "watching only adds its own lines to a report" (seed: u64) {

@@ -1,4 +1,5 @@
-// Says which variables the report shows with an event, and reads them.
+// Says which variables the report shows with an event, and reads them. It also says whether a quiet
+// function is running.
 import ./code { Cell }
 import ./place { Address }
 import ./word { Word }
@@ -21,7 +22,17 @@ fn Global.is_ready(self, site: Address, callers: [Address]) -> Bool {
   @ready_from <= (callers.first() else site)
 }
 
-pub data Scopes { by_site: List<Scope>, watched: List<Global> = [] }
+pub data Scopes {
+  by_site: List<Scope>,
+  watched: List<Global> = [],
+  quiet_by_site: List<Bool>? = none,  // whether each instruction is in a quiet function, if any is
+}
+
+// Whether the instruction is in a quiet function, or in something that one has called.
+pub inline fn Scopes.is_quiet(self, site: Address, callers: [Address]) -> Bool {
+  quiet = @quiet_by_site else return false
+  quiet[site] or callers.any(caller => quiet[caller])
+}
 
 // Returns the variables of an instruction's `with` line.
 pub fn Scopes.locals(self, site: Address) -> List<Cell> {

@@ -59,6 +59,7 @@ pub type Tracker {
   chains: Chains = Chains.new(),
   logbook: Logbook = Logbook.new(),
   pub readonly swallows: Map<Swallow, Tally> = Map(),
+  pub readonly left_out_count: Int = 0,  // of the swallows that are in no entry
   birth_bytes: u16,
   table_bytes: Size = 0,  // the footprint of the births, the swallows and their readings
 }
@@ -247,6 +248,14 @@ inline fn Tracker.count(
   }
 
   record = blamed.record() else return
+
+  // A branch that a NaN decided is always reported, even from a quiet function.
+  if here.scopes.is_quiet(here.site, here.callers)
+      and not (blamed.is_nan() and effect is :decided(_, _)) {
+    @left_out_count += 1
+    return
+  }
+
   place = @chains.place(here)
   swallow = Swallow { place, effect, is_nan: blamed.is_nan(), source: @births[record].place }
   if edit @swallows.get(swallow) is some(tally) {
