@@ -1,4 +1,4 @@
-// birthplace [--all] [--max-steps N] [--watch NAMES] FILE
+// birthplace [--all] [--max-steps N] [--watch NAMES] [--quiet NAMES] FILE
 //
 // Runs a simulation. Its outputs go to standard output, and the report goes to standard error.
 import cli
@@ -30,9 +30,12 @@ data Options {
   all: Bool,              // list every set of operands and every output that it reached
   max_steps: StepCount?,  // stop and report after N instructions
   watch: List<Text>,      // show these top-level variables with each event, as in t,dt
+  quiet: List<Text>,      // leave out these functions' swallows, except branches decided by a NaN
 }
 
-Options is cli.Cli { file as "FILE", watch as "--watch NAMES" }
+Options is cli.Cli {
+  file as "FILE", watch as "--watch NAMES", quiet as "--quiet NAMES"
+}
 
 fn main() -> u8 {
   options = cli.read<Options>("birthplace") catch e { return cli.report(e) }
@@ -50,11 +53,13 @@ fn main() -> u8 {
   for names in options.watch {
     for name in names.split(',') {
       program.watch(name) catch _ {
-        quoted = "\"{printf.replace_control_chars(name)}\""
-        io.print_error("birthplace: --watch: {quoted} isn't a variable at the top level")
-        return cannot_start
+        return refuse("--watch", name, "a variable at the top level")
       }
     }
+  }
+
+  program.quiet(options.quiet.flat_map(names => names.split(',').map(name => "{name}"))) catch e {
+    return refuse("--quiet", e.name, "a function that the simulation declares")
   }
 
   // A NaN can keep a loop going forever, so a run that's stopped has to be reported too.
@@ -64,6 +69,12 @@ fn main() -> u8 {
   if received is some(:xcpu) { return out_of_cpu_time }
   if received is some(signal) { Signals.exit_with_signal(signal) }
   exit_code
+}
+
+fn refuse(option: Str, name: Str, expected: Str) -> u8 {
+  quoted = "\"{printf.replace_control_chars(name)}\""
+  io.print_error("birthplace: {option}: {quoted} isn't {expected}")
+  cannot_start
 }
 
 fn run_and_report(program: Program, options: Options) -> u8 {

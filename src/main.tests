@@ -202,6 +202,96 @@ test "any other name is a mistake to watch, and nothing runs" with scenarios {
   })
 }
 
+const gate = `fn gate(x) { return 1 / (1 + exp(-1000 * x)) } `
+const limiter = `fn limiter(up, down) { return min(1, max(0, up / down)) } `
+const flux = limiter + `fn flux(a) { return a + limiter(0, 0) } `
+
+test "--quiet counts each swallow that it leaves out, and the run exits with 0" with scenarios {
+  reactor = gate + limiter + `
+    let total = 0 for i in 0..617 { total = total + gate(-1) + limiter(0, 0) + 1 } output total
+    `
+  search = `
+    array c[3]
+    fn least() { let best = inf for i in 0..3 { if c[i] < best { best = c[i] } } return best }
+    for i in 0..3 { c[i] = 5 - i }
+    let total = 0 for tick in 0..4321 { total = total + least() } output total
+    `
+  (source, options, stdout, count) = each<(Text, Text, Text, Text)>(
+    (reactor, "--quiet gate,limiter", "total = 617\n", "1,234"),
+    (reactor, "--quiet limiter --quiet gate,gate", "total = 617\n", "1,234"),
+    (search, "--quiet least", "total = 12963\n", "4,321"),
+    (flux + "output flux(2)", "--all --quiet flux --quiet flux", "flux(2) = 2\n", "1"),
+    (`fn top() { let best = max(-inf, inf) } top()`, "--quiet top", "", "1"),
+  )
+
+  with_simulation(source, () => {
+    run = run_command("{options} a.sim")
+    expect run.exit_code == 0 and run.stdout == stdout
+    expect run.stderr.cut('\n').1 == "Swallows left out by --quiet: {count}.\n"
+  })
+}
+
+test "whatever --quiet doesn't leave out still counts toward the exit code" with scenarios {
+  (source, name, stdout, part) = each<(Text, Text, Text, Text)>(
+    (
+      flux + "output flux(2) output limiter(0, 0)",
+      "flux",
+      "flux(2) = 2\nlimiter(0, 0) = 0\n",
+      "--quiet: 1.\n\n== NaNs that vanished ==",
+    ),
+    (
+      limiter + "let share = limiter(max(sqrt(-1), 1), 2) output share",
+      "limiter",
+      "share = 0.5\n",
+      "0 of 1.\n\n== NaNs that vanished ==",
+    ),
+    (`fn root(x) { return sqrt(x) } output root(-4)`, "root", "root(-4) = NaN\n", "sqrt(-4)"),
+    (`fn alarm(x) { if x > 9 { output x } } alarm(nan)`, "alarm", "", "NaN > 9 was false"),
+    (`fn unused() {} let x = max(nan, 0)`, "unused", "", "max(NaN, 0) gave 0"),
+  )
+
+  with_simulation(source, () => {
+    run = run_command("--quiet {name} a.sim")
+    expect run.exit_code == 1 and run.stdout == stdout and run.stderr.contains(part)
+  })
+}
+
+test "a run that ends early says how many swallows were left out" with scenarios {
+  source = limiter + `
+    array c[1500] fn put(i) { let share = limiter(0, 0) c[i] = share } for i in 0..2000 { put(i) }
+    `
+  (options, part) = each(
+    ("", "--quiet: 1,501.\n\n== Why it failed ==\n\n1500 isn't an index"),
+    ("--max-steps 1407", "--quiet: 100.\n"),  // Seven steps come first, and each pass takes 14.
+  )
+
+  with_simulation(source, () => {
+    run = run_command("--quiet put {options} a.sim")
+    expect run.exit_code == 3 and run.stdout == "" and run.stderr.contains(part)
+  })
+}
+
+test "any other name is a mistake to quiet, and nothing runs" with scenarios {
+  name = each("kelvin", "c", "x", "max", "isnan", "missing", "")
+  with_simulation("let kelvin = 300 array c[1] {gate} output gate(kelvin)", () => {
+    for names in ["{name}", "gate,{name}", "{name},gate,other"] {
+      expect run_command("--quiet={names} a.sim") == CommandResult {
+        exit_code: 2,
+        stderr: "birthplace: --quiet: \"{name}\" isn't a function that the simulation declares\n",
+      }
+    }
+  })
+}
+
+test "a mistake in --watch comes before one in --quiet" with scenarios {
+  with_simulation("output 1", () => {
+    expect run_command("--quiet f --watch t a.sim") == CommandResult {
+      exit_code: 2,
+      stderr: "birthplace: --watch: \"t\" isn't a variable at the top level\n",
+    }
+  })
+}
+
 test "a file from a Windows editor runs" with scenarios {
   with_simulation("\u{FEFF}output 1 +\r\n  2\r\n", () => {
     expect run_command("a.sim").stdout == "1 + 2 = 3\n"
