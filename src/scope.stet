@@ -1,5 +1,6 @@
 // Says which variables the report shows with an event, and reads them. It also says whether a quiet
 // function is running.
+import hint
 import ./code { Cell }
 import ./place { Address }
 import ./word { Word }
@@ -25,12 +26,16 @@ fn Global.is_ready(self, site: Address, callers: [Address]) -> Bool {
 pub data Scopes {
   by_site: List<Scope>,
   watched: List<Global> = [],
-  quiet_by_site: List<Bool>? = none,  // whether each instruction is in a quiet function, if any is
+  quiet_by_site: List<Bool> = [],  // It's empty if no function is quiet.
 }
 
 // Whether the instruction is in a quiet function, or in something that one has called.
 pub inline fn Scopes.is_quiet(self, site: Address, callers: [Address]) -> Bool {
-  quiet = @quiet_by_site else return false
+  not @quiet_by_site.is_empty() and is_any_quiet(@quiet_by_site, site, callers)
+}
+
+fn is_any_quiet(quiet: [Bool], site: Address, callers: [Address]) -> Bool {
+  hint.no_inline()  // Inlined, it slows swallows down even when no function is quiet.
   quiet[site] or callers.any(caller => quiet[caller])
 }
 

@@ -202,7 +202,7 @@ pub fn Tracker.compare(
 }
 
 // Counts a swallow if an operand is bad. It blames a NaN before an infinity.
-fn Tracker.note(edit self, effect: Effect, left: Word, right: Word, here: Here) {
+inline fn Tracker.note(edit self, effect: Effect, left: Word, right: Word, here: Here) {
   claim if left.is_nan() or right.is_nan() { @has_nan_swallow(here.site, here.callers, effect) }
   claim @keeps_swallows_of(old self) and @chains.keeps_all_of(old @chains)
   claim @births == old @births and @free == old @free
