@@ -54,6 +54,16 @@ def test_large_program():
     assert report.count("called from") == report.count("with x = 0\n") == 20_001, report[:1000]
 
 
+def test_most_quiet_functions():
+    calls = "".join(f"fn f{i + 1}(x) {{ return f{i}(x) + 1 / x }}\n" for i in range(20_000))
+    code, _, report = run(
+        f"fn f0(x) {{ return 0{' + 1 / x' * 100_000} }}\n{calls}output f20000(inf)",
+        "--quiet", ",".join(f"f{i}" for i in range(10_000)),
+        "--quiet", ",".join(f"f{i}" for i in range(10_000, 20_000)))
+    assert code == 0 and "\nSwallows left out by --quiet: 119,999.\n" in report, report[:1000]
+    assert report.count("1 / inf gave 0") == 1 and " in f20000: 1 / x\n" in report, report[:1000]
+
+
 def cpu_seconds():
     return os.times().children_user + os.times().children_system
 
@@ -114,6 +124,7 @@ test_chaos_matches_python()
 test_first_birth_outlives_millions()
 test_million_origins()
 test_large_program()
+test_most_quiet_functions()
 test_report_on_a_long_expression()
 test_report_on_long_lines_and_excerpts()
 test_arrays_that_no_machine_has_room_for()

@@ -18,10 +18,10 @@ if not os.path.exists("/proc/self/status"):
 
 # A finished child's ru_maxrss includes Python's own memory. So the simulation ends in an endless
 # loop, and its peak is read while it's still there.
-def peak(source):
+def peak(source, options=()):
     with open("memory.sim", "w") as file:
         file.write(source + "\nlet done = 1 output done while done > 0 {}")
-    with subprocess.Popen([os.environ["PROGRAM"], "memory.sim"], stdout=subprocess.PIPE, stderr=subprocess.DEVNULL) as run:
+    with subprocess.Popen([os.environ["PROGRAM"], *options, "memory.sim"], stdout=subprocess.PIPE, stderr=subprocess.DEVNULL) as run:
         try:
             assert b"done = 1\n" in run.stdout, source
             with open(f"/proc/{run.pid}/status") as status:
@@ -34,8 +34,8 @@ idle = peak("")
 assert idle < 32 * MB, idle
 
 
-def expect_small(source, data=0):
-    extra = peak(source) - idle
+def expect_small(source, data=0, options=()):
+    extra = peak(source, options) - idle
     assert extra < data + SLACK, f"{extra / MB:.1f} MB more than an idle run: {source}"
 
 
@@ -56,6 +56,10 @@ expect_small("array c[10000] for i in 0..5000000 { c[i % 10000] = sqrt(-1 - i) }
 
 # Each of 2 million births has its own list of callers.
 expect_small("let x = 0 " + doubling_calls(21, "x = sqrt(-1)"))
+
+# So does each of 2 million swallows that are left out, with or without births to bring on a sweep.
+for value in ("bad", "sqrt(-1)"):
+    expect_small("let bad = nan let x = 0 " + doubling_calls(21, f"x = max({value}, 0)"), options=("--quiet", "f21"))
 
 # An ordinary value takes just its 8 bytes, and so does a copy of a bad one.
 for value in ("i", "bad"):
