@@ -2,6 +2,7 @@
 import ./code { Code }
 import ./place { Address }
 import ./plain { State, Value }
+import ./scope { Scopes }
 import ./tracker { Tracker }
 import ./word { Word }
 
@@ -45,8 +46,9 @@ pub proof fn memory_keeps_its_meaning(
   }
 }
 
-// Whether the tracker has an entry for the state's next instruction, if that swallows a NaN.
-pub spec fn is_recorded(tracker: Tracker, code: Code, state: State) -> Bool {
+// Whether the tracker has an entry for the state's next instruction, if that swallows a NaN. One
+// that vanishes while a quiet function is running needs none, but a branch always does.
+pub spec fn is_recorded(tracker: Tracker, code: Code, scopes: Scopes, state: State) -> Bool {
   if not state.meets_nan(code) { return true }
   site = Address.of(state.next) else return false
   match state.instruction(code) {
@@ -57,11 +59,15 @@ pub spec fn is_recorded(tracker: Tracker, code: Code, state: State) -> Bool {
     :calculate(operation, _, left, right) => operation.apply(
       state.cell(left).number,
       state.cell(right).number,
-    ).is_nan() or tracker.has_nan_swallow(site, state.callers, :vanished(operation))
+    ).is_nan()
+      or scopes.runs_quietly(site, state.callers)
+      or tracker.has_nan_swallow(site, state.callers, :vanished(operation))
     else => true
   }
 }
 
-pub spec fn has_recorded_all(tracker: Tracker, code: Code, steps: Int) -> Bool {
-  every step in 0..steps { is_recorded(tracker, code, plain.state_after(code, step)) }
+pub spec fn has_recorded_all(tracker: Tracker, code: Code, scopes: Scopes, steps: Int) -> Bool {
+  every step in 0..steps {
+    is_recorded(tracker, code, scopes, plain.state_after(code, step))
+  }
 }

@@ -47,8 +47,9 @@ pub type Machine {
   // After any number of steps, each value has the number and the origin that it has in the plain
   // machine.
   claim agrees(state_after(@code, @steps), @tracker, @cells, @arrays, @callers, @next)
-  // Each branch that a NaN has decided is recorded, and so is each NaN that has vanished.
-  claim has_recorded_all(@tracker, @code, @steps)
+  // Each branch that a NaN has decided is recorded, and so is each NaN that has vanished while no
+  // quiet function was running.
+  claim has_recorded_all(@tracker, @code, @scopes, @steps)
   // The values kept with each birth and swallow are those that the plain machine had at its step.
   claim @tracker.is_true_to(History { code: @code, scopes: @scopes })
   claim every method {

@@ -87,7 +87,7 @@ fn run_and_report(program: Program, options: Options) -> u8 {
       and identical(reported, outcome)
   }
 
-  // It exits with 0 only if the run finished, and no NaN decided a branch or vanished in it.
+  // It exits with 0 only if the run finished, with no entry for a NaN that was swallowed.
   claim if result == 0 {
     any session.run(_, _, _, _) returned outcome {
       outcome.ending is :finished

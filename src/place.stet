@@ -13,6 +13,8 @@ pub spec fn Here.held(self) -> [Reading] {
   scope.readings_of(@scopes.shown(@site, @callers), @cells)
 }
 
+pub spec fn Here.runs_quietly(self) -> Bool { @scopes.runs_quietly(@site, @callers) }
+
 pub fn Here.readings(self) -> List<Reading> {
   claim result == @held()
 

@@ -30,7 +30,13 @@ pub data Scopes {
 }
 
 // Whether the instruction is in a quiet function, or in something that one has called.
+pub spec fn Scopes.runs_quietly(self, site: Int, callers: [Address]) -> Bool {
+  @quiet_by_site.get(site) == true or any caller in callers { @quiet_by_site.get(caller) == true }
+}
+
 pub inline fn Scopes.is_quiet(self, site: Address, callers: [Address]) -> Bool {
+  claim result == @runs_quietly(site, callers)
+
   not @quiet_by_site.is_empty() and is_any_quiet(@quiet_by_site, site, callers)
 }
 

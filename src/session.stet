@@ -40,8 +40,11 @@ pub fn run(
   print: fn(Str) -> Bool,
   may_go_on: fn() -> Bool,
 ) -> Outcome {
-  // However the run ends, each NaN that the program has swallowed by then is recorded.
-  claim agreement.has_recorded_all(result.machine.tracker, program.code, result.machine.steps)
+  // However the run ends, each NaN that the program has swallowed by then is recorded, unless it
+  // vanished while a quiet function was running.
+  claim agreement.has_recorded_all(
+    result.machine.tracker, program.code, program.scopes, result.machine.steps,
+  )
 
   // Each value that's kept for the report is the one that its variable held at that event's step.
   spec history = plain.History { code: program.code, scopes: program.scopes }

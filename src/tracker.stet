@@ -123,7 +123,9 @@ pub fn Tracker.calculate(
   claim if is_same_kind(left, right) and is_choice {
     is_left = (operation is :max) == (left.value() > 0.0)
     (chosen, other) = if is_left { (left, right) } else { (right, left) }
-    result == chosen and @has_swallow_of(other, here.site, here.callers, :vanished(operation))
+    result == chosen
+      and (here.runs_quietly()
+        or @has_swallow_of(other, here.site, here.callers, :vanished(operation)))
   }
 
   // Any other bad result is blamed on this operation.
@@ -147,7 +149,7 @@ pub fn Tracker.calculate(
   claim @births.size <= old @births.size + if (old @free).is_empty() { 1 } else { 0 }
 
   // A NaN can't disappear unnoticed, as it otherwise would in min(NaN, 1) or pow(NaN, 0).
-  claim if (left.is_nan() or right.is_nan()) and not result.is_nan() {
+  claim if (left.is_nan() or right.is_nan()) and not result.is_nan() and not here.runs_quietly() {
     @has_nan_swallow(here.site, here.callers, :vanished(operation))
   }
 
@@ -188,7 +190,7 @@ pub fn Tracker.compare(
 ) -> Bool {
   claim result == comparison.holds(left.value(), right.value())
 
-  // A branch that a NaN decides is always recorded.
+  // A branch that a NaN decides is always recorded, even in a quiet function.
   claim if left.value().is_nan() or right.value().is_nan() {
     @has_nan_swallow(here.site, here.callers, :decided(comparison, result))
   }
@@ -203,7 +205,10 @@ pub fn Tracker.compare(
 
 // Counts a swallow if an operand is bad. It blames a NaN before an infinity.
 inline fn Tracker.note(edit self, effect: Effect, left: Word, right: Word, here: Here) {
-  claim if left.is_nan() or right.is_nan() { @has_nan_swallow(here.site, here.callers, effect) }
+  claim if (left.is_nan() or right.is_nan()) and not is_left_out(effect, true, here) {
+    @has_nan_swallow(here.site, here.callers, effect)
+  }
+
   claim @keeps_swallows_of(old self) and @chains.keeps_all_of(old @chains)
   claim @births == old @births and @free == old @free
   claim if @tracks(left) and @tracks(right) { @stays_true(old self, here) }
@@ -235,7 +240,10 @@ inline fn Tracker.count(
   right: Word,
   here: Here,
 ) {
-  claim if not blamed.is_ordinary() { @has_swallow_of(blamed, here.site, here.callers, effect) }
+  claim if not blamed.is_ordinary() and not is_left_out(effect, blamed.is_nan(), here) {
+    @has_swallow_of(blamed, here.site, here.callers, effect)
+  }
+
   claim @keeps_swallows_of(old self) and @chains.keeps_all_of(old @chains)
   claim @births == old @births and @free == old @free
   claim if @tracks(blamed) { @stays_true(old self, here) }

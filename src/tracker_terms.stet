@@ -28,6 +28,10 @@ spec fn Tracker.has_swallow_of(
   }
 }
 
+spec fn is_left_out(effect: Effect, is_nan: Bool, here: Here) -> Bool {
+  here.runs_quietly() and (effect is :vanished(_) or not is_nan)
+}
+
 // Whether each swallow is still there, and so are the callers of whatever was pinned.
 pub spec fn Tracker.keeps_swallows_of(self, before: Tracker) -> Bool {
   @chains.keeps_pins_of(before.chains)
