@@ -1,7 +1,7 @@
 // What it means for the real machine to agree with the plain one. It's only for proofs.
 import ./code { Code }
 import ./place { Address }
-import ./plain { State, Value }
+import ./plain { History, State, Value }
 import ./scope { Scopes }
 import ./tracker { Tracker }
 import ./word { Word }
@@ -70,4 +70,15 @@ pub spec fn has_recorded_all(tracker: Tracker, code: Code, scopes: Scopes, steps
   every step in 0..steps {
     is_recorded(tracker, code, scopes, plain.state_after(code, step))
   }
+}
+
+pub proof fn records_stay(before: Tracker, after: Tracker, code: Code, scopes: Scopes, steps: Int) {
+  require after.keeps_swallows_of(before) and has_recorded_all(before, code, scopes, steps)
+  claim has_recorded_all(after, code, scopes, steps)
+}
+
+// Whether each swallow so far is counted once, and just the quiet ones as left out.
+pub spec fn has_counted_all(tracker: Tracker, history: History, steps: Int) -> Bool {
+  tracker.swallow_count() == history.swallow_count(steps)
+    and tracker.left_out_count == history.left_out_count(steps)
 }

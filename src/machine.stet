@@ -1,5 +1,5 @@
 // Runs a program's instructions.
-import ./agreement { agrees, has_recorded_all, is_recorded }
+import ./agreement { agrees, has_counted_all, has_recorded_all, is_recorded }
 import ./code { Array, Cell, Code, Instruction }
 import ./footprint
 import ./place { Address, Here }
@@ -50,6 +50,8 @@ pub type Machine {
   // Each branch that a NaN has decided is recorded, and so is each NaN that has vanished while no
   // quiet function was running.
   claim has_recorded_all(@tracker, @code, @scopes, @steps)
+  // Each swallow is counted once, in an entry or as left out, and only a quiet one is left out.
+  claim has_counted_all(@tracker, History { code: @code, scopes: @scopes }, @steps)
   // The values kept with each birth and swallow are those that the plain machine had at its step.
   claim @tracker.is_true_to(History { code: @code, scopes: @scopes })
   claim every method {
@@ -172,6 +174,7 @@ fn Machine.sprint(edit self, last_step: Int) {
     sprint.run(@instructions, edit @cells, edit @arrays, edit @callers, start, proof_only(setting))
   @next = reached.next
   @steps = last_step - reached.steps_left
+  proof plain.counts_stand_still(History { code: @code, scopes: @scopes }, old @steps, @steps)
 }
 
 // Frees the records of bad values that are gone. It's safe between any two steps.
@@ -196,12 +199,16 @@ fn Machine.step(edit self) -> Pause? {
       @cells[to] = @tracker.calculate(operation, @cells[left], @cells[right], here)
       proof agreement.memory_keeps_its_meaning(old @tracker, @tracker, old @cells, @arrays)
       prove agrees(state_after(@code, @steps), @tracker, @cells, @arrays, @callers, @next)
+      proof agreement.records_stay(old @tracker, @tracker, @code, @scopes, old @steps)
+      prove is_recorded(@tracker, @code, @scopes, state_after(@code, old @steps))
     }
     :branch(comparison, when, left, right, target) => {
       here = Here { site, callers: @callers, step: @steps, cells: @cells, scopes: @scopes }
       if @tracker.compare(comparison, @cells[left], @cells[right], here) == when { @next = target }
       proof agreement.memory_keeps_its_meaning(old @tracker, @tracker, @cells, @arrays)
       prove agrees(state_after(@code, @steps), @tracker, @cells, @arrays, @callers, @next)
+      proof agreement.records_stay(old @tracker, @tracker, @code, @scopes, old @steps)
+      prove is_recorded(@tracker, @code, @scopes, state_after(@code, old @steps))
     }
     :jump(target) => @next = target
     :call(target) => {

@@ -41,7 +41,8 @@ pub spec fn state_after(code: Code, steps: Int) -> State {
   }
 }
 
-// A run, and the variables that are shown with its events. The run doesn't depend on those.
+// A run, the variables that are shown with its events, and its quiet functions. The run doesn't
+// depend on those.
 pub spec data History { code: Code, scopes: Scopes }
 
 // Returns what the variables that are shown for a step held just before it. The first step is 1.
@@ -50,6 +51,39 @@ pub spec fn History.readings_at(self, step: Int) -> [Reading] {
 
   state = state_after(@code, step - 1)
   @scopes.shown(state.next, state.callers).map(cell => state.cell(cell).number.bits())
+}
+
+// Returns how many of that many steps swallow a bad value.
+pub spec fn History.swallow_count(self, steps: Int) -> Int {
+  decreases steps
+
+  if steps <= 0 { return 0 }
+  @swallow_count(steps - 1) + if state_after(@code, steps - 1).swallows(@code) { 1 } else { 0 }
+}
+
+// Returns how many of those happen while a quiet function is running, apart from NaNs' branches.
+pub spec fn History.left_out_count(self, steps: Int) -> Int {
+  decreases steps
+
+  if steps <= 0 { return 0 }
+  state = state_after(@code, steps - 1)
+  is_left_out = state.swallows(@code)
+    and @scopes.runs_quietly(state.next, state.callers)
+    and not (state.instruction(@code) is :branch(_, _, _, _, _) and state.meets_nan(@code))
+  @left_out_count(steps - 1) + if is_left_out { 1 } else { 0 }
+}
+
+pub proof fn counts_stand_still(history: History, first_step: Int, end: Int) {
+  decreases end - first_step
+  require 0 <= first_step <= end
+  require every step in first_step..end {
+    not state_after(history.code, step).swallows(history.code)
+  }
+
+  claim history.swallow_count(end) == history.swallow_count(first_step)
+  claim history.left_out_count(end) == history.left_out_count(first_step)
+
+  if end > first_step { counts_stand_still(history, first_step, end - 1) }
 }
 
 // An instruction that can't be carried out changes nothing.
@@ -135,6 +169,24 @@ spec fn Value.story_if_like(self, bad: F64) -> Story? {
 pub spec fn State.meets_nan(self, code: Code) -> Bool {
   @instruction(code) is :branch(_, _, left, right, _) | :calculate(_, _, left, right)
     and (@cell(left).number.is_nan() or @cell(right).number.is_nan())
+}
+
+// Whether a bad value decides the next instruction's branch, or vanishes in its operation.
+pub spec fn State.swallows(self, code: Code) -> Bool {
+  match @instruction(code) {
+    :branch(_, _, left, right, _) =>
+      not (@cell(left).number.is_finite() and @cell(right).number.is_finite())
+    :calculate(operation, _, left, right) =>
+      vanishes(operation, @cell(left).number, @cell(right).number)
+    else => false
+  }
+}
+
+pub spec fn vanishes(operation: Operation, left: F64, right: F64) -> Bool {
+  number = operation.apply(left, right)
+  if left.is_nan() or right.is_nan() { return not number.is_nan() }
+  if left.is_finite() and right.is_finite() { return false }
+  number.is_finite() or (operation is :min | :max and left == -right)
 }
 
 // Whether the next instruction has something to tell: an output, a fault or the end.

@@ -51,6 +51,9 @@ pub fn run(
   claim identical(result.machine.history(), history)
   claim result.machine.tracker.is_true_to(history) and result.ledger.is_true_to(history)
 
+  // Each swallow is counted once, in an entry or as left out, and only a quiet one is left out.
+  claim agreement.has_counted_all(result.machine.tracker, history, result.machine.steps)
+
   // It ends for the reason that it gives.
   claim match result.ending {
     :finished =>

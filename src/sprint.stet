@@ -34,7 +34,8 @@ pub fn run(
     start.next,
   )
 
-  // It takes the plain machine's steps, and none that meets a NaN or has something to tell.
+  // It takes the plain machine's steps, and none that meets a NaN, swallows a bad value or has
+  // something to tell.
   claim min(start.steps_left, 0) <= result.steps_left <= start.steps_left
   claim agrees(
     state_after(code, setting.last_step - result.steps_left),
@@ -44,7 +45,9 @@ pub fn run(
     callers,
     result.next,
   )
-  claim every step in first_step..setting.last_step - result.steps_left { is_quiet(code, step) }
+  claim every step in first_step..setting.last_step - result.steps_left {
+    is_uneventful(code, step)
+  }
 
   // It makes no bad value and alters none. Each one is an exact copy of one that was there.
   claim every word in cells { is_copy(word, old cells, old arrays) }
@@ -63,7 +66,7 @@ pub fn run(
       callers,
       next,
     )
-    invariant every step in first_step..setting.last_step - steps_left { is_quiet(code, step) }
+    invariant every step in first_step..setting.last_step - steps_left { is_uneventful(code, step) }
     invariant every word in cells { is_copy(word, old cells, old arrays) }
     invariant every array in arrays {
       every word in array { is_copy(word, old cells, old arrays) }
@@ -107,8 +110,10 @@ pub fn run(
   Progress { next: Address(next), steps_left }
 }
 
-pub spec fn is_quiet(code: Code, step: Int) -> Bool {
-  not state_after(code, step).meets_nan(code) and not state_after(code, step).pauses(code)
+pub spec fn is_uneventful(code: Code, step: Int) -> Bool {
+  not state_after(code, step).meets_nan(code)
+    and not state_after(code, step).swallows(code)
+    and not state_after(code, step).pauses(code)
 }
 
 spec fn is_copy(word: Word, cells: [Word], arrays: [List<Word>]) -> Bool {

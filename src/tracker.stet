@@ -153,6 +153,11 @@ pub fn Tracker.calculate(
     @has_nan_swallow(here.site, here.callers, :vanished(operation))
   }
 
+  claim @counts_once(
+    old self,
+    plain.vanishes(operation, left.value(), right.value()),
+    here.runs_quietly(),
+  )
   claim @keeps_swallows_of(old self)
   claim @stays_true(old self, here)
 
@@ -195,6 +200,11 @@ pub fn Tracker.compare(
     @has_nan_swallow(here.site, here.callers, :decided(comparison, result))
   }
 
+  claim @counts_once(
+    old self,
+    not (left.is_ordinary() and right.is_ordinary()),
+    here.runs_quietly() and not left.is_nan() and not right.is_nan(),
+  )
   claim @keeps_swallows_of(old self) and @keeps_records_of(old self)
   claim if (old self).tracks(left) and (old self).tracks(right) { @stays_true(old self, here) }
 
@@ -212,6 +222,11 @@ inline fn Tracker.note(edit self, effect: Effect, left: Word, right: Word, here:
   claim @keeps_swallows_of(old self) and @chains.keeps_all_of(old @chains)
   claim @births == old @births and @free == old @free
   claim if @tracks(left) and @tracks(right) { @stays_true(old self, here) }
+  claim @counts_once(
+    old self,
+    not (left.is_ordinary() and right.is_ordinary()),
+    is_left_out(effect, left.is_nan() or right.is_nan(), here),
+  )
 
   // A new entry about a NaN cites an operand that's a NaN, and the earlier of two.
   claim every swallow, tally in @swallows {
@@ -247,6 +262,7 @@ inline fn Tracker.count(
   claim @keeps_swallows_of(old self) and @chains.keeps_all_of(old @chains)
   claim @births == old @births and @free == old @free
   claim if @tracks(blamed) { @stays_true(old self, here) }
+  claim @counts_once(old self, not blamed.is_ordinary(), is_left_out(effect, blamed.is_nan(), here))
 
   // A new entry cites that operand.
   claim every swallow, tally in @swallows {

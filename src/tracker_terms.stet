@@ -32,6 +32,17 @@ spec fn is_left_out(effect: Effect, is_nan: Bool, here: Here) -> Bool {
   here.runs_quietly() and (effect is :vanished(_) or not is_nan)
 }
 
+// Returns how many swallows it has counted, in its entries or as left out.
+pub spec fn Tracker.swallow_count(self) -> Int {
+  @swallows.values().sum(tally => tally.count) + @left_out_count
+}
+
+// Whether it has counted just one more, and in the right way, if there was a swallow.
+spec fn Tracker.counts_once(self, before: Tracker, is_swallow: Bool, leaves_out: Bool) -> Bool {
+  @swallow_count() == before.swallow_count() + Int(is_swallow)
+    and @left_out_count == before.left_out_count + Int(is_swallow and leaves_out)
+}
+
 // Whether each swallow is still there, and so are the callers of whatever was pinned.
 pub spec fn Tracker.keeps_swallows_of(self, before: Tracker) -> Bool {
   @chains.keeps_pins_of(before.chains)
