@@ -60,10 +60,15 @@ That covers array elements, and the variables declared at the top level outside 
 else is listed: no parameter, loop counter, variable of a block or function, or half-done expression.
 
 - `--all` shows every set of operands, and every output or place. Otherwise each operation shows its
-  three earliest sets for each list of callers, and counts the rest. Branches are never left out. A
-  set that reached "at least" its outputs may have more among the rest.
+  three earliest sets for each list of callers, and counts the rest. That never shortens the
+  sections on swallows. A set that reached "at least" its outputs may have more among the rest.
 - `--watch t,dt` adds a line such as `watching t = 2, dt = 0.5` to each event. It takes variables
   that are declared at the top level outside any block, and shows each once its `let` has finished.
+- `--quiet gate,limiter` leaves out the swallows that happen while one of those functions is running,
+  in its own body or in what it calls, but not in its call's arguments. They don't count toward the
+  exit code, and `--all` doesn't bring them back. The report's second line says how many there were,
+  as in `Swallows left out by --quiet: 2,276.` **A branch that a NaN decided is still reported,** as
+  are bad outputs, a bad index or size, and the bad values still in memory.
 - `--max-steps N` stops after N of the machine's instructions. You also get the report after Ctrl-C,
   a closed pipe, or any signal that asks it to stop, such as SIGTERM or a scheduler's SIGUSR2. The
   command then ends by that signal. The run also stops and is reported at SIGXCPU, or if the outputs
@@ -74,8 +79,8 @@ else is listed: no parameter, loop counter, variable of a block or function, or 
 
 | Exit code | Meaning |
 |-|-|
-| 0 | No output was bad, and no NaN was swallowed |
-| 1 | An output was bad, or a NaN decided a branch or vanished |
+| 0 | No output was bad, and no NaN was swallowed, apart from any that `--quiet` left out |
+| 1 | An output was bad, a NaN decided a branch, or one vanished and wasn't left out |
 | 2 | The command line or the simulation's text has a mistake, or the file can't be read |
 | 3 | The run ended early, at a bad index, a bad array size, the step limit or the end of memory, or the outputs or the report couldn't be written |
 | 152 | The run reached a limit on CPU time, and got SIGXCPU |
@@ -129,16 +134,22 @@ real machine agrees with that one. The numbers here are those of the rules in NO
 - **Of two NaNs or two infinities, the earlier origin wins (4),** except that an infinity which `min`
   or `max` chooses over its opposite keeps its own.
 - **A NaN that was made from infinities leads to their births (5),** even once they're gone.
-- **Each branch that a NaN decided is recorded, with its answer and its callers (6),** and so is each
-  NaN that vanished. Every recorded entry is in the report, and however the run returns, that report
-  is sent to standard error. The run's exit code is 3 if a write of it fails, and is 0 only if the run
-  finished with no such entry. Putting a signal's code in its place is only tested.
+- **Each branch that a NaN decided is recorded, with its answer and its callers (6),** even in a
+  quiet function. So is each NaN that vanished while no quiet function was running. Every recorded
+  entry is in the report, and however the run returns, that report is sent to standard error. The
+  run's exit code is 3 if a write of it fails, and is 0 only if the run finished with no such entry.
+  Putting a signal's code in its place is only tested.
 - **A sweep frees just the records that memory doesn't lead to (7),** and the table of records grows
   only when none is free. A freed record is left with no variables' values.
 - **The values kept with an event are those that its variables held just before its step (9).** That
   covers each birth in memory, each swallow, each group of outputs, the origins and infinite operands
   that those cite, and a bad index or size. Choosing the variables and printing them is only tested.
 - **Watching changes no number and no origin (10),** since all of this holds whatever is watched.
+- **`--quiet` changes no number, step or origin (11),** since that all holds whatever is quiet.
+- **Each swallow is counted once (12), and only a quiet one is left out (13).** After every step, the
+  entries' counts and the number left out add up to the swallows so far. That number is just those in
+  a quiet function or in what it called, apart from branches that a NaN decided. Finding a named
+  function's instructions, and printing the number, are only tested.
 
 The proofs start at the compiled instructions, and say nothing of a run that panics, runs out of
 memory or is killed. They take each operation's result from src/operation.stet, and an entry's
@@ -147,11 +158,12 @@ wording from `Locator.entry`, so a mistake in those would get past them.
 ## What's only tested
 - That the compiler turns a simulation into the right instructions. Invented simulations, with every
   kind of statement, condition and operation, are compared with an independent model.
-- The printed outputs, the grouping and the report's wording. For swallows, also their counts, those
-  of infinities, and that an entry keeps and shows its origin. (A NaN's entry is proved to start with
-  the right one, and `min` and `max` to record the infinity that they pass over.) The model checks all
-  of that, apart from steps, which only have examples, and columns and excerpts, which are compared
-  with generated sources.
+- The printed outputs, the grouping and the report's wording. For swallows, also which entry each is
+  counted in, the entries of infinities, and that an entry keeps and shows its origin. (A NaN's entry
+  is proved to start with the right one, and `min` and `max` to record the infinity that they pass
+  over, unless it's left out.) The model checks all of that, with and without quiet functions, apart
+  from steps, which only have examples, and columns and excerpts, which are compared with generated
+  sources.
 - That the `with` and `watching` lines name the right variables, and put the kept values beside them
   (9), and that watching changes no group or count (10). The model checks those too. A parameter or
   counter that's hidden only has examples.
@@ -163,7 +175,8 @@ wording from `Locator.entry`, so a mistake in those would get past them.
 - That each operation is the right one. test/arithmetic.py compares them with C's.
 - That sweeps come often enough, and drop unused lists of callers. test/memory.py checks that runs
   with up to 20 million births take under 12 MB more than an idle one, as do runs whose births
-  have 2,000 values each, and that an element takes 8 bytes.
+  have 2,000 values each or that leave out 2 million different swallows, and that an element takes
+  8 bytes.
 - That a signal, a closed or unread pipe, a full disk or the memory limit stops the run, that nothing
   else interrupts it, and that the report gets out.
 - Mistakes in a simulation, the other exit codes, long and large runs, and the report's speed.
