@@ -1,6 +1,5 @@
 // Says which variables the report shows with an event, and reads them. It also says whether a quiet
 // function is running.
-import hint
 import ./code { Cell }
 import ./place { Address }
 import ./word { Word }
@@ -37,12 +36,8 @@ pub spec fn Scopes.runs_quietly(self, site: Int, callers: [Address]) -> Bool {
 pub inline fn Scopes.is_quiet(self, site: Address, callers: [Address]) -> Bool {
   claim result == @runs_quietly(site, callers)
 
-  not @quiet_by_site.is_empty() and is_any_quiet(@quiet_by_site, site, callers)
-}
-
-fn is_any_quiet(quiet: [Bool], site: Address, callers: [Address]) -> Bool {
-  hint.no_inline()  // Inlined, it slows swallows down even when no function is quiet.
-  quiet[site] or callers.any(caller => quiet[caller])
+  not @quiet_by_site.is_empty()
+    and (@quiet_by_site[site] or callers.any(caller => @quiet_by_site[caller]))
 }
 
 // Returns the variables of an instruction's `with` line.

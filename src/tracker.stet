@@ -247,14 +247,7 @@ inline fn Tracker.note(edit self, effect: Effect, left: Word, right: Word, here:
 }
 
 // Counts a swallow of `blamed`, which is one of the operands, if that's bad.
-inline fn Tracker.count(
-  edit self,
-  effect: Effect,
-  blamed: Word,
-  left: Word,
-  right: Word,
-  here: Here,
-) {
+fn Tracker.count(edit self, effect: Effect, blamed: Word, left: Word, right: Word, here: Here) {
   claim if not blamed.is_ordinary() and not is_left_out(effect, blamed.is_nan(), here) {
     @has_swallow_of(blamed, here.site, here.callers, effect)
   }
