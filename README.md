@@ -122,48 +122,56 @@ for against the memory limit. A birth that's kept counts for 144 bytes, or 352 w
 value that's kept for a `with` or `watching` line counts for 24 more.
 
 ## What's proved
-src/plain.stet describes a machine with no spare bits, records, sweeps or fast path, in which each
-bad value has its whole story beside it. For any list of instructions and any number of steps, the
-real machine agrees with that one. The numbers here are those of the rules in NOTES.md.
+The proofs compare the real machine with a plain one (src/plain.stet), which uses ordinary floats and
+keeps each bad value's whole story beside it. They hold for any instructions, and for a run of any
+length. The numbers in parentheses are those of the rules in NOTES.md. A *swallow* is a step at which
+a bad value decides a branch or vanishes, and an *entry* is the report's paragraph on swallows that
+are alike.
 - **Tracking changes no number (1).** Every variable, element and output has the plain machine's
-  value, bit for bit. The machine hands over each output with its index. Unless it's stopped first,
-  it finishes where that one does, or faults there on the same value.
+  value, bit for bit, and each output has the right index. Unless it's stopped first, the run ends
+  where the plain one does, or fails there on the same bad index or size.
 - **A bad value is blamed on the operation that created it (2),** with that operation's operands,
-  callers and step. A new birth takes a record that nothing in memory leads to.
-- **A copy keeps its origin (3),** and no other operation or sweep disturbs it.
+  callers and step.
+- **A copy keeps its origin (3),** whatever else the run does.
 - **Of two NaNs or two infinities, the earlier origin wins (4),** except that an infinity which `min`
   or `max` chooses over its opposite keeps its own.
-- **A NaN that was made from infinities leads to their births (5),** even once they're gone.
-- **Each branch that a NaN decided is recorded, with its answer and its callers (6),** even in a
-  quiet function. So is each NaN that vanished while no quiet function was running. Every recorded
-  entry is in the report, and however the run returns, that report is sent to standard error. The
-  run's exit code is 3 if a write of it fails, and is 0 only if the run finished with no such entry.
-  Putting a signal's code in its place is only tested.
-- **A sweep frees just the records that memory doesn't lead to (7),** and the table of records grows
-  only when none is free. A freed record is left with no variables' values.
-- **The values kept with an event are those that its variables held just before its step (9).** That
-  covers each birth in memory, each swallow, each group of outputs, the origins and infinite operands
-  that those cite, and a bad index or size. Choosing the variables and printing them is only tested.
-- **Watching changes no number and no origin (10),** since all of this holds whatever is watched.
-- **`--quiet` changes no number, step or origin (11),** since that all holds whatever is quiet.
-- **Each swallow is counted once (12), and only a quiet one is left out (13).** After every step, the
-  entries' counts and the number left out add up to the swallows so far. That number is just those in
-  a quiet function or in what it called, apart from branches that a NaN decided. Finding a named
-  function's instructions, and printing the number, are only tested.
+- **A NaN that was made from infinities leads to where they began (5),** even once they're gone.
+- **Each branch that a NaN decided has an entry, with its answer and its callers (6),** even in a
+  quiet function. So does each NaN that vanished while no quiet function was running.
+- **Every entry is written to standard error (6),** even if the run ends early. If that write fails,
+  the exit code is 3. The exit code is 0 only if the run finished with no entry for a NaN.
+- **Records are reused (7).** Each cleanup, or *sweep*, frees just the records that no value in memory
+  needs, along with the variables' values that were kept for them. A new record is added only when
+  none is free.
+- **The values kept for `with` and `watching` lines are right (9).** Each is what its variable held
+  just before the event's step.
+- **`--watch` and `--quiet` change no number, step or origin (10, 11),** though they can change when a
+  run reaches the memory limit.
+- **The swallows add up (12).** After every step, the entries' counts and the number left out total
+  the swallows so far.
+- **Only quiet swallows are left out (13).** The number left out is exactly the swallows in a quiet
+  function or in what it called, apart from branches that a NaN decided.
 
-The proofs start at the compiled instructions, and say nothing of a run that panics, runs out of
-memory or is killed. They take each operation's result from src/operation.stet, and an entry's
-wording from `Locator.entry`, so a mistake in those would get past them.
+**These rules are proved of what the machine records, and most of what's printed is only tested.** In
+particular, no proof says that a bad output gets into the report, that the origin printed for a value
+is the one that was recorded, or that a bad output makes the exit code 1.
+
+The proofs start once the simulation is compiled and the options are applied to it. They say nothing
+of a run that panics, is killed or is refused memory by the system, or of the exit code after a signal
+or a closed pipe. They trust src/operation.stet for the result of each operation and comparison, and
+`Locator.entry` for an entry's wording.
 
 ## What's only tested
 - That the compiler turns a simulation into the right instructions. Invented simulations, with every
   kind of statement, condition and operation, are compared with an independent model.
-- The printed outputs, the grouping and the report's wording. For swallows, also which entry each is
-  counted in, the entries of infinities, and that an entry keeps and shows its origin. (A NaN's entry
-  is proved to start with the right one, and `min` and `max` to record the infinity that they pass
-  over, unless it's left out.) The model checks all of that, with and without quiet functions, apart
-  from steps, which only have examples, and columns and excerpts, which are compared with generated
-  sources.
+- That `--watch` and `--quiet` find the variables and functions that they name, and leave the
+  instructions alone.
+- The printed outputs, the report's list of bad outputs, its grouping, its origins and its wording.
+  For swallows, also which entry each is counted in, the entries of infinities, and the printing of
+  the number left out. (It's proved that a NaN's entry starts with the right origin, and that `min`
+  and `max` record the infinity that they pass over, unless it's left out.) The model checks all of
+  that, with and without quiet functions, apart from steps, which only have examples, and columns and
+  excerpts, which are compared with generated sources.
 - That the `with` and `watching` lines name the right variables, and put the kept values beside them
   (9), and that watching changes no group or count (10). The model checks those too. A parameter or
   counter that's hidden only has examples.
