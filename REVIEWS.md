@@ -60,3 +60,66 @@ README.md or NOTES.md allows each of these, and I saw each one.
 5. **A stopped run doesn't show a bad value that only a function holds.** With `--max-steps 100`,
    `fn f() { let x = sqrt(-1) while 1 > 0 {} } f()` reports nothing of the NaN. That matters to anyone
    who keeps their whole simulation in one function.
+
+## 2027-01-08, of 27b2f4b
+**One bug found,** and there are four more gaps for the owner to decide.
+
+### Bug: bad values that are gone can stop a sound run for lack of memory
+Run this as `STET_MEMORY=128M birthplace --quiet gate a.sim`. It's the ticket's smooth switch, on a grid:
+
+    let n = 12000000
+    array c[n]
+    fn gate(x) { return 1 / (1 + exp(-1000 * x)) }
+    for i in 0..n { c[i] = i + gate(-1) }
+    output c[n - 1]
+
+**The right answer** is `c[11999999] = 11999999`, with 12,000,000 swallows left out and exit code 0. The
+array holds only ordinary numbers, and each infinity is gone before the next is made. NOTES.md says that
+the records of bad values that are gone are reused (rule 7), and that a swallow that's left out takes no
+memory. With no limit, the run gives that answer and peaks at 110 MB, within the 120 MB that it may use.
+
+**What it did:** it printed no output, and exited with 3, having used under 15 MB.
+
+    The simulation ran out of memory after 1,982,931 steps. Bad outputs: 0 of 0.
+    Swallows left out by --quiet: 141,637.
+
+- It also stops without `--quiet`. With `gate(1)`, which makes no infinity, even `n = 15000000` finishes.
+- With `--all`, it stops at `n = 9500000`, where the array is only 57% of the limit. Yet with no limit,
+  `n = 10000000` peaks at 95 MB.
+- A larger limit has the same trouble. Under 1G, the grid stops at 100 million cells, or 80 million with
+  `--all`. With no `STET_MEMORY`, so does a 2.5 billion cell array on a machine of 23 GB.
+
+README.md says that a run "allows for the worst, so it may stop well short" of the limit. I don't take
+that to cover this, since the run has just one bad value at a time, and its report is two lines. That's
+how it differs from gap 3 above, which holds a million births at once.
+
+### What else I tried
+- 400 runs of up to 30,000 ticks with known answers, each ending at a bad index, with and without `--all`.
+  The groups, "at least", "Later births", the `with` and `watching` lines, and the bad values still in
+  memory were all right.
+- 60,000 or more operands for each of `%` and ten functions against C's, with subnormals, huge angles and
+  the edge of overflow. None differed in whether it was finite, or by more than 2 in the last place.
+  40,000 long literals, at or near a tie between two floats, were all read exactly.
+- Odd file names, odd and repeated options, closed streams, and `ulimit -d`, `-v` and `-s`. Nesting of 199
+  and 200, a sum and an `or` of 200,000 parts, 100,000 arrays, and one array of 2 billion elements.
+- `timeout` with five signals, and 3,150 runs that got two or three signals in a row. **The unfinished run
+  in the last review recurs:** a SIGCONT within 0.2 ms of a SIGTSTP left the process suspended in 12 of
+  600 tries. Another SIGCONT always brought the report, so I don't count it.
+- The last review's slowdown was still under 5 times with 40 more parameters in each birth.
+
+### Gaps for the owner to decide
+README.md or NOTES.md allows each of these, and I saw each one.
+1. **A missing `*` before a call gives a wrong number, with no warning.** This prints `r = 3` and exits
+   with 0, since `rate(2)` is read as the next statement:
+
+       fn rate(t) { return t * 10 }
+       let r = 3 rate(2)
+       output r
+
+2. **`--quiet` can hide the infinity that led to a bad output.** With the `gate` above,
+   `let open = gate(-1) output open / open` and `--quiet gate`, the report blames `0 / 0`, and only counts
+   the swallow that made the 0. NOTES.md's "the report shows both events" holds only without `--quiet`.
+3. **A finished run says nothing of a NaN that it still holds.** `array c[3] c[1] = sqrt(-1) output c[0]`
+   exits with 0, so a nightly script that prints only a few cells can pass with a bad grid.
+4. **A file whose lines end in a lone carriage return can pass without running.** If it starts with a
+   comment, all of it is that comment. So `# reactor\routput 0 / 0\r` prints no output, and exits with 0.
