@@ -298,6 +298,18 @@ test "a file from a Windows editor runs" with scenarios {
   })
 }
 
+test "a lone carriage return ends a line, and a comment" with scenarios {
+  (source, stdout, place) = each(
+    ("# reactor\routput 0 / 0\r", "0 / 0 = NaN\n", "a.sim:2:10"),
+    ("let x = 1\r\n# note\r\rlet y = 0 # zero\routput x / y\n", "x / y = inf\n", "a.sim:5:10"),
+  )
+
+  with_simulation(source, () => {
+    run = run_command("a.sim")
+    expect run.exit_code == 1 and run.stdout == stdout and run.stderr.contains("at {place}: ")
+  })
+}
+
 test "a mistake is shown with its position, and nothing runs" with scenarios {
   with_simulation("output 1\noutput  y", () => {
     expect run_command("a.sim")
