@@ -1,6 +1,8 @@
 // These tests run the real main on a simulated machine.
+import random
 import server/scenarios { CommandResult, run_command }
 import ./captured
+import ./invented
 
 fn with_simulation(source: Str, scene: fn()) {
   scenarios.run(main, autostart: false, files: [("a.sim", source)], scene)
@@ -307,6 +309,25 @@ test "a lone carriage return ends a line, and a comment" with scenarios {
   with_simulation(source, () => {
     run = run_command("a.sim")
     expect run.exit_code == 1 and run.stdout == stdout and run.stderr.contains("at {place}: ")
+  })
+}
+
+const line_endings: List<Text> = ["\n", "\r", "\r\n"]
+const asides: List<Text> = [" ", " # größe", " #"]
+
+test "line endings change no output, report or mistake" (seed: u64) with scenarios {
+  var rng = random.new(seed), lines = List<Text>()
+  last_lines: List<Text> = ["output 1", "output missing", "output é", "output"]
+  source = "{invented.simulation(seed).source}\n\n{last_lines[rng.below(last_lines.size)]}"
+  for line in source.lines() { lines.push(line + asides[rng.below(asides.size)]) }
+
+  mixed = lines.map(line => line + line_endings[rng.below(line_endings.size)]).join("")
+  with_simulation(lines.join("\n") + "\n", () => {
+    expected = run_command("a.sim")
+    for text in line_endings.map(ending => lines.join(ending) + ending) + [mixed] {
+      scenarios.write_file("a.sim", text)
+      expect run_command("a.sim") == expected
+    }
   })
 }
 
