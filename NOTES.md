@@ -26,6 +26,7 @@
 11. `--quiet` changes no output or step, nor the operation that any value is blamed on.
 12. Each swallow is counted exactly once, either in an entry or as left out.
 13. A swallow that happens while no function named by `--quiet` is running is never left out.
+14. A simulation gets the same outputs and report, whichever line endings it has.
 
 ## Other rules
 - The input is the program's own language. It can't load a simulation that was written in another.
@@ -68,7 +69,6 @@
 - An index has to be a whole number, and an array has at most 2^32 elements. Blocks and expressions
   each nest less than 200 deep.
 - A `return` with no value has to end its block. Otherwise what follows is read as its value.
-- A comment runs to the next line feed, so a carriage return alone doesn't end it.
 - `min` and `max` of two zeros give the left one, with its sign.
 - After a signal, a reader of the outputs gets a few seconds to take the last of them. Then they're
   dropped, and a line after the report says so.

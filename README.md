@@ -105,6 +105,8 @@ else is listed: no parameter, loop counter, variable of a block or function, or 
   `not`. `break` leaves a loop.
 - Declare a name before you use it. Functions and arrays are declared at the top level. A function
   can read and change the globals above it, and can't call itself.
+- A line ends with a line feed, a carriage return, or a carriage return and then a line feed. A comment
+  runs from `#` to the end of its line.
 
 ## How it works
 The machine's words are 64 bits. An ordinary number is just its IEEE bits, and a bad one is a NaN
@@ -187,6 +189,7 @@ or a closed pipe. They trust src/operation.stet for the result of each operation
   8 bytes.
 - That a signal, a closed or unread pipe, a full disk or the memory limit stops the run, that nothing
   else interrupts it, and that the report gets out.
+- That line endings change nothing (14).
 - Mistakes in a simulation, the other exit codes, long and large runs, and the report's speed.
 
 ## What's checked at run time

@@ -39,11 +39,10 @@ Options is cli.Cli {
 
 fn main() -> u8 {
   options = cli.read<Options>("birthplace") catch e { return cli.report(e) }
-  text = io.read_text(options.file.path()) catch e {
+  source = read_source(options.file.path()) catch e {
     return io.report(cannot_start, "birthplace: {e}")
   }
 
-  source = text.trim_prefix(byte_order_mark)
   var program = compiler.compile(source) catch mistake {
     position = scan.position(source, mistake.at)
     io.print_error("{options.file.text()}:{position.line}:{position.column}: {mistake.message}")
@@ -69,6 +68,13 @@ fn main() -> u8 {
   if received is some(:xcpu) { return out_of_cpu_time }
   if received is some(signal) { Signals.exit_with_signal(signal) }
   exit_code
+}
+
+// Each line ending becomes a line feed, so no other code has to know the different kinds.
+fn read_source(file: Path) -> Text {
+  claim if succeeds { not result.bytes.has('\r') }
+
+  io.read_text(file).trim_prefix(byte_order_mark).replace("\r\n", "\n").replace("\r", "\n")
 }
 
 fn refuse(option: Str, name: Str, expected: Str) -> u8 {
