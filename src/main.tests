@@ -341,6 +341,38 @@ test "a mistake is shown with its position, and nothing runs" with scenarios {
   })
 }
 
+test "a missing operator before a call is refused, and nothing runs" with scenarios {
+  (source, place) = each(
+    ("output 1\nlet r = 3 rate(2)\noutput r\n", "3:11"),
+    ("fn flux(k) \{\n  return 2 *\n    k rate(k)\n}\noutput flux(3)\n", "4:7"),
+  )
+
+  with_simulation("fn rate(t) \{ return t * 10 }\n{source}", () => {
+    expect run_command("a.sim") == CommandResult {
+      exit_code: 2,
+      stderr: "a.sim:{place}: the result of rate isn't used. Is there a missing operator before it?\n",
+    }
+  })
+}
+
+test "any other call is a statement" with scenarios {
+  lines = [
+    `let total = 0`,
+    `fn bump(by) { total = total + by return total }`,
+    `fn show(x) { output x }`,
+    `let k = 2 show(k)`,
+    `k = 3`,
+    `bump(k) bump(10)`,
+    `if k > 0 { k = 4 } bump(100)`,
+    `output total`,
+  ]
+
+  with_simulation(lines.join(each("\n", "\r", "\r\n")), () => {
+    run = run_command("a.sim")
+    expect run.exit_code == 0 and run.stdout == "x = 2\ntotal = 113\n"
+  })
+}
+
 const runaway: [u8] = embed "../examples/runaway.sim"
 
 test "the example's NaNs are traced, and its silenced alarm is noticed" with scenarios {
