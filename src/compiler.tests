@@ -1,3 +1,4 @@
+import random
 import ./machine { Machine }
 import ./numeral
 
@@ -93,6 +94,62 @@ expect values(bump + "array a[11] a[g] = bump() + 5 output a[1], a[10]") == "5 0
 expect values(bump + "array a[1] output g + a[bump()]") == "1"
 expect values(`fn f() { array a[1] }`) == "an array belongs at the top level"
 expect values("let x = 1 output x[0]") == "x isn't an array"
+
+const helpers = `
+  let x = 1 array c[2] fn rate(t) { return t } fn sign(t) { if t < 0 { return -1 } else { return 1 } }
+  fn show(t) { output t } fn some(t) { for i in 0..t { return } return 1 }
+  `
+
+const calls: List<Text> = ["rate(2)", "sign(x)", "rate\n(\n2)", "sqrt(4)"]
+const other_operands: List<Text> = ["3", "x", "inf", "c[1]", "(x\n)"]
+const leads: List<Text> = ["let y =", "x =", "c[0] =", "output", "output 1,", "return"]
+
+test "whichever operator is left out of a line, the simulation is refused" (seed: u64) {
+  var rng = random.new(seed), choices = calls + other_operands
+  terms = List.filled_by(2 + rng.below(4), _ => choices[rng.below(choices.size)])
+  lead = each(leads)
+  (opening, closing) = if lead == "return" { (`fn f() {`, "}") } else { ("", "") }
+  for gap in 1..terms.size {
+    start = "{helpers} {opening} {lead} {terms[..gap].join(" *\n")} "
+    rest = "{terms[gap..].join(" + ")} {closing}"
+    _ = compile("{start}* {rest}")
+    _ = compile(start + rest) catch mistake {
+      if calls.has(terms[gap]) {
+        expect mistake.at == start.size and mistake.message.contains("missing operator")
+      }
+
+      continue
+    }
+
+    panic("it was accepted: {start}{rest}")
+  }
+}
+
+test "a call that can't be the rest of a value is a statement" {
+  statements = each(
+    "x = 3\nrate(2)",
+    "x = 3 # why\n rate(2)",
+    "x = 3 show(2) rate(2)",
+    "x = 3 some(2)",
+    "array d[3] rate(2)",
+    `if x > 0 { x = 3 } rate(2)`,
+    `x = 3 if x > 0 { rate(2) }`,
+    `while x > 0 { break rate(2) }`,
+  )
+
+  _ = compile("{helpers} {statements}")
+}
+
+test "a name that's hidden isn't a function, but only for as long as it's hidden" {
+  (opening, closing) = each(
+    (`fn f(rate) {`, "}"),
+    (`for rate in 0..1 {`, "}"),
+    (`if x > 0 { let rate = 1 if x > 0 {`, "} }"),
+  )
+
+  expect values("{helpers} {opening} x = 3 rate(2) {closing}") == "rate isn't a function"
+  expect values("{helpers} {opening} {closing} x = 3 rate(2)").contains("missing operator")
+}
 
 // Returns the variables that are shown at each square root and each branch.
 fn locals(source: Str) -> List<Text> {
