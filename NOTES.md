@@ -69,6 +69,8 @@
 - An index has to be a whole number, and an array has at most 2^32 elements. Blocks and expressions
   each nest less than 200 deep.
 - A `return` with no value has to end its block. Otherwise what follows is read as its value.
+- A function "always returns a number" if it could be used as a value: its `if`s and `return`s leave
+  no way to its end, and it has no bare `return`. Built-in ones such as `sqrt` count too.
 - `min` and `max` of two zeros give the left one, with its sign.
 - After a signal, a reader of the outputs gets a few seconds to take the last of them. Then they're
   dropped, and a line after the report says so.

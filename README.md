@@ -87,7 +87,7 @@ else is listed: no parameter, loop counter, variable of a block or function, or 
 
 ## Writing a simulation
 
-    # Every value is a 64-bit float. Line breaks mean nothing.
+    # Every value is a 64-bit float. A statement can share a line, or take several.
     let n = 3
     array c[n]                        # starts as zeros, and is indexed from 0
 
@@ -107,6 +107,10 @@ else is listed: no parameter, loop counter, variable of a block or function, or 
   can read and change the globals above it, and can't call itself.
 - A line ends with a line feed, a carriage return, or a carriage return and then a line feed. A comment
   runs from `#` to the end of its line.
+- `let r = 3 rate(2)` is refused for its missing operator. That goes for any call of a function that
+  always returns a number, if it directly follows the value of a `let`, an assignment, an `output` or
+  a `return`, on the line where that value ends. **An operator that's missing at a line break isn't
+  caught,** since a call that starts a line is a statement of its own.
 
 ## How it works
 The machine's words are 64 bits. An ordinary number is just its IEEE bits, and a bad one is a NaN

@@ -129,7 +129,7 @@ fn Compiler.define(edit self, name: Name, parameters: [Name], body: [Statement])
   }
 
   outer = replace(edit @shown.parameters, Frozen.of(cells))
-  has_result = syntax.always_returns(body)
+  has_result = syntax.has_result(body)
   @enclosing = Function {
     name: name.text,
     entry,
@@ -148,9 +148,7 @@ fn Compiler.define(edit self, name: Name, parameters: [Name], body: [Statement])
 }
 
 fn Compiler.leave_function(edit self, value: Expression?, span: Span) {
-  edit function = @enclosing else fail span.mistake("return belongs in a function")
-  if value is none { function.has_result = false }
-  result = function.result
+  result = @enclosing?.result else fail span.mistake("return belongs in a function")
   if value is some(expression) { @evaluate_into(result, expression) }
   @emit(:leave, span)
 }

@@ -78,6 +78,11 @@ expect values(`fn f(x) { if x > 0 { return 1 } } output f(1)`) == "f doesn't alw
 expect values(`fn f(x) { if x > 0 { return } return 1 } output f(1)`)
   == "f doesn't always return a number"
 
+test "a bare return counts wherever it is" {
+  part = each(`while x > 0 { return }`, `for i in 0..x { return }`, `if x > 0 {} else { return }`)
+  expect values("fn f(x) \{ {part} return 1 } output f(1)") == "f doesn't always return a number"
+}
+
 expect values(`if 0 < 1 { fn f() {} }`) == "a function belongs at the top level"
 expect values(`fn f(a, a) {}`) == "a is already declared"
 expect values(`fn exp(x) {}`) == "exp is built in"

@@ -1,15 +1,22 @@
-// Reads a simulation's text into a tree. Line breaks mean nothing, since no statement can be
-// mistaken for the rest of the one before it.
+// Reads a simulation's text into a tree. A line break matters only before a call, since no other
+// statement can be mistaken for the rest of the one before it.
 import ./operation { Comparison, Notation, Operation }
 import ./syntax { Arm, Block, Expression, Form, Link, Name, Range, Span, Statement }
 import ./tokens { Mistake, Token }
 
 const max_nesting = 200  // This keeps the parser and the compiler within the stack.
 
-type Parser { tokens: List<Token>, next: Size = 0 }
+type Parser {
+  source: Str,
+  tokens: List<Token>,
+  next: Size = 0,
+  after_value: Size? = none,            // the token that follows the latest statement's value
+  number_functions: Set<Text> = Set(),  // those so far that always return a number
+  variables: List<Text> = [],           // those in scope, which may hide a function
+}
 
 pub fn parse(source: Str) -> Block {
-  var parser = Parser { tokens: tokens.split(source) }, statements = List<Statement>()
+  var parser = Parser { source, tokens: tokens.split(source) }, statements = List<Statement>()
   while parser.peek().kind is not :end {
     statement = parser.statement() catch TooDeep(_) {
       fail Mistake { message: "this is nested too deeply", at: parser.peek().start }
@@ -28,27 +35,46 @@ fn Parser.statement(edit self) -> Statement {
   if @eat("let") {
     name = @name()
     @demand("=")
-    return :declare(name, @expression())
+    @variables.push(name.text)
+    return :declare(name, @value())
   }
 
   if @eat("array") {
     return :declare_array(@name(), @subscript(), @span_from(start, start))
   }
 
-  if @eat("output") { return :output(@expressions()) }
+  if @eat("output") {
+    values = @expressions()
+    @after_value = @next
+    return :output(values)
+  }
+
   if @eat("if") { return @choice() }
   if @eat("while") { return :repeat(@arm()) }
-  if @eat("for") { return :count(@range(), @block()) }
+  if @eat("for") {
+    range = @range()
+    body = @block([range.counter])
+    return :count(range, body)
+  }
+
   if @eat("break") { return :leave_loop(@span_from(start, start)) }
   if @eat("fn") { return @definition() }
   if @eat("return") {
-    value = if @is_at("}") { none } else { some(@expression()) }
+    value = if @is_at("}") { none } else { some(@value()) }
     return :leave_function(value, @span_from(start, start))
   }
 
   if @peek().kind is not :name { fail @expected("a statement") }
+  follows_value = @is_beside_value()
   name = @name()
   if @is_at("(") {
+    // The compiler can't check this, since it never sees a text such as `3 rate(2) + 1`.
+    if follows_value and @returns_number(name.text) {
+      fail name.mistake(
+        "the result of {name.text} isn't used. Is there a missing operator before it?"
+      )
+    }
+
     :call(_, arguments) = @call(name) else fail name.mistake("the result of {name.text} isn't used")
     return :perform(name, arguments, @span_from(start, start))
   }
@@ -56,7 +82,7 @@ fn Parser.statement(edit self) -> Statement {
   index = if @is_at("[") { some(@subscript()) } else { none }
   target = @span_from(start, start)
   @demand("=")
-  value = @expression()
+  value = @value()
   if take index is some(position) {
     :store(name, position, value, target)
   } else {
@@ -64,10 +90,31 @@ fn Parser.statement(edit self) -> Statement {
   }
 }
 
-fn Parser.block(edit self) -> Block {
+// Reads the expression that ends a statement.
+fn Parser.value(edit self) -> Expression {
+  value = @expression()
+  @after_value = @next
+  value
+}
+
+// Whether the next token directly follows a statement's value, on the line where that ends.
+fn Parser.is_beside_value(self) -> Bool {
+  @after_value == @next and not @source[@last_end()..@peek().start].has('\n')
+}
+
+fn Parser.returns_number(self, function: Str) -> Bool {
+  operation_written(function, :function) is not none
+    or (@number_functions.has(function) and not @variables.has(function))
+}
+
+// `given` are the parameters or the counter that come into scope with it.
+fn Parser.block(edit self, given: [Name] = []) -> Block {
   @demand("\{")
+  outer_count = @variables.size
+  for name in given { @variables.push(name.text) }
   var statements = List<Statement>()
   while not @eat("}") { statements.push(@statement()) }
+  @variables.truncate(outer_count)
   statements
 }
 
@@ -81,7 +128,9 @@ fn Parser.definition(edit self) -> Statement {
     parameters.push(@name())
   }
 
-  :define(name, parameters, @block())
+  body = @block(parameters)
+  if syntax.has_result(body) { @number_functions.add(name.text) }
+  :define(name, parameters, body)
 }
 
 fn Parser.choice(edit self) -> Statement {
@@ -268,7 +317,9 @@ fn Parser.expected(self, what: Str) -> Mistake {
 }
 
 // Returns a span that ends with the last token that was read.
-fn Parser.span_from(self, start: Size, at: Size) -> Span {
+fn Parser.span_from(self, start: Size, at: Size) -> Span { Span { start, at, end: @last_end() } }
+
+fn Parser.last_end(self) -> Size {
   last = @tokens[@next - 1]
-  Span { start, at, end: last.start + last.text.size }
+  last.start + last.text.size
 }

@@ -60,8 +60,21 @@ pub fn Expression.has_call(self) -> Bool {
   }
 }
 
+// Whether every way out of a function with that body returns a number.
+pub fn has_result(body: [Statement]) -> Bool { always_returns(body) and not has_bare_return(body) }
+
+fn has_bare_return(block: [Statement]) -> Bool {
+  block.any(statement => match statement {
+    :leave_function(value, _) => value is none
+    :choose(arms, otherwise) =>
+      arms.any(arm => has_bare_return(arm.body)) or has_bare_return(otherwise)
+    :repeat(Arm { body, .. }) | :count(_, body) => has_bare_return(body)
+    else => false
+  })
+}
+
 // Whether the end of the block is out of reach, judging by its `if`s and `return`s alone.
-pub fn always_returns(block: [Statement]) -> Bool {
+fn always_returns(block: [Statement]) -> Bool {
   block.any(statement => match statement {
     :leave_function(_, _) => true
     :choose(arms, otherwise) =>
