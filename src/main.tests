@@ -96,6 +96,31 @@ test "a run that ends early reports the bad values still in memory" with scenari
   })
 }
 
+test "it reports those that a function or a block holds too" with scenarios {
+  (source, options, part) = each(
+    (
+      `fn run() { let conc = 1 for tick in 0..1000000 { conc = conc + sqrt(40 - tick) } } run()`,
+      "--max-steps 10000",
+      "Held in 1 place: conc in run\n  the value came from\n    Origin 1: sqrt(-1) gave NaN",
+    ),
+    (
+      `array c[2] fn put(slot) { c[slot] = 1 } fn run() { let residue = log(-5) put(2) } run()`,
+      "--quiet run",
+      "Held in 1 place: residue in run\n",
+    ),
+    (
+      `for pass in 0..3 { let flux = exp(800) while pass < 1 {} }`,
+      "--max-steps 1000",
+      "Held in 1 place: flux\n",
+    ),
+  )
+
+  with_simulation(source, () => {
+    run = run_command("{options} a.sim")
+    expect run.exit_code == 3 and run.stdout == "" and run.stderr.contains(part)
+  })
+}
+
 test "the report gives the parameters and counters of each kind of event" with scenarios {
   (source, exit_code, stdout, part) = each(
     (
