@@ -60,11 +60,13 @@ type Author {
   variables: List<Text> = [],  // those in scope
   name_count: Int = 0,
   loop_depth: Int = 0,
+  is_reckless: Bool,
 }
 
-// With `must_fail`, one that gets to its end has a bad index there.
-pub fn simulation(seed: u64, must_fail: Bool = false) -> Simulation {
-  var author = Author { rng: random.new(seed) }, globals = List<Action>()
+// With `must_fail`, one that gets to its end has a bad index there. One that `is_reckless` has more
+// bad values, and most likely a bad index while a function or a block holds some.
+pub fn simulation(seed: u64, must_fail: Bool = false, is_reckless: Bool = false) -> Simulation {
+  var author = Author { rng: random.new(seed), is_reckless }, globals = List<Action>()
   for (name, value) in [("x", "1"), ("y", "0"), ("p", "2")] {
     author.source.add("let {name} = ")
     globals.push(:declare(name, author.number(value)))
@@ -163,7 +165,8 @@ fn Author.actions(edit self, count: Int, depth: Int) -> List<Action> {
 }
 
 fn Author.action(edit self, depth: Int, edit actions: List<Action>) {
-  match @rng.below(if depth > 0 { 16 } else { 12 }) {
+  kind = @rng.below(if depth > 0 { 16 } else { 12 })
+  match if @is_reckless and kind < 3 { 3 } else { kind } {
     0..=2 => {
       @source.add(" output ")
       (offset, term) = (@source.size, @term(1))
@@ -307,7 +310,7 @@ fn Author.comparison(edit self, depth: Int) -> Condition {
 
 fn Author.term(edit self, depth: Int) -> Term {
   match @rng.below(if depth > 0 { 9 } else { 2 }) {
-    0 if @one_in(8) => {
+    0 if @is_reckless or @one_in(8) => {
       symbol = @pick(literals)
       :apply(symbol, @on_new_line(symbol), [])
     }
@@ -346,6 +349,7 @@ fn Author.element(edit self, depth: Int) -> Element {
 
 // Most computed indexes are brought into range, so that only some runs end in a fault.
 fn Author.index(edit self, depth: Int) -> Term {
+  if @is_reckless and (@level < top_level or @loop_depth > 0) { return @term(0) }
   if depth == 0 or @one_in(2) { return @number("{@rng.below(array_size)}") }
   if @one_in(16) { return @term(depth - 1) }
   (floor, least, abs) = (@on_new_line("floor("), @on_new_line("min("), @on_new_line("abs("))

@@ -64,6 +64,8 @@ type Walker {
   // this function's parameters, and the counters of the bodies that it's in
   listed: List<Text> = [],
   waiting: List<List<Held>> = [],  // those of each caller, which no callee can change
+  in_scope: List<Text> = [],       // this call's variables, as they were declared
+  suspended: List<Printed> = [],   // those of each caller
   time: Int = 0,
   run: Run = Run {},
 }
@@ -83,12 +85,7 @@ pub fn run(routines: [Routine], watched: [Text] = [], quiet: [Text] = []) -> Run
 
 fn Walker.memory(self) -> List<Printed> {
   var all = List<Printed>()
-  for action in @routines[@routines.size - 1].body {
-    if action is :declare(label, _) and @globals.get(label) is some(value) {
-      all.push(Printed { label, index: none, offset: all.size, value })
-    }
-  }
-
+  for variable in @variables_in_scope() { all.push(Printed { ..variable, offset: all.size }) }
   for label in invented.arrays {
     for index in 0..invented.array_size {
       all.push(Printed { label, index, offset: all.size, value: @element(label, index) })
@@ -96,6 +93,17 @@ fn Walker.memory(self) -> List<Printed> {
   }
 
   all
+}
+
+// The top level counts as the outermost call, so its variables come first, and then its blocks'.
+fn Walker.variables_in_scope(self) -> List<Printed> {
+  suffix = @running.last().map(function => " in {function}") else ""
+  @suspended + @in_scope.map(name => Printed {
+    label: name + suffix,
+    index: none,
+    offset: 0,
+    value: @variable(name),
+  })
 }
 
 fn Walker.scene(self) -> Scene {
@@ -110,17 +118,21 @@ fn Walker.scene(self) -> Scene {
 type Flow = went_on | broke | returned(Value)
 
 fn Walker.perform(edit self, actions: [Action]) -> Flow {
+  var flow = Flow.went_on, outer = copy @in_scope
   for action in actions {
-    flow = @act(action)
-    if flow is not :went_on { return flow }
+    if flow is :went_on { flow = @act(action) }
   }
 
-  :went_on
+  @in_scope = outer
+  flow
 }
 
 fn Walker.act(edit self, action: Action) -> Flow {
   match action {
-    :declare(name, term) => @declare(name, @evaluate(term))
+    :declare(name, term) => {
+      @declare(name, @evaluate(term))
+      @in_scope.push(name)
+    }
     :assign(name, term) => @assign(name, @evaluate(term))
     :store(element, term) => {
       (index, value) = (@evaluate(element.index), @evaluate(term))
@@ -141,7 +153,9 @@ fn Walker.act(edit self, action: Action) -> Flow {
       end = @evaluate(limit)
       while @compare("<", line, [@variable(counter), end]) {
         @listed.push(counter)
+        @in_scope.push(counter)
         ending = @pass(body)
+        _ = @in_scope.pop()
         _ = @listed.pop()
         if ending is some(flow) { return flow }
         @assign(counter, @calculate("+", line, [@variable(counter), ordinary(1.0)]))
@@ -220,6 +234,9 @@ fn Walker.evaluate(edit self, term: Term) -> Value {
 fn Walker.call(edit self, level: Int, line: Int, arguments: [Value]) -> Value {
   routine = @routines[level]
   @waiting = @scene().locals
+  suspended = @variables_in_scope()
+  outer_suspended = replace(edit @suspended, suspended)
+  outer_scope = replace(edit @in_scope, routine.parameters)
   outer_listed = replace(edit @listed, routine.parameters)
   outer = replace(edit @locals, Map())
   for position, name in routine.parameters { @locals[name] = arguments[position] }
@@ -230,6 +247,8 @@ fn Walker.call(edit self, level: Int, line: Int, arguments: [Value]) -> Value {
   _ = @callers.pop()
   @locals = outer
   @listed = outer_listed
+  @in_scope = outer_scope
+  @suspended = outer_suspended
   _ = @waiting.pop()
   if flow is :returned(value) { value } else { ordinary(0.0) }
 }

@@ -232,7 +232,7 @@ test "a NaN that's used as an index is traced, and earlier branches are still re
 
     == Bad values still in memory ==
 
-    Held in 1 place: x
+    Held in 2 places: x, i in put
       the value came from origin 1
     """)
 }
@@ -269,7 +269,8 @@ test "a run that ends early lists the bad values in memory, and one that finishe
       they are held in 2 places: c[5] to c[6]
     """)
   expect not report_of([source]).contains("in memory")
-  expect not report_of([`array c[1] if 1 > 0 { let x = nan c[1] = x }`]).contains("in memory")
+  expect not report_of([`array c[1] if 1 > 0 { let x = nan } c[1] = 0`]).contains("in memory")
+  expect report_of([`array c[1] if 1 > 0 { let x = nan c[1] = x }`]).contains("1 place: x\n")
 }
 
 test "each way of ending early lists them" {
@@ -285,6 +286,51 @@ test "each way of ending early lists them" {
     captured.report_on(program, session.run(program, limited, _ => goes_on, () => true), false)
   expect report.starts_with("The simulation {ended}")
   expect report.contains("== Bad values still in memory ==\n\nHeld in 1 place: x\n")
+}
+
+// Returns the places that hold bad values if the run stops after each step in turn, without
+// repeats.
+fn places_at_each_step(source: Str) -> List<Text> {
+  var program = compiler.compile(source), lists = List<Text>()
+  for max_steps in 1..1000 {
+    outcome = session.run(program, session.Limits { max_steps }, _ => true, () => true)
+    if outcome.ending is :finished { break }
+    report = captured.report_on(program, outcome, true)
+    held = report.lines().filter(line => line.starts_with("Held in"))
+    lists.push(held.map(line => line.cut_text(": ").1 else "").join("; "))
+  }
+
+  lists.dedup()
+  lists
+}
+
+test "wherever a run stops, it lists just the variables that are in scope" {
+  (source, lists) = each<(Text, List<Text>)>(
+    // A `let` that's run again is unfinished again, though its cell still has the old value.
+    (`for i in 0..2 { let a = 1 + nan let b = a b = b }`, ["", "a", "a, b", "", "a", "a, b", ""]),
+    (`if 0 < 1 { let a = nan a = a } else {} let b = 0`, ["", "a", ""]),
+    (`while 0 < 1 { let a = nan break } let b = 0`, ["", "a", ""]),
+    // A counter lasts from the end of its range to the end of its loop, even with an empty body.
+    (`for i in nan..1 + 1 {} let b = 0`, ["", "i", ""]),
+    (`let n = 0 for i in -inf..0 { n = n + 1 if n > 2 { break } }`, ["", "i", ""]),
+    // An argument isn't a parameter until the call, and a result is part of an expression.
+    (`fn f(p, q) { return p } let r = f(nan, 1)`, ["", "p in f", "", "r"]),
+    (`fn f() { let a = nan return 1 } f() f()`, ["", "a in f", "", "a in f", ""]),
+  )
+
+  expect places_at_each_step(source) == lists
+}
+
+test "locals come between the top-level variables and the arrays, even if they're hidden" {
+  source = `
+    array c[1] let x = nan c[0] = x
+    fn inner(b, a) { let x = a for a in 0..1 { a = b let x = a let unfinished = c[1] } }
+    fn outer(x) { let z = x if 0 < 1 { let ended = x } inner(x, x) let later = x }
+    let y = x
+    for i in 0..1 { i = x let y = x outer(x) }
+    `
+  places = "x, y, i, y, x in outer, z in outer, b in inner, a in inner, x in inner, a in inner, x in inner, c[0]"
+  expect report_of([source], quiet: each([], ["outer"])).contains("Held in 12 places: {places}\n")
 }
 
 test "a long list of places is cut short unless all are asked for" {
@@ -430,8 +476,9 @@ fn check_against_model(
   max_groups: Int?,
   must_fail: Bool = false,
   quiet: [Text] = [],
+  is_reckless: Bool = false,
 ) -> Text {
-  simulation = invented.simulation(seed, must_fail)
+  simulation = invented.simulation(seed, must_fail, is_reckless)
   watched = simulation.some_variables(seed)
   (program, expected) =
     (prepared(simulation.source, watched, quiet), model.run(simulation.routines, watched, quiet))
@@ -465,6 +512,18 @@ test "they match it with quiet functions too" (seed: u64) {
     each(false, true),
     invented.some_functions(seed),
   )
+}
+
+test "they match it where a run fails deep in its calls and blocks" (seed: u64) {
+  quiet = each([], invented.some_functions(seed))
+  _ = check_against_model(seed, each(none, some(1)), quiet: quiet, is_reckless: true)
+}
+
+test "those runs often fail while functions and blocks hold bad values" {
+  reports = List.filled_by(400, seed => check_against_model(u64(seed), none, is_reckless: true))
+  lists = reports.flat_map(report => report.lines().filter(line => line.starts_with("Held in")))
+  expect lists.count(list => list.contains(" in f")) > 30
+  expect lists.any(list => list.contains(" in f2, ") and list.contains(" in f0"))
 }
 
 test "quiet functions change no count of steps or outputs, and often leave something out" {
