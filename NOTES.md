@@ -18,7 +18,7 @@
    event has.
 7. A run of hours doesn't fill my memory: ordinary values need nothing extra, the records of bad
    values that are gone are reused, and the variables' values that were kept for them don't pile up.
-8. When a run ends early, each bad value in an array or a top-level variable is counted exactly once,
+8. When a run ends early, each bad value in an array or a variable in scope is counted exactly once,
    under the operation that created it.
 9. Each value shown with an event is the one that its variable held at that event's step, just before
    the operation, whatever has been copied or overwritten since.
@@ -50,6 +50,8 @@
 - The bad values still in memory are all known at once, so their counts are exact, and never say
   "at least". Two variables or arrays are both named even if their shortened names are the same.
 - A `for` loop's counter isn't a top-level variable. One whose `let` hasn't been reached holds nothing.
+- A run that fails has ended in the step that failed, and one that's stopped has ended just before its
+  next step. A `for` loop's counter is still in memory between passes and during the loop's own test.
 - Swallows are counted together if they have the same place, callers and answer, and their values
   were born at one place with the same callers. The operands and the origin shown are the first's.
 - A `for` loop's range and its own test aren't in its body, so they don't show its counter.

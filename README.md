@@ -56,8 +56,11 @@ If the run doesn't finish, for whatever reason, the report ends with the bad val
         Origin 1: sqrt(-1) gave NaN, at step 1
           at a.sim:1:9: sqrt(-1)
 
-That covers array elements, and the variables declared at the top level outside any block. Nothing
-else is listed: no parameter, loop counter, variable of a block or function, or half-done expression.
+That lists the top-level variables first, and array elements last. Between them come the parameters,
+loop counters and variables that are in scope where the run ended, or at a call that led there, even
+those that a later name hides. The outermost call's come first, and a function's are named as in
+`conc in run`. Nothing is listed for an unfinished `let`, a half-done expression, or a block or call
+that has ended.
 
 - `--all` shows every set of operands, and every output or place. Otherwise each operation shows its
   three earliest sets for each list of callers, and counts the rest. That never shortens the
@@ -182,7 +185,7 @@ or a closed pipe. They trust src/operation.stet for the result of each operation
   (9), and that watching changes no group or count (10). The model checks those too. A parameter or
   counter that's hidden only has examples.
 - That each bad value still in memory is counted once, under its origin (8). The model checks that
-  too. The origins themselves are proved, as above.
+  too, at a bad index. Stops at other steps, and hidden names, only have examples. The origins themselves are proved, as above.
 - That the run and its report stay within the memory limit (6). The footprints come from measuring,
   and test/limit.py and test/limit_values.py check real peaks against `STET_MEMORY`. Compiling the
   simulation isn't limited.

@@ -1,8 +1,9 @@
-// Finds the bad values in a run's top-level variables and arrays, and groups them as outputs are.
+// Finds the bad values in a run's variables and arrays, and groups them as outputs are.
 // The run may have stopped for lack of memory, so this keeps nothing for each element.
+import ./code { Cell }
 import ./ledger
 import ./machine { Machine }
-import ./place { Place }
+import ./place { Address, Place }
 import ./program { Program }
 import ./scope { Global }
 import ./tracker { Origin, Tracker }
@@ -10,8 +11,8 @@ import ./word { Word }
 
 const words_per_window_slot = 64  // So the window takes under 1/40 of what the arrays do.
 
-// An array, or a variable as if it had one element.
-pub data Holder { name: Str, is_array: Bool, words: [Word] }
+// An array, or a variable as if it had one element. A function's local has that function's name.
+pub data Holder { name: Str, function: Str? = none, is_array: Bool, words: [Word] }
 
 // Consecutive elements of one holder that are all in one holding.
 pub data Stretch { holder: u32, first: u32, last: u32 }
@@ -27,24 +28,37 @@ pub data Holding {
 }
 
 pub type Census {
-  pub readonly holders: List<Holder>,    // variables and then arrays, as they were declared
+  pub readonly holders: List<Holder>,    // top-level variables, locals and then arrays
   pub readonly holdings: List<Holding>,  // oldest first, with each operation's together
   holding_of: List<Int>,                 // by record
   window: List<Stretch>,                 // some consecutive stretches, since all might not fit
   window_end: Int = 0,
 }
 
-// It keeps `max_groups` for each operation and list of callers, and `max_stretches` for each
-// holding.
+// It takes in the locals that are in scope at `sites`. It keeps `max_groups` for each operation and
+// list of callers, and `max_stretches` for each holding.
 pub fn Census.new(
   program: Program,
   machine: Machine,
+  sites: [Address],
   max_groups: Int?,
   max_stretches: Int?,
 ) -> Census {
   var holders = List<Holder>()
   for name, Global { cell, .. } in program.variables {
-    holders.push(Holder { name, is_array: false, words: machine.cells[cell..Int(cell) + 1] })
+    holders.push(Holder { name, is_array: false, words: only(cell, machine) })
+  }
+
+  for site in sites {
+    function = program.sites[site].function.map(name => name[..])
+    for local in program.locals_at(site) {
+      holders.push(Holder {
+        name: local.name,
+        function,
+        is_array: false,
+        words: only(local.cell, machine),
+      })
+    }
   }
 
   for name, array in program.arrays {
@@ -69,6 +83,8 @@ pub fn Census.new(
   window = List.filled(min(slots, total), Stretch { holder: 0, first: 0, last: 0 })
   Census { holders, holdings, holding_of, window }
 }
+
+fn only(cell: Cell, machine: Machine) -> [Word] { machine.cells[cell..Int(cell) + 1] }
 
 // Stretches have to be asked for in order.
 pub fn Census.stretch(edit self, number: Int) -> Stretch {

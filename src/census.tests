@@ -14,7 +14,7 @@ fn places_in(
   var machine = Machine.new(program.code, program.scopes)
   expect machine.run(1_000_000) is :halted
 
-  var census = Census.new(program, machine, max_groups, max_stretches)
+  var census = Census.new(program, machine, [], max_groups, max_stretches)
   var found = List<(Bool, F64, List<Text>)>()
   for holding in copy census.holdings {
     var names = List<Text>()
@@ -34,7 +34,7 @@ fn places_in(
   found
 }
 
-test "only arrays and top-level variables count, and variables come first" {
+test "with no locals in scope, only arrays and top-level variables count, and variables come first" {
   source = `
     let bad = nan array d[2] array c[3] let a = bad let gone = bad gone = 0
     fn f(p) { let local = p c[0] = p }

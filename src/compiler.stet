@@ -4,7 +4,7 @@ import ./code { Array, Cell, Code, Instruction }
 import ./listing { Listing }
 import ./parser
 import ./place { Address }
-import ./program { Program, Site }
+import ./program { Local, LocalNumber, Program, Site }
 import ./scope { Global, Scope, Scopes }
 import ./syntax { Arm, Expression, Link, Name, Range, Span, Statement }
 import ./word { Word }
@@ -31,6 +31,8 @@ type Compiler {
   shown_by_site: List<Scope> = [],
   names: Map<Cell, Text> = Map(),
   variables: Map<Text, Global> = Map(),
+  locals: List<Local> = [],
+  innermost: LocalNumber? = none,  // for the next instruction
 }
 
 pub fn compile(source: Str) -> Program {
@@ -57,13 +59,16 @@ pub fn compile(source: Str) -> Program {
     names: compiler.names,
     variables: compiler.variables,
     arrays,
+    locals: compiler.locals,
   }
 }
 
 // Returns the names that the block itself declared.
 fn Compiler.block(edit self, statements: [Statement]) -> ignorable Map<Text, Binding> {
   @scopes.push(Map())
+  outer_local = @innermost
   for statement in statements { @statement(statement) }
+  @innermost = outer_local
   @scopes.pop() else panic("it was pushed above")
 }
 
@@ -90,10 +95,9 @@ fn Compiler.statement(edit self, statement: Statement) {
 
 fn Compiler.declare(edit self, name: Name, value: Expression) {
   cell = @snapshot(value)
+  if @scopes.size > 1 { return @bind_local(name, cell) }
   @bind(name, :variable(cell))
-  if @scopes.size == 1 {
-    @variables[name.text] = Global { cell, ready_from: Address(@instructions.size) }
-  }
+  @variables[name.text] = Global { cell, ready_from: Address(@instructions.size) }
 }
 
 fn Compiler.declare_array(edit self, name: Name, size: Expression, span: Span) {
@@ -123,7 +127,7 @@ fn Compiler.define(edit self, name: Name, parameters: [Name], body: [Statement])
   var cells = List<Cell>()
   for parameter in parameters {
     cell = @new_cell()
-    @bind(parameter, :variable(cell))
+    @bind_local(parameter, cell)
     @names[cell] = parameter.text
     cells.push(cell)
   }
@@ -141,6 +145,7 @@ fn Compiler.define(edit self, name: Name, parameters: [Name], body: [Statement])
   @block(body)
   @emit(:leave, name.span)
   @shown.parameters = outer
+  @innermost = none
   _ = @scopes.pop()
 
   @mark(end)
@@ -201,19 +206,23 @@ fn Compiler.repeat(edit self, arm: Arm) {
 fn Compiler.count(edit self, range: Range, body: [Statement]) {
   (top, check, exit) = (@new_label(), @new_label(), @new_label())
   (counter, limit) = (@snapshot(range.first), @snapshot(range.limit))
+
+  // The counter holds its value between passes too, so it's a local until the loop ends.
+  @scopes.push(Map())
+  outer_local = @innermost
+  @bind_local(range.counter, counter)
   @emit(:jump(check), range.span)
 
-  @scopes.push(Map())
-  @bind(range.counter, :variable(counter))
   @names[counter] = range.counter.text
   outer = replace(edit @shown.counters, Frozen.of(@shown.counters.value + [counter]))
   @loop_body(body, top, exit)
   @shown.counters = outer
-  _ = @scopes.pop()
 
   @emit(:calculate(:add, counter, counter, @constant(1.0)), range.span)
   @mark(check)
   @emit(:branch(:less, true, counter, limit, top), range.span)
+  @innermost = outer_local
+  _ = @scopes.pop()
   @mark(exit)
 }
 
@@ -326,6 +335,12 @@ fn Compiler.bind(edit self, name: Name, binding: Binding) {
   scope[name.text] = binding
 }
 
+fn Compiler.bind_local(edit self, name: Name, cell: Cell) {
+  @bind(name, :variable(cell))
+  @locals.push(Local { name: name.text, cell, outer: @innermost })
+  @innermost = LocalNumber(@locals.size - 1)
+}
+
 fn Compiler.look_up(self, name: Name) -> Binding {
   for scope in reverse @scopes {
     if scope.get(name.text) is some(binding) { return binding }
@@ -381,6 +396,6 @@ fn Compiler.resolve_labels(edit self) {
 
 fn Compiler.emit(edit self, instruction: Instruction, span: Span) {
   @instructions.push(instruction)
-  @sites.push(Site { span, function: @enclosing?.name })
+  @sites.push(Site { span, function: @enclosing?.name, innermost: @innermost })
   @shown_by_site.push(@shown)
 }

@@ -36,8 +36,8 @@ pub type Machine {
   scopes: Scopes,
   pub readonly cells: List<Word>,
   pub readonly arrays: List<List<Word>>,
-  callers: List<Address> = [],
-  next: Address = 0,
+  pub readonly callers: List<Address> = [],
+  pub readonly next: Address = 0,
   array_bytes: Size = 0,
   pub readonly steps: Int = 0,
   pub readonly tracker: Tracker,

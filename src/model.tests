@@ -85,7 +85,12 @@ pub fn run(routines: [Routine], watched: [Text] = [], quiet: [Text] = []) -> Run
 
 fn Walker.memory(self) -> List<Printed> {
   var all = List<Printed>()
-  for variable in @variables_in_scope() { all.push(Printed { ..variable, offset: all.size }) }
+  for variable in @variables_in_scope() {
+    // A global may have changed since the call that suspended it.
+    value = @globals.get(variable.label) else variable.value
+    all.push(Printed { ..variable, offset: all.size, value })
+  }
+
   for label in invented.arrays {
     for index in 0..invented.array_size {
       all.push(Printed { label, index, offset: all.size, value: @element(label, index) })

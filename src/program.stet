@@ -5,7 +5,14 @@ import ./place { Address }
 import ./scope { Global, Scopes }
 import ./syntax { Span }
 
-pub data Site { span: Span, function: Text? }
+// `innermost` is the latest local that's in scope at the instruction.
+pub data Site { span: Span, function: Text?, innermost: LocalNumber? }
+
+// A parameter, a loop counter, or a variable of a block or a function. `outer` is the one before it
+// that's still in scope, even if this one hides it.
+pub data Local { name: Text, cell: Cell, outer: LocalNumber? }
+
+pub type LocalNumber = u32
 
 pub data Program {
   code: Code,
@@ -15,6 +22,19 @@ pub data Program {
   names: Map<Cell, Text>,        // of the variables in `scopes`
   variables: Map<Text, Global>,  // those outside any block, in the order of their declarations
   arrays: Map<Text, Array>,      // in that order too
+  locals: List<Local>,           // by number
+}
+
+// Returns the locals that are in scope at an instruction, in the order of their declarations.
+pub fn Program.locals_at(self, site: Address) -> List<read Local> {
+  var found = List<read Local>(), next = @sites[site].innermost
+  while next is some(number) {
+    found.push(@locals[number])
+    next = @locals[number].outer
+  }
+
+  found.reverse()
+  found
 }
 
 pub data NotAVariable {}

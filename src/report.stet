@@ -153,8 +153,13 @@ fn Writer.memory(edit self) {
 
   // One more name than a list shows is enough to tell that there are others.
   max_stretches = if @shows_all { none } else { some(brief_name_count + 1) }
-  var held =
-    Census.new(@locator.program, @outcome.machine, @outcome.ledger.max_groups, max_stretches)
+  var held = Census.new(
+    @locator.program,
+    @outcome.machine,
+    @outcome.last_sites(),
+    @outcome.ledger.max_groups,
+    max_stretches,
+  )
   if not held.holdings.is_empty() { @heading("Bad values still in memory") }
   for position in 0..held.holdings.size {
     holding = held.holdings[position]
@@ -174,7 +179,7 @@ fn Writer.places(edit self, lead: Str, edit held: Census, holding: Holding) {
   for position in 0..holding.stretch_count {
     stretch = held.stretch(holding.first_stretch + position)
     holder = held.holders[stretch.holder]
-    name = shortened(holder.name)
+    name = shortened(holder.name) + (holder.function.map(function => " in {function}") else "")
     written = if holder.is_array { elements(name, stretch.first, stretch.last) } else { name }
     if not @list(position, written) { return }
   }

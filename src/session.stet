@@ -32,6 +32,12 @@ pub fn Outcome.found_bad_values(self) -> Bool {
   @ledger.bad_count > 0 or @machine.tracker.swallows.any((swallow, _) => swallow.is_nan)
 }
 
+// Returns the calls that led to where the run ended, outermost first, and then that instruction.
+// One that failed is still unfinished, though the machine has moved past it.
+pub fn Outcome.last_sites(self) -> List<Address> {
+  @machine.callers + [if @ending is :fault(fault) { fault.site } else { @machine.next }]
+}
+
 // `print` gets whole lines, a batch at a time. The run is interrupted if it or `may_go_on` returns
 // false.
 pub fn run(

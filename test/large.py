@@ -115,6 +115,14 @@ def test_most_values():
     assert f"\n    with {pairs}, {counters}\n" in report and f"\n  watching {pairs}\n" in report, report[:1000]
 
 
+def test_most_locals():
+    lets = "".join(f"let v{i} = x " for i in range(100_000))
+    calls = "".join(f"fn f{i + 1}(x) {{ let y = x f{i}(x) }}\n" for i in range(20_000))
+    code, _, report = run(f"array c[1] fn f0(x) {{ {lets} c[1] = 0 }}\n{calls}f20000(nan)", "--all")
+    assert code == 3 and "Held in 140,001 places: x in f20000, y in f20000, x in f19999, " in report, report[:1000]
+    assert ", v99998 in f0, v99999 in f0\n" in report, report[-1000:]
+
+
 def test_deepest_nesting():
     code, outputs, report = run("if 0 < 1 {" * 190 + "output " + "abs(1 * " * 190 + "1" + ")" * 190 + "}" * 190)
     assert code == 0 and outputs.endswith(" = 1\n"), report
@@ -129,4 +137,5 @@ test_report_on_a_long_expression()
 test_report_on_long_lines_and_excerpts()
 test_arrays_that_no_machine_has_room_for()
 test_most_values()
+test_most_locals()
 test_deepest_nesting()
