@@ -96,6 +96,23 @@ def test_report_on_long_lines_and_excerpts():
     expect_quick_report(loop, "gave NaN", count, "--all")
 
 
+def test_speed_once_bad_values_are_gone():
+    def seconds(first):
+        start = cpu_seconds()
+        code, outputs, report = run(f"""
+            let n = 500000 array c[n]
+            for i in 0..n {{ c[i] = {first} }}
+            for i in 0..n {{ c[i] = i }}
+            let total = 0
+            for i in 0..20 * n {{ total = total + min(1, 1 / 0) }}
+            output total""")
+        assert (code, outputs) == (0, "total = 10000000\n"), (code, outputs, report)
+        return cpu_seconds() - start
+
+    clean, bad = seconds("0"), seconds("inf")
+    assert bad < 0.5 + 2 * clean, f"{bad:.1f} s, against {clean:.1f} s if the array was never bad"
+
+
 def test_arrays_that_no_machine_has_room_for():
     arrays = "".join(f"array c{i}[4294967296]\n" for i in range(5000))
     code, outputs, report = run("output 5 if nan > 0 {}\n" + arrays)
@@ -135,6 +152,7 @@ test_large_program()
 test_most_quiet_functions()
 test_report_on_a_long_expression()
 test_report_on_long_lines_and_excerpts()
+test_speed_once_bad_values_are_gone()
 test_arrays_that_no_machine_has_room_for()
 test_most_values()
 test_most_locals()
