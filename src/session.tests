@@ -39,3 +39,45 @@ test "a run stops at the first batch that can't be printed" {
 
   expect outcome.ending is :interrupted and sizes == [batch_bytes, batch_bytes]
 }
+
+// How a run makes its values: with how many parameters, and whether each has its own callers.
+data Style { parameter_count: u8, has_own_callers: Bool }
+
+// Declares `fill`, which puts `value` in each of the 2^depth elements of c, and then overwrites
+// them.
+fn Style.filler(self, depth: Int, value: Str) -> Text {
+  parameters = List.filled_by(@parameter_count, number => "p{number}")
+  var source = "array c[{1 << depth}] let n = 0"
+  source.add(" fn put({parameters.join(", ")}) \{ c[n] = {value} n = n + 1 }")
+  source.add(" fn f0() \{ put({parameters.map(_ => "1").join(", ")}) }")
+  for level in 0..depth {
+    call = "f{level}()"
+    twice = if @has_own_callers { "{call} {call}" } else { "for i in 0..2 \{ {call} }" }
+    source.add(" fn f{level + 1}() \{ {twice} }")
+  }
+
+  "{source} fn fill() \{ n = 0 f{depth}() for i in 0..n \{ c[i] = i } } "
+}
+
+// Returns how much work the last million of a run's first five million steps take.
+fn late_work(source: Str) -> Int {
+  var marks = List<Int>()
+  limits = Limits { max_steps: 6_000_000, slice_steps: 1_000_000 }
+  _ = run(
+    compiler.compile(source),
+    limits,
+    _ => true,
+    () => {
+      marks.push(runtime.read(:test_steps) else panic("a test counts its work"))
+      true
+    },
+  )
+  marks[5] - marks[4]
+}
+
+test "whatever bad values a run once held, its later ones take no more work" {
+  style = Style { parameter_count: each(0, 4), has_own_callers: each(false, true) }
+  endless_births = `fill() let x = 0 while 0 < 1 { x = min(1, 1 / 0) }`
+  clean = late_work(style.filler(16, "0") + endless_births)
+  expect late_work(style.filler(16, "sqrt(-1 - n)") + endless_births) < clean + clean / 10
+}
