@@ -56,3 +56,19 @@ pub fn Logbook.retain(edit self, is_live: [Bool]) {
 
   @readings = kept
 }
+
+// Keeps just those records, numbered by their positions, and gives back the rest of its memory.
+pub fn Logbook.compact(edit self, records: [Record]) {
+  claim every position, record in records { @kept(position) == (old self).kept(record) }
+
+  var readings = List<Reading>(), entries = List<Entry>()
+  readings.reserve(records.sum(record => @of(record).size))
+  entries.reserve(records.size)
+  for record in records {
+    start = readings.size
+    readings.extend(@of(record))
+    entries.push(Entry { start, end: readings.size })
+  }
+
+  self = Logbook { peak_size: readings.size, readings, entries }
+}

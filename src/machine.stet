@@ -178,7 +178,13 @@ fn Machine.sprint(edit self, last_step: Int) {
 }
 
 // Frees the records of bad values that are gone. It's safe between any two steps.
-pub fn Machine.sweep(edit self) { @tracker.sweep(@cells, @arrays) }
+pub fn Machine.sweep(edit self) {
+  @tracker.sweep(@cells, @arrays)
+  if @tracker.is_oversized() { @compact() }
+}
+
+// Gives back the memory of those records too. It's also safe between any two steps.
+pub fn Machine.compact(edit self) { @tracker.compact(edit @cells, edit @arrays) }
 
 // Runs any one instruction, with full tracking.
 fn Machine.step(edit self) -> Pause? {

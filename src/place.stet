@@ -110,6 +110,8 @@ pub fn Chains.retain(edit self, used: Set<Int>) {
 
   @lists.retain((chain, _) => used.has(chain) or @pinned.has(chain))
   @numbers.retain((_, chain) => used.has(chain) or @pinned.has(chain))
+  @lists.shrink_to_fit()
+  @numbers.shrink_to_fit()
   @bytes = @lists.map((_, callers) => footprint.chain(callers.size)).sum()
 }
 

@@ -36,7 +36,8 @@ fn Program.story_behind(self, tracker: Tracker, word: Word) -> Story? {
   @story_of(tracker, origin.birth, [origin.left_cause, origin.right_cause])
 }
 
-// Pauses and sweeps after every `stride` steps, and after each output.
+// Pauses after every `stride` steps, and after each output. It then sweeps, or at every third step
+// compacts.
 fn Program.findings(self, stride: Int) -> Findings {
   var machine = Machine.new(@code, @scopes), findings = Findings {}
   loop {
@@ -59,7 +60,7 @@ fn Program.findings(self, stride: Int) -> Findings {
       }
     }
 
-    machine.sweep()
+    if machine.steps % 3 == 0 { machine.compact() } else { machine.sweep() }
   }
 
   for swallow, tally in machine.tracker.swallows {

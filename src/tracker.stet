@@ -61,7 +61,7 @@ pub type Tracker {
   pub readonly swallows: Map<Swallow, Tally> = Map(),
   pub readonly left_out_count: Int = 0,  // of the swallows that are in no entry
   birth_bytes: u16,
-  table_bytes: Size = 0,  // the footprint of the births, the swallows and their readings
+  swallow_bytes: Size = 0,  // the footprint of the swallows and their readings
 }
   // No record is offered for reuse twice.
   claim every record in @free { record < @births.size }
@@ -292,7 +292,7 @@ fn Tracker.count(edit self, effect: Effect, blamed: Word, left: Word, right: Wor
     origin_readings: @readings(blamed),
   }
 
-  @table_bytes += footprint.swallow
+  @swallow_bytes += footprint.swallow
     + footprint.reading * tally.readings.size
     + tally.origin_readings.bytes()
   @swallows[swallow] = tally
@@ -311,16 +311,8 @@ fn Tracker.add(edit self, birth: Birth, here: Here) -> Record {
   claim if birth.step == here.step { @stays_true(old self, here) }
 
   record = @free.pop() else @births.size
-  if record == @births.size {
-    @births.push(birth)
-    @table_bytes += @birth_bytes
-  } else {
-    @births[record] = birth
-  }
-
-  peak_before = @logbook.peak_size
+  if record == @births.size { @births.push(birth) } else { @births[record] = birth }
   @logbook.put(record, here)
-  @table_bytes += footprint.reading * (@logbook.peak_size - peak_before)
   @bytes_until_sweep -= Int(@birth_bytes) + footprint.reading * @logbook.of(record).size
   record
 }
@@ -328,7 +320,12 @@ fn Tracker.add(edit self, birth: Birth, here: Here) -> Record {
 // Every record's number is below this.
 pub fn Tracker.record_count(self) -> Size { @births.size }
 
-pub fn Tracker.bytes(self) -> Int { @table_bytes + @chains.peak_bytes }
+pub fn Tracker.bytes(self) -> Int {
+  @births.size * @birth_bytes
+    + footprint.reading * @logbook.peak_size
+    + @chains.peak_bytes
+    + @swallow_bytes
+}
 
 pub fn Tracker.is_sweep_due(self) -> Bool { @bytes_until_sweep <= 0 }
 
@@ -369,11 +366,58 @@ pub fn Tracker.sweep(edit self, cells: [Word], arrays: [List<Word>]) {
   is_live = @find_live(cells, arrays)
   @free = unmarked(is_live)
   @logbook.retain(is_live)
-  if @chains.is_mostly_unused(@births.size) {
-    @chains.retain(Set.of(@births.map(birth => birth.place.chain)))
+  if @chains.is_mostly_unused(@births.size) { @drop_unused_chains() }
+  @plan_sweep(cells, arrays)
+}
+
+// Whether a sweep has freed far more records than will be reused before the next, which would have
+// to go through them all again.
+pub fn Tracker.is_oversized(self) -> Bool { @free.size * @birth_bytes > 2 * @bytes_until_sweep }
+
+// Drops the records that a sweep would free, so that the tables shrink, and renumbers the rest. It
+// costs more than a sweep, since it has to rewrite each bad value in the machine's memory.
+pub fn Tracker.compact(edit self, edit cells: [Word], edit arrays: [List<Word>]) {
+  @free = []
+  (kept, numbers) = renumbering(@find_live(cells, arrays))
+  @births = kept.map(record => @births[record].renumbered(numbers))
+  @logbook.compact(kept)
+  @drop_unused_chains()
+  renumber(edit cells, numbers)
+  for edit array in arrays { renumber(edit array, numbers) }
+  @plan_sweep(cells, arrays)
+}
+
+// Returns the live records in order, and the position of each among them.
+fn renumbering(is_live: [Bool]) -> (List<Record>, List<Record>) {
+  var kept = List<Record>(), numbers = List.filled(is_live.size, Record(0))
+  for record, is_kept in is_live {
+    if not is_kept { continue }
+    numbers[record] = kept.size
+    kept.push(record)
   }
 
-  // Waiting longer when there's more to look through keeps the cost for each birth constant.
+  (kept, numbers)
+}
+
+// It doesn't write an ordinary word, so the untouched part of an array still takes no memory.
+fn renumber(edit words: [Word], numbers: [Record]) {
+  for edit word in words {
+    if not word.is_ordinary() { word = word.renumbered(numbers) }
+  }
+}
+
+fn Birth.renumbered(self, numbers: [Record]) -> Birth {
+  Birth { ..self, left: @left.renumbered(numbers), right: @right.renumbered(numbers) }
+}
+
+fn Tracker.drop_unused_chains(edit self) {
+  var used = Set<Int>()
+  for birth in @births { used.add(birth.place.chain) }
+  @chains.retain(used)
+}
+
+// Waiting longer when there's more to look through keeps the cost for each birth constant.
+fn Tracker.plan_sweep(edit self, cells: [Word], arrays: [List<Word>]) {
   word_count = cells.size + arrays.sum(array => array.size)
   live_bytes = (@births.size - @free.size) * @birth_bytes + footprint.reading * @logbook.size()
   min_births = max(min_births_between_sweeps, word_count / words_swept_per_birth)

@@ -137,3 +137,20 @@ test "a sweep keeps what memory leads to, and frees the rest" {
   // The younger NaN now has the lower record number, and still loses.
   expect bench.run(:add, young, in_array) == in_array
 }
+
+test "compacting keeps what memory leads to, and nothing else" {
+  var bench = Bench {}
+  _ = bench.run(:sqrt, number(-1.0))
+  up = bench.run(:exp, number(800.0))
+  _ = bench.run(:sqrt, number(-2.0))
+  down = bench.run(:log, number(0.0))
+  var cells: List<Word> = [number(1.0), bench.run(:add, up, down)]
+  var arrays: List<List<Word>> = [[], [bench.run(:negate, down)]]
+  before = (bench.origin(cells[1]), bench.origin(arrays[1][0]))
+
+  bench.tracker.compact(edit cells, edit arrays)
+  expect bench.tracker.record_count() == 3
+  for _ in 0..9 { _ = bench.run(:nan, word.zero) }
+  expect (bench.origin(cells[1]), bench.origin(arrays[1][0])) == before
+  expect cells[0] == number(1.0) and arrays[1][0].value() == F64.infinity()
+}

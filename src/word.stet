@@ -75,6 +75,15 @@ pub fn Word.infinity_record(self) -> Record? {
   if @is_nan() { none } else { @record() }
 }
 
+// Returns the same value, with the new number of its record if it has one.
+pub fn Word.renumbered(self, numbers: [Record]) -> Word {
+  claim identical(result.value(), @value())
+  claim result.record() == @record().map(record => numbers[record])
+
+  record = @record() else return self
+  Word.bad(@value(), numbers[record])
+}
+
 // Returns the number that a machine without tracking would hold.
 pub fn Word.value(self) -> F64 {
   if @is_ordinary() { return F64.from_bits(@bits) }
