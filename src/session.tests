@@ -1,3 +1,4 @@
+import random
 import ./compiler
 
 const endless = `let t = 0 / 0 while not t >= 1 { output t }`
@@ -80,4 +81,39 @@ test "whatever bad values a run once held, its later ones take no more work" {
   endless_births = `fill() let x = 0 while 0 < 1 { x = min(1, 1 / 0) }`
   clean = late_work(style.filler(16, "0") + endless_births)
   expect late_work(style.filler(16, "sqrt(-1 - n)") + endless_births) < clean + clean / 10
+}
+
+fn outputs_within(source: Str, max_groups: Int?, max_bytes: Int?) -> (Ending, Text) {
+  var printed = ""
+  outcome = run(
+    compiler.compile(source),
+    Limits { max_groups, max_bytes },
+    lines => {
+      printed.add(lines)
+      true
+    },
+    () => true,
+  )
+
+  (outcome.ending, printed)
+}
+
+test "below nine tenths of its memory, bad values that are gone never stop a run" (seed: u64) {
+  var rng = random.new(seed), max_bytes = 1 << 20
+  style = Style { parameter_count: u8(rng.below(9)), has_own_callers: rng.below(2) == 0 }
+  (depth, max_groups) = (rng.below(9), if rng.below(2) == 0 { none } else { some(3) })
+
+  // Each value that `fill` makes counts for under 2,500 bytes, so those are below the line too.
+  // What comes after them takes the room that they had, as an array or as entries of the report.
+  entries = rng.below(2) * 1000
+  size = (max_bytes * 9 / 10 - 10_000 - footprint.swallow * entries) / 8 - (1 << depth)
+  source = style.filler(depth, "exp(800 + n) * 0") + """
+    for pass in 0..{1 + rng.below(3)} \{ fill() }
+    let kept = sqrt(-1) array d[{size}]
+    {`if kept > 0 {}`.repeat(entries)}
+    for i in 0..{rng.below(5000)} \{ n = 0 f0() d[i] = i }
+    output kept, d[5]
+    """
+  (ending, printed) = outputs_within(source, max_groups, max_bytes)
+  expect ending is :finished and printed == outputs_within(source, max_groups, none).1
 }

@@ -2,9 +2,9 @@
 
 
 # Runs `bottom` 2^depth times, each with its own list of callers.
-def doubling_calls(depth, bottom):
-    calls = "".join(f"fn f{i + 1}() {{ f{i}() f{i}() }}\n" for i in range(depth))
-    return f"fn f0() {{ {bottom} }}\n{calls}f{depth}()"
+def doubling_calls(depth, bottom, f="f"):
+    calls = "".join(f"fn {f}{i + 1}() {{ {f}{i}() {f}{i}() }}\n" for i in range(depth))
+    return f"fn {f}0() {{ {bottom} }}\n{calls}{f}{depth}()"
 
 
 # Declares g0, which runs `bottom`, and `depth` more functions that each call the one before.
