@@ -7,6 +7,8 @@ import ./program { Program }
 
 pub const element = 8
 pub const reading = 24  // A list is copied as it grows or is swept, and an old copy can linger.
+pub const chain = 256
+pub const caller = 12  // in each chain that it's in
 pub const swallow = 672
 pub const family = 320
 pub const group = 1024
@@ -23,8 +25,6 @@ const events_per_step = 4  // A swallow has its own readings, its origin's and t
 pub fn birth(shows_all: Bool) -> u16 {
   if shows_all { 352 } else { 144 }
 }
-
-pub fn chain(caller_count: Size) -> Int { 256 + 12 * caller_count }
 
 // What any run of the program may need for its labels and buffers, for one entry of its report,
 // and for the readings of the step that takes it past its room.

@@ -76,7 +76,7 @@ test "arrays are made for as long as they all fit" {
 test "it stops at the step that takes it past its room" {
   count = each(0..4)
   var machine = machine_for([:calculate(:nan, 3, 0, 0), :jump(0)])
-  expect machine.run(1000, footprint.chain(0) + count * footprint.birth(false)) is :no_room(none)
+  expect machine.run(1000, footprint.chain + count * footprint.birth(false)) is :no_room(none)
   expect machine.steps == 2 * (count + 1)
 }
 

@@ -1,4 +1,5 @@
 // Where something happened: an instruction, and the calls that led to it.
+import splitmix
 import ./footprint
 import ./scope { Reading, Scopes }
 import ./word { Word }
@@ -26,43 +27,50 @@ pub fn Here.readings(self) -> List<Reading> {
 // `chain` stands for a list of callers, so that a place is small and quick to compare.
 pub data Place { site: Address, chain: Int }
 
+// Where a chain's callers are kept.
+data Entry { chain: Int, start: Size, end: Size }
+
+// `rank` tells apart the lists that have the same hash. The first of them has 0.
+data Key { hash: u64, rank: Int }
+
 // Each list of callers that's in use, stored once. A number is never given out twice.
+//
+// The lists are all in one, since the memory of many small ones would never go back to the system.
 pub type Chains {
-  numbers: Map<List<Address>, Int> = Map(),
-  lists: Map<Int, List<Address>> = Map(),
+  addresses: List<Address> = [],
+  by_chain: Map<Int, Entry> = Map(),
+  by_key: Map<Key, Entry> = Map(),
   pinned: Set<Int> = Set(),
   next: Int = 0,
-  bytes: Int = 0,
-  pub readonly peak_bytes: Size = 0,  // Dropping lists may not give their memory back.
 }
-  claim every callers, chain in @numbers { @lists.get(chain) == callers }
-  claim every chain, callers in @lists { chain < @next and @numbers.get(callers) == chain }
-  claim every chain in @pinned { @lists.has(chain) }
 
-pub spec fn Chains.knows(self, place: Place) -> Bool { @lists.has(place.chain) }
+spec fn Chains.get(self, chain: Int) -> [Address]? {
+  entry = try @by_chain.get(chain)
+  @addresses[entry.start..entry.end]
+}
 
-pub spec fn Chains.list(self, place: Place) -> [Address] { @lists.get(place.chain) else [] }
+pub spec fn Chains.knows(self, place: Place) -> Bool { @by_chain.has(place.chain) }
+
+pub spec fn Chains.list(self, place: Place) -> [Address] { @get(place.chain) else [] }
 
 pub spec fn Chains.has_pinned(self, place: Place) -> Bool { @pinned.has(place.chain) }
 
 // Whether the place stands for this instruction and these callers.
 pub spec fn Chains.is_at(self, place: Place, site: Address, callers: [Address]) -> Bool {
-  place.site == site and @knows(place) and @lists[place.chain] == callers
+  place.site == site and @knows(place) and @list(place) == callers
 }
 
 // Whether the place has the callers that it had before.
 pub spec fn Chains.keeps(self, before: Chains, place: Place) -> Bool {
-  @knows(place) and @lists.get(place.chain) == before.lists.get(place.chain)
+  @knows(place) and @get(place.chain) == before.get(place.chain)
 }
 
 pub spec fn Chains.keeps_all_of(self, before: Chains) -> Bool {
-  every chain, callers in before.lists { @lists.get(chain) == callers }
+  every chain, _ in before.by_chain { @get(chain) == before.get(chain) }
 }
 
 pub spec fn Chains.keeps_pins_of(self, before: Chains) -> Bool {
-  every chain in before.pinned {
-    @pinned.has(chain) and @lists.get(chain) == before.lists.get(chain)
-  }
+  every chain in before.pinned { @pinned.has(chain) and @get(chain) == before.get(chain) }
 }
 
 pub fn Chains.new() -> Chains { Chains {} }
@@ -71,20 +79,48 @@ pub fn Chains.place(edit self, here: Here) -> Place {
   claim @is_at(result, here.site, here.callers)
   claim @keeps_all_of(old self) and @keeps_pins_of(old self)
 
-  if @numbers.get(here.callers) is some(chain) { return Place { site: here.site, chain } }
+  (key, found) = @find(here.callers)
+  if found is some(chain) { return Place { site: here.site, chain } }
   chain = @next
   @next += 1
-  @lists[chain] = copy here.callers
-  @numbers[copy here.callers] = chain
-  @bytes += footprint.chain(here.callers.size)
-  @peak_bytes = Size(max(@peak_bytes, @bytes))
+  @add(key, chain, here.callers)
   Place { site: here.site, chain }
+}
+
+// Returns the list's key and its chain, or else the key that it would get.
+inline fn Chains.find(self, callers: [Address]) -> (Key, Int?) {
+  var key = Key { hash: hash(callers), rank: 0 }
+  while @by_key.get(key) is some(entry) {
+    if @addresses[entry.start..entry.end] == callers { return (key, entry.chain) }
+    key.rank += 1
+  }
+
+  (key, none)
+}
+
+fn hash(callers: [Address]) -> u64 {
+  var mixed = u64(callers.size)
+  for caller in callers { mixed = (mixed ^ u64(caller)) *% splitmix.increment }
+  mixed
+}
+
+fn Chains.add(edit self, key: Key, chain: Int, callers: [Address]) {
+  start = @addresses.size
+  @addresses.extend(callers)
+  entry = Entry { chain, start, end: @addresses.size }
+  @by_chain[chain] = entry
+  @by_key[key] = entry
+}
+
+pub fn Chains.bytes(self) -> Int {
+  footprint.chain * @by_chain.size + footprint.caller * @addresses.size
 }
 
 pub fn Chains.callers(self, place: Place) -> [Address] {
   claim @is_at(place, place.site, result)
 
-  @lists[place.chain]
+  entry = @by_chain[place.chain]
+  @addresses[entry.start..entry.end]
 }
 
 // Keeps a place's callers for good, since the report may show them.
@@ -98,21 +134,23 @@ pub fn Chains.pin(edit self, place: Place) {
 
 // Whether `retain` would drop at least half of the lists, if it were given this many.
 pub fn Chains.is_mostly_unused(self, used_count: Size) -> Bool {
-  @lists.size > 2 * (used_count + @pinned.size)
+  @by_chain.size > 2 * (used_count + @pinned.size)
 }
 
 // Drops each list that's neither used nor pinned. Even without recursion, a run can go through
 // billions of different ones.
 pub fn Chains.retain(edit self, used: Set<Int>) {
   claim @keeps_pins_of(old self)
-  claim every chain in used { @lists.get(chain) == (old @lists).get(chain) }
-  claim every chain, _ in @lists { used.has(chain) or @pinned.has(chain) }
+  claim every chain in used { @get(chain) == (old self).get(chain) }
+  claim every chain, _ in @by_chain { used.has(chain) or @pinned.has(chain) }
 
-  @lists.retain((chain, _) => used.has(chain) or @pinned.has(chain))
-  @numbers.retain((_, chain) => used.has(chain) or @pinned.has(chain))
-  @lists.shrink_to_fit()
-  @numbers.shrink_to_fit()
-  @bytes = @lists.map((_, callers) => footprint.chain(callers.size)).sum()
+  @by_key = Map()
+  (entries, addresses) = (replace(edit @by_chain, Map()), replace(edit @addresses, []))
+  for chain, entry in entries {
+    if not used.has(chain) and not @pinned.has(chain) { continue }
+    callers = addresses[entry.start..entry.end]
+    @add(@find(callers).0, chain, callers)
+  }
 }
 
 // Equal callers have equal numbers, so grouping by place is grouping by instruction and callers.

@@ -323,7 +323,7 @@ pub fn Tracker.record_count(self) -> Size { @births.size }
 pub fn Tracker.bytes(self) -> Int {
   @births.size * @birth_bytes
     + footprint.reading * @logbook.peak_size
-    + @chains.peak_bytes
+    + @chains.bytes()
     + @swallow_bytes
 }
 
