@@ -1,6 +1,10 @@
 # Notes
 
 ## Open questions
+- **Is a bad value gone once nothing can read it, or once it's overwritten?** For rule 15, we take it
+  to be when it's overwritten. Each operation in the text keeps its last result, and each variable its
+  last value, so up to one bad value for each still counts as live. That doesn't grow as a run goes
+  on, but it can matter if thousands of lines each make one, with hundreds of values to show.
 - **Should `--quiet` leave out a branch that a NaN decided?** We take it not to. Its ticket says "the
   swallows", but SPEC.md and rule 6 say that such a branch is always reported, and the ticket doesn't
   lift that. So a named function that compares a NaN, even by `isnan`, still gets its entry, and the
@@ -27,6 +31,8 @@
 12. Each swallow is counted exactly once, either in an entry or as left out.
 13. A swallow that happens while no function named by `--quiet` is running is never left out.
 14. A simulation gets the same outputs and report, whichever line endings it has.
+15. Bad values that are gone never stop a run while its arrays, live bad values and report count for
+    no more than nine tenths of what it may use.
 
 ## Other rules
 - The input is the program's own language. It can't load a simulation that was written in another.
@@ -81,7 +87,9 @@
   the shell was ignoring that signal, though an ignored SIGINT, SIGTERM, SIGHUP, SIGQUIT or SIGXCPU
   doesn't.
 - A run may use 15/16 of the memory limit, which is the machine's, a container's or `STET_MEMORY`.
-  It stops and reports once it could need more, counting its arrays as filled, the values that it
-  keeps for `with` and `watching` lines, and what its report would take if it ended there.
+  That counts its arrays as filled, the values that it keeps for `with` and `watching` lines, and what
+  its report would take if it ended there. When it could need more, it drops the bad values that are
+  gone. It then stops and reports if it's still over nine tenths, or if what it needs still won't fit.
+  So a run that's just under that line gets slower, since it has to drop them often.
 - There's no report if the process is killed outright or gets a second Ctrl-C. After Ctrl-C, SIGTERM,
   SIGHUP, SIGQUIT or SIGXCPU, its reader has ten minutes to take it.

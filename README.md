@@ -77,7 +77,11 @@ that has ended.
   command then ends by that signal. The run also stops and is reported at SIGXCPU, or if the outputs
   can't be written, as on a full disk.
 - A run stops while it and its report still fit in the memory limit, which is the machine's, a
-  container's or `STET_MEMORY`. It allows for the worst, so it may stop well short of that.
+  container's or `STET_MEMORY`. It may use 15/16 of that limit. **It may stop once its arrays, live
+  bad values and report count for over nine tenths of what it may use,** which is 108 MB under
+  `STET_MEMORY=128M`. They count for the most that they could take ("How it works"). Below that, bad
+  values that are gone never stop it. The command itself takes about 3 MB, and a long text takes
+  more, so if that's over the other tenth, a run can stop sooner.
   **Under `ulimit -v`, a run gets only about a third of the limit.**
 
 | Exit code | Meaning |
@@ -119,7 +123,8 @@ that has ended.
 The machine's words are 64 bits. An ordinary number is just its IEEE bits, and a bad one is a NaN
 with the number of a birth record in 50 of its spare bits (src/word.stet). Infinities are stored that
 way too, with a flag. A tight loop runs ordinary instructions (src/sprint.stet), and hands the rest
-to the tracker (src/tracker.stet), which reuses the records of values that are gone.
+to the tracker (src/tracker.stet), which reuses the records of values that are gone. If most of them
+stay unused, or the run needs their room, it *compacts* its tables and gives the memory back.
 
 It runs about 400 million instructions a second, or 100 to 200 million when the data is all NaN. A
 run with 20 million births stays in 3 MB. With `--all`, each group of outputs takes about 700 bytes.
@@ -127,8 +132,10 @@ Whatever the report will show is kept too, so memory grows with the number of di
 callers that swallow a bad value, or whose bad values reach an output. A bad element that's output
 takes about a byte if its neighbors are too, and up to 70 if they aren't. The report is sent as
 it's written, so its length costs nothing. src/footprint.stet has what each of those things counts
-for against the memory limit. A birth that's kept counts for 144 bytes, or 352 with `--all`. Each
-value that's kept for a `with` or `watching` line counts for 24 more.
+for against the memory limit. An element counts for 8 bytes, and a live birth for 144, or 352 with
+`--all`. Each value that's kept for a `with` or `watching` line counts for 24 more. A bad value is
+*live* while the machine holds it, or a NaN that it made. That includes the last result of each
+operation in the text, and the last value of each variable, even one whose block has ended.
 
 ## What's proved
 The proofs compare the real machine with a plain one (src/plain.stet), which uses ordinary floats and
@@ -187,8 +194,8 @@ or a closed pipe. They trust src/operation.stet for the result of each operation
 - That each bad value still in memory is counted once, under its origin (8). The model checks that
   too, at a bad index. Stops at other steps, and hidden names, only have examples. The origins themselves are proved, as above.
 - That the run and its report stay within the memory limit (6). The footprints come from measuring,
-  and test/limit.py and test/limit_values.py check real peaks against `STET_MEMORY`. Compiling the
-  simulation isn't limited.
+  and test/limit*.py check real peaks against `STET_MEMORY`. Compiling the simulation isn't limited.
+- That bad values which are gone don't stop a run below the nine tenths (15), or slow it down.
 - That each operation is the right one. test/arithmetic.py compares them with C's.
 - That sweeps come often enough, and drop unused lists of callers. test/memory.py checks that runs
   with up to 20 million births take under 12 MB more than an idle one, as do runs whose births

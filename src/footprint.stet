@@ -14,8 +14,8 @@ pub const family = 320
 pub const group = 1024
 pub const output_site = 256  // in each group that it's in
 pub const index_block = 128
+pub const buffers = 1 << 20
 
-const buffers = 1 << 20
 const instruction = 128
 const stack_line = 128     // apart from the names of the file and the function
 const shown_value = 48     // apart from its variable's name

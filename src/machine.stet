@@ -157,7 +157,7 @@ pub spec fn Shortage.is_next(self, code: Code, steps: Int) -> Bool {
     and state.cell(size).number == F64(@size)
 }
 
-fn Machine.bytes(self) -> Int { @array_bytes + @tracker.bytes() }
+pub fn Machine.bytes(self) -> Int { @array_bytes + @tracker.bytes() }
 
 fn Machine.shortage(self, room: Int) -> Shortage? {
   :allocate(_, cell) = @instructions[@next] else return none

@@ -108,8 +108,8 @@ fn run_and_report(program: Program, options: Options) -> u8 {
   limits = Limits {
     max_steps: options.max_steps else Int.max_value(),
     max_groups: if options.all { none } else { some(groups_per_family) },
-    max_bytes: runtime.read(:memory_limit)
-      .map(bytes => bytes - bytes / memory_shares - footprint.fixed(file, program)),
+    max_bytes: runtime.read(:memory_limit).map(bytes => bytes - bytes / memory_shares),
+    fixed_bytes: footprint.fixed(file, program),
   }
 
   var loss: Loss? = none

@@ -19,6 +19,7 @@ pub data Limits {
   max_steps: StepCount = Int.max_value(),
   max_groups: Int? = none,           // for each operation and list of callers
   max_bytes: Int? = none,            // of the whole process's memory, including the report's
+  fixed_bytes: Int = 0,              // of those, for what any run of the program may need
   slice_steps: StepCount = 1 << 16,  // between chances to interrupt the run
 }
 
@@ -75,10 +76,12 @@ pub fn run(
   var machine =
     Machine.new(program.code, program.scopes, footprint.birth(shows_all: limits.max_groups is none))
   var ledger = Ledger.new(limits.max_groups)
-  room = limits.max_bytes.map(bytes => bytes - (runtime.read(:resident) else 0))
+  room =
+    limits.max_bytes.map(bytes => bytes - limits.fixed_bytes - (runtime.read(:resident) else 0))
   var labels = Map<Address, Text>(), batch = "", slice_end = 0
   loop {
     pause = machine.run(slice_end, room.map(bytes => bytes - ledger.bytes()))
+    if pause is :no_room(_) { machine.compact() }
     if pause is :output(Output { site, index, value }) {
       label = labels.get_or_insert_by(site, () => program.excerpt(site))
       subscript = index.map(position => "[{position}]") else ""
@@ -92,19 +95,28 @@ pub fn run(
     ending: Ending = match pause {
       :halted => :finished
       :fault(fault) => :fault(fault)
-      :no_room(shortage) => :out_of_memory(shortage)
+      :no_room(shortage) if is_full(machine.bytes() + ledger.bytes(), shortage, room, limits) =>
+        :out_of_memory(shortage)
       :out_of_steps if slice_end == limits.max_steps => :step_limit
       _ if not is_printed or not may_go_on() => :interrupted
-      _ if limits.max_bytes is some(limit) and uses_more_than(limit) => :out_of_memory(none)
+      _ if has_overrun(limits) => :out_of_memory(none)
       :out_of_steps => {
         slice_end += min(limits.slice_steps, limits.max_steps - slice_end)
         continue
       }
-      :output(_) => continue
+      :output(_) | :no_room(_) => continue
     }
 
     return Outcome { ending, machine, ledger }
   }
+}
+
+// Whether a run that needed more room has to stop, if it still keeps that much once it's compacted.
+// Above nine tenths, it would soon have to be compacted again, and would hardly move.
+fn is_full(kept: Int, shortage: Shortage?, room: Int?, limits: Limits) -> Bool {
+  needed = kept + footprint.element * (shortage?.size else 0)
+  is_crowded = limits.max_bytes is some(bytes) and kept > bytes - bytes / 10
+  (room is some(bytes) and needed > bytes) or (shortage is none and is_crowded)
 }
 
 fn enter(edit ledger: Ledger, name: OutputName, value: Word, machine: Machine) {
@@ -114,5 +126,13 @@ fn enter(edit ledger: Ledger, name: OutputName, value: Word, machine: Machine) {
   ledger.add(name, machine.tracker.origin(value), () => machine.tracker.readings(value))
 }
 
-// This is a last resort, in case the footprints are too low on some system.
-fn uses_more_than(bytes: Int) -> Bool { runtime.read(:resident) is some(used) and used > bytes }
+// This is a last resort, in case the footprints are too low on some system. Freed memory that the
+// runtime has kept doesn't count, since it will be used again, and the buffers are in use already.
+fn has_overrun(limits: Limits) -> Bool {
+  claim if result { limits.max_bytes is not none }
+
+  max_bytes = limits.max_bytes else return false
+  resident = runtime.read(:resident) else return false
+  in_use = resident - (runtime.read(:memory_idle) else 0)
+  in_use - footprint.buffers > max_bytes - limits.fixed_bytes
+}

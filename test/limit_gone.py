@@ -63,4 +63,4 @@ for megabytes in (45, 64):
             expect_finished(megabytes, gone + filled("d", size - 80_000), *options)
             expect_finished(megabytes, gone + "".join(filled(f"d{n}", (size - 80_000) // 100) for n in range(100)), *options)
             entries = doubling_calls(9, "if last > 0 {}" * megabytes * 2, "h")
-            expect_finished(megabytes, gone + "let last = c[n - 1] " + entries, *options)
+            expect_finished(megabytes, gone + "let last = nan " + entries, *options)
