@@ -1,8 +1,9 @@
 // Where something happened: an instruction, and the calls that led to it.
-import splitmix
 import ./footprint
 import ./scope { Reading, Scopes }
 import ./word { Word }
+
+const salt_step: u32 = 0x9E37_79B9  // It's 2^32 over the golden ratio.
 
 // The position of an instruction in the program.
 pub type Address = u32
@@ -42,6 +43,7 @@ pub type Chains {
   by_key: Map<Key, Entry> = Map(),
   pinned: Set<Int> = Set(),
   next: Int = 0,
+  latest: Entry? = none,  // Most events have the same callers as the one before.
 }
 
 spec fn Chains.get(self, chain: Int) -> [Address]? {
@@ -79,37 +81,52 @@ pub fn Chains.place(edit self, here: Here) -> Place {
   claim @is_at(result, here.site, here.callers)
   claim @keeps_all_of(old self) and @keeps_pins_of(old self)
 
+  if @latest is some(entry) and @at(entry) == here.callers {
+    return Place { site: here.site, chain: entry.chain }
+  }
+
   (key, found) = @find(here.callers)
-  if found is some(chain) { return Place { site: here.site, chain } }
-  chain = @next
-  @next += 1
-  @add(key, chain, here.callers)
-  Place { site: here.site, chain }
+  entry = found else {
+    @next += 1
+    @add(key, @next - 1, here.callers)
+  }
+
+  @latest = entry
+  Place { site: here.site, chain: entry.chain }
 }
 
-// Returns the list's key and its chain, or else the key that it would get.
-inline fn Chains.find(self, callers: [Address]) -> (Key, Int?) {
+inline fn Chains.at(self, entry: Entry) -> [Address] { @addresses[entry.start..entry.end] }
+
+// Returns the list's key and its entry, or else the key that it would get.
+inline fn Chains.find(self, callers: [Address]) -> (Key, Entry?) {
   var key = Key { hash: hash(callers), rank: 0 }
   while @by_key.get(key) is some(entry) {
-    if @addresses[entry.start..entry.end] == callers { return (key, entry.chain) }
+    if @at(entry) == callers { return (key, entry) }
     key.rank += 1
   }
 
   (key, none)
 }
 
+// No term waits for another, so a long list is hashed several callers at a time.
 fn hash(callers: [Address]) -> u64 {
-  var mixed = u64(callers.size)
-  for caller in callers { mixed = (mixed ^ u64(caller)) *% splitmix.increment }
-  mixed
+  var sum = u64(0), salt = u32(0)
+  for caller in callers {
+    salted = u64(caller ^ salt)
+    sum = sum +% salted * salted
+    salt = salt +% salt_step
+  }
+
+  sum
 }
 
-fn Chains.add(edit self, key: Key, chain: Int, callers: [Address]) {
+fn Chains.add(edit self, key: Key, chain: Int, callers: [Address]) -> ignorable Entry {
   start = @addresses.size
   @addresses.extend(callers)
   entry = Entry { chain, start, end: @addresses.size }
   @by_chain[chain] = entry
   @by_key[key] = entry
+  entry
 }
 
 pub fn Chains.bytes(self) -> Int {
@@ -119,8 +136,7 @@ pub fn Chains.bytes(self) -> Int {
 pub fn Chains.callers(self, place: Place) -> [Address] {
   claim @is_at(place, place.site, result)
 
-  entry = @by_chain[place.chain]
-  @addresses[entry.start..entry.end]
+  @at(@by_chain[place.chain])
 }
 
 // Keeps a place's callers for good, since the report may show them.
@@ -144,6 +160,7 @@ pub fn Chains.retain(edit self, used: Set<Int>) {
   claim every chain in used { @get(chain) == (old self).get(chain) }
   claim every chain, _ in @by_chain { used.has(chain) or @pinned.has(chain) }
 
+  @latest = none
   @by_key = Map()
   (entries, addresses) = (replace(edit @by_chain, Map()), replace(edit @addresses, []))
   for chain, entry in entries {

@@ -4,7 +4,7 @@ fn Chains.chain_of(edit self, callers: [Address]) -> Int {
 }
 
 test "lists with the same hash have their own chains, whichever is dropped" {
-  (one, other): (List<Address>, List<Address>) = ([], [1])
+  (one, other): (List<Address>, List<Address>) = ([], [0])
   expect hash(one) == hash(other)
 
   (first, second) = each((one, other), (other, one))

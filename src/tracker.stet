@@ -12,6 +12,7 @@ import ./word { Record, Word }
 
 const min_births_between_sweeps = 4096
 const words_swept_per_birth = 64
+const max_wasteful_sweeps = 8  // They cost about as much as growing the tables again would.
 
 // An operation that made a bad value from operands that weren't bad in that way. So an infinity's
 // operands are ordinary, and a NaN's are ordinary or infinite.
@@ -54,8 +55,9 @@ pub data Tally {
 
 pub type Tracker {
   births: List<Birth> = [],
-  free: List<Record> = [],  // These are reused, so a record's number says nothing about its age.
-  bytes_until_sweep: Int,   // of new births and their readings
+  free: List<Record> = [],   // These are reused, so a record's number says nothing about its age.
+  bytes_until_sweep: Int,    // of new births and their readings
+  wasteful_sweeps: Int = 0,  // in a row, that left far more records free than would be reused
   chains: Chains = Chains.new(),
   logbook: Logbook = Logbook.new(),
   pub readonly swallows: Map<Swallow, Tally> = Map(),
@@ -370,9 +372,8 @@ pub fn Tracker.sweep(edit self, cells: [Word], arrays: [List<Word>]) {
   @plan_sweep(cells, arrays)
 }
 
-// Whether a sweep has freed far more records than will be reused before the next, which would have
-// to go through them all again.
-pub fn Tracker.is_oversized(self) -> Bool { @free.size * @birth_bytes > 2 * @bytes_until_sweep }
+// Whether the sweeps keep going through records that the run no longer has a use for.
+pub fn Tracker.is_oversized(self) -> Bool { @wasteful_sweeps >= max_wasteful_sweeps }
 
 // Drops the records that a sweep would free, so that the tables shrink, and renumbers the rest. It
 // costs more than a sweep, since it has to rewrite each bad value in the machine's memory.
@@ -422,6 +423,8 @@ fn Tracker.plan_sweep(edit self, cells: [Word], arrays: [List<Word>]) {
   live_bytes = (@births.size - @free.size) * @birth_bytes + footprint.reading * @logbook.size()
   min_births = max(min_births_between_sweeps, word_count / words_swept_per_birth)
   @bytes_until_sweep = max(live_bytes, min_births * @birth_bytes)
+  is_wasteful = @free.size * @birth_bytes > 2 * @bytes_until_sweep
+  @wasteful_sweeps = if is_wasteful { @wasteful_sweeps + 1 } else { 0 }
 }
 
 fn Tracker.find_live(self, cells: [Word], arrays: [List<Word>]) -> List<Bool> {
