@@ -159,6 +159,8 @@ are alike.
 - **Records are reused (7).** Each cleanup, or *sweep*, frees just the records that no value in memory
   needs, along with the variables' values that were kept for them. A new record is added only when
   none is free.
+- **A run doesn't stop for memory while it has a record that isn't live (15),** unless measuring the
+  process shows that it uses more than was counted. Compacting changes no number, origin or kept value.
 - **The values kept for `with` and `watching` lines are right (9).** Each is what its variable held
   just before the event's step.
 - **`--watch` and `--quiet` change no number, step or origin (10, 11),** though they can change when a
@@ -195,7 +197,8 @@ or a closed pipe. They trust src/operation.stet for the result of each operation
   too, at a bad index. Stops at other steps, and hidden names, only have examples. The origins themselves are proved, as above.
 - That the run and its report stay within the memory limit (6). The footprints come from measuring,
   and test/limit*.py check real peaks against `STET_MEMORY`. Compiling the simulation isn't limited.
-- That bad values which are gone don't stop a run below the nine tenths (15), or slow it down.
+- That the nine tenths is counted rightly, and that compacting gives back all that the gone values
+  took, including their callers (15). Also that they don't slow the rest of the run.
 - That each operation is the right one. test/arithmetic.py compares them with C's.
 - That sweeps come often enough, and drop unused lists of callers. test/memory.py checks that runs
   with up to 20 million births take under 12 MB more than an idle one, as do runs whose births

@@ -184,7 +184,14 @@ pub fn Machine.sweep(edit self) {
 }
 
 // Gives back the memory of those records too. It's also safe between any two steps.
-pub fn Machine.compact(edit self) { @tracker.compact(edit @cells, edit @arrays) }
+pub fn Machine.compact(edit self) {
+  claim @steps == old @steps and @holds_nothing_gone()
+
+  @tracker.compact(edit @cells, edit @arrays)
+}
+
+// Whether each of its records is one that a value in memory needs.
+pub spec fn Machine.holds_nothing_gone(self) -> Bool { @tracker.has_only_live(@cells, @arrays) }
 
 // Runs any one instruction, with full tracking.
 fn Machine.step(edit self) -> Pause? {

@@ -45,6 +45,32 @@ pub type Chains {
   next: Int = 0,
   latest: Entry? = none,  // Most events have the same callers as the one before.
 }
+  claim every chain, entry in @by_chain {
+    entry.chain == chain and chain < @next and entry.start <= entry.end <= @addresses.size
+  }
+  claim if @latest is some(entry) { @by_chain.get(entry.chain) == entry }
+  claim every chain in @pinned { @by_chain.has(chain) }
+  // No list is stored twice.
+  claim every a, _ in @by_chain {
+    every b, _ in @by_chain { a == b or @get(a) != @get(b) }
+  }
+  // Each has a key with its hash, and no rank is skipped, so a search can't miss it.
+  claim every _, entry in @by_chain {
+    any _, keyed in @by_key { keyed == entry }
+  }
+  claim every key, entry in @by_key {
+    @by_chain.get(entry.chain) == entry and @is_key_for(key, @addresses[entry.start..entry.end])
+  }
+
+spec fn Chains.is_key_for(self, key: Key, callers: [Address]) -> Bool {
+  key.hash == hash(callers)
+    and key.rank >= 0
+    and every rank in 0..key.rank { @by_key.has(Key { hash: key.hash, rank }) }
+}
+
+spec fn Chains.lacks(self, callers: [Address]) -> Bool {
+  every chain, _ in @by_chain { @get(chain) != callers }
+}
 
 spec fn Chains.get(self, chain: Int) -> [Address]? {
   entry = try @by_chain.get(chain)
@@ -99,8 +125,19 @@ inline fn Chains.at(self, entry: Entry) -> [Address] { @addresses[entry.start..e
 
 // Returns the list's key and its entry, or else the key that it would get.
 inline fn Chains.find(self, callers: [Address]) -> (Key, Entry?) {
+  claim if result.1 is some(entry) {
+    @by_chain.get(entry.chain) == entry and @get(entry.chain) == callers
+  } else {
+    @lacks(callers) and @is_key_for(result.0, callers) and not @by_key.has(result.0)
+  }
+
   var key = Key { hash: hash(callers), rank: 0 }
   while @by_key.get(key) is some(entry) {
+    invariant @is_key_for(key, callers)
+    invariant every other, passed in @by_key {
+      if other.hash == key.hash and other.rank < key.rank { @get(passed.chain) != callers }
+    }
+
     if @at(entry) == callers { return (key, entry) }
     key.rank += 1
   }
@@ -121,6 +158,11 @@ fn hash(callers: [Address]) -> u64 {
 }
 
 fn Chains.add(edit self, key: Key, chain: Int, callers: [Address]) -> ignorable Entry {
+  proved require chain < @next and not @by_chain.has(chain) and @lacks(callers)
+  proved require @is_key_for(key, callers) and not @by_key.has(key)
+  claim result.chain == chain and @by_chain.get(chain) == result and @get(chain) == callers
+  claim every other: Int { other == chain or @get(other) == (old self).get(other) }
+
   start = @addresses.size
   @addresses.extend(callers)
   entry = Entry { chain, start, end: @addresses.size }
@@ -160,14 +202,21 @@ pub fn Chains.retain(edit self, used: Set<Int>) {
   claim every chain in used { @get(chain) == (old self).get(chain) }
   claim every chain, _ in @by_chain { used.has(chain) or @pinned.has(chain) }
 
-  @latest = none
-  @by_key = Map()
-  (entries, addresses) = (replace(edit @by_chain, Map()), replace(edit @addresses, []))
-  for chain, entry in entries {
+  var kept = Chains { next: @next }
+  @by_key = Map()  // This makes room for the copy.
+  for chain, entry in @by_chain {
+    invariant kept.next == @next
+    invariant every other: Int {
+      is_copied = not _rest.has(other) and (used.has(other) or @pinned.has(other))
+      kept.get(other) == if is_copied { (old self).get(other) } else { none }
+    }
+
     if not used.has(chain) and not @pinned.has(chain) { continue }
-    callers = addresses[entry.start..entry.end]
-    @add(@find(callers).0, chain, callers)
+    callers = @addresses[entry.start..entry.end]
+    kept.add(kept.find(callers).0, chain, callers)
   }
+
+  self = Chains { ..kept, pinned: replace(edit @pinned, Set()) }
 }
 
 // Equal callers have equal numbers, so grouping by place is grouping by instruction and callers.

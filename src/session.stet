@@ -73,6 +73,12 @@ pub fn run(
     :interrupted => true
   }
 
+  // The records of bad values that are gone are never why it stops, unless its footprints are
+  // wrong.
+  claim if result.ending is :out_of_memory(_) {
+    result.machine.holds_nothing_gone() or has_overrun returned true
+  }
+
   var machine =
     Machine.new(program.code, program.scopes, footprint.birth(shows_all: limits.max_groups is none))
   var ledger = Ledger.new(limits.max_groups)

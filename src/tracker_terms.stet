@@ -189,6 +189,106 @@ spec fn Tracker.is_live(self, record: Int, cells: [Word], arrays: [List<Word>]) 
   @is_needed(record, cells) or any array in arrays { @is_needed(record, array) }
 }
 
+pub spec fn Tracker.has_only_live(self, cells: [Word], arrays: [List<Word>]) -> Bool {
+  every record in 0..@births.size { @is_live(record, cells, arrays) }
+}
+
+// Whether each word means what the one at its position did before.
+spec fn Tracker.carries_over(self, before: Tracker, words: [Word], earlier: [Word]) -> Bool {
+  words.size == earlier.size and every i in 0..words.size {
+    @tracks(words[i]) and identical(@meaning(words[i]), before.meaning(earlier[i]))
+  }
+}
+
+spec fn are_renumbered(words: [Word], earlier: [Word], numbers: [Record]) -> Bool {
+  words.size == earlier.size
+    and every i in 0..words.size { words[i].is_renumbered(earlier[i], numbers) }
+}
+
+spec fn Birth.is_renumbered(self, before: Birth, numbers: [Record]) -> Bool {
+  self == Birth { ..before, left: @left, right: @right }
+    and @left.is_renumbered(before.left, numbers)
+    and @right.is_renumbered(before.right, numbers)
+}
+
+// Whether the record's birth is in use under its new number, with the same callers.
+spec fn Tracker.has_moved(self, before: Tracker, record: Int, numbers: [Record]) -> Bool {
+  birth = before.births.get(record) else return false
+  numbers.get(record) is some(number)
+    and @is_in_use(number)
+    and @births[number].is_renumbered(birth, numbers)
+    and @chains.keeps(before.chains, birth.place)
+}
+
+// Whether the words need each record that they did, under its new number.
+spec fn Tracker.needs_as_before(
+  self,
+  before: Tracker,
+  words: [Word],
+  earlier: [Word],
+  numbers: [Record],
+) -> Bool {
+  every record in 0..numbers.size {
+    if before.is_needed(record, earlier) { @is_needed(numbers[record], words) }
+  }
+}
+
+proof fn word_carries_over(
+  before: Tracker,
+  after: Tracker,
+  numbers: [Record],
+  earlier: Word,
+  word: Word,
+) {
+  require word.is_renumbered(earlier, numbers)
+  require every record: Int {
+    if before.leads_to(earlier, record) { after.has_moved(before, record, numbers) }
+  }
+
+  claim after.tracks(word) and identical(after.meaning(word), before.meaning(earlier))
+  claim every record in 0..numbers.size {
+    if before.leads_to(earlier, record) { after.leads_to(word, numbers[record]) }
+  }
+
+  if earlier.record() is some(own) {
+    prove after.has_moved(before, own, numbers)
+    if before.births[own].left.record() is some(cause) {
+      prove after.has_moved(before, cause, numbers)
+    }
+
+    if before.births[own].right.record() is some(cause) {
+      prove after.has_moved(before, cause, numbers)
+    }
+  }
+}
+
+proof fn words_carry_over(
+  before: Tracker,
+  after: Tracker,
+  numbers: [Record],
+  earlier: [Word],
+  words: [Word],
+) {
+  require are_renumbered(words, earlier, numbers) and numbers.size == before.births.size
+  require every word in earlier { before.tracks(word) }
+  require every record in 0..numbers.size {
+    if before.is_needed(record, earlier) { after.has_moved(before, record, numbers) }
+  }
+
+  claim after.carries_over(before, words, earlier)
+  claim after.needs_as_before(before, words, earlier, numbers)
+
+  prove every i in 0..words.size {
+    after.tracks(words[i])
+      and identical(after.meaning(words[i]), before.meaning(earlier[i]))
+      and every record in 0..numbers.size {
+        if before.leads_to(earlier[i], record) { after.leads_to(words[i], numbers[record]) }
+      }
+  } by {
+    word_carries_over(before, after, numbers, earlier[i], words[i])
+  }
+}
+
 spec fn Tracker.tells(self, told: Event?, born: plain.Birth?) -> Bool {
   event = told else return born is none
   born is some(birth)

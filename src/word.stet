@@ -75,10 +75,18 @@ pub fn Word.infinity_record(self) -> Record? {
   if @is_nan() { none } else { @record() }
 }
 
+pub spec fn Word.is_renumbered(self, before: Word, numbers: [Record]) -> Bool {
+  identical(@value(), before.value())
+    and if before.record() is some(record) {
+      record < numbers.size and @record() == numbers[record]
+    } else {
+      self == before
+    }
+}
+
 // Returns the same value, with the new number of its record if it has one.
 pub fn Word.renumbered(self, numbers: [Record]) -> Word {
-  claim identical(result.value(), @value())
-  claim result.record() == @record().map(record => numbers[record])
+  claim result.is_renumbered(self, numbers)
 
   record = @record() else return self
   Word.bad(@value(), numbers[record])
