@@ -5,10 +5,6 @@
   to be when it's overwritten. Each operation in the text keeps its last result, and each variable its
   last value, so up to one bad value for each still counts as live. That doesn't grow as a run goes
   on, but it can matter if thousands of lines each make one, with hundreds of values to show.
-- **Should `--quiet` leave out a branch that a NaN decided?** We take it not to. Its ticket says "the
-  swallows", but SPEC.md and rule 6 say that such a branch is always reported, and the ticket doesn't
-  lift that. So a named function that compares a NaN, even by `isnan`, still gets its entry, and the
-  run exits with 1.
 
 ## Rules that must always hold
 1. Tracking never changes my numbers: every ordinary result is the same, bit for bit.
@@ -33,6 +29,7 @@
 14. A simulation gets the same outputs and report, whichever line endings it has.
 15. Bad values that are gone never stop a run while its arrays, live bad values and report count for
     no more than nine tenths of what it may use.
+16. `--quiet` never leaves out a branch that a NaN decided, even by `isnan`.
 
 ## Other rules
 - The input is the program's own language. It can't load a simulation that was written in another.

@@ -70,8 +70,8 @@ that has ended.
 - `--quiet gate,limiter` leaves out the swallows that happen while one of those functions is running,
   in its own body or in what it calls, but not in its call's arguments. They don't count toward the
   exit code, and `--all` doesn't bring them back. The report's second line says how many there were,
-  as in `Swallows left out by --quiet: 2,276.` **A branch that a NaN decided is still reported,** as
-  are bad outputs, a bad index or size, and the bad values still in memory.
+  as in `Swallows left out by --quiet: 2,276.` **A branch that a NaN decided is still reported,** even
+  by `isnan`, as are bad outputs, a bad index or size, and the bad values still in memory.
 - `--max-steps N` stops after N of the machine's instructions. You also get the report after Ctrl-C,
   a closed pipe, or any signal that asks it to stop, such as SIGTERM or a scheduler's SIGUSR2. The
   command then ends by that signal. The run also stops and is reported at SIGXCPU, or if the outputs
@@ -153,7 +153,7 @@ are alike.
   or `max` chooses over its opposite keeps its own.
 - **A NaN that was made from infinities leads to where they began (5),** even once they're gone.
 - **Each branch that a NaN decided has an entry, with its answer and its callers (6),** even in a
-  quiet function. So does each NaN that vanished while no quiet function was running.
+  quiet function (16). So does each NaN that vanished while no quiet function was running.
 - **Every entry is written to standard error (6),** even if the run ends early. If that write fails,
   the exit code is 3. The exit code is 0 only if the run finished with no entry for a NaN.
 - **Records are reused (7).** Each cleanup, or *sweep*, frees just the records that no value in memory

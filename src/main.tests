@@ -274,6 +274,7 @@ test "whatever --quiet doesn't leave out still counts toward the exit code" with
     ),
     (`fn root(x) { return sqrt(x) } output root(-4)`, "root", "root(-4) = NaN\n", "sqrt(-4)"),
     (`fn alarm(x) { if x > 9 { output x } } alarm(nan)`, "alarm", "", "NaN > 9 was false"),
+    (`fn guard(x) { if isnan(x) {} } guard(nan)`, "guard", "", "isnan(NaN) was true"),
     (`fn unused() {} let x = max(nan, 0)`, "unused", "", "max(NaN, 0) gave 0"),
   )
 
