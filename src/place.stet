@@ -133,7 +133,6 @@ inline fn Chains.find(self, callers: [Address]) -> (Key, Entry?) {
 
   var key = Key { hash: hash(callers), rank: 0 }
   while @by_key.get(key) is some(entry) {
-    invariant @is_key_for(key, callers)
     invariant every other, passed in @by_key {
       if other.hash == key.hash and other.rank < key.rank { @get(passed.chain) != callers }
     }

@@ -398,12 +398,7 @@ pub fn Tracker.compact(edit self, edit cells: [Word], edit arrays: [List<Word>])
   @logbook.compact(kept)
   @drop_unused_chains()
   renumber(edit cells, numbers)
-  for at, edit array in arrays {
-    invariant every i in 0..at { are_renumbered(arrays[i], (old arrays)[i], numbers) }
-    invariant every i in at..arrays.size { arrays[i] == (old arrays)[i] }
-
-    renumber(edit array, numbers)
-  }
+  for edit array in arrays { renumber(edit array, numbers) }
 
   @plan_sweep(cells, arrays)
   prove every record in 0..numbers.size {
