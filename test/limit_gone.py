@@ -64,3 +64,8 @@ for megabytes in (45, 64):
             expect_finished(megabytes, gone + "".join(filled(f"d{n}", (size - 80_000) // 100) for n in range(100)), *options)
             entries = doubling_calls(9, "if last > 0 {}" * megabytes * 2, "h")
             expect_finished(megabytes, gone + "let last = nan " + entries, *options)
+
+# Here it's the live births that leave little room, so each compaction has to copy them all.
+for options, count in (((), 310_000), (("--all",), 140_000)):
+    live = f"array c[{count}] let n = 0 for i in 0..{count} {{ {PUT} }}"
+    expect_finished(64, f"let x = 0 {live} {PASSING[0]}", *options)
