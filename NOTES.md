@@ -28,7 +28,7 @@
 13. A swallow that happens while no function named by `--quiet` is running is never left out.
 14. A simulation gets the same outputs and report, whichever line endings it has.
 15. Bad values that are gone never stop a run while its arrays, live bad values and report count for
-    no more than nine tenths of what it may use.
+    no more than nine tenths of what it may use. The run and its report still stay within the limit.
 16. `--quiet` never leaves out a branch that a NaN decided, even by `isnan`.
 
 ## Other rules

@@ -134,8 +134,8 @@ takes about a byte if its neighbors are too, and up to 70 if they aren't. The re
 it's written, so its length costs nothing. src/footprint.stet has what each of those things counts
 for against the memory limit. An element counts for 8 bytes, and a live birth for 144, or 352 with
 `--all`. Each value that's kept for a `with` or `watching` line counts for 24 more. A bad value is
-*live* while the machine holds it, or a NaN that it made. That includes the last result of each
-operation in the text, and the last value of each variable, even one whose block has ended.
+*live* while the machine holds either it or a NaN that it made. The machine holds the last result of
+each operation in the text, and the last value of each variable, even one whose block has ended.
 
 ## What's proved
 The proofs compare the real machine with a plain one (src/plain.stet), which uses ordinary floats and
@@ -194,7 +194,8 @@ or a closed pipe. They trust src/operation.stet for the result of each operation
   (9), and that watching changes no group or count (10). The model checks those too. A parameter or
   counter that's hidden only has examples.
 - That each bad value still in memory is counted once, under its origin (8). The model checks that
-  too, at a bad index. Stops at other steps, and hidden names, only have examples. The origins themselves are proved, as above.
+  too, at a bad index. Stops at other steps, and hidden names, only have examples. The origins
+  themselves are proved, as above.
 - That the run and its report stay within the memory limit (6). The footprints come from measuring,
   and test/limit*.py check real peaks against `STET_MEMORY`. Compiling the simulation isn't limited.
 - That the nine tenths is counted rightly, and that compacting gives back all that the gone values
