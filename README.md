@@ -153,21 +153,21 @@ are alike.
   or `max` chooses over its opposite keeps its own.
 - **A NaN that was made from infinities leads to where they began (5),** even once they're gone.
 - **Each branch that a NaN decided has an entry, with its answer and its callers (6),** even in a
-  quiet function (16). So does each NaN that vanished while no quiet function was running.
+  quiet function. So does each NaN that vanished while no quiet function was running.
 - **Every entry is written to standard error (6),** even if the run ends early. If that write fails,
   the exit code is 3. The exit code is 0 only if the run finished with no entry for a NaN.
 - **Records are reused (7).** Each cleanup, or *sweep*, frees just the records that no value in memory
   needs, along with the variables' values that were kept for them. A new record is added only when
   none is free.
-- **A run doesn't stop for memory while it has a record that isn't live (15),** unless measuring the
+- **A run doesn't stop for memory while it has a record that isn't live (13),** unless measuring the
   process shows that it uses more than was counted. Compacting changes no number, origin or kept value.
 - **The values kept for `with` and `watching` lines are right (9).** Each is what its variable held
   just before the event's step.
-- **`--watch` and `--quiet` change no number, step or origin (10, 11),** though they can change when a
+- **`--watch` and `--quiet` change no number, step or origin (10),** though they can change when a
   run reaches the memory limit.
-- **The swallows add up (12).** After every step, the entries' counts and the number left out total
+- **The swallows add up (11).** After every step, the entries' counts and the number left out total
   the swallows so far.
-- **Only quiet swallows are left out (13).** The number left out is exactly the swallows in a quiet
+- **Only quiet swallows are left out (11).** The number left out is exactly the swallows in a quiet
   function or in what it called, apart from branches that a NaN decided.
 
 **These rules are proved of what the machine records, and most of what's printed is only tested.** In
@@ -196,10 +196,10 @@ or a closed pipe. They trust src/operation.stet for the result of each operation
 - That each bad value still in memory is counted once, under its origin (8). The model checks that
   too, at a bad index. Stops at other steps, and hidden names, only have examples. The origins
   themselves are proved, as above.
-- That the run and its report stay within the memory limit (6). The footprints come from measuring,
+- That the run and its report stay within the memory limit (13). The footprints come from measuring,
   and test/limit*.py check real peaks against `STET_MEMORY`. Compiling the simulation isn't limited.
 - That the nine tenths is counted rightly, and that compacting gives back all that the gone values
-  took, including their callers (15). Also that they don't slow the rest of the run.
+  took, including their callers (13). Also that they don't slow the rest of the run.
 - That each operation is the right one. test/arithmetic.py compares them with C's.
 - That sweeps come often enough, and drop unused lists of callers. test/memory.py checks that runs
   with up to 20 million births take under 12 MB more than an idle one, as do runs whose births
@@ -207,7 +207,7 @@ or a closed pipe. They trust src/operation.stet for the result of each operation
   8 bytes.
 - That a signal, a closed or unread pipe, a full disk or the memory limit stops the run, that nothing
   else interrupts it, and that the report gets out.
-- That line endings change nothing (14).
+- That line endings change nothing (12).
 - Mistakes in a simulation, the other exit codes, long and large runs, and the report's speed.
 
 ## What's checked at run time
