@@ -156,6 +156,10 @@ test "a name that's hidden isn't a function, but only for as long as it's hidden
   expect values("{helpers} {opening} {closing} x = 3 rate(2)").contains("missing operator")
 }
 
+// A missing operator is found as the text is read, so it comes before a name that's undeclared.
+expect values("{helpers} output missing x = 3 rate(2)").contains("missing operator")
+expect values("{helpers} let rate = 3 rate(2)") == "rate is already declared"
+
 // Returns the variables that are shown at each square root and each branch.
 fn locals(source: Str) -> List<Text> {
   program = compile(source)

@@ -17,6 +17,34 @@ test "a clean run prints its outputs" with scenarios {
   })
 }
 
+test "a run with no bad output or swallow exits with 0, even if it holds a NaN" with scenarios {
+  (source, stdout) = each(
+    (
+      `output min(0, -0), max(-0, 0), -7 % 4, 0.1 + 0.2`,
+      "min(0, -0) = 0\nmax(-0, 0) = -0\n-7 % 4 = -3\n0.1 + 0.2 = 0.30000000000000004\n",
+    ),
+    (
+      `let n = 2 fn grow() { n = n * 10 return 1 } for i in 0..n { output n + grow() + n }`,
+      "n + grow() + n = 23\nn + grow() + n = 221\n",
+    ),
+    (`array c[3] c[1] = sqrt(-1) output c[0]`, "c[0] = 0\n"),
+  )
+
+  with_simulation(source, () => {
+    run = run_command("a.sim")
+    expect run.exit_code == 0 and run.stdout == stdout
+    expect run.stderr.starts_with("The simulation finished") and run.stderr.lines().size == 1
+  })
+}
+
+test "a NaN that meets an older infinity keeps its own origin" with scenarios {
+  with_simulation(`let big = exp(800) let bad = sqrt(-7) output big + bad`, () => {
+    run = run_command("a.sim")
+    expect run.exit_code == 1 and run.stdout == "big + bad = NaN\n"
+    expect run.stderr.contains("Origin 1: sqrt(-7)") and not run.stderr.contains("exp(800)")
+  })
+}
+
 test "bad outputs exit with 1, and --all shows every group" with scenarios {
   with_simulation(`for i in 1..6 { output i / 0 }`, () => {
     (brief, full) = (run_command("a.sim"), run_command("--all a.sim"))
@@ -66,6 +94,14 @@ test "a fault exits with 3, after the outputs so far" with scenarios {
     run = run_command("a.sim")
     expect run.exit_code == 3 and run.stdout == "c[0] = 0\nc[1] = 5\n"
     expect run.stderr.contains("\n2 isn't an index of an array with 2 elements\n")
+  })
+}
+
+test "an array's size has to be a whole number" with scenarios {
+  with_simulation(`let cells = 5 / 2 output cells array c[cells] output 1`, () => {
+    run = run_command("a.sim")
+    expect run.exit_code == 3 and run.stdout == "cells = 2.5\n"
+    expect run.stderr.contains("\n2.5 can't be an array's size")
   })
 }
 
@@ -216,6 +252,14 @@ test "watched variables are given in the order asked, each once" with scenarios 
   })
 }
 
+test "a watched name means the top-level variable, even where a parameter hides it" with scenarios {
+  with_simulation(`let t = 61.25 * 2 fn root(t) { return sqrt(t) } output root(-4)`, () => {
+    run = run_command("--watch t a.sim")
+    expect run.exit_code == 1 and run.stdout == "root(-4) = NaN\n"
+    expect run.stderr.contains(" with t = -4\n") and run.stderr.contains(" watching t = 122.5\n")
+  })
+}
+
 test "any other name is a mistake to watch, and nothing runs" with scenarios {
   source = `let t = 0 array conc[2] output t fn f(p) { let q = p } for i in 0..1 { let inner = i }`
   name = each("conc", "f", "p", "q", "i", "inner", "missing", "")
@@ -275,6 +319,12 @@ test "whatever --quiet doesn't leave out still counts toward the exit code" with
     (`fn root(x) { return sqrt(x) } output root(-4)`, "root", "root(-4) = NaN\n", "sqrt(-4)"),
     (`fn alarm(x) { if x > 9 { output x } } alarm(nan)`, "alarm", "", "NaN > 9 was false"),
     (`fn guard(x) { if isnan(x) {} } guard(nan)`, "guard", "", "isnan(NaN) was true"),
+    (
+      `fn guard(x) { if isnan(x) { return 0 } return x } output guard(0 / 0)`,
+      "guard",
+      "guard(0 / 0) = 0\n",
+      "isnan(NaN) was true",
+    ),
     (`fn unused() {} let x = max(nan, 0)`, "unused", "", "max(NaN, 0) gave 0"),
   )
 
@@ -364,6 +414,13 @@ test "a mistake is shown with its position, and nothing runs" with scenarios {
     expect run_command("x")
       == CommandResult { exit_code: 2, stderr: "birthplace: \"x\": no such file or folder\n" }
     expect run_command("--help").stdout.contains("usage")
+  })
+}
+
+test "a function that calls itself is refused, and nothing runs" with scenarios {
+  with_simulation("output 1\nfn f(x) \{ return f(x - 1) }\n", () => {
+    expect run_command("a.sim")
+      == CommandResult { exit_code: 2, stderr: "a.sim:2:18: a function can't call itself\n" }
   })
 }
 
