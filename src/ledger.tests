@@ -56,9 +56,10 @@ test "a limit loses no output, and keeps the earliest birth" (added: List<(u8, F
       + sets.sum(set => set.bytes())
       + footprint.reading * summary(ledger)[0].sum(((step, _)) => step)
   for index, (_, _, site) in added {
-    runs =
-      sets.flat_map(set => set.elements.get(site).map(indexes => indexes.runs().list()) else [])
-    expect runs.count(((first, last)) => first <= index <= last) == 1
+    stretches = sets.flat_map(
+      set => set.elements.get(site).map(indexes => indexes.stretches().list()) else []
+    )
+    expect stretches.count(((first, last)) => first <= index <= last) == 1
   }
 }
 

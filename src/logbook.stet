@@ -4,18 +4,19 @@ import ./place { Here }
 import ./scope { Reading }
 import ./word { Record }
 
-data Entry { start: Size = 0, end: Size = 0 }
+// Where one record's readings are in the list.
+data Extent { start: Size = 0, end: Size = 0 }
 
 pub type Logbook {
   readings: List<Reading> = [],
-  entries: List<Entry> = [],         // by record
+  extents: List<Extent> = [],        // by record
   pub readonly peak_size: Size = 0,  // Dropping readings may not give their memory back.
 }
-  claim every entry in @entries { entry.start <= entry.end <= @readings.size }
+  claim every extent in @extents { extent.start <= extent.end <= @readings.size }
 
 pub spec fn Logbook.kept(self, record: Int) -> [Reading] {
-  entry = @entries.get(record) else return []
-  @readings[entry.start..entry.end]
+  extent = @extents.get(record) else return []
+  @readings[extent.start..extent.end]
 }
 
 pub fn Logbook.new() -> Logbook { Logbook {} }
@@ -25,7 +26,7 @@ pub fn Logbook.size(self) -> Size { @readings.size }
 pub fn Logbook.of(self, record: Record) -> [Reading] {
   claim result == @kept(record)
 
-  @readings[@entries[record].start..@entries[record].end]
+  @readings[@extents[record].start..@extents[record].end]
 }
 
 // The record has to be one that it has had, or else the next.
@@ -36,8 +37,8 @@ pub fn Logbook.put(edit self, record: Record, here: Here) {
   start = @readings.size
   here.scopes.read(here.site, here.callers, here.cells, edit @readings)
   @peak_size = max(@peak_size, @readings.size)
-  entry = Entry { start, end: @readings.size }
-  if record == @entries.size { @entries.push(entry) } else { @entries[record] = entry }
+  extent = Extent { start, end: @readings.size }
+  if record == @extents.size { @extents.push(extent) } else { @extents[record] = extent }
 }
 
 // Leaves the other records with no readings.
@@ -48,10 +49,10 @@ pub fn Logbook.retain(edit self, is_live: [Bool]) {
 
   var kept = List<Reading>()
   kept.reserve(@readings.size)
-  for record, edit entry in @entries {
+  for record, edit extent in @extents {
     start = kept.size
-    if is_live[record] { kept.extend(@readings[entry.start..entry.end]) }
-    entry = Entry { start, end: kept.size }
+    if is_live[record] { kept.extend(@readings[extent.start..extent.end]) }
+    extent = Extent { start, end: kept.size }
   }
 
   @readings = kept
@@ -61,14 +62,14 @@ pub fn Logbook.retain(edit self, is_live: [Bool]) {
 pub fn Logbook.compact(edit self, records: [Record]) {
   claim every position, record in records { @kept(position) == (old self).kept(record) }
 
-  var readings = List<Reading>(), entries = List<Entry>()
+  var readings = List<Reading>(), extents = List<Extent>()
   readings.reserve(records.sum(record => @of(record).size))
-  entries.reserve(records.size)
+  extents.reserve(records.size)
   for record in records {
     start = readings.size
     readings.extend(@of(record))
-    entries.push(Entry { start, end: readings.size })
+    extents.push(Extent { start, end: readings.size })
   }
 
-  self = Logbook { peak_size: readings.size, readings, entries }
+  self = Logbook { peak_size: readings.size, readings, extents }
 }

@@ -22,31 +22,31 @@ pub fn Indexes.add_all(edit self, other: Indexes) {
 
 // The first and last of each stretch of consecutive indexes, in order. A list of them could be 30
 // times the size of the blocks.
-pub type Runs { blocks: List<(Int, u64)>, bits_read: Int = 0 }
+pub type Stretches { blocks: List<(Int, u64)>, bits_read: Int = 0 }
 
-pub fn Indexes.runs(self) -> Runs {
+pub fn Indexes.stretches(self) -> Stretches {
   var blocks = @blocks.map((block, bits) => (block, bits))
   blocks.sort_by_int(((block, _)) => block)
-  Runs { blocks }
+  Stretches { blocks }
 }
 
-pub Runs is Iterator {
+pub Stretches is Iterator {
   fn next(edit self) -> (Int, Int)? {
-    var run: (Int, Int)? = none
+    var stretch: (Int, Int)? = none
     while @blocks.get(@bits_read / block_size) is some((block, bits)) {
       bit = @bits_read % block_size
       (index, is_member) = (block * block_size + bit, ((bits >> bit) & 1) == 1)
-      if run is some((first, last)) {
+      if stretch is some((first, last)) {
         if not is_member or index != last + 1 { break }
-        run = (first, index)
+        stretch = (first, index)
       } else if is_member {
-        run = (index, index)
+        stretch = (index, index)
       }
 
       @bits_read += 1
     }
 
-    run
+    stretch
   }
 }
 

@@ -29,7 +29,7 @@ pub fn Here.readings(self) -> List<Reading> {
 pub data Place { site: Address, chain: Int }
 
 // Where a chain's callers are kept.
-data Entry { chain: Int, start: Size, end: Size }
+data StoredChain { chain: Int, start: Size, end: Size }
 
 // `rank` tells apart the lists that have the same hash. The first of them has 0.
 data Key { hash: u64, rank: Int }
@@ -39,27 +39,27 @@ data Key { hash: u64, rank: Int }
 // The lists are all in one, since the memory of many small ones would never go back to the system.
 pub type Chains {
   addresses: List<Address> = [],
-  by_chain: Map<Int, Entry> = Map(),
-  by_key: Map<Key, Entry> = Map(),
+  by_chain: Map<Int, StoredChain> = Map(),
+  by_key: Map<Key, StoredChain> = Map(),
   pinned: Set<Int> = Set(),
   next: Int = 0,
-  latest: Entry? = none,  // Most events have the same callers as the one before.
+  latest: StoredChain? = none,  // Most events have the same callers as the one before.
 }
-  claim every chain, entry in @by_chain {
-    entry.chain == chain and chain < @next and entry.start <= entry.end <= @addresses.size
+  claim every chain, stored in @by_chain {
+    stored.chain == chain and chain < @next and stored.start <= stored.end <= @addresses.size
   }
-  claim if @latest is some(entry) { @by_chain.get(entry.chain) == entry }
+  claim if @latest is some(stored) { @by_chain.get(stored.chain) == stored }
   claim every chain in @pinned { @by_chain.has(chain) }
   // No list is stored twice.
   claim every a, _ in @by_chain {
     every b, _ in @by_chain { a == b or @get(a) != @get(b) }
   }
   // Each has a key with its hash, and no rank is skipped, so a search can't miss it.
-  claim every _, entry in @by_chain {
-    any _, keyed in @by_key { keyed == entry }
+  claim every _, stored in @by_chain {
+    any _, keyed in @by_key { keyed == stored }
   }
-  claim every key, entry in @by_key {
-    @by_chain.get(entry.chain) == entry and @is_key_for(key, @addresses[entry.start..entry.end])
+  claim every key, stored in @by_key {
+    @by_chain.get(stored.chain) == stored and @is_key_for(key, @addresses[stored.start..stored.end])
   }
 
 spec fn Chains.is_key_for(self, key: Key, callers: [Address]) -> Bool {
@@ -73,8 +73,8 @@ spec fn Chains.lacks(self, callers: [Address]) -> Bool {
 }
 
 spec fn Chains.get(self, chain: Int) -> [Address]? {
-  entry = try @by_chain.get(chain)
-  @addresses[entry.start..entry.end]
+  stored = try @by_chain.get(chain)
+  @addresses[stored.start..stored.end]
 }
 
 pub spec fn Chains.knows(self, place: Place) -> Bool { @by_chain.has(place.chain) }
@@ -107,37 +107,37 @@ pub fn Chains.place(edit self, here: Here) -> Place {
   claim @is_at(result, here.site, here.callers)
   claim @keeps_all_of(old self) and @keeps_pins_of(old self)
 
-  if @latest is some(entry) and @at(entry) == here.callers {
-    return Place { site: here.site, chain: entry.chain }
+  if @latest is some(stored) and @at(stored) == here.callers {
+    return Place { site: here.site, chain: stored.chain }
   }
 
   (key, found) = @find(here.callers)
-  entry = found else {
+  stored = found else {
     @next += 1
     @add(key, @next - 1, here.callers)
   }
 
-  @latest = entry
-  Place { site: here.site, chain: entry.chain }
+  @latest = stored
+  Place { site: here.site, chain: stored.chain }
 }
 
-inline fn Chains.at(self, entry: Entry) -> [Address] { @addresses[entry.start..entry.end] }
+inline fn Chains.at(self, stored: StoredChain) -> [Address] { @addresses[stored.start..stored.end] }
 
-// Returns the list's key and its entry, or else the key that it would get.
-inline fn Chains.find(self, callers: [Address]) -> (Key, Entry?) {
-  claim if result.1 is some(entry) {
-    @by_chain.get(entry.chain) == entry and @get(entry.chain) == callers
+// Returns the list's key and where it's stored, or else the key that it would get.
+inline fn Chains.find(self, callers: [Address]) -> (Key, StoredChain?) {
+  claim if result.1 is some(stored) {
+    @by_chain.get(stored.chain) == stored and @get(stored.chain) == callers
   } else {
     @lacks(callers) and @is_key_for(result.0, callers) and not @by_key.has(result.0)
   }
 
   var key = Key { hash: hash(callers), rank: 0 }
-  while @by_key.get(key) is some(entry) {
+  while @by_key.get(key) is some(stored) {
     invariant every other, passed in @by_key {
       if other.hash == key.hash and other.rank < key.rank { @get(passed.chain) != callers }
     }
 
-    if @at(entry) == callers { return (key, entry) }
+    if @at(stored) == callers { return (key, stored) }
     key.rank += 1
   }
 
@@ -156,7 +156,7 @@ fn hash(callers: [Address]) -> u64 {
   sum
 }
 
-fn Chains.add(edit self, key: Key, chain: Int, callers: [Address]) -> ignorable Entry {
+fn Chains.add(edit self, key: Key, chain: Int, callers: [Address]) -> ignorable StoredChain {
   proved require chain < @next and not @by_chain.has(chain) and @lacks(callers)
   proved require @is_key_for(key, callers) and not @by_key.has(key)
   claim result.chain == chain and @by_chain.get(chain) == result and @get(chain) == callers
@@ -164,10 +164,10 @@ fn Chains.add(edit self, key: Key, chain: Int, callers: [Address]) -> ignorable 
 
   start = @addresses.size
   @addresses.extend(callers)
-  entry = Entry { chain, start, end: @addresses.size }
-  @by_chain[chain] = entry
-  @by_key[key] = entry
-  entry
+  stored = StoredChain { chain, start, end: @addresses.size }
+  @by_chain[chain] = stored
+  @by_key[key] = stored
+  stored
 }
 
 pub fn Chains.bytes(self) -> Int {
@@ -203,7 +203,7 @@ pub fn Chains.retain(edit self, used: Set<Int>) {
 
   var kept = Chains { next: @next }
   @by_key = Map()  // This makes room for the copy.
-  for chain, entry in @by_chain {
+  for chain, stored in @by_chain {
     invariant kept.next == @next
     invariant every other: Int {
       is_copied = not _rest.has(other) and (used.has(other) or @pinned.has(other))
@@ -211,7 +211,7 @@ pub fn Chains.retain(edit self, used: Set<Int>) {
     }
 
     if not used.has(chain) and not @pinned.has(chain) { continue }
-    callers = @addresses[entry.start..entry.end]
+    callers = @addresses[stored.start..stored.end]
     kept.add(kept.find(callers).0, chain, callers)
   }
 

@@ -359,7 +359,7 @@ fn Writer.outputs(edit self, lead: Str, reached: Outputs) {
   }
 
   for array, indexes in arrays {
-    for (first, last) in indexes.runs() {
+    for (first, last) in indexes.stretches() {
       if not @list(position, elements(array, first, last)) { return }
       position += 1
     }

@@ -2,7 +2,7 @@
 import ./operation { Comparison, Operation }
 import ./tokens { Mistake }
 
-// A stretch of the source, in byte offsets. Messages point to `at`, which is the operator if there
+// A part of the source, in byte offsets. Messages point to `at`, which is the operator if there
 // is one.
 pub data Span { start: Size, at: Size, end: Size }
 
