@@ -1,7 +1,7 @@
 const parts: List<Text> = ["x", "15", "<=", "(", " ", "\t", "\n", "\r\n", "# größe # \n"]
 
 test "excerpts and positions are those of the source" (choices: [u8; 12]) {
-  source = choices.map(choice => parts[Int(choice) % parts.size]).join("")
+  source = tokens.with_line_feeds(choices.map(choice => parts[Int(choice) % parts.size]).join(""))
   (listing, all) = (Listing.new(source), tokens.split(source))
   for index, first in all {
     expect listing.position(first.start) == scan.position(source, first.start)

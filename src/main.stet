@@ -14,6 +14,7 @@ import ./program { Program }
 import ./report
 import ./session { Limits, StepCount }
 import ./stopping
+import ./tokens
 
 const found_bad_values: u8 = 1
 const cannot_start: u8 = 2
@@ -70,11 +71,10 @@ fn main() -> u8 {
   exit_code
 }
 
-// Each line ending becomes a line feed, so no other code has to know the different kinds.
 fn read_source(file: Path) -> Text {
   claim if succeeds { not result.bytes.has('\r') }
 
-  io.read_text(file).trim_prefix(byte_order_mark).replace("\r\n", "\n").replace("\r", "\n")
+  tokens.with_line_feeds(io.read_text(file).trim_prefix(byte_order_mark))
 }
 
 fn refuse(option: Str, name: Str, expected: Str) -> u8 {

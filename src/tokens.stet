@@ -8,7 +8,7 @@ pub type Kind = name | number(F64) | symbol | end
 
 pub data Token { kind: Kind, text: Str, start: Size }
 
-const blank = ascii_set(" \t\r\n")
+const blank = ascii_set(" \t\n")
 const digits = ascii_set("0123456789")
 const name_bytes = ascii_set_where(c => c is 'a'..='z' | 'A'..='Z' | '0'..='9' | '_')
 const single_symbols = ascii_set("+-*/%<>=,()[]\{}")
@@ -19,7 +19,10 @@ const keywords: List<Text> = [
   "output", "return", "while",
 ]
 
-// The last token is always an `end`.
+// Makes each line ending a line feed, so no other code has to know the different kinds.
+pub fn with_line_feeds(text: Str) -> Text { text.replace("\r\n", "\n").replace("\r", "\n") }
+
+// Takes what `with_line_feeds` returns. The last token is always an `end`.
 pub fn split(source: Str) -> List<Token> {
   var tokens = List<Token>(), at: Size = source.skip(0, blank)
   while at < source.size {
