@@ -10,7 +10,7 @@ import tasks
 import ./compiler
 import ./footprint
 import ./printer { Loss }
-import ./program { Program }
+import ./program { Program, UnknownName }
 import ./report
 import ./session { Limits, StepCount }
 import ./stopping
@@ -50,17 +50,8 @@ fn main() -> u8 {
     return cannot_start
   }
 
-  for names in options.watch {
-    for name in names.split(',') {
-      program.watch(name) catch _ {
-        return refuse("--watch", name, "a variable at the top level")
-      }
-    }
-  }
-
-  program.quiet(options.quiet.flat_map(names => names.split(',').map(name => "{name}"))) catch e {
-    return refuse("--quiet", e.name, "a function that the simulation declares")
-  }
+  program.watch(names_in(options.watch)) catch unknown { return refuse("--watch", unknown) }
+  program.quiet(names_in(options.quiet)) catch unknown { return refuse("--quiet", unknown) }
 
   // A NaN can keep a loop going forever, so a run that's stopped has to be reported too.
   (exit_code, received) = stopping.until_signal(() => run_and_report(program, options))
@@ -77,9 +68,14 @@ fn read_source(file: Path) -> Text {
   tokens.with_line_feeds(io.read_text(file).trim_prefix(byte_order_mark))
 }
 
-fn refuse(option: Str, name: Str, expected: Str) -> u8 {
-  quoted = "\"{printf.replace_control_chars(name)}\""
-  io.print_error("birthplace: {option}: {quoted} isn't {expected}")
+// An option may be given more than once, each time with a list such as "t,dt".
+fn names_in(lists: [Text]) -> List<Text> {
+  lists.flat_map(list => list.split(',').map(name => "{name}"))
+}
+
+fn refuse(option: Str, unknown: UnknownName) -> u8 {
+  quoted = "\"{printf.replace_control_chars(unknown.name)}\""
+  io.print_error("birthplace: {option}: {quoted} isn't {unknown.expected}")
   cannot_start
 }
 

@@ -37,17 +37,17 @@ pub fn Program.locals_at(self, site: Address) -> List<read Local> {
   found
 }
 
-pub data NotAVariable {}
+pub data UnknownName { name: Text, expected: Text }
 
-// Has each event show that top-level variable, after those that are watched already.
-pub fn Program.watch(edit self, name: Str) {
-  global = @variables.get(name) else fail NotAVariable {}
-  if @names.has(global.cell) { return }  // It has been asked for already.
-  @names[global.cell] = name
-  @scopes.watched.push(global)
+// Has each event show those top-level variables, in that order and each once.
+pub fn Program.watch(edit self, names: [Text]) {
+  @scopes.watched = Set.of(names).map(name => {
+    global = @variables.get(name)
+      else fail UnknownName { name, expected: "a variable at the top level" }
+    @names[global.cell] = name
+    global
+  })
 }
-
-pub data NotAFunction { name: Text }
 
 // Makes those the quiet functions.
 pub fn Program.quiet(edit self, names: [Text]) {
@@ -55,7 +55,10 @@ pub fn Program.quiet(edit self, names: [Text]) {
 
   // Even an empty function has a site, where it returns.
   declared = Set.of(@sites.filter_map(site => site.function))
-  if names.first_where(name => not declared.has(name)) is some(name) { fail NotAFunction { name } }
+  if names.first_where(name => not declared.has(name)) is some(name) {
+    fail UnknownName { name, expected: "a function that the simulation declares" }
+  }
+
   named = Set.of(names)
   @scopes.quiet_by_site = @sites.map(site => site.function is some(name) and named.has(name))
 }

@@ -7,7 +7,7 @@ import ./model_report
 
 fn prepared(source: Str, watched: [Text], quiet: [Text]) -> Program {
   var program = compiler.compile(source)
-  for name in watched { program.watch(name) }
+  program.watch(watched)
   program.quiet(quiet)
   program
 }
