@@ -1,8 +1,9 @@
-// Catches the report on its way to standard error.
+// Runs a simulation for the other tests, and catches its outputs and its report.
 import unix { Stderr }
-import ./program { Program }
+import ./compiler
+import ./detail { Detail }
 import ./report
-import ./session { Outcome }
+import ./session { Limits, Outcome }
 
 type Capture { bytes: List<u8> = [] }
 
@@ -13,11 +14,41 @@ Capture is Stderr {
   }
 }
 
-pub fn report_on(program: Program, outcome: Outcome, shows_all: Bool) -> Text {
-  var capture = Capture {}
+pub data Run { outcome: Outcome, printed: Text, report: Text }
+
+// The run is interrupted at its first batch of outputs unless it `can_print`.
+pub fn run(
+  source: Str,
+  limits: Limits = Limits {},
+  watched: [Text] = [],
+  quiet: [Text] = [],
+  can_print: Bool = true,
+) -> Run {
+  var program = compiler.compile(source), printed = "", capture = Capture {}
+  program.watch(watched)
+  program.quiet(quiet)
+  outcome = session.run(
+    program,
+    limits,
+    lines => {
+      printed.add(lines)
+      can_print
+    },
+    () => true,
+  )
+
   with Stderr = edit capture {
-    report.write("a.sim", program, outcome, shows_all) catch _ { panic("no write fails") }
+    report.write("a.sim", program, outcome) catch _ { panic("no write fails") }
   }
 
-  capture.bytes.utf8_lossy()
+  Run { outcome, printed, report: capture.bytes.utf8_lossy() }
+}
+
+pub fn report_of(
+  lines: [Str],
+  detail: Detail = :all,
+  watched: [Text] = [],
+  quiet: [Text] = [],
+) -> Text {
+  run(lines.join("\n"), Limits { detail }, watched, quiet).report.trim_end()
 }

@@ -3,6 +3,7 @@
 //
 // A run adds them up as it goes. Measuring the process wouldn't do, since that lags behind the run,
 // and misses both the report and the arrays that are yet to be filled.
+import ./detail { Detail }
 import ./program { Program }
 
 pub const element = 8
@@ -22,8 +23,8 @@ const shown_value = 48     // apart from its variable's name
 const events_per_step = 4  // A swallow has its own readings, its origin's and two causes'.
 
 // Any birth may still be in memory at the end, and with --all it may then be a group of its own.
-pub fn birth(shows_all: Bool) -> u16 {
-  if shows_all { 352 } else { 144 }
+pub fn birth(detail: Detail) -> u16 {
+  if detail is :all { 352 } else { 144 }
 }
 
 // What any run of the program may need for its labels and buffers, for one entry of its report,

@@ -20,7 +20,7 @@ pub data Group {
 pub data Family { groups: Map<Origin, Group> = Map(), ungrouped: Outputs = Outputs.new() }
 
 pub type Ledger {
-  pub readonly max_groups: Int?,
+  max_groups: Int?,
   families: Map<Place, Family> = Map(),
   pub readonly output_count: Int = 0,
   pub readonly bad_count: Int = 0,

@@ -8,6 +8,7 @@ import ./scope { Reading, Scopes }
 import ./sprint { Progress, Setting }
 import ./tracker { Tracker }
 import ./word { Word }
+import ./detail
 
 pub const max_array_size = 1 << 32
 
@@ -68,7 +69,7 @@ pub type Machine {
 pub fn Machine.new(
   code: Code,
   scopes: Scopes,
-  birth_bytes: u16 = footprint.birth(false),
+  birth_bytes: u16 = footprint.birth(detail.usual),
 ) -> Machine {
   claim identical(result.history(), History { code, scopes }) and result.steps == 0
 

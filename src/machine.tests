@@ -1,3 +1,5 @@
+import ./detail
+
 // The cells start as 0, 1 and 2, and then two that are spare.
 fn machine_for(instructions: [Instruction]) -> Machine {
   cells = [0.0, 1.0, 2.0, 0.0, 0.0].map(value => Word.ordinary(value) else panic("it's finite"))
@@ -76,7 +78,8 @@ test "arrays are made for as long as they all fit" {
 test "it stops at the step that takes it past its room" {
   count = each(0..4)
   var machine = machine_for([:calculate(:nan, 3, 0, 0), :jump(0)])
-  expect machine.run(1000, footprint.chain + count * footprint.birth(false)) is :no_room(none)
+  expect machine.run(1000, footprint.chain + count * footprint.birth(detail.usual))
+    is :no_room(none)
   expect machine.steps == 2 * (count + 1)
 }
 

@@ -15,6 +15,7 @@ import ./report
 import ./session { Limits, StepCount }
 import ./stopping
 import ./tokens
+import ./detail
 
 const found_bad_values: u8 = 1
 const cannot_start: u8 = 2
@@ -22,7 +23,6 @@ const ended_early: u8 = 3
 const out_of_cpu_time: u8 = 152  // A shell shows this for a command that SIGXCPU ended.
 
 const byte_order_mark = "\u{FEFF}"
-const groups_per_family = 3
 const memory_shares = 16  // One of them is kept back, as a margin.
 
 // Runs a simulation, and traces each NaN and infinity back to the operation that created it.
@@ -83,7 +83,7 @@ fn run_and_report(program: Program, options: Options) -> u8 {
   // However the run ends, its report goes to standard error, or else the exit code owns up.
   claim any session.run(ran, _, _, _) returned _ { identical(ran, program) }
   claim report.write returned _ or (report.write failed _ and result == ended_early)
-  claim before report.write(_, described, reported, _) {
+  claim before report.write(_, described, reported) {
     identical(described, program)
       and last session.run returned outcome
       and identical(reported, outcome)
@@ -103,7 +103,7 @@ fn run_and_report(program: Program, options: Options) -> u8 {
   file = printf.replace_control_chars(options.file.text())
   limits = Limits {
     max_steps: options.max_steps else Int.max_value(),
-    max_groups: if options.all { none } else { some(groups_per_family) },
+    detail: if options.all { :all } else { detail.usual },
     max_bytes: runtime.read(:memory_limit).map(bytes => bytes - bytes / memory_shares),
     fixed_bytes: footprint.fixed(file, program),
   }
@@ -119,7 +119,7 @@ fn run_and_report(program: Program, options: Options) -> u8 {
     () => tasks.yield_now(),
   )
 
-  report.write(file, program, outcome, options.all) catch unsent {
+  report.write(file, program, outcome) catch unsent {
     if unsent.reason is :closed { Signals.exit_with_signal(:pipe) }
     return ended_early
   }

@@ -473,11 +473,10 @@ test "a damaged simulation is refused, or runs and is reported" (position: u16, 
   index = Int(position) % bytes.size
   if new_byte is some(byte) { bytes[index] = byte } else { bytes.truncate(index) }
   source = bytes.utf8_lossy()
-  program = compiler.compile(source) catch mistake {
+  run = captured.run(source, Limits { max_steps: 20_000 }) catch tokens.Mistake(mistake) {
     expect mistake.at <= source.size
     return
   }
 
-  outcome = session.run(program, Limits { max_steps: 20_000 }, _ => true, () => true)
-  expect captured.report_on(program, outcome, true).starts_with("The simulation ")
+  expect run.report.starts_with("The simulation ")
 }

@@ -32,7 +32,6 @@ data Mention { number: Int, step: Int }
 type Writer {
   locator: Locator,
   outcome: read Outcome,
-  shows_all: Bool,
   mentions: Map<Origin, Mention> = Map(),  // by undated origin
   origin_count: Int = 0,
   spool: Spool = Spool.new(),
@@ -50,7 +49,7 @@ type Writer {
   }
 
 // Sends the report to standard error as it goes, since it may be far larger than memory.
-pub fn write(file: Str, program: Program, outcome: Outcome, shows_all: Bool) {
+pub fn write(file: Str, program: Program, outcome: Outcome) {
   claim fails == spool.has_failed()
 
   // Each swallow that the tracker recorded is in the report, however many there are, and however
@@ -67,7 +66,6 @@ pub fn write(file: Str, program: Program, outcome: Outcome, shows_all: Bool) {
   var writer = Writer {
     locator: Locator { file, program, tracker: outcome.machine.tracker },
     outcome,
-    shows_all,
   }
 
   writer.summary()
@@ -152,12 +150,12 @@ fn Writer.memory(edit self) {
   @spool.flush()
 
   // One more name than a list shows is enough to tell that there are others.
-  max_stretches = if @shows_all { none } else { some(brief_name_count + 1) }
+  max_stretches = if @outcome.detail is :all { none } else { some(brief_name_count + 1) }
   var held = Census.new(
     @locator.program,
     @outcome.machine,
     @outcome.last_sites(),
-    @outcome.ledger.max_groups,
+    @outcome.detail.max_groups(),
     max_stretches,
   )
   if not held.holdings.is_empty() { @heading("Bad values still in memory") }
@@ -370,7 +368,7 @@ fn Writer.outputs(edit self, lead: Str, reached: Outputs) {
 
 // Adds a name to a list. If there are too many, it ends the line instead, and returns false.
 fn Writer.list(edit self, position: Int, name: Str) -> Bool {
-  if not @shows_all and position == brief_name_count {
+  if @outcome.detail is not :all and position == brief_name_count {
     @spool.add(" and others (--all lists them)\n")
     return false
   }

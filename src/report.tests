@@ -1,27 +1,10 @@
 import random
-import ./captured
-import ./compiler
+import ./captured { report_of }
+import ./detail { Detail }
 import ./invented
 import ./model
 import ./model_report
-
-fn prepared(source: Str, watched: [Text], quiet: [Text]) -> Program {
-  var program = compiler.compile(source)
-  program.watch(watched)
-  program.quiet(quiet)
-  program
-}
-
-fn report_of(
-  lines: [Str],
-  max_groups: Int? = none,
-  watched: [Text] = [],
-  quiet: [Text] = [],
-) -> Text {
-  program = prepared(lines.join("\n"), watched, quiet)
-  outcome = session.run(program, session.Limits { max_groups }, _ => true, () => true)
-  captured.report_on(program, outcome, shows_all: max_groups is none).trim_end()
-}
+import ./session { Limits }
 
 test "a NaN is traced through its infinities, with the callers of each" {
   report = report_of([
@@ -55,7 +38,7 @@ test "a NaN is traced through its infinities, with the callers of each" {
 }
 
 test "equal operands share a group, and groups past the limit are still counted" {
-  expect report_of([`for i in 0..6 { output log(-floor(i / 2)) }`], max_groups: 2) == """
+  expect report_of([`for i in 0..6 { output log(-floor(i / 2)) }`], :brief(2)) == """
     The simulation finished after 47 steps. Bad outputs: 6 of 6.
 
     == Bad outputs, oldest origin first ==
@@ -82,7 +65,7 @@ test "a group that dropped out and came back doesn't pass for complete" {
   ]
 
   expect report_of(source).contains("it reached 2 outputs: c[0], c[4]\n")
-  expect report_of(source, max_groups: 3).contains("it reached at least 1 output: c[0]\n")
+  expect report_of(source, :brief(3)).contains("it reached at least 1 output: c[0]\n")
 }
 
 // Returns what each origin is said to have reached, by its operation and operands.
@@ -104,7 +87,7 @@ test "a brief report's groups are the full one's, unless it says otherwise" (see
 
   full = reaches(report_of([source.join("\n")]))
   limit = each(1..=3)
-  for origin, outputs in reaches(report_of([source.join("\n")], limit)) {
+  for origin, outputs in reaches(report_of([source.join("\n")], :brief(limit))) {
     expect outputs == full[origin] or (outputs.starts_with("at least ") and full.size > limit)
   }
 }
@@ -198,7 +181,8 @@ test "no section is ever cut short" {
     (`y = 1 / inf`, "1 / inf gave 0"),
   )
 
-  report = report_of(["let x = nan let y = 0", "{statement}\n".repeat(1100)], each(none, some(3)))
+  report =
+    report_of(["let x = nan let y = 0", "{statement}\n".repeat(1100)], each(Detail.all, :brief(3)))
   expect report.count(entry) == 1100 and report.contains("a.sim:1101:")
 }
 
@@ -214,7 +198,7 @@ test "elements are listed in stretches" {
 
 test "a long list of outputs is cut short unless all are asked for" {
   source = `array c[40] for i in 0..20 { c[2 * i] = nan output c[2 * i] }`
-  expect report_of([source], max_groups: 3).ends_with("c[22] and others (--all lists them)")
+  expect report_of([source], :brief(3)).ends_with("c[22] and others (--all lists them)")
   expect report_of([source]).ends_with("c[36], c[38]")
 }
 
@@ -239,7 +223,7 @@ test "a NaN that's used as an index is traced, and earlier branches are still re
 
 test "a run that ends early lists the bad values in memory, and one that finishes doesn't" {
   source = `let x = sqrt(-1) array c[8] c[0] = x c[1] = x for i in 2..7 { c[i] = log(-i) }`
-  expect report_of([source, `c[8] = 0`], max_groups: 3).ends_with("""
+  expect report_of([source, `c[8] = 0`], :brief(3)).ends_with("""
     == Bad values still in memory ==
 
     Held in 3 places: x, c[0] to c[1]
@@ -274,16 +258,15 @@ test "a run that ends early lists the bad values in memory, and one that finishe
 }
 
 test "each way of ending early lists them" {
-  program = compiler.compile(`let x = nan output 1 array c[1e9] c[-1] = 0`)
-  (limits, goes_on, ended) = each<(session.Limits, Bool, Text)>(
-    (session.Limits { max_steps: 2 }, true, "reached its step limit"),
-    (session.Limits {}, false, "was interrupted"),
-    (session.Limits { max_bytes: 1 << 32 }, true, "ran out of memory"),
+  source = `let x = nan output 1 array c[1e9] c[-1] = 0`
+  (limits, can_print, ended) = each<(Limits, Bool, Text)>(
+    (Limits { max_steps: 2 }, true, "reached its step limit"),
+    (Limits {}, false, "was interrupted"),
+    (Limits { max_bytes: 1 << 32 }, true, "ran out of memory"),
   )
 
-  limited = session.Limits { ..limits, slice_steps: 2 }
-  report =
-    captured.report_on(program, session.run(program, limited, _ => goes_on, () => true), false)
+  limited = Limits { ..limits, detail: each(Detail.all, :brief(3)), slice_steps: 2 }
+  report = captured.run(source, limited, can_print: can_print).report
   expect report.starts_with("The simulation {ended}")
   expect report.contains("== Bad values still in memory ==\n\nHeld in 1 place: x\n")
 }
@@ -291,12 +274,11 @@ test "each way of ending early lists them" {
 // Returns the places that hold bad values if the run stops after each step in turn, without
 // repeats.
 fn places_at_each_step(source: Str) -> List<Text> {
-  var program = compiler.compile(source), lists = List<Text>()
+  var lists = List<Text>()
   for max_steps in 1..1000 {
-    outcome = session.run(program, session.Limits { max_steps }, _ => true, () => true)
-    if outcome.ending is :finished { break }
-    report = captured.report_on(program, outcome, true)
-    held = report.lines().filter(line => line.starts_with("Held in"))
+    run = captured.run(source, Limits { max_steps })
+    if run.outcome.ending is :finished { break }
+    held = run.report.lines().filter(line => line.starts_with("Held in"))
     lists.push(held.map(line => line.cut_text(": ").1 else "").join("; "))
   }
 
@@ -338,7 +320,8 @@ test "a long list of places is cut short unless all are asked for" {
   source = `array c[40] for i in 0..` + "{count} \{ c[2 * i] = nan } c[40] = 0"
   names = List.filled_by(count, i => "c[{2 * i}]")
   rest = if count > 12 { " and others (--all lists them)" } else { "" }
-  expect report_of([source], 3).contains("Held in {count} places: {names[..12].join(", ")}{rest}\n")
+  expect report_of([source], :brief(3))
+    .contains("Held in {count} places: {names[..12].join(", ")}{rest}\n")
   expect report_of([source]).contains("Held in {count} places: {names.join(", ")}\n")
 }
 
@@ -457,9 +440,8 @@ test "a quiet function's arguments and its result are swallowed outside it" {
 }
 
 test "an array that there's no room for has no watching line" {
-  program = prepared(`let t = 1 array c[1e9]`, ["t"], [])
-  outcome = session.run(program, session.Limits { max_bytes: 1 << 32 }, _ => true, () => true)
-  report = captured.report_on(program, outcome, false)
+  limits = Limits { max_bytes: 1 << 32, detail: each(Detail.all, :brief(3)) }
+  report = captured.run(`let t = 1 array c[1e9]`, limits, watched: ["t"]).report
   expect report.contains("There's no room for an array") and not report.contains("watching")
 }
 
@@ -473,42 +455,31 @@ fn without_details(line: Str) -> Text {
 
 fn check_against_model(
   seed: u64,
-  max_groups: Int?,
+  detail: Detail,
   must_fail: Bool = false,
   quiet: [Text] = [],
   is_reckless: Bool = false,
 ) -> Text {
   simulation = invented.simulation(seed, must_fail, is_reckless)
   watched = simulation.some_variables(seed)
-  (program, expected) =
-    (prepared(simulation.source, watched, quiet), model.run(simulation.routines, watched, quiet))
-  var printed = ""
-  limits = session.Limits { max_groups, slice_steps: 7 }
-  outcome = session.run(
-    program,
-    limits,
-    lines => {
-      printed.add(lines)
-      true
-    },
-    () => true,
-  )
-  report = captured.report_on(program, outcome, shows_all: max_groups is none)
+  expected = model.run(simulation.routines, watched, quiet)
+  run = captured.run(simulation.source, Limits { detail, slice_steps: 7 }, watched, quiet)
+  max_groups = if detail is :brief(count) { some(count) } else { none }
 
-  expect printed == model_report.outputs(expected)
-  expect report.lines().map(without_details) == model_report.lines(expected, max_groups)
-  expect outcome.found_bad_values() == model_report.found_bad_values(expected)
-  report
+  expect run.printed == model_report.outputs(expected)
+  expect run.report.lines().map(without_details) == model_report.lines(expected, max_groups)
+  expect run.outcome.found_bad_values() == model_report.found_bad_values(expected)
+  run.report
 }
 
 test "the outputs and the report of an invented simulation match the model" (seed: u64) {
-  _ = check_against_model(seed, each(none, some(1), some(3)), each(false, true))
+  _ = check_against_model(seed, each(Detail.all, :brief(1), :brief(3)), each(false, true))
 }
 
 test "they match it with quiet functions too" (seed: u64) {
   _ = check_against_model(
     seed,
-    each(none, some(3)),
+    each(Detail.all, :brief(3)),
     each(false, true),
     invented.some_functions(seed),
   )
@@ -516,11 +487,11 @@ test "they match it with quiet functions too" (seed: u64) {
 
 test "they match it where a run fails deep in its calls and blocks" (seed: u64) {
   quiet = each([], invented.some_functions(seed))
-  _ = check_against_model(seed, each(none, some(1)), quiet: quiet, is_reckless: true)
+  _ = check_against_model(seed, each(Detail.all, :brief(1)), quiet: quiet, is_reckless: true)
 }
 
 test "those runs often fail while functions and blocks hold bad values" {
-  reports = List.filled_by(400, seed => check_against_model(u64(seed), none, is_reckless: true))
+  reports = List.filled_by(400, seed => check_against_model(u64(seed), :all, is_reckless: true))
   lists = reports.flat_map(report => report.lines().filter(line => line.starts_with("Held in")))
   expect lists.count(list => list.contains(" in f")) > 30
   expect lists.any(list => list.contains(" in f2, ") and list.contains(" in f0"))
@@ -529,8 +500,8 @@ test "those runs often fail while functions and blocks hold bad values" {
 test "quiet functions change no count of steps or outputs, and often leave something out" {
   var shortened_count = 0
   for seed in u64(0)..100 {
-    report = check_against_model(seed, 3, quiet: invented.some_functions(seed))
-    expect report.lines()[0] == check_against_model(seed, 3).lines()[0]
+    report = check_against_model(seed, :brief(3), quiet: invented.some_functions(seed))
+    expect report.lines()[0] == check_against_model(seed, :brief(3)).lines()[0]
     if report.contains("\nSwallows left out") { shortened_count += 1 }
   }
 
@@ -539,13 +510,13 @@ test "quiet functions change no count of steps or outputs, and often leave somet
 
 test "watching only adds its own lines to a report" (seed: u64) {
   simulation = invented.simulation(seed, each(false, true))
-  report = report_of([simulation.source], 3, simulation.some_variables(seed))
+  report = report_of([simulation.source], :brief(3), simulation.some_variables(seed))
   expect report.lines().filter(line => not line.trim().starts_with("watching ")).join("\n")
-    == report_of([simulation.source], 3)
+    == report_of([simulation.source], :brief(3))
 }
 
 test "the invented simulations reach every part of the report" {
-  reports = List.filled_by(300, seed => check_against_model(u64(seed), 1)).join("")
+  reports = List.filled_by(300, seed => check_against_model(u64(seed), :brief(1))).join("")
   for section in Section.all { expect reports.contains(section.title) }
   for part in ["Later births", "both operands", "its right operand", "] to ", "Why it failed"] {
     expect reports.contains(part)

@@ -1,6 +1,7 @@
 // Runs a program to its end, and prints its outputs as they come.
 import runtime
 import ./agreement
+import ./detail { Detail }
 import ./footprint
 import ./ledger { Ledger }
 import ./machine { Fault, Machine, Output, Shortage }
@@ -17,7 +18,7 @@ pub type StepCount = Int where it >= 1
 
 pub data Limits {
   max_steps: StepCount = Int.max_value(),
-  max_groups: Int? = none,           // for each operation and list of callers
+  detail: Detail = :all,
   max_bytes: Int? = none,            // of the whole process's memory, including the report's
   fixed_bytes: Int = 0,              // of those, for what any run of the program may need
   slice_steps: StepCount = 1 << 16,  // between chances to interrupt the run
@@ -26,7 +27,7 @@ pub data Limits {
 pub type Ending = finished | step_limit | interrupted | fault(Fault) | out_of_memory(Shortage?)
 
 // What's left of a run for the report.
-pub data Outcome { ending: Ending, machine: Machine, ledger: Ledger }
+pub data Outcome { ending: Ending, machine: Machine, ledger: Ledger, detail: Detail }
 
 // An infinity that was swallowed doesn't count, since it still gave a meaningful answer.
 pub fn Outcome.found_bad_values(self) -> Bool {
@@ -79,9 +80,8 @@ pub fn run(
     result.machine.holds_nothing_gone() or has_overrun returned true
   }
 
-  var machine =
-    Machine.new(program.code, program.scopes, footprint.birth(shows_all: limits.max_groups is none))
-  var ledger = Ledger.new(limits.max_groups)
+  var machine = Machine.new(program.code, program.scopes, footprint.birth(limits.detail))
+  var ledger = Ledger.new(limits.detail.max_groups())
   room =
     limits.max_bytes.map(bytes => bytes - limits.fixed_bytes - (runtime.read(:resident) else 0))
   var labels = Map<Address, Text>(), batch = "", slice_end = 0
@@ -113,7 +113,7 @@ pub fn run(
       :output(_) | :no_room(_) => continue
     }
 
-    return Outcome { ending, machine, ledger }
+    return Outcome { ending, machine, ledger, detail: limits.detail }
   }
 }
 

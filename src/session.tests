@@ -1,4 +1,5 @@
 import random
+import ./captured
 import ./compiler
 
 const endless = `let t = 0 / 0 while not t >= 1 { output t }`
@@ -83,25 +84,10 @@ test "whatever bad values a run once held, its later ones take no more work" {
   expect late_work(style.filler(16, "sqrt(-1 - n)") + endless_births) < clean + clean / 10
 }
 
-fn outputs_within(source: Str, max_groups: Int?, max_bytes: Int?) -> (Ending, Text) {
-  var printed = ""
-  outcome = run(
-    compiler.compile(source),
-    Limits { max_groups, max_bytes },
-    lines => {
-      printed.add(lines)
-      true
-    },
-    () => true,
-  )
-
-  (outcome.ending, printed)
-}
-
 test "below nine tenths of its memory, bad values that are gone never stop a run" (seed: u64) {
   var rng = random.new(seed), max_bytes = 1 << 20
   style = Style { parameter_count: u8(rng.below(9)), has_own_callers: rng.below(2) == 0 }
-  (depth, max_groups) = (rng.below(9), if rng.below(2) == 0 { none } else { some(3) })
+  (depth, detail) = (rng.below(9), if rng.below(2) == 0 { Detail.all } else { :brief(3) })
 
   // Each value that `fill` makes counts for under 2,500 bytes, so those are below the line too.
   // What comes after them takes the room that they had, as an array or as entries of the report.
@@ -114,6 +100,7 @@ test "below nine tenths of its memory, bad values that are gone never stop a run
     for i in 0..{rng.below(5000)} \{ n = 0 f0() d[i] = i }
     output kept, d[5]
     """
-  (ending, printed) = outputs_within(source, max_groups, max_bytes)
-  expect ending is :finished and printed == outputs_within(source, max_groups, none).1
+  limited = captured.run(source, Limits { detail, max_bytes })
+  expect limited.outcome.ending is :finished
+  expect limited.printed == captured.run(source, Limits { detail }).printed
 }

@@ -9,6 +9,7 @@ import ./place { Address, Chains, Here, Place }
 import ./plain { History }
 import ./scope { Reading }
 import ./word { Record, Word }
+import ./detail
 
 const min_births_between_sweeps = 4096
 const words_swept_per_birth = 64
@@ -76,7 +77,7 @@ pub type Tracker {
     @chains.has_pinned(swallow.place) and @has_pinned(tally.origin)
   }
 
-pub fn Tracker.new(birth_bytes: u16 = footprint.birth(false)) -> Tracker {
+pub fn Tracker.new(birth_bytes: u16 = footprint.birth(detail.usual)) -> Tracker {
   Tracker { birth_bytes, bytes_until_sweep: min_births_between_sweeps * Int(birth_bytes) }
 }
 
