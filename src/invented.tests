@@ -63,10 +63,16 @@ type Author {
   is_reckless: Bool,
 }
 
-// With `must_fail`, one that gets to its end has a bad index there. One that `is_reckless` has more
-// bad values, and most likely a bad index while a function or a block holds some.
-pub fn simulation(seed: u64, must_fail: Bool = false, is_reckless: Bool = false) -> Simulation {
-  var author = Author { rng: random.new(seed), is_reckless }, globals = List<Action>()
+pub type Kind =
+  | plain
+  // If it gets to its end, it has a bad index there.
+  | must_fail
+  // It has more bad values, and most likely a bad index while a function or a block holds some.
+  | reckless
+
+pub fn simulation(seed: u64, kind: Kind = :plain) -> Simulation {
+  var author = Author { rng: random.new(seed), is_reckless: kind is :reckless }
+  var globals = List<Action>()
   for (name, value) in [("x", "1"), ("y", "0"), ("p", "2")] {
     author.source.add("let {name} = ")
     globals.push(:declare(name, author.number(value)))
@@ -78,7 +84,7 @@ pub fn simulation(seed: u64, must_fail: Bool = false, is_reckless: Bool = false)
   var routines = List<Routine>()
   for _ in 0..top_level { routines.push(author.function()) }
   var body = globals + author.actions(16, 2) + author.ending()
-  if must_fail {
+  if kind is :must_fail {
     line = author.on_new_line("c[{array_size}] = 0")
     element = Element { array: "c", line, index: :number(F64(array_size)) }
     body.push(:store(element, :number(0.0)))
@@ -400,4 +406,17 @@ fn Author.arguments(edit self, count: Int, depth: Int) -> List<Term> {
 
   @source.add(")")
   arguments
+}
+
+test "the invented simulations use the whole language" {
+  source = List.filled_by(20, seed => simulation(u64(seed)).source).join(" ")
+  for part in ["while ", "else if", "else \{", " and ", " or ", "not (", "isnan(", "isinf("] {
+    expect source.contains(part)
+  }
+
+  expect source.contains("\ninf ") and source.contains("\nnan ")
+  expect source.contains("(p, q, r)")
+    and source.contains("return }")
+    and source.contains("[ \nfloor(")
+  expect source.count("break") > source.count("> 2 \{ break")
 }

@@ -17,10 +17,10 @@ const max_excerpt_bytes = 72
 const brief_name_count = 12
 
 // The sections about swallowed values, most serious first.
-table Section  | title: Str {
-  nan_branches | "Branches decided by a NaN"
-  lost_nans    | "NaNs that vanished"
-  infinities   | "Infinities that decided a branch or vanished"
+pub table Section | title: Str {
+  nan_branches    | "Branches decided by a NaN"
+  lost_nans       | "NaNs that vanished"
+  infinities      | "Infinities that decided a branch or vanished"
 }
 
 // Says where things are in the simulation's text.

@@ -1,9 +1,6 @@
 import random
 import ./captured { report_of }
 import ./detail { Detail }
-import ./invented
-import ./model
-import ./model_report
 import ./session { Limits }
 
 test "a NaN is traced through its infinities, with the callers of each" {
@@ -443,89 +440,4 @@ test "an array that there's no room for has no watching line" {
   limits = Limits { max_bytes: 1 << 32, detail: each(Detail.all, :brief(3)) }
   report = captured.run(`let t = 1 array c[1e9]`, limits, watched: ["t"]).report
   expect report.contains("There's no room for an array") and not report.contains("watching")
-}
-
-// Leaves out what the model doesn't know: steps, columns and excerpts.
-fn without_details(line: Str) -> Text {
-  if line.cut_text("a.sim:") is (lead, some(place)) { return "{lead}line {place.cut(':').0}" }
-  if line.cut_text(" after ") is (lead, some(rest)) { return "{lead}.{rest.cut('.').1 else ""}" }
-  (lead, some(rest)) = line.cut_text(", at step ") else return line
-  "{lead}{rest[rest.find_or_end(' ')..]}"
-}
-
-fn check_against_model(
-  seed: u64,
-  detail: Detail,
-  must_fail: Bool = false,
-  quiet: [Text] = [],
-  is_reckless: Bool = false,
-) -> Text {
-  simulation = invented.simulation(seed, must_fail, is_reckless)
-  watched = simulation.some_variables(seed)
-  expected = model.run(simulation.routines, watched, quiet)
-  run = captured.run(simulation.source, Limits { detail, slice_steps: 7 }, watched, quiet)
-  max_groups = if detail is :brief(count) { some(count) } else { none }
-
-  expect run.printed == model_report.outputs(expected)
-  expect run.report.lines().map(without_details) == model_report.lines(expected, max_groups)
-  expect run.outcome.found_bad_values() == model_report.found_bad_values(expected)
-  run.report
-}
-
-test "the outputs and the report of an invented simulation match the model" (seed: u64) {
-  _ = check_against_model(seed, each(Detail.all, :brief(1), :brief(3)), each(false, true))
-}
-
-test "they match it with quiet functions too" (seed: u64) {
-  _ = check_against_model(
-    seed,
-    each(Detail.all, :brief(3)),
-    each(false, true),
-    invented.some_functions(seed),
-  )
-}
-
-test "they match it where a run fails deep in its calls and blocks" (seed: u64) {
-  quiet = each([], invented.some_functions(seed))
-  _ = check_against_model(seed, each(Detail.all, :brief(1)), quiet: quiet, is_reckless: true)
-}
-
-test "those runs often fail while functions and blocks hold bad values" {
-  reports = List.filled_by(400, seed => check_against_model(u64(seed), :all, is_reckless: true))
-  lists = reports.flat_map(report => report.lines().filter(line => line.starts_with("Held in")))
-  expect lists.count(list => list.contains(" in f")) > 30
-  expect lists.any(list => list.contains(" in f2, ") and list.contains(" in f0"))
-}
-
-test "quiet functions change no count of steps or outputs, and often leave something out" {
-  var shortened_count = 0
-  for seed in u64(0)..100 {
-    report = check_against_model(seed, :brief(3), quiet: invented.some_functions(seed))
-    expect report.lines()[0] == check_against_model(seed, :brief(3)).lines()[0]
-    if report.contains("\nSwallows left out") { shortened_count += 1 }
-  }
-
-  expect shortened_count > 25
-}
-
-test "watching only adds its own lines to a report" (seed: u64) {
-  simulation = invented.simulation(seed, each(false, true))
-  report = report_of([simulation.source], :brief(3), simulation.some_variables(seed))
-  expect report.lines().filter(line => not line.trim().starts_with("watching ")).join("\n")
-    == report_of([simulation.source], :brief(3))
-}
-
-test "the invented simulations reach every part of the report" {
-  reports = List.filled_by(300, seed => check_against_model(u64(seed), :brief(1))).join("")
-  for section in Section.all { expect reports.contains(section.title) }
-  for part in ["Later births", "both operands", "its right operand", "] to ", "Why it failed"] {
-    expect reports.contains(part)
-  }
-
-  expect reports.contains("max(-inf, inf) gave inf") or reports.contains("min(inf, -inf) gave -inf")
-  expect reports.contains("\nHeld in ")
-  expect reports.contains(" with p = ")
-    and reports.contains(" with v")
-    and reports.contains(" watching v")
-  expect reports.contains("came from origin") and reports.contains("came from another birth")
 }
