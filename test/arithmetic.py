@@ -6,8 +6,8 @@ import ctypes.util
 import itertools
 import math
 import operator
-import os
-import subprocess
+
+from helpers.launcher import run
 
 libm = ctypes.CDLL(ctypes.util.find_library("m"))
 
@@ -43,10 +43,8 @@ CLOSE |= {"pow({}, {})": in_c("pow"), "min({}, {})": in_c("fmin"), "max({}, {})"
 
 for form, reference in (EXACT | CLOSE).items():
     cases = list(itertools.product(NUMBERS, repeat=form.count("{}")))
-    with open("arithmetic.sim", "w") as file:
-        file.writelines(f"output {form.format(*operands)}\n" for operands in cases)
-    run = subprocess.run([os.environ["PROGRAM"], "arithmetic.sim"], capture_output=True, text=True)
-    for operands, line in zip(cases, run.stdout.splitlines(), strict=True):
+    _, outputs, _ = run("".join(f"output {form.format(*operands)}\n" for operands in cases))
+    for operands, line in zip(cases, outputs.splitlines(), strict=True):
         found, expected = float(line.split(" = ")[1]), reference(*operands)
         if form in CLOSE and math.isfinite(expected):
             assert abs(found - expected) <= 2 * math.ulp(expected), (line, expected)

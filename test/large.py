@@ -2,14 +2,8 @@
 # Runs long and large simulations through the built program.
 import math
 import os
-import subprocess
 
-
-def run(source, *options):
-    with open("large.sim", "w") as file:
-        file.write(source)
-    done = subprocess.run([os.environ["PROGRAM"], *options, "large.sim"], capture_output=True, text=True)
-    return done.returncode, done.stdout, done.stderr
+from helpers.launcher import run
 
 
 def test_chaos_matches_python():

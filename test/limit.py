@@ -1,7 +1,7 @@
 #!/usr/bin/env python3
 # The whole command, report included, stays within the memory limit, and leaves no entry out.
-from limited import BRANCH, expect_stopped, run_within
-from simulations import call_chain, doubling_calls
+from helpers.within_limit import BRANCH, expect_stopped, run_within
+from helpers.simulations import call_chain, doubling_calls
 
 # A long report fits too, and has every entry.
 (_, bad_outputs, _), counts = expect_stopped("for i in 0..1000000 { output sqrt(-2 - i) }", "--all", megabytes=200)

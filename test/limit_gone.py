@@ -1,10 +1,8 @@
 #!/usr/bin/env python3
 # Bad values that are gone don't stop a run, and it still stays within the memory limit.
-import os
-import subprocess
-
-from limited import MB, run_within
-from simulations import call_chain, doubling_calls, wide_function
+from helpers.launcher import run
+from helpers.within_limit import MB, run_within
+from helpers.simulations import call_chain, doubling_calls, wide_function
 
 GRID = """let n = 12000000
 array c[n]
@@ -13,12 +11,9 @@ for i in 0..n { c[i] = i + gate(-1) }
 output c[n - 1]
 """
 
-with open("grid.sim", "w") as file:
-    file.write(GRID)
 for options in (("--quiet", "gate"), ("--quiet", "gate", "--all"), ()):
-    command, limited = [os.environ["PROGRAM"], *options, "grid.sim"], os.environ | {"STET_MEMORY": "128M"}
-    run = subprocess.run(command, env=limited, capture_output=True, text=True)
-    assert (run.returncode, run.stdout) == (0, "c[11999999] = 11999999\n"), (options, run.stderr)
+    code, outputs, report = run(GRID, *options, megabytes=128)
+    assert (code, outputs) == (0, "c[11999999] = 11999999\n"), (options, report)
 
 
 # Returns how many elements count for 89% of what a run may use.

@@ -1,7 +1,7 @@
 #!/usr/bin/env python3
 # The command stays within the memory limit, however many values an event has.
-from limited import expect_stopped, run_within
-from simulations import doubling_calls, wide_function
+from helpers.within_limit import expect_stopped, run_within
+from helpers.simulations import doubling_calls, wide_function
 
 # The values that are kept with births, groups and swallows count too, and so do watched ones.
 FILL = "for i in 0..2e5 { c[i] = sqrt(-1 - i) }"

@@ -5,7 +5,8 @@ import signal
 import subprocess
 import sys
 
-from simulations import doubling_calls, wide_function
+from helpers.launcher import start
+from helpers.simulations import doubling_calls, wide_function
 
 MB = 1 << 20
 SLACK = 12 * MB  # Huge pages can round memory up. A leak in any of these runs would be far larger.
@@ -19,9 +20,8 @@ if not os.path.exists("/proc/self/status"):
 # A finished child's ru_maxrss includes Python's own memory. So the simulation ends in an endless
 # loop, and its peak is read while it's still there.
 def peak(source, options=()):
-    with open("memory.sim", "w") as file:
-        file.write(source + "\nlet done = 1 output done while done > 0 {}")
-    with subprocess.Popen([os.environ["PROGRAM"], *options, "memory.sim"], stdout=subprocess.PIPE, stderr=subprocess.DEVNULL) as run:
+    endless = source + "\nlet done = 1 output done while done > 0 {}"
+    with start(endless, *options, stderr=subprocess.DEVNULL) as run:
         try:
             assert b"done = 1\n" in run.stdout, source
             with open(f"/proc/{run.pid}/status") as status:

@@ -4,8 +4,9 @@ import os
 import re
 import resource
 import signal
-import subprocess
 import time
+
+from helpers.launcher import start
 
 # Every signal stops a run, except those that don't end a process, can't be caught, or mean that the
 # process itself has crashed or failed to write.
@@ -22,16 +23,8 @@ def prepare_child():
         signal.signal(number, signal.SIG_DFL)
 
 
-def start(source, stdout=subprocess.PIPE):
-    with open("endless.sim", "w") as file:
-        file.write(source)
-    return subprocess.Popen(
-        [os.environ["PROGRAM"], "endless.sim"],
-        stdout=stdout,
-        stderr=subprocess.PIPE,
-        bufsize=0,
-        preexec_fn=prepare_child,
-    )
+def start_stoppable(source, **popen):
+    return start(source, bufsize=0, preexec_fn=prepare_child, **popen)
 
 
 # Returns the rest of the outputs, and the report.
@@ -51,7 +44,7 @@ def finish(run, exit_code):
 def test_each_signal():
     for stop in STOPS:
         for source in (CHATTY, SILENT):
-            run = start(source)
+            run = start_stoppable(source)
             first = run.stdout.readline()
             run.send_signal(stop)
             rest, report = finish(run, 152 if stop == signal.SIGXCPU else -stop)
@@ -62,7 +55,7 @@ def test_each_signal():
 
 
 def test_closed_pipe():
-    run = start(CHATTY)
+    run = start_stoppable(CHATTY)
     first = run.stdout.readline()
     run.stdout.close()
     finish(run, -signal.SIGPIPE)
@@ -71,7 +64,7 @@ def test_closed_pipe():
 
 def test_reader_that_stopped_reading(stop):
     reader, writer = os.pipe()
-    run = start(CHATTY, stdout=writer)
+    run = start_stoppable(CHATTY, stdout=writer)
     os.read(reader, 1)
     time.sleep(0.5)  # The pipe fills up.
     run.send_signal(stop)
@@ -82,12 +75,12 @@ def test_reader_that_stopped_reading(stop):
 def test_full_disk():
     if os.path.exists("/dev/full"):
         with open("/dev/full", "w") as full:
-            _, report = finish(start(CHATTY, stdout=full), 3)
+            _, report = finish(start_stoppable(CHATTY, stdout=full), 3)
         assert "outputs were lost" in report, report
 
 
 def test_report_larger_than_a_pipe():
-    run = start("let t = 0 / 0\n" + "if t < 1 {}\n" * 5000 + "output t while not t >= 1 {}")
+    run = start_stoppable("let t = 0 / 0\n" + "if t < 1 {}\n" * 5000 + "output t while not t >= 1 {}")
     run.stdout.readline()
     run.send_signal(signal.SIGINT)
     time.sleep(0.5)  # The report has to wait for its reader.

@@ -1,9 +1,11 @@
-# Runs the built program under a memory limit, for the other scripts.
+# Runs a simulation under a memory limit, and checks that it stays within it.
 import collections
 import os
 import re
 import subprocess
 import sys
+
+from helpers.launcher import start
 
 MB = 1 << 20
 BRANCH = "if nan > 0 {}"
@@ -14,14 +16,10 @@ if sys.platform != "linux":
     sys.exit(0)
 
 
-# Nothing enforces STET_MEMORY, but the program reads it just as it would a container's limit, which
-# would kill it. Returns the report's first line, how often some phrases appear in it, and how many
-# places it says hold bad values. The report isn't kept, since this script's peak counts as the child's.
+# Returns the report's first line, how often some phrases appear in it, and how many places it says
+# hold bad values. The report isn't kept, since this script's peak counts as the child's.
 def run_within(megabytes, source, *options, name="memory.sim"):
-    with open(name, "w") as file:
-        file.write(f"{BRANCH}\n{source}")
-    command, limited = [os.environ["PROGRAM"], *options, name], os.environ | {"STET_MEMORY": f"{megabytes}M"}
-    with subprocess.Popen(command, env=limited, stdout=subprocess.DEVNULL, stderr=subprocess.PIPE) as run:
+    with start(f"{BRANCH}\n{source}", *options, name=name, megabytes=megabytes, stdout=subprocess.DEVNULL) as run:
         summary, counts = run.stderr.readline().decode(), collections.Counter()
         while lines := run.stderr.read(1 << 16) + run.stderr.readline(1000):
             counts.update({part: lines.count(part.encode()) for part in ("Origin", "NaN > 0 was", "false, at step 2\n", "[")})
