@@ -4,6 +4,7 @@ import math
 import os
 
 from helpers.launcher import run
+from helpers.script import run_tests
 
 
 def test_chaos_matches_python():
@@ -139,15 +140,4 @@ def test_deepest_nesting():
     assert code == 0 and outputs.endswith(" = 1\n"), report
 
 
-test_chaos_matches_python()
-test_first_birth_outlives_millions()
-test_million_origins()
-test_large_program()
-test_most_quiet_functions()
-test_report_on_a_long_expression()
-test_report_on_long_lines_and_excerpts()
-test_speed_once_bad_values_are_gone()
-test_arrays_that_no_machine_has_room_for()
-test_most_values()
-test_most_locals()
-test_deepest_nesting()
+run_tests()

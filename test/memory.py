@@ -3,18 +3,16 @@
 import os
 import signal
 import subprocess
-import sys
 
 from helpers.launcher import start
+from helpers.script import skip
 from helpers.simulations import doubling_calls, wide_function
 
 MB = 1 << 20
 SLACK = 12 * MB  # Huge pages can round memory up. A leak in any of these runs would be far larger.
 
 if not os.path.exists("/proc/self/status"):
-    with open(os.environ["SKIP_FILE"], "w") as file:
-        file.write("there's no /proc to read a peak from")
-    sys.exit(0)
+    skip("there's no /proc to read a peak from")
 
 
 # A finished child's ru_maxrss includes Python's own memory. So the simulation ends in an endless

@@ -7,6 +7,7 @@ import signal
 import time
 
 from helpers.launcher import start
+from helpers.script import run_tests
 
 # Every signal stops a run, except those that don't end a process, can't be caught, or mean that the
 # process itself has crashed or failed to write.
@@ -62,14 +63,15 @@ def test_closed_pipe():
     assert first == b"t = NaN\n"
 
 
-def test_reader_that_stopped_reading(stop):
-    reader, writer = os.pipe()
-    run = start_stoppable(CHATTY, stdout=writer)
-    os.read(reader, 1)
-    time.sleep(0.5)  # The pipe fills up.
-    run.send_signal(stop)
-    _, report = finish(run, -stop)
-    assert "outputs were lost" in report, report
+def test_reader_that_stopped_reading():
+    for stop in (signal.SIGTERM, signal.SIGUSR2):
+        reader, writer = os.pipe()
+        run = start_stoppable(CHATTY, stdout=writer)
+        os.read(reader, 1)
+        time.sleep(0.5)  # The pipe fills up.
+        run.send_signal(stop)
+        _, report = finish(run, -stop)
+        assert "outputs were lost" in report, report
 
 
 def test_full_disk():
@@ -88,9 +90,4 @@ def test_report_larger_than_a_pipe():
     assert report.count("NaN < 1 was false") == 5000
 
 
-test_each_signal()
-test_closed_pipe()
-test_reader_that_stopped_reading(signal.SIGTERM)
-test_reader_that_stopped_reading(signal.SIGUSR2)
-test_full_disk()
-test_report_larger_than_a_pipe()
+run_tests()

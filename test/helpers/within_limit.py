@@ -6,14 +6,13 @@ import subprocess
 import sys
 
 from helpers.launcher import start
+from helpers.script import skip
 
 MB = 1 << 20
 BRANCH = "if nan > 0 {}"
 
 if sys.platform != "linux":
-    with open(os.environ["SKIP_FILE"], "w") as file:
-        file.write("it reads a peak as Linux gives it")
-    sys.exit(0)
+    skip("it reads a peak as Linux gives it")
 
 
 # Returns the report's first line, how often some phrases appear in it, and how many places it says
