@@ -46,7 +46,7 @@ fn Program.story_behind(self, tracker: Tracker, word: Word) -> Story? {
 // Pauses after every `stride` steps, and after each output. It then sweeps, or at every third step
 // compacts.
 fn Program.findings(self, stride: Int) -> Findings {
-  var machine = Machine.new(@code, @scopes), findings = Findings {}
+  var machine = Machine.new(@code, @shown), findings = Findings {}
   loop {
     match machine.run(machine.steps + stride) {
       :output(output) => {

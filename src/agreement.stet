@@ -2,7 +2,7 @@
 import ./code { Code }
 import ./place { Address }
 import ./plain { History, State, Value }
-import ./scope { Scopes }
+import ./quiet { Quiet }
 import ./tracker { Tracker }
 import ./word { Word }
 
@@ -48,7 +48,7 @@ pub proof fn memory_keeps_its_meaning(
 
 // Whether the tracker has an entry for the state's next instruction, if that swallows a NaN. One
 // that vanishes while a quiet function is running needs none, but a branch always does.
-pub spec fn is_recorded(tracker: Tracker, code: Code, scopes: Scopes, state: State) -> Bool {
+pub spec fn is_recorded(tracker: Tracker, code: Code, quiet: Quiet, state: State) -> Bool {
   if not state.meets_nan(code) { return true }
   site = Address.of(state.next) else return false
   match state.instruction(code) {
@@ -60,21 +60,21 @@ pub spec fn is_recorded(tracker: Tracker, code: Code, scopes: Scopes, state: Sta
       state.cell(left).number,
       state.cell(right).number,
     ).is_nan()
-      or scopes.runs_quietly(site, state.callers)
+      or quiet.runs_quietly(site, state.callers)
       or tracker.has_nan_swallow(site, state.callers, :vanished(operation))
     else => true
   }
 }
 
-pub spec fn has_recorded_all(tracker: Tracker, code: Code, scopes: Scopes, steps: Int) -> Bool {
+pub spec fn has_recorded_all(tracker: Tracker, code: Code, quiet: Quiet, steps: Int) -> Bool {
   every step in 0..steps {
-    is_recorded(tracker, code, scopes, plain.state_after(code, step))
+    is_recorded(tracker, code, quiet, plain.state_after(code, step))
   }
 }
 
-pub proof fn records_stay(before: Tracker, after: Tracker, code: Code, scopes: Scopes, steps: Int) {
-  require after.keeps_swallows_of(before) and has_recorded_all(before, code, scopes, steps)
-  claim has_recorded_all(after, code, scopes, steps)
+pub proof fn records_stay(before: Tracker, after: Tracker, code: Code, quiet: Quiet, steps: Int) {
+  require after.keeps_swallows_of(before) and has_recorded_all(before, code, quiet, steps)
+  claim has_recorded_all(after, code, quiet, steps)
 }
 
 // Whether each swallow so far is counted once, and just the quiet ones as left out.

@@ -26,7 +26,7 @@ pub fn run(
 ) -> Run {
   var program = compiler.compile(source), printed = "", capture = Capture {}
   program.watch(watched)
-  program.quiet(quiet)
+  program.make_quiet(quiet)
   outcome = session.run(
     program,
     limits,

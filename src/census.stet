@@ -5,7 +5,7 @@ import ./ledger
 import ./machine { Machine }
 import ./place { Address, Place }
 import ./program { Program }
-import ./scope { Global }
+import ./shown { Global }
 import ./tracker { Origin, Tracker }
 import ./word { Word }
 

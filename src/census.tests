@@ -11,7 +11,7 @@ fn places_in(
   max_stretches: Int? = none,
 ) -> List<(Bool, F64, List<Text>)> {
   program = compiler.compile(source)
-  var machine = Machine.new(program.code, program.scopes)
+  var machine = Machine.new(program.code, program.shown)
   expect machine.run(1_000_000) is :halted
 
   var census = Census.new(program, machine, [], max_groups, max_stretches)

@@ -5,7 +5,7 @@ import ./listing { Listing }
 import ./parser
 import ./place { Address }
 import ./program { Local, LocalNumber, Program, Site }
-import ./scope { Global, Scope, Scopes }
+import ./shown { Global, Shown, WithLine }
 import ./syntax { Arm, Expression, Link, Name, Range, Span, Statement }
 import ./word { Word }
 
@@ -27,8 +27,8 @@ type Compiler {
   labels: List<Address?> = [],
   loop_exits: List<Label> = [],
   enclosing: Function? = none,
-  shown: Scope = Scope {},  // for the next instruction
-  shown_by_site: List<Scope> = [],
+  shown: WithLine = WithLine {},  // for the next instruction
+  shown_by_site: List<WithLine> = [],
   names: Map<Cell, Text> = Map(),
   variables: Map<Text, Global> = Map(),
   locals: List<Local> = [],
@@ -55,7 +55,7 @@ pub fn compile(source: Str) -> Program {
     code,
     sites: compiler.sites,
     listing: Listing.new(source),
-    scopes: Scopes { by_site: compiler.shown_by_site },
+    shown: Shown { with_lines: compiler.shown_by_site },
     names: compiler.names,
     variables: compiler.variables,
     arrays,

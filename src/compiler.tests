@@ -5,7 +5,7 @@ import ./numeral
 // Returns what the simulation outputs, or its mistake.
 fn values(source: Str) -> Text {
   program = compile(source) catch mistake { return mistake.message }
-  var machine = Machine.new(program.code, program.scopes), printed = List<Text>()
+  var machine = Machine.new(program.code, program.shown), printed = List<Text>()
   while machine.run(100_000) is :output(output) { printed.push(numeral.of(output.value.value())) }
   printed.join(" ")
 }
@@ -166,7 +166,7 @@ fn locals(source: Str) -> List<Text> {
   var lines = List<Text>()
   for site, instruction in program.code.instructions {
     if instruction is :calculate(:sqrt, _, _, _) | :branch(_, _, _, _, _) {
-      lines.push(program.scopes.locals(Address(site)).map(cell => program.names[cell]).join(" "))
+      lines.push(program.shown.with_line(Address(site)).map(cell => program.names[cell]).join(" "))
     }
   }
 

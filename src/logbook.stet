@@ -1,7 +1,7 @@
 // Keeps the readings of each birth record. They're all in one list, so that a birth allocates
 // nothing, and the room that one leaves can be used by others of any size.
 import ./place { Here }
-import ./scope { Reading }
+import ./shown { Reading }
 import ./word { Record }
 
 // Where one record's readings are in the list.
@@ -35,7 +35,7 @@ pub fn Logbook.put(edit self, record: Record, here: Here) {
   claim every other: Int { other == record or @kept(other) == (old self).kept(other) }
 
   start = @readings.size
-  here.scopes.read(here.site, here.callers, here.cells, edit @readings)
+  here.shown.read(here.site, here.callers, here.cells, edit @readings)
   @peak_size = max(@peak_size, @readings.size)
   extent = Extent { start, end: @readings.size }
   if record == @extents.size { @extents.push(extent) } else { @extents[record] = extent }

@@ -4,7 +4,8 @@ import ./code { Array, Cell, Code, Instruction }
 import ./footprint
 import ./place { Address, Here }
 import ./plain { History, state_after }
-import ./scope { Reading, Scopes }
+import ./quiet { Quiet }
+import ./shown { Reading, Shown }
 import ./sprint { Progress, Setting }
 import ./tracker { Tracker }
 import ./word { Word }
@@ -34,7 +35,8 @@ pub type Pause = output(Output) | out_of_steps | halted | fault(Fault) | no_room
 
 pub type Machine {
   instructions: List<Instruction>,
-  scopes: Scopes,
+  shown: Shown,
+  quiet: Quiet,
   pub readonly cells: List<Word>,
   pub readonly arrays: List<List<Word>>,
   pub readonly callers: List<Address> = [],
@@ -50,13 +52,13 @@ pub type Machine {
   claim agrees(state_after(@code, @steps), @tracker, @cells, @arrays, @callers, @next)
   // Each branch that a NaN has decided is recorded, and so is each NaN that has vanished while no
   // quiet function was running.
-  claim has_recorded_all(@tracker, @code, @scopes, @steps)
+  claim has_recorded_all(@tracker, @code, @quiet, @steps)
   // Each swallow is counted once, in an entry or as left out, and only a quiet one is left out.
-  claim has_counted_all(@tracker, History { code: @code, scopes: @scopes }, @steps)
+  claim has_counted_all(@tracker, History { code: @code, shown: @shown, quiet: @quiet }, @steps)
   // The values kept with each birth and swallow are those that the plain machine had at its step.
-  claim @tracker.is_true_to(History { code: @code, scopes: @scopes })
+  claim @tracker.is_true_to(History { code: @code, shown: @shown, quiet: @quiet })
   claim every method {
-    identical(@code, old @code) and identical(@scopes, old @scopes)
+    identical(@code, old @code) and identical(@shown, old @shown) and identical(@quiet, old @quiet)
   }
   // At every point in a run, no new birth can overwrite the origin of a value in memory.
   claim every word in @cells { @tracker.tracks(word) }
@@ -68,15 +70,17 @@ pub type Machine {
 
 pub fn Machine.new(
   code: Code,
-  scopes: Scopes,
+  shown: Shown,
+  quiet: Quiet = Quiet {},
   birth_bytes: u16 = footprint.birth(detail.usual),
 ) -> Machine {
-  claim identical(result.history(), History { code, scopes }) and result.steps == 0
+  claim identical(result.history(), History { code, shown, quiet }) and result.steps == 0
 
   Machine {
     code: proof_only(code),
     instructions: code.instructions,
-    scopes,
+    shown,
+    quiet,
     cells: code.cells,
     arrays: List.filled(code.array_count, List<Word>()),
     tracker: Tracker.new(birth_bytes),
@@ -116,7 +120,9 @@ pub fn Machine.run(edit self, last_step: Int, room: Int? = none) -> Pause {
   }
 }
 
-pub spec fn Machine.history(self) -> History { History { code: @code, scopes: @scopes } }
+pub spec fn Machine.history(self) -> History {
+  History { code: @code, shown: @shown, quiet: @quiet }
+}
 
 spec fn Machine.is_silent(self, first_step: Int, end: Int) -> Bool {
   every step in first_step..end { not state_after(@code, step).pauses(@code) }
@@ -175,7 +181,11 @@ fn Machine.sprint(edit self, last_step: Int) {
     sprint.run(@instructions, edit @cells, edit @arrays, edit @callers, start, proof_only(setting))
   @next = reached.next
   @steps = last_step - reached.steps_left
-  proof plain.counts_stand_still(History { code: @code, scopes: @scopes }, old @steps, @steps)
+  proof plain.counts_stand_still(
+    History { code: @code, shown: @shown, quiet: @quiet },
+    old @steps,
+    @steps,
+  )
 }
 
 // Frees the records of bad values that are gone. It's safe between any two steps.
@@ -209,20 +219,36 @@ fn Machine.step(edit self) -> Pause? {
   match @instructions[site] {
     :move(to, source) => @cells[to] = @cells[source]
     :calculate(operation, to, left, right) => {
-      here = Here { site, callers: @callers, step: @steps, cells: @cells, scopes: @scopes }
+      here = Here {
+        site,
+        callers: @callers,
+        step: @steps,
+        cells: @cells,
+        shown: @shown,
+        quiet: @quiet,
+      }
+
       @cells[to] = @tracker.calculate(operation, @cells[left], @cells[right], here)
       proof agreement.memory_keeps_its_meaning(old @tracker, @tracker, old @cells, @arrays)
       prove agrees(state_after(@code, @steps), @tracker, @cells, @arrays, @callers, @next)
-      proof agreement.records_stay(old @tracker, @tracker, @code, @scopes, old @steps)
-      prove is_recorded(@tracker, @code, @scopes, state_after(@code, old @steps))
+      proof agreement.records_stay(old @tracker, @tracker, @code, @quiet, old @steps)
+      prove is_recorded(@tracker, @code, @quiet, state_after(@code, old @steps))
     }
     :branch(comparison, when, left, right, target) => {
-      here = Here { site, callers: @callers, step: @steps, cells: @cells, scopes: @scopes }
+      here = Here {
+        site,
+        callers: @callers,
+        step: @steps,
+        cells: @cells,
+        shown: @shown,
+        quiet: @quiet,
+      }
+
       if @tracker.compare(comparison, @cells[left], @cells[right], here) == when { @next = target }
       proof agreement.memory_keeps_its_meaning(old @tracker, @tracker, @cells, @arrays)
       prove agrees(state_after(@code, @steps), @tracker, @cells, @arrays, @callers, @next)
-      proof agreement.records_stay(old @tracker, @tracker, @code, @scopes, old @steps)
-      prove is_recorded(@tracker, @code, @scopes, state_after(@code, old @steps))
+      proof agreement.records_stay(old @tracker, @tracker, @code, @quiet, old @steps)
+      prove is_recorded(@tracker, @code, @quiet, state_after(@code, old @steps))
     }
     :jump(target) => @next = target
     :call(target) => {
@@ -264,6 +290,6 @@ fn Machine.bad_index(self, array: Array, index: Cell, site: Address) -> Pause {
 }
 
 fn Machine.fault(self, misuse: Misuse, cell: Cell, site: Address) -> Pause {
-  here = Here { site, callers: @callers, step: @steps, cells: @cells, scopes: @scopes }
+  here = Here { site, callers: @callers, step: @steps, cells: @cells, shown: @shown, quiet: @quiet }
   :fault(Fault { misuse, value: @cells[cell], site, callers: @callers, readings: here.readings() })
 }

@@ -3,8 +3,8 @@ import ./detail
 // The cells start as 0, 1 and 2, and then two that are spare.
 fn machine_for(instructions: [Instruction]) -> Machine {
   cells = [0.0, 1.0, 2.0, 0.0, 0.0].map(value => Word.ordinary(value) else panic("it's finite"))
-  scopes = Scopes { by_site: List.filled(instructions.size + 1, scope.Scope {}) }
-  Machine.new(Code { instructions: instructions + [:halt], cells, array_count: 3 }, scopes)
+  shown = Shown { with_lines: List.filled(instructions.size + 1, shown.WithLine {}) }
+  Machine.new(Code { instructions: instructions + [:halt], cells, array_count: 3 }, shown)
 }
 
 fn Machine.next_output(edit self) -> Output {
@@ -85,6 +85,6 @@ test "it stops at the step that takes it past its room" {
 
 test "the readings of births that are gone don't pile up, however many each has" {
   var machine = machine_for([:calculate(:nan, 3, 0, 0), :jump(0)])
-  machine.scopes.watched = List.filled(each(1, 30, 1000), scope.Global { cell: 1, ready_from: 0 })
+  machine.shown.watched = List.filled(each(1, 30, 1000), shown.Global { cell: 1, ready_from: 0 })
   expect machine.run(20_000, 1 << 20) is :out_of_steps
 }

@@ -51,7 +51,7 @@ fn main() -> u8 {
   }
 
   program.watch(names_in(options.watch)) catch unknown { return refuse("--watch", unknown) }
-  program.quiet(names_in(options.quiet)) catch unknown { return refuse("--quiet", unknown) }
+  program.make_quiet(names_in(options.quiet)) catch unknown { return refuse("--quiet", unknown) }
 
   // A NaN can keep a loop going forever, so a run that's stopped has to be reported too.
   (exit_code, received) = stopping.until_signal(() => run_and_report(program, options))

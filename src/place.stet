@@ -1,6 +1,7 @@
 // Where something happened: an instruction, and the calls that led to it.
 import ./footprint
-import ./scope { Reading, Scopes }
+import ./quiet { Quiet }
+import ./shown { Reading, Shown }
 import ./word { Word }
 
 const salt_step: u32 = 0x9E37_79B9  // It's 2^32 over the golden ratio.
@@ -9,19 +10,26 @@ const salt_step: u32 = 0x9E37_79B9  // It's 2^32 over the golden ratio.
 pub type Address = u32
 
 // What the machine is doing right now. Its callers are listed outermost first.
-pub data Here { site: Address, callers: [Address], step: Int, cells: [Word], scopes: read Scopes }
-
-pub spec fn Here.held(self) -> [Reading] {
-  scope.readings_of(@scopes.shown(@site, @callers), @cells)
+pub data Here {
+  site: Address,
+  callers: [Address],
+  step: Int,
+  cells: [Word],
+  shown: read Shown,
+  quiet: read Quiet,
 }
 
-pub spec fn Here.runs_quietly(self) -> Bool { @scopes.runs_quietly(@site, @callers) }
+pub spec fn Here.held(self) -> [Reading] {
+  shown.readings_of(@shown.variables(@site, @callers), @cells)
+}
+
+pub spec fn Here.runs_quietly(self) -> Bool { @quiet.runs_quietly(@site, @callers) }
 
 pub fn Here.readings(self) -> List<Reading> {
   claim result == @held()
 
   var readings = List<Reading>()
-  @scopes.read(@site, @callers, @cells, edit readings)
+  @shown.read(@site, @callers, @cells, edit readings)
   readings
 }
 

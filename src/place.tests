@@ -1,6 +1,6 @@
 fn Chains.chain_of(edit self, callers: [Address]) -> Int {
-  scopes = Scopes { by_site: [] }
-  @place(Here { site: 0, callers, step: 0, cells: [], scopes }).chain
+  (shown, quiet) = (Shown { with_lines: [] }, Quiet {})
+  @place(Here { site: 0, callers, step: 0, cells: [], shown, quiet }).chain
 }
 
 test "lists with the same hash have their own chains, whichever is dropped" {

@@ -3,7 +3,8 @@
 import ./code { Array, Cell, Code, Instruction }
 import ./operation { Operation }
 import ./place { Address }
-import ./scope { Reading, Scopes }
+import ./quiet { Quiet }
+import ./shown { Reading, Shown }
 
 // The operands are IEEE bits, and the callers are listed outermost first.
 pub spec data Birth {
@@ -43,14 +44,14 @@ pub spec fn state_after(code: Code, steps: Int) -> State {
 
 // A run, the variables that are shown with its events, and its quiet functions. The run doesn't
 // depend on those.
-pub spec data History { code: Code, scopes: Scopes }
+pub spec data History { code: Code, shown: Shown, quiet: Quiet }
 
 // Returns what the variables that are shown for a step held just before it. The first step is 1.
 pub spec fn History.readings_at(self, step: Int) -> [Reading] {
   opaque
 
   state = state_after(@code, step - 1)
-  @scopes.shown(state.next, state.callers).map(cell => state.cell(cell).number.bits())
+  @shown.variables(state.next, state.callers).map(cell => state.cell(cell).number.bits())
 }
 
 // Returns how many of that many steps swallow a bad value.
@@ -68,7 +69,7 @@ pub spec fn History.left_out_count(self, steps: Int) -> Int {
   if steps <= 0 { return 0 }
   state = state_after(@code, steps - 1)
   is_left_out = state.swallows(@code)
-    and @scopes.runs_quietly(state.next, state.callers)
+    and @quiet.runs_quietly(state.next, state.callers)
     and not (state.instruction(@code) is :branch(_, _, _, _, _) and state.meets_nan(@code))
   @left_out_count(steps - 1) + if is_left_out { 1 } else { 0 }
 }

@@ -2,7 +2,8 @@
 import ./code { Array, Cell, Code }
 import ./listing { Listing }
 import ./place { Address }
-import ./scope { Global, Scopes }
+import ./quiet { Quiet }
+import ./shown { Global, Shown }
 import ./syntax { Span }
 
 // `innermost` is the latest local that's in scope at the instruction.
@@ -18,8 +19,9 @@ pub data Program {
   code: Code,
   sites: List<Site>,  // one for each instruction
   listing: Listing,
-  scopes: Scopes,
-  names: Map<Cell, Text>,        // of the variables in `scopes`
+  shown: Shown,
+  quiet: Quiet = Quiet {},
+  names: Map<Cell, Text>,        // of the variables in `shown`
   variables: Map<Text, Global>,  // those outside any block, in the order of their declarations
   arrays: Map<Text, Array>,      // in that order too
   locals: List<Local>,           // by number
@@ -41,7 +43,7 @@ pub data UnknownName { name: Text, expected: Text }
 
 // Has each event show those top-level variables, in that order and each once.
 pub fn Program.watch(edit self, names: [Text]) {
-  @scopes.watched = Set.of(names).map(name => {
+  @shown.watched = Set.of(names).map(name => {
     global = @variables.get(name)
       else fail UnknownName { name, expected: "a variable at the top level" }
     @names[global.cell] = name
@@ -50,7 +52,7 @@ pub fn Program.watch(edit self, names: [Text]) {
 }
 
 // Makes those the quiet functions.
-pub fn Program.quiet(edit self, names: [Text]) {
+pub fn Program.make_quiet(edit self, names: [Text]) {
   if names.is_empty() { return }
 
   // Even an empty function has a site, where it returns.
@@ -60,7 +62,7 @@ pub fn Program.quiet(edit self, names: [Text]) {
   }
 
   named = Set.of(names)
-  @scopes.quiet_by_site = @sites.map(site => site.function is some(name) and named.has(name))
+  @quiet.by_site = @sites.map(site => site.function is some(name) and named.has(name))
 }
 
 // Returns an instruction's source on one line, without comments.

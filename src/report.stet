@@ -8,7 +8,7 @@ import ./operation { Notation, Operation }
 import ./outputs { Indexes, Outputs }
 import ./place { Address, Place }
 import ./program { Program }
-import ./scope { Reading }
+import ./shown { Reading }
 import ./session { Outcome }
 import ./spool { Spool }
 import ./tracker { Event, Origin, OriginReadings, Swallow, Tally, Tracker }
@@ -290,7 +290,7 @@ fn Locator.stack(
   for position, address in [site] + callers.reversed() {
     lead = if position == 0 { "at" } else { "called from" }
     text.add(indented(depth, "{lead} {@location(address)}"))
-    locals = @program.scopes.locals(address)
+    locals = @program.shown.with_line(address)
     text.add(@variables(depth + 1, "with", locals, readings[shown_count..]))
     shown_count += locals.size
   }
@@ -302,7 +302,7 @@ fn Locator.stack(
 // Gives the variables of an event whose place and callers have been shown already.
 fn Locator.joined_variables(self, depth: Size, place: Place, readings: [Reading]) -> Text {
   callers = @tracker.callers(place)
-  locals = ([place.site] + callers.reversed()).flat_map(site => @program.scopes.locals(site))
+  locals = ([place.site] + callers.reversed()).flat_map(site => @program.shown.with_line(site))
   @variables(depth, "with", locals, readings)
     + @watching(depth, place.site, callers, readings[locals.size..])
 }
@@ -314,7 +314,7 @@ fn Locator.watching(
   callers: [Address],
   readings: [Reading],
 ) -> Text {
-  @variables(depth, "watching", @program.scopes.watching(site, callers), readings)
+  @variables(depth, "watching", @program.shown.watching(site, callers), readings)
 }
 
 // Returns a line that gives each variable the reading at its position, unless there are none.

@@ -51,11 +51,11 @@ pub fn run(
   // However the run ends, each NaN that the program has swallowed by then is recorded, unless it
   // vanished while a quiet function was running.
   claim agreement.has_recorded_all(
-    result.machine.tracker, program.code, program.scopes, result.machine.steps,
+    result.machine.tracker, program.code, program.quiet, result.machine.steps,
   )
 
   // Each value that's kept for the report is the one that its variable held at that event's step.
-  spec history = plain.History { code: program.code, scopes: program.scopes }
+  spec history = plain.History { code: program.code, shown: program.shown, quiet: program.quiet }
   claim identical(result.machine.history(), history)
   claim result.machine.tracker.is_true_to(history) and result.ledger.is_true_to(history)
 
@@ -80,7 +80,8 @@ pub fn run(
     result.machine.holds_nothing_gone() or has_overrun returned true
   }
 
-  var machine = Machine.new(program.code, program.scopes, footprint.birth(limits.detail))
+  var machine =
+    Machine.new(program.code, program.shown, program.quiet, footprint.birth(limits.detail))
   var ledger = Ledger.new(limits.detail.max_groups())
   room =
     limits.max_bytes.map(bytes => bytes - limits.fixed_bytes - (runtime.read(:resident) else 0))

@@ -7,7 +7,7 @@ import ./logbook { Logbook }
 import ./operation { Comparison, Operation }
 import ./place { Address, Chains, Here, Place }
 import ./plain { History }
-import ./scope { Reading }
+import ./shown { Reading }
 import ./word { Record, Word }
 import ./detail
 
@@ -270,7 +270,7 @@ fn Tracker.count(edit self, effect: Effect, blamed: Word, left: Word, right: Wor
   record = blamed.record() else return
 
   // A branch that a NaN decided is always reported, even from a quiet function.
-  if here.scopes.is_quiet(here.site, here.callers)
+  if here.quiet.is_running(here.site, here.callers)
       and not (blamed.is_nan() and effect is :decided(_, _)) {
     @left_out_count += 1
     return

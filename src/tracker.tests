@@ -1,18 +1,23 @@
-fn no_variables() -> scope.Scopes { scope.Scopes { by_site: List.filled(20, scope.Scope {}) } }
+import ./quiet { Quiet }
+import ./shown { Shown, WithLine }
+
+const nothing_quiet = Quiet {}
+
+fn no_variables() -> Shown { Shown { with_lines: List.filled(20, WithLine {}) } }
 
 // Runs each operation at the next step, at a site with the same number as that step.
 type Bench { tracker: Tracker = Tracker.new(), step: Int = 0 }
 
-fn Bench.here(edit self, scopes: scope.Scopes) -> Here {
-  from scopes
+fn Bench.here(edit self, shown: Shown) -> Here {
+  from shown
 
   @step += 1
-  Here { site: Address(@step), callers: [], step: @step, cells: [], scopes }
+  Here { site: Address(@step), callers: [], step: @step, cells: [], shown, quiet: nothing_quiet }
 }
 
 fn Bench.run(edit self, operation: Operation, left: Word, right: Word = word.zero) -> Word {
-  scopes = no_variables()
-  here = @here(scopes)
+  shown = no_variables()
+  here = @here(shown)
   @tracker.calculate(operation, left, right, here)
 }
 
@@ -22,8 +27,8 @@ fn number(value: F64) -> Word { Word.ordinary(value) else panic("it's bad") }
 
 test "a birth records its operation, operands and callers" {
   var tracker = Tracker.new()
-  scopes = no_variables()
-  here = Here { site: 7, callers: [2, 4], step: 9, cells: [], scopes }
+  shown = no_variables()
+  here = Here { site: 7, callers: [2, 4], step: 9, cells: [], shown, quiet: nothing_quiet }
   bad = tracker.calculate(:remainder, number(3.0), number(-0.0), here)
   origin = tracker.origin(bad) else panic("3 % -0 is a NaN")
   expect origin.birth is Event { operation: :remainder, step: 9, .. }
@@ -76,8 +81,8 @@ test "every comparison of a NaN is counted, and blames the earlier one" {
   var bench = Bench {}
   first = bench.run(:sqrt, number(-1.0))
   second = bench.run(:log, number(-1.0))
-  scopes = no_variables()
-  here = bench.here(scopes)
+  shown = no_variables()
+  here = bench.here(shown)
   holds = comparison is :unequal | :is_nan
   expect bench.tracker.compare(comparison, second, first, here) == holds
   expect bench.tracker.compare(comparison, first, number(1.0), here) == holds

@@ -1,5 +1,4 @@
-// Says which variables the report shows with an event, and reads them. It also says whether a quiet
-// function is running.
+// Says which variables the report shows with an event, and reads them.
 import ./code { Cell }
 import ./place { Address }
 import ./word { Word }
@@ -9,7 +8,7 @@ pub type Reading = u64
 
 // The parameters of the function that an instruction is in, and the counters of the loops whose
 // bodies hold it, outermost first. Instructions share these lists, which can be long.
-pub data Scope {
+pub data WithLine {
   parameters: Frozen<List<Cell>> = Frozen.of([]),
   counters: Frozen<List<Cell>> = Frozen.of([]),
 }
@@ -22,36 +21,21 @@ fn Global.is_ready(self, site: Address, callers: [Address]) -> Bool {
   @ready_from <= (callers.first() else site)
 }
 
-pub data Scopes {
-  by_site: List<Scope>,
-  watched: List<Global> = [],
-  quiet_by_site: List<Bool> = [],  // It's empty if no function is quiet.
-}
-
-// Whether the instruction is in a quiet function, or in something that one has called.
-pub spec fn Scopes.runs_quietly(self, site: Int, callers: [Address]) -> Bool {
-  @quiet_by_site.get(site) == true or any caller in callers { @quiet_by_site.get(caller) == true }
-}
-
-pub inline fn Scopes.is_quiet(self, site: Address, callers: [Address]) -> Bool {
-  claim result == @runs_quietly(site, callers)
-
-  not @quiet_by_site.is_empty()
-    and (@quiet_by_site[site] or callers.any(caller => @quiet_by_site[caller]))
-}
+// `with_lines` has one for each instruction.
+pub data Shown { with_lines: List<WithLine>, watched: List<Global> = [] }
 
 // Returns the variables of an instruction's `with` line.
-pub fn Scopes.locals(self, site: Address) -> List<Cell> {
-  @by_site[site].parameters.value + @by_site[site].counters.value
+pub fn Shown.with_line(self, site: Address) -> List<Cell> {
+  @with_lines[site].parameters.value + @with_lines[site].counters.value
 }
 
 // Returns the variables of an event's `watching` line.
-pub fn Scopes.watching(self, site: Address, callers: [Address]) -> List<Cell> {
+pub fn Shown.watching(self, site: Address, callers: [Address]) -> List<Cell> {
   @watched.filter(global => global.is_ready(site, callers)).map(global => global.cell)
 }
 
 // Returns an event's variables, in the order that they're shown.
-pub spec fn Scopes.shown(self, site: Int, callers: [Address]) -> [Cell] {
+pub spec fn Shown.variables(self, site: Int, callers: [Address]) -> [Cell] {
   @around(site) + @around_callers(callers) + ready(@watched, site, callers)
 }
 
@@ -60,13 +44,13 @@ spec fn ready(globals: [Global], site: Int, callers: [Address]) -> [Cell] {
   globals.filter(global => global.ready_from <= outermost).map(global => global.cell)
 }
 
-spec fn Scopes.around(self, site: Int) -> [Cell] {
-  scope = @by_site.get(site) else return []
-  scope.parameters.value + scope.counters.value
+spec fn Shown.around(self, site: Int) -> [Cell] {
+  line = @with_lines.get(site) else return []
+  line.parameters.value + line.counters.value
 }
 
 // The innermost caller is the last in the list, and is shown first.
-spec fn Scopes.around_callers(self, callers: [Address]) -> [Cell] {
+spec fn Shown.around_callers(self, callers: [Address]) -> [Cell] {
   outermost = callers.first() else return []
   @around_callers(callers[1..]) + @around(outermost)
 }
@@ -76,32 +60,32 @@ pub spec fn readings_of(variables: [Cell], cells: [Word]) -> [Reading] {
 }
 
 // Adds an event's readings, in the order that they're shown.
-pub fn Scopes.read(
+pub fn Shown.read(
   self,
   site: Address,
   callers: [Address],
   cells: [Word],
   edit readings: List<Reading>,
 ) {
-  claim readings == old readings + readings_of(@shown(site, callers), cells)
+  claim readings == old readings + readings_of(@variables(site, callers), cells)
 
-  @by_site[site].read(cells, edit readings)
+  @with_lines[site].read(cells, edit readings)
   spec own = readings
   for at, caller in reverse callers {
     invariant readings == own + readings_of(@around_callers(callers[at..]), cells)
 
-    @by_site[caller].read(cells, edit readings)
+    @with_lines[caller].read(cells, edit readings)
   }
 
-  spec locals = readings
+  spec unwatched = readings
   for at, global in @watched {
-    invariant readings == locals + readings_of(ready(@watched[..at], site, callers), cells)
+    invariant readings == unwatched + readings_of(ready(@watched[..at], site, callers), cells)
 
     if global.is_ready(site, callers) { readings.push(cells[global.cell].value().bits()) }
   }
 }
 
-fn Scope.read(self, cells: [Word], edit readings: List<Reading>) {
+fn WithLine.read(self, cells: [Word], edit readings: List<Reading>) {
   claim readings == old readings + readings_of(@parameters.value + @counters.value, cells)
 
   for cell in @parameters.value { readings.push(cells[cell].value().bits()) }
