@@ -5,7 +5,6 @@ import ./ledger
 import ./machine { Machine }
 import ./place { Address, Place }
 import ./program { Program }
-import ./shown { Global }
 import ./tracker { Origin, Tracker }
 import ./word { Word }
 
@@ -45,13 +44,13 @@ pub fn Census.new(
   max_stretches: Int?,
 ) -> Census {
   var holders = List<Holder>()
-  for name, Global { cell, .. } in program.variables {
-    holders.push(Holder { name, is_array: false, words: only(cell, machine) })
+  for global in program.globals {
+    holders.push(Holder { name: global.name, is_array: false, words: only(global.cell, machine) })
   }
 
   for site in sites {
     function = program.sites[site].function.map(name => name[..])
-    for local in program.locals_at(site) {
+    for local in program.locals_in_scope(site) {
       holders.push(Holder {
         name: local.name,
         function,

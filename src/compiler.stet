@@ -4,15 +4,29 @@ import ./code { Array, Cell, Code, Instruction }
 import ./listing { Listing }
 import ./parser
 import ./place { Address }
-import ./program { Local, LocalNumber, Program, Site }
+import ./program { Local, Program, Role, Site }
+import ./scope { Scope }
 import ./shown { Global, Shown, WithLine }
 import ./syntax { Arm, Expression, Link, Name, Range, Span, Statement }
 import ./word { Word }
 
-type Binding = variable(Cell) | array(Array) | function(Function)
+type Binding =
+  | global(cell: Cell, ready_from: Address)
+  | local(Cell)
+  | array(Array)
+  | function(Function)
 
 // `has_result` says that every way out of it returns a number.
-data Function { name: Text, entry: Label, parameters: List<Cell>, result: Cell, has_result: Bool }
+data Function {
+  name: Text,
+  entry: Label,
+  parameters: Frozen<List<Cell>>,
+  result: Cell,
+  has_result: Bool,
+}
+
+// `counters` are those of this loop and the ones around it, outermost first.
+data Loop { exit: Label, counters: Frozen<List<Cell>> }
 
 // Jumps name a label until `resolve_labels` gives them its address.
 type Label = u32
@@ -20,24 +34,22 @@ type Label = u32
 type Compiler {
   instructions: List<Instruction> = [],
   sites: List<Site> = [],
+  with_lines: List<WithLine> = [],
+  no_cells: Frozen<List<Cell>> = Frozen.of([]),  // Those lines share one empty list.
   cells: List<Word> = [],
   array_count: Size = 0,
   constants: Map<u64, Cell> = Map(),
-  scopes: List<Map<Text, Binding>> = [],
   labels: List<Address?> = [],
-  loop_exits: List<Label> = [],
+  locals: Map<Cell, Local> = Map(),
+  // These say where in the text the next instruction is.
+  scope: Scope<Binding> = Scope.new(),
   enclosing: Function? = none,
-  shown: WithLine = WithLine {},  // for the next instruction
-  shown_by_site: List<WithLine> = [],
-  names: Map<Cell, Text> = Map(),
-  variables: Map<Text, Global> = Map(),
-  locals: List<Local> = [],
-  innermost: LocalNumber? = none,  // for the next instruction
+  loops: List<Loop> = [],  // whose bodies it's in
 }
 
 pub fn compile(source: Str) -> Program {
   var compiler = Compiler {}
-  globals = compiler.block(parser.parse(source))
+  for statement in parser.parse(source) { compiler.statement(statement) }
   compiler.emit(:halt, Span { start: source.size, at: source.size, end: source.size })
   compiler.resolve_labels()
   code = Code {
@@ -46,8 +58,9 @@ pub fn compile(source: Str) -> Program {
     array_count: compiler.array_count,
   }
 
-  var arrays = Map<Text, Array>()
-  for name, binding in globals {
+  var globals = List<Global>(), arrays = Map<Text, Array>()
+  for name, binding in (take compiler.scope).finish() {
+    if binding is :global(cell, ready_from) { globals.push(Global { name, cell, ready_from }) }
     if binding is :array(array) { arrays[name] = array }
   }
 
@@ -55,21 +68,17 @@ pub fn compile(source: Str) -> Program {
     code,
     sites: compiler.sites,
     listing: Listing.new(source),
-    shown: Shown { with_lines: compiler.shown_by_site },
-    names: compiler.names,
-    variables: compiler.variables,
+    globals,
     arrays,
     locals: compiler.locals,
+    shown: Shown { with_lines: compiler.with_lines },
   }
 }
 
-// Returns the names that the block itself declared.
-fn Compiler.block(edit self, statements: [Statement]) -> ignorable Map<Text, Binding> {
-  @scopes.push(Map())
-  outer_local = @innermost
+fn Compiler.block(edit self, statements: [Statement]) {
+  @scope.open_block()
   for statement in statements { @statement(statement) }
-  @innermost = outer_local
-  @scopes.pop() else panic("it was pushed above")
+  @scope.close_block()
 }
 
 fn Compiler.statement(edit self, statement: Statement) {
@@ -84,7 +93,7 @@ fn Compiler.statement(edit self, statement: Statement) {
     :repeat(arm) => @repeat(arm)
     :count(range, body) => @count(range, body)
     :leave_loop(span) => {
-      exit = @loop_exits.last() else fail span.mistake("break belongs in a loop")
+      exit = @loops.last()?.exit else fail span.mistake("break belongs in a loop")
       @emit(:jump(exit), span)
     }
     :define(name, parameters, body) => @define(name, parameters, body)
@@ -95,13 +104,12 @@ fn Compiler.statement(edit self, statement: Statement) {
 
 fn Compiler.declare(edit self, name: Name, value: Expression) {
   cell = @snapshot(value)
-  if @scopes.size > 1 { return @bind_local(name, cell) }
-  @bind(name, :variable(cell))
-  @variables[name.text] = Global { cell, ready_from: Address(@instructions.size) }
+  if not @scope.is_top_level() { return @bind_local(name, cell, :variable) }
+  @bind(name, :global(cell, Address(@instructions.size)))
 }
 
 fn Compiler.declare_array(edit self, name: Name, size: Expression, span: Span) {
-  if @scopes.size > 1 { fail name.mistake("an array belongs at the top level") }
+  if not @scope.is_top_level() { fail name.mistake("an array belongs at the top level") }
   array = Array(@array_count)
   @array_count += 1
   @emit(:allocate(array, @evaluate(size)), span)
@@ -118,35 +126,31 @@ fn Compiler.output(edit self, value: Expression) {
 
 // The name is bound only after the body, which is what rules out recursion.
 fn Compiler.define(edit self, name: Name, parameters: [Name], body: [Statement]) {
-  if @scopes.size > 1 { fail name.mistake("a function belongs at the top level") }
+  if not @scope.is_top_level() { fail name.mistake("a function belongs at the top level") }
   (entry, end) = (@new_label(), @new_label())
   @emit(:jump(end), name.span)
   @mark(entry)
 
-  @scopes.push(Map())
+  @scope.open_block()
   var cells = List<Cell>()
   for parameter in parameters {
     cell = @new_cell()
-    @bind_local(parameter, cell)
-    @names[cell] = parameter.text
+    @bind_local(parameter, cell, :parameter)
     cells.push(cell)
   }
 
-  outer = replace(edit @shown.parameters, Frozen.of(cells))
   has_result = syntax.has_result(body)
   @enclosing = Function {
     name: name.text,
     entry,
-    parameters: cells,
+    parameters: Frozen.of(cells),
     result: @new_cell(),
     has_result,
   }
 
   @block(body)
   @emit(:leave, name.span)
-  @shown.parameters = outer
-  @innermost = none
-  _ = @scopes.pop()
+  @scope.close_block()
 
   @mark(end)
   @bind(name, :function(@enclosing.take() else panic("functions don't nest")))
@@ -159,7 +163,7 @@ fn Compiler.leave_function(edit self, value: Expression?, span: Span) {
 }
 
 fn Compiler.call(edit self, function: Function, name: Name, arguments: [Expression], span: Span) {
-  name.check_arity(function.parameters.size, arguments.size)
+  name.check_arity(function.parameters.value.size, arguments.size)
 
   // A call in a later argument could overwrite the parameters, so earlier ones wait elsewhere.
   waiting_count = arguments.find_last_where(argument => argument.has_call()) else 0
@@ -168,11 +172,14 @@ fn Compiler.call(edit self, function: Function, name: Name, arguments: [Expressi
     if position < waiting_count {
       waiting.push(@snapshot(argument))
     } else {
-      @evaluate_into(function.parameters[position], argument)
+      @evaluate_into(function.parameters.value[position], argument)
     }
   }
 
-  for position, cell in waiting { @emit(:move(function.parameters[position], cell), span) }
+  for position, cell in waiting {
+    @emit(:move(function.parameters.value[position], cell), span)
+  }
+
   @emit(:call(function.entry), span)
 }
 
@@ -197,7 +204,7 @@ fn Compiler.choose(edit self, arms: [Arm], otherwise: [Statement]) {
 fn Compiler.repeat(edit self, arm: Arm) {
   (top, check, exit) = (@new_label(), @new_label(), @new_label())
   @emit(:jump(check), arm.condition.span)
-  @loop_body(arm.body, top, exit)
+  @loop_body(arm.body, top, Loop { exit, counters: @counters() })
   @mark(check)
   @jump_if(arm.condition, true, top)
   @mark(exit)
@@ -208,30 +215,25 @@ fn Compiler.count(edit self, range: Range, body: [Statement]) {
   (counter, limit) = (@snapshot(range.first), @snapshot(range.limit))
 
   // The counter holds its value between passes too, so it's a local until the loop ends.
-  @scopes.push(Map())
-  outer_local = @innermost
-  @bind_local(range.counter, counter)
+  @scope.open_block()
+  @bind_local(range.counter, counter, :counter)
   @emit(:jump(check), range.span)
-
-  @names[counter] = range.counter.text
-  outer = replace(edit @shown.counters, Frozen.of(@shown.counters.value + [counter]))
-  @loop_body(body, top, exit)
-  @shown.counters = outer
-
+  @loop_body(body, top, Loop { exit, counters: Frozen.of(@counters().value + [counter]) })
   @emit(:calculate(:add, counter, counter, @constant(1.0)), range.span)
   @mark(check)
   @emit(:branch(:less, true, counter, limit, top), range.span)
-  @innermost = outer_local
-  _ = @scopes.pop()
+  @scope.close_block()
   @mark(exit)
 }
 
-fn Compiler.loop_body(edit self, body: [Statement], top: Label, exit: Label) {
+fn Compiler.loop_body(edit self, body: [Statement], top: Label, take inner: Loop) {
   @mark(top)
-  @loop_exits.push(exit)
+  @loops.push(inner)
   @block(body)
-  _ = @loop_exits.pop()
+  _ = @loops.pop()
 }
+
+fn Compiler.counters(self) -> Frozen<List<Cell>> { @loops.last()?.counters else @no_cells }
 
 // Jumps if the condition's answer is `when`, and otherwise goes on.
 fn Compiler.jump_if(edit self, condition: Expression, when: Bool, target: Label) {
@@ -329,29 +331,29 @@ fn Compiler.operands(edit self, operands: [Expression]) -> (Cell, Cell) {
   }
 }
 
-fn Compiler.bind(edit self, name: Name, binding: Binding) {
-  edit scope = @scopes[@scopes.size - 1]
-  if scope.has(name.text) { fail name.mistake("{name.text} is already declared") }
-  scope[name.text] = binding
+fn Compiler.bind(edit self, name: Name, take binding: Binding) {
+  if not @scope.declare(name.text, binding) { fail name.mistake("{name.text} is already declared") }
 }
 
-fn Compiler.bind_local(edit self, name: Name, cell: Cell) {
-  @bind(name, :variable(cell))
-  @locals.push(Local { name: name.text, cell, outer: @innermost })
-  @innermost = LocalNumber(@locals.size - 1)
+fn Compiler.bind_local(edit self, name: Name, cell: Cell, role: Role) {
+  @locals[cell] = Local { name: name.text, cell, role, outer: @innermost_local() }
+  @bind(name, :local(cell))
 }
 
-fn Compiler.look_up(self, name: Name) -> Binding {
-  for scope in reverse @scopes {
-    if scope.get(name.text) is some(binding) { return binding }
-  }
+// A block can only declare locals, so if any is in scope, the latest name is one.
+fn Compiler.innermost_local(self) -> Cell? {
+  if @scope.latest() is some(:local(cell)) { cell } else { none }
+}
 
-  fail name.mistake("{name.text} hasn't been declared")
+fn Compiler.look_up(self, name: Name) -> read Binding {
+  @scope.look_up(name.text) else fail name.mistake("{name.text} hasn't been declared")
 }
 
 fn Compiler.variable(self, name: Name) -> Cell {
-  :variable(cell) = @look_up(name) else fail name.mistake("{name.text} isn't a variable")
-  cell
+  match @look_up(name) {
+    :global(cell, _) | :local(cell) => cell
+    :array(_) | :function(_) => fail name.mistake("{name.text} isn't a variable")
+  }
 }
 
 fn Compiler.array(self, name: Name) -> Array {
@@ -396,6 +398,9 @@ fn Compiler.resolve_labels(edit self) {
 
 fn Compiler.emit(edit self, instruction: Instruction, span: Span) {
   @instructions.push(instruction)
-  @sites.push(Site { span, function: @enclosing?.name, innermost: @innermost })
-  @shown_by_site.push(@shown)
+  @sites.push(Site { span, function: @enclosing?.name, innermost: @innermost_local() })
+  @with_lines.push(WithLine {
+    parameters: @enclosing?.parameters else @no_cells,
+    counters: @counters(),
+  })
 }

@@ -161,23 +161,24 @@ expect values("{helpers} output missing x = 3 rate(2)").contains("missing operat
 expect values("{helpers} let rate = 3 rate(2)") == "rate is already declared"
 
 // Returns the variables that are shown at each square root and each branch.
-fn locals(source: Str) -> List<Text> {
+fn with_lines(source: Str) -> List<Text> {
   program = compile(source)
   var lines = List<Text>()
   for site, instruction in program.code.instructions {
     if instruction is :calculate(:sqrt, _, _, _) | :branch(_, _, _, _, _) {
-      lines.push(program.shown.with_line(Address(site)).map(cell => program.names[cell]).join(" "))
+      lines.push(program.with_line_names(Address(site)).join(" "))
     }
   }
 
   lines
 }
 
-expect locals(`fn f(b, a) { let x = 1 return sqrt(x) } output f(sqrt(1), 2)`) == ["b a", ""]
-expect locals(`fn f(a) { while a > 0 { let a = 1 a = sqrt(a) } }`) == ["a", "a"]
+expect with_lines(`fn f(b, a) { let x = 1 return sqrt(x) } output f(sqrt(1), 2)`) == ["b a", ""]
+expect with_lines(`fn f(a) { while a > 0 { let a = 1 a = sqrt(a) } }`) == ["a", "a"]
 
 // A loop's range and its own test aren't in its body, and a hidden name is still listed.
-expect locals(`for i in sqrt(0)..sqrt(4) { i = sqrt(i) } output sqrt(1)`) == ["", "", "i", "", ""]
+expect with_lines(`for i in sqrt(0)..sqrt(4) { i = sqrt(i) } output sqrt(1)`)
+  == ["", "", "i", "", ""]
 
-expect locals(`fn f(i) { for j in 0..1 { for i in 0..1 { i = sqrt(i) } } }`)
+expect with_lines(`fn f(i) { for j in 0..1 { for i in 0..1 { i = sqrt(i) } } }`)
   == ["i j i", "i j", "i"]

@@ -31,9 +31,10 @@ pub fn birth(detail: Detail) -> u16 {
 // and for the readings of the step that takes it past its room.
 pub fn fixed(file: Str, program: Program) -> Int {
   functions = Set.of(program.sites.filter_map(site => site.function))
+  shown = program.shown_names()
   longest_stack = functions.keys().sum(name => file.size + name.size + stack_line)
-    + program.names.map((_, name) => name.size + shown_value).sum()
-  last_step = events_per_step * reading * program.names.size
+    + shown.sum(name => name.size + shown_value)
+  last_step = events_per_step * reading * shown.size
   buffers
     + instruction * program.sites.size
     + 2 * program.listing.size()

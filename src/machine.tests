@@ -85,6 +85,7 @@ test "it stops at the step that takes it past its room" {
 
 test "the readings of births that are gone don't pile up, however many each has" {
   var machine = machine_for([:calculate(:nan, 3, 0, 0), :jump(0)])
-  machine.shown.watched = List.filled(each(1, 30, 1000), shown.Global { cell: 1, ready_from: 0 })
+  machine.shown.watched =
+    List.filled(each(1, 30, 1000), shown.Global { name: "t", cell: 1, ready_from: 0 })
   expect machine.run(20_000, 1 << 20) is :out_of_steps
 }

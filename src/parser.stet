@@ -1,6 +1,7 @@
 // Reads a simulation's text into a tree. A line break matters only before a call, since no other
 // statement can be mistaken for the rest of the one before it.
 import ./operation { Comparison, Notation, Operation }
+import ./scope { Scope }
 import ./syntax { Arm, Block, Expression, Form, Link, Name, Range, Span, Statement }
 import ./tokens { Mistake, Token }
 
@@ -12,7 +13,7 @@ type Parser {
   next: Size = 0,
   after_value: Size? = none,            // the token that follows the latest statement's value
   number_functions: Set<Text> = Set(),  // those so far that always return a number
-  variables: List<Text> = [],           // those in scope, which may hide a function
+  variables: Scope<()> = Scope.new(),   // One of them may hide such a function.
 }
 
 pub fn parse(source: Str) -> Block {
@@ -35,7 +36,7 @@ fn Parser.statement(edit self) -> Statement {
   if @eat("let") {
     name = @name()
     @demand("=")
-    @variables.push(name.text)
+    _ = @variables.declare(name.text, ())
     return :declare(name, @value())
   }
 
@@ -104,17 +105,17 @@ fn Parser.is_beside_value(self) -> Bool {
 
 fn Parser.returns_number(self, function: Str) -> Bool {
   operation_written(function, :function) is not none
-    or (@number_functions.has(function) and not @variables.has(function))
+    or (@number_functions.has(function) and @variables.look_up(function) is none)
 }
 
 // `given` are the parameters or the counter that come into scope with it.
 fn Parser.block(edit self, given: [Name] = []) -> Block {
   @demand("\{")
-  outer_count = @variables.size
-  for name in given { @variables.push(name.text) }
+  @variables.open_block()
+  for name in given { _ = @variables.declare(name.text, ()) }
   var statements = List<Statement>()
   while not @eat("}") { statements.push(@statement()) }
-  @variables.truncate(outer_count)
+  @variables.close_block()
   statements
 }
 
@@ -164,17 +165,19 @@ fn Parser.expressions(edit self) -> List<Expression> {
 
 fn Parser.expression(edit self) -> Expression {
   start = @peek().start
-  var parts: List<Expression> = [@conjunction()]
+  first = @conjunction()
+  if not @is_at("or") { return first }
+  var parts: List<Expression> = [first]
   while @eat("or") { parts.push(@conjunction()) }
-  if parts.size == 1 { return parts.remove(0) }
   Expression { form: :any_of(parts), span: @span_from(start, start) }
 }
 
 fn Parser.conjunction(edit self) -> Expression {
   start = @peek().start
-  var parts: List<Expression> = [@comparison()]
+  first = @comparison()
+  if not @is_at("and") { return first }
+  var parts: List<Expression> = [first]
   while @eat("and") { parts.push(@comparison()) }
-  if parts.size == 1 { return parts.remove(0) }
   Expression { form: :all_of(parts), span: @span_from(start, start) }
 }
 

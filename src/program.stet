@@ -7,47 +7,69 @@ import ./shown { Global, Shown }
 import ./syntax { Span }
 
 // `innermost` is the latest local that's in scope at the instruction.
-pub data Site { span: Span, function: Text?, innermost: LocalNumber? }
+pub data Site { span: Span, function: Text?, innermost: Cell? }
 
-// A parameter, a loop counter, or a variable of a block or a function. `outer` is the one before it
-// that's still in scope, even if this one hides it.
-pub data Local { name: Text, cell: Cell, outer: LocalNumber? }
+// `is_shown` says whether `with` lines list it.
+pub table Role | is_shown: Bool {
+  parameter    | true
+  counter      | true
+  variable     | false
+}
 
-pub type LocalNumber = u32
+// A variable of a block or a function. `outer` is the one before it that's still in scope, even if
+// this one hides it.
+pub data Local { name: Text, cell: Cell, role: Role, outer: Cell? }
 
 pub data Program {
   code: Code,
   sites: List<Site>,  // one for each instruction
   listing: Listing,
+  globals: List<Global>,     // in the order of their declarations
+  arrays: Map<Text, Array>,  // in that order too
+  locals: Map<Cell, Local>,
   shown: Shown,
   quiet: Quiet = Quiet {},
-  names: Map<Cell, Text>,        // of the variables in `shown`
-  variables: Map<Text, Global>,  // those outside any block, in the order of their declarations
-  arrays: Map<Text, Array>,      // in that order too
-  locals: List<Local>,           // by number
 }
 
-// Returns the locals that are in scope at an instruction, in the order of their declarations.
-pub fn Program.locals_at(self, site: Address) -> List<read Local> {
+// Returns them in the order of their declarations.
+pub fn Program.locals_in_scope(self, site: Address) -> List<read Local> {
   var found = List<read Local>(), next = @sites[site].innermost
-  while next is some(number) {
-    found.push(@locals[number])
-    next = @locals[number].outer
+  while next is some(cell) {
+    local = @locals[cell]
+    found.push(local)
+    next = local.outer
   }
 
   found.reverse()
   found
 }
 
+// Returns the names in an instruction's `with` line.
+pub fn Program.with_line_names(self, site: Address) -> List<Str> {
+  @shown.with_line(site).map(cell => @locals[cell].name[..])
+}
+
+// Returns the name of each variable that any `with` or `watching` line could show.
+pub fn Program.shown_names(self) -> List<Str> {
+  var names = @shown.watched.map(global => global.name[..])
+  for _, local in @locals {
+    if local.role.is_shown { names.push(local.name) }
+  }
+
+  names
+}
+
 pub data UnknownName { name: Text, expected: Text }
 
 // Has each event show those top-level variables, in that order and each once.
 pub fn Program.watch(edit self, names: [Text]) {
+  if names.is_empty() { return }
+
+  var positions = Map<Str, Int>()
+  for at, global in @globals { positions[global.name] = at }
   @shown.watched = Set.of(names).map(name => {
-    global = @variables.get(name)
-      else fail UnknownName { name, expected: "a variable at the top level" }
-    @names[global.cell] = name
-    global
+    at = positions.get(name) else fail UnknownName { name, expected: "a variable at the top level" }
+    @globals[at]
   })
 }
 

@@ -1,6 +1,5 @@
 // Explains a run to the person who started it.
 import ./census { Census, Holding }
-import ./code { Cell }
 import ./ledger { Family }
 import ./machine { Fault, Shortage }
 import ./numeral
@@ -290,9 +289,9 @@ fn Locator.stack(
   for position, address in [site] + callers.reversed() {
     lead = if position == 0 { "at" } else { "called from" }
     text.add(indented(depth, "{lead} {@location(address)}"))
-    locals = @program.shown.with_line(address)
-    text.add(@variables(depth + 1, "with", locals, readings[shown_count..]))
-    shown_count += locals.size
+    names = @program.with_line_names(address)
+    text.add(@variables(depth + 1, "with", names, readings[shown_count..]))
+    shown_count += names.size
   }
 
   text.add(@watching(depth, site, callers, readings[shown_count..]))
@@ -302,9 +301,9 @@ fn Locator.stack(
 // Gives the variables of an event whose place and callers have been shown already.
 fn Locator.joined_variables(self, depth: Size, place: Place, readings: [Reading]) -> Text {
   callers = @tracker.callers(place)
-  locals = ([place.site] + callers.reversed()).flat_map(site => @program.shown.with_line(site))
-  @variables(depth, "with", locals, readings)
-    + @watching(depth, place.site, callers, readings[locals.size..])
+  names = ([place.site] + callers.reversed()).flat_map(site => @program.with_line_names(site))
+  @variables(depth, "with", names, readings)
+    + @watching(depth, place.site, callers, readings[names.size..])
 }
 
 fn Locator.watching(
@@ -318,12 +317,12 @@ fn Locator.watching(
 }
 
 // Returns a line that gives each variable the reading at its position, unless there are none.
-fn Locator.variables(self, depth: Size, lead: Str, cells: [Cell], readings: [Reading]) -> Text {
-  if cells.is_empty() { return "" }
+fn Locator.variables(self, depth: Size, lead: Str, names: [Str], readings: [Reading]) -> Text {
+  if names.is_empty() { return "" }
   var line = "{lead} "
-  for position, cell in cells {
+  for position, name in names {
     if position > 0 { line.add(", ") }
-    line.add("{@program.names[cell]} = {numeral.of(F64.from_bits(readings[position]))}")
+    line.add("{name} = {numeral.of(F64.from_bits(readings[position]))}")
   }
 
   indented(depth, line)

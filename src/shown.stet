@@ -14,7 +14,7 @@ pub data WithLine {
 }
 
 // A variable outside any block. `ready_from` is the instruction that follows its `let`.
-pub data Global { cell: Cell, ready_from: Address }
+pub data Global { name: Text, cell: Cell, ready_from: Address }
 
 // The top level runs from top to bottom, so its position tells whether the `let` has finished.
 fn Global.is_ready(self, site: Address, callers: [Address]) -> Bool {
@@ -29,9 +29,14 @@ pub fn Shown.with_line(self, site: Address) -> List<Cell> {
   @with_lines[site].parameters.value + @with_lines[site].counters.value
 }
 
-// Returns the variables of an event's `watching` line.
-pub fn Shown.watching(self, site: Address, callers: [Address]) -> List<Cell> {
-  @watched.filter(global => global.is_ready(site, callers)).map(global => global.cell)
+// Returns the names in an event's `watching` line.
+pub fn Shown.watching(self, site: Address, callers: [Address]) -> List<Str> {
+  var names = List<Str>()
+  for global in @watched {
+    if global.is_ready(site, callers) { names.push(global.name) }
+  }
+
+  names
 }
 
 // Returns an event's variables, in the order that they're shown.
