@@ -2,6 +2,7 @@
 import ./agreement { agrees, has_counted_all, has_recorded_all, is_recorded }
 import ./code { Array, Cell, Code, Instruction }
 import ./footprint
+import ./memory_limit { fits }
 import ./place { Address, Here }
 import ./plain { History, state_after }
 import ./quiet { Quiet }
@@ -26,12 +27,12 @@ pub data Fault {
   readings: List<Reading>,
 }
 
-// An array that there's no room for. Its instruction hasn't been run.
-pub data Shortage { size: Size, site: Address }
+// An array that's about to be made. Its instruction hasn't been run.
+pub data Allocation { size: Size, site: Address }
 
-// Why `run` returned. After the first two, it can be called again. `no_room` has no shortage if
+// Why `run` returned. After the first two, it can be called again. `no_room` has no allocation if
 // it's the tracker that has grown too large.
-pub type Pause = output(Output) | out_of_steps | halted | fault(Fault) | no_room(Shortage?)
+pub type Pause = output(Output) | out_of_steps | halted | fault(Fault) | no_room(Allocation?)
 
 pub type Machine {
   instructions: List<Instruction>,
@@ -98,9 +99,9 @@ pub fn Machine.run(edit self, last_step: Int, room: Int? = none) -> Pause {
   claim @has_just_told(result)
   claim match result {
     :out_of_steps => @steps == max(old @steps, last_step)
-    :no_room(shortage) => old @steps <= @steps < last_step
+    :no_room(allocation) => old @steps <= @steps < last_step
       and room is some(bytes)
-      and @bytes() + footprint.element * (shortage?.size else 0) > bytes
+      and @bytes() + footprint.element * (allocation?.size else 0) > bytes
     else => old @steps < @steps <= last_step
   }
 
@@ -111,8 +112,10 @@ pub fn Machine.run(edit self, last_step: Int, room: Int? = none) -> Pause {
     @sprint(last_step)
     if @steps >= last_step { return :out_of_steps }
     if room is some(bytes) {
-      if @bytes() > bytes { return :no_room(none) }
-      if @shortage(bytes) is some(shortage) { return :no_room(shortage) }
+      if not fits(bytes, @bytes(), none) { return :no_room(none) }
+      if @next_allocation() is some(allocation) and not fits(bytes, @bytes(), allocation.size) {
+        return :no_room(allocation)
+      }
     }
 
     if @step() is some(pause) { return pause }
@@ -151,13 +154,13 @@ pub spec fn Machine.has_just_told(self, pause: Pause) -> Bool {
         else => false
       }
     :halted => state.instruction(@code) is :halt
-    :no_room(some(shortage)) => shortage.is_next(@code, @steps)
+    :no_room(some(allocation)) => allocation.is_next(@code, @steps)
     :no_room(none) | :out_of_steps => true
   }
 }
 
 // Whether the plain machine is about to make that array, after that many steps.
-pub spec fn Shortage.is_next(self, code: Code, steps: Int) -> Bool {
+pub spec fn Allocation.is_next(self, code: Code, steps: Int) -> Bool {
   state = state_after(code, steps)
   @site == state.next
     and state.instruction(code) is :allocate(_, size)
@@ -166,10 +169,9 @@ pub spec fn Shortage.is_next(self, code: Code, steps: Int) -> Bool {
 
 pub fn Machine.bytes(self) -> Int { @array_bytes + @tracker.bytes() }
 
-fn Machine.shortage(self, room: Int) -> Shortage? {
+fn Machine.next_allocation(self) -> Allocation? {
   :allocate(_, cell) = @instructions[@next] else return none
-  size = try @cells[cell].whole_below(max_array_size + 1)
-  if @bytes() + footprint.element * size > room { Shortage { size, site: @next } } else { none }
+  Allocation { size: try @cells[cell].whole_below(max_array_size + 1), site: @next }
 }
 
 fn Machine.sprint(edit self, last_step: Int) {

@@ -4,11 +4,10 @@
 import cli
 import io
 import printf
-import runtime
 import scan
 import tasks
 import ./compiler
-import ./footprint
+import ./memory_limit
 import ./printer { Loss }
 import ./program { Program, UnknownName }
 import ./report
@@ -23,7 +22,6 @@ const ended_early: u8 = 3
 const out_of_cpu_time: u8 = 152  // A shell shows this for a command that SIGXCPU ended.
 
 const byte_order_mark = "\u{FEFF}"
-const memory_shares = 16  // One of them is kept back, as a margin.
 
 // Runs a simulation, and traces each NaN and infinity back to the operation that created it.
 data Options {
@@ -104,8 +102,7 @@ fn run_and_report(program: Program, options: Options) -> u8 {
   limits = Limits {
     max_steps: options.max_steps else Int.max_value(),
     detail: if options.all { :all } else { detail.usual },
-    max_bytes: runtime.read(:memory_limit).map(bytes => bytes - bytes / memory_shares),
-    fixed_bytes: footprint.fixed(file, program),
+    memory: memory_limit.of_process(file, program),
   }
 
   var loss: Loss? = none

@@ -1,7 +1,7 @@
 // Explains a run to the person who started it.
 import ./census { Census, Holding }
 import ./ledger { Family }
-import ./machine { Fault, Shortage }
+import ./machine { Allocation, Fault }
 import ./numeral
 import ./operation { Notation, Operation }
 import ./outputs { Indexes, Outputs }
@@ -79,7 +79,7 @@ pub fn write(file: Str, program: Program, outcome: Outcome) {
   for section in Section.all { writer.section(section) }
 
   if outcome.ending is :fault(fault) { writer.fault(fault) }
-  if outcome.ending is :out_of_memory(some(shortage)) { writer.shortage(shortage) }
+  if outcome.ending is :out_of_memory(some(allocation)) { writer.shortage(allocation) }
   if outcome.ending is not :finished { writer.memory() }
   writer.spool.flush()
 }
@@ -118,11 +118,11 @@ fn Writer.fault(edit self, fault: Fault) {
   }
 }
 
-fn Writer.shortage(edit self, shortage: Shortage) {
+fn Writer.shortage(edit self, allocation: Allocation) {
   @heading("Why it failed")
   @line(0, "")
-  @line(0, "There's no room for an array with {counted(shortage.size, "element")}")
-  @line(1, "at {@locator.location(shortage.site)}")
+  @line(0, "There's no room for an array with {counted(allocation.size, "element")}")
+  @line(1, "at {@locator.location(allocation.site)}")
 }
 
 fn Writer.family(edit self, family: Family) {

@@ -1,6 +1,7 @@
 // The report of a run that ends early: why it did, and the bad values still in memory.
 import ./captured { report_of }
 import ./detail { Detail }
+import ./memory_limit { MemoryLimit }
 import ./session { Limits }
 
 test "a NaN that's used as an index is traced, and earlier branches are still reported" {
@@ -66,7 +67,7 @@ test "each way of ending early lists them" {
   (limits, can_print, ended) = each<(Limits, Bool, Text)>(
     (Limits { max_steps: 2 }, true, "reached its step limit"),
     (Limits {}, false, "was interrupted"),
-    (Limits { max_bytes: 1 << 32 }, true, "ran out of memory"),
+    (Limits { memory: MemoryLimit { max_bytes: 1 << 32 } }, true, "ran out of memory"),
   )
 
   limited = Limits { ..limits, detail: each(Detail.all, :brief(3)), slice_steps: 2 }

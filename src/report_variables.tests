@@ -1,6 +1,7 @@
 // The report's `with` and `watching` lines.
 import ./captured { report_of }
 import ./detail { Detail }
+import ./memory_limit { MemoryLimit }
 import ./session { Limits }
 
 fn with_lines(source: Str) -> List<Text> {
@@ -45,7 +46,11 @@ test "a variable is watched once its let has finished, even where it's hidden or
 }
 
 test "an array that there's no room for has no watching line" {
-  limits = Limits { max_bytes: 1 << 32, detail: each(Detail.all, :brief(3)) }
+  limits = Limits {
+    memory: MemoryLimit { max_bytes: 1 << 32 },
+    detail: each(Detail.all, :brief(3)),
+  }
+
   report = captured.run(`let t = 1 array c[1e9]`, limits, watched: ["t"]).report
   expect report.contains("There's no room for an array") and not report.contains("watching")
 }

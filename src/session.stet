@@ -1,10 +1,10 @@
 // Runs a program to its end, and prints its outputs as they come.
-import runtime
 import ./agreement
 import ./detail { Detail }
 import ./footprint
 import ./ledger { Ledger }
-import ./machine { Fault, Machine, Output, Shortage }
+import ./machine { Allocation, Fault, Machine, Output }
+import ./memory_limit { Budget, MemoryLimit }
 import ./numeral
 import ./outputs { OutputName }
 import ./place { Address }
@@ -19,12 +19,11 @@ pub type StepCount = Int where it >= 1
 pub data Limits {
   max_steps: StepCount = Int.max_value(),
   detail: Detail = :all,
-  max_bytes: Int? = none,            // of the whole process's memory, including the report's
-  fixed_bytes: Int = 0,              // of those, for what any run of the program may need
+  memory: MemoryLimit? = none,
   slice_steps: StepCount = 1 << 16,  // between chances to interrupt the run
 }
 
-pub type Ending = finished | step_limit | interrupted | fault(Fault) | out_of_memory(Shortage?)
+pub type Ending = finished | step_limit | interrupted | fault(Fault) | out_of_memory(Allocation?)
 
 // What's left of a run for the report.
 pub data Outcome { ending: Ending, machine: Machine, ledger: Ledger, detail: Detail }
@@ -69,25 +68,24 @@ pub fn run(
     :fault(fault) =>
       identical(result.machine.code, program.code) and result.machine.has_just_told(:fault(fault))
     :step_limit => result.machine.steps == limits.max_steps
-    :out_of_memory(some(shortage)) => shortage.is_next(program.code, result.machine.steps)
-    :out_of_memory(none) => limits.max_bytes is not none
+    :out_of_memory(some(allocation)) => allocation.is_next(program.code, result.machine.steps)
+    :out_of_memory(none) => limits.memory is not none
     :interrupted => true
   }
 
   // The records of bad values that are gone are never why it stops, unless its footprints are
   // wrong.
   claim if result.ending is :out_of_memory(_) {
-    result.machine.holds_nothing_gone() or has_overrun returned true
+    result.machine.holds_nothing_gone() or Budget.has_overrun returned true
   }
 
   var machine =
     Machine.new(program.code, program.shown, program.quiet, footprint.birth(limits.detail))
   var ledger = Ledger.new(limits.detail.max_groups())
-  room =
-    limits.max_bytes.map(bytes => bytes - limits.fixed_bytes - (runtime.read(:resident) else 0))
+  budget = limits.memory.map(limit => Budget.new(limit))
   var labels = Map<Address, Text>(), batch = "", slice_end = 0
   loop {
-    pause = machine.run(slice_end, room.map(bytes => bytes - ledger.bytes()))
+    pause = machine.run(slice_end, budget.map(memory => memory.room - ledger.bytes()))
     if pause is :no_room(_) { machine.compact() }
     if pause is :output(Output { site, index, value }) {
       label = labels.get_or_insert_by(site, () => program.excerpt(site))
@@ -102,11 +100,12 @@ pub fn run(
     ending: Ending = match pause {
       :halted => :finished
       :fault(fault) => :fault(fault)
-      :no_room(shortage) if is_full(machine.bytes() + ledger.bytes(), shortage, room, limits) =>
-        :out_of_memory(shortage)
+      :no_room(allocation)
+        if budget?.is_spent(machine.bytes() + ledger.bytes(), allocation?.size) == true =>
+          :out_of_memory(allocation)
       :out_of_steps if slice_end == limits.max_steps => :step_limit
       _ if not is_printed or not may_go_on() => :interrupted
-      _ if has_overrun(limits) => :out_of_memory(none)
+      _ if budget?.has_overrun() == true => :out_of_memory(none)
       :out_of_steps => {
         slice_end += min(limits.slice_steps, limits.max_steps - slice_end)
         continue
@@ -118,28 +117,9 @@ pub fn run(
   }
 }
 
-// Whether a run that needed more room has to stop, if it still keeps that much once it's compacted.
-// Above nine tenths, it would soon have to be compacted again, and would hardly move.
-fn is_full(kept: Int, shortage: Shortage?, room: Int?, limits: Limits) -> Bool {
-  needed = kept + footprint.element * (shortage?.size else 0)
-  is_crowded = limits.max_bytes is some(bytes) and kept > bytes - bytes / 10
-  (room is some(bytes) and needed > bytes) or (shortage is none and is_crowded)
-}
-
 fn enter(edit ledger: Ledger, name: OutputName, value: Word, machine: Machine) {
   proved require machine.tracker.tracks(value) and ledger.is_true_to(machine.history())
   claim ledger.is_true_to(machine.history())
 
   ledger.add(name, machine.tracker.origin(value), () => machine.tracker.readings(value))
-}
-
-// This is a last resort, in case the footprints are too low on some system. Freed memory that the
-// runtime has kept doesn't count, since it will be used again, and the buffers are in use already.
-fn has_overrun(limits: Limits) -> Bool {
-  claim if result { limits.max_bytes is not none }
-
-  max_bytes = limits.max_bytes else return false
-  resident = runtime.read(:resident) else return false
-  in_use = resident - (runtime.read(:memory_idle) else 0)
-  in_use - footprint.buffers > max_bytes - limits.fixed_bytes
 }

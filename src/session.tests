@@ -1,4 +1,5 @@
 import random
+import runtime
 import ./captured
 import ./compiler
 
@@ -100,7 +101,7 @@ test "below nine tenths of its memory, bad values that are gone never stop a run
     for i in 0..{rng.below(5000)} \{ n = 0 f0() d[i] = i }
     output kept, d[5]
     """
-  limited = captured.run(source, Limits { detail, max_bytes })
+  limited = captured.run(source, Limits { detail, memory: MemoryLimit { max_bytes } })
   expect limited.outcome.ending is :finished
   expect limited.printed == captured.run(source, Limits { detail }).printed
 }
