@@ -1,18 +1,15 @@
 // Runs a program to its end, and prints its outputs as they come.
 import ./agreement
+import ./batch { Batch }
 import ./detail { Detail }
 import ./footprint
 import ./ledger { Ledger }
-import ./machine { Allocation, Fault, Machine, Output }
+import ./machine { Allocation, Fault, Machine, Output, Pause }
 import ./memory_limit { Budget, MemoryLimit }
-import ./numeral
 import ./outputs { OutputName }
 import ./place { Address }
 import ./plain
 import ./program { Program }
-import ./word { Word }
-
-const batch_bytes = 1 << 16
 
 pub type StepCount = Int where it >= 1
 
@@ -79,47 +76,80 @@ pub fn run(
     result.machine.holds_nothing_gone() or Budget.has_overrun returned true
   }
 
-  var machine =
-    Machine.new(program.code, program.shown, program.quiet, footprint.birth(limits.detail))
-  var ledger = Ledger.new(limits.detail.max_groups())
-  budget = limits.memory.map(limit => Budget.new(limit))
-  var labels = Map<Address, Text>(), batch = "", slice_end = 0
+  var session = Session.new(program, limits), unprinted = Batch.new()
   loop {
-    pause = machine.run(slice_end, budget.map(memory => memory.room - ledger.bytes()))
-    if pause is :no_room(_) { machine.compact() }
-    if pause is :output(Output { site, index, value }) {
-      label = labels.get_or_insert_by(site, () => program.excerpt(site))
-      subscript = index.map(position => "[{position}]") else ""
-      batch.add("{label}{subscript} = {numeral.of(value.value())}\n")
-      enter(edit ledger, OutputName { site, index }, value, machine)
-      if batch.size < batch_bytes { continue }
+    pause = session.advance()
+    if pause is :output(output) {
+      unprinted.add(output, program)
+      if not unprinted.is_full() { continue }
     }
 
-    is_printed = batch.is_empty() or print(batch)
-    batch.clear()
-    ending: Ending = match pause {
-      :halted => :finished
-      :fault(fault) => :fault(fault)
-      :no_room(allocation)
-        if budget?.is_spent(machine.bytes() + ledger.bytes(), allocation?.size) == true =>
-          :out_of_memory(allocation)
-      :out_of_steps if slice_end == limits.max_steps => :step_limit
-      _ if not is_printed or not may_go_on() => :interrupted
-      _ if budget?.has_overrun() == true => :out_of_memory(none)
-      :out_of_steps => {
-        slice_end += min(limits.slice_steps, limits.max_steps - slice_end)
-        continue
-      }
-      :output(_) | :no_room(_) => continue
-    }
-
-    return Outcome { ending, machine, ledger, detail: limits.detail }
+    is_printed = unprinted.send(print)
+    if session.ending_at(pause) is some(ending) { return session.end(ending) }
+    if not is_printed or not may_go_on() { return session.end(:interrupted) }
+    if session.has_overrun() { return session.end(:out_of_memory(none)) }
+    if pause is :out_of_steps { session.start_slice() }
   }
 }
 
-fn enter(edit ledger: Ledger, name: OutputName, value: Word, machine: Machine) {
-  proved require machine.tracker.tracks(value) and ledger.is_true_to(machine.history())
+// A run that's under way.
+type Session {
+  limits: Limits,
+  machine: Machine,
+  ledger: Ledger,
+  budget: Budget?,
+  slice_end: Int = 0,
+}
+
+fn Session.new(program: Program, limits: Limits) -> Session {
+  machine = Machine.new(program.code, program.shown, program.quiet, footprint.birth(limits.detail))
+
+  // The budget has to allow for what the machine took.
+  budget = limits.memory.map(Budget.new)
+  Session { limits, machine, ledger: Ledger.new(limits.detail.max_groups()), budget }
+}
+
+// Runs to the next pause. It enters an output in the ledger, and makes room if that was lacking.
+fn Session.advance(edit self) -> Pause {
+  pause = @machine.run(@slice_end, @budget.map(budget => budget.room - @ledger.bytes()))
+  if pause is :output(output) { enter(edit @ledger, output, @machine) }
+  if pause is :no_room(_) { @machine.compact() }
+  pause
+}
+
+// Returns none if the run could go on after that pause.
+fn Session.ending_at(self, pause: Pause) -> Ending? {
+  match pause {
+    :halted => :finished
+    :fault(fault) => :fault(fault)
+    :no_room(allocation) if @is_out_of_memory(allocation) => :out_of_memory(allocation)
+    :out_of_steps if @slice_end == @limits.max_steps => :step_limit
+    :output(_) | :no_room(_) | :out_of_steps => none
+  }
+}
+
+fn Session.is_out_of_memory(self, allocation: Allocation?) -> Bool {
+  @budget is some(budget) and budget.is_spent(@machine.bytes() + @ledger.bytes(), allocation?.size)
+}
+
+fn Session.has_overrun(self) -> Bool { @budget is some(budget) and budget.has_overrun() }
+
+fn Session.start_slice(edit self) {
+  @slice_end += min(@limits.slice_steps, @limits.max_steps - @slice_end)
+}
+
+fn Session.end(take self, take ending: Ending) -> Outcome {
+  Outcome { ending, machine: @machine, ledger: @ledger, detail: @limits.detail }
+}
+
+fn enter(edit ledger: Ledger, output: Output, machine: Machine) {
+  proved require machine.tracker.tracks(output.value) and ledger.is_true_to(machine.history())
   claim ledger.is_true_to(machine.history())
 
-  ledger.add(name, machine.tracker.origin(value), () => machine.tracker.readings(value))
+  Output { site, index, value } = output
+  ledger.add(
+    OutputName { site, index },
+    machine.tracker.origin(value),
+    () => machine.tracker.readings(value),
+  )
 }

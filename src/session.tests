@@ -40,7 +40,7 @@ test "a run stops at the first batch that can't be printed" {
     () => true,
   )
 
-  expect outcome.ending is :interrupted and sizes == [batch_bytes, batch_bytes]
+  expect outcome.ending is :interrupted and sizes == [batch.full_bytes, batch.full_bytes]
 }
 
 // How a run makes its values: with how many parameters, and whether each has its own callers.
