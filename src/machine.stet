@@ -218,18 +218,10 @@ fn Machine.step(edit self) -> Pause? {
   site = @next
   @next += 1
   @steps += 1
+  here = Here { site, callers: @callers, step: @steps, cells: @cells, shown: @shown, quiet: @quiet }
   match @instructions[site] {
     :move(to, source) => @cells[to] = @cells[source]
     :calculate(operation, to, left, right) => {
-      here = Here {
-        site,
-        callers: @callers,
-        step: @steps,
-        cells: @cells,
-        shown: @shown,
-        quiet: @quiet,
-      }
-
       @cells[to] = @tracker.calculate(operation, @cells[left], @cells[right], here)
       proof agreement.memory_keeps_its_meaning(old @tracker, @tracker, old @cells, @arrays)
       prove agrees(state_after(@code, @steps), @tracker, @cells, @arrays, @callers, @next)
@@ -237,15 +229,6 @@ fn Machine.step(edit self) -> Pause? {
       prove is_recorded(@tracker, @code, @quiet, state_after(@code, old @steps))
     }
     :branch(comparison, when, left, right, target) => {
-      here = Here {
-        site,
-        callers: @callers,
-        step: @steps,
-        cells: @cells,
-        shown: @shown,
-        quiet: @quiet,
-      }
-
       if @tracker.compare(comparison, @cells[left], @cells[right], here) == when { @next = target }
       proof agreement.memory_keeps_its_meaning(old @tracker, @tracker, @cells, @arrays)
       prove agrees(state_after(@code, @steps), @tracker, @cells, @arrays, @callers, @next)
@@ -259,16 +242,17 @@ fn Machine.step(edit self) -> Pause? {
     }
     :leave => @next = (@callers.pop() else panic("only a function's code leaves")) + 1
     :allocate(array, size) => {
-      count = @cells[size].whole_below(max_array_size + 1) else return @fault(:bad_size, size, site)
+      count =
+        @cells[size].whole_below(max_array_size + 1) else return fault_at(here, :bad_size, size)
       @arrays[array] = List.filled(count, word.zero)
       @array_bytes += footprint.element * count
     }
     :load(to, array, index) => {
-      at = @cells[index].whole_below(@arrays[array].size) else return @bad_index(array, index, site)
+      at = @cells[index].whole_below(@arrays[array].size) else return @bad_index(array, index, here)
       @cells[to] = @arrays[array][at]
     }
     :store(array, index, source) => {
-      at = @cells[index].whole_below(@arrays[array].size) else return @bad_index(array, index, site)
+      at = @cells[index].whole_below(@arrays[array].size) else return @bad_index(array, index, here)
       @arrays[array][at] = @cells[source]
     }
     :output(source) => return @output(source, none, site)
@@ -287,11 +271,11 @@ fn Machine.output(edit self, source: Cell, index: Int?, site: Address) -> Pause 
   :output(Output { site, index, value: @cells[source] })
 }
 
-fn Machine.bad_index(self, array: Array, index: Cell, site: Address) -> Pause {
-  @fault(:bad_index(@arrays[array].size), index, site)
+fn Machine.bad_index(self, array: Array, index: Cell, here: Here) -> Pause {
+  fault_at(here, :bad_index(@arrays[array].size), index)
 }
 
-fn Machine.fault(self, misuse: Misuse, cell: Cell, site: Address) -> Pause {
-  here = Here { site, callers: @callers, step: @steps, cells: @cells, shown: @shown, quiet: @quiet }
-  :fault(Fault { misuse, value: @cells[cell], site, callers: @callers, readings: here.readings() })
+fn fault_at(here: Here, misuse: Misuse, cell: Cell) -> Pause {
+  value = here.cells[cell]
+  :fault(Fault { misuse, value, site: here.site, callers: here.callers, readings: here.readings() })
 }
