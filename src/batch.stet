@@ -10,10 +10,10 @@ pub type Batch { lines: Text = "", labels: Map<Address, Text> = Map() }
 
 pub fn Batch.new() -> Batch { Batch {} }
 
-pub fn Batch.add(edit self, output: Output, program: Program) {
-  label = @labels.get_or_insert_by(output.site, () => program.excerpt(output.site))
-  subscript = output.index.map(position => "[{position}]") else ""
-  @lines.add("{label}{subscript} = {numeral.of(output.value.value())}\n")
+pub inline fn Batch.add(edit self, output: Output, program: Program) {
+  @lines.add(@labels.get_or_insert_by(output.site, () => program.excerpt(output.site)))
+  if output.index is some(index) { @lines.add("[{index}]") }
+  @lines.add(" = {numeral.of(output.value.value())}\n")
 }
 
 pub fn Batch.is_full(self) -> Bool { @lines.size >= full_bytes }

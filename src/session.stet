@@ -110,7 +110,7 @@ fn Session.new(program: Program, limits: Limits) -> Session {
 }
 
 // Runs to the next pause. It enters an output in the ledger, and makes room if that was lacking.
-fn Session.advance(edit self) -> Pause {
+inline fn Session.advance(edit self) -> Pause {
   pause = @machine.run(@slice_end, @budget.map(budget => budget.room - @ledger.bytes()))
   if pause is :output(output) { enter(edit @ledger, output, @machine) }
   if pause is :no_room(_) { @machine.compact() }
@@ -142,7 +142,7 @@ fn Session.end(take self, take ending: Ending) -> Outcome {
   Outcome { ending, machine: @machine, ledger: @ledger, detail: @limits.detail }
 }
 
-fn enter(edit ledger: Ledger, output: Output, machine: Machine) {
+inline fn enter(edit ledger: Ledger, output: Output, machine: Machine) {
   proved require machine.tracker.tracks(output.value) and ledger.is_true_to(machine.history())
   claim ledger.is_true_to(machine.history())
 
