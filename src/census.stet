@@ -50,7 +50,7 @@ pub fn Census.new(
 
   for site in sites {
     function = program.sites[site].function.map(name => name[..])
-    for local in program.locals_in_scope(site) {
+    for local in program.locals.in_scope(program.sites[site].innermost) {
       holders.push(Holder {
         name: local.name,
         function,

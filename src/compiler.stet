@@ -2,9 +2,10 @@
 // arithmetic, so each operation runs, and can be blamed, just as it was written.
 import ./code { Array, Cell, Code, Instruction }
 import ./listing { Listing }
+import ./locals { Local, LocalNumber, Locals, Role }
 import ./parser
 import ./place { Address }
-import ./program { Local, Program, Role, Site }
+import ./program { Program, Site }
 import ./scope { Scope }
 import ./shown { Global, Shown, WithLine }
 import ./syntax { Arm, Expression, Link, Name, Range, Span, Statement }
@@ -12,7 +13,7 @@ import ./word { Word }
 
 type Binding =
   | global(cell: Cell, ready_from: Address)
-  | local(Cell)
+  | local(cell: Cell, number: LocalNumber)
   | array(Array)
   | function(Function)
 
@@ -40,7 +41,7 @@ type Compiler {
   array_count: Size = 0,
   constants: Map<u64, Cell> = Map(),
   labels: List<Address?> = [],
-  locals: Map<Cell, Local> = Map(),
+  locals: Locals = Locals.new(),
   // These say where in the text the next instruction is.
   scope: Scope<Binding> = Scope.new(),
   enclosing: Function? = none,
@@ -336,13 +337,13 @@ fn Compiler.bind(edit self, name: Name, take binding: Binding) {
 }
 
 fn Compiler.bind_local(edit self, name: Name, cell: Cell, role: Role) {
-  @locals[cell] = Local { name: name.text, cell, role, outer: @innermost_local() }
-  @bind(name, :local(cell))
+  number = @locals.add(Local { name: name.text, cell, outer: @innermost_local() }, role)
+  @bind(name, :local(cell, number))
 }
 
 // A block can only declare locals, so if any is in scope, the latest name is one.
-fn Compiler.innermost_local(self) -> Cell? {
-  if @scope.latest() is some(:local(cell)) { cell } else { none }
+fn Compiler.innermost_local(self) -> LocalNumber? {
+  if @scope.latest() is some(:local(_, number)) { number } else { none }
 }
 
 fn Compiler.look_up(self, name: Name) -> read Binding {
@@ -351,7 +352,7 @@ fn Compiler.look_up(self, name: Name) -> read Binding {
 
 fn Compiler.variable(self, name: Name) -> Cell {
   match @look_up(name) {
-    :global(cell, _) | :local(cell) => cell
+    :global(cell, _) | :local(cell, _) => cell
     :array(_) | :function(_) => fail name.mistake("{name.text} isn't a variable")
   }
 }

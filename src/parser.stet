@@ -12,12 +12,15 @@ type Parser {
   tokens: List<Token>,
   next: Size = 0,
   after_value: Size? = none,            // the token that follows the latest statement's value
-  number_functions: Set<Text> = Set(),  // those so far that always return a number
-  variables: Scope<()> = Scope.new(),   // One of them may hide such a function.
+  function_names: Set<Text>,            // all that the text declares
+  number_functions: Set<Text> = Set(),  // those of them so far that always return a number
+  hidden: Scope<()> = Scope.new(),      // those of them that a variable hides
 }
 
 pub fn parse(source: Str) -> Block {
-  var parser = Parser { source, tokens: tokens.split(source) }, statements = List<Statement>()
+  all = tokens.split(source)
+  var parser = Parser { source, function_names: function_names(all), tokens: all }
+  var statements = List<Statement>()
   while parser.peek().kind is not :end {
     statement = parser.statement() catch TooDeep(_) {
       fail Mistake { message: "this is nested too deeply", at: parser.peek().start }
@@ -29,6 +32,15 @@ pub fn parse(source: Str) -> Block {
   statements
 }
 
+fn function_names(all: [Token]) -> Set<Text> {
+  var names = Set<Text>()
+  for at in 1..all.size {
+    if all[at - 1].text == "fn" { names.add(all[at].text) }
+  }
+
+  names
+}
+
 fn Parser.statement(edit self) -> Statement {
   max_depth max_nesting
 
@@ -36,7 +48,7 @@ fn Parser.statement(edit self) -> Statement {
   if @eat("let") {
     name = @name()
     @demand("=")
-    _ = @variables.declare(name.text, ())
+    @declare(name)
     return :declare(name, @value())
   }
 
@@ -105,17 +117,21 @@ fn Parser.is_beside_value(self) -> Bool {
 
 fn Parser.returns_number(self, function: Str) -> Bool {
   operation_written(function, :function) is not none
-    or (@number_functions.has(function) and @variables.look_up(function) is none)
+    or (@number_functions.has(function) and @hidden.look_up(function) is none)
+}
+
+fn Parser.declare(edit self, variable: Name) {
+  if @function_names.has(variable.text) { _ = @hidden.declare(variable.text, ()) }
 }
 
 // `given` are the parameters or the counter that come into scope with it.
 fn Parser.block(edit self, given: [Name] = []) -> Block {
   @demand("\{")
-  @variables.open_block()
-  for name in given { _ = @variables.declare(name.text, ()) }
+  @hidden.open_block()
+  for name in given { @declare(name) }
   var statements = List<Statement>()
   while not @eat("}") { statements.push(@statement()) }
-  @variables.close_block()
+  @hidden.close_block()
   statements
 }
 

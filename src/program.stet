@@ -1,24 +1,14 @@
 // A compiled simulation, and what ties its instructions back to its text.
-import ./code { Array, Cell, Code }
+import ./code { Array, Code }
 import ./listing { Listing }
+import ./locals { LocalNumber, Locals }
 import ./place { Address }
 import ./quiet { Quiet }
 import ./shown { Global, Shown }
 import ./syntax { Span }
 
 // `innermost` is the latest local that's in scope at the instruction.
-pub data Site { span: Span, function: Text?, innermost: Cell? }
-
-// `is_shown` says whether `with` lines list it.
-pub table Role | is_shown: Bool {
-  parameter    | true
-  counter      | true
-  variable     | false
-}
-
-// A variable of a block or a function. `outer` is the one before it that's still in scope, even if
-// this one hides it.
-pub data Local { name: Text, cell: Cell, role: Role, outer: Cell? }
+pub data Site { span: Span, function: Text?, innermost: LocalNumber? }
 
 pub data Program {
   code: Code,
@@ -26,37 +16,19 @@ pub data Program {
   listing: Listing,
   globals: List<Global>,     // in the order of their declarations
   arrays: Map<Text, Array>,  // in that order too
-  locals: Map<Cell, Local>,
+  locals: Locals,
   shown: Shown,
   quiet: Quiet = Quiet {},
 }
 
-// Returns them in the order of their declarations.
-pub fn Program.locals_in_scope(self, site: Address) -> List<read Local> {
-  var found = List<read Local>(), next = @sites[site].innermost
-  while next is some(cell) {
-    local = @locals[cell]
-    found.push(local)
-    next = local.outer
-  }
-
-  found.reverse()
-  found
-}
-
 // Returns the names in an instruction's `with` line.
 pub fn Program.with_line_names(self, site: Address) -> List<Str> {
-  @shown.with_line(site).map(cell => @locals[cell].name[..])
+  @shown.with_line(site).map(cell => @locals.shown_name(cell))
 }
 
 // Returns the name of each variable that any `with` or `watching` line could show.
 pub fn Program.shown_names(self) -> List<Str> {
-  var names = @shown.watched.map(global => global.name[..])
-  for _, local in @locals {
-    if local.role.is_shown { names.push(local.name) }
-  }
-
-  names
+  @locals.shown_names() + @shown.watched.map(global => global.name[..])
 }
 
 pub data UnknownName { name: Text, expected: Text }
