@@ -91,7 +91,7 @@ pub fn Tracker.calculate(
 ) -> Word {
   proved require @tracks(left) and @tracks(right)
 
-  // It gives the plain machine's number and story. The next claims say the same in other terms.
+  // It gives the plain machine's number and story.
   claim identical(
     @meaning(result),
     plain.calculate(
@@ -166,7 +166,7 @@ pub fn Tracker.calculate(
 
   value = operation.apply(left.value(), right.value())
   if value.is_finite() or (not value.is_nan() and (left.is_nan() or right.is_nan())) {
-    @note(:vanished(operation), left, right, here)
+    @blame_and_count_swallow(:vanished(operation), left, right, here)
   }
 
   if Word.ordinary(value) is some(ordinary) { return ordinary }
@@ -174,7 +174,7 @@ pub fn Tracker.calculate(
   // The result is bad, so operands that are opposites are both infinite.
   if operation is :min | :max and left.value() == -right.value() {
     (chosen, other) = if left.value() == value { (left, right) } else { (right, left) }
-    @count(:vanished(operation), other, left, right, here)
+    @count_swallow(:vanished(operation), other, left, right, here)
     return chosen
   }
 
@@ -212,12 +212,19 @@ pub fn Tracker.compare(
   claim if (old self).tracks(left) and (old self).tracks(right) { @stays_true(old self, here) }
 
   holds = comparison.holds(left.value(), right.value())
-  @note(:decided(comparison, holds), left, right, here)
+  @blame_and_count_swallow(:decided(comparison, holds), left, right, here)
   holds
 }
 
-// Counts a swallow if an operand is bad. It blames a NaN before an infinity.
-inline fn Tracker.note(edit self, effect: Effect, left: Word, right: Word, here: Here) {
+// Counts a swallow if either operand is bad. It blames a NaN before an infinity, and otherwise the
+// earlier.
+inline fn Tracker.blame_and_count_swallow(
+  edit self,
+  effect: Effect,
+  left: Word,
+  right: Word,
+  here: Here,
+) {
   claim if (left.is_nan() or right.is_nan()) and not is_left_out(effect, true, here) {
     @has_nan_swallow(here.site, here.callers, effect)
   }
@@ -246,11 +253,24 @@ inline fn Tracker.note(edit self, effect: Effect, left: Word, right: Word, here:
     (left.record(), right.record())
   }
 
-  @count(effect, if @earlier(first, second) == first { left } else { right }, left, right, here)
+  @count_swallow(
+    effect,
+    if @earlier(first, second) == first { left } else { right },
+    left,
+    right,
+    here,
+  )
 }
 
 // Counts a swallow of `blamed`, which is one of the operands, if that's bad.
-fn Tracker.count(edit self, effect: Effect, blamed: Word, left: Word, right: Word, here: Here) {
+fn Tracker.count_swallow(
+  edit self,
+  effect: Effect,
+  blamed: Word,
+  left: Word,
+  right: Word,
+  here: Here,
+) {
   claim if not blamed.is_ordinary() and not is_left_out(effect, blamed.is_nan(), here) {
     @has_swallow_of(blamed, here.site, here.callers, effect)
   }
@@ -337,14 +357,8 @@ pub fn Tracker.is_sweep_due(self) -> Bool { @bytes_until_sweep <= 0 }
 pub fn Tracker.sweep(edit self, cells: [Word], arrays: [List<Word>]) {
   claim @keeps_swallows_of(old self)
 
-  // A record that a value in memory names is neither changed nor offered for reuse.
+  // No record is changed, and each value in memory keeps its origin, with its causes and callers.
   claim @births == old @births
-  claim every record in @free { not is_named(record, cells) }
-  claim every record in @free {
-    every array in arrays { not is_named(record, array) }
-  }
-
-  // The same goes for the infinities behind a NaN, and for all of their callers.
   claim every word in cells {
     if (old self).tracks(word) { @keeps_origin(old self, word) }
   }
@@ -355,7 +369,7 @@ pub fn Tracker.sweep(edit self, cells: [Word], arrays: [List<Word>]) {
     }
   }
 
-  // Every other record is offered for reuse.
+  // A record is offered for reuse just if no value in memory needs it.
   claim every record in 0..@births.size { @free.has(record) == not @is_live(record, cells, arrays) }
 
   // Those records are left with no readings, and the rest keep theirs.

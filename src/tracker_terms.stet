@@ -177,10 +177,6 @@ spec fn Tracker.is_first_nan(self, word: Word, other: Word) -> Bool {
   word.is_nan() and (not other.is_nan() or @born_at(word) <= @born_at(other))
 }
 
-spec fn is_named(record: Int, words: [Word]) -> Bool {
-  any word in words { word.record() == record }
-}
-
 spec fn Tracker.is_needed(self, record: Int, words: [Word]) -> Bool {
   any word in words { @leads_to(word, record) }
 }
