@@ -28,7 +28,6 @@
 ## Other rules
 
 ### The language
-- The input is the program's own language. It can't load a simulation that was written in another.
 - Operands and arguments are evaluated from left to right. A `for` reads its limit once.
 - An index has to be a whole number, and an array has at most 2^32 elements. Blocks and expressions
   each nest less than 200 deep.
@@ -79,12 +78,10 @@
 - A `for` loop's counter can't be watched. A function that's never called may be quieted.
 
 ### Stopping
-- A simulation's text isn't refused for its size. Compiling takes up to about 100 times that size,
-  and isn't held to the memory limit, so a text of 1 MB can pass a limit of 64 MB.
-- Rule 13 counts a run's arrays as filled, the values that it keeps for `with` and `watching` lines,
-  and what its report would take if it ended there, but no swallow that's left out. When a run could
-  need more than it may use, it drops the bad values that are gone. It then stops and reports if it's
-  still over nine tenths, or if what it needs still won't fit, even if there's swap.
+- When a run could need more than it may use, it drops the bad values that are gone. If it needed the
+  room for a new array, it then stops if that still won't fit, and otherwise if it's still over nine
+  tenths. Swap doesn't help. Its report counts for what it would take if the run ended there, so a
+  swallow that's left out counts for nothing.
 - A signal such as SIGUSR1 stops a run even if the shell was ignoring that signal, though an ignored
   SIGINT, SIGTERM, SIGHUP, SIGQUIT or SIGXCPU doesn't.
 - After a signal, a reader of the outputs gets a few seconds to take the last of them. Then they're
