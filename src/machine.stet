@@ -1,6 +1,7 @@
 // Runs a program's instructions.
 import ./agreement { agrees, has_counted_all, has_recorded_all, is_recorded }
 import ./code { Array, Cell, Code, Instruction }
+import ./detail
 import ./footprint
 import ./memory_limit { fits }
 import ./place { Address, Here }
@@ -10,7 +11,6 @@ import ./shown { Reading, Shown }
 import ./sprint { Progress, Setting }
 import ./tracker { Tracker }
 import ./word { Word }
-import ./detail
 
 pub const max_array_size = 1 << 32
 

@@ -7,6 +7,7 @@ import printf
 import scan
 import tasks
 import ./compiler
+import ./detail
 import ./memory_limit
 import ./printer { Loss }
 import ./program { Program, UnknownName }
@@ -14,7 +15,6 @@ import ./report
 import ./session { Limits, StepCount }
 import ./stopping
 import ./tokens
-import ./detail
 
 const found_bad_values: u8 = 1
 const cannot_start: u8 = 2

@@ -7,8 +7,8 @@ import ./operation { Notation, Operation }
 import ./outputs { Indexes, Outputs }
 import ./place { Address, Place }
 import ./program { Program }
-import ./shown { Reading }
 import ./session { Outcome }
+import ./shown { Reading }
 import ./spool { Spool }
 import ./tracker { Event, Origin, OriginReadings, Swallow, Tally, Tracker }
 

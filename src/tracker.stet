@@ -2,6 +2,7 @@
 // born.
 part tracker_compact, tracker_origins, tracker_swallows, tracker_sweep, tracker_terms
 
+import ./detail
 import ./footprint
 import ./logbook { Logbook }
 import ./operation { Comparison, Operation }
@@ -9,7 +10,6 @@ import ./place { Address, Chains, Here, Place }
 import ./plain { History }
 import ./shown { Reading }
 import ./word { Record, Word }
-import ./detail
 
 // An operation that made a bad value from operands that weren't bad in that way. So an infinity's
 // operands are ordinary, and a NaN's are ordinary or infinite.
