@@ -136,7 +136,11 @@ fn Session.is_out_of_memory(self, allocation: Allocation?) -> Bool {
   @budget is some(budget) and budget.is_spent(@machine.bytes() + @ledger.bytes(), allocation?.size)
 }
 
-fn Session.has_overrun(self) -> Bool { @budget is some(budget) and budget.has_overrun() }
+fn Session.has_overrun(self) -> Bool {
+  claim if result { @budget is not none }
+
+  @budget is some(budget) and budget.has_overrun()
+}
 
 fn Session.start_slice(edit self) {
   @slice_end += min(@limits.slice_steps, @limits.max_steps - @slice_end)
