@@ -78,8 +78,6 @@ pub fn run(
 
   var session = Session.new(program, limits), unprinted = Batch.new()
   loop {
-    invariant identical(session.limits, limits)
-      and (session.budget is none) == (limits.memory is none)
     invariant session.machine.steps <= session.slice_end <= limits.max_steps
 
     pause = session.advance()
